@@ -1,0 +1,14 @@
+# Notes
+
+## Open questions about the spec
+- **What does the size limit count?** We count numbers: those in each matrix or working array that a call makes, the result included. It isn't a limit on their total, nor on the digits of an exact number.
+- **What is a cost?** We count additions, subtractions, multiplications and divisions of scalars, as one each. A chain's cost is that of building its product, and not of using it afterward.
+- **Is an integer an "exact scalar"?** We let integers be added, multiplied, transposed and applied. Inverses, solutions and determinants need a scalar that can divide, such as a fraction.
+
+## Rules that must always hold
+1. With exact scalars, every result equals the one that full matrices would give. A matrix is called singular only if it is.
+2. Nothing is expanded beyond my size limit, and a call that's refused tells me which operation blocked it.
+3. A chain of products is grouped in the order with the lowest estimated cost.
+4. My matrices stay compact: a diagonal plus a small correction, a block matrix or a Kronecker product with a million rows is added, multiplied, inverted and solved without being written out.
+5. The cost that I'm told beforehand is the work that's then done, unless a pivot turns out to be unusable.
+6. With floats, a shortcut doesn't give me a wrong answer to a well-conditioned problem.
