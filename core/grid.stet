@@ -1,0 +1,150 @@
+// Full rectangles of numbers, which every form of matrix is made from.
+
+import ../scalar { Scalar }
+import ./budget { Budget, area }
+import ./problems { TooLarge }
+
+// A product is summed in runs of this many terms, which keeps its operands in the cache and its
+// rounding errors small.
+const run_length = 128
+
+// A view of shared numbers, so transposing one or taking a part of it copies nothing. A grid that
+// a dry run made is blank: it has a shape, but no entries to read.
+pub type Grid<T: Scalar> {
+  pub readonly rows: Size,
+  pub readonly columns: Size,
+  entries: Frozen<List<T>>,
+  start: Int = 0,
+  row_step: Int,
+  column_step: Int = 1,
+}
+
+// Wraps numbers that already exist, given row by row.
+pub fn Grid.of(rows: Size, columns: Size, take entries: List<T>) -> Grid<T> {
+  require entries.size == rows * columns
+
+  Grid { rows, columns, entries: Frozen.of(entries), row_step: columns }
+}
+
+pub fn Grid.column(take entries: List<T>) -> Grid<T> { Grid.of(entries.size, 1, entries) }
+
+// Every new grid comes from here. `make` gives the entries row by row, and isn't called in a dry
+// run or if they'd be over the limit.
+pub fn Grid.build<T: Scalar, E>(
+  rows: Size,
+  columns: Size,
+  action: Str,
+  operations: i128,
+  edit budget: Budget,
+  make: fn() -> List<T> fails E,
+) -> Grid<T> fails TooLarge | E {
+  claim if succeeds { result.rows == rows and result.columns == columns }
+  claim if rows * columns > old budget.limit { fails }
+
+  budget.reserve(area(rows, columns), () => "{action} a {rows}x{columns} array")
+  budget.charge(operations)
+  if not budget.is_dry_run { return Grid.of(rows, columns, make()) }
+  Grid { rows, columns, entries: Frozen.of(List<T>()), row_step: columns }
+}
+
+// Builds a grid from a function of the row and the column, which costs `operations_each` a call.
+pub fn Grid.tabulate(
+  rows: Size,
+  columns: Size,
+  action: Str,
+  operations_each: u8,
+  edit budget: Budget,
+  entry: fn(Size, Size) -> T,
+) -> Grid<T> {
+  Grid.build(rows, columns, action, area(rows, columns) * operations_each, edit budget, () => {
+    var entries = List<T>()
+    entries.reserve(rows * columns)
+    for row in 0..rows {
+      for column in 0..columns { entries.push(entry(row, column)) }
+    }
+
+    entries
+  })
+}
+
+pub fn Grid.size(self) -> i128 { area(@rows, @columns) }
+
+pub fn Grid.at(self, row: Int, column: Int) -> read T {
+  @entries.value[@start + row * @row_step + column * @column_step]
+}
+
+pub fn Grid.row(self, row: Int) -> List<T> { List.filled_by(@columns, column => @at(row, column)) }
+
+pub fn Grid.transposed(self) -> Grid<T> {
+  Grid { ..self, rows: @columns, columns: @rows, row_step: @column_step, column_step: @row_step }
+}
+
+// Returns the given number of rows, from `first` on.
+pub fn Grid.row_range(self, first: Size, count: Size) -> Grid<T> {
+  require first + count <= @rows
+
+  Grid { ..self, rows: count, start: @start + first * @row_step }
+}
+
+pub fn Grid.column_range(self, first: Size, count: Size) -> Grid<T> {
+  @transposed().row_range(first, count).transposed()
+}
+
+pub fn Grid.plus(self, other: Grid<T>, edit budget: Budget) -> Grid<T> {
+  require @rows == other.rows, @columns == other.columns
+
+  Grid.tabulate(@rows, @columns, "adding into", 1, edit budget, (i, j) => {
+    @at(i, j).add(other.at(i, j))
+  })
+}
+
+// Multiplies each row by the matching entry of a column.
+pub fn Grid.rows_scaled(self, factors: Grid<T>, edit budget: Budget) -> Grid<T> {
+  require factors.rows == @rows
+
+  Grid.tabulate(@rows, @columns, "scaling", 1, edit budget, (i, j) => {
+    @at(i, j).mul(factors.at(i, 0))
+  })
+}
+
+pub fn Grid.times(self, other: Grid<T>, edit budget: Budget) -> Grid<T> {
+  require @columns == other.rows
+
+  // Only a product that's over the limit could overflow this, and that one is never charged.
+  entry_count = min(area(@rows, other.columns), budget.limit)
+  operations = entry_count * max(2 * @columns - 1, 0)
+  Grid.build(@rows, other.columns, "multiplying into", operations, edit budget, () => {
+    var entries = List.filled(@rows * other.columns, T.from_int(0))
+    for first in 0..@columns by run_length {
+      end = min(first + run_length, @columns)
+      for i in 0..@rows {
+        for j in 0..other.columns {
+          var run = @at(i, first).mul(other.at(first, j))
+          for k in first + 1..end { run = run.add(@at(i, k).mul(other.at(k, j))) }
+
+          edit total = entries[i * other.columns + j]
+          total = if first == 0 { run } else { total.add(run) }
+        }
+      }
+    }
+
+    entries
+  })
+}
+
+// Puts another grid's rows below this one's.
+pub fn Grid.above(self, other: Grid<T>, edit budget: Budget) -> Grid<T> {
+  require @columns == other.columns
+
+  Grid.tabulate(@rows + other.rows, @columns, "joining", 0, edit budget, (i, j) => {
+    if i < @rows { @at(i, j) } else { other.at(i - @rows, j) }
+  })
+}
+
+pub fn Grid.beside(self, other: Grid<T>, edit budget: Budget) -> Grid<T> {
+  require @rows == other.rows
+
+  Grid.tabulate(@rows, @columns + other.columns, "joining", 0, edit budget, (i, j) => {
+    if j < @columns { @at(i, j) } else { other.at(i, j - @columns) }
+  })
+}

@@ -1,0 +1,38 @@
+fn rows_of(grid: Grid<F64>) -> List<List<F64>> { List.filled_by(grid.rows, i => grid.row(i)) }
+
+fn sample() -> Grid<F64> { Grid.of(2, 3, [1.0, 2.0, 3.0, 4.0, 5.0, 6.0]) }
+
+test "views of a grid can be combined" {
+  var budget = Budget.new(:sum, 6)
+  part = sample().column_range(1, 2).transposed()
+  last = part.row_range(1, 1)
+  expect rows_of(part) == [[2.0, 5.0], [3.0, 6.0]]
+  expect rows_of(part.above(last, edit budget)) == [[2.0, 5.0], [3.0, 6.0], [3.0, 6.0]]
+  expect rows_of(last.beside(last.plus(last, edit budget), edit budget)) == [[3.0, 6.0, 6.0, 12.0]]
+  expect rows_of(part.rows_scaled(last.transposed(), edit budget)) == [[6.0, 15.0], [18.0, 36.0]]
+}
+
+test "a product is charged for its arithmetic, and a dry run is charged the same" {
+  var budget = Budget.new(:product, 4), dry_run = budget.dry_run()
+  expect rows_of(sample().times(sample().transposed(), edit budget)) == [[14.0, 32.0], [32.0, 77.0]]
+  expect sample().times(sample().transposed(), edit dry_run).entries.value.is_empty()
+  expect budget.operations == 20 and dry_run.operations == 20 and dry_run.largest == 4
+}
+
+test "a product adds up every run of terms" {
+  count = each(0, 1, run_length, run_length + 1, 3 * run_length - 1)
+  column = Grid.column(List.filled_by(count, i => F64(i)))
+  var budget = Budget.new(:product, 1)
+  squares = (count - 1) * count * (2 * count - 1) / 6
+  expect column.transposed().times(column, edit budget).at(0, 0) == F64(squares)
+}
+
+test "a grid over the limit is refused" {
+  var budget = Budget.new(:product, 8)
+  expect sample().transposed().times(sample(), edit budget) fails TooLarge {
+    operation: :product,
+    step: "multiplying into a 3x3 array",
+    needed: 9,
+    limit: 8,
+  }
+}

@@ -1,0 +1,30 @@
+// The ways in which a call can fail.
+
+// The call that the user made.
+pub type Operation =
+  | sum
+  | difference
+  | scaling
+  | product
+  | application
+  | expansion
+  | factorization
+  | inverse
+  | solution
+  | determinant
+
+// A step of the operation would have held more numbers than the caller's limit allows.
+pub data TooLarge { operation: Operation, step: Text, needed: i128, limit: Size }
+
+pub TooLarge is Shown {
+  fn text(self) -> Text {
+    "the {@operation.name} is blocked: {@step} needs {@needed} numbers, and the limit is {@limit}"
+  }
+}
+
+// The sizes of the arguments don't fit together.
+pub data BadShape { reason: Text }
+
+pub BadShape is Shown {
+  fn text(self) -> Text { @reason }
+}
