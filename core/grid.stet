@@ -43,7 +43,7 @@ pub fn Grid.build<T: Scalar, E>(
 
   budget.reserve(area(rows, columns), () => "{action} a {rows}x{columns} array")
   budget.charge(operations)
-  if not budget.is_dry_run { return Grid.of(rows, columns, make()) }
+  if not budget.is_dry_run and rows > 0 and columns > 0 { return Grid.of(rows, columns, make()) }
   Grid { rows, columns, entries: Frozen.of(List<T>()), row_step: columns }
 }
 
@@ -67,6 +67,10 @@ pub fn Grid.tabulate(
   })
 }
 
+pub fn Grid.zeros(rows: Size, columns: Size, edit budget: Budget) -> Grid<T> {
+  Grid.tabulate(rows, columns, "filling", 0, edit budget, (_, _) => T.from_int(0))
+}
+
 pub fn Grid.size(self) -> i128 { area(@rows, @columns) }
 
 pub fn Grid.at(self, row: Int, column: Int) -> read T {
@@ -88,6 +92,13 @@ pub fn Grid.row_range(self, first: Size, count: Size) -> Grid<T> {
 
 pub fn Grid.column_range(self, first: Size, count: Size) -> Grid<T> {
   @transposed().row_range(first, count).transposed()
+}
+
+// Views a single number as a column of copies.
+pub fn Grid.repeated(self, count: Size) -> Grid<T> {
+  require @rows == 1
+
+  Grid { ..self, rows: count, row_step: 0 }
 }
 
 pub fn Grid.plus(self, other: Grid<T>, edit budget: Budget) -> Grid<T> {

@@ -1,0 +1,36 @@
+import ../structured { BadShape, Matrix, TooLarge }
+import ./samples { Wide, any_size, no_limit, numbers, repeatedly, sample }
+
+test "any matrix expands and applies as the full one does" (seed: u64) {
+  repeatedly(seed, (edit rng) => {
+    a = sample<Wide>(any_size(edit rng), any_size(edit rng), 3, edit rng)
+    x = numbers<Wide>(a.full.columns, edit rng)
+    expect a.agrees()
+    expect a.matrix.apply(x, no_limit) == a.full.apply(x)
+  })
+}
+
+test "a low-rank matrix is a sum of outer products" {
+  a = Matrix<F64>.low_rank([[1.0, 2.0]], [[3.0, 4.0, 5.0]])
+  expect "{a}" == "rank-1 2x3" and a.stored() == 5
+  expect a.to_rows(6) == [[3.0, 4.0, 5.0], [6.0, 8.0, 10.0]]
+}
+
+test "lists that don't fit together are refused" {
+  expect Matrix<F64>.dense([[1.0], [1.0, 2.0]]) fails BadShape { .. }
+  expect Matrix<F64>.low_rank([[1.0], [2.0]], [[1.0]]) fails BadShape { .. }
+  expect Matrix<F64>.identity(2).apply([1.0], no_limit) fails BadShape { .. }
+}
+
+test "a matrix isn't written out beyond the limit" {
+  expect Matrix<F64>.identity(3).to_rows(9).size == 3
+  expect Matrix<F64>.identity(3).to_rows(8) fails TooLarge {
+    operation: :expansion,
+    step: "expanding identity 3",
+    needed: 9,
+    limit: 8,
+  }
+
+  expect Matrix<F64>.zero(1 << 56, 1 << 56).to_rows(no_limit) fails TooLarge { .. }
+  expect Matrix<F64>.zero(1 << 56, 0).to_rows(1000) fails TooLarge { .. }
+}

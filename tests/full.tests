@@ -1,0 +1,30 @@
+// Full matrices, worked by the textbook's methods. This is the model that the package is compared
+// with, so it calls none of the package's matrix code.
+
+import ../scalar { Scalar }
+
+pub data Full<T: Scalar> { rows: Size, columns: Size, cells: List<List<T>> }
+
+pub fn Full.by(rows: Size, columns: Size, cell: fn(Int, Int) -> T) -> Full<T> {
+  Full { rows, columns, cells: List.filled_by(rows, i => List.filled_by(columns, j => cell(i, j))) }
+}
+
+pub fn Full.diagonal(entries: [T]) -> Full<T> {
+  Full.by(entries.size, entries.size, (i, j) => if i == j { entries[i] } else { T.from_int(0) })
+}
+
+pub fn Full.identity(size: Size) -> Full<T> { Full.diagonal(List.filled(size, T.from_int(1))) }
+
+pub fn Full.transposed(self) -> Full<T> { Full.by(@columns, @rows, (i, j) => @cells[j][i]) }
+
+pub fn Full.times(self, other: Full<T>) -> Full<T> {
+  Full.by(@rows, other.columns, (i, j) => {
+    var total = T.from_int(0)
+    for k in 0..@columns { total = total.add(@cells[i][k].mul(other.cells[k][j])) }
+    total
+  })
+}
+
+pub fn Full.apply(self, vector: [T]) -> List<T> {
+  @times(Full.by(vector.size, 1, (i, _) => vector[i])).cells.map(row => row[0])
+}

@@ -1,0 +1,91 @@
+// Random structured matrices, each with the full matrix that it stands for.
+
+import random { Rng }
+import ../modular { Modular }
+import ../scalar { Scalar }
+import ../structured { Matrix }
+import ./full { Full }
+
+// With so few numbers, zero pivots and singular parts are common.
+pub type Tiny = Modular<7>
+
+// With so many, nothing is singular by chance.
+pub type Wide = Modular<1_000_000_007>
+
+pub const no_limit: Size = 1 << 56
+
+pub data Sample<T: Scalar> { matrix: Matrix<T>, full: Full<T> }
+
+pub fn Sample.agrees(self) -> Bool {
+  @matrix.rows() == @full.rows
+    and @matrix.columns() == @full.columns
+    and @matrix.to_rows(no_limit) == @full.cells
+}
+
+pub fn numbers<T: Scalar>(count: Size, edit rng: Rng) -> List<T> {
+  List.filled_by(count, _ => T.from_int(rng.below(199) - 99))
+}
+
+// Sizes with many divisors give Kronecker products and blocks a chance to line up.
+pub fn any_size(edit rng: Rng) -> Size {
+  sizes = [0, 1, 2, 3, 4, 5, 6, 8, 8, 12, 12, 12, 16, 16, 18]
+  sizes[rng.below(sizes.size)]
+}
+
+fn any_full<T: Scalar>(rows: Size, columns: Size, edit rng: Rng) -> Full<T> {
+  Full { rows, columns, cells: List.filled_by(rows, _ => numbers<T>(columns, edit rng)) }
+}
+
+pub fn zero<T: Scalar>(rows: Size, columns: Size) -> Sample<T> {
+  Sample {
+    matrix: Matrix<T>.zero(rows, columns),
+    full: Full.by(rows, columns, (_, _) => T.from_int(0)),
+  }
+}
+
+pub fn dense<T: Scalar>(rows: Size, columns: Size, edit rng: Rng) -> Sample<T> {
+  full = any_full<T>(rows, columns, edit rng)
+  Sample { matrix: Matrix.dense(full.cells), full }
+}
+
+pub fn diagonal<T: Scalar>(size: Size, edit rng: Rng) -> Sample<T> {
+  entries = numbers<T>(size, edit rng)
+  Sample { matrix: Matrix.diagonal(entries), full: Full.diagonal(entries) }
+}
+
+pub fn low_rank<T: Scalar>(rows: Size, columns: Size, edit rng: Rng) -> Sample<T> {
+  rank = 1 + rng.below(2)
+  us = any_full<T>(rank, rows, edit rng)
+  vs = any_full<T>(rank, columns, edit rng)
+  Sample { matrix: Matrix.low_rank(us.cells, vs.cells), full: us.transposed().times(vs) }
+}
+
+fn leaf<T: Scalar>(rows: Size, columns: Size, edit rng: Rng) -> Sample<T> {
+  match rng.below(if rows == columns { 12 } else { 6 }) {
+    0 => zero<T>(rows, columns)
+    1 | 2 => low_rank<T>(rows, columns, edit rng)
+    3..=5 => dense<T>(rows, columns, edit rng)
+    6 | 7 => Sample { matrix: Matrix<T>.identity(rows), full: Full<T>.identity(rows) }
+    else => diagonal<T>(rows, edit rng)
+  }
+}
+
+// Returns the result of up to `depth` nested operations.
+pub fn sample<T: Scalar>(rows: Size, columns: Size, depth: Int, edit rng: Rng) -> Sample<T> {
+  if rows == 0 or columns == 0 { return zero<T>(rows, columns) }
+  if depth == 0 { return leaf<T>(rows, columns, edit rng) }
+
+  match rng.below(2) {
+    0 => {
+      a = sample<T>(columns, rows, depth - 1, edit rng)
+      Sample { matrix: a.matrix.transposed(), full: a.full.transposed() }
+    }
+    else => leaf<T>(rows, columns, edit rng)
+  }
+}
+
+// Calls `check` with several generators for each seed, since a test only gets so many seeds.
+pub fn repeatedly<E>(seed: u64, check: fn(edit Rng) fails E) fails E {
+  var rng = random.new(seed)
+  for _ in 0..8 { check(edit rng) }
+}
