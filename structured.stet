@@ -7,9 +7,10 @@
 pub module
 
 import ./core/apply { apply, expand }
-import ./core/budget { Budget }
+import ./core/budget { Budget, area }
 import ./core/form { Form }
 import ./core/grid { Grid }
+import ./core/layout
 import ./core/problems
 import ./scalar { Scalar }
 
@@ -49,6 +50,24 @@ pub fn Matrix.low_rank(us: [List<T>], vs: [List<T>]) -> Matrix<T> fails BadShape
 
   Matrix { form: Form.low_rank(stacked(us).transposed(), stacked(vs)) }
 }
+
+// A matrix of matrices, from its rows of blocks.
+pub fn Matrix.blocks(rows: [List<Matrix<T>>]) -> Matrix<T> fails BadShape {
+  Matrix { form: layout.block_rows(rows.map(row => forms_of(row))) }
+}
+
+// The blocks down the diagonal, with zeros elsewhere. They needn't be square.
+pub fn Matrix.block_diagonal(blocks: [Matrix<T>]) -> Matrix<T> fails BadShape {
+  Matrix { form: layout.block_diagonal(forms_of(blocks)) }
+}
+
+// The Kronecker product, in which each entry of the pattern is replaced by that times the tile.
+pub fn Matrix.kronecker(pattern: Matrix<T>, tile: Matrix<T>) -> Matrix<T> fails BadShape {
+  layout.check_size(area(pattern.rows(), tile.rows()), area(pattern.columns(), tile.columns()))
+  Matrix { form: Form.kronecker(pattern.form, tile.form) }
+}
+
+fn forms_of<T: Scalar>(matrices: [Matrix<T>]) -> List<Form<T>> { matrices.map(each => each.form) }
 
 fn stacked<T: Scalar>(rows: [List<T>]) -> Grid<T> fails BadShape {
   columns = rows.first()?.size else 0

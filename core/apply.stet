@@ -16,6 +16,78 @@ pub fn apply<T: Scalar>(form: Form<T>, x: Grid<T>, edit budget: Budget) -> Grid<
     :diagonal(entries) => x.rows_scaled(entries, edit budget)
     :dense(grid) => grid.times(x, edit budget)
     :low_rank(tall, wide) => tall.times(wide.times(x, edit budget), edit budget)
+    :blocks(m) => {
+      top = apply_side_by_side(m.a, m.b, x, edit budget)
+      top.above(apply_side_by_side(m.c, m.d, x, edit budget), edit budget)
+    }
+    :kronecker(pattern, tile) => apply_kronecker(pattern, tile, x, edit budget)
+  }
+}
+
+fn apply_side_by_side<T: Scalar>(
+  left: Form<T>,
+  right: Form<T>,
+  x: Grid<T>,
+  edit budget: Budget,
+) -> Grid<T> {
+  upper = x.row_range(0, left.columns)
+  lower = x.row_range(left.columns, right.columns)
+  if right.is_zero() { return apply(left, upper, edit budget) }
+  if left.is_zero() { return apply(right, lower, edit budget) }
+  apply(left, upper, edit budget).plus(apply(right, lower, edit budget), edit budget)
+}
+
+// Each column of x is read as a matrix with a row for each of the pattern's columns. The pattern
+// acts down that matrix and the tile acts across it, and either can go first.
+fn apply_kronecker<T: Scalar>(
+  pattern: Form<T>,
+  tile: Form<T>,
+  x: Grid<T>,
+  edit budget: Budget,
+) -> Grid<T> {
+  width = x.columns
+  var y = x.reshaped(pattern.columns, tile.columns * width, edit budget)
+  is_pattern_first = should_pattern_go_first(pattern, tile, budget.limit / width)
+  if is_pattern_first { y = apply(pattern, y, edit budget) }
+  y = apply(tile, y.cells_transposed(width, edit budget), edit budget)
+  y = y.cells_transposed(width, edit budget)
+  if not is_pattern_first { y = apply(pattern, y, edit budget) }
+  y.reshaped(pattern.rows * tile.rows, width, edit budget)
+}
+
+// Chooses the cheaper order, unless only the other one's halfway result fits in `room` numbers.
+fn should_pattern_go_first<T: Scalar>(pattern: Form<T>, tile: Form<T>, room: Size) -> Bool {
+  pattern_first_fits = area(pattern.rows, tile.columns) <= room
+  tile_first_fits = area(pattern.columns, tile.rows) <= room
+  if pattern_first_fits != tile_first_fits { return pattern_first_fits }
+  if pattern.rows == pattern.columns and tile.rows == tile.columns { return true }
+
+  (pattern_first, tile_first) = kronecker_costs(pattern, tile)
+  pattern_first <= tile_first
+}
+
+// The costs for one vector if the pattern goes first, and if the tile does.
+fn kronecker_costs<T: Scalar>(pattern: Form<T>, tile: Form<T>) -> (F64, F64) {
+  of_pattern = rough_cost(pattern)
+  of_tile = rough_cost(tile)
+  (
+    of_pattern * F64(tile.columns) + of_tile * F64(pattern.rows),
+    of_tile * F64(pattern.columns) + of_pattern * F64(tile.rows),
+  )
+}
+
+// About how many operations it takes to apply a form to one vector. A dry run would be exact, but
+// one at each level of a nested product would take exponential time.
+fn rough_cost<T: Scalar>(form: Form<T>) -> F64 {
+  match form.kind() {
+    :zero => 0.0
+    :identity(_) | :diagonal(_) => F64(form.rows)
+    :dense(_) | :low_rank(_, _) => 2.0 * F64(form.stored) - F64(form.rows)
+    :blocks(m) => [m.a, m.b, m.c, m.d].sum(block => rough_cost(block))
+    :kronecker(pattern, tile) => {
+      (pattern_first, tile_first) = kronecker_costs(pattern, tile)
+      min(pattern_first, tile_first)
+    }
   }
 }
 
@@ -27,6 +99,18 @@ pub fn expand<T: Scalar>(form: Form<T>, edit budget: Budget) -> Grid<T> fails To
     :diagonal(entries) => expand_diagonal(entries, edit budget)
     :dense(grid) => grid
     :low_rank(tall, wide) => tall.times(wide, edit budget)
+    :blocks(m) => {
+      top = expand(m.a, edit budget).beside(expand(m.b, edit budget), edit budget)
+      bottom = expand(m.c, edit budget).beside(expand(m.d, edit budget), edit budget)
+      top.above(bottom, edit budget)
+    }
+    :kronecker(pattern, tile) => {
+      outer = expand(pattern, edit budget)
+      inner = expand(tile, edit budget)
+      Grid.tabulate(form.rows, form.columns, "filling", 1, edit budget, (i, j) => {
+        outer.at(i / inner.rows, j / inner.columns).mul(inner.at(i % inner.rows, j % inner.columns))
+      })
+    }
   }
 }
 

@@ -9,6 +9,12 @@ pub type Kind<T: Scalar> =
   | diagonal(Grid<T>)  // The entries are a column.
   | dense(Grid<T>)
   | low_rank(Grid<T>, Grid<T>)  // A tall grid times a wide one.
+  | blocks(Blocks<T>)
+  | kronecker(Form<T>, Form<T>)  // A pattern, and the tile that's repeated in it.
+
+// The matrix [[a, b], [c, d]], in which a block may be empty. Larger layouts are trees of these, so
+// the zeros around a block diagonal take almost no room.
+pub data Blocks<T: Scalar> { a: Form<T>, b: Form<T>, c: Form<T>, d: Form<T> }
 
 // `stored` counts the numbers that it holds, and counts a shared part each time that it appears.
 pub type Form<T: Scalar> {
@@ -49,6 +55,42 @@ pub fn Form.low_rank(tall: Grid<T>, wide: Grid<T>) -> Form<T> {
   Form.new(tall.rows, wide.columns, tall.size() + wide.size(), :low_rank(tall, wide))
 }
 
+pub fn Form.blocks(a: Form<T>, b: Form<T>, c: Form<T>, d: Form<T>) -> Form<T> {
+  require a.rows == b.rows, c.rows == d.rows, a.columns == c.columns, b.columns == d.columns
+
+  rows = a.rows + c.rows
+  columns = a.columns + b.columns
+  stored = a.stored + b.stored + c.stored + d.stored
+  if stored == 0 { return Form.zero(rows, columns) }
+
+  // A block that's the whole matrix stands for itself, so a recursion on blocks always shrinks.
+  for block in [a, b, c, d] {
+    if block.rows == rows and block.columns == columns { return block }
+  }
+
+  Form.new(rows, columns, stored, :blocks(Blocks { a, b, c, d }))
+}
+
+pub fn Form.block_diagonal(a: Form<T>, d: Form<T>) -> Form<T> {
+  Form.blocks(a, Form.zero(a.rows, d.columns), Form.zero(d.rows, a.columns), d)
+}
+
+pub fn Form.kronecker(pattern: Form<T>, tile: Form<T>) -> Form<T> {
+  rows = pattern.rows * tile.rows
+  columns = pattern.columns * tile.columns
+  if pattern.is_zero() or tile.is_zero() { return Form.zero(rows, columns) }
+
+  // Nesting always to the right lets two products line up however they were grouped.
+  if pattern.kind() is :kronecker(outer, inner) {
+    return Form.kronecker(outer, Form.kronecker(inner, tile))
+  }
+
+  Form.new(rows, columns, pattern.stored + tile.stored, :kronecker(pattern, tile))
+}
+
+// Whether it's stored as a zero. Another form may happen to have only zeros in it.
+pub fn Form.is_zero(self) -> Bool { @node.value is :zero }
+
 // This only sets a flag, which `kind` passes down one level at a time.
 pub fn Form.transposed(self) -> Form<T> {
   Form { ..self, rows: @columns, columns: @rows, is_transposed: not @is_transposed }
@@ -61,18 +103,33 @@ pub fn Form.kind(self) -> Kind<T> {
     :zero | :identity(_) | :diagonal(_) => @node.value
     :dense(grid) => :dense(grid.transposed())
     :low_rank(tall, wide) => :low_rank(wide.transposed(), tall.transposed())
+    :blocks(m) => :blocks(Blocks {
+      a: m.a.transposed(),
+      b: m.c.transposed(),
+      c: m.b.transposed(),
+      d: m.d.transposed(),
+    })
+    :kronecker(pattern, tile) => :kronecker(pattern.transposed(), tile.transposed())
   }
 }
 
 pub fn Form.shape(self) -> Text { "{@rows}x{@columns}" }
 
-// Describes the structure, and none of the numbers.
-pub fn Form.outline(self) -> Text {
+// Describes the structure, and none of the numbers. Parts more than `depth` levels down are only
+// named, which keeps a message short.
+pub fn Form.outline(self, depth: Int = 3) -> Text {
   match @kind() {
     :zero => "zero {@shape()}"
     :identity(_) => "identity {@rows}"
     :diagonal(_) => "diagonal {@rows}"
     :dense(_) => "dense {@shape()}"
     :low_rank(tall, _) => "rank-{tall.columns} {@shape()}"
+    :blocks(m) => @outline_of_parts("blocks", [m.a, m.b, m.c, m.d], depth)
+    :kronecker(pattern, tile) => @outline_of_parts("kronecker", [pattern, tile], depth)
   }
+}
+
+fn Form.outline_of_parts(self, name: Str, parts: [Form<T>], depth: Int) -> Text {
+  if depth == 0 { return "{name} {@shape()}" }
+  "{name}({parts.map(part => part.outline(depth - 1)).join(", ")})"
 }

@@ -159,3 +159,36 @@ pub fn Grid.beside(self, other: Grid<T>, edit budget: Budget) -> Grid<T> {
     if j < @columns { @at(i, j) } else { other.at(i, j - @columns) }
   })
 }
+
+// Reads the same entries, row by row, as a grid of another shape.
+pub fn Grid.reshaped(self, rows: Size, columns: Size, edit budget: Budget) -> Grid<T> {
+  require area(rows, columns) == @size()
+
+  // The room is asked for even if no copy is made, so that only shapes decide what's refused.
+  budget.reserve(@size(), () => "reshaping a {@rows}x{@columns} array")
+  is_in_order = (@rows == 1 or @row_step == @columns) and (@columns == 1 or @column_step == 1)
+  packed = if is_in_order {
+    self
+  } else {
+    Grid<T>.tabulate(@rows, @columns, "reshaping", 0, edit budget, (i, j) => @at(i, j))
+  }
+
+  Grid { ..packed, rows, columns, row_step: columns, column_step: 1 }
+}
+
+// Treats each run of `width` columns as one cell, and transposes the cells.
+pub fn Grid.cells_transposed(self, width: Size, edit budget: Budget) -> Grid<T> {
+  require width > 0, @columns % width == 0
+
+  Grid.build(@columns / width, @rows * width, "regrouping", 0, edit budget, () => {
+    var entries = List<T>()
+    entries.reserve(@rows * @columns)
+    for first in 0..@columns by width {
+      for row in 0..@rows {
+        for column in first..first + width { entries.push(@at(row, column)) }
+      }
+    }
+
+    entries
+  })
+}

@@ -34,3 +34,31 @@ test "a matrix isn't written out beyond the limit" {
   expect Matrix<F64>.zero(1 << 56, 1 << 56).to_rows(no_limit) fails TooLarge { .. }
   expect Matrix<F64>.zero(1 << 56, 0).to_rows(1000) fails TooLarge { .. }
 }
+
+test "a Kronecker product repeats the tile in the pattern" {
+  a = Matrix.kronecker(Matrix<F64>.dense([[1.0, 10.0]]), Matrix<F64>.diagonal([2.0, 3.0]))
+  expect "{a}" == "kronecker(dense 1x2, diagonal 2)"
+  expect a.to_rows(8) == [[2.0, 0.0, 20.0, 0.0], [0.0, 3.0, 0.0, 30.0]]
+}
+
+test "a Kronecker product is applied in the order that fits the limit" {
+  ones = Matrix<F64>.dense([List.filled(100, 1.0)])
+  x = List.filled(100, 1.0)
+  expect Matrix.kronecker(ones, ones.transposed()).apply(x, 100) == List.filled(100, 100.0)
+  expect Matrix.kronecker(ones.transposed(), ones).apply(x, 100) == List.filled(100, 100.0)
+}
+
+test "blocks that don't line up are refused" {
+  two = Matrix<F64>.identity(2)
+  expect Matrix.blocks([[two, two], [two]]) fails BadShape { .. }
+  expect Matrix.blocks([[two, two], [two, Matrix<F64>.zero(2, 3)]]) fails BadShape {
+    reason: "block 1 of row 1 is 2x3, and has to be 2x2",
+  }
+}
+
+test "a matrix whose rows can't be counted is refused" {
+  huge = Matrix<F64>.identity(1 << 56)
+  expect Matrix.kronecker(huge, huge) fails BadShape { .. }
+  expect Matrix.block_diagonal([huge, huge]) fails BadShape { .. }
+  expect Matrix.blocks([[huge, huge]]) fails BadShape { .. }
+}

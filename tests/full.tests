@@ -28,3 +28,20 @@ pub fn Full.times(self, other: Full<T>) -> Full<T> {
 pub fn Full.apply(self, vector: [T]) -> List<T> {
   @times(Full.by(vector.size, 1, (i, _) => vector[i])).cells.map(row => row[0])
 }
+
+pub fn Full.kronecker(self, tile: Full<T>) -> Full<T> {
+  Full.blocks(@cells.map(row => row.map(factor => tile.scaled(factor))))
+}
+
+pub fn Full.scaled(self, factor: T) -> Full<T> {
+  Full.by(@rows, @columns, (i, j) => @cells[i][j].mul(factor))
+}
+
+pub fn Full.blocks(rows: [List<Full<T>>]) -> Full<T> {
+  var cells = List<List<T>>()
+  for row in rows {
+    for i in 0..row[0].rows { cells.push(row.flat_map(block => block.cells[i])) }
+  }
+
+  Full { rows: cells.size, columns: rows[0].sum(block => block.columns), cells }
+}

@@ -70,16 +70,68 @@ fn leaf<T: Scalar>(rows: Size, columns: Size, edit rng: Rng) -> Sample<T> {
   }
 }
 
+fn any_divisor(n: Size, edit rng: Rng) -> Size {
+  divisors = List.filled_by(n, i => i + 1).filter(d => n % d == 0)
+  divisors[if rng.below(2) == 0 { divisors.size / 2 } else { rng.below(divisors.size) }]
+}
+
+pub fn kronecker<T: Scalar>(rows: Size, columns: Size, depth: Int, edit rng: Rng) -> Sample<T> {
+  down = any_divisor(rows, edit rng)
+  across = if rows == columns and rng.below(8) > 0 { down } else { any_divisor(columns, edit rng) }
+  a = sample<T>(down, across, depth, edit rng)
+  b = sample<T>(rows / down, columns / across, depth, edit rng)
+  Sample { matrix: Matrix.kronecker(a.matrix, b.matrix), full: a.full.kronecker(b.full) }
+}
+
+// Splits n into one to three parts, some of which may be empty.
+fn any_parts(n: Size, edit rng: Rng) -> List<Size> {
+  first = if rng.below(2) == 0 { n / 2 } else { rng.below(n + 1) }
+  second = rng.below(n - first + 1)
+  match rng.below(8) {
+    0 => [n]
+    1 | 2 => [first, second, n - first - second]
+    else => [first, n - first]
+  }
+}
+
+pub fn blocks<T: Scalar>(rows: Size, columns: Size, depth: Int, edit rng: Rng) -> Sample<T> {
+  heights = any_parts(rows, edit rng)
+  widths = match if rows == columns { rng.below(8) } else { 0 } {
+    0 => any_parts(columns, edit rng)
+    1 => heights.reversed()
+    else => heights
+  }
+
+  is_diagonal = heights.size == widths.size and rng.below(3) == 0
+  parts = List.filled_by(heights.size, i => List.filled_by(widths.size, j => {
+    if is_diagonal and i != j {
+      zero<T>(heights[i], widths[j])
+    } else {
+      sample<T>(heights[i], widths[j], depth, edit rng)
+    }
+  }))
+
+  matrix = if is_diagonal {
+    Matrix.block_diagonal(List.filled_by(parts.size, i => parts[i][i].matrix))
+  } else {
+    Matrix.blocks(parts.map(row => row.map(part => part.matrix)))
+  }
+
+  Sample { matrix, full: Full.blocks(parts.map(row => row.map(part => part.full))) }
+}
+
 // Returns the result of up to `depth` nested operations.
 pub fn sample<T: Scalar>(rows: Size, columns: Size, depth: Int, edit rng: Rng) -> Sample<T> {
   if rows == 0 or columns == 0 { return zero<T>(rows, columns) }
   if depth == 0 { return leaf<T>(rows, columns, edit rng) }
 
-  match rng.below(2) {
+  match rng.below(7) {
     0 => {
       a = sample<T>(columns, rows, depth - 1, edit rng)
       Sample { matrix: a.matrix.transposed(), full: a.full.transposed() }
     }
+    1 | 2 => kronecker<T>(rows, columns, depth - 1, edit rng)
+    3..=5 => blocks<T>(rows, columns, depth - 1, edit rng)
     else => leaf<T>(rows, columns, edit rng)
   }
 }
