@@ -12,6 +12,7 @@ import ./core/form { Form }
 import ./core/grid { Grid }
 import ./core/layout
 import ./core/problems
+import ./core/sums
 import ./scalar { Scalar }
 
 pub type Operation = problems.Operation
@@ -91,6 +92,23 @@ pub fn Matrix.stored(self) -> i128 { @form.stored }
 
 pub fn Matrix.transposed(self) -> Matrix<T> { Matrix { form: @form.transposed() } }
 
+pub fn Matrix.plus(self, other: Matrix<T>, limit: Size) -> Matrix<T> fails BadShape | TooLarge {
+  @check_same_shape(other)
+  var budget = Budget.new(:sum, limit)
+  Matrix { form: sums.add(@form, other.form, edit budget) }
+}
+
+pub fn Matrix.minus(self, other: Matrix<T>, limit: Size) -> Matrix<T> fails BadShape | TooLarge {
+  @check_same_shape(other)
+  var budget = Budget.new(:difference, limit)
+  Matrix { form: sums.add(@form, sums.negate(other.form, edit budget), edit budget) }
+}
+
+pub fn Matrix.scaled(self, factor: T, limit: Size) -> Matrix<T> fails TooLarge {
+  var budget = Budget.new(:scaling, limit)
+  Matrix { form: sums.scale(@form, Grid.column([factor]), edit budget) }
+}
+
 // Returns the product with a vector.
 pub fn Matrix.apply(self, vector: [T], limit: Size) -> List<T> fails BadShape | TooLarge {
   var budget = Budget.new(:application, limit)
@@ -103,6 +121,12 @@ pub fn Matrix.to_rows(self, limit: Size) -> List<List<T>> fails TooLarge {
   grid = expand(@form, edit budget)
   budget.reserve(grid.rows, () => "listing the empty rows of {self}")
   List.filled_by(grid.rows, row => grid.row(row))
+}
+
+fn Matrix.check_same_shape(self, other: Matrix<T>) {
+  if @rows() != other.rows() or @columns() != other.columns() {
+    fail BadShape { reason: "can't combine {@form.shape()} and {other.form.shape()} matrices" }
+  }
 }
 
 fn Matrix.column_of(self, vector: [T], edit budget: Budget) -> Grid<T> {

@@ -12,7 +12,7 @@ pub fn apply<T: Scalar>(form: Form<T>, x: Grid<T>, edit budget: Budget) -> Grid<
 
   match form.kind() {
     :zero => Grid<T>.zeros(form.rows, x.columns, edit budget)
-    :identity(scale) => x.rows_scaled(scale.repeated(x.rows), edit budget)
+    :identity(scale) => x.scaled(scale, edit budget)
     :diagonal(entries) => x.rows_scaled(entries, edit budget)
     :dense(grid) => grid.times(x, edit budget)
     :low_rank(tall, wide) => tall.times(wide.times(x, edit budget), edit budget)
@@ -21,6 +21,11 @@ pub fn apply<T: Scalar>(form: Form<T>, x: Grid<T>, edit budget: Budget) -> Grid<
       top.above(apply_side_by_side(m.c, m.d, x, edit budget), edit budget)
     }
     :kronecker(pattern, tile) => apply_kronecker(pattern, tile, x, edit budget)
+    :sum(terms) => {
+      var total = apply(terms[0], x, edit budget)
+      for term in terms[1..] { total = total.plus(apply(term, x, edit budget), edit budget) }
+      total
+    }
   }
 }
 
@@ -88,6 +93,7 @@ fn rough_cost<T: Scalar>(form: Form<T>) -> F64 {
       (pattern_first, tile_first) = kronecker_costs(pattern, tile)
       min(pattern_first, tile_first)
     }
+    :sum(terms) => terms.sum(term => rough_cost(term))
   }
 }
 
@@ -111,7 +117,19 @@ pub fn expand<T: Scalar>(form: Form<T>, edit budget: Budget) -> Grid<T> fails To
         outer.at(i / inner.rows, j / inner.columns).mul(inner.at(i % inner.rows, j % inner.columns))
       })
     }
+    :sum(terms) => {
+      var total = expand(terms[0], edit budget)
+      for term in terms[1..] { total = total.plus(expand(term, edit budget), edit budget) }
+      total
+    }
   }
+}
+
+// Every computed form ends here. It's written out if that takes less room, and held to the limit.
+pub fn settle<T: Scalar>(form: Form<T>, edit budget: Budget) -> Form<T> fails TooLarge {
+  if form.stored > area(form.rows, form.columns) { return Form.dense(expand(form, edit budget)) }
+  budget.reserve(form.stored, () => "keeping {form.outline()}")
+  form
 }
 
 fn expand_diagonal<T: Scalar>(entries: Grid<T>, edit budget: Budget) -> Grid<T> {

@@ -11,6 +11,7 @@ pub type Kind<T: Scalar> =
   | low_rank(Grid<T>, Grid<T>)  // A tall grid times a wide one.
   | blocks(Blocks<T>)
   | kronecker(Form<T>, Form<T>)  // A pattern, and the tile that's repeated in it.
+  | sum(List<Form<T>>)           // Two or more terms that no identity merges.
 
 // The matrix [[a, b], [c, d]], in which a block may be empty. Larger layouts are trees of these, so
 // the zeros around a block diagonal take almost no room.
@@ -88,6 +89,21 @@ pub fn Form.kronecker(pattern: Form<T>, tile: Form<T>) -> Form<T> {
   Form.new(rows, columns, pattern.stored + tile.stored, :kronecker(pattern, tile))
 }
 
+pub fn Form.sum(rows: Size, columns: Size, terms: [Form<T>]) -> Form<T> {
+  flat = terms.flat_map(term => term.terms())
+  if flat.size <= 1 { return flat.first() else Form.zero(rows, columns) }
+  Form.new(rows, columns, flat.sum(term => term.stored), :sum(flat))
+}
+
+// The forms that this is the sum of. A zero has none.
+pub fn Form.terms(self) -> List<Form<T>> {
+  match @kind() {
+    :zero => []
+    :sum(terms) => terms
+    else => [self]
+  }
+}
+
 // Whether it's stored as a zero. Another form may happen to have only zeros in it.
 pub fn Form.is_zero(self) -> Bool { @node.value is :zero }
 
@@ -110,6 +126,7 @@ pub fn Form.kind(self) -> Kind<T> {
       d: m.d.transposed(),
     })
     :kronecker(pattern, tile) => :kronecker(pattern.transposed(), tile.transposed())
+    :sum(terms) => :sum(terms.map(term => term.transposed()))
   }
 }
 
@@ -126,6 +143,7 @@ pub fn Form.outline(self, depth: Int = 3) -> Text {
     :low_rank(tall, _) => "rank-{tall.columns} {@shape()}"
     :blocks(m) => @outline_of_parts("blocks", [m.a, m.b, m.c, m.d], depth)
     :kronecker(pattern, tile) => @outline_of_parts("kronecker", [pattern, tile], depth)
+    :sum(terms) => @outline_of_parts("sum", terms, depth)
   }
 }
 

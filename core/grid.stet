@@ -118,6 +118,11 @@ pub fn Grid.rows_scaled(self, factors: Grid<T>, edit budget: Budget) -> Grid<T> 
   })
 }
 
+// Multiplies every entry by the one number in `factor`.
+pub fn Grid.scaled(self, factor: Grid<T>, edit budget: Budget) -> Grid<T> {
+  @rows_scaled(factor.repeated(@rows), edit budget)
+}
+
 pub fn Grid.times(self, other: Grid<T>, edit budget: Budget) -> Grid<T> {
   require @columns == other.rows
 

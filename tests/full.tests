@@ -45,3 +45,9 @@ pub fn Full.blocks(rows: [List<Full<T>>]) -> Full<T> {
 
   Full { rows: cells.size, columns: rows[0].sum(block => block.columns), cells }
 }
+
+pub fn Full.plus(self, other: Full<T>) -> Full<T> {
+  Full.by(@rows, @columns, (i, j) => @cells[i][j].add(other.cells[i][j]))
+}
+
+pub fn Full.minus(self, other: Full<T>) -> Full<T> { @plus(other.scaled(T.from_int(-1))) }

@@ -22,6 +22,14 @@ pub fn Sample.agrees(self) -> Bool {
     and @matrix.to_rows(no_limit) == @full.cells
 }
 
+pub fn Sample.plus(self, other: Sample<T>) -> Sample<T> {
+  Sample { matrix: @matrix.plus(other.matrix, no_limit), full: @full.plus(other.full) }
+}
+
+pub fn Sample.minus(self, other: Sample<T>) -> Sample<T> {
+  Sample { matrix: @matrix.minus(other.matrix, no_limit), full: @full.minus(other.full) }
+}
+
 pub fn numbers<T: Scalar>(count: Size, edit rng: Rng) -> List<T> {
   List.filled_by(count, _ => T.from_int(rng.below(199) - 99))
 }
@@ -125,13 +133,23 @@ pub fn sample<T: Scalar>(rows: Size, columns: Size, depth: Int, edit rng: Rng) -
   if rows == 0 or columns == 0 { return zero<T>(rows, columns) }
   if depth == 0 { return leaf<T>(rows, columns, edit rng) }
 
-  match rng.below(7) {
+  match rng.below(11) {
     0 => {
       a = sample<T>(columns, rows, depth - 1, edit rng)
       Sample { matrix: a.matrix.transposed(), full: a.full.transposed() }
     }
     1 | 2 => kronecker<T>(rows, columns, depth - 1, edit rng)
     3..=5 => blocks<T>(rows, columns, depth - 1, edit rng)
+    6..=8 => {
+      a = sample<T>(rows, columns, depth - 1, edit rng)
+      b = sample<T>(rows, columns, depth - 1, edit rng)
+      if rng.below(2) == 0 { a.plus(b) } else { a.minus(b) }
+    }
+    9 => {
+      a = sample<T>(rows, columns, depth - 1, edit rng)
+      factor = numbers<T>(1, edit rng)[0]
+      Sample { matrix: a.matrix.scaled(factor, no_limit), full: a.full.scaled(factor) }
+    }
     else => leaf<T>(rows, columns, edit rng)
   }
 }

@@ -1,0 +1,101 @@
+// The identities for sums and multiples.
+
+import ../scalar { Scalar }
+import ./apply { expand, settle }
+import ./budget { Budget, area }
+import ./cutting { cut }
+import ./form { Blocks, Form }
+import ./grid { Grid }
+import ./problems { TooLarge }
+
+// Merges the terms that an identity can, and keeps the rest as a list.
+pub fn add<T: Scalar>(a: Form<T>, b: Form<T>, edit budget: Budget) -> Form<T> fails TooLarge {
+  require a.rows == b.rows, a.columns == b.columns
+
+  var terms = a.terms()
+  for term in b.terms() {
+    var next = term, at = 0
+    while at < terms.size {
+      if merge(terms[at], next, edit budget) is some(merged) {
+        // What comes out may be of another kind, which merges with a term that was passed over.
+        _ = terms.remove(at)
+        next = merged
+        at = 0
+      } else {
+        at += 1
+      }
+    }
+
+    terms.push(next)
+  }
+
+  settle(Form.sum(a.rows, a.columns, terms), edit budget)
+}
+
+// Returns the sum as one term, or none if no identity gives that.
+fn merge<T: Scalar>(a: Form<T>, b: Form<T>, edit budget: Budget) -> Form<T>? fails TooLarge {
+  match (a.kind(), b.kind()) {
+    (:dense(_), _) | (_, :dense(_)) => add_in_full(a, b, edit budget)
+    (:identity(x), :identity(y)) => Form.identity(a.rows, x.plus(y, edit budget))
+    (:diagonal(x), :diagonal(y)) => Form.diagonal(x.plus(y, edit budget))
+    (:diagonal(entries), :identity(scale)) | (:identity(scale), :diagonal(entries)) => {
+      Form.diagonal(entries.plus(scale.repeated(a.rows), edit budget))
+    }
+    (:low_rank(tall, wide), :low_rank(other_tall, other_wide)) => {
+      if a.stored + b.stored > area(a.rows, a.columns) { return add_in_full(a, b, edit budget) }
+      Form.low_rank(tall.beside(other_tall, edit budget), wide.above(other_wide, edit budget))
+    }
+    // A low-rank term stays outside the blocks, where it costs less to keep and to invert.
+    (:blocks(m), :blocks(_) | :identity(_) | :diagonal(_)) => add_blocks(m, b, edit budget)
+    (:identity(_) | :diagonal(_), :blocks(m)) => add_blocks(m, a, edit budget)
+    else => none
+  }
+}
+
+fn add_in_full<T: Scalar>(a: Form<T>, b: Form<T>, edit budget: Budget) -> Form<T> {
+  Form.dense(expand(a, edit budget).plus(expand(b, edit budget), edit budget))
+}
+
+fn add_blocks<T: Scalar>(m: Blocks<T>, other: Form<T>, edit budget: Budget) -> Form<T>? {
+  n = try cut(other, m.a.rows, m.a.columns)
+  Form.blocks(
+    add(m.a, n.a, edit budget),
+    add(m.b, n.b, edit budget),
+    add(m.c, n.c, edit budget),
+    add(m.d, n.d, edit budget),
+  )
+}
+
+// Multiplies a form by the one number in `factor`.
+pub fn scale<T: Scalar>(form: Form<T>, factor: Grid<T>, edit budget: Budget) -> Form<T>
+    fails TooLarge {
+  scaled = match form.kind() {
+    :zero => form
+    :identity(grid) => Form.identity(form.rows, grid.scaled(factor, edit budget))
+    :diagonal(grid) => Form.diagonal(grid.scaled(factor, edit budget))
+    :dense(grid) => Form.dense(grid.scaled(factor, edit budget))
+    :low_rank(tall, wide) if form.rows <= form.columns => {
+      Form.low_rank(tall.scaled(factor, edit budget), wide)
+    }
+    :low_rank(tall, wide) => Form.low_rank(tall, wide.scaled(factor, edit budget))
+    :blocks(m) => Form.blocks(
+      scale(m.a, factor, edit budget),
+      scale(m.b, factor, edit budget),
+      scale(m.c, factor, edit budget),
+      scale(m.d, factor, edit budget),
+    )
+    :kronecker(pattern, tile) if pattern.stored <= tile.stored => {
+      Form.kronecker(scale(pattern, factor, edit budget), tile)
+    }
+    :kronecker(pattern, tile) => Form.kronecker(pattern, scale(tile, factor, edit budget))
+    :sum(terms) => {
+      Form.sum(form.rows, form.columns, terms.map(term => scale(term, factor, edit budget)))
+    }
+  }
+
+  settle(scaled, edit budget)
+}
+
+pub fn negate<T: Scalar>(form: Form<T>, edit budget: Budget) -> Form<T> fails TooLarge {
+  scale(form, Grid.column([T.from_int(-1)]), edit budget)
+}

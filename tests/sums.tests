@@ -1,0 +1,37 @@
+import random
+import ../structured { BadShape, Matrix, TooLarge }
+import ./samples { Wide, any_size, blocks, dense, diagonal, no_limit, repeatedly }
+
+test "block matrices are added wherever they're cut" (seed: u64) {
+  repeatedly(seed, (edit rng) => {
+    size = 1 + any_size(edit rng)
+    a = blocks<Wide>(size, size, 1, edit rng)
+    expect a.plus(blocks<Wide>(size, size, 1, edit rng)).agrees()
+    expect diagonal<Wide>(size, edit rng).minus(a).agrees()
+  })
+}
+
+test "diagonals merge, and so do low-rank terms" {
+  ones = List.filled(100, 1.0)
+  a = Matrix.diagonal(ones).plus(Matrix.low_rank([ones], [ones]), 300)
+  b = a.plus(a, 500).minus(Matrix<F64>.identity(100), 500)
+  expect "{b}" == "sum(rank-2 100x100, diagonal 100)"
+  expect a.plus(a, 499) fails TooLarge { operation: :sum, needed: 500, .. }
+}
+
+test "a diagonal goes into the blocks of a block diagonal" {
+  var rng = random.new(1)
+  block = dense<Wide>(3, 3, edit rng).matrix
+  a = Matrix.block_diagonal([block, block]).plus(diagonal<Wide>(6, edit rng).matrix, 18)
+  expect "{a}" == "blocks(dense 3x3, zero 3x3, zero 3x3, dense 3x3)"
+}
+
+test "a sum is written out once that takes less room" {
+  one = Matrix<F64>.low_rank([[1.0, 2.0, 3.0]], [[1.0, 0.0, 1.0]])
+  expect "{one.plus(one, 9)}" == "dense 3x3"
+}
+
+test "matrices of different shapes aren't added" {
+  expect Matrix<F64>.zero(2, 3).plus(Matrix<F64>.zero(3, 2), no_limit) fails BadShape { .. }
+  expect Matrix<F64>.zero(2, 3).minus(Matrix<F64>.zero(2, 2), no_limit) fails BadShape { .. }
+}
