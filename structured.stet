@@ -95,13 +95,13 @@ pub fn Matrix.transposed(self) -> Matrix<T> { Matrix { form: @form.transposed() 
 pub fn Matrix.plus(self, other: Matrix<T>, limit: Size) -> Matrix<T> fails BadShape | TooLarge {
   @check_same_shape(other)
   var budget = Budget.new(:sum, limit)
-  Matrix { form: sums.add(@form, other.form, edit budget) }
+  Matrix { form: sums.combine(@form, :plus, other.form, edit budget) }
 }
 
 pub fn Matrix.minus(self, other: Matrix<T>, limit: Size) -> Matrix<T> fails BadShape | TooLarge {
   @check_same_shape(other)
   var budget = Budget.new(:difference, limit)
-  Matrix { form: sums.add(@form, sums.negate(other.form, edit budget), edit budget) }
+  Matrix { form: sums.combine(@form, :minus, other.form, edit budget) }
 }
 
 pub fn Matrix.scaled(self, factor: T, limit: Size) -> Matrix<T> fails TooLarge {

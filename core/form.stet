@@ -130,6 +130,31 @@ pub fn Form.kind(self) -> Kind<T> {
   }
 }
 
+// Whether two forms have the same structure and the same numbers.
+pub fn Form.is_same(self, other: Form<T>) -> Bool {
+  if @rows != other.rows or @columns != other.columns or @stored != other.stored { return false }
+
+  match (@kind(), other.kind()) {
+    (:zero, :zero) => true
+    (:identity(x), :identity(y)) | (:diagonal(x), :diagonal(y)) | (:dense(x), :dense(y)) =>
+      x.is_same(y)
+    (:low_rank(u, v), :low_rank(x, y)) => u.is_same(x) and v.is_same(y)
+    (:blocks(m), :blocks(n)) => are_same([m.a, m.b, m.c, m.d], [n.a, n.b, n.c, n.d])
+    (:kronecker(u, v), :kronecker(x, y)) => u.is_same(x) and v.is_same(y)
+    (:sum(xs), :sum(ys)) => are_same(xs, ys)
+    else => false
+  }
+}
+
+fn are_same<T: Scalar>(xs: [Form<T>], ys: [Form<T>]) -> Bool {
+  if xs.size != ys.size { return false }
+  for i, x in xs {
+    if not x.is_same(ys[i]) { return false }
+  }
+
+  true
+}
+
 pub fn Form.shape(self) -> Text { "{@rows}x{@columns}" }
 
 // Describes the structure, and none of the numbers. Parts more than `depth` levels down are only

@@ -79,6 +79,17 @@ pub fn Grid.at(self, row: Int, column: Int) -> read T {
 
 pub fn Grid.row(self, row: Int) -> List<T> { List.filled_by(@columns, column => @at(row, column)) }
 
+pub fn Grid.is_same(self, other: Grid<T>) -> Bool {
+  if @rows != other.rows or @columns != other.columns { return false }
+  for i in 0..@rows {
+    for j in 0..@columns {
+      if @at(i, j) != other.at(i, j) { return false }
+    }
+  }
+
+  true
+}
+
 pub fn Grid.transposed(self) -> Grid<T> {
   Grid { ..self, rows: @columns, columns: @rows, row_step: @column_step, column_step: @row_step }
 }

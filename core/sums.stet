@@ -1,12 +1,43 @@
 // The identities for sums and multiples.
 
 import ../scalar { Scalar }
-import ./apply { expand, settle }
+import ./apply { apply, expand, settle }
 import ./budget { Budget, area }
 import ./cutting { cut }
 import ./form { Blocks, Form }
 import ./grid { Grid }
 import ./problems { TooLarge }
+
+pub type Sign = plus | minus
+
+// Adds or subtracts the caller's own matrices. Kronecker products that share a factor are merged
+// first, and only here, since a dry run couldn't compare numbers that it hasn't worked out.
+pub fn combine<T: Scalar>(a: Form<T>, sign: Sign, b: Form<T>, edit budget: Budget) -> Form<T>
+    fails TooLarge {
+  var unmatched = a.terms(), rest = List<Form<T>>()
+  for term in b.terms() {
+    at = unmatched.find_where(other => shares_a_factor(other, term))
+    rest.push(match at {
+      some(i) => combine_unshared(unmatched.remove(i), sign, term, edit budget)
+      none => if sign is :minus { negate(term, edit budget) } else { term }
+    })
+  }
+
+  add(Form.sum(a.rows, a.columns, unmatched), Form.sum(a.rows, a.columns, rest), edit budget)
+}
+
+fn shares_a_factor<T: Scalar>(a: Form<T>, b: Form<T>) -> Bool {
+  (:kronecker(p, t), :kronecker(q, u)) = (a.kind(), b.kind()) else return false
+  p.is_same(q) or t.is_same(u)
+}
+
+// P⊗T + P⊗U = P⊗(T + U), and P⊗T + Q⊗T = (P + Q)⊗T.
+fn combine_unshared<T: Scalar>(a: Form<T>, sign: Sign, b: Form<T>, edit budget: Budget) -> Form<T>
+    fails TooLarge {
+  (:kronecker(p, t), :kronecker(q, u)) = (a.kind(), b.kind()) else panic("they share a factor")
+  if p.is_same(q) { return Form.kronecker(p, combine(t, sign, u, edit budget)) }
+  Form.kronecker(combine(p, sign, q, edit budget), t)
+}
 
 // Merges the terms that an identity can, and keeps the rest as a list.
 pub fn add<T: Scalar>(a: Form<T>, b: Form<T>, edit budget: Budget) -> Form<T> fails TooLarge {
@@ -48,6 +79,8 @@ fn merge<T: Scalar>(a: Form<T>, b: Form<T>, edit budget: Budget) -> Form<T>? fai
     // A low-rank term stays outside the blocks, where it costs less to keep and to invert.
     (:blocks(m), :blocks(_) | :identity(_) | :diagonal(_)) => add_blocks(m, b, edit budget)
     (:identity(_) | :diagonal(_), :blocks(m)) => add_blocks(m, a, edit budget)
+    (:kronecker(pattern, tile), _) => add_kronecker(pattern, tile, b, edit budget)
+    (_, :kronecker(pattern, tile)) => add_kronecker(pattern, tile, a, edit budget)
     else => none
   }
 }
@@ -64,6 +97,52 @@ fn add_blocks<T: Scalar>(m: Blocks<T>, other: Form<T>, edit budget: Budget) -> F
     add(m.c, n.c, edit budget),
     add(m.d, n.d, edit budget),
   )
+}
+
+fn add_kronecker<T: Scalar>(
+  pattern: Form<T>,
+  tile: Form<T>,
+  other: Form<T>,
+  edit budget: Budget,
+) -> Form<T>? fails TooLarge {
+  if other.kind() is :diagonal(entries) {
+    if not is_diagonal(pattern) or not is_diagonal(tile) { return none }
+    ones = Grid.column([T.from_int(1)]).repeated(other.rows)
+    own = apply(Form.kronecker(pattern, tile), ones, edit budget)
+    return Form.diagonal(own.plus(entries, edit budget))
+  }
+
+  (other_pattern, other_tile) = try as_kronecker(other, pattern.rows, pattern.columns)
+
+  // Multiples of the identity are a shared factor too: xI⊗T + yI⊗U = I⊗(xT + yU).
+  if (pattern.kind(), other_pattern.kind()) is (:identity(x), :identity(y)) {
+    inner = add(scale(tile, x, edit budget), scale(other_tile, y, edit budget), edit budget)
+    return Form.kronecker(Form<T>.unit(pattern.rows), inner)
+  }
+
+  (:identity(x), :identity(y)) = (tile.kind(), other_tile.kind()) else return none
+  outer = add(scale(pattern, x, edit budget), scale(other_pattern, y, edit budget), edit budget)
+  Form.kronecker(outer, Form<T>.unit(tile.rows))
+}
+
+// Returns a pattern of the given size and a tile, if the form is known to be their product.
+fn as_kronecker<T: Scalar>(form: Form<T>, rows: Size, columns: Size) -> (Form<T>, Form<T>)? {
+  match form.kind() {
+    :kronecker(pattern, tile) if pattern.rows == rows and pattern.columns == columns =>
+      (pattern, tile)
+    :identity(factor) if rows == columns => {
+      (Form<T>.unit(rows), Form.identity(form.rows / rows, factor))
+    }
+    else => none
+  }
+}
+
+fn is_diagonal<T: Scalar>(form: Form<T>) -> Bool {
+  match form.kind() {
+    :identity(_) | :diagonal(_) => true
+    :kronecker(pattern, tile) => is_diagonal(pattern) and is_diagonal(tile)
+    else => false
+  }
 }
 
 // Multiplies a form by the one number in `factor`.

@@ -30,6 +30,10 @@ pub fn Sample.minus(self, other: Sample<T>) -> Sample<T> {
   Sample { matrix: @matrix.minus(other.matrix, no_limit), full: @full.minus(other.full) }
 }
 
+pub fn Sample.kronecker(self, tile: Sample<T>) -> Sample<T> {
+  Sample { matrix: Matrix.kronecker(@matrix, tile.matrix), full: @full.kronecker(tile.full) }
+}
+
 pub fn numbers<T: Scalar>(count: Size, edit rng: Rng) -> List<T> {
   List.filled_by(count, _ => T.from_int(rng.below(199) - 99))
 }
@@ -88,7 +92,7 @@ pub fn kronecker<T: Scalar>(rows: Size, columns: Size, depth: Int, edit rng: Rng
   across = if rows == columns and rng.below(8) > 0 { down } else { any_divisor(columns, edit rng) }
   a = sample<T>(down, across, depth, edit rng)
   b = sample<T>(rows / down, columns / across, depth, edit rng)
-  Sample { matrix: Matrix.kronecker(a.matrix, b.matrix), full: a.full.kronecker(b.full) }
+  a.kronecker(b)
 }
 
 // Splits n into one to three parts, some of which may be empty.

@@ -1,6 +1,6 @@
 import random
 import ../structured { BadShape, Matrix, TooLarge }
-import ./samples { Wide, any_size, blocks, dense, diagonal, no_limit, repeatedly }
+import ./samples { Wide, any_size, blocks, dense, diagonal, no_limit, repeatedly, sample }
 
 test "block matrices are added wherever they're cut" (seed: u64) {
   repeatedly(seed, (edit rng) => {
@@ -34,4 +34,34 @@ test "a sum is written out once that takes less room" {
 test "matrices of different shapes aren't added" {
   expect Matrix<F64>.zero(2, 3).plus(Matrix<F64>.zero(3, 2), no_limit) fails BadShape { .. }
   expect Matrix<F64>.zero(2, 3).minus(Matrix<F64>.zero(2, 2), no_limit) fails BadShape { .. }
+}
+
+test "Kronecker products are added whichever factors they share" (seed: u64) {
+  repeatedly(seed, (edit rng) => {
+    patterns = List.filled_by(2, _ => sample<Wide>(3, 3, 1, edit rng))
+    tiles = List.filled_by(2, _ => sample<Wide>(4, 4, 1, edit rng))
+    var total = sample<Wide>(12, 12, 0, edit rng)
+    for _ in 0..3 {
+      term = patterns[rng.below(2)].kronecker(tiles[rng.below(2)])
+      total = if rng.below(2) == 0 { total.plus(term) } else { term.minus(total) }
+      expect total.agrees()
+    }
+  })
+}
+
+test "Kronecker products that share a factor stay one product" {
+  var rng = random.new(1)
+  a = dense<Wide>(3, 3, edit rng)
+  b = dense<Wide>(3, 3, edit rng)
+  one = "kronecker(dense 3x3, dense 3x3)"
+  expect "{a.kronecker(b).plus(b.kronecker(b)).matrix}" == one
+  expect "{a.kronecker(b).minus(a.kronecker(a)).matrix}" == one
+  expect "{a.kronecker(b).plus(b.kronecker(a)).matrix}" == "sum({one}, {one})"
+
+  repeated = Matrix.kronecker(Matrix<Wide>.identity(1000), a.matrix)
+  shifted = repeated.plus(Matrix<Wide>.identity(3000), 10)
+  expect "{shifted}" == "kronecker(identity 1000, dense 3x3)"
+
+  d = diagonal<Wide>(3, edit rng)
+  expect "{d.kronecker(d).plus(diagonal<Wide>(9, edit rng)).matrix}" == "diagonal 9"
 }
