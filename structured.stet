@@ -12,6 +12,7 @@ import ./core/form { Form }
 import ./core/grid { Grid }
 import ./core/layout
 import ./core/problems
+import ./core/products { multiply }
 import ./core/sums
 import ./scalar { Scalar }
 
@@ -107,6 +108,15 @@ pub fn Matrix.minus(self, other: Matrix<T>, limit: Size) -> Matrix<T> fails BadS
 pub fn Matrix.scaled(self, factor: T, limit: Size) -> Matrix<T> fails TooLarge {
   var budget = Budget.new(:scaling, limit)
   Matrix { form: sums.scale(@form, Grid.column([factor]), edit budget) }
+}
+
+pub fn Matrix.times(self, other: Matrix<T>, limit: Size) -> Matrix<T> fails BadShape | TooLarge {
+  if @columns() != other.rows() {
+    fail BadShape { reason: "can't multiply {@form.shape()} by {other.form.shape()}" }
+  }
+
+  var budget = Budget.new(:product, limit)
+  Matrix { form: multiply(@form, other.form, edit budget) }
 }
 
 // Returns the product with a vector.

@@ -26,7 +26,14 @@ pub fn apply<T: Scalar>(form: Form<T>, x: Grid<T>, edit budget: Budget) -> Grid<
       for term in terms[1..] { total = total.plus(apply(term, x, edit budget), edit budget) }
       total
     }
+    :product(factors) => apply_in_turn(factors, x, edit budget)
   }
+}
+
+fn apply_in_turn<T: Scalar>(factors: [Form<T>], x: Grid<T>, edit budget: Budget) -> Grid<T> {
+  var y = x
+  for factor in reverse factors { y = apply(factor, y, edit budget) }
+  y
 }
 
 fn apply_side_by_side<T: Scalar>(
@@ -93,7 +100,7 @@ fn rough_cost<T: Scalar>(form: Form<T>) -> F64 {
       (pattern_first, tile_first) = kronecker_costs(pattern, tile)
       min(pattern_first, tile_first)
     }
-    :sum(terms) => terms.sum(term => rough_cost(term))
+    :sum(parts) | :product(parts) => parts.sum(part => rough_cost(part))
   }
 }
 
@@ -121,6 +128,12 @@ pub fn expand<T: Scalar>(form: Form<T>, edit budget: Budget) -> Grid<T> fails To
       var total = expand(terms[0], edit budget)
       for term in terms[1..] { total = total.plus(expand(term, edit budget), edit budget) }
       total
+    }
+    // Starting from the narrower end keeps the arrays along the way small.
+    :product(_) if form.rows < form.columns => expand(form.transposed(), edit budget).transposed()
+    :product(factors) => {
+      last = factors.size - 1
+      apply_in_turn(factors[..last], expand(factors[last], edit budget), edit budget)
     }
   }
 }

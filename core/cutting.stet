@@ -63,7 +63,7 @@ fn piece<T: Scalar>(form: Form<T>, rows: Span, columns: Span) -> Form<T>? {
       pieces = terms.filter_map(term => piece(term, rows, columns))
       if pieces.size == terms.size { Form.sum(rows.count, columns.count, pieces) } else { none }
     }
-    :kronecker(_, _) => none
+    :kronecker(_, _) | :product(_) => none
   }
 }
 

@@ -12,6 +12,7 @@ pub type Kind<T: Scalar> =
   | blocks(Blocks<T>)
   | kronecker(Form<T>, Form<T>)  // A pattern, and the tile that's repeated in it.
   | sum(List<Form<T>>)           // Two or more terms that no identity merges.
+  | product(List<Form<T>>)       // Two or more factors that are applied in turn.
 
 // The matrix [[a, b], [c, d]], in which a block may be empty. Larger layouts are trees of these, so
 // the zeros around a block diagonal take almost no room.
@@ -104,6 +105,35 @@ pub fn Form.terms(self) -> List<Form<T>> {
   }
 }
 
+pub fn Form.product(factors: [Form<T>]) -> Form<T> {
+  require not factors.is_empty()
+
+  flat = factors.flat_map(factor => factor.factors())
+  if flat.size == 1 { return flat[0] }
+  rows = flat[0].rows
+  columns = flat[flat.size - 1].columns
+  if flat.any(factor => factor.is_zero()) { return Form.zero(rows, columns) }
+  Form.new(rows, columns, flat.sum(factor => factor.stored), :product(flat))
+}
+
+pub fn Form.factors(self) -> List<Form<T>> {
+  if @kind() is :product(factors) { factors } else { [self] }
+}
+
+// A sum with a low-rank term, seen as a base plus tall times wide.
+pub data Update<T: Scalar> { base: Form<T>, tall: Grid<T>, wide: Grid<T> }
+
+pub fn Form.as_update(self) -> Update<T>? {
+  :sum(terms) = @kind() else return none
+  for at, term in terms {
+    if term.kind() is :low_rank(tall, wide) {
+      return Update { base: Form.sum(@rows, @columns, terms[..at] + terms[at + 1..]), tall, wide }
+    }
+  }
+
+  none
+}
+
 // Whether it's stored as a zero. Another form may happen to have only zeros in it.
 pub fn Form.is_zero(self) -> Bool { @node.value is :zero }
 
@@ -127,6 +157,7 @@ pub fn Form.kind(self) -> Kind<T> {
     })
     :kronecker(pattern, tile) => :kronecker(pattern.transposed(), tile.transposed())
     :sum(terms) => :sum(terms.map(term => term.transposed()))
+    :product(factors) => :product(factors.reversed().map(factor => factor.transposed()))
   }
 }
 
@@ -141,7 +172,7 @@ pub fn Form.is_same(self, other: Form<T>) -> Bool {
     (:low_rank(u, v), :low_rank(x, y)) => u.is_same(x) and v.is_same(y)
     (:blocks(m), :blocks(n)) => are_same([m.a, m.b, m.c, m.d], [n.a, n.b, n.c, n.d])
     (:kronecker(u, v), :kronecker(x, y)) => u.is_same(x) and v.is_same(y)
-    (:sum(xs), :sum(ys)) => are_same(xs, ys)
+    (:sum(xs), :sum(ys)) | (:product(xs), :product(ys)) => are_same(xs, ys)
     else => false
   }
 }
@@ -169,6 +200,7 @@ pub fn Form.outline(self, depth: Int = 3) -> Text {
     :blocks(m) => @outline_of_parts("blocks", [m.a, m.b, m.c, m.d], depth)
     :kronecker(pattern, tile) => @outline_of_parts("kronecker", [pattern, tile], depth)
     :sum(terms) => @outline_of_parts("sum", terms, depth)
+    :product(factors) => @outline_of_parts("product", factors, depth)
   }
 }
 

@@ -170,6 +170,10 @@ pub fn scale<T: Scalar>(form: Form<T>, factor: Grid<T>, edit budget: Budget) -> 
     :sum(terms) => {
       Form.sum(form.rows, form.columns, terms.map(term => scale(term, factor, edit budget)))
     }
+    :product(factors) => {
+      at = factors.find_min_by(each => each.stored) else panic("a product has factors")
+      Form.product(factors[..at] + [scale(factors[at], factor, edit budget)] + factors[at + 1..])
+    }
   }
 
   settle(scaled, edit budget)

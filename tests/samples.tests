@@ -30,6 +30,10 @@ pub fn Sample.minus(self, other: Sample<T>) -> Sample<T> {
   Sample { matrix: @matrix.minus(other.matrix, no_limit), full: @full.minus(other.full) }
 }
 
+pub fn Sample.times(self, other: Sample<T>) -> Sample<T> {
+  Sample { matrix: @matrix.times(other.matrix, no_limit), full: @full.times(other.full) }
+}
+
 pub fn Sample.kronecker(self, tile: Sample<T>) -> Sample<T> {
   Sample { matrix: Matrix.kronecker(@matrix, tile.matrix), full: @full.kronecker(tile.full) }
 }
@@ -137,7 +141,7 @@ pub fn sample<T: Scalar>(rows: Size, columns: Size, depth: Int, edit rng: Rng) -
   if rows == 0 or columns == 0 { return zero<T>(rows, columns) }
   if depth == 0 { return leaf<T>(rows, columns, edit rng) }
 
-  match rng.below(11) {
+  match rng.below(15) {
     0 => {
       a = sample<T>(columns, rows, depth - 1, edit rng)
       Sample { matrix: a.matrix.transposed(), full: a.full.transposed() }
@@ -153,6 +157,11 @@ pub fn sample<T: Scalar>(rows: Size, columns: Size, depth: Int, edit rng: Rng) -
       a = sample<T>(rows, columns, depth - 1, edit rng)
       factor = numbers<T>(1, edit rng)[0]
       Sample { matrix: a.matrix.scaled(factor, no_limit), full: a.full.scaled(factor) }
+    }
+    10..=13 => {
+      inner = if rng.below(3) == 0 { any_size(edit rng) } else { rows }
+      a = sample<T>(rows, inner, depth - 1, edit rng)
+      a.times(sample<T>(inner, columns, depth - 1, edit rng))
     }
     else => leaf<T>(rows, columns, edit rng)
   }
