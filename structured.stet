@@ -20,6 +20,10 @@ pub type Operation = problems.Operation
 pub type TooLarge = problems.TooLarge
 pub type BadShape = problems.BadShape
 
+// What a call will cost: how many scalars it adds, subtracts, multiplies or divides, the most
+// numbers that it holds in one matrix or array, and the structure of its result.
+pub data Estimate { operations: i128, largest: Size, outline: Text }
+
 // A matrix never changes, and copies of it share their numbers.
 pub type Matrix<T: Scalar> { form: Form<T> }
 
@@ -111,16 +115,14 @@ pub fn Matrix.scaled(self, factor: T, limit: Size) -> Matrix<T> fails TooLarge {
 }
 
 pub fn Matrix.times(self, other: Matrix<T>, limit: Size) -> Matrix<T> fails BadShape | TooLarge {
-  if @columns() != other.rows() {
-    fail BadShape { reason: "can't multiply {@form.shape()} by {other.form.shape()}" }
-  }
-
+  @check_meets(other)
   var budget = Budget.new(:product, limit)
   Matrix { form: multiply(@form, other.form, edit budget) }
 }
 
 // Returns the product with a vector.
 pub fn Matrix.apply(self, vector: [T], limit: Size) -> List<T> fails BadShape | TooLarge {
+  @check_takes(vector)
   var budget = Budget.new(:application, limit)
   entries_of(apply(@form, @column_of(vector, edit budget), edit budget))
 }
@@ -128,9 +130,68 @@ pub fn Matrix.apply(self, vector: [T], limit: Size) -> List<T> fails BadShape | 
 // Writes the matrix out in full.
 pub fn Matrix.to_rows(self, limit: Size) -> List<List<T>> fails TooLarge {
   var budget = Budget.new(:expansion, limit)
+  grid = @expanded(edit budget)
+  List.filled_by(grid.rows, row => grid.row(row))
+}
+
+// Each estimate does none of the arithmetic, and fails as its call would if that would be blocked.
+
+pub fn Matrix.estimate_plus(self, other: Matrix<T>, limit: Size) -> Estimate
+    fails BadShape | TooLarge {
+  @check_same_shape(other)
+  estimate(:sum, limit, (edit budget) => sums.combine(@form, :plus, other.form, edit budget))
+}
+
+pub fn Matrix.estimate_minus(self, other: Matrix<T>, limit: Size) -> Estimate
+    fails BadShape | TooLarge {
+  @check_same_shape(other)
+  estimate(
+    :difference,
+    limit,
+    (edit budget) => sums.combine(@form, :minus, other.form, edit budget),
+  )
+}
+
+pub fn Matrix.estimate_scaled(self, limit: Size) -> Estimate fails TooLarge {
+  estimate(:scaling, limit, (edit budget) => sums.scale(@form, Grid<T>.blank(1, 1), edit budget))
+}
+
+pub fn Matrix.estimate_times(self, other: Matrix<T>, limit: Size) -> Estimate
+    fails BadShape | TooLarge {
+  @check_meets(other)
+  estimate(:product, limit, (edit budget) => multiply(@form, other.form, edit budget))
+}
+
+pub fn Matrix.estimate_apply(self, limit: Size) -> Estimate fails TooLarge {
+  estimate(:application, limit, (edit budget) => {
+    Form.dense(apply(@form, @column_of([], edit budget), edit budget))
+  })
+}
+
+pub fn Matrix.estimate_to_rows(self, limit: Size) -> Estimate fails TooLarge {
+  estimate(:expansion, limit, (edit budget) => Form.dense(@expanded(edit budget)))
+}
+
+fn estimate<T: Scalar, E>(
+  operation: Operation,
+  limit: Size,
+  work: fn(edit Budget) -> Form<T> fails E,
+) -> Estimate fails E {
+  var budget = Budget.new(operation, limit).dry_run()
+  form = work(edit budget)
+  Estimate { operations: budget.operations, largest: budget.largest, outline: form.outline() }
+}
+
+fn Matrix.expanded(self, edit budget: Budget) -> Grid<T> {
   grid = expand(@form, edit budget)
   budget.reserve(grid.rows, () => "listing the empty rows of {self}")
-  List.filled_by(grid.rows, row => grid.row(row))
+  grid
+}
+
+fn Matrix.check_meets(self, other: Matrix<T>) {
+  if @columns() != other.rows() {
+    fail BadShape { reason: "can't multiply {@form.shape()} by {other.form.shape()}" }
+  }
 }
 
 fn Matrix.check_same_shape(self, other: Matrix<T>) {
@@ -139,12 +200,15 @@ fn Matrix.check_same_shape(self, other: Matrix<T>) {
   }
 }
 
-fn Matrix.column_of(self, vector: [T], edit budget: Budget) -> Grid<T> {
-  if vector.size != @form.columns {
+fn Matrix.check_takes(self, vector: [T]) {
+  if vector.size != @columns() {
     fail BadShape { reason: "a {@form.shape()} matrix can't take a vector of {vector.size}" }
   }
+}
 
-  Grid.build(vector.size, 1, "copying the vector to", 0, edit budget, () => copy vector)
+// A dry run doesn't read the vector.
+fn Matrix.column_of(self, vector: [T], edit budget: Budget) -> Grid<T> {
+  Grid.build(@columns(), 1, "copying the vector to", 0, edit budget, () => copy vector)
 }
 
 fn entries_of<T: Scalar>(column: Grid<T>) -> List<T> { column.transposed().row(0) }

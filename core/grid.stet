@@ -28,6 +28,10 @@ pub fn Grid.of(rows: Size, columns: Size, take entries: List<T>) -> Grid<T> {
 
 pub fn Grid.column(take entries: List<T>) -> Grid<T> { Grid.of(entries.size, 1, entries) }
 
+pub fn Grid.blank(rows: Size, columns: Size) -> Grid<T> {
+  Grid { rows, columns, entries: Frozen.of(List<T>()), row_step: columns }
+}
+
 // Every new grid comes from here. `make` gives the entries row by row, and isn't called in a dry
 // run or if they'd be over the limit.
 pub fn Grid.build<T: Scalar, E>(
@@ -43,8 +47,8 @@ pub fn Grid.build<T: Scalar, E>(
 
   budget.reserve(area(rows, columns), () => "{action} a {rows}x{columns} array")
   budget.charge(operations)
-  if not budget.is_dry_run and rows > 0 and columns > 0 { return Grid.of(rows, columns, make()) }
-  Grid { rows, columns, entries: Frozen.of(List<T>()), row_step: columns }
+  if budget.is_dry_run or rows == 0 or columns == 0 { return Grid<T>.blank(rows, columns) }
+  Grid.of(rows, columns, make())
 }
 
 // Builds a grid from a function of the row and the column, which costs `operations_each` a call.
