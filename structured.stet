@@ -8,6 +8,7 @@ pub module
 
 import ./core/apply { apply, expand }
 import ./core/budget { Budget, area }
+import ./core/chain { cheapest_grouping, multiply_grouped }
 import ./core/form { Form }
 import ./core/grid { Grid }
 import ./core/layout
@@ -120,6 +121,17 @@ pub fn Matrix.times(self, other: Matrix<T>, limit: Size) -> Matrix<T> fails BadS
   Matrix { form: multiply(@form, other.form, edit budget) }
 }
 
+// Multiplies a chain of matrices, grouped in the order that takes the fewest operations.
+pub fn Matrix.product(chain: [Matrix<T>], limit: Size) -> Matrix<T> fails BadShape | TooLarge {
+  var budget = Budget.new(:product, limit)
+  Matrix { form: multiply_chain(chain, edit budget) }
+}
+
+// The order that `product` would choose, as in "(0 (1 2))".
+pub fn Matrix.grouping(chain: [Matrix<T>], limit: Size) -> Text fails BadShape | TooLarge {
+  "{cheapest_grouping(factors_of(chain), Budget.new(:product, limit))}"
+}
+
 // Returns the product with a vector.
 pub fn Matrix.apply(self, vector: [T], limit: Size) -> List<T> fails BadShape | TooLarge {
   @check_takes(vector)
@@ -162,6 +174,11 @@ pub fn Matrix.estimate_times(self, other: Matrix<T>, limit: Size) -> Estimate
   estimate(:product, limit, (edit budget) => multiply(@form, other.form, edit budget))
 }
 
+pub fn Matrix.estimate_product(chain: [Matrix<T>], limit: Size) -> Estimate
+    fails BadShape | TooLarge {
+  estimate(:product, limit, (edit budget) => multiply_chain(chain, edit budget))
+}
+
 pub fn Matrix.estimate_apply(self, limit: Size) -> Estimate fails TooLarge {
   estimate(:application, limit, (edit budget) => {
     Form.dense(apply(@form, @column_of([], edit budget), edit budget))
@@ -180,6 +197,20 @@ fn estimate<T: Scalar, E>(
   var budget = Budget.new(operation, limit).dry_run()
   form = work(edit budget)
   Estimate { operations: budget.operations, largest: budget.largest, outline: form.outline() }
+}
+
+fn multiply_chain<T: Scalar>(chain: [Matrix<T>], edit budget: Budget) -> Form<T> {
+  factors = factors_of(chain)
+  multiply_grouped(factors, cheapest_grouping(factors, budget), edit budget)
+}
+
+fn factors_of<T: Scalar>(chain: [Matrix<T>]) -> List<Form<T>> {
+  if chain.is_empty() {
+    fail BadShape { reason: "a product of no matrices has no size" }
+  }
+
+  for at in 1..chain.size { chain[at - 1].check_meets(chain[at]) }
+  forms_of(chain)
 }
 
 fn Matrix.expanded(self, edit budget: Budget) -> Grid<T> {
