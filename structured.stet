@@ -9,17 +9,19 @@ pub module
 import ./core/apply { apply, expand }
 import ./core/budget { Budget, area }
 import ./core/chain { cheapest_grouping, multiply_grouped }
+import ./core/factoring { factor }
 import ./core/form { Form }
 import ./core/grid { Grid }
 import ./core/layout
 import ./core/problems
 import ./core/products { multiply }
 import ./core/sums
-import ./scalar { Scalar }
+import ./scalar { Field, Scalar }
 
 pub type Operation = problems.Operation
 pub type TooLarge = problems.TooLarge
 pub type BadShape = problems.BadShape
+pub type Singular = problems.Singular
 
 // What a call will cost: how many scalars it adds, subtracts, multiplies or divides, the most
 // numbers that it holds in one matrix or array, and the structure of its result.
@@ -110,9 +112,9 @@ pub fn Matrix.minus(self, other: Matrix<T>, limit: Size) -> Matrix<T> fails BadS
   Matrix { form: sums.combine(@form, :minus, other.form, edit budget) }
 }
 
-pub fn Matrix.scaled(self, factor: T, limit: Size) -> Matrix<T> fails TooLarge {
+pub fn Matrix.scaled(self, by: T, limit: Size) -> Matrix<T> fails TooLarge {
   var budget = Budget.new(:scaling, limit)
-  Matrix { form: sums.scale(@form, Grid.column([factor]), edit budget) }
+  Matrix { form: sums.scale(@form, Grid.column([by]), edit budget) }
 }
 
 pub fn Matrix.times(self, other: Matrix<T>, limit: Size) -> Matrix<T> fails BadShape | TooLarge {
@@ -137,6 +139,21 @@ pub fn Matrix.apply(self, vector: [T], limit: Size) -> List<T> fails BadShape | 
   @check_takes(vector)
   var budget = Budget.new(:application, limit)
   entries_of(apply(@form, @column_of(vector, edit budget), edit budget))
+}
+
+pub fn Matrix.inverse<T: Field>(self, limit: Size) -> Matrix<T>
+    fails BadShape | Singular | TooLarge {
+  var budget = Budget.new(:inverse, limit)
+  Matrix { form: factor(@square(), edit budget).inverse(edit budget) }
+}
+
+// Returns the x for which this matrix times x is b.
+pub fn Matrix.solve<T: Field>(self, b: [T], limit: Size) -> List<T>
+    fails BadShape | Singular | TooLarge {
+  square = @square()
+  @check_takes(b)
+  var budget = Budget.new(:solution, limit)
+  entries_of(factor(square, edit budget).solve(@column_of(b, edit budget), edit budget))
 }
 
 // Writes the matrix out in full.
@@ -185,6 +202,18 @@ pub fn Matrix.estimate_apply(self, limit: Size) -> Estimate fails TooLarge {
   })
 }
 
+pub fn Matrix.estimate_inverse<T: Field>(self, limit: Size) -> Estimate
+    fails BadShape | Singular | TooLarge {
+  estimate(:inverse, limit, (edit budget) => factor(@square(), edit budget).inverse(edit budget))
+}
+
+pub fn Matrix.estimate_solve<T: Field>(self, limit: Size) -> Estimate
+    fails BadShape | Singular | TooLarge {
+  estimate(:solution, limit, (edit budget) => {
+    Form.dense(factor(@square(), edit budget).solve(@column_of([], edit budget), edit budget))
+  })
+}
+
 pub fn Matrix.estimate_to_rows(self, limit: Size) -> Estimate fails TooLarge {
   estimate(:expansion, limit, (edit budget) => Form.dense(@expanded(edit budget)))
 }
@@ -217,6 +246,14 @@ fn Matrix.expanded(self, edit budget: Budget) -> Grid<T> {
   grid = expand(@form, edit budget)
   budget.reserve(grid.rows, () => "listing the empty rows of {self}")
   grid
+}
+
+fn Matrix.square(self) -> Form<T> {
+  if @rows() != @columns() {
+    fail BadShape { reason: "a {@form.shape()} matrix isn't square" }
+  }
+
+  @form
 }
 
 fn Matrix.check_meets(self, other: Matrix<T>) {

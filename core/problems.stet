@@ -8,7 +8,6 @@ pub type Operation =
   | product
   | application
   | expansion
-  | factorization
   | inverse
   | solution
   | determinant
@@ -27,4 +26,11 @@ pub data BadShape { reason: Text }
 
 pub BadShape is Shown {
   fn text(self) -> Text { @reason }
+}
+
+// The matrix has no inverse.
+pub data Singular {}
+
+pub Singular is Shown {
+  fn text(self) -> Text { "the matrix is singular" }
 }

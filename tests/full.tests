@@ -1,7 +1,7 @@
 // Full matrices, worked by the textbook's methods. This is the model that the package is compared
 // with, so it calls none of the package's matrix code.
 
-import ../scalar { Scalar }
+import ../scalar { Field, Scalar }
 
 pub data Full<T: Scalar> { rows: Size, columns: Size, cells: List<List<T>> }
 
@@ -51,3 +51,25 @@ pub fn Full.plus(self, other: Full<T>) -> Full<T> {
 }
 
 pub fn Full.minus(self, other: Full<T>) -> Full<T> { @plus(other.scaled(T.from_int(-1))) }
+
+// Gauss-Jordan elimination. Returns the determinant, and the inverse if there is one.
+pub fn Full.eliminated<T: Field>(self) -> (T, Full<T>?) {
+  n = @rows
+  identity = Full<T>.identity(n)
+  var rows = List.filled_by(n, i => @cells[i] + identity.cells[i])
+  var determinant = T.from_int(1)
+  for k in 0..n {
+    below = rows[k..].find_where(row => not row[k].is_zero()) else return (T.from_int(0), none)
+    rows.swap(k, k + below)
+    pivot = copy rows[k][k]
+    determinant = determinant.mul(pivot).mul(T.from_int(if below == 0 { 1 } else { -1 }))
+    unit = rows[k].map(x => x.div(pivot))
+    for edit row in rows {
+      row = List.filled_by(2 * n, j => row[j].sub(row[k].mul(unit[j])))
+    }
+
+    rows[k] = unit
+  }
+
+  (determinant, Full.by(n, n, (i, j) => rows[i][n + j]))
+}

@@ -1,0 +1,58 @@
+// Chooses the identity by which a square form is solved.
+//
+// Singular has to mean that the whole form is singular. So where an identity only fails because a
+// part is, the form is written out instead, if the limit allows that.
+
+import ../scalar { Field }
+import ./apply { expand }
+import ./budget { Budget, area }
+import ./form { Form }
+import ./grid { Grid }
+import ./lu { Lu }
+import ./problems { Singular, TooLarge }
+import ./solver { Solver }
+
+pub fn factor<T: Field>(form: Form<T>, edit budget: Budget) -> Solver<T> fails Singular | TooLarge {
+  require form.rows == form.columns
+
+  size = form.rows
+  match form.kind() {
+    :zero if size == 0 => Solver<T>.new(0, :diagonal(Grid<T>.blank(0, 1)))
+    :zero => fail Singular {}
+    :identity(scale) => {
+      check_no_zeros(scale, budget)
+      Solver<T>.new(size, :identity(scale))
+    }
+    :diagonal(entries) => {
+      check_no_zeros(entries, budget)
+      Solver<T>.new(size, :diagonal(entries))
+    }
+    :dense(grid) => Solver<T>.new(size, :dense(Lu.of(grid, edit budget)))
+    :low_rank(tall, _) if tall.columns < size => fail Singular {}
+    // Ranks multiply, so factors that aren't square can't make up for each other.
+    :kronecker(pattern, _) if pattern.rows != pattern.columns => fail Singular {}
+    :kronecker(pattern, tile) => {
+      Solver<T>.new(size, :kronecker(factor(pattern, edit budget), factor(tile, edit budget)))
+    }
+    :product(factors) if factors.any(each => each.columns < size) => fail Singular {}
+    :product(factors) if factors.all(each => each.columns == size) => {
+      Solver<T>.new(size, :product(factors.map(each => factor(each, edit budget))))
+    }
+    :low_rank(_, _) | :product(_) | :sum(_) | :blocks(_) => {
+      factor_in_full(form, "no identity inverts it", edit budget)
+    }
+  }
+}
+
+// A dry run supposes that every pivot can be used.
+fn check_no_zeros<T: Field>(column: Grid<T>, budget: Budget) fails Singular {
+  if budget.is_dry_run { return }
+  for row in 0..column.rows {
+    if column.at(row, 0).is_zero() { fail Singular {} }
+  }
+}
+
+fn factor_in_full<T: Field>(form: Form<T>, reason: Str, edit budget: Budget) -> Solver<T> {
+  budget.reserve(area(form.rows, form.columns), () => "expanding {form.outline()}, since {reason},")
+  Solver<T>.new(form.rows, :dense(Lu.of(expand(form, edit budget), edit budget)))
+}

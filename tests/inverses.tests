@@ -1,0 +1,61 @@
+import random { Rng }
+import ../rational { Rational }
+import ../scalar { Field }
+import ../structured { BadShape, Matrix, Singular, TooLarge }
+import ./samples {
+  Sample, Tiny, Wide, any_size, dense, diagonal, no_limit, numbers, repeatedly, sample,
+}
+
+fn check_against_full<T: Field>(a: Sample<T>, edit rng: Rng) {
+  b = numbers<T>(a.full.rows, edit rng)
+  (_, inverse) = a.full.eliminated()
+  full = inverse else {
+    expect a.matrix.inverse(no_limit) fails Singular {}
+    expect a.matrix.solve(b, no_limit) fails Singular {}
+    return
+  }
+
+  expect Sample { matrix: a.matrix.inverse(no_limit), full }.agrees()
+  expect a.matrix.solve(b, no_limit) == full.apply(b)
+}
+
+test "any square matrix is solved as the full one is" (seed: u64) {
+  repeatedly(seed, (edit rng) => {
+    size = any_size(edit rng)
+    check_against_full(sample<Wide>(size, size, 3, edit rng), edit rng)
+    check_against_full(sample<Tiny>(size, size, 2, edit rng), edit rng)
+  })
+}
+
+test "that holds for fractions too" (seed: u64) {
+  var rng = random.new(seed)
+  check_against_full(sample<Rational>(6, 6, 2, edit rng), edit rng)
+}
+
+test "inverses keep their structure" {
+  var rng = random.new(1)
+  tiled = dense<Wide>(4, 4, edit rng).kronecker(dense<Wide>(5, 5, edit rng))
+  expect "{tiled.matrix.inverse(41)}" == "{tiled.matrix}"
+
+  weighted = diagonal<Wide>(20, edit rng).times(tiled)
+  expect "{weighted.matrix.inverse(61)}" == "product({tiled.matrix}, diagonal 20)"
+}
+
+test "an inverse that no identity gives is blocked by name" {
+  var rng = random.new(1)
+  tiled = dense<Wide>(4, 4, edit rng).kronecker(dense<Wide>(5, 5, edit rng))
+  a = tiled.plus(diagonal<Wide>(20, edit rng)).matrix
+  expect a.inverse(400).stored() == 400
+
+  message = "{a.inverse(399)}" catch problem { "{problem}" }
+  expect message
+    == "the inverse is blocked: expanding sum(kronecker(dense 4x4, dense 5x5), "
+      + "diagonal 20), since no identity inverts it, needs 400 numbers, and the limit is 399"
+  expect a.estimate_solve(399) fails TooLarge { operation: :solution, needed: 400, .. }
+}
+
+test "only a square matrix is solved, and only for a vector of its size" {
+  expect Matrix<F64>.zero(2, 3).inverse(no_limit) fails BadShape { .. }
+  expect Matrix<F64>.zero(2, 3).solve([1.0, 1.0], no_limit) fails BadShape { .. }
+  expect Matrix<F64>.identity(2).solve([1.0], no_limit) fails BadShape { .. }
+}
