@@ -6,11 +6,12 @@
 import ../scalar { Field }
 import ./apply { expand }
 import ./budget { Budget, area }
-import ./form { Form }
+import ./form { Form, Update }
 import ./grid { Grid }
 import ./lu { Lu }
+import ./patching { patch_diagonal }
 import ./problems { Singular, TooLarge }
-import ./solver { Solver }
+import ./solver { Solver, Woodbury }
 
 pub fn factor<T: Field>(form: Form<T>, edit budget: Budget) -> Solver<T> fails Singular | TooLarge {
   require form.rows == form.columns
@@ -38,10 +39,28 @@ pub fn factor<T: Field>(form: Form<T>, edit budget: Budget) -> Solver<T> fails S
     :product(factors) if factors.all(each => each.columns == size) => {
       Solver<T>.new(size, :product(factors.map(each => factor(each, edit budget))))
     }
+    :sum(_) if form.as_update() is some(update) => {
+      by_woodbury(patch_diagonal(update, edit budget), edit budget)
+        else factor_in_full(form, "its main part can't be a pivot", edit budget)
+    }
     :low_rank(_, _) | :product(_) | :sum(_) | :blocks(_) => {
       factor_in_full(form, "no identity inverts it", edit budget)
     }
   }
+}
+
+// Returns none if the base is singular, which the sum needn't be.
+fn by_woodbury<T: Field>(update: Update<T>, edit budget: Budget) -> Solver<T>? {
+  base = factor(update.base, edit budget) catch Singular(_) { return none }
+  z = base.solve(update.tall, edit budget)
+  core = expand(Form<T>.unit(z.columns), edit budget)
+    .plus(update.wide.times(z, edit budget), edit budget)
+  Solver<T>.new(base.size, :woodbury(Woodbury {
+    base,
+    z,
+    wide: update.wide,
+    core: Lu.of(core, edit budget),
+  }))
 }
 
 // A dry run supposes that every pivot can be used.

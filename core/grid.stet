@@ -124,6 +124,14 @@ pub fn Grid.plus(self, other: Grid<T>, edit budget: Budget) -> Grid<T> {
   })
 }
 
+pub fn Grid.minus(self, other: Grid<T>, edit budget: Budget) -> Grid<T> {
+  require @rows == other.rows, @columns == other.columns
+
+  Grid.tabulate(@rows, @columns, "subtracting into", 1, edit budget, (i, j) => {
+    @at(i, j).sub(other.at(i, j))
+  })
+}
+
 // Multiplies each row by the matching entry of a column.
 pub fn Grid.rows_scaled(self, factors: Grid<T>, edit budget: Budget) -> Grid<T> {
   require factors.rows == @rows

@@ -1,12 +1,13 @@
 // A square matrix that's been taken apart for solving. factoring.stet chooses how.
 
 import ../scalar { Field }
-import ./apply { expand, settle }
+import ./apply { apply, expand, settle }
 import ./budget { Budget }
 import ./form { Form }
 import ./grid { Grid }
 import ./lu { Lu }
 import ./problems { TooLarge }
+import ./sums { add, negate }
 
 pub data Solver<T: Field> { size: Size, method: Frozen<Method<T>> }
 
@@ -16,6 +17,11 @@ pub type Method<T: Field> =
   | dense(Lu<T>)
   | kronecker(Solver<T>, Solver<T>)
   | product(List<Solver<T>>)
+  | woodbury(Woodbury<T>)
+
+// For B + UW, where U is tall and W is wide. With Z = B⁻¹U and the small core I + WZ, the inverse
+// is B⁻¹ - Z core⁻¹ W B⁻¹.
+pub data Woodbury<T: Field> { base: Solver<T>, z: Grid<T>, wide: Grid<T>, core: Lu<T> }
 
 pub fn Solver.new(size: Size, take method: Method<T>) -> Solver<T> {
   Solver { size, method: Frozen.of(method) }
@@ -40,6 +46,11 @@ pub fn Solver.solve(self, b: Grid<T>, edit budget: Budget) -> Grid<T> fails TooL
       for factor in factors { x = factor.solve(x, edit budget) }
       x
     }
+    :woodbury(w) => {
+      y = w.base.solve(b, edit budget)
+      weights = w.core.solve(w.wide.times(y, edit budget), edit budget)
+      y.minus(w.z.times(weights, edit budget), edit budget)
+    }
   }
 }
 
@@ -52,6 +63,12 @@ pub fn Solver.inverse(self, edit budget: Budget) -> Form<T> fails TooLarge {
     :kronecker(pattern, tile) =>
       Form.kronecker(pattern.inverse(edit budget), tile.inverse(edit budget))
     :product(factors) => Form.product(factors.reversed().map(factor => factor.inverse(edit budget)))
+    :woodbury(w) => {
+      base = w.base.inverse(edit budget)
+      wide = apply(base.transposed(), w.wide.transposed(), edit budget).transposed()
+      correction = Form.low_rank(w.z, w.core.solve(wide, edit budget))
+      add(base, negate(correction, edit budget), edit budget)
+    }
   }
 
   settle(inverse, edit budget)

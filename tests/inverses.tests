@@ -3,7 +3,7 @@ import ../rational { Rational }
 import ../scalar { Field }
 import ../structured { BadShape, Matrix, Singular, TooLarge }
 import ./samples {
-  Sample, Tiny, Wide, any_size, dense, diagonal, no_limit, numbers, repeatedly, sample,
+  Sample, Tiny, Wide, any_size, dense, diagonal, low_rank, no_limit, numbers, repeatedly, sample,
 }
 
 fn check_against_full<T: Field>(a: Sample<T>, edit rng: Rng) {
@@ -58,4 +58,28 @@ test "only a square matrix is solved, and only for a vector of its size" {
   expect Matrix<F64>.zero(2, 3).inverse(no_limit) fails BadShape { .. }
   expect Matrix<F64>.zero(2, 3).solve([1.0, 1.0], no_limit) fails BadShape { .. }
   expect Matrix<F64>.identity(2).solve([1.0], no_limit) fails BadShape { .. }
+}
+
+test "anything plus a low-rank correction is solved as the full matrix is" (seed: u64) {
+  repeatedly(seed, (edit rng) => {
+    check_against_full(diagonal<Tiny>(8, edit rng).plus(low_rank<Tiny>(8, 8, edit rng)), edit rng)
+    check_against_full(
+      sample<Tiny>(12, 12, 1, edit rng).plus(low_rank<Tiny>(12, 12, edit rng)),
+      edit rng,
+    )
+  })
+}
+
+test "the inverse of a diagonal plus a correction is another, even with a zero on the diagonal" {
+  ones = List.filled(1000, Wide.new(1))
+  correction = Matrix.low_rank([ones], [ones])
+  a = Matrix.diagonal(ones).plus(correction, 3000)
+  expect "{a.inverse(3000)}" == "sum(diagonal 1000, rank-1 1000x1000)"
+
+  one_zero = Matrix.diagonal(List.filled_by(1000, i => Wide.new(i))).plus(correction, 3000)
+  expect "{one_zero.inverse(5000)}" == "sum(diagonal 1000, rank-2 1000x1000)"
+  expect one_zero.apply(one_zero.solve(ones, 2000), 1000) == ones
+
+  two_zeros = Matrix.diagonal(List.filled_by(1000, i => Wide.new(i / 2))).plus(correction, 3000)
+  expect two_zeros.solve(ones, 1000) fails Singular {}
 }
