@@ -6,12 +6,15 @@
 import ../scalar { Field }
 import ./apply { expand }
 import ./budget { Budget, area }
-import ./form { Form, Update }
+import ./cutting { cut }
+import ./form { Blocks, Form, Update }
 import ./grid { Grid }
 import ./lu { Lu }
 import ./patching { patch_diagonal }
 import ./problems { Singular, TooLarge }
-import ./solver { Solver, Woodbury }
+import ./products { multiply }
+import ./solver { Schur, Solver, Swaps, Woodbury }
+import ./sums { add, negate }
 
 pub fn factor<T: Field>(form: Form<T>, edit budget: Budget) -> Solver<T> fails Singular | TooLarge {
   require form.rows == form.columns
@@ -43,7 +46,9 @@ pub fn factor<T: Field>(form: Form<T>, edit budget: Budget) -> Solver<T> fails S
       by_woodbury(patch_diagonal(update, edit budget), edit budget)
         else factor_in_full(form, "its main part can't be a pivot", edit budget)
     }
-    :low_rank(_, _) | :product(_) | :sum(_) | :blocks(_) => {
+    :blocks(m) => by_blocks(form, m, edit budget)
+      else factor_in_full(form, "none of its blocks can be a pivot", edit budget)
+    :low_rank(_, _) | :product(_) | :sum(_) => {
       factor_in_full(form, "no identity inverts it", edit budget)
     }
   }
@@ -61,6 +66,57 @@ fn by_woodbury<T: Field>(update: Update<T>, edit budget: Budget) -> Solver<T>? {
     wide: update.wide,
     core: Lu.of(core, edit budget),
   }))
+}
+
+// Tries each square block as the pivot. Returns none if none will do.
+fn by_blocks<T: Field>(form: Form<T>, given: Blocks<T>, edit budget: Budget) -> Solver<T>? {
+  // Rows with this many zeros in common can't be independent.
+  size = form.rows
+  if [given.a, given.b, given.c, given.d].any(
+    block => block.is_zero() and block.rows + block.columns > size
+  ) {
+    fail Singular {}
+  }
+
+  blocks = if pivot_choices(given).is_empty() {
+    at = if 0 < given.a.rows < size { given.a.rows } else { given.a.columns }
+    try cut(form, at, at)
+  } else {
+    given
+  }
+
+  for swaps in pivot_choices(blocks) {
+    m = blocks.swapped(swaps.rows, swaps.columns)
+    pivot = factor(m.a, edit budget) catch Singular(singular) {
+      // A triangular matrix is singular if a block on its diagonal is.
+      if m.b.is_zero() { fail singular }
+      continue
+    }
+
+    x = pivot.solve_form(m.b, edit budget)
+    rest = add(m.d, negate(multiply(m.c, x, edit budget), edit budget), edit budget)
+    complement = factor(rest, edit budget)
+    return Solver<T>.new(size, :schur(Schur { swaps, pivot, x, c: m.c, complement }))
+  }
+
+  none
+}
+
+// A triangular layout comes first, since its complement is free. Then come the largest pivots,
+// which leave the smallest complements, and of those the ones that hold the fewest numbers.
+fn pivot_choices<T: Field>(blocks: Blocks<T>) -> List<Swaps> {
+  var choices = List<Swaps>()
+  for rows in [false, true] {
+    for columns in [false, true] {
+      m = blocks.swapped(rows, columns)
+      if m.a.rows == m.a.columns and m.a.rows > 0 { choices.push(Swaps { rows, columns }) }
+    }
+  }
+
+  choices.sorted_by(swaps => {
+    m = blocks.swapped(swaps.rows, swaps.columns)
+    (not m.b.is_zero(), -m.a.rows, m.a.stored)
+  })
 }
 
 // A dry run supposes that every pivot can be used.

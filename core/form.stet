@@ -18,6 +18,12 @@ pub type Kind<T: Scalar> =
 // the zeros around a block diagonal take almost no room.
 pub data Blocks<T: Scalar> { a: Form<T>, b: Form<T>, c: Form<T>, d: Form<T> }
 
+// Exchanges the two rows of blocks, the two columns, or both.
+pub fn Blocks.swapped(self, rows: Bool, columns: Bool) -> Blocks<T> {
+  m = if rows { Blocks { a: @c, b: @d, c: @a, d: @b } } else { self }
+  if columns { Blocks { a: m.b, b: m.a, c: m.d, d: m.c } } else { m }
+}
+
 // `stored` counts the numbers that it holds, and counts a shared part each time that it appears.
 pub type Form<T: Scalar> {
   pub readonly rows: Size,

@@ -3,10 +3,11 @@
 import ../scalar { Field }
 import ./apply { apply, expand, settle }
 import ./budget { Budget }
-import ./form { Form }
+import ./form { Blocks, Form }
 import ./grid { Grid }
 import ./lu { Lu }
 import ./problems { TooLarge }
+import ./products { multiply }
 import ./sums { add, negate }
 
 pub data Solver<T: Field> { size: Size, method: Frozen<Method<T>> }
@@ -18,10 +19,24 @@ pub type Method<T: Field> =
   | kronecker(Solver<T>, Solver<T>)
   | product(List<Solver<T>>)
   | woodbury(Woodbury<T>)
+  | schur(Schur<T>)
 
 // For B + UW, where U is tall and W is wide. With Z = B⁻¹U and the small core I + WZ, the inverse
 // is B⁻¹ - Z core⁻¹ W B⁻¹.
 pub data Woodbury<T: Field> { base: Solver<T>, z: Grid<T>, wide: Grid<T>, core: Lu<T> }
+
+// The exchanges of blocks that bring the pivot to the top left.
+pub data Swaps { rows: Bool, columns: Bool }
+
+// For blocks that are [[A, B], [C, D]] after the swaps. A is the pivot, X is A⁻¹B, and the
+// complement is D - CX.
+pub data Schur<T: Field> {
+  swaps: Swaps,
+  pivot: Solver<T>,
+  x: Form<T>,
+  c: Form<T>,
+  complement: Solver<T>,
+}
 
 pub fn Solver.new(size: Size, take method: Method<T>) -> Solver<T> {
   Solver { size, method: Frozen.of(method) }
@@ -51,6 +66,7 @@ pub fn Solver.solve(self, b: Grid<T>, edit budget: Budget) -> Grid<T> fails TooL
       weights = w.core.solve(w.wide.times(y, edit budget), edit budget)
       y.minus(w.z.times(weights, edit budget), edit budget)
     }
+    :schur(s) => s.solve(b, edit budget)
   }
 }
 
@@ -69,9 +85,49 @@ pub fn Solver.inverse(self, edit budget: Budget) -> Form<T> fails TooLarge {
       correction = Form.low_rank(w.z, w.core.solve(wide, edit budget))
       add(base, negate(correction, edit budget), edit budget)
     }
+    :schur(s) => s.inverse(edit budget)
   }
 
   settle(inverse, edit budget)
+}
+
+// Returns the inverse times a form. It only works out the inverse if the form has no columns of
+// numbers to solve for.
+pub fn Solver.solve_form(self, b: Form<T>, edit budget: Budget) -> Form<T> fails TooLarge {
+  match b.kind() {
+    :zero => b
+    :dense(grid) => Form.dense(@solve(grid, edit budget))
+    :low_rank(tall, wide) => Form.low_rank(@solve(tall, edit budget), wide)
+    else => multiply(@inverse(edit budget), b, edit budget)
+  }
+}
+
+fn Schur.solve(self, b: Grid<T>, edit budget: Budget) -> Grid<T> {
+  (p, q) = (@pivot.size, @complement.size)
+  upper = b.row_range(if @swaps.rows { q } else { 0 }, p)
+  lower = b.row_range(if @swaps.rows { 0 } else { p }, q)
+  y = @pivot.solve(upper, edit budget)
+  second = @complement.solve(minus_product(lower, @c, y, edit budget), edit budget)
+  first = minus_product(y, @x, second, edit budget)
+  if @swaps.columns { second.above(first, edit budget) } else { first.above(second, edit budget) }
+}
+
+fn minus_product<T: Field>(y: Grid<T>, form: Form<T>, x: Grid<T>, edit budget: Budget) -> Grid<T> {
+  if form.is_zero() { y } else { y.minus(apply(form, x, edit budget), edit budget) }
+}
+
+// With P and Q the inverses of the pivot and the complement, it's [[P + XQCP, -XQ], [-QCP, Q]].
+fn Schur.inverse(self, edit budget: Budget) -> Form<T> {
+  p = @pivot.inverse(edit budget)
+  q = @complement.inverse(edit budget)
+  minus_x = negate(@x, edit budget)
+  c = multiply(q, multiply(negate(@c, edit budget), p, edit budget), edit budget)
+  a = add(p, multiply(minus_x, c, edit budget), edit budget)
+  swapped = Blocks { a, b: multiply(minus_x, q, edit budget), c, d: q }
+
+  // A matrix's rows are its inverse's columns.
+  m = swapped.swapped(rows: @swaps.columns, columns: @swaps.rows)
+  Form.blocks(m.a, m.b, m.c, m.d)
 }
 
 fn rows_divided<T: Field>(grid: Grid<T>, divisors: Grid<T>, edit budget: Budget) -> Grid<T> {

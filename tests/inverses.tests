@@ -3,7 +3,8 @@ import ../rational { Rational }
 import ../scalar { Field }
 import ../structured { BadShape, Matrix, Singular, TooLarge }
 import ./samples {
-  Sample, Tiny, Wide, any_size, dense, diagonal, low_rank, no_limit, numbers, repeatedly, sample,
+  Sample, Tiny, Wide, any_size, blocks, dense, diagonal, low_rank, no_limit, numbers, repeatedly,
+  sample,
 }
 
 fn check_against_full<T: Field>(a: Sample<T>, edit rng: Rng) {
@@ -82,4 +83,41 @@ test "the inverse of a diagonal plus a correction is another, even with a zero o
 
   two_zeros = Matrix.diagonal(List.filled_by(1000, i => Wide.new(i / 2))).plus(correction, 3000)
   expect two_zeros.solve(ones, 1000) fails Singular {}
+}
+
+test "block matrices are solved as full ones are, whichever blocks are singular" (seed: u64) {
+  repeatedly(seed, (edit rng) => {
+    size = 1 + any_size(edit rng)
+    check_against_full(blocks<Tiny>(size, size, 1, edit rng), edit rng)
+    check_against_full(blocks<Wide>(size, size, 1, edit rng), edit rng)
+  })
+}
+
+test "a pivot is found in any corner" {
+  var rng = random.new(1)
+  d = diagonal<Wide>(4, edit rng).matrix
+  o = Matrix<Wide>.zero(4, 4)
+  expect "{Matrix.blocks([[o, d], [d, o]]).inverse(8)}" == "blocks({o}, {d}, {d}, {o})"
+  expect "{Matrix.blocks([[o, d], [d, d]]).inverse(12)}" == "blocks({d}, {d}, {d}, {o})"
+  expect "{Matrix.blocks([[d, d], [o, d]]).inverse(12)}" == "blocks({d}, {d}, {o}, {d})"
+  expect Matrix.blocks([[d, d], [o, o]]).inverse(12) fails Singular {}
+}
+
+test "a diagonal with a border is inverted through a small complement" {
+  ones = List.filled(1000, Wide.new(1))
+  border = Matrix.dense([ones])
+  a = Matrix.blocks([
+    [Matrix<Wide>.zero(1, 1), border],
+    [border.transposed(), Matrix.diagonal(ones)],
+  ])
+  expect "{a.inverse(5001)}"
+    == "blocks(dense 1x1, dense 1x1000, dense 1000x1, sum(diagonal 1000, rank-1 1000x1000))"
+}
+
+test "a matrix whose blocks are all singular can still be invertible" {
+  first = Matrix.diagonal([Rational(1), Rational(0)].list())
+  second = Matrix.diagonal([Rational(0), Rational(1)].list())
+  a = Matrix.blocks([[first, second], [second, first]])
+  expect a.inverse(16).to_rows(16) == a.to_rows(16)
+  expect a.inverse(15) fails TooLarge { operation: :inverse, needed: 16, .. }
 }
