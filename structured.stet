@@ -9,6 +9,7 @@ pub module
 import ./core/apply { apply, expand }
 import ./core/budget { Budget, area }
 import ./core/chain { cheapest_grouping, multiply_grouped }
+import ./core/determinant as determinants
 import ./core/factoring { factor }
 import ./core/form { Form }
 import ./core/grid { Grid }
@@ -22,6 +23,8 @@ pub type Operation = problems.Operation
 pub type TooLarge = problems.TooLarge
 pub type BadShape = problems.BadShape
 pub type Singular = problems.Singular
+pub type OutOfRange = problems.OutOfRange
+pub type LogDeterminant<T: Field> = determinants.LogDeterminant<T>
 
 // What a call will cost: how many scalars it adds, subtracts, multiplies or divides, the most
 // numbers that it holds in one matrix or array, and the structure of its result.
@@ -156,6 +159,19 @@ pub fn Matrix.solve<T: Field>(self, b: [T], limit: Size) -> List<T>
   entries_of(factor(square, edit budget).solve(@column_of(b, edit budget), edit budget))
 }
 
+// Only a floating-point type fails with OutOfRange.
+pub fn Matrix.determinant<T: Field>(self, limit: Size) -> T fails BadShape | OutOfRange | TooLarge {
+  var budget = Budget.new(:determinant, limit)
+  determinants.determinant(@square(), edit budget).number()
+}
+
+// The determinant as a sign and a natural logarithm, since a large matrix's seldom fits in a float.
+pub fn Matrix.log_determinant<T: Field + Float>(self, limit: Size) -> LogDeterminant<T>
+    fails BadShape | TooLarge {
+  var budget = Budget.new(:determinant, limit)
+  determinants.determinant(@square(), edit budget).logarithm()
+}
+
 // Writes the matrix out in full.
 pub fn Matrix.to_rows(self, limit: Size) -> List<List<T>> fails TooLarge {
   var budget = Budget.new(:expansion, limit)
@@ -211,6 +227,14 @@ pub fn Matrix.estimate_solve<T: Field>(self, limit: Size) -> Estimate
     fails BadShape | Singular | TooLarge {
   estimate(:solution, limit, (edit budget) => {
     Form.dense(factor(@square(), edit budget).solve(@column_of([], edit budget), edit budget))
+  })
+}
+
+pub fn Matrix.estimate_determinant<T: Field>(self, limit: Size) -> Estimate
+    fails BadShape | TooLarge {
+  estimate(:determinant, limit, (edit budget) => {
+    _ = determinants.determinant(@square(), edit budget)
+    Form.dense(Grid<T>.blank(1, 1))
   })
 }
 

@@ -109,6 +109,13 @@ pub fn Grid.column_range(self, first: Size, count: Size) -> Grid<T> {
   @transposed().row_range(first, count).transposed()
 }
 
+// Views a square grid's diagonal as a column.
+pub fn Grid.diagonal(self) -> Grid<T> {
+  require @rows == @columns
+
+  Grid { ..self, columns: 1, row_step: @row_step + @column_step }
+}
+
 // Views a single number as a column of copies.
 pub fn Grid.repeated(self, count: Size) -> Grid<T> {
   require @rows == 1

@@ -68,6 +68,8 @@ fn subtract_rows<T: Field>(
   }
 }
 
+pub fn Lu.pivots(self) -> Grid<T> { @factors.diagonal() }
+
 pub fn Lu.solve(self, b: Grid<T>, edit budget: Budget) -> Grid<T> fails TooLarge {
   require b.rows == @factors.rows
 

@@ -34,3 +34,12 @@ pub data Singular {}
 pub Singular is Shown {
   fn text(self) -> Text { "the matrix is singular" }
 }
+
+// A determinant is too large or too small for its floating-point type.
+pub data OutOfRange {}
+
+pub OutOfRange is Shown {
+  fn text(self) -> Text {
+    "the determinant doesn't fit in a float, so use log_determinant"
+  }
+}

@@ -9,7 +9,9 @@ import ./samples {
 
 fn check_against_full<T: Field>(a: Sample<T>, edit rng: Rng) {
   b = numbers<T>(a.full.rows, edit rng)
-  (_, inverse) = a.full.eliminated()
+  (determinant, inverse) = a.full.eliminated()
+  expect a.matrix.determinant(no_limit) == determinant
+
   full = inverse else {
     expect a.matrix.inverse(no_limit) fails Singular {}
     expect a.matrix.solve(b, no_limit) fails Singular {}
@@ -57,6 +59,7 @@ test "an inverse that no identity gives is blocked by name" {
 
 test "only a square matrix is solved, and only for a vector of its size" {
   expect Matrix<F64>.zero(2, 3).inverse(no_limit) fails BadShape { .. }
+  expect Matrix<F64>.zero(2, 3).determinant(no_limit) fails BadShape { .. }
   expect Matrix<F64>.zero(2, 3).solve([1.0, 1.0], no_limit) fails BadShape { .. }
   expect Matrix<F64>.identity(2).solve([1.0], no_limit) fails BadShape { .. }
 }

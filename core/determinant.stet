@@ -1,0 +1,135 @@
+// Determinants, which are read from the parts that solve a matrix.
+
+import ../scalar { Field }
+import ./budget { Budget }
+import ./factoring { factor }
+import ./form { Form }
+import ./grid { Grid }
+import ./lu { Lu }
+import ./problems { OutOfRange, Singular, TooLarge }
+import ./solver { Solver }
+
+// A power of two, so scaling by it is exact. Its square fits easily in an F32.
+const radix = 65_536
+
+// The mantissa times the radix to the exponent. A product of a million floats would otherwise
+// overflow on the way to an ordinary answer. An exact type's exponent is always 0.
+pub type Scaled<T: Field> { mantissa: T, exponent: i128 = 0 }
+
+fn Scaled.new(take number: T, exponent: i128 = 0) -> Scaled<T> {
+  var scaled = Scaled { mantissa: number, exponent }
+  if T.epsilon == 0.0 or not is_ordinary(scaled.mantissa) { return scaled }
+
+  while scaled.mantissa.magnitude() > F64(radix) { scaled.raise_exponent() }
+  while scaled.mantissa.magnitude() < 1.0 / F64(radix) { scaled.lower_exponent() }
+  scaled
+}
+
+fn Scaled.raise_exponent(edit self) {
+  @mantissa = @mantissa.div(T.from_int(radix))
+  @exponent += 1
+}
+
+fn Scaled.lower_exponent(edit self) {
+  @mantissa = @mantissa.mul(T.from_int(radix))
+  @exponent -= 1
+}
+
+fn is_ordinary<T: Field>(number: T) -> Bool {
+  not number.is_zero() and number.magnitude().is_finite()
+}
+
+pub fn Scaled.number(self) -> T fails OutOfRange {
+  if not is_ordinary(@mantissa) { return @mantissa }
+
+  var scaled = self
+  while scaled.exponent != 0 {
+    if scaled.exponent > 0 { scaled.lower_exponent() } else { scaled.raise_exponent() }
+    if not is_ordinary(scaled.mantissa) { fail OutOfRange {} }
+  }
+
+  scaled.mantissa
+}
+
+// A determinant is `sign` times e to the `log_magnitude`. If it's zero, they're 0 and -infinity.
+pub data LogDeterminant<T: Field> { sign: T, log_magnitude: F64 }
+
+pub fn Scaled.logarithm<T: Field + Float>(self) -> LogDeterminant<T> {
+  magnitude = @mantissa.magnitude()
+  LogDeterminant {
+    sign: if @mantissa.is_zero() { @mantissa } else { @mantissa / T(magnitude) },
+    log_magnitude: magnitude.ln() + F64(@exponent) * F64(radix).ln(),
+  }
+}
+
+fn Scaled.times(self, other: Scaled<T>, edit budget: Budget) -> Scaled<T> {
+  budget.charge(1)
+  if budget.is_dry_run { return self }
+  Scaled.new(@mantissa.mul(other.mantissa), @exponent + other.exponent)
+}
+
+fn Scaled.power(self, n: Size, edit budget: Budget) -> Scaled<T> {
+  require n >= 1
+
+  if n == 1 { return self }
+  root = @power(n / 2, edit budget)
+  square = root.times(root, edit budget)
+  if n % 2 == 0 { square } else { square.times(self, edit budget) }
+}
+
+// Multiplies by -1 to the power `swaps`. That's done even if it's 1, so that a dry run, which
+// swaps nothing, is charged the same.
+fn Scaled.signed(self, swaps: Int, edit budget: Budget) -> Scaled<T> {
+  @times(Scaled { mantissa: T.from_int(if swaps % 2 == 0 { 1 } else { -1 }) }, edit budget)
+}
+
+pub fn determinant<T: Field>(form: Form<T>, edit budget: Budget) -> Scaled<T> fails TooLarge {
+  solver = factor(form, edit budget) catch Singular(_) { return Scaled { mantissa: T.from_int(0) } }
+  of_solver(solver, edit budget)
+}
+
+fn of_solver<T: Field>(solver: Solver<T>, edit budget: Budget) -> Scaled<T> {
+  match solver.method.value {
+    :identity(scale) => product_of(scale, edit budget).power(solver.size, edit budget)
+    :diagonal(entries) => product_of(entries, edit budget)
+    :dense(lu) => of_lu(lu, edit budget)
+    :kronecker(pattern, tile) => {
+      of_pattern = of_solver(pattern, edit budget).power(tile.size, edit budget)
+      of_pattern.times(of_solver(tile, edit budget).power(pattern.size, edit budget), edit budget)
+    }
+    :product(factors) => {
+      var total = of_solver(factors[0], edit budget)
+      for each in factors[1..] {
+        total = total.times(of_solver(each, edit budget), edit budget)
+      }
+
+      total
+    }
+    :woodbury(w) => of_solver(w.base, edit budget).times(of_lu(w.core, edit budget), edit budget)
+    :schur(s) => {
+      // Exchanging two blocks moves each row or column of one past each of the other.
+      is_odd =
+        s.swaps.rows != s.swaps.columns and s.pivot.size % 2 == 1 and s.complement.size % 2 == 1
+      total =
+        of_solver(s.pivot, edit budget).times(of_solver(s.complement, edit budget), edit budget)
+      total.signed(Int(is_odd), edit budget)
+    }
+  }
+}
+
+fn of_lu<T: Field>(lu: Lu<T>, edit budget: Budget) -> Scaled<T> {
+  product_of(lu.pivots(), edit budget).signed(lu.swaps, edit budget)
+}
+
+// Halves are multiplied together, which keeps exact numbers short for as long as possible.
+fn product_of<T: Field>(column: Grid<T>, edit budget: Budget) -> Scaled<T> {
+  if budget.is_dry_run or column.rows == 0 {
+    budget.charge(max(column.rows - 1, 0))
+    return Scaled { mantissa: T.from_int(1) }
+  }
+
+  if column.rows == 1 { return Scaled<T>.new(column.at(0, 0)) }
+  half = column.rows / 2
+  upper = product_of(column.row_range(0, half), edit budget)
+  upper.times(product_of(column.row_range(half, column.rows - half), edit budget), edit budget)
+}
