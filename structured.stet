@@ -16,6 +16,7 @@ import ./core/grid { Grid }
 import ./core/layout
 import ./core/problems
 import ./core/products { multiply }
+import ./core/rounding { solve_refined }
 import ./core/sums
 import ./scalar { Field, Scalar }
 
@@ -153,10 +154,9 @@ pub fn Matrix.inverse<T: Field>(self, limit: Size) -> Matrix<T>
 // Returns the x for which this matrix times x is b.
 pub fn Matrix.solve<T: Field>(self, b: [T], limit: Size) -> List<T>
     fails BadShape | Singular | TooLarge {
-  square = @square()
   @check_takes(b)
   var budget = Budget.new(:solution, limit)
-  entries_of(factor(square, edit budget).solve(@column_of(b, edit budget), edit budget))
+  entries_of(@solved(b, edit budget))
 }
 
 // Only a floating-point type fails with OutOfRange.
@@ -225,9 +225,7 @@ pub fn Matrix.estimate_inverse<T: Field>(self, limit: Size) -> Estimate
 
 pub fn Matrix.estimate_solve<T: Field>(self, limit: Size) -> Estimate
     fails BadShape | Singular | TooLarge {
-  estimate(:solution, limit, (edit budget) => {
-    Form.dense(factor(@square(), edit budget).solve(@column_of([], edit budget), edit budget))
-  })
+  estimate(:solution, limit, (edit budget) => Form.dense(@solved([], edit budget)))
 }
 
 pub fn Matrix.estimate_determinant<T: Field>(self, limit: Size) -> Estimate
@@ -264,6 +262,10 @@ fn factors_of<T: Scalar>(chain: [Matrix<T>]) -> List<Form<T>> {
 
   for at in 1..chain.size { chain[at - 1].check_meets(chain[at]) }
   forms_of(chain)
+}
+
+fn Matrix.solved<T: Field>(self, b: [T], edit budget: Budget) -> Grid<T> {
+  solve_refined(factor(@square(), edit budget), @form, @column_of(b, edit budget), edit budget)
 }
 
 fn Matrix.expanded(self, edit budget: Budget) -> Grid<T> {

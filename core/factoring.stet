@@ -13,6 +13,7 @@ import ./lu { Lu }
 import ./patching { patch_diagonal }
 import ./problems { Singular, TooLarge }
 import ./products { multiply }
+import ./rounding { is_accurate, is_weak_pivot }
 import ./solver { Schur, Solver, Swaps, Woodbury }
 import ./sums { add, negate }
 
@@ -43,7 +44,7 @@ pub fn factor<T: Field>(form: Form<T>, edit budget: Budget) -> Solver<T> fails S
       Solver<T>.new(size, :product(factors.map(each => factor(each, edit budget))))
     }
     :sum(_) if form.as_update() is some(update) => {
-      by_woodbury(patch_diagonal(update, edit budget), edit budget)
+      by_woodbury(form, patch_diagonal(update, edit budget), edit budget)
         else factor_in_full(form, "its main part can't be a pivot", edit budget)
     }
     :blocks(m) => by_blocks(form, m, edit budget)
@@ -54,18 +55,19 @@ pub fn factor<T: Field>(form: Form<T>, edit budget: Budget) -> Solver<T> fails S
   }
 }
 
-// Returns none if the base is singular, which the sum needn't be.
-fn by_woodbury<T: Field>(update: Update<T>, edit budget: Budget) -> Solver<T>? {
+// Returns none if the base is singular or too nearly so, which the sum needn't be.
+fn by_woodbury<T: Field>(form: Form<T>, update: Update<T>, edit budget: Budget) -> Solver<T>? {
   base = factor(update.base, edit budget) catch Singular(_) { return none }
   z = base.solve(update.tall, edit budget)
-  core = expand(Form<T>.unit(z.columns), edit budget)
-    .plus(update.wide.times(z, edit budget), edit budget)
-  Solver<T>.new(base.size, :woodbury(Woodbury {
-    base,
-    z,
-    wide: update.wide,
-    core: Lu.of(core, edit budget),
-  }))
+  identity = expand(Form<T>.unit(z.columns), edit budget)
+  small = identity.plus(update.wide.times(z, edit budget), edit budget)
+  core = Lu.of(small, edit budget) catch Singular(singular) {
+    if is_weak_pivot(base, form, edit budget) { return none }
+    fail singular
+  }
+
+  solver = Solver<T>.new(form.rows, :woodbury(Woodbury { base, z, wide: update.wide, core }))
+  if is_accurate(solver, form, edit budget) { solver } else { none }
 }
 
 // Tries each square block as the pivot. Returns none if none will do.
@@ -95,8 +97,13 @@ fn by_blocks<T: Field>(form: Form<T>, given: Blocks<T>, edit budget: Budget) -> 
 
     x = pivot.solve_form(m.b, edit budget)
     rest = add(m.d, negate(multiply(m.c, x, edit budget), edit budget), edit budget)
-    complement = factor(rest, edit budget)
-    return Solver<T>.new(size, :schur(Schur { swaps, pivot, x, c: m.c, complement }))
+    complement = factor(rest, edit budget) catch Singular(singular) {
+      if not m.b.is_zero() and is_weak_pivot(pivot, form, edit budget) { continue }
+      fail singular
+    }
+
+    solver = Solver<T>.new(size, :schur(Schur { swaps, pivot, x, c: m.c, complement }))
+    if m.b.is_zero() or is_accurate(solver, form, edit budget) { return solver }
   }
 
   none

@@ -1,6 +1,6 @@
 // A diagonal plus a correction of rank k can be invertible with up to k zeros on that diagonal, but
 // Woodbury's identity divides by it. So something is added at each zero, and the correction gains a
-// rank that takes it away again.
+// rank that takes it away again. A float that's nearly zero is treated in the same way.
 
 import ../scalar { Field }
 import ./budget { Budget }
@@ -19,8 +19,7 @@ pub fn patch_diagonal<T: Field>(update: Update<T>, edit budget: Budget) -> Updat
   }
 
   if budget.is_dry_run { return update }
-  rows = rows_where(size, update.tall.columns, row => entries.at(row, 0).is_zero())
-    else fail Singular {}
+  rows = weak_rows(entries, update)
   if rows.is_empty() { return update }
 
   zero = T.from_int(0)
@@ -44,16 +43,36 @@ pub fn patch_diagonal<T: Field>(update: Update<T>, edit budget: Budget) -> Updat
   }
 }
 
-// Returns none if more than `most` rows match.
-fn rows_where(size: Size, most: Size, matches: fn(Size) -> Bool) -> List<Size>? {
-  var rows = List<Size>()
-  for row in 0..size {
-    if not matches(row) { continue }
-    if rows.size == most { return none }
-    rows.push(row)
+// How large a diagonal entry is beside the correction at that place.
+type Strength { row: Size, is_zero: Bool, ratio: F64 }
+
+fn Strength.is_below(self, other: Strength) -> Bool {
+  if @is_zero != other.is_zero { @is_zero } else { @ratio < other.ratio }
+}
+
+// Returns the rows whose entries are zero, or for a float, nearly so. The correction can make up
+// for no more entries than its rank, so an entry only counts if it's far below the next weakest.
+fn weak_rows<T: Field>(entries: Grid<T>, update: Update<T>) -> List<Size> fails Singular {
+  rank = update.tall.columns
+  wide = update.wide.transposed()
+  var weakest = List<Strength>()
+  for row in 0..entries.rows {
+    entry = entries.at(row, 0)
+    correction =
+      largest_in_row(update.tall, row).magnitude() * largest_in_row(wide, row).magnitude()
+    next = Strength { row, is_zero: entry.is_zero(), ratio: entry.magnitude() / correction }
+    if weakest.size > rank and not next.is_below(weakest[rank]) { continue }
+    weakest.insert(weakest.partition_point(each => not next.is_below(each)), next)
+    weakest.truncate(rank + 1)
   }
 
-  rows
+  var threshold = T.epsilon.sqrt().sqrt()
+  if weakest.get(rank) is some(first_too_many) {
+    if first_too_many.is_zero { fail Singular {} }
+    threshold *= min(first_too_many.ratio, 1.0)
+  }
+
+  weakest.filter(each => each.is_zero or each.ratio < threshold).map(each => each.row)
 }
 
 // Any nonzero number would do for an exact type. One about as large as the correction is at that
@@ -63,7 +82,7 @@ fn patch_for<T: Field>(update: Update<T>, row: Size) -> T {
   if patch.is_zero() { T.from_int(1) } else { patch }
 }
 
-fn largest_in_row<T: Field>(grid: Grid<T>, row: Size) -> T {
+fn largest_in_row<T: Field>(grid: Grid<T>, row: Size) -> read T {
   var at = 0
   for column in 1..grid.columns {
     if grid.at(row, column).magnitude() > grid.at(row, at).magnitude() { at = column }

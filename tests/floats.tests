@@ -1,5 +1,7 @@
-import ../structured { Matrix, OutOfRange }
-import ./samples { no_limit }
+import random
+import ../rational { Rational }
+import ../structured { Matrix, OutOfRange, Singular, TooLarge }
+import ./samples { no_limit, sample }
 
 fn is_close(x: F64, expected: F64) -> Bool { (x - expected).abs() <= 1e-12 * expected.abs() }
 
@@ -25,4 +27,88 @@ test "a singular matrix's determinant is zero" {
   expect a.determinant(no_limit) == 0.0
   expect a.log_determinant(no_limit).sign == 0.0
   expect a.log_determinant(no_limit).log_magnitude == -F64.infinity()
+}
+
+fn largest(xs: [F64]) -> F64 { xs.map(x => x.abs()).max() else 0.0 }
+
+// Solves for a known answer by `solve` and by `inverse`, neither of which may exceed the limit.
+fn check_recovers(a: Matrix<F64>, limit: Size) {
+  x = List.filled_by(a.rows(), i => F64(i % 7 + 1))
+  b = a.apply(x, limit)
+  for i, found in a.solve(b, limit) { expect (found - x[i]).abs() <= 1e-10 }
+  for i, found in a.inverse(limit).apply(b, limit) { expect (found - x[i]).abs() <= 1e-6 }
+}
+
+test "a tiny entry on the diagonal doesn't spoil a well-conditioned sum" {
+  tiny = 10.0.powi(-each(0..40))
+  d = Matrix.diagonal(List.filled_by(50, i => if i == 3 { tiny } else { 1.0 }))
+  u = List.filled_by(50, i => 1.0 / F64(i + 1))
+  a = d.plus(Matrix.low_rank([u], [u]), 150)
+  check_recovers(a, 250)
+
+  // That's the matrix determinant lemma, multiplied through by the tiny entry.
+  expected = tiny * (1.0 + u.sum(x => x * x) - u[3] * u[3]) + u[3] * u[3]
+  expect is_close(a.determinant(250), expected)
+}
+
+test "a tiny block isn't used as a pivot" {
+  one = Matrix<F64>.identity(20)
+  tiny = one.scaled(10.0.powi(-each(1..40)), 1)
+  d = Matrix.diagonal(List.filled_by(20, i => 1.0 + F64(i) / 7.0))
+  check_recovers(Matrix.blocks([[tiny, d], [d, d]]), 80)
+}
+
+test "a base that rounding would spoil is written out, or else blocks the call" {
+  base = Matrix.kronecker(Matrix<F64>.diagonal([1.0, 1e-30]), Matrix<F64>.diagonal([1.0, 2.0, 3.0]))
+  padded = Matrix.block_diagonal([base, Matrix<F64>.identity(30)])
+  vectors = List.filled_by(3, k => List.filled_by(36, i => if i == k + 3 {
+    1.0
+  } else if i < 6 {
+    1.0 / F64(i + k + 2)
+  } else {
+    0.0
+  }))
+
+  a = padded.plus(Matrix.low_rank(vectors, vectors), no_limit)
+  check_recovers(a, 36 * 36)
+  expect a.inverse(36 * 36 - 1) fails TooLarge { needed: 1296, .. }
+}
+
+test "a sum that's plainly singular is called so without being written out" {
+  first = List.filled_by(100, i => if i == 0 { 1.0 } else { 0.0 })
+  a = Matrix<F64>.identity(100).minus(Matrix.low_rank([first], [first]), 201)
+  expect a.inverse(201) fails Singular {}
+}
+
+test "a NaN in the matrix comes out in the answer" {
+  ones = List.filled(100, 1.0)
+  d = Matrix.diagonal(List.filled_by(100, i => if i == 5 { 0.0 / 0.0 } else { 1.0 }))
+  a = d.plus(Matrix.low_rank([ones], [ones]), 300)
+  expect a.solve(ones, 300)[0].is_nan() and a.determinant(300).is_nan()
+}
+
+test "floats solve any well-conditioned matrix as fractions do" (seed: u64) {
+  // The same seed gives the same matrix of whole numbers in both types.
+  var rng = random.new(seed), same = random.new(seed)
+  a = sample<F64>(8, 8, 2, edit rng)
+  exact = sample<Rational>(8, 8, 2, edit same)
+  (determinant, some(inverse)) = exact.full.eliminated() else return
+  entries = inverse.cells.flat_map(row => row.map(x => x.to_float() else panic("it's small")))
+  condition = largest(entries) * largest(a.full.cells.flat_map(row => row))
+  if condition > 1e4 { return }
+
+  check_recovers(a.matrix, no_limit)
+  expected = determinant.to_float() else panic("it's small")
+  expect (a.matrix.determinant(no_limit) / expected - 1.0).abs() <= 1e-6
+}
+
+test "a matrix isn't called singular because a tiny pivot swamped its complement" {
+  weak = Matrix.block_diagonal([Matrix<F64>.diagonal([1e-30]), Matrix<F64>.identity(19)])
+  vectors =
+    List.filled_by(2, k => List.filled_by(20, i => if i == 0 or i == k + 1 { 1.0 } else { 0.0 }))
+  check_recovers(weak.plus(Matrix.low_rank(vectors, vectors), no_limit), no_limit)
+
+  border = Matrix.dense(vectors)
+  corner = Matrix<F64>.identity(2).scaled(3.0, 1)
+  check_recovers(Matrix.blocks([[weak, border.transposed()], [border, corner]]), no_limit)
 }

@@ -1,0 +1,87 @@
+// Keeps a shortcut from spoiling a floating-point answer.
+//
+// Woodbury's identity and a Schur complement divide by one part of a matrix. If that part is nearly
+// singular, they can lose every digit of a well-conditioned problem. So each is tried on a probe
+// vector before it's trusted. Exact types skip all of this.
+
+import random
+import ../scalar { Field }
+import ./apply { apply }
+import ./budget { Budget }
+import ./form { Form }
+import ./grid { Grid }
+import ./problems { TooLarge }
+import ./solver { Solver }
+
+// A shortcut may lose up to half of the digits, which one round of refinement wins back.
+fn tolerance<T: Field>() -> F64 { T.epsilon.sqrt() }
+
+// Whether the solver's backward error on the probe is within the tolerance.
+pub fn is_accurate<T: Field>(solver: Solver<T>, form: Form<T>, edit budget: Budget) -> Bool
+    fails TooLarge {
+  if T.epsilon == 0.0 { return true }
+
+  b = probe<T>(form.rows, edit budget)
+  image = apply(form, b, edit budget)
+  x = solver.solve(b, edit budget)
+  error = residual(form, x, b, edit budget)
+
+  // An infinity or a NaN in the matrix itself isn't the shortcut's fault.
+  if budget.is_dry_run or not norm(image).is_finite() { return true }
+  norm(error) / (norm(image) / norm(b) * norm(x) + norm(b)) <= tolerance<T>()
+}
+
+// Whether the pivot is so near to singular, beside the whole, that rounding alone could have made
+// its complement singular.
+pub fn is_weak_pivot<T: Field>(pivot: Solver<T>, whole: Form<T>, edit budget: Budget) -> Bool
+    fails TooLarge {
+  if T.epsilon == 0.0 or budget.is_dry_run { return false }
+
+  b = probe<T>(whole.rows, edit budget)
+  stretch = norm(apply(whole, b, edit budget)) / norm(b)
+  growth = stretch * norm(pivot.solve(b.row_range(0, pivot.size), edit budget)) / norm(b)
+  not (growth * tolerance<T>() <= 1.0)
+}
+
+// Solves for b, and then for what that left over if a shortcut may have lost digits.
+pub fn solve_refined<T: Field>(
+  solver: Solver<T>,
+  form: Form<T>,
+  b: Grid<T>,
+  edit budget: Budget,
+) -> Grid<T> fails TooLarge {
+  x = solver.solve(b, edit budget)
+  if T.epsilon == 0.0 or not may_lose_digits(solver) { return x }
+  x.plus(solver.solve(residual(form, x, b, edit budget), edit budget), edit budget)
+}
+
+fn may_lose_digits<T: Field>(solver: Solver<T>) -> Bool {
+  match solver.method.value {
+    :identity(_) | :diagonal(_) | :dense(_) => false
+    :kronecker(pattern, tile) => may_lose_digits(pattern) or may_lose_digits(tile)
+    :product(factors) => factors.any(factor => may_lose_digits(factor))
+    :woodbury(_) => true
+    :schur(s) => not s.x.is_zero() or may_lose_digits(s.pivot) or may_lose_digits(s.complement)
+  }
+}
+
+fn residual<T: Field>(form: Form<T>, x: Grid<T>, b: Grid<T>, edit budget: Budget) -> Grid<T> {
+  b.minus(apply(form, x, edit budget), edit budget)
+}
+
+// The entries follow no pattern that a matrix is likely to share, and are the same on every run.
+fn probe<T: Field>(size: Size, edit budget: Budget) -> Grid<T> {
+  var rng = random.new(1)
+  Grid.tabulate(size, 1, "probing with", 0, edit budget, (_, _) => T.from_int(1 + rng.below(1024)))
+}
+
+// The largest magnitude in a column, or NaN if it has one.
+fn norm<T: Field>(column: Grid<T>) -> F64 {
+  var largest = 0.0
+  for row in 0..column.rows {
+    magnitude = column.at(row, 0).magnitude()
+    if magnitude > largest or magnitude.is_nan() { largest = magnitude }
+  }
+
+  largest
+}
