@@ -62,3 +62,15 @@ test "a matrix whose rows can't be counted is refused" {
   expect Matrix.block_diagonal([huge, huge]) fails BadShape { .. }
   expect Matrix.blocks([[huge, huge]]) fails BadShape { .. }
 }
+
+test "no rows, vectors or blocks make an empty matrix" {
+  empty = each(
+    Matrix<F64>.dense([]),
+    Matrix<F64>.low_rank([], []),
+    Matrix<F64>.blocks([]),
+    Matrix<F64>.blocks([[]]),
+    Matrix<F64>.block_diagonal([]),
+  )
+
+  expect "{empty}" == "zero 0x0" and empty.determinant(0) == 1.0
+}
