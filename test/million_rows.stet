@@ -1,0 +1,91 @@
+// Runs each form through each operation with a million rows, under a limit that's a few hundred
+// thousand times too small to write any of them out.
+
+import random { Rng }
+import ../modular { Modular }
+import ../scalar { Field }
+import ../structured { Matrix }
+
+const size = 1_000_000
+const limit = 20 * size
+
+type Exact = Modular<2_147_483_647>
+data Wrong { what: Text }
+
+fn numbers<T: Field>(count: Size, edit rng: Rng) -> List<T> {
+  List.filled_by(count, _ => T.from_int(rng.below(2001) - 1000).div(T.from_int(1000)))
+}
+
+// These have heavy diagonals, so that they're well conditioned.
+fn diagonal<T: Field>(n: Size, edit rng: Rng) -> Matrix<T> {
+  Matrix.diagonal(numbers<T>(n, edit rng).map(x => x.add(T.from_int(3))))
+}
+
+fn dense<T: Field>(n: Size, edit rng: Rng) -> Matrix<T> {
+  noise = Matrix.dense(List.filled_by(n, _ => numbers<T>(n, edit rng)))
+  noise.scaled(T.from_int(1).div(T.from_int(n)), limit).plus(diagonal<T>(n, edit rng), limit)
+}
+
+fn correction<T: Field>(rank: Size, edit rng: Rng) -> Matrix<T> {
+  vectors = List.filled_by(rank, _ => numbers<T>(size, edit rng))
+  Matrix.low_rank(vectors, vectors).scaled(T.from_int(1).div(T.from_int(1000)), limit)
+}
+
+fn check_same<T: Field>(found: [T], expected: [T], what: Text) {
+  for i, x in expected {
+    if not (found[i].sub(x).magnitude() <= T.epsilon.sqrt()) { fail Wrong { what } }
+  }
+}
+
+fn exercise<T: Field>(name: Str, a: Matrix<T>, edit rng: Rng) {
+  start = Clock.monotonic()
+  x = numbers<T>(size, edit rng)
+  b = a.apply(x, limit)
+  check_same(a.solve(b, limit), x, "{name}: solve")
+  check_same(a.inverse(limit).apply(b, limit), x, "{name}: inverse")
+  check_same(a.plus(a, limit).apply(x, limit), b.map(y => y.add(y)), "{name}: sum")
+
+  flipped = a.transposed()
+  check_same(flipped.times(a, limit).apply(x, limit), flipped.apply(b, limit), "{name}: product")
+  if T.epsilon == 0.0 {
+    determinant = a.determinant(limit)
+    if determinant.is_zero() or determinant != flipped.determinant(limit) {
+      fail Wrong { what: "{name}: determinant" }
+    }
+  }
+
+  Console.print("{name}: {Clock.monotonic() - start}")
+}
+
+fn exercise_all<T: Field>(scalar: Str) {
+  var rng = random.new(1)
+  updated = diagonal<T>(size, edit rng).plus(correction<T>(3, edit rng), limit)
+  exercise("{scalar}, diagonal plus rank 3", updated, edit rng)
+
+  tiled = Matrix.kronecker(
+    dense<T>(100, edit rng),
+    Matrix.kronecker(dense<T>(100, edit rng), dense<T>(100, edit rng)),
+  )
+  exercise("{scalar}, Kronecker", tiled, edit rng)
+  exercise(
+    "{scalar}, Kronecker plus rank 1",
+    tiled.plus(correction<T>(1, edit rng), limit),
+    edit rng,
+  )
+
+  blocks = Matrix.block_diagonal(List.filled_by(size / 10, _ => dense<T>(10, edit rng)))
+  exercise("{scalar}, 100,000 blocks", blocks, edit rng)
+
+  border = Matrix.dense([numbers<T>(size - 1, edit rng)])
+  bordered = Matrix.blocks([
+    [diagonal<T>(size - 1, edit rng), border.transposed()],
+    [border, Matrix<T>.zero(1, 1)],
+  ])
+
+  exercise("{scalar}, bordered diagonal", bordered, edit rng)
+}
+
+fn main() {
+  exercise_all<F64>("floats")
+  exercise_all<Exact>("exact")
+}
