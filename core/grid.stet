@@ -4,8 +4,8 @@ import ../scalar { Scalar }
 import ./budget { Budget, area }
 import ./problems { TooLarge }
 
-// A product is summed in runs of this many terms, which keeps its operands in the cache and its
-// rounding errors small.
+// A product is worked in runs of this many entries, which keeps its operands in the cache, and the
+// rounding errors of a long dot product small.
 const run_length = 128
 
 // A view of shared numbers, so transposing one or taking a part of it copies nothing. A grid that
@@ -161,21 +161,49 @@ pub fn Grid.times(self, other: Grid<T>, edit budget: Budget) -> Grid<T> {
   operations = entry_count * max(2 * @columns - 1, 0)
   Grid.build(@rows, other.columns, "multiplying into", operations, edit budget, () => {
     var entries = List.filled(@rows * other.columns, T.from_int(0))
-    for first in 0..@columns by run_length {
-      end = min(first + run_length, @columns)
-      for i in 0..@rows {
-        for j in 0..other.columns {
-          var run = @at(i, first).mul(other.at(first, j))
-          for k in first + 1..end { run = run.add(@at(i, k).mul(other.at(k, j))) }
-
-          edit total = entries[i * other.columns + j]
-          total = if first == 0 { run } else { total.add(run) }
-        }
-      }
+    if other.column_step == 1 and other.columns >= 16 {
+      @multiply_by_rows(other, edit entries)
+    } else {
+      @multiply_by_dots(other, edit entries)
     }
 
     entries
   })
+}
+
+// This suits any layout, and a product with few columns.
+fn Grid.multiply_by_dots(self, other: Grid<T>, edit product: [T]) {
+  for first in 0..@columns by run_length {
+    end = min(first + run_length, @columns)
+    for i in 0..@rows {
+      for j in 0..other.columns {
+        var run = @at(i, first).mul(other.at(first, j))
+        for k in first + 1..end { run = run.add(@at(i, k).mul(other.at(k, j))) }
+
+        edit total = product[i * other.columns + j]
+        total = if first == 0 { run } else { total.add(run) }
+      }
+    }
+  }
+}
+
+// Adds up multiples of the other's rows, which have to be packed. The inner loop is vectorized.
+simd fn Grid.multiply_by_rows(self, other: Grid<T>, edit product: [T]) {
+  for first in 0..other.columns by run_length {
+    count = min(run_length, other.columns - first)
+    for i in 0..@rows {
+      edit totals = product[i * other.columns + first..][..count]
+      for k in 0..@columns {
+        factor = @at(i, k)
+        row = other.entries.value[other.start + k * other.row_step + first..][..count]
+        if k == 0 {
+          for j in 0..count { totals[j] = factor.mul(row[j]) }
+        } else {
+          for j in 0..count { totals[j] = totals[j].add(factor.mul(row[j])) }
+        }
+      }
+    }
+  }
 }
 
 // Puts another grid's rows below this one's.

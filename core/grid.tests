@@ -36,3 +36,12 @@ test "a grid over the limit is refused" {
     limit: 8,
   }
 }
+
+test "a wide product covers every run of columns" {
+  count = each(16, run_length, run_length + 1, 3 * run_length - 1)
+  wide =
+    Grid.of(3, count + 1, List.filled_by(3 * (count + 1), at => F64(at))).column_range(1, count)
+  var budget = Budget.new(:product, 2 * count)
+  expected = List.filled_by(count, j => F64(15 * (j + 1) + 17 * (count + 1)))
+  expect sample().times(wide, edit budget).row(1) == expected
+}

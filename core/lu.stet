@@ -29,7 +29,12 @@ pub fn Lu.of(grid: Grid<T>, edit budget: Budget) -> Lu<T> fails Singular | TooLa
 
       for i in k + 1..n {
         multiplier = entries[i * n + k].div(entries[k * n + k])
-        subtract_rows(edit entries, n, i, k, k + 1, multiplier)
+        row_start = i * n
+        subtract_multiple(
+          edit entries[row_start..][k + 1..n],
+          multiplier,
+          entries[..row_start][k * n..][k + 1..n],
+        )
         entries[i * n + k] = multiplier
       }
     }
@@ -53,19 +58,10 @@ fn pivot_row<T: Field>(entries: [T], n: Size, k: Size) -> Size? {
   best
 }
 
-// Takes a multiple of the source row from the target row, from column `first` on.
-fn subtract_rows<T: Field>(
-  edit entries: [T],
-  width: Size,
-  target: Size,
-  source: Size,
-  first: Size,
-  multiplier: T,
-) {
-  for j in first..width {
-    entries[target * width + j] =
-      entries[target * width + j].sub(multiplier.mul(entries[source * width + j]))
-  }
+simd fn subtract_multiple<T: Field>(edit target: [T], multiplier: T, source: [T]) {
+  require target.size == source.size
+
+  for j in 0..target.size { target[j] = target[j].sub(multiplier.mul(source[j])) }
 }
 
 pub fn Lu.pivots(self) -> Grid<T> { @factors.diagonal() }
@@ -77,12 +73,27 @@ pub fn Lu.solve(self, b: Grid<T>, edit budget: Budget) -> Grid<T> fails TooLarge
   Grid.build(n, width, "solving for", b.size() * (2 * n - 1), edit budget, () => {
     var x = List.filled_by(n * width, at => copy b.at(@order[at / width], at % width))
     for i in 0..n {
-      for k in 0..i { subtract_rows(edit x, width, i, k, 0, @factors.at(i, k)) }
+      start = i * width
+      for k in 0..i {
+        subtract_multiple(
+          edit x[start..][..width],
+          @factors.at(i, k),
+          x[..start][k * width..][..width],
+        )
+      }
     }
 
     for i in reverse 0..n {
-      for k in i + 1..n { subtract_rows(edit x, width, i, k, 0, @factors.at(i, k)) }
-      for j in 0..width { x[i * width + j] = x[i * width + j].div(@factors.at(i, i)) }
+      (start, end) = (i * width, (i + 1) * width)
+      for k in i + 1..n {
+        subtract_multiple(
+          edit x[..end][start..],
+          @factors.at(i, k),
+          x[end..][k * width - end..][..width],
+        )
+      }
+
+      for edit entry in x[start..end] { entry = entry.div(@factors.at(i, i)) }
     }
 
     x
