@@ -105,23 +105,31 @@ pub fn Matrix.stored(self) -> i128 { @form.stored }
 pub fn Matrix.transposed(self) -> Matrix<T> { Matrix { form: @form.transposed() } }
 
 pub fn Matrix.plus(self, other: Matrix<T>, limit: Size) -> Matrix<T> fails BadShape | TooLarge {
+  claim if succeeds { result.stored() <= limit }
+
   @check_same_shape(other)
   var budget = Budget.new(:sum, limit)
   Matrix { form: sums.combine(@form, :plus, other.form, edit budget) }
 }
 
 pub fn Matrix.minus(self, other: Matrix<T>, limit: Size) -> Matrix<T> fails BadShape | TooLarge {
+  claim if succeeds { result.stored() <= limit }
+
   @check_same_shape(other)
   var budget = Budget.new(:difference, limit)
   Matrix { form: sums.combine(@form, :minus, other.form, edit budget) }
 }
 
 pub fn Matrix.scaled(self, by: T, limit: Size) -> Matrix<T> fails TooLarge {
+  claim if succeeds { result.stored() <= limit }
+
   var budget = Budget.new(:scaling, limit)
   Matrix { form: sums.scale(@form, Grid.column([by]), edit budget) }
 }
 
 pub fn Matrix.times(self, other: Matrix<T>, limit: Size) -> Matrix<T> fails BadShape | TooLarge {
+  claim if succeeds { result.stored() <= limit }
+
   @check_meets(other)
   var budget = Budget.new(:product, limit)
   Matrix { form: multiply(@form, other.form, edit budget) }
@@ -129,6 +137,8 @@ pub fn Matrix.times(self, other: Matrix<T>, limit: Size) -> Matrix<T> fails BadS
 
 // Multiplies a chain of matrices, grouped in the order that takes the fewest operations.
 pub fn Matrix.product(chain: [Matrix<T>], limit: Size) -> Matrix<T> fails BadShape | TooLarge {
+  claim if succeeds { result.stored() <= limit }
+
   var budget = Budget.new(:product, limit)
   Matrix { form: multiply_chain(chain, edit budget) }
 }
@@ -147,6 +157,8 @@ pub fn Matrix.apply(self, vector: [T], limit: Size) -> List<T> fails BadShape | 
 
 pub fn Matrix.inverse<T: Field>(self, limit: Size) -> Matrix<T>
     fails BadShape | Singular | TooLarge {
+  claim if succeeds { result.stored() <= limit }
+
   var budget = Budget.new(:inverse, limit)
   Matrix { form: factor(@square(), edit budget).inverse(edit budget) }
 }
@@ -174,6 +186,8 @@ pub fn Matrix.log_determinant<T: Field + Float>(self, limit: Size) -> LogDetermi
 
 // Writes the matrix out in full.
 pub fn Matrix.to_rows(self, limit: Size) -> List<List<T>> fails TooLarge {
+  claim if @rows() * @columns() > limit { fails }
+
   var budget = Budget.new(:expansion, limit)
   grid = @expanded(edit budget)
   List.filled_by(grid.rows, row => grid.row(row))
@@ -252,7 +266,11 @@ fn estimate<T: Scalar, E>(
 
 fn multiply_chain<T: Scalar>(chain: [Matrix<T>], edit budget: Budget) -> Form<T> {
   factors = factors_of(chain)
-  multiply_grouped(factors, cheapest_grouping(factors, budget), edit budget)
+  product = multiply_grouped(factors, cheapest_grouping(factors, budget), edit budget)
+
+  // A chain of one factor has met no other check.
+  budget.reserve(product.stored, () => "keeping {product.outline()}")
+  product
 }
 
 fn factors_of<T: Scalar>(chain: [Matrix<T>]) -> List<Form<T>> {

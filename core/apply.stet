@@ -105,6 +105,8 @@ fn rough_cost<T: Scalar>(form: Form<T>) -> F64 {
 }
 
 pub fn expand<T: Scalar>(form: Form<T>, edit budget: Budget) -> Grid<T> fails TooLarge {
+  claim if form.rows * form.columns > old budget.limit { fails }
+
   budget.reserve(area(form.rows, form.columns), () => "expanding {form.outline()}")
   match form.kind() {
     :zero => Grid<T>.zeros(form.rows, form.columns, edit budget)
@@ -140,9 +142,12 @@ pub fn expand<T: Scalar>(form: Form<T>, edit budget: Budget) -> Grid<T> fails To
 
 // Every computed form ends here. It's written out if that takes less room, and held to the limit.
 pub fn settle<T: Scalar>(form: Form<T>, edit budget: Budget) -> Form<T> fails TooLarge {
-  if form.stored > area(form.rows, form.columns) { return Form.dense(expand(form, edit budget)) }
-  budget.reserve(form.stored, () => "keeping {form.outline()}")
-  form
+  claim if succeeds { result.stored <= old budget.limit }
+
+  is_wasteful = form.stored > area(form.rows, form.columns)
+  settled = if is_wasteful { Form.dense(expand(form, edit budget)) } else { form }
+  budget.reserve(settled.stored, () => "keeping {settled.outline()}")
+  settled
 }
 
 fn expand_diagonal<T: Scalar>(entries: Grid<T>, edit budget: Budget) -> Grid<T> {

@@ -12,6 +12,7 @@ import ./sums { add, scale }
 // Merges the factors that an identity can, and keeps the rest as a list.
 pub fn multiply<T: Scalar>(a: Form<T>, b: Form<T>, edit budget: Budget) -> Form<T> fails TooLarge {
   require a.columns == b.rows
+  claim if succeeds { result.stored <= old budget.limit }
 
   if a.is_zero() or b.is_zero() { return Form.zero(a.rows, b.columns) }
 

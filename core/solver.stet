@@ -71,6 +71,8 @@ pub fn Solver.solve(self, b: Grid<T>, edit budget: Budget) -> Grid<T> fails TooL
 }
 
 pub fn Solver.inverse(self, edit budget: Budget) -> Form<T> fails TooLarge {
+  claim if succeeds { result.stored <= old budget.limit }
+
   one = Grid.column([T.from_int(1)])
   inverse = match @method.value {
     :identity(scale) => Form.identity(@size, rows_divided(one, scale, edit budget))

@@ -14,6 +14,8 @@ pub type Sign = plus | minus
 // first, and only here, since a dry run couldn't compare numbers that it hasn't worked out.
 pub fn combine<T: Scalar>(a: Form<T>, sign: Sign, b: Form<T>, edit budget: Budget) -> Form<T>
     fails TooLarge {
+  claim if succeeds { result.stored <= old budget.limit }
+
   var unmatched = a.terms(), rest = List<Form<T>>()
   for term in b.terms() {
     at = unmatched.find_where(other => shares_a_factor(other, term))
@@ -42,6 +44,7 @@ fn combine_unshared<T: Scalar>(a: Form<T>, sign: Sign, b: Form<T>, edit budget: 
 // Merges the terms that an identity can, and keeps the rest as a list.
 pub fn add<T: Scalar>(a: Form<T>, b: Form<T>, edit budget: Budget) -> Form<T> fails TooLarge {
   require a.rows == b.rows, a.columns == b.columns
+  claim if succeeds { result.stored <= old budget.limit }
 
   var terms = a.terms()
   for term in b.terms() {
@@ -148,6 +151,8 @@ fn is_diagonal<T: Scalar>(form: Form<T>) -> Bool {
 // Multiplies a form by the one number in `factor`.
 pub fn scale<T: Scalar>(form: Form<T>, factor: Grid<T>, edit budget: Budget) -> Form<T>
     fails TooLarge {
+  claim if succeeds { result.stored <= old budget.limit }
+
   scaled = match form.kind() {
     :zero => form
     :identity(grid) => Form.identity(form.rows, grid.scaled(factor, edit budget))

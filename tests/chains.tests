@@ -37,7 +37,8 @@ test "no grouping that fits the limit is cheaper than the one that's chosen" (se
   samples = any_chain(edit rng)
   chain = samples.map(each => each.matrix)
   limit = if rng.below(2) == 0 { no_limit } else { rng.below(200) }
-  cheapest = every_grouping(chain, limit).map(attempt => attempt.operations).min() else {
+  attempts = every_grouping(chain, limit).filter(attempt => attempt.product.stored() <= limit)
+  cheapest = attempts.map(attempt => attempt.operations).min() else {
     expect Matrix.product(chain, limit) fails TooLarge { operation: :product, .. }
     return
   }

@@ -124,3 +124,25 @@ test "a matrix whose blocks are all singular can still be invertible" {
   expect a.inverse(16).to_rows(16) == a.to_rows(16)
   expect a.inverse(15) fails TooLarge { operation: :inverse, needed: 16, .. }
 }
+
+test "a limit can block a call, but never changes its answer" (seed: u64) {
+  repeatedly(seed, (edit rng) => {
+    size = any_size(edit rng)
+    a = sample<Tiny>(size, size, 2, edit rng)
+    limit = rng.below(size * size + 2)
+    (determinant, full) = a.full.eliminated()
+    {
+      found = a.matrix.determinant(limit)
+      expect found == determinant
+      inverse = a.matrix.inverse(limit)
+      expect inverse.stored() <= min(limit, size * size)
+      expect full?.cells == inverse.to_rows(no_limit)
+    } catch problem {
+      match problem {
+        TooLarge(blocked) => expect blocked.needed > limit
+        Singular(_) => expect full is none
+        else => fail problem
+      }
+    }
+  })
+}
