@@ -57,6 +57,8 @@ pub fn factor<T: Field>(form: Form<T>, edit budget: Budget) -> Solver<T> fails S
 
 // Returns none if the base is singular or too nearly so, which the sum needn't be.
 fn by_woodbury<T: Field>(form: Form<T>, update: Update<T>, edit budget: Budget) -> Solver<T>? {
+  if is_safer_in_full(form, budget) { return none }
+
   base = factor(update.base, edit budget) catch Singular(_) { return none }
   z = base.solve(update.tall, edit budget)
   identity = expand(Form<T>.unit(z.columns), edit budget)
@@ -89,6 +91,8 @@ fn by_blocks<T: Field>(form: Form<T>, given: Blocks<T>, edit budget: Budget) -> 
 
   for swaps in pivot_choices(blocks) {
     m = blocks.swapped(swaps.rows, swaps.columns)
+    if not m.b.is_zero() and is_safer_in_full(form, budget) { return none }
+
     pivot = factor(m.a, edit budget) catch Singular(singular) {
       // A triangular matrix is singular if a block on its diagonal is.
       if m.b.is_zero() { fail singular }
@@ -107,6 +111,12 @@ fn by_blocks<T: Field>(form: Form<T>, given: Blocks<T>, edit budget: Budget) -> 
   }
 
   none
+}
+
+// A form that's mostly full saves little work, and floats round less if any row can be the pivot.
+fn is_safer_in_full<T: Field>(form: Form<T>, budget: Budget) -> Bool {
+  full = area(form.rows, form.columns)
+  T.epsilon > 0.0 and 2 * form.stored > full and full <= budget.limit
 }
 
 // A triangular layout comes first, since its complement is free. Then come the largest pivots,

@@ -7,7 +7,7 @@
 import random
 import ../scalar { Field }
 import ./apply { apply }
-import ./budget { Budget }
+import ./budget { Budget, area }
 import ./form { Form }
 import ./grid { Grid }
 import ./problems { TooLarge }
@@ -15,6 +15,13 @@ import ./solver { Solver }
 
 // A shortcut may lose up to half of the digits, which one round of refinement wins back.
 fn tolerance<T: Field>() -> F64 { T.epsilon.sqrt() }
+
+// A shortcut is held nearer to plain elimination's error if that's allowed instead. The slack grows
+// with the size, as the cost of elimination does.
+fn tolerance_for<T: Field>(size: Size, budget: Budget) -> F64 {
+  if area(size, size) > budget.limit { return tolerance<T>() }
+  min(64.0 * F64(size) * T.epsilon, tolerance<T>())
+}
 
 // Whether the solver's backward error on the probe is within the tolerance.
 pub fn is_accurate<T: Field>(solver: Solver<T>, form: Form<T>, edit budget: Budget) -> Bool
@@ -28,7 +35,7 @@ pub fn is_accurate<T: Field>(solver: Solver<T>, form: Form<T>, edit budget: Budg
 
   // An infinity or a NaN in the matrix itself isn't the shortcut's fault.
   if budget.is_dry_run or not norm(image).is_finite() { return true }
-  norm(error) / (norm(image) / norm(b) * norm(x) + norm(b)) <= tolerance<T>()
+  norm(error) / (norm(image) / norm(b) * norm(x) + norm(b)) <= tolerance_for<T>(form.rows, budget)
 }
 
 // Whether the pivot is so near to singular, beside the whole, that rounding alone could have made

@@ -31,11 +31,18 @@ test "a singular matrix's determinant is zero" {
 
 fn largest(xs: [F64]) -> F64 { xs.map(x => x.abs()).max() else 0.0 }
 
+fn known_answer(size: Size) -> List<F64> { List.filled_by(size, i => F64(i % 7 + 1)) }
+
+fn check_solves(a: Matrix<F64>, limit: Size) {
+  x = known_answer(a.rows())
+  for i, found in a.solve(a.apply(x, limit), limit) { expect (found - x[i]).abs() <= 1e-10 }
+}
+
 // Solves for a known answer by `solve` and by `inverse`, neither of which may exceed the limit.
 fn check_recovers(a: Matrix<F64>, limit: Size) {
-  x = List.filled_by(a.rows(), i => F64(i % 7 + 1))
+  check_solves(a, limit)
+  x = known_answer(a.rows())
   b = a.apply(x, limit)
-  for i, found in a.solve(b, limit) { expect (found - x[i]).abs() <= 1e-10 }
   for i, found in a.inverse(limit).apply(b, limit) { expect (found - x[i]).abs() <= 1e-6 }
 }
 
@@ -97,9 +104,19 @@ test "floats solve any well-conditioned matrix as fractions do" (seed: u64) {
   condition = largest(entries) * largest(a.full.cells.flat_map(row => row))
   if condition > 1e4 { return }
 
-  check_recovers(a.matrix, no_limit)
+  check_solves(a.matrix, no_limit)
+  for at, found in a.matrix.inverse(no_limit).to_rows(no_limit).flat_map(row => row) {
+    expect (found - entries[at]).abs() <= F64.epsilon().sqrt() * largest(entries)
+  }
+
   expected = determinant.to_float() else panic("it's small")
   expect (a.matrix.determinant(no_limit) / expected - 1.0).abs() <= 1e-6
+}
+
+// A long search found these, whose inverses had a hundred or more times elimination's error.
+test "small matrices with poor pivots don't pile up rounding errors" {
+  var rng = random.new(each(139041265131317, 4828643514909991426, 4294901824, 69807502))
+  check_recovers(sample<F64>(8, 8, 2, edit rng).matrix, no_limit)
 }
 
 test "a matrix isn't called singular because a tiny pivot swamped its complement" {

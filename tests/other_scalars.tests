@@ -47,8 +47,10 @@ test "a user's complex numbers work as the built-in floats do" {
   (one, i) = (Complex.from_int(1), Complex { re: 0.0, im: 1.0 })
   ones = List.filled(4, one)
   a = Matrix.diagonal(List.filled(4, i * 4.0)).plus(Matrix.low_rank([ones], [ones]), no_limit)
-  expect a.determinant(no_limit) == Complex { re: 256.0, im: -256.0 }
-  expect a.solve(ones, no_limit) == List.filled(4, Complex { re: 0.125, im: -0.125 })
+
+  // This limit is too small for the full matrix, so these go by Woodbury's identity.
+  expect a.determinant(15) == Complex { re: 256.0, im: -256.0 }
+  expect a.solve(ones, 15) == List.filled(4, Complex { re: 0.125, im: -0.125 })
 
   log = Matrix.diagonal([i * 2.0].list()).log_determinant(no_limit)
   expect log.sign == i and log.log_magnitude == 2.0.ln()
