@@ -12,3 +12,15 @@
 4. My matrices stay compact: a diagonal plus a small correction, a block matrix or a Kronecker product with a million rows is added, multiplied, inverted and solved without being written out.
 5. The cost that I'm told beforehand is the work that's then done, unless a pivot turns out to be unusable.
 6. With floats, a shortcut doesn't give me a wrong answer to a well-conditioned problem.
+
+## Other rules that a user would notice
+- Building and transposing take no limit, since they only wrap or share the caller's own numbers.
+- A computed matrix is written out in full once that takes less room than its structure.
+- A tall dense matrix times a wide one is kept as a low-rank matrix if that's smaller, at no cost. So a chain's cheapest order can differ from the textbook's for full matrices.
+- A part that appears twice counts twice toward the limit.
+- Among groupings that cost the same, the one with the smallest result wins. If none fits the limit, the failure names the step that came closest.
+- A singular matrix's determinant is zero, and an empty one's is 1. A product of no matrices is refused.
+- A float matrix is singular only if a pivot comes out as exactly zero. A nearly singular one gives large numbers, and a NaN is passed on.
+- A float block matrix or low-rank sum that's more than half full, and isn't block triangular, is solved in full if the limit allows, since that rounds less.
+- For floats, an estimate counts the probes and the refinement, but not comparisons or the rescaling that keeps a determinant in range.
+- A matrix has at most 2^56 rows and columns, which is the largest Size.
