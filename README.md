@@ -67,6 +67,6 @@ Choosing a chain's order takes milliseconds for ten factors. It grows at least w
 - Estimates equal the arithmetic that's then done, as counted by a scalar that tallies it.
 - A limit never changes an exact answer, and a call that fits its estimate's `largest` isn't refused.
 - Floats keep their accuracy with tiny pivots. The probe is one vector, so it's a safeguard and not a guarantee.
-- Each form stays compact with a million rows (test/million_rows.stet).
+- Each form stays compact with a million rows (slow/million_rows.stet).
 
 That the recursions end, and that shapes agree inside the package, aren't proved. A mismatch would panic.
