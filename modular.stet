@@ -2,6 +2,8 @@
 
 pub module
 
+import ./core/fast/machine { Four, Machine }
+import ./core/fast/residues { product, reduced, shortened }
 import ./scalar { Field, Scalar }
 
 // A number modulo p, as in Modular<1_000_000_007>. Division panics if p isn't prime and the divisor
@@ -21,6 +23,11 @@ pub fn Modular.new(n: Int) -> Modular<p> {
 }
 
 pub Modular<p> is Scalar, Field {
+  has_machine_twin = true
+  MachineTwin = Modular<p>
+
+  fn as_machine_twins(numbers: [Modular<p>]) -> [Modular<p>] { numbers }
+  fn from_machine_twins(take numbers: List<Modular<p>>) -> List<Modular<p>> { numbers }
   fn from_int(n: Int) -> Modular<p> { Modular<p>.new(n) }
 
   fn add(self, other: Modular<p>) -> Modular<p> {
@@ -62,4 +69,52 @@ fn Modular.reciprocal(self) -> Modular<p> {
 
   if remainder != 1 { panic("the divisor is zero, or the modulus isn't prime") }
   Modular<p>.new(multiplier)
+}
+
+// Only the package's vector code uses this.
+pub type Short<p> = residues.Short<p>
+
+// Vector units multiply 32 bits by 32, so a larger modulus goes a number at a time.
+pub Modular<p> is Machine {
+  fn lane_from_int(n: Int) -> Modular<p> { Modular<p>.new(n) }
+  fn empty_sum() -> Modular<p> { Modular<p>.new(0) }
+  inline fn lane_add(self, other: Modular<p>) -> Modular<p> { @add(other) }
+  inline fn lane_sub(self, other: Modular<p>) -> Modular<p> { @sub(other) }
+
+  inline fn lane_mul(self, other: Modular<p>) -> Modular<p> {
+    if 2 <= p < 1 << 31 { Modular { value: Int(reduced<p>(@term(other))) } } else { @mul(other) }
+  }
+
+  // Products are always added. To subtract them, the sum is negated before and after.
+  inline fn start_sum(self, adds: Bool) -> Short<p> { u64(@signed(adds).value) }
+
+  inline fn with_product(sum: Short<p>, _adds: Bool, a: Modular<p>, b: Modular<p>) -> Short<p> {
+    shortened<p>(sum + a.term(b))
+  }
+
+  inline fn with_products(
+    sum: Short<p>,
+    _adds: Bool,
+    a: Four<Modular<p>>,
+    b: Four<Modular<p>>,
+  ) -> Short<p> {
+    shortened<p>(a.0.term(b.0) + a.1.term(b.1) + a.2.term(b.2) + a.3.term(b.3) + sum)
+  }
+
+  inline fn finish_sum(sum: Short<p>, adds: Bool) -> Modular<p> {
+    Modular<p> { value: Int(reduced<p>(sum)) }.signed(adds)
+  }
+}
+
+// A number below 2^62 that has the same remainder as the product.
+inline fn Modular.term(self, other: Modular<p>) -> u64 {
+  if p < 1 << 31 { product(u32(@value), u32(other.value)) } else { u64(@mul(other).value) }
+}
+
+inline fn Modular.signed(self, is_positive: Bool) -> Modular<p> {
+  if is_positive {
+    self
+  } else {
+    Modular { value: if @value == 0 { 0 } else { p - @value } }
+  }
 }

@@ -4,6 +4,7 @@
 pub module
 
 import big
+import ./core/fast/machine { Machine }
 
 // A number that can be added and multiplied. Multiplication has to be commutative, since the
 // identities for Kronecker products and determinants depend on that.
@@ -13,6 +14,17 @@ pub trait Scalar: Copy + Owned + Equal {
   sub(self, other: Self) -> Self
   mul(self, other: Self) -> Self
   is_zero(self) -> Bool
+
+  // Leave the rest out. It's how the package's floats and modular numbers reach its vector code:
+  // each is its own twin, so nothing is converted.
+  const has_machine_twin: Bool = false
+  type MachineTwin: Machine = F64
+
+  as_machine_twins(_numbers: [Self]) -> [Self.MachineTwin] { panic("it has no twin") }
+
+  from_machine_twins(take _numbers: List<Self.MachineTwin>) -> List<Self> {
+    panic("it has no twin")
+  }
 }
 
 // A Scalar that can also be divided, as inverses, solutions and determinants need. An exact type
@@ -32,7 +44,11 @@ pub trait Field: Scalar {
 
 pub F64 is Scalar, Field {
   epsilon = F64.epsilon()
+  has_machine_twin = true
+  MachineTwin = F64
 
+  fn as_machine_twins(numbers: [F64]) -> [F64] { numbers }
+  fn from_machine_twins(take numbers: List<F64>) -> List<F64> { numbers }
   fn from_int(n: Int) -> F64 { F64(n) }
   fn add(self, other: F64) -> F64 { self + other }
   fn sub(self, other: F64) -> F64 { self - other }
@@ -44,7 +60,11 @@ pub F64 is Scalar, Field {
 
 pub F32 is Scalar, Field {
   epsilon = F64(F32.epsilon())
+  has_machine_twin = true
+  MachineTwin = F32
 
+  fn as_machine_twins(numbers: [F32]) -> [F32] { numbers }
+  fn from_machine_twins(take numbers: List<F32>) -> List<F32> { numbers }
   fn from_int(n: Int) -> F32 { F32(n) }
   fn add(self, other: F32) -> F32 { self + other }
   fn sub(self, other: F32) -> F32 { self - other }

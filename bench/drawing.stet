@@ -11,10 +11,10 @@ pub const limit = 100_000_000
 pub type Exact = Modular<2_147_483_647>
 
 pub table Family | title: Str {
-  updated    | "diagonal plus rank 10"
-  kronecker  | "Kronecker"
-  blocks     | "block diagonal"
-  diagonal   | "diagonal"
+  updated        | "diagonal plus rank 10"
+  kronecker      | "Kronecker"
+  blocks         | "block diagonal"
+  diagonal       | "diagonal"
 }
 
 pub trait Drawn: Field + Shown {
@@ -81,5 +81,6 @@ pub fn timed<R, E>(name: Str, work: fn() -> R fails E) -> R fails E {
   answer
 }
 
-pub fn report<E>(name: Str, answer: fn() -> Text fails E) fails E { Console.print(timed(name, answer)) }
-
+pub fn report<E>(name: Str, answer: fn() -> Text fails E) fails E {
+  Console.print(timed(name, answer))
+}

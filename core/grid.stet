@@ -2,11 +2,9 @@
 
 import ../scalar { Scalar }
 import ./budget { Budget, area }
+import ./fast/multiplying { Summing, run_length }
+import ./fast/panels { View, strip_room }
 import ./problems { TooLarge }
-
-// A product is worked in runs of this many entries, which keeps its operands in the cache, and the
-// rounding errors of a long dot product small.
-const run_length = 128
 
 // A view of shared numbers, so transposing one or taking a part of it copies nothing. A grid that
 // a dry run made is blank: it has a shape, but no entries to read.
@@ -17,6 +15,9 @@ pub type Grid<T: Scalar> {
   start: Int = 0,
   row_step: Int,
   column_step: Int = 1,
+
+  // Whether it's the transpose of the grid that was made, however that one's entries are laid out.
+  is_flipped: Bool = false,
 }
 
 // Wraps numbers that already exist, given row by row.
@@ -49,6 +50,35 @@ pub fn Grid.build<T: Scalar, E>(
   budget.charge(operations)
   if budget.is_dry_run or rows == 0 or columns == 0 { return Grid<T>.blank(rows, columns) }
   Grid.of(rows, columns, make())
+}
+
+// Whether a step on this many numbers should go to the vector code, which takes a while to start,
+// and needs some room to work in.
+pub fn is_fast<T: Scalar>(numbers: i128, budget: Budget) -> Bool {
+  T.has_machine_twin and numbers >= 256 and budget.limit >= strip_room
+}
+
+// Builds a grid by the vector code, which makes wide ones, column by column. `make` is told if the
+// grid is tall, and then makes its transpose.
+pub fn Grid.build_fast(
+  rows: Size,
+  columns: Size,
+  action: Str,
+  operations: i128,
+  edit budget: Budget,
+  make: fn(Bool) -> List<T.MachineTwin>,
+) -> Grid<T> fails TooLarge {
+  is_tall = rows > columns
+  grid = Grid.build(rows, columns, action, operations, edit budget, () => {
+    T.from_machine_twins(make(is_tall))
+  })
+
+  if is_tall { grid } else { Grid { ..grid, row_step: 1, column_step: rows } }
+}
+
+pub fn Grid.view(self) -> View<T.MachineTwin> {
+  entries = T.as_machine_twins(@entries.value[@start..])
+  View.of(@rows, @columns, entries, @row_step, @column_step)
 }
 
 // Builds a grid from a function of the row and the column, which costs `operations_each` a call.
@@ -95,7 +125,14 @@ pub fn Grid.is_same(self, other: Grid<T>) -> Bool {
 }
 
 pub fn Grid.transposed(self) -> Grid<T> {
-  Grid { ..self, rows: @columns, columns: @rows, row_step: @column_step, column_step: @row_step }
+  Grid {
+    ..self,
+    rows: @columns,
+    columns: @rows,
+    row_step: @column_step,
+    column_step: @row_step,
+    is_flipped: not @is_flipped,
+  }
 }
 
 // Returns the given number of rows, from `first` on.
@@ -159,22 +196,45 @@ pub fn Grid.times(self, other: Grid<T>, edit budget: Budget) -> Grid<T> {
   // Only a product that's over the limit could overflow this, and that one is never charged.
   entry_count = min(area(@rows, other.columns), budget.limit)
   operations = entry_count * max(2 * @columns - 1, 0)
+  summing = other.summing()
+  if is_fast<T>(operations / 4, budget) {
+    limit = budget.limit
+    return Grid<T>.build_fast(
+      @rows,
+      other.columns,
+      "multiplying into",
+      operations,
+      edit budget,
+      is_tall => {
+        (a, b) = if is_tall { (other.transposed(), @transposed()) } else { (self, other) }
+        multiplying.product(a.view(), b.view(), summing, limit)
+      },
+    )
+  }
+
   Grid.build(@rows, other.columns, "multiplying into", operations, edit budget, () => {
     var entries = List.filled(@rows * other.columns, T.from_int(0))
-    if other.column_step == 1 and other.columns >= 16 {
-      @multiply_by_rows(other, edit entries)
-    } else {
-      @multiply_by_dots(other, edit entries)
+    match summing {
+      :in_runs => @multiply_by_dots(other, run_length, edit entries)
+      :in_turn if other.column_step == 1 => @multiply_by_rows(other, edit entries)
+      :in_turn => @multiply_by_dots(other, max(@columns, 1), edit entries)
     }
 
     entries
   })
 }
 
+// The order in which a product adds its terms, if this grid is on the right.
+pub fn Grid.summing(self) -> Summing {
+  if @columns >= 16 and not @is_flipped { :in_turn } else { :in_runs }
+}
+
 // This suits any layout, and a product with few columns.
-fn Grid.multiply_by_dots(self, other: Grid<T>, edit product: [T]) {
-  for first in 0..@columns by run_length {
-    end = min(first + run_length, @columns)
+fn Grid.multiply_by_dots(self, other: Grid<T>, terms_in_run: Size, edit product: [T]) {
+  require terms_in_run > 0
+
+  for first in 0..@columns by terms_in_run {
+    end = min(first + terms_in_run, @columns)
     for i in 0..@rows {
       for j in 0..other.columns {
         var run = @at(i, first).mul(other.at(first, j))
@@ -236,7 +296,7 @@ pub fn Grid.reshaped(self, rows: Size, columns: Size, edit budget: Budget) -> Gr
     Grid<T>.tabulate(@rows, @columns, "reshaping", 0, edit budget, (i, j) => @at(i, j))
   }
 
-  Grid { ..packed, rows, columns, row_step: columns, column_step: 1 }
+  Grid { ..packed, rows, columns, row_step: columns, column_step: 1, is_flipped: false }
 }
 
 // Treats each run of `width` columns as one cell, and transposes the cells.

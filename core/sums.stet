@@ -4,11 +4,10 @@ import ../scalar { Scalar }
 import ./apply { apply, expand, settle }
 import ./budget { Budget, area }
 import ./cutting { cut }
+import ./fast/machine { Sign }
 import ./form { Blocks, Form }
 import ./grid { Grid }
 import ./problems { TooLarge }
-
-pub type Sign = plus | minus
 
 // Adds or subtracts the caller's own matrices. Kronecker products that share a factor are merged
 // first, and only here, since a dry run couldn't compare numbers that it hasn't worked out.

@@ -1,0 +1,114 @@
+// Scalars whose arithmetic the processor does itself: floats, and numbers modulo p. The code in
+// this folder works on them with vector instructions and several cores.
+//
+// A user's Scalar may call a port, which a parallel loop can't, so these have a trait of their own.
+// Everything here does a float's operations in the order that the general code does, so that both
+// give the same bits.
+
+// This many numbers are worked side by side, which is enough to keep the widest vector units busy.
+pub const lanes = 32
+
+pub type Sign = plus | minus
+
+pub trait Machine: Plain + Equal {
+  lane_from_int(n: Int) -> Self uses nothing
+  lane_add(self, other: Self) -> Self uses nothing
+  lane_sub(self, other: Self) -> Self uses nothing
+  lane_mul(self, other: Self) -> Self uses nothing
+
+  // What a sum starts from. For a float that's -0, since adding 0 would change a -0.
+  empty_sum() -> Self uses nothing
+
+  // A sum that products are being added to, or else subtracted from. A modular one is only reduced
+  // when it's finished.
+  type Running: Plain
+  start_sum(self, adds: Bool) -> Self.Running uses nothing
+  with_product(sum: Self.Running, adds: Bool, a: Self, b: Self) -> Self.Running uses nothing
+
+  with_products(
+    sum: Self.Running,
+    adds: Bool,
+    a: Four<Self>,
+    b: Four<Self>,
+  ) -> Self.Running uses nothing
+
+  finish_sum(sum: Self.Running, adds: Bool) -> Self uses nothing
+}
+
+pub type Four<M> = (M, M, M, M)
+
+// In each lane, adds or subtracts a(k, lane) times b(k, lane), for each k below `count` in turn.
+pub inline fn accumulate<M: Machine>(
+  edit totals: [M],
+  sign: Sign,
+  count: Size,
+  a: fn(Size, Size) -> M,
+  b: fn(Size, Size) -> M,
+) {
+  require totals.size == lanes
+
+  adds = sign is :plus
+  var sums = [M.empty_sum().start_sum(adds); lanes], k: Size = 0
+  for lane in 0..lanes { sums[lane] = totals[lane].start_sum(adds) }
+  while k + 4 <= count {
+    for lane in 0..lanes {
+      sums[lane] = M.with_products(
+        sums[lane],
+        adds,
+        (a(k, lane), a(k + 1, lane), a(k + 2, lane), a(k + 3, lane)),
+        (b(k, lane), b(k + 1, lane), b(k + 2, lane), b(k + 3, lane)),
+      )
+    }
+
+    k += 4
+  }
+
+  for rest in k..count {
+    for lane in 0..lanes {
+      sums[lane] = M.with_product(sums[lane], adds, a(rest, lane), b(rest, lane))
+    }
+  }
+
+  for lane in 0..lanes { totals[lane] = M.finish_sum(sums[lane], adds) }
+}
+
+pub F64 is Machine {
+  fn lane_from_int(n: Int) -> F64 { F64(n) }
+  fn lane_add(self, other: F64) -> F64 { self + other }
+  fn lane_sub(self, other: F64) -> F64 { self - other }
+  fn lane_mul(self, other: F64) -> F64 { self * other }
+  fn empty_sum() -> F64 { -0.0 }
+  fn start_sum(self, _adds: Bool) -> F64 { self }
+  fn finish_sum(sum: F64, _adds: Bool) -> F64 { sum }
+
+  inline fn with_products(sum: F64, adds: Bool, a: Four<F64>, b: Four<F64>) -> F64 {
+    one_by_one(sum, adds, a, b)
+  }
+
+  inline fn with_product(sum: F64, adds: Bool, a: F64, b: F64) -> F64 {
+    if adds { sum + a * b } else { sum - a * b }
+  }
+}
+
+pub F32 is Machine {
+  fn lane_from_int(n: Int) -> F32 { F32(n) }
+  fn lane_add(self, other: F32) -> F32 { self + other }
+  fn lane_sub(self, other: F32) -> F32 { self - other }
+  fn lane_mul(self, other: F32) -> F32 { self * other }
+  fn empty_sum() -> F32 { -0.0 }
+  fn start_sum(self, _adds: Bool) -> F32 { self }
+  fn finish_sum(sum: F32, _adds: Bool) -> F32 { sum }
+
+  inline fn with_products(sum: F32, adds: Bool, a: Four<F32>, b: Four<F32>) -> F32 {
+    one_by_one(sum, adds, a, b)
+  }
+
+  inline fn with_product(sum: F32, adds: Bool, a: F32, b: F32) -> F32 {
+    if adds { sum + a * b } else { sum - a * b }
+  }
+}
+
+inline fn one_by_one<M: Machine>(sum: M.Running, adds: Bool, a: Four<M>, b: Four<M>) -> M.Running {
+  halfway = M.with_product(M.with_product(sum, adds, a.0, b.0), adds, a.1, b.1)
+  M.with_product(M.with_product(halfway, adds, a.2, b.2), adds, a.3, b.3)
+}

@@ -1,0 +1,105 @@
+// Products of grids.
+
+import cpu/simd512
+import ./machine { Machine, accumulate, lanes }
+import ./panels { Span, View, by_strips, unpack }
+
+// A product is worked in runs of this many terms, which keeps its operands in the cache.
+pub const run_length = 128
+
+// A product's terms are added one after another, or else each run's are and then the runs are,
+// which rounds less.
+pub type Summing = in_turn | in_runs
+
+// Returns a times b, column by column. b should have at least as many columns as a has rows.
+pub fn product<M: Machine>(a: View<M>, b: View<M>, summing: Summing, limit: Size) -> List<M> {
+  require a.columns == b.rows
+
+  runs = a.columns.ceil_div(run_length)
+  if summing is :in_runs
+      and runs * lanes > 4 * b.columns
+      and b.columns <= run_length
+      and runs * a.rows * b.columns <= limit {
+    return long_product(a, b, runs)
+  }
+
+  by_strips(a.rows, b.columns, min(a.columns, run_length), columns => {
+    var totals = of_run(a, b, 0, columns)
+    for run in 1..runs {
+      if summing is :in_turn {
+        terms = terms_of(run, b.rows)
+        add_product(edit totals, a, terms, b.panels(terms, columns))
+      } else {
+        add_each(edit totals, of_run(a, b, run, columns))
+      }
+    }
+
+    totals
+  })
+}
+
+// A small product of many terms has too few strips to share out, so the cores share its runs.
+fn long_product<M: Machine>(a: View<M>, b: View<M>, runs: Size) -> List<M> {
+  size = a.rows * b.columns
+  var parts = List.filled(runs * size, M.lane_from_int(0))
+  parts.parallel_chunks(size, (start, edit part) => {
+    unpack(of_run(a, b, start / size, Span.all(b.columns)), a.rows, edit part)
+  })
+
+  var totals = copy parts[..size]
+  for run in 1..runs { add_each(edit totals, parts.chunk(run, size)) }
+  totals
+}
+
+fn terms_of(run: Size, term_count: Size) -> Span {
+  Span { first: run * run_length, count: min(run_length, term_count - run * run_length) }
+}
+
+fn of_run<M: Machine>(a: View<M>, b: View<M>, run: Size, columns: Span) -> List<M> {
+  terms = terms_of(run, b.rows)
+  times_panels(a, terms, b.panels(terms, columns))
+}
+
+// Returns the panels of some columns of a, times the given panels.
+pub fn times_panels<M: Machine>(a: View<M>, terms: Span, panels: [M]) -> List<M> {
+  var totals = List.filled(panels.size / terms.count * a.rows, M.empty_sum())
+  add_product(edit totals, a, terms, panels)
+  totals
+}
+
+simd fn add_product<M: Machine>(edit totals: [M], a: View<M>, terms: Span, panels: [M]) {
+  simd512.enable()
+  count = terms.count
+  for i in 0..a.rows {
+    row = a.row(i, terms.first)
+    for at in 0..panels.size / (count * lanes) {
+      panel = panels.chunk(at, count * lanes)
+      edit total = totals.chunk(at * a.rows + i, lanes)
+      if row.step == 1 {
+        weights = row.entries[..count]
+        accumulate(
+          edit total,
+          :plus,
+          count,
+          (k, _) => weights[k],
+          (k, lane) => panel[k * lanes + lane],
+        )
+      } else {
+        accumulate(
+          edit total,
+          :plus,
+          count,
+          (k, _) => row.entries[k * row.step],
+          (k, lane) => panel[k * lanes + lane],
+        )
+      }
+    }
+  }
+}
+
+pub simd fn add_each<M: Machine>(edit totals: [M], more: [M]) {
+  require totals.size == more.size
+
+  simd512.enable()
+  for at in 0..totals.size { totals[at] = totals[at].lane_add(more[at]) }
+}

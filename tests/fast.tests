@@ -1,0 +1,101 @@
+// Compares the vector code with the general code, on matrices that are large enough to reach it.
+// Every bit of every answer has to agree, and so does each estimate and each refusal.
+
+import random
+import ../modular { Modular }
+import ../structured { Matrix }
+import ./samples { no_limit }
+import ./transcripts { Recorded, Source, Wrapped, combining, solving }
+
+type Family = oblong | square | updated | kronecker
+
+fn any_pair<T: Recorded>(family: Family, edit source: Source) -> (Matrix<T>, Matrix<T>) {
+  match family {
+    :oblong => {
+      inner = source.one_of([1, 3, 10, 128, 129, 700])
+      a = source.dense<T>(source.one_of([1, 2, 10, 16, 33]), inner)
+      (a, source.dense<T>(inner, source.one_of([1, 5, 15, 16, 32, 70])))
+    }
+    :square => {
+      size = source.one_of([7, 16, 17, 32, 45])
+      a = source.dense<T>(size, size)
+      (a, source.dense<T>(size, size))
+    }
+    :updated => {
+      size = source.one_of([40, 300, 1024, 1100, 2500])
+      a = updated<T>(size, edit source)
+      (a, updated<T>(size, edit source))
+    }
+    :kronecker => {
+      sizes = [source.one_of([1, 2, 9]), source.one_of([3, 8]), source.one_of([5, 17, 33])]
+      a = kronecker<T>(sizes, edit source)
+      (
+        a,
+        if source.rng.below(2) == 0 {
+          kronecker<T>(sizes, edit source)
+        } else {
+          updated<T>(a.rows(), edit source)
+        },
+      )
+    }
+  }
+}
+
+fn updated<T: Recorded>(size: Size, edit source: Source) -> Matrix<T> {
+  base = if source.rng.below(5) == 0 { Matrix<T>.identity(size) } else { source.diagonal<T>(size) }
+  correction = source.low_rank<T>(size, source.one_of([1, 1, 2, 3, 5, 10, 16]))
+  source.either_way(
+    if source.rng.below(2) == 0 {
+      base.plus(correction, no_limit)
+    } else {
+      correction.plus(base, no_limit)
+    }
+  )
+}
+
+fn kronecker<T: Recorded>(sizes: [Int], edit source: Source) -> Matrix<T> {
+  var product = source.dense<T>(sizes[0], sizes[0])
+  for size in sizes[1..] {
+    product = Matrix.kronecker(source.dense<T>(size, size), product)
+  }
+
+  product
+}
+
+fn transcript<T: Recorded>(family: Family, seed: u64) -> List<Text> {
+  var source = Source { rng: random.new(seed), rarity: 1 }
+  source.rarity = source.one_of([5, 300, 3000, 1 << 40, 1 << 40])
+  (a, b) = any_pair<T>(family, edit source)
+  stored = Int(a.stored())
+  limit = source.one_of([no_limit, no_limit, 6 * stored, stored, source.rng.below(2 * stored)])
+  combining(a, b, limit) + solving(a, source.numbers<T>(a.columns()), limit)
+}
+
+fn compare<T: Recorded>(family: Family, seed: u64) {
+  expect transcript<T>(family, seed) == transcript<Wrapped<T>>(family, seed)
+}
+
+type Number = double | single | mersenne | billion | seven | two | wide
+
+fn compare_in(number: Number, family: Family, seed: u64) {
+  match number {
+    :double => compare<F64>(family, seed)
+    :single => compare<F32>(family, seed)
+    :mersenne => compare<Modular<2_147_483_647>>(family, seed)
+    :billion => compare<Modular<1_431_655_777>>(family, seed)
+    :seven => compare<Modular<7>>(family, seed)
+    :two => compare<Modular<2>>(family, seed)
+    :wide => compare<Modular<281_474_976_710_597>>(family, seed)
+  }
+}
+
+test "the vector code agrees with the general code" (number: Number, family: Family, seed: u64) {
+  set_time_limit(120s)
+  compare_in(number, family, seed)
+}
+
+test "that holds for each family in each scalar" {
+  set_time_limit(120s)
+  number = each(Number.all)
+  compare_in(number, each(Family.all), u64(Int(number)))
+}
