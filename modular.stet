@@ -52,12 +52,15 @@ pub Modular<p> is Scalar, Field {
     Modular { value: Int(i128(@value) * i128(other.value) % i128(p)) }
   }
 
-  fn div(self, divisor: Modular<p>) -> Modular<p> { @mul(divisor.reciprocal()) }
+  fn div(self, divisor: Modular<p>) -> Modular<p> {
+    @mul(divisor.reciprocal() else panic("the divisor is zero, or the modulus isn't prime"))
+  }
+
   fn is_zero(self) -> Bool { @value == 0 }
 }
 
 // This is Euclid's extended algorithm. Each remainder is its multiplier times self, modulo p.
-fn Modular.reciprocal(self) -> Modular<p> {
+fn Modular.reciprocal(self) -> Modular<p>? {
   var remainder = p, next_remainder = @value, multiplier = 0, next_multiplier = 1
   while next_remainder > 0 {
     decreases next_remainder
@@ -67,8 +70,7 @@ fn Modular.reciprocal(self) -> Modular<p> {
     (multiplier, next_multiplier) = (next_multiplier, multiplier - quotient * next_multiplier)
   }
 
-  if remainder != 1 { panic("the divisor is zero, or the modulus isn't prime") }
-  Modular<p>.new(multiplier)
+  if remainder == 1 { Modular<p>.new(multiplier) } else { none }
 }
 
 // Only the package's vector code uses this.
@@ -76,10 +78,14 @@ pub type Short<p> = residues.Short<p>
 
 // Vector units multiply 32 bits by 32, so a larger modulus goes a number at a time.
 pub Modular<p> is Machine {
+  is_modular = true
+
+  fn as_divisor(self) -> Modular<p>? { @reciprocal() }
   fn lane_from_int(n: Int) -> Modular<p> { Modular<p>.new(n) }
   fn empty_sum() -> Modular<p> { Modular<p>.new(0) }
   inline fn lane_add(self, other: Modular<p>) -> Modular<p> { @add(other) }
   inline fn lane_sub(self, other: Modular<p>) -> Modular<p> { @sub(other) }
+  inline fn lane_div(self, prepared: Modular<p>) -> Modular<p> { @lane_mul(prepared) }
 
   inline fn lane_mul(self, other: Modular<p>) -> Modular<p> {
     if 2 <= p < 1 << 31 { Modular { value: Int(reduced<p>(@term(other))) } } else { @mul(other) }

@@ -152,7 +152,7 @@ pub fn Matrix.grouping(chain: [Matrix<T>], limit: Size) -> Text fails BadShape |
 pub fn Matrix.apply(self, vector: [T], limit: Size) -> List<T> fails BadShape | TooLarge {
   @check_takes(vector)
   var budget = Budget.new(:application, limit)
-  entries_of(apply(@form, @column_of(vector, edit budget), edit budget))
+  apply(@form, @column_of(vector, edit budget), edit budget).into_list()
 }
 
 pub fn Matrix.inverse<T: Field>(self, limit: Size) -> Matrix<T>
@@ -168,7 +168,7 @@ pub fn Matrix.solve<T: Field>(self, b: [T], limit: Size) -> List<T>
     fails BadShape | Singular | TooLarge {
   @check_takes(b)
   var budget = Budget.new(:solution, limit)
-  entries_of(@solved(b, edit budget))
+  @solved(b, edit budget).into_list()
 }
 
 // Only a floating-point type fails with OutOfRange.
@@ -322,5 +322,3 @@ fn Matrix.check_takes(self, vector: [T]) {
 fn Matrix.column_of(self, vector: [T], edit budget: Budget) -> Grid<T> {
   Grid.build(@columns(), 1, "copying the vector to", 0, edit budget, () => copy vector)
 }
-
-fn entries_of<T: Scalar>(column: Grid<T>) -> List<T> { column.transposed().row(0) }

@@ -1,7 +1,8 @@
 // Full rectangles of numbers, which every form of matrix is made from.
 
-import ../scalar { Scalar }
+import ../scalar { Field, Scalar }
 import ./budget { Budget, area }
+import ./fast/entrywise { Operator, combined, prepared_row }
 import ./fast/multiplying { Summing, run_length }
 import ./fast/panels { View, strip_room }
 import ./problems { TooLarge }
@@ -113,6 +114,14 @@ pub fn Grid.at(self, row: Int, column: Int) -> read T {
 
 pub fn Grid.row(self, row: Int) -> List<T> { List.filled_by(@columns, column => @at(row, column)) }
 
+// Returns a column's entries, without copying them if nothing else shares them.
+pub fn Grid.into_list(take self) -> List<T> {
+  require @columns == 1
+
+  if @row_step != 1 or @entries.value.size != @rows { return @transposed().row(0) }
+  (take @entries).into_owned()
+}
+
 pub fn Grid.is_same(self, other: Grid<T>) -> Bool {
   if @rows != other.rows or @columns != other.columns { return false }
   for i in 0..@rows {
@@ -161,28 +170,57 @@ pub fn Grid.repeated(self, count: Size) -> Grid<T> {
 }
 
 pub fn Grid.plus(self, other: Grid<T>, edit budget: Budget) -> Grid<T> {
-  require @rows == other.rows, @columns == other.columns
-
-  Grid.tabulate(@rows, @columns, "adding into", 1, edit budget, (i, j) => {
-    @at(i, j).add(other.at(i, j))
-  })
+  @entrywise(other, "adding into", :add, edit budget, (x, y) => x.add(y))
 }
 
 pub fn Grid.minus(self, other: Grid<T>, edit budget: Budget) -> Grid<T> {
-  require @rows == other.rows, @columns == other.columns
-
-  Grid.tabulate(@rows, @columns, "subtracting into", 1, edit budget, (i, j) => {
-    @at(i, j).sub(other.at(i, j))
-  })
+  @entrywise(other, "subtracting into", :subtract, edit budget, (x, y) => x.sub(y))
 }
 
 // Multiplies each row by the matching entry of a column.
 pub fn Grid.rows_scaled(self, factors: Grid<T>, edit budget: Budget) -> Grid<T> {
-  require factors.rows == @rows
+  @entrywise(factors.widened(@columns), "scaling", :multiply, edit budget, (x, y) => x.mul(y))
+}
 
-  Grid.tabulate(@rows, @columns, "scaling", 1, edit budget, (i, j) => {
-    @at(i, j).mul(factors.at(i, 0))
-  })
+pub fn Grid.rows_divided<T: Field>(self, divisors: Grid<T>, edit budget: Budget) -> Grid<T> {
+  prepared = if is_fast<T>(@size(), budget) and not budget.is_dry_run and @size() <= budget.limit {
+    Grid.column(T.from_machine_twins(prepared_row(divisors.transposed().view())))
+  } else {
+    divisors
+  }
+
+  @entrywise(prepared.widened(@columns), "dividing", :divide, edit budget, (x, y) => x.div(y))
+}
+
+// Views a column as that many columns of copies.
+fn Grid.widened(self, columns: Size) -> Grid<T> { Grid { ..self, columns, column_step: 0 } }
+
+// The vector code goes by `operator`, and the general code by `each_pair`.
+inline fn Grid.entrywise(
+  self,
+  other: Grid<T>,
+  action: Str,
+  operator: Operator,
+  edit budget: Budget,
+  each_pair: fn(T, T) -> T,
+) -> Grid<T> {
+  require @rows == other.rows, @columns == other.columns
+
+  if is_fast<T>(@size(), budget) {
+    return Grid<T>.build_fast(@rows, @columns, action, @size(), edit budget, is_tall => {
+      (a, b) = if is_tall { (@transposed(), other.transposed()) } else { (self, other) }
+      combined(a.view(), operator, b.view())
+    })
+  }
+
+  Grid.tabulate(
+    @rows,
+    @columns,
+    action,
+    1,
+    edit budget,
+    (i, j) => each_pair(@at(i, j), other.at(i, j)),
+  )
 }
 
 // Multiplies every entry by the one number in `factor`.

@@ -47,8 +47,8 @@ pub fn Solver.solve(self, b: Grid<T>, edit budget: Budget) -> Grid<T> fails TooL
   require b.rows == @size
 
   match @method.value {
-    :identity(scale) => rows_divided(b, scale.repeated(@size), edit budget)
-    :diagonal(entries) => rows_divided(b, entries, edit budget)
+    :identity(scale) => b.rows_divided(scale.repeated(@size), edit budget)
+    :diagonal(entries) => b.rows_divided(entries, edit budget)
     :dense(lu) => lu.solve(b, edit budget)
     :kronecker(pattern, tile) => {
       width = b.columns
@@ -75,8 +75,8 @@ pub fn Solver.inverse(self, edit budget: Budget) -> Form<T> fails TooLarge {
 
   one = Grid.column([T.from_int(1)])
   inverse = match @method.value {
-    :identity(scale) => Form.identity(@size, rows_divided(one, scale, edit budget))
-    :diagonal(entries) => Form.diagonal(rows_divided(one.repeated(@size), entries, edit budget))
+    :identity(scale) => Form.identity(@size, one.rows_divided(scale, edit budget))
+    :diagonal(entries) => Form.diagonal(one.repeated(@size).rows_divided(entries, edit budget))
     :dense(lu) => Form.dense(lu.solve(expand(Form<T>.unit(@size), edit budget), edit budget))
     :kronecker(pattern, tile) =>
       Form.kronecker(pattern.inverse(edit budget), tile.inverse(edit budget))
@@ -130,10 +130,4 @@ fn Schur.inverse(self, edit budget: Budget) -> Form<T> {
   // A matrix's rows are its inverse's columns.
   m = swapped.swapped(rows: @swaps.columns, columns: @swaps.rows)
   Form.blocks(m.a, m.b, m.c, m.d)
-}
-
-fn rows_divided<T: Field>(grid: Grid<T>, divisors: Grid<T>, edit budget: Budget) -> Grid<T> {
-  Grid.tabulate(grid.rows, grid.columns, "dividing", 1, edit budget, (i, j) => {
-    grid.at(i, j).div(divisors.at(i, 0))
-  })
 }

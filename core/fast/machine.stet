@@ -11,10 +11,16 @@ pub const lanes = 32
 pub type Sign = plus | minus
 
 pub trait Machine: Plain + Equal {
+  const is_modular: Bool = false
+
   lane_from_int(n: Int) -> Self uses nothing
   lane_add(self, other: Self) -> Self uses nothing
   lane_sub(self, other: Self) -> Self uses nothing
   lane_mul(self, other: Self) -> Self uses nothing
+
+  // A divisor is prepared once, and can then be used many times. A modular one may be unusable.
+  as_divisor(self) -> Self? uses nothing { self }
+  lane_div(self, prepared: Self) -> Self uses nothing
 
   // What a sum starts from. For a float that's -0, since adding 0 would change a -0.
   empty_sum() -> Self uses nothing
@@ -77,6 +83,7 @@ pub F64 is Machine {
   fn lane_add(self, other: F64) -> F64 { self + other }
   fn lane_sub(self, other: F64) -> F64 { self - other }
   fn lane_mul(self, other: F64) -> F64 { self * other }
+  fn lane_div(self, prepared: F64) -> F64 { self / prepared }
   fn empty_sum() -> F64 { -0.0 }
   fn start_sum(self, _adds: Bool) -> F64 { self }
   fn finish_sum(sum: F64, _adds: Bool) -> F64 { sum }
@@ -95,6 +102,7 @@ pub F32 is Machine {
   fn lane_add(self, other: F32) -> F32 { self + other }
   fn lane_sub(self, other: F32) -> F32 { self - other }
   fn lane_mul(self, other: F32) -> F32 { self * other }
+  fn lane_div(self, prepared: F32) -> F32 { self / prepared }
   fn empty_sum() -> F32 { -0.0 }
   fn start_sum(self, _adds: Bool) -> F32 { self }
   fn finish_sum(sum: F32, _adds: Bool) -> F32 { sum }

@@ -1,6 +1,7 @@
 // Products of grids.
 
 import cpu/simd512
+import ./entrywise { combine }
 import ./machine { Machine, accumulate, lanes }
 import ./panels { Span, View, by_strips, unpack }
 
@@ -30,7 +31,7 @@ pub fn product<M: Machine>(a: View<M>, b: View<M>, summing: Summing, limit: Size
         terms = terms_of(run, b.rows)
         add_product(edit totals, a, terms, b.panels(terms, columns))
       } else {
-        add_each(edit totals, of_run(a, b, run, columns))
+        combine(edit totals, :add, of_run(a, b, run, columns))
       }
     }
 
@@ -47,7 +48,7 @@ fn long_product<M: Machine>(a: View<M>, b: View<M>, runs: Size) -> List<M> {
   })
 
   var totals = copy parts[..size]
-  for run in 1..runs { add_each(edit totals, parts.chunk(run, size)) }
+  for run in 1..runs { combine(edit totals, :add, parts.chunk(run, size)) }
   totals
 }
 
@@ -95,11 +96,4 @@ simd fn add_product<M: Machine>(edit totals: [M], a: View<M>, terms: Span, panel
       }
     }
   }
-}
-
-pub simd fn add_each<M: Machine>(edit totals: [M], more: [M]) {
-  require totals.size == more.size
-
-  simd512.enable()
-  for at in 0..totals.size { totals[at] = totals[at].lane_add(more[at]) }
 }

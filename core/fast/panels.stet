@@ -62,6 +62,8 @@ pub simd fn View.panels(self, rows: Span, columns: Span) -> List<M> {
       edit target = panels[first * height + i * lanes..][..lanes]
       if row.step == 1 and first + lanes <= columns.count {
         target.copy_from(row.entries[first..][..lanes])
+      } else if row.step == 0 {
+        target.fill(row.entries[0])
       } else {
         for lane in 0..min(lanes, columns.count - first) {
           target[lane] = row.entries[(first + lane) * row.step]
