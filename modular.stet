@@ -27,6 +27,7 @@ pub Modular<p> is Scalar, Field {
   MachineTwin = Modular<p>
 
   fn as_machine_twins(numbers: [Modular<p>]) -> [Modular<p>] { numbers }
+  fn into_machine_twins(take numbers: List<Modular<p>>) -> List<Modular<p>> { numbers }
   fn from_machine_twins(take numbers: List<Modular<p>>) -> List<Modular<p>> { numbers }
   fn from_int(n: Int) -> Modular<p> { Modular<p>.new(n) }
 

@@ -22,6 +22,10 @@ pub trait Scalar: Copy + Owned + Equal {
 
   as_machine_twins(_numbers: [Self]) -> [Self.MachineTwin] { panic("it has no twin") }
 
+  into_machine_twins(take _numbers: List<Self>) -> List<Self.MachineTwin> {
+    panic("it has no twin")
+  }
+
   from_machine_twins(take _numbers: List<Self.MachineTwin>) -> List<Self> {
     panic("it has no twin")
   }
@@ -48,6 +52,7 @@ pub F64 is Scalar, Field {
   MachineTwin = F64
 
   fn as_machine_twins(numbers: [F64]) -> [F64] { numbers }
+  fn into_machine_twins(take numbers: List<F64>) -> List<F64> { numbers }
   fn from_machine_twins(take numbers: List<F64>) -> List<F64> { numbers }
   fn from_int(n: Int) -> F64 { F64(n) }
   fn add(self, other: F64) -> F64 { self + other }
@@ -64,6 +69,7 @@ pub F32 is Scalar, Field {
   MachineTwin = F32
 
   fn as_machine_twins(numbers: [F32]) -> [F32] { numbers }
+  fn into_machine_twins(take numbers: List<F32>) -> List<F32> { numbers }
   fn from_machine_twins(take numbers: List<F32>) -> List<F32> { numbers }
   fn from_int(n: Int) -> F32 { F32(n) }
   fn add(self, other: F32) -> F32 { self + other }

@@ -20,6 +20,9 @@ pub fn apply<T: Scalar>(form: Form<T>, x: Grid<T>, edit budget: Budget) -> Grid<
       top = apply_side_by_side(m.a, m.b, x, edit budget)
       top.above(apply_side_by_side(m.c, m.d, x, edit budget), edit budget)
     }
+    :kronecker(pattern, tile) if pattern.is_square() and tile.is_square() => {
+      apply_to_axes(form, x, edit budget).reshaped(x.columns, form.rows, edit budget).turned()
+    }
     :kronecker(pattern, tile) => apply_kronecker(pattern, tile, x, edit budget)
     :sum(terms) => {
       var total = apply(terms[0], x, edit budget)
@@ -49,6 +52,18 @@ fn apply_side_by_side<T: Scalar>(
   apply(left, upper, edit budget).plus(apply(right, lower, edit budget), edit budget)
 }
 
+// Reads x as an array with an axis for each square factor of a Kronecker product, and then one for
+// its columns. Each factor acts on the first axis, which a transpose then moves to the end, so the
+// columns' axis ends up first. The vector code writes its products transposed, so that's free.
+fn apply_to_axes<T: Scalar>(form: Form<T>, take x: Grid<T>, edit budget: Budget) -> Grid<T>
+    fails TooLarge {
+  if form.kind() is :kronecker(pattern, tile) and pattern.is_square() {
+    return apply_to_axes(tile, apply_to_axes(pattern, x, edit budget), edit budget)
+  }
+
+  apply(form, x.with_rows(form.rows, edit budget), edit budget).transposed()
+}
+
 // Each column of x is read as a matrix with a row for each of the pattern's columns. The pattern
 // acts down that matrix and the tile acts across it, and either can go first.
 fn apply_kronecker<T: Scalar>(
@@ -72,7 +87,6 @@ fn should_pattern_go_first<T: Scalar>(pattern: Form<T>, tile: Form<T>, room: Siz
   pattern_first_fits = area(pattern.rows, tile.columns) <= room
   tile_first_fits = area(pattern.columns, tile.rows) <= room
   if pattern_first_fits != tile_first_fits { return pattern_first_fits }
-  if pattern.rows == pattern.columns and tile.rows == tile.columns { return true }
 
   (pattern_first, tile_first) = kronecker_costs(pattern, tile)
   pattern_first <= tile_first

@@ -140,6 +140,8 @@ pub fn Form.as_update(self) -> Update<T>? {
   none
 }
 
+pub fn Form.is_square(self) -> Bool { @rows == @columns }
+
 // Whether it's stored as a zero. Another form may happen to have only zeros in it.
 pub fn Form.is_zero(self) -> Bool { @node.value is :zero }
 

@@ -74,7 +74,12 @@ pub fn Grid.build_fast(
     T.from_machine_twins(make(is_tall))
   })
 
-  if is_tall { grid } else { Grid { ..grid, row_step: 1, column_step: rows } }
+  if is_tall { grid } else { grid.read_by_columns() }
+}
+
+// Corrects a new grid whose entries were given column by column.
+pub fn Grid.read_by_columns(take self) -> Grid<T> {
+  Grid { ..self, row_step: 1, column_step: @rows }
 }
 
 pub fn Grid.view(self) -> View<T.MachineTwin> {
@@ -330,12 +335,29 @@ pub fn Grid.reshaped(self, rows: Size, columns: Size, edit budget: Budget) -> Gr
   is_in_order = (@rows == 1 or @row_step == @columns) and (@columns == 1 or @column_step == 1)
   packed = if is_in_order {
     self
+  } else if @rows > @columns and is_fast<T>(@size(), budget) {
+    Grid<T>.build_fast(
+      @rows,
+      @columns,
+      "reshaping",
+      0,
+      edit budget,
+      _ => @transposed().view().by_columns(),
+    )
   } else {
     Grid<T>.tabulate(@rows, @columns, "reshaping", 0, edit budget, (i, j) => @at(i, j))
   }
 
   Grid { ..packed, rows, columns, row_step: columns, column_step: 1, is_flipped: false }
 }
+
+pub fn Grid.with_rows(self, rows: Size, edit budget: Budget) -> Grid<T> {
+  budget.reserve(@size(), () => "reshaping a {@rows}x{@columns} array")
+  @reshaped(rows, Int(@size()) / rows, edit budget)
+}
+
+// The transpose, which a product then treats as a grid that was made that way.
+pub fn Grid.turned(self) -> Grid<T> { Grid { ..@transposed(), is_flipped: false } }
 
 // Treats each run of `width` columns as one cell, and transposes the cells.
 pub fn Grid.cells_transposed(self, width: Size, edit budget: Budget) -> Grid<T> {

@@ -2,7 +2,9 @@
 
 import ../scalar { Field }
 import ./budget { Budget }
-import ./grid { Grid }
+import ./fast/eliminating { Triangles }
+import ./fast/machine { lanes }
+import ./grid { Grid, is_fast }
 import ./problems { Singular, TooLarge }
 
 // U is on and above the diagonal of `factors`, and L is below it, without its diagonal of ones. Row
@@ -27,16 +29,7 @@ pub fn Lu.of(grid: Grid<T>, edit budget: Budget) -> Lu<T> fails Singular | TooLa
         swaps += 1
       }
 
-      for i in k + 1..n {
-        multiplier = entries[i * n + k].div(entries[k * n + k])
-        row_start = i * n
-        subtract_multiple(
-          edit entries[row_start..][k + 1..n],
-          multiplier,
-          entries[..row_start][k * n..][k + 1..n],
-        )
-        entries[i * n + k] = multiplier
-      }
+      if k + 1 < n { eliminate_below(edit entries, n, k) }
     }
 
     entries
@@ -58,6 +51,26 @@ fn pivot_row<T: Field>(entries: [T], n: Size, k: Size) -> Size? {
   best
 }
 
+fn eliminate_below<T: Field>(edit entries: List<T>, n: Size, k: Size) {
+  if T.has_machine_twin {
+    var twins = T.into_machine_twins(entries.take())
+    eliminating.eliminate_below(edit twins, n, k)
+    entries = T.from_machine_twins(twins)
+    return
+  }
+
+  for i in k + 1..n {
+    multiplier = entries[i * n + k].div(entries[k * n + k])
+    row_start = i * n
+    subtract_multiple(
+      edit entries[row_start..][k + 1..n],
+      multiplier,
+      entries[..row_start][k * n..][k + 1..n],
+    )
+    entries[i * n + k] = multiplier
+  }
+}
+
 simd fn subtract_multiple<T: Field>(edit target: [T], multiplier: T, source: [T]) {
   require target.size == source.size
 
@@ -66,11 +79,24 @@ simd fn subtract_multiple<T: Field>(edit target: [T], multiplier: T, source: [T]
 
 pub fn Lu.pivots(self) -> Grid<T> { @factors.diagonal() }
 
+pub fn Lu.triangles(self) -> Triangles<T.MachineTwin> {
+  Triangles.of(@factors.view().row(0, 0).entries, @order)
+}
+
 pub fn Lu.solve(self, b: Grid<T>, edit budget: Budget) -> Grid<T> fails TooLarge {
   require b.rows == @factors.rows
 
   (n, width) = (b.rows, b.columns)
-  Grid.build(n, width, "solving for", b.size() * (2 * n - 1), edit budget, () => {
+  operations = b.size() * (2 * n - 1)
+  if width >= lanes / 4 and is_fast<T>(operations / 4, budget) and n * lanes <= budget.limit {
+    return Grid
+      .build(n, width, "solving for", operations, edit budget, () => {
+        T.from_machine_twins(@triangles().solve(b.view()))
+      })
+      .read_by_columns()
+  }
+
+  Grid.build(n, width, "solving for", operations, edit budget, () => {
     var x = List.filled_by(n * width, at => copy b.at(@order[at / width], at % width))
     for i in 0..n {
       start = i * width

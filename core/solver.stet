@@ -50,12 +50,7 @@ pub fn Solver.solve(self, b: Grid<T>, edit budget: Budget) -> Grid<T> fails TooL
     :identity(scale) => b.rows_divided(scale.repeated(@size), edit budget)
     :diagonal(entries) => b.rows_divided(entries, edit budget)
     :dense(lu) => lu.solve(b, edit budget)
-    :kronecker(pattern, tile) => {
-      width = b.columns
-      var x = pattern.solve(b.reshaped(pattern.size, tile.size * width, edit budget), edit budget)
-      x = tile.solve(x.cells_transposed(width, edit budget), edit budget)
-      x.cells_transposed(width, edit budget).reshaped(@size, width, edit budget)
-    }
+    :kronecker(_, _) => @solve_axes(b, edit budget).reshaped(b.columns, @size, edit budget).turned()
     :product(factors) => {
       var x = b
       for factor in factors { x = factor.solve(x, edit budget) }
@@ -68,6 +63,15 @@ pub fn Solver.solve(self, b: Grid<T>, edit budget: Budget) -> Grid<T> fails TooL
     }
     :schur(s) => s.solve(b, edit budget)
   }
+}
+
+// Takes a Kronecker product's factors in turn, as apply.stet's `apply_to_axes` does.
+fn Solver.solve_axes(self, take b: Grid<T>, edit budget: Budget) -> Grid<T> fails TooLarge {
+  if @method.value is :kronecker(pattern, tile) {
+    return tile.solve_axes(pattern.solve_axes(b, edit budget), edit budget)
+  }
+
+  @solve(b.with_rows(@size, edit budget), edit budget).transposed()
 }
 
 pub fn Solver.inverse(self, edit budget: Budget) -> Form<T> fails TooLarge {

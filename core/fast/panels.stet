@@ -75,6 +75,10 @@ pub simd fn View.panels(self, rows: Span, columns: Span) -> List<M> {
   panels
 }
 
+pub fn View.by_columns(self) -> List<M> {
+  by_strips(@rows, @columns, 0, columns => @strip(columns))
+}
+
 // Copies panels out, column by column, until `entries` is full.
 pub fn unpack<M: Machine>(panels: [M], height: Size, edit entries: [M]) {
   if height == 1 { return entries.copy_from(panels[..entries.size]) }
