@@ -83,6 +83,11 @@ pub Modular<p> is Machine {
 
   fn as_divisor(self) -> Modular<p>? { @reciprocal() }
   fn lane_from_int(n: Int) -> Modular<p> { Modular<p>.new(n) }
+
+  fn lane_magnitude(self) -> F64 {
+    if @value == 0 { 0.0 } else { 1.0 }
+  }
+
   fn empty_sum() -> Modular<p> { Modular<p>.new(0) }
   inline fn lane_add(self, other: Modular<p>) -> Modular<p> { @add(other) }
   inline fn lane_sub(self, other: Modular<p>) -> Modular<p> { @sub(other) }

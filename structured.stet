@@ -51,17 +51,18 @@ pub fn Matrix.diagonal(take entries: List<T>) -> Matrix<T> {
 
 // A matrix with no structure, from its rows.
 pub fn Matrix.dense(rows: [List<T>]) -> Matrix<T> fails BadShape {
-  Matrix { form: Form.dense(stacked(rows)) }
+  Matrix { form: Form.dense(Grid.of_copied_rows(rows, common_size(rows))) }
 }
 
 // The sum of the outer products of us[k] and vs[k]. That's U times the transpose of V, where the
 // vectors are the columns of U and V.
-pub fn Matrix.low_rank(us: [List<T>], vs: [List<T>]) -> Matrix<T> fails BadShape {
+pub fn Matrix.low_rank(take us: List<List<T>>, take vs: List<List<T>>) -> Matrix<T> fails BadShape {
   if us.size != vs.size {
     fail BadShape { reason: "can't pair {us.size} left vectors with {vs.size} right ones" }
   }
 
-  Matrix { form: Form.low_rank(stacked(us).transposed(), stacked(vs)) }
+  (rows, columns) = (common_size(us), common_size(vs))
+  Matrix { form: Form.low_rank(Grid.of_rows(us, rows).transposed(), Grid.of_rows(vs, columns)) }
 }
 
 // A matrix of matrices, from its rows of blocks.
@@ -82,18 +83,13 @@ pub fn Matrix.kronecker(pattern: Matrix<T>, tile: Matrix<T>) -> Matrix<T> fails 
 
 fn forms_of<T: Scalar>(matrices: [Matrix<T>]) -> List<Form<T>> { matrices.map(each => each.form) }
 
-fn stacked<T: Scalar>(rows: [List<T>]) -> Grid<T> fails BadShape {
-  columns = rows.first()?.size else 0
-  var entries = List<T>()
-  for row in rows {
-    if row.size != columns {
-      fail BadShape { reason: "one list has {columns} entries, and another has {row.size}" }
-    }
-
-    entries.extend(row)
+fn common_size<T: Scalar>(lists: [List<T>]) -> Size fails BadShape {
+  size = lists.first()?.size else 0
+  if lists.first_where(list => list.size != size) is some(other) {
+    fail BadShape { reason: "one list has {size} entries, and another has {other.size}" }
   }
 
-  Grid.of(rows.size, columns, entries)
+  size
 }
 
 pub fn Matrix.rows(self) -> Size { @form.rows }

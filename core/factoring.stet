@@ -138,10 +138,7 @@ fn pivot_choices<T: Field>(blocks: Blocks<T>) -> List<Swaps> {
 
 // A dry run supposes that every pivot can be used.
 fn check_no_zeros<T: Field>(column: Grid<T>, budget: Budget) fails Singular {
-  if budget.is_dry_run { return }
-  for row in 0..column.rows {
-    if column.at(row, 0).is_zero() { fail Singular {} }
-  }
+  if not budget.is_dry_run and column.has_zero() { fail Singular {} }
 }
 
 fn factor_in_full<T: Field>(form: Form<T>, reason: Str, edit budget: Budget) -> Solver<T> {

@@ -4,15 +4,19 @@ import ../scalar { Field, Scalar }
 import ./budget { Budget, area }
 import ./fast/entrywise { Operator, combined, prepared_row }
 import ./fast/multiplying { Summing, run_length }
-import ./fast/panels { View, strip_room }
+import ./fast/panels { Line, View, strip_room }
 import ./problems { TooLarge }
+
+// `joined` holds long rows, each a flat grid, which are read as if they were end to end. That way
+// the vectors of a low-rank matrix are shared with the sums that it goes into.
+type Entries<T: Scalar> = blank | flat(Frozen<List<T>>) | joined(Frozen<List<Grid<T>>>)
 
 // A view of shared numbers, so transposing one or taking a part of it copies nothing. A grid that
 // a dry run made is blank: it has a shape, but no entries to read.
 pub type Grid<T: Scalar> {
   pub readonly rows: Size,
   pub readonly columns: Size,
-  entries: Frozen<List<T>>,
+  entries: Entries<T>,
   start: Int = 0,
   row_step: Int,
   column_step: Int = 1,
@@ -25,13 +29,38 @@ pub type Grid<T: Scalar> {
 pub fn Grid.of(rows: Size, columns: Size, take entries: List<T>) -> Grid<T> {
   require entries.size == rows * columns
 
-  Grid { rows, columns, entries: Frozen.of(entries), row_step: columns }
+  Grid { rows, columns, entries: :flat(Frozen.of(entries)), row_step: columns }
+}
+
+// Wraps rows, which have to have that many columns.
+pub fn Grid.of_rows(take rows: List<List<T>>, columns: Size) -> Grid<T> {
+  if not should_share_rows<T>(rows.size, columns) { return Grid.of_copied_rows(rows, columns) }
+
+  var parts = List<Grid<T>>()
+  for row in take rows { parts.push(Grid.of(1, columns, row)) }
+  Grid.joined(parts, columns)
+}
+
+pub fn Grid.of_copied_rows(rows: [List<T>], columns: Size) -> Grid<T> {
+  var entries = List<T>()
+  entries.reserve_exact(rows.size * columns)
+  for row in rows { entries.extend(row) }
+  Grid.of(rows.size, columns, entries)
+}
+
+// Only the vector code reads separate rows as quickly as one list.
+fn should_share_rows<T: Scalar>(rows: Size, columns: Size) -> Bool {
+  T.has_machine_twin and columns >= 1024 and 0 < rows <= columns / 16
+}
+
+fn Grid.joined(take rows: List<Grid<T>>, columns: Size) -> Grid<T> {
+  Grid { rows: rows.size, columns, entries: :joined(Frozen.of(rows)), row_step: columns }
 }
 
 pub fn Grid.column(take entries: List<T>) -> Grid<T> { Grid.of(entries.size, 1, entries) }
 
 pub fn Grid.blank(rows: Size, columns: Size) -> Grid<T> {
-  Grid { rows, columns, entries: Frozen.of(List<T>()), row_step: columns }
+  Grid { rows, columns, entries: :blank, row_step: columns }
 }
 
 // Every new grid comes from here. `make` gives the entries row by row, and isn't called in a dry
@@ -83,8 +112,30 @@ pub fn Grid.read_by_columns(take self) -> Grid<T> {
 }
 
 pub fn Grid.view(self) -> View<T.MachineTwin> {
-  entries = T.as_machine_twins(@entries.value[@start..])
-  View.of(@rows, @columns, entries, @row_step, @column_step)
+  :joined(parts) = @entries
+    else return View.of(@rows, @columns, T.as_machine_twins(@packed()), @row_step, @column_step)
+
+  length = parts[0].columns
+  lines_are_rows = @row_step != 1 and @column_step <= 1
+  by_rows = if lines_are_rows { self } else { @transposed() }
+  var lines = List<Line<T.MachineTwin>>()
+  for row in 0..by_rows.rows {
+    start = @start + row * by_rows.row_step
+    part = parts[start / length]
+    entries = part.packed()[start % length * part.column_step..]
+    lines.push(Line {
+      entries: T.as_machine_twins(entries),
+      step: by_rows.column_step * part.column_step,
+    })
+  }
+
+  View { rows: @rows, columns: @columns, lines: :apart(lines), lines_are_rows }
+}
+
+// A flat grid's list, from its first entry on.
+pub fn Grid.packed(self) -> [T] {
+  :flat(entries) = @entries else panic("the grid isn't flat")
+  entries.value[@start..]
 }
 
 // Builds a grid from a function of the row and the column, which costs `operations_each` a call.
@@ -113,8 +164,18 @@ pub fn Grid.zeros(rows: Size, columns: Size, edit budget: Budget) -> Grid<T> {
 
 pub fn Grid.size(self) -> i128 { area(@rows, @columns) }
 
-pub fn Grid.at(self, row: Int, column: Int) -> read T {
-  @entries.value[@start + row * @row_step + column * @column_step]
+pub inline fn Grid.at(self, row: Int, column: Int) -> read T {
+  at = @start + row * @row_step + column * @column_step
+  match @entries {
+    :flat(entries) => entries.value[at]
+    :joined(parts) => joined_entry(parts.value, at)
+    :blank => panic("a dry run read an entry")
+  }
+}
+
+fn joined_entry<T: Scalar>(parts: [Grid<T>], at: Int) -> read T {
+  part = parts[at / parts[0].columns]
+  part.packed()[at % part.columns * part.column_step]
 }
 
 pub fn Grid.row(self, row: Int) -> List<T> { List.filled_by(@columns, column => @at(row, column)) }
@@ -123,8 +184,27 @@ pub fn Grid.row(self, row: Int) -> List<T> { List.filled_by(@columns, column => 
 pub fn Grid.into_list(take self) -> List<T> {
   require @columns == 1
 
-  if @row_step != 1 or @entries.value.size != @rows { return @transposed().row(0) }
-  (take @entries).into_owned()
+  is_whole_list = @row_step == 1 and @entries is :flat(list) and list.value.size == @rows
+  if not is_whole_list { return @transposed().row(0) }
+
+  :flat(entries) = take @entries else panic("it was just found to be flat")
+  entries.into_owned()
+}
+
+pub inline fn Grid.each_in_column(self, visit: fn(T)) {
+  require @columns == 1
+
+  if @entries is :flat(_) and @row_step == 1 {
+    for entry in @packed()[..@rows] { visit(entry) }
+  } else {
+    for row in 0..@rows { visit(@at(row, 0)) }
+  }
+}
+
+pub simd fn Grid.has_zero(self) -> Bool {
+  var zeros: u64 = 0
+  @each_in_column(entry => { zeros |= u64(entry.is_zero()) })
+  zeros != 0
 }
 
 pub fn Grid.is_same(self, other: Grid<T>) -> Bool {
@@ -259,7 +339,8 @@ pub fn Grid.times(self, other: Grid<T>, edit budget: Budget) -> Grid<T> {
     var entries = List.filled(@rows * other.columns, T.from_int(0))
     match summing {
       :in_runs => @multiply_by_dots(other, run_length, edit entries)
-      :in_turn if other.column_step == 1 => @multiply_by_rows(other, edit entries)
+      :in_turn if other.column_step == 1 and other.entries is :flat(_) =>
+        @multiply_by_rows(other, edit entries)
       :in_turn => @multiply_by_dots(other, max(@columns, 1), edit entries)
     }
 
@@ -292,13 +373,14 @@ fn Grid.multiply_by_dots(self, other: Grid<T>, terms_in_run: Size, edit product:
 
 // Adds up multiples of the other's rows, which have to be packed. The inner loop is vectorized.
 simd fn Grid.multiply_by_rows(self, other: Grid<T>, edit product: [T]) {
+  entries = other.packed()
   for first in 0..other.columns by run_length {
     count = min(run_length, other.columns - first)
     for i in 0..@rows {
       edit totals = product[i * other.columns + first..][..count]
       for k in 0..@columns {
         factor = @at(i, k)
-        row = other.entries.value[other.start + k * other.row_step + first..][..count]
+        row = entries[k * other.row_step + first..][..count]
         if k == 0 {
           for j in 0..count { totals[j] = factor.mul(row[j]) }
         } else {
@@ -313,6 +395,8 @@ simd fn Grid.multiply_by_rows(self, other: Grid<T>, edit product: [T]) {
 pub fn Grid.above(self, other: Grid<T>, edit budget: Budget) -> Grid<T> {
   require @columns == other.columns
 
+  if @shared_above(other, budget) is some(joined) { return joined.reserved(edit budget) }
+
   Grid.tabulate(@rows + other.rows, @columns, "joining", 0, edit budget, (i, j) => {
     if i < @rows { @at(i, j) } else { other.at(i - @rows, j) }
   })
@@ -321,9 +405,37 @@ pub fn Grid.above(self, other: Grid<T>, edit budget: Budget) -> Grid<T> {
 pub fn Grid.beside(self, other: Grid<T>, edit budget: Budget) -> Grid<T> {
   require @rows == other.rows
 
+  if should_share_rows<T>(@columns + other.columns, @rows)
+      and @transposed().shared_above(other.transposed(), budget) is some(joined) {
+    return joined.turned().reserved(edit budget)
+  }
+
   Grid.tabulate(@rows, @columns + other.columns, "joining", 0, edit budget, (i, j) => {
     if j < @columns { @at(i, j) } else { other.at(i, j - @columns) }
   })
+}
+
+// Joins two grids without copying them, if their rows suit that.
+fn Grid.shared_above(self, other: Grid<T>, budget: Budget) -> Grid<T>? {
+  if budget.is_dry_run or not should_share_rows<T>(@rows + other.rows, @columns) { return none }
+  Grid.joined((try @flat_rows()) + (try other.flat_rows()), @columns)
+}
+
+fn Grid.flat_rows(self) -> List<Grid<T>>? {
+  :joined(parts) = @entries else return List.filled_by(@rows, row => @row_range(row, 1))
+  if @column_step != 1 { return none }
+
+  length = parts[0].columns
+  List.filled_by(@rows, row => {
+    start = @start + row * @row_step
+    parts[start / length].column_range(start % length, @columns)
+  })
+}
+
+// The room is asked for even though no copy is made, so that only shapes decide what's refused.
+fn Grid.reserved(take self, edit budget: Budget) -> Grid<T> {
+  budget.reserve(@size(), () => "joining a {@rows}x{@columns} array")
+  self
 }
 
 // Reads the same entries, row by row, as a grid of another shape.
@@ -333,7 +445,7 @@ pub fn Grid.reshaped(self, rows: Size, columns: Size, edit budget: Budget) -> Gr
   // The room is asked for even if no copy is made, so that only shapes decide what's refused.
   budget.reserve(@size(), () => "reshaping a {@rows}x{@columns} array")
   is_in_order = (@rows == 1 or @row_step == @columns) and (@columns == 1 or @column_step == 1)
-  packed = if is_in_order {
+  packed = if is_in_order and @entries is not :joined(_) {
     self
   } else if @rows > @columns and is_fast<T>(@size(), budget) {
     Grid<T>.build_fast(

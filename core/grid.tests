@@ -15,7 +15,7 @@ test "views of a grid can be combined" {
 test "a product is charged for its arithmetic, and a dry run is charged the same" {
   var budget = Budget.new(:product, 4), dry_run = budget.dry_run()
   expect rows_of(sample().times(sample().transposed(), edit budget)) == [[14.0, 32.0], [32.0, 77.0]]
-  expect sample().times(sample().transposed(), edit dry_run).entries.value.is_empty()
+  expect sample().times(sample().transposed(), edit dry_run).entries is :blank
   expect budget.operations == 20 and dry_run.operations == 20 and dry_run.largest == 4
 }
 
@@ -44,4 +44,29 @@ test "a wide product covers every run of columns" {
   var budget = Budget.new(:product, 2 * count)
   expected = List.filled_by(count, j => F64(15 * (j + 1) + 17 * (count + 1)))
   expect sample().times(wide, edit budget).row(1) == expected
+}
+
+test "long rows are shared, and any view of them reads as a copy would" {
+  rows = List.filled_by(3, i => List.filled_by(1100, j => F64(2000 * i + j)))
+  flat = Grid.of(3, 1100, rows.flatten())
+  joined = Grid.of_rows(rows, 1100)
+  expect joined.entries is :joined(_)
+
+  var budget = Budget.new(:sum, each(strip_room - 1, 10_000))
+  results = [flat, joined].map(grid => {
+    part = grid.row_range(1, 2).column_range(7, 1024)
+    tall = part.transposed()
+    corner = tall.row_range(5, 40)
+    [
+      part.above(part.row_range(1, 1), edit budget),
+      tall.beside(tall.column_range(0, 1), edit budget),
+      tall.rows_scaled(tall.column_range(1, 1), edit budget),
+      part.rows_scaled(part.column_range(3, 1), edit budget),
+      part.times(tall, edit budget),
+      corner.times(corner.transposed(), edit budget),
+      part.reshaped(64, 32, edit budget),
+    ].map(rows_of)
+  })
+
+  expect results[0] == results[1]
 }

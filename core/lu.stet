@@ -80,7 +80,7 @@ simd fn subtract_multiple<T: Field>(edit target: [T], multiplier: T, source: [T]
 pub fn Lu.pivots(self) -> Grid<T> { @factors.diagonal() }
 
 pub fn Lu.triangles(self) -> Triangles<T.MachineTwin> {
-  Triangles.of(@factors.view().row(0, 0).entries, @order)
+  Triangles.of(T.as_machine_twins(@factors.packed()), @order)
 }
 
 pub fn Lu.solve(self, b: Grid<T>, edit budget: Budget) -> Grid<T> fails TooLarge {

@@ -4,8 +4,10 @@
 
 import ../scalar { Field }
 import ./budget { Budget }
+import ./fast/machine { lanes }
+import ./fast/updates { least_ratios }
 import ./form { Form, Update }
-import ./grid { Grid }
+import ./grid { Grid, is_fast }
 import ./problems { Singular, TooLarge }
 
 // Returns the same sum with no zeros on its diagonal base. Any other base is left alone.
@@ -19,7 +21,7 @@ pub fn patch_diagonal<T: Field>(update: Update<T>, edit budget: Budget) -> Updat
   }
 
   if budget.is_dry_run { return update }
-  rows = weak_rows(entries, update)
+  rows = weak_rows(entries, update, budget)
   if rows.is_empty() { return update }
 
   zero = T.from_int(0)
@@ -52,21 +54,41 @@ fn Strength.is_below(self, other: Strength) -> Bool {
 
 // Returns the rows whose entries are zero, or for a float, nearly so. The correction can make up
 // for no more entries than its rank, so an entry only counts if it's far below the next weakest.
-fn weak_rows<T: Field>(entries: Grid<T>, update: Update<T>) -> List<Size> fails Singular {
+fn weak_rows<T: Field>(entries: Grid<T>, update: Update<T>, budget: Budget) -> List<Size>
+    fails Singular {
+  if T.epsilon == 0.0 and not entries.has_zero() { return [] }
+
   rank = update.tall.columns
   wide = update.wide.transposed()
-  var weakest = List<Strength>()
-  for row in 0..entries.rows {
-    entry = entries.at(row, 0)
-    correction =
-      largest_in_row(update.tall, row).magnitude() * largest_in_row(wide, row).magnitude()
-    next = Strength { row, is_zero: entry.is_zero(), ratio: entry.magnitude() / correction }
-    if weakest.size > rank and not next.is_below(weakest[rank]) { continue }
-    weakest.insert(weakest.partition_point(each => not next.is_below(each)), next)
-    weakest.truncate(rank + 1)
+  var threshold = T.epsilon.sqrt().sqrt(), weakest = List<Strength>()
+
+  // The vector code bounds each group of rows, so that few groups have to be looked at.
+  bounds = if is_fast<T>(entries.rows, budget) and entries.rows <= budget.limit {
+    least_ratios(entries.transposed().view(), update.tall.transposed().view(), update.wide.view())
+  } else {
+    List<F64>()
   }
 
-  var threshold = T.epsilon.sqrt().sqrt()
+  for first in 0..entries.rows by lanes {
+    if bounds.get(first / lanes) is some(least)
+        and weakest.size > rank
+        and not Strength { row: first, is_zero: least < 0.0, ratio: least }.is_below(
+          weakest[rank]
+        ) {
+      continue
+    }
+
+    for row in first..min(first + lanes, entries.rows) {
+      entry = entries.at(row, 0)
+      correction =
+        largest_in_row(update.tall, row).magnitude() * largest_in_row(wide, row).magnitude()
+      next = Strength { row, is_zero: entry.is_zero(), ratio: entry.magnitude() / correction }
+      if weakest.size > rank and not next.is_below(weakest[rank]) { continue }
+      weakest.insert(weakest.partition_point(each => not next.is_below(each)), next)
+      weakest.truncate(rank + 1)
+    }
+  }
+
   if weakest.get(rank) is some(first_too_many) {
     if first_too_many.is_zero { fail Singular {} }
     threshold *= min(first_too_many.ratio, 1.0)

@@ -17,6 +17,7 @@ pub trait Machine: Plain + Equal {
   lane_add(self, other: Self) -> Self uses nothing
   lane_sub(self, other: Self) -> Self uses nothing
   lane_mul(self, other: Self) -> Self uses nothing
+  lane_magnitude(self) -> F64 uses nothing
 
   // A divisor is prepared once, and can then be used many times. A modular one may be unusable.
   as_divisor(self) -> Self? uses nothing { self }
@@ -84,6 +85,7 @@ pub F64 is Machine {
   fn lane_sub(self, other: F64) -> F64 { self - other }
   fn lane_mul(self, other: F64) -> F64 { self * other }
   fn lane_div(self, prepared: F64) -> F64 { self / prepared }
+  fn lane_magnitude(self) -> F64 { @abs() }
   fn empty_sum() -> F64 { -0.0 }
   fn start_sum(self, _adds: Bool) -> F64 { self }
   fn finish_sum(sum: F64, _adds: Bool) -> F64 { sum }
@@ -103,6 +105,7 @@ pub F32 is Machine {
   fn lane_sub(self, other: F32) -> F32 { self - other }
   fn lane_mul(self, other: F32) -> F32 { self * other }
   fn lane_div(self, prepared: F32) -> F32 { self / prepared }
+  fn lane_magnitude(self) -> F64 { F64(@abs()) }
   fn empty_sum() -> F32 { -0.0 }
   fn start_sum(self, _adds: Bool) -> F32 { self }
   fn finish_sum(sum: F32, _adds: Bool) -> F32 { sum }

@@ -71,29 +71,26 @@ pub fn times_panels<M: Machine>(a: View<M>, terms: Span, panels: [M]) -> List<M>
 simd fn add_product<M: Machine>(edit totals: [M], a: View<M>, terms: Span, panels: [M]) {
   simd512.enable()
   count = terms.count
+  var copied = [M.lane_from_int(0); run_length]
+  panel_count = panels.size / (count * lanes)
   for i in 0..a.rows {
-    row = a.row(i, terms.first)
-    for at in 0..panels.size / (count * lanes) {
+    weights = if a.lines_are_rows and a.line(i, 0).step == 1 {
+      a.line(i, terms.first).entries[..count]
+    } else {
+      a.copy_row(i, terms.first, edit copied[..count])
+      copied[..count]
+    }
+
+    for at in 0..panel_count {
       panel = panels.chunk(at, count * lanes)
       edit total = totals.chunk(at * a.rows + i, lanes)
-      if row.step == 1 {
-        weights = row.entries[..count]
-        accumulate(
-          edit total,
-          :plus,
-          count,
-          (k, _) => weights[k],
-          (k, lane) => panel[k * lanes + lane],
-        )
-      } else {
-        accumulate(
-          edit total,
-          :plus,
-          count,
-          (k, _) => row.entries[k * row.step],
-          (k, lane) => panel[k * lanes + lane],
-        )
-      }
+      accumulate(
+        edit total,
+        :plus,
+        count,
+        (k, _) => weights[k],
+        (k, lane) => panel[k * lanes + lane],
+      )
     }
   }
 }

@@ -4,6 +4,7 @@
 // share those out. A strip is copied into panels, one after another. A panel has `lanes` of the
 // columns, row by row, and the last panel's spare lanes hold numbers that nothing uses.
 
+import cpu/simd512
 import ./machine { Machine, lanes }
 
 // No strip holds more numbers than this, unless the grid that's being made does.
@@ -17,14 +18,12 @@ pub fn Span.all(count: Size) -> Span { Span { first: 0, count } }
 // A row or a column, whose entries are `step` apart.
 pub data Line<M: Machine> { entries: [M], step: Size }
 
-// A borrowed grid.
-pub type View<M: Machine> {
-  pub readonly rows: Size,
-  pub readonly columns: Size,
-  entries: [M],
-  row_step: Size,
-  column_step: Size,
-}
+// A grid's rows or columns start at even distances in one list, or else each is in a list of its
+// own.
+pub type Lines<M: Machine> = spaced(Line<M>, Size) | apart(List<Line<M>>)
+
+// A borrowed grid, which is read a line at a time.
+pub data View<M: Machine> { rows: Size, columns: Size, lines: Lines<M>, lines_are_rows: Bool }
 
 pub fn View.of(
   rows: Size,
@@ -33,31 +32,58 @@ pub fn View.of(
   row_step: Size,
   column_step: Size,
 ) -> View<M> {
-  View { rows, columns, entries, row_step, column_step }
+  lines_are_rows = not (row_step == 1 and column_step > 1 and rows > 4)
+  (step, distance) = if lines_are_rows { (column_step, row_step) } else { (row_step, column_step) }
+  View { rows, columns, lines: :spaced(Line { entries, step }, distance), lines_are_rows }
 }
 
-// Returns a row, from the given column on.
-pub inline fn View.row(self, row: Size, first: Size) -> Line<M> {
-  Line { entries: @entries[row * @row_step + first * @column_step..], step: @column_step }
+// Returns a line, from its entry `first` on.
+pub inline fn View.line(self, at: Size, first: Size) -> Line<M> {
+  match @lines {
+    :spaced(line, distance) => Line {
+      entries: line.entries[at * distance + first * line.step..],
+      step: line.step,
+    }
+    :apart(lines) => Line {
+      entries: lines[at].entries[first * lines[at].step..],
+      step: lines[at].step,
+    }
+  }
+}
+
+pub fn View.copy_row(self, row: Size, first: Size, edit target: [M]) {
+  if @lines_are_rows {
+    line = @line(row, first)
+    for j in 0..target.size { target[j] = line.entries[j * line.step] }
+  } else {
+    for j in 0..target.size { target[j] = @line(first + j, row).entries[0] }
+  }
 }
 
 pub fn View.strip(self, columns: Span) -> List<M> { @panels(Span.all(@rows), columns) }
 
 pub simd fn View.panels(self, rows: Span, columns: Span) -> List<M> {
+  simd512.enable()
   height = rows.count
   var panels = List.filled(height * columns.count.round_up(lanes), M.lane_from_int(0))
-  if @row_step == 1 and @column_step > 1 and height > 4 {
+  if not @lines_are_rows {
     for j in 0..columns.count {
-      column = @entries[(columns.first + j) * @column_step + rows.first..][..height]
+      column = @line(columns.first + j, rows.first)
       edit panel = panels.chunk(j / lanes, height * lanes)
-      for i in 0..height { panel[i * lanes + j % lanes] = column[i] }
+      if column.step == 1 {
+        for i, entry in column.entries[..height] { panel[i * lanes + j % lanes] = entry }
+      } else {
+        for i in 0..height {
+          panel[i * lanes + j % lanes] = column.entries[i * column.step]
+        }
+      }
     }
 
     return panels
   }
 
   for i in 0..height {
-    row = @row(rows.first + i, columns.first)
+    row = @line(rows.first + i, columns.first)
     for first in 0..columns.count by lanes {
       edit target = panels[first * height + i * lanes..][..lanes]
       if row.step == 1 and first + lanes <= columns.count {
