@@ -10,6 +10,8 @@ import ./problems { TooLarge }
 pub fn apply<T: Scalar>(form: Form<T>, x: Grid<T>, edit budget: Budget) -> Grid<T> fails TooLarge {
   require form.columns == x.rows
 
+  if form.as_batch() is some(batch) and batch.apply(x, edit budget) is some(image) { return image }
+
   match form.kind() {
     :zero => Grid<T>.zeros(form.rows, x.columns, edit budget)
     :identity(scale) => x.scaled(scale, edit budget)

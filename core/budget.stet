@@ -37,5 +37,14 @@ pub fn Budget.reserve(edit self, needed: i128, step: fn() -> Text) fails TooLarg
 
 pub fn Budget.charge(edit self, operations: i128) { @operations += operations }
 
+// Counts a step whose largest array is already known to fit.
+pub fn Budget.spend(edit self, operations: i128, needed: i128) {
+  require needed <= @limit
+  claim @limit == old @limit and @is_dry_run == old @is_dry_run
+
+  if needed > @largest { @largest = Int(needed) }
+  @charge(operations)
+}
+
 // The number of entries in a full matrix, which may not fit an Int.
 pub fn area(rows: Size, columns: Size) -> i128 { i128(rows) * i128(columns) }

@@ -1,6 +1,7 @@
 // How a matrix is stored. Building a form shares its parts, and does no arithmetic.
 
 import ../scalar { Scalar }
+import ./batch { Batch }
 import ./grid { Grid }
 
 pub type Kind<T: Scalar> =
@@ -24,23 +25,26 @@ pub fn Blocks.swapped(self, rows: Bool, columns: Bool) -> Blocks<T> {
   if columns { Blocks { a: m.b, b: m.a, c: m.d, d: m.c } } else { m }
 }
 
+// Some of a batch's blocks are known by the first of them, and the form's size.
+type Node<T: Scalar> = zero | kind(Frozen<Kind<T>>) | batch(Frozen<Batch<T>>, Size)
+
 // `stored` counts the numbers that it holds, and counts a shared part each time that it appears.
 pub type Form<T: Scalar> {
   pub readonly rows: Size,
   pub readonly columns: Size,
   pub readonly stored: i128,
-  node: Frozen<Kind<T>>,
+  node: Node<T>,
   is_transposed: Bool = false,
 }
 
 // Every empty matrix is a zero, so that no rule has to allow for one.
 fn Form.new(rows: Size, columns: Size, stored: i128, take kind: Kind<T>) -> Form<T> {
   if rows == 0 or columns == 0 { return Form.zero(rows, columns) }
-  Form { rows, columns, stored, node: Frozen.of(kind) }
+  Form { rows, columns, stored, node: :kind(Frozen.of(kind)) }
 }
 
 pub fn Form.zero(rows: Size, columns: Size) -> Form<T> {
-  Form { rows, columns, stored: 0, node: Frozen.of(Kind<T>.zero) }
+  Form { rows, columns, stored: 0, node: :zero }
 }
 
 pub fn Form.identity(size: Size, scale: Grid<T>) -> Form<T> {
@@ -81,6 +85,23 @@ pub fn Form.blocks(a: Form<T>, b: Form<T>, c: Form<T>, d: Form<T>) -> Form<T> {
 
 pub fn Form.block_diagonal(a: Form<T>, d: Form<T>) -> Form<T> {
   Form.blocks(a, Form.zero(a.rows, d.columns), Form.zero(d.rows, a.columns), d)
+}
+
+pub fn Form.batch(take batch: Batch<T>) -> Form<T> {
+  (rows, stored) = (batch.rows(), batch.stored())
+  Form { rows, columns: rows, stored, node: :batch(Frozen.of(batch), 0) }
+}
+
+// Returns none for a part of a batch too.
+pub fn Form.as_batch(self) -> Batch<T>? {
+  :batch(batch, _) = @node else return none
+  if batch.rows() != @rows {
+    none
+  } else if @is_transposed {
+    batch.transposed()
+  } else {
+    batch.value
+  }
 }
 
 pub fn Form.kronecker(pattern: Form<T>, tile: Form<T>) -> Form<T> {
@@ -143,7 +164,7 @@ pub fn Form.as_update(self) -> Update<T>? {
 pub fn Form.is_square(self) -> Bool { @rows == @columns }
 
 // Whether it's stored as a zero. Another form may happen to have only zeros in it.
-pub fn Form.is_zero(self) -> Bool { @node.value is :zero }
+pub fn Form.is_zero(self) -> Bool { @node is :zero }
 
 // This only sets a flag, which `kind` passes down one level at a time.
 pub fn Form.transposed(self) -> Form<T> {
@@ -151,10 +172,35 @@ pub fn Form.transposed(self) -> Form<T> {
 }
 
 pub fn Form.kind(self) -> Kind<T> {
-  if not @is_transposed { return @node.value }
+  match @node {
+    :zero => :zero
+    :kind(kind) => if @is_transposed { kind.transposed() } else { kind.value }
+    :batch(batch, first) if @rows == batch.size => {
+      :dense(if @is_transposed { batch.block(first).transposed() } else { batch.block(first) })
+    }
+    :batch(batch, first) => {
+      count = @rows / batch.size
+      a = @part_of_batch(batch, first, count / 2)
+      d = @part_of_batch(batch, first + count / 2, count - count / 2)
+      :blocks(Blocks { b: Form.zero(a.rows, d.rows), c: Form.zero(d.rows, a.rows), a, d })
+    }
+  }
+}
 
-  match @node.value {
-    :zero | :identity(_) | :diagonal(_) => @node.value
+fn Form.part_of_batch(self, batch: Frozen<Batch<T>>, first: Size, count: Size) -> Form<T> {
+  rows = count * batch.size
+  Form {
+    rows,
+    columns: rows,
+    stored: rows * batch.size,
+    node: :batch(batch, first),
+    is_transposed: @is_transposed,
+  }
+}
+
+fn Kind.transposed(self) -> Kind<T> {
+  match self {
+    :zero | :identity(_) | :diagonal(_) => self
     :dense(grid) => :dense(grid.transposed())
     :low_rank(tall, wide) => :low_rank(wide.transposed(), tall.transposed())
     :blocks(m) => :blocks(Blocks {

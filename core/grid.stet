@@ -247,6 +247,11 @@ pub fn Grid.diagonal(self) -> Grid<T> {
   Grid { ..self, columns: 1, row_step: @row_step + @column_step }
 }
 
+// Views entries of a whole list's column that are `step` apart as a square, row by row.
+pub fn Grid.spaced_square(self, first: Size, size: Size, step: Size) -> Grid<T> {
+  Grid { ..self, rows: size, columns: size, start: first, row_step: size * step, column_step: step }
+}
+
 // Views a single number as a column of copies.
 pub fn Grid.repeated(self, count: Size) -> Grid<T> {
   require @rows == 1

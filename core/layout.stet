@@ -1,6 +1,7 @@
 // Arranging forms as blocks.
 
 import ../scalar { Scalar }
+import ./batch { Batch, should_batch }
 import ./form { Form }
 import ./problems { BadShape }
 
@@ -11,8 +12,19 @@ pub fn block_diagonal<T: Scalar>(blocks: [Form<T>]) -> Form<T> fails BadShape {
 
 fn diagonal_tree<T: Scalar>(blocks: [Form<T>]) -> Form<T> {
   if blocks.size <= 1 { return blocks.first() else Form.zero(0, 0) }
+  if as_batch(blocks) is some(batch) { return Form.batch(batch) }
+
   half = blocks.size / 2
   Form.block_diagonal(diagonal_tree(blocks[..half]), diagonal_tree(blocks[half..]))
+}
+
+fn as_batch<T: Scalar>(blocks: [Form<T>]) -> Batch<T>? {
+  size = blocks[0].rows
+  if not should_batch<T>(size, blocks.size) { return none }
+  if blocks.any(block => block.rows != size or block.columns != size) { return none }
+
+  grids = blocks.filter_map(block => if block.kind() is :dense(grid) { some(grid) } else { none })
+  if grids.size == blocks.size { Batch.of(grids) } else { none }
 }
 
 pub fn block_rows<T: Scalar>(rows: [List<Form<T>>]) -> Form<T> fails BadShape {

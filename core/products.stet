@@ -2,6 +2,7 @@
 
 import ../scalar { Scalar }
 import ./apply { apply, expand, settle }
+import ./batch { Batch }
 import ./budget { Budget, area }
 import ./cutting { cut }
 import ./form { Blocks, Form }
@@ -33,6 +34,8 @@ pub fn multiply<T: Scalar>(a: Form<T>, b: Form<T>, edit budget: Budget) -> Form<
 // Returns the product as one factor, or none if no identity gives that. Each rule is written for
 // one side, and serves the other by way of transposes.
 fn merge<T: Scalar>(a: Form<T>, b: Form<T>, edit budget: Budget) -> Form<T>? fails TooLarge {
+  if times_batch(a, b, edit budget) is some(product) { return Form.batch(product) }
+
   match (a.kind(), b.kind()) {
     (:zero, _) | (_, :zero) => Form<T>.zero(a.rows, b.columns)
     (:identity(factor), _) => scale(b, factor, edit budget)
@@ -74,6 +77,12 @@ fn times_dense<T: Scalar>(a: Form<T>, grid: Grid<T>, edit budget: Budget) -> For
   stored = a.stored + grid.size()
   if area(a.rows, grid.columns) <= stored { return Form.dense(apply(a, grid, edit budget)) }
   if area(a.rows, a.columns) <= stored { Form.low_rank(expand(a, edit budget), grid) } else { none }
+}
+
+fn times_batch<T: Scalar>(a: Form<T>, b: Form<T>, edit budget: Budget) -> Batch<T>? {
+  batch = try a.as_batch()
+  if b.kind() is :diagonal(entries) { return batch.columns_scaled(entries, edit budget) }
+  batch.times(try b.as_batch(), edit budget)
 }
 
 fn times_blocks<T: Scalar>(m: Blocks<T>, n: Blocks<T>, edit budget: Budget) -> Form<T> {

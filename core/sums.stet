@@ -67,6 +67,10 @@ pub fn add<T: Scalar>(a: Form<T>, b: Form<T>, edit budget: Budget) -> Form<T> fa
 
 // Returns the sum as one term, or none if no identity gives that.
 fn merge<T: Scalar>(a: Form<T>, b: Form<T>, edit budget: Budget) -> Form<T>? fails TooLarge {
+  if a.as_batch() is some(x) and b.as_batch() is some(y) and x.plus(y, edit budget) is some(sum) {
+    return Form.batch(sum)
+  }
+
   match (a.kind(), b.kind()) {
     (:dense(_), _) | (_, :dense(_)) => add_in_full(a, b, edit budget)
     (:identity(x), :identity(y)) => Form.identity(a.rows, x.plus(y, edit budget))
@@ -151,6 +155,11 @@ fn is_diagonal<T: Scalar>(form: Form<T>) -> Bool {
 pub fn scale<T: Scalar>(form: Form<T>, factor: Grid<T>, edit budget: Budget) -> Form<T>
     fails TooLarge {
   claim if succeeds { result.stored <= old budget.limit }
+
+  if form.as_batch() is some(batch)
+      and batch.columns_scaled(factor.repeated(form.rows), edit budget) is some(multiple) {
+    return settle(Form.batch(multiple), edit budget)
+  }
 
   scaled = match form.kind() {
     :zero => form

@@ -7,7 +7,7 @@ import ../structured { Matrix }
 import ./samples { no_limit }
 import ./transcripts { Recorded, Source, Wrapped, combining, solving }
 
-type Family = oblong | square | updated | kronecker
+type Family = oblong | square | updated | kronecker | blocks
 
 fn any_pair<T: Recorded>(family: Family, edit source: Source) -> (Matrix<T>, Matrix<T>) {
   match family {
@@ -25,6 +25,19 @@ fn any_pair<T: Recorded>(family: Family, edit source: Source) -> (Matrix<T>, Mat
       size = source.one_of([40, 300, 1024, 1100, 2500])
       a = updated<T>(size, edit source)
       (a, updated<T>(size, edit source))
+    }
+    :blocks => {
+      (size, count) = (source.one_of([1, 2, 2, 3, 5, 10]), source.one_of([32, 33, 64, 71]))
+      a = blocks<T>(size, count, edit source)
+      b = match source.rng.below(7) {
+        0 => source.diagonal<T>(a.rows())
+        1 => updated<T>(a.rows(), edit source)
+        2 => blocks<T>(1, a.rows(), edit source)
+        3 => source.dense<T>(a.rows(), 3)
+        else => blocks<T>(size, count, edit source)
+      }
+
+      if source.rng.below(3) == 0 { (b, a) } else { (a, b) }
     }
     :kronecker => {
       sizes = [source.one_of([1, 2, 9]), source.one_of([3, 8]), source.one_of([5, 17, 33])]
@@ -60,6 +73,18 @@ fn kronecker<T: Recorded>(sizes: [Int], edit source: Source) -> Matrix<T> {
   }
 
   product
+}
+
+// If one block is a diagonal, the others are batched only in the half that it isn't in.
+fn blocks<T: Recorded>(size: Size, count: Size, edit source: Source) -> Matrix<T> {
+  odd_one = source.rng.below(6 * count)
+  parts = List.filled_by(count, at => if at == odd_one {
+    source.diagonal<T>(size)
+  } else {
+    source.dense<T>(size, size)
+  })
+
+  source.either_way(Matrix.block_diagonal(parts))
 }
 
 fn transcript<T: Recorded>(family: Family, seed: u64) -> List<Text> {

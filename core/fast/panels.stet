@@ -54,12 +54,14 @@ pub inline fn View.line(self, at: Size, first: Size) -> Line<M> {
 pub fn View.copy_row(self, row: Size, first: Size, edit target: [M]) {
   if @lines_are_rows {
     line = @line(row, first)
+    if line.step == 1 { return target.copy_from(line.entries[..target.size]) }
     for j in 0..target.size { target[j] = line.entries[j * line.step] }
   } else {
     for j in 0..target.size { target[j] = @line(first + j, row).entries[0] }
   }
 }
 
+pub fn View.all_panels(self) -> List<M> { @strip(Span.all(@columns)) }
 pub fn View.strip(self, columns: Span) -> List<M> { @panels(Span.all(@rows), columns) }
 
 pub simd fn View.panels(self, rows: Span, columns: Span) -> List<M> {

@@ -1,0 +1,96 @@
+// A block diagonal of many small dense blocks of one size, packed for the vector code.
+//
+// It stands for the tree of blocks that layout.stet would have made, and form.stet shows it as that
+// tree to any code that asks. Each shortcut here charges the budget just what the tree would. If it
+// hasn't room it returns none, and the tree's code then names the step that's blocked.
+
+import ../scalar { Scalar }
+import ./budget { Budget, area }
+import ./fast/groups { Groups, group_room }
+import ./fast/machine { lanes }
+import ./grid { Grid }
+
+// A group of larger blocks wouldn't fit the cache, and each is enough work by itself.
+const largest_block = 16
+
+// `entries` is a column, in the order of fast/groups.stet.
+pub type Batch<T: Scalar> {
+  entries: Grid<T>,
+  pub readonly size: Size,
+  pub readonly count: Size,
+  is_transposed: Bool = false,
+}
+
+pub fn should_batch<T: Scalar>(size: Size, count: Size) -> Bool {
+  T.has_machine_twin and 1 <= size <= largest_block and count >= lanes
+}
+
+pub fn Batch.of(blocks: [Grid<T>]) -> Batch<T> {
+  size = blocks[0].rows
+  entries = groups.pack(blocks.map(block => block.view()), size)
+  Batch { entries: Grid.column(T.from_machine_twins(entries)), size, count: blocks.size }
+}
+
+pub fn Batch.rows(self) -> Size { @size * @count }
+pub fn Batch.stored(self) -> i128 { area(@rows(), @size) }
+pub fn Batch.transposed(self) -> Batch<T> { Batch { ..self, is_transposed: not @is_transposed } }
+
+pub fn Batch.block(self, at: Size) -> Grid<T> {
+  block = @entries.spaced_square(at / lanes * group_room(@size) + at % lanes, @size, lanes)
+  if @is_transposed { block.transposed() } else { block }
+}
+
+pub fn Batch.groups(self) -> Groups<T.MachineTwin> {
+  entries = T.as_machine_twins(@entries.packed())
+  Groups { entries, size: @size, count: @count, is_transposed: @is_transposed }
+}
+
+// Builds another batch of this shape, at the given cost for each block.
+pub fn Batch.build_like<T: Scalar, E>(
+  self,
+  operations_each: i128,
+  edit budget: Budget,
+  make: fn() -> List<T.MachineTwin> fails E,
+) -> Batch<T>? fails E {
+  if @count.ceil_div(lanes) * group_room(@size) > budget.limit { return none }
+
+  entries = if budget.is_dry_run {
+    Grid<T>.blank(0, 1)
+  } else {
+    Grid.column(T.from_machine_twins(make()))
+  }
+
+  budget.spend(operations_each * @count, @stored())
+  Batch { entries, size: @size, count: @count }
+}
+
+pub fn Batch.plus(self, other: Batch<T>, edit budget: Budget) -> Batch<T>? {
+  if @size != other.size { return none }
+  @build_like(area(@size, @size), edit budget, () => @groups().plus(other.groups()))
+}
+
+pub fn Batch.times(self, other: Batch<T>, edit budget: Budget) -> Batch<T>? {
+  if @size != other.size { return none }
+  @build_like(
+    area(@size, @size) * (2 * @size - 1),
+    edit budget,
+    () => @groups().times(other.groups()),
+  )
+}
+
+// Multiplies each column by the matching entry of a column of factors.
+pub fn Batch.columns_scaled(self, factors: Grid<T>, edit budget: Budget) -> Batch<T>? {
+  @build_like(
+    area(@size, @size),
+    edit budget,
+    () => @groups().columns_scaled(factors.transposed().view()),
+  )
+}
+
+pub fn Batch.apply(self, x: Grid<T>, edit budget: Budget) -> Grid<T>? {
+  if max(x.size(), group_room(@size)) > budget.limit { return none }
+
+  budget.spend(x.size() * (2 * @size - 1), x.size())
+  if budget.is_dry_run { return Grid<T>.blank(x.rows, x.columns) }
+  Grid.of(x.rows, x.columns, T.from_machine_twins(@groups().apply(x.transposed().view())))
+}

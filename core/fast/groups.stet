@@ -1,0 +1,133 @@
+// Many small square blocks of one size, worked a block to each lane.
+//
+// They're stored in groups of `lanes` blocks. A group has a cell for each entry of a block, row by
+// row, and the cell has that entry of every block. The last group may have spare lanes.
+
+import cpu/simd512
+import ./entrywise { combine }
+import ./machine { Machine, accumulate, lanes }
+import ./panels { View }
+
+pub data Groups<M: Machine> { entries: [M], size: Size, count: Size, is_transposed: Bool }
+
+pub fn group_room(size: Size) -> Size { size * size * lanes }
+
+pub inline fn Groups.cell(self, group: Size, i: Size, j: Size) -> [M] {
+  at = if @is_transposed { j * @size + i } else { i * @size + j }
+  @entries.chunk(group * @size * @size + at, lanes)
+}
+
+// How many of a group's lanes have a block.
+pub fn Groups.count_in(self, group: Size) -> Size { min(lanes, @count - group * lanes) }
+
+// Returns a group's part of one row of `vectors`, as a cell for each row of a block.
+pub fn Groups.part_of(self, group: Size, vectors: View<M>, row: Size) -> List<M> {
+  var entries = List.filled(@count_in(group) * @size, M.lane_from_int(0))
+  vectors.copy_row(row, group * lanes * @size, edit entries)
+  View.of(@size, @count_in(group), entries, 1, @size).all_panels()
+}
+
+simd fn Groups.copy_to(self, group: Size, edit cells: [M]) {
+  simd512.enable()
+  for i in 0..@size {
+    for j in 0..@size {
+      cells.chunk(i * @size + j, lanes).copy_from(@cell(group, i, j))
+    }
+  }
+}
+
+fn Groups.copy_of(self, group: Size) -> List<M> {
+  var cells = List.filled(group_room(@size), M.lane_from_int(0))
+  @copy_to(group, edit cells)
+  cells
+}
+
+// Returns a list that has `room` numbers for each group of that many blocks.
+pub inline fn by_groups<M: Machine, E>(
+  count: Size,
+  room: Size,
+  fill: pure fn(Size, edit [M]) fails E,
+) -> List<M> fails E {
+  var entries = List.filled(count.ceil_div(lanes) * room, M.lane_from_int(0))
+  entries.parallel_chunks(room, (start, edit part) => fill(start / room, edit part))
+  entries
+}
+
+pub fn pack<M: Machine>(blocks: [View<M>], size: Size) -> List<M> {
+  by_groups(blocks.size, group_room(size), (group, edit cells) => {
+    var row = List.filled(size, M.lane_from_int(0))
+    for lane, block in blocks.chunk_up_to(group, lanes) {
+      for i in 0..size {
+        block.copy_row(i, 0, edit row)
+        edit target = cells.chunk(i, size * lanes)
+        for j, entry in row { target[j * lanes + lane] = entry }
+      }
+    }
+  })
+}
+
+pub fn Groups.plus(self, other: Groups<M>) -> List<M> {
+  by_groups(@count, group_room(@size), (group, edit cells) => {
+    @copy_to(group, edit cells)
+    combine(edit cells, :add, other.copy_of(group))
+  })
+}
+
+// Multiplies each column by the matching entry of the one row of `factors`.
+pub fn Groups.columns_scaled(self, factors: View<M>) -> List<M> {
+  by_groups(@count, group_room(@size), (group, edit cells) => {
+    @copy_to(group, edit cells)
+    part = @part_of(group, factors, 0)
+    for i in 0..@size { combine(edit cells.chunk(i, part.size), :multiply, part) }
+  })
+}
+
+pub fn Groups.times(self, other: Groups<M>) -> List<M> {
+  columns = Groups { ..other, is_transposed: not other.is_transposed }
+  by_groups(@count, group_room(@size), (group, edit cells) => {
+    dot_products(@copy_of(group), columns.copy_of(group), @size, edit cells)
+  })
+}
+
+// Applies the block diagonal to each row of `vectors`, and returns the images as the columns of a
+// grid, row by row.
+pub fn Groups.apply(self, vectors: View<M>) -> List<M> {
+  width = vectors.rows
+  room = lanes * @size * width
+  var images = List.filled(vectors.columns * width, M.lane_from_int(0))
+  images.parallel_chunks(room, (start, edit part) => {
+    group = start / room
+    rows = @copy_of(group)
+    var image = List.filled(@size * lanes, M.lane_from_int(0))
+    for k in 0..width {
+      dot_products(rows, @part_of(group, vectors, k), @size, edit image)
+      for lane in 0..@count_in(group) {
+        for i in 0..@size {
+          part[(lane * @size + i) * width + k] = image[i * lanes + lane]
+        }
+      }
+    }
+  })
+
+  images
+}
+
+// Sets a cell for each pair of a row and a column, each of which is `size` cells.
+simd fn dot_products<M: Machine>(rows: [M], columns: [M], size: Size, edit cells: [M]) {
+  simd512.enable()
+  width = columns.size / (size * lanes)
+  cells.fill(M.empty_sum())
+  for i in 0..size {
+    row = rows.chunk(i, size * lanes)
+    for j in 0..width {
+      column = columns.chunk(j, size * lanes)
+      accumulate(
+        edit cells.chunk(i * width + j, lanes),
+        :plus,
+        size,
+        (k, lane) => row[k * lanes + lane],
+        (k, lane) => column[k * lanes + lane],
+      )
+    }
+  }
+}
