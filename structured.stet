@@ -10,13 +10,12 @@ import ./core/apply { apply, expand }
 import ./core/budget { Budget, area }
 import ./core/chain { cheapest_grouping, multiply_grouped }
 import ./core/determinant as determinants
-import ./core/factoring { factor }
 import ./core/form { Form }
 import ./core/grid { Grid }
 import ./core/layout
 import ./core/problems
 import ./core/products { multiply }
-import ./core/rounding { solve_refined }
+import ./core/solving
 import ./core/sums
 import ./scalar { Field, Scalar }
 
@@ -148,7 +147,7 @@ pub fn Matrix.grouping(chain: [Matrix<T>], limit: Size) -> Text fails BadShape |
 pub fn Matrix.apply(self, vector: [T], limit: Size) -> List<T> fails BadShape | TooLarge {
   @check_takes(vector)
   var budget = Budget.new(:application, limit)
-  apply(@form, @column_of(vector, edit budget), edit budget).into_list()
+  apply(@form, Grid.copied(vector, @columns(), edit budget), edit budget).into_list()
 }
 
 pub fn Matrix.inverse<T: Field>(self, limit: Size) -> Matrix<T>
@@ -156,7 +155,7 @@ pub fn Matrix.inverse<T: Field>(self, limit: Size) -> Matrix<T>
   claim if succeeds { result.stored() <= limit }
 
   var budget = Budget.new(:inverse, limit)
-  Matrix { form: factor(@square(), edit budget).inverse(edit budget) }
+  Matrix { form: solving.invert(@square(), edit budget) }
 }
 
 // Returns the x for which this matrix times x is b.
@@ -164,7 +163,7 @@ pub fn Matrix.solve<T: Field>(self, b: [T], limit: Size) -> List<T>
     fails BadShape | Singular | TooLarge {
   @check_takes(b)
   var budget = Budget.new(:solution, limit)
-  @solved(b, edit budget).into_list()
+  solving.solve(@square(), b, edit budget).into_list()
 }
 
 // Only a floating-point type fails with OutOfRange.
@@ -224,18 +223,18 @@ pub fn Matrix.estimate_product(chain: [Matrix<T>], limit: Size) -> Estimate
 
 pub fn Matrix.estimate_apply(self, limit: Size) -> Estimate fails TooLarge {
   estimate(:application, limit, (edit budget) => {
-    Form.dense(apply(@form, @column_of([], edit budget), edit budget))
+    Form.dense(apply(@form, Grid<T>.copied([], @columns(), edit budget), edit budget))
   })
 }
 
 pub fn Matrix.estimate_inverse<T: Field>(self, limit: Size) -> Estimate
     fails BadShape | Singular | TooLarge {
-  estimate(:inverse, limit, (edit budget) => factor(@square(), edit budget).inverse(edit budget))
+  estimate(:inverse, limit, (edit budget) => solving.invert(@square(), edit budget))
 }
 
 pub fn Matrix.estimate_solve<T: Field>(self, limit: Size) -> Estimate
     fails BadShape | Singular | TooLarge {
-  estimate(:solution, limit, (edit budget) => Form.dense(@solved([], edit budget)))
+  estimate(:solution, limit, (edit budget) => Form.dense(solving.solve(@square(), [], edit budget)))
 }
 
 pub fn Matrix.estimate_determinant<T: Field>(self, limit: Size) -> Estimate
@@ -278,10 +277,6 @@ fn factors_of<T: Scalar>(chain: [Matrix<T>]) -> List<Form<T>> {
   forms_of(chain)
 }
 
-fn Matrix.solved<T: Field>(self, b: [T], edit budget: Budget) -> Grid<T> {
-  solve_refined(factor(@square(), edit budget), @form, @column_of(b, edit budget), edit budget)
-}
-
 fn Matrix.expanded(self, edit budget: Budget) -> Grid<T> {
   grid = expand(@form, edit budget)
   budget.reserve(grid.rows, () => "listing the empty rows of {self}")
@@ -312,9 +307,4 @@ fn Matrix.check_takes(self, vector: [T]) {
   if vector.size != @columns() {
     fail BadShape { reason: "a {@form.shape()} matrix can't take a vector of {vector.size}" }
   }
-}
-
-// A dry run doesn't read the vector.
-fn Matrix.column_of(self, vector: [T], edit budget: Budget) -> Grid<T> {
-  Grid.build(@columns(), 1, "copying the vector to", 0, edit budget, () => copy vector)
 }

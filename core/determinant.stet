@@ -1,7 +1,8 @@
 // Determinants, which are read from the parts that solve a matrix.
 
 import ../scalar { Field }
-import ./budget { Budget }
+import ./batch_solving
+import ./budget { Budget, area }
 import ./factoring { factor }
 import ./form { Form }
 import ./grid { Grid }
@@ -16,9 +17,15 @@ const radix = 65_536
 // overflow on the way to an ordinary answer. An exact type's exponent is always 0.
 pub type Scaled<T: Field> { mantissa: T, exponent: i128 = 0 }
 
-fn Scaled.new(take number: T, exponent: i128 = 0) -> Scaled<T> {
-  var scaled = Scaled { mantissa: number, exponent }
-  if T.epsilon == 0.0 or not is_ordinary(scaled.mantissa) { return scaled }
+inline fn Scaled.new(take number: T, exponent: i128 = 0) -> Scaled<T> {
+  is_in_range = T.epsilon == 0.0 or 1.0 / F64(radix) <= number.magnitude() <= F64(radix)
+  scaled = Scaled { mantissa: number, exponent }
+  if is_in_range { scaled } else { scaled.brought_in_range() }
+}
+
+fn Scaled.brought_in_range(take self) -> Scaled<T> {
+  var scaled = self
+  if not is_ordinary(scaled.mantissa) { return scaled }
 
   while scaled.mantissa.magnitude() > F64(radix) { scaled.raise_exponent() }
   while scaled.mantissa.magnitude() < 1.0 / F64(radix) { scaled.lower_exponent() }
@@ -65,6 +72,10 @@ pub fn Scaled.logarithm<T: Field + Float>(self) -> LogDeterminant<T> {
 fn Scaled.times(self, other: Scaled<T>, edit budget: Budget) -> Scaled<T> {
   budget.charge(1)
   if budget.is_dry_run { return self }
+  @multiplied(other)
+}
+
+inline fn Scaled.multiplied(self, other: Scaled<T>) -> Scaled<T> {
   Scaled.new(@mantissa.mul(other.mantissa), @exponent + other.exponent)
 }
 
@@ -84,6 +95,14 @@ fn Scaled.signed(self, swaps: Int, edit budget: Budget) -> Scaled<T> {
 }
 
 pub fn determinant<T: Field>(form: Form<T>, edit budget: Budget) -> Scaled<T> fails TooLarge {
+  if form.as_batch() is some(batch) {
+    pivots = batch_solving.pivots(batch, edit budget) catch Singular(_) {
+      return Scaled { mantissa: T.from_int(0) }
+    }
+
+    if pivots is some(grid) { return of_blocks(grid, edit budget) }
+  }
+
   solver = factor(form, edit budget) catch Singular(_) { return Scaled { mantissa: T.from_int(0) } }
   of_solver(solver, edit budget)
 }
@@ -121,15 +140,51 @@ fn of_lu<T: Field>(lu: Lu<T>, edit budget: Budget) -> Scaled<T> {
   product_of(lu.pivots(), edit budget).signed(lu.swaps, edit budget)
 }
 
-// Halves are multiplied together, which keeps exact numbers short for as long as possible.
-fn product_of<T: Field>(column: Grid<T>, edit budget: Budget) -> Scaled<T> {
-  if budget.is_dry_run or column.rows == 0 {
-    budget.charge(max(column.rows - 1, 0))
-    return Scaled { mantissa: T.from_int(1) }
+// Each row has a block's pivots and its sign. Joining two halves costs a product and a sign, as it
+// does in a tree of blocks.
+fn of_blocks<T: Field>(pivots: Grid<T>, edit budget: Budget) -> Scaled<T> {
+  size = pivots.columns - 1
+  budget.charge(area(pivots.rows, size) + 2 * (pivots.rows - 1))
+  if budget.is_dry_run { return Scaled { mantissa: T.from_int(1) } }
+  of_packed_blocks(pivots.packed(), size, pivots.rows)
+}
+
+fn of_packed_blocks<T: Field>(numbers: [T], size: Size, count: Size) -> Scaled<T> {
+  decreases count
+
+  if count <= 1 {
+    return of_numbers(numbers[..size]).multiplied(Scaled { mantissa: numbers[size] })
   }
 
+  half = count / 2
+  upper = of_packed_blocks(numbers, size, half)
+  upper.multiplied(of_packed_blocks(numbers[half * (size + 1)..], size, count - half))
+}
+
+fn product_of<T: Field>(column: Grid<T>, edit budget: Budget) -> Scaled<T> {
+  budget.charge(max(column.rows - 1, 0))
+  if budget.is_dry_run or column.rows == 0 { return Scaled { mantissa: T.from_int(1) } }
+  of_column(column)
+}
+
+fn of_column<T: Field>(column: Grid<T>) -> Scaled<T> {
+  if column.as_slice() is some(numbers) { return of_numbers(numbers) }
   if column.rows == 1 { return Scaled<T>.new(column.at(0, 0)) }
+
   half = column.rows / 2
-  upper = product_of(column.row_range(0, half), edit budget)
-  upper.times(product_of(column.row_range(half, column.rows - half), edit budget), edit budget)
+  of_column(column.row_range(0, half))
+    .multiplied(of_column(column.row_range(half, column.rows - half)))
+}
+
+// Halves are multiplied together, which keeps exact numbers short for as long as possible.
+fn of_numbers<T: Field>(numbers: [T]) -> Scaled<T> {
+  require not numbers.is_empty()
+  decreases numbers.size
+
+  match numbers {
+    [x] => Scaled<T>.new(x)
+    [x, y] => Scaled<T>.new(x).multiplied(Scaled<T>.new(y))
+    else =>
+      of_numbers(numbers[..numbers.size / 2]).multiplied(of_numbers(numbers[numbers.size / 2..]))
+  }
 }

@@ -158,6 +158,11 @@ pub fn Grid.tabulate(
   })
 }
 
+// Copies the caller's vector, which a dry run doesn't read.
+pub fn Grid.copied(vector: [T], size: Size, edit budget: Budget) -> Grid<T> {
+  Grid.build(size, 1, "copying the vector to", 0, edit budget, () => copy vector)
+}
+
 pub fn Grid.zeros(rows: Size, columns: Size, edit budget: Budget) -> Grid<T> {
   Grid.tabulate(rows, columns, "filling", 0, edit budget, (_, _) => T.from_int(0))
 }
@@ -191,11 +196,16 @@ pub fn Grid.into_list(take self) -> List<T> {
   entries.into_owned()
 }
 
-pub inline fn Grid.each_in_column(self, visit: fn(T)) {
+// Returns a column's entries, if they're side by side.
+pub fn Grid.as_slice(self) -> [T]? {
   require @columns == 1
 
-  if @entries is :flat(_) and @row_step == 1 {
-    for entry in @packed()[..@rows] { visit(entry) }
+  if @entries is :flat(_) and @row_step == 1 { @packed()[..@rows] } else { none }
+}
+
+pub inline fn Grid.each_in_column(self, visit: fn(T)) {
+  if @as_slice() is some(entries) {
+    for entry in entries { visit(entry) }
   } else {
     for row in 0..@rows { visit(@at(row, 0)) }
   }

@@ -1,7 +1,7 @@
 // Gaussian elimination with row pivoting, for whatever has no structure left.
 
 import ../scalar { Field }
-import ./budget { Budget }
+import ./budget { Budget, area }
 import ./fast/eliminating { Triangles }
 import ./fast/machine { lanes }
 import ./grid { Grid, is_fast }
@@ -11,14 +11,16 @@ import ./problems { Singular, TooLarge }
 // i of LU is row order[i] of the matrix.
 pub type Lu<T: Field> { factors: Grid<T>, order: List<Size>, pub readonly swaps: Size }
 
+pub fn elimination_cost(n: Size) -> i128 { i128(n * (n - 1)) * (4 * n + 1) / 6 }
+pub fn substitution_cost(n: Size, columns: Size) -> i128 { area(n, columns) * (2 * n - 1) }
+
 pub fn Lu.of(grid: Grid<T>, edit budget: Budget) -> Lu<T> fails Singular | TooLarge {
   require grid.rows == grid.columns
 
   n = grid.rows
   budget.reserve(grid.size(), () => "eliminating in a {n}x{n} array")
-  operations = i128(n * (n - 1)) * (4 * n + 1) / 6
   var order = List<Size>(), swaps = 0
-  factors = Grid.build(n, n, "eliminating in", operations, edit budget, () => {
+  factors = Grid.build(n, n, "eliminating in", elimination_cost(n), edit budget, () => {
     var entries = List.filled_by(n * n, at => copy grid.at(at / n, at % n))
     order = List.filled_by(n, row => row)
     for k in 0..n {
@@ -87,7 +89,7 @@ pub fn Lu.solve(self, b: Grid<T>, edit budget: Budget) -> Grid<T> fails TooLarge
   require b.rows == @factors.rows
 
   (n, width) = (b.rows, b.columns)
-  operations = b.size() * (2 * n - 1)
+  operations = substitution_cost(n, width)
   if width >= lanes / 4 and is_fast<T>(operations / 4, budget) and n * lanes <= budget.limit {
     return Grid
       .build(n, width, "solving for", operations, edit budget, () => {

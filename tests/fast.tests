@@ -124,3 +124,8 @@ test "that holds for each family in each scalar" {
   number = each(Number.all)
   compare_in(number, each(Family.all), u64(Int(number)))
 }
+
+test "a batch's last pivot needn't have a reciprocal, if nothing is divided by it" {
+  block = Matrix.dense([[1, 1], [1, 3]].map(row => row.map(n => Modular<6>.new(n))))
+  expect Matrix.block_diagonal(List.filled(40, block)).determinant(no_limit).value == 4
+}
