@@ -9,6 +9,7 @@ import ./budget { Budget }
 import ./form { Form }
 import ./problems { TooLarge }
 import ./products { multiply }
+import ./signature { Mark, add_signature }
 
 pub type Grouping = factor(Size) | pair(Frozen<Grouping>, Frozen<Grouping>)
 
@@ -34,7 +35,8 @@ type Outcome = done(Size, i128) | blocked(TooLarge)
 type Planner<T: Scalar> {
   budget: Budget,
   structures: List<Form<T>> = [],
-  by_outline: Map<Text, Size> = Map(),
+  by_signature: Map<List<Mark>, Size> = Map(),
+  marks: List<Mark> = [],
   outcomes: Map<(Size, Size), Outcome> = Map(),
 }
 
@@ -128,7 +130,9 @@ fn Planner.outcome(edit self, left: Size, right: Size) -> Outcome {
 }
 
 fn Planner.place_of(edit self, form: Form<T>) -> Size {
-  place = @by_outline.get_or_insert(form.outline(depth: Int.max_value()), @structures.size)
+  @marks.clear()
+  add_signature(form, edit @marks)
+  place = @by_signature.get_or_insert(@marks, @structures.size)
   if place == @structures.size { @structures.push(form) }
   place
 }

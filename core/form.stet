@@ -104,6 +104,11 @@ pub fn Form.as_batch(self) -> Batch<T>? {
   }
 }
 
+// The size of each block, if it's a batch or a part of one.
+pub fn Form.batched_size(self) -> Size? {
+  if @node is :batch(batch, _) { batch.size } else { none }
+}
+
 pub fn Form.kronecker(pattern: Form<T>, tile: Form<T>) -> Form<T> {
   rows = pattern.rows * tile.rows
   columns = pattern.columns * tile.columns
