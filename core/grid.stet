@@ -2,8 +2,9 @@
 
 import ../scalar { Field, Scalar }
 import ./budget { Budget, area }
+import ./fast/dots { run_length }
 import ./fast/entrywise { Operator, combined, prepared_row }
-import ./fast/multiplying { Summing, run_length }
+import ./fast/multiplying { Summing }
 import ./fast/panels { Line, View, strip_room }
 import ./problems { TooLarge }
 

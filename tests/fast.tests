@@ -12,7 +12,7 @@ type Family = oblong | square | updated | kronecker | blocks
 fn any_pair<T: Recorded>(family: Family, edit source: Source) -> (Matrix<T>, Matrix<T>) {
   match family {
     :oblong => {
-      inner = source.one_of([1, 3, 10, 128, 129, 700])
+      inner = source.one_of([1, 3, 10, 128, 129, 700, 2100])
       a = source.dense<T>(source.one_of([1, 2, 10, 16, 33]), inner)
       (a, source.dense<T>(inner, source.one_of([1, 5, 15, 16, 32, 70])))
     }

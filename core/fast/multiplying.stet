@@ -1,12 +1,10 @@
 // Products of grids.
 
 import cpu/simd512
+import ./dots { by_stretches, run_length, run_sums, stretch_length }
 import ./entrywise { combine }
 import ./machine { Machine, accumulate, lanes }
-import ./panels { Span, View, by_strips, unpack }
-
-// A product is worked in runs of this many terms, which keeps its operands in the cache.
-pub const run_length = 128
+import ./panels { Span, View, by_strips }
 
 // A product's terms are added one after another, or else each run's are and then the runs are,
 // which rounds less.
@@ -17,11 +15,9 @@ pub fn product<M: Machine>(a: View<M>, b: View<M>, summing: Summing, limit: Size
   require a.columns == b.rows
 
   runs = a.columns.ceil_div(run_length)
-  if summing is :in_runs
-      and runs * lanes > 4 * b.columns
-      and b.columns <= run_length
-      and runs * a.rows * b.columns <= limit {
-    return long_product(a, b, runs)
+  is_long = b.columns <= run_length and a.columns >= 2 * stretch_length
+  if is_long and (summing is :in_runs or M.is_modular) and b.columns * stretch_length <= limit {
+    return long_product(a, b.transposed())
   }
 
   by_strips(a.rows, b.columns, min(a.columns, run_length), columns => {
@@ -39,17 +35,13 @@ pub fn product<M: Machine>(a: View<M>, b: View<M>, summing: Summing, limit: Size
   })
 }
 
-// A small product of many terms has too few strips to share out, so the cores share its runs.
-fn long_product<M: Machine>(a: View<M>, b: View<M>, runs: Size) -> List<M> {
-  size = a.rows * b.columns
-  var parts = List.filled(runs * size, M.lane_from_int(0))
-  parts.parallel_chunks(size, (start, edit part) => {
-    unpack(of_run(a, b, start / size, Span.all(b.columns)), a.rows, edit part)
-  })
-
-  var totals = copy parts[..size]
-  for run in 1..runs { combine(edit totals, :add, parts.chunk(run, size)) }
-  totals
+// A small product of many terms has too few strips to share out.
+fn long_product<M: Machine>(xs: View<M>, vs: View<M>) -> List<M> {
+  sums = by_stretches(
+    vs.columns,
+    (_, span) => run_sums(vs.rows_in(span).slices(), xs.rows_in(span).slices()),
+  )
+  View.of(xs.rows, vs.rows, dots.totals(sums.map(each => each[..])), vs.rows, 1).by_columns()
 }
 
 fn terms_of(run: Size, term_count: Size) -> Span {

@@ -6,6 +6,7 @@
 
 import cpu/simd512
 import ./machine { Machine, lanes }
+import ./transposing { transpose }
 
 // No strip holds more numbers than this, unless the grid that's being made does.
 pub const strip_room = 4096
@@ -32,7 +33,7 @@ pub fn View.of(
   row_step: Size,
   column_step: Size,
 ) -> View<M> {
-  lines_are_rows = not (row_step == 1 and column_step > 1 and rows > 4)
+  lines_are_rows = not (row_step == 1 and column_step > 1 and rows > 1)
   (step, distance) = if lines_are_rows { (column_step, row_step) } else { (row_step, column_step) }
   View { rows, columns, lines: :spaced(Line { entries, step }, distance), lines_are_rows }
 }
@@ -61,6 +62,48 @@ pub fn View.copy_row(self, row: Size, first: Size, edit target: [M]) {
   }
 }
 
+pub fn View.transposed(self) -> View<M> {
+  match @lines {
+    :spaced(line, distance) if @lines_are_rows =>
+      View.of(@columns, @rows, line.entries, line.step, distance)
+    else => View {
+      rows: @columns,
+      columns: @rows,
+      lines: @lines,
+      lines_are_rows: not @lines_are_rows,
+    }
+  }
+}
+
+// Some columns of each row, which are only copied if they aren't side by side already.
+pub type Rows<M: Machine> { borrowed: List<[M]> = [], copied: List<M> = [], length: Size }
+
+pub fn View.rows_in(self, columns: Span) -> Rows<M> {
+  length = columns.count
+  var borrowed = List<[M]>()
+  borrowed.reserve(@rows)
+  while @lines_are_rows and borrowed.size < @rows {
+    row = @line(borrowed.size, columns.first)
+    if row.step != 1 { break }
+    borrowed.push(row.entries[..length])
+  }
+
+  if borrowed.size == @rows { return Rows { borrowed, length } }
+
+  var copied = List.filled(@rows * length, M.lane_from_int(0))
+  if not @lines_are_rows and @lines is :spaced(_, distance) {
+    transpose(@line(columns.first, 0).entries, distance, length, @rows, edit copied, length)
+  } else {
+    for i in 0..@rows { @copy_row(i, columns.first, edit copied.chunk(i, length)) }
+  }
+
+  Rows { copied, length }
+}
+
+pub fn Rows.slices(self) -> List<[M]> {
+  if @copied.is_empty() { @borrowed } else { @copied.chunks(@length).list() }
+}
+
 pub fn View.all_panels(self) -> List<M> { @strip(Span.all(@columns)) }
 pub fn View.strip(self, columns: Span) -> List<M> { @panels(Span.all(@rows), columns) }
 
@@ -69,14 +112,22 @@ pub simd fn View.panels(self, rows: Span, columns: Span) -> List<M> {
   height = rows.count
   var panels = List.filled(height * columns.count.round_up(lanes), M.lane_from_int(0))
   if not @lines_are_rows {
-    for j in 0..columns.count {
-      column = @line(columns.first + j, rows.first)
-      edit panel = panels.chunk(j / lanes, height * lanes)
-      if column.step == 1 {
-        for i, entry in column.entries[..height] { panel[i * lanes + j % lanes] = entry }
+    for first in 0..columns.count by lanes {
+      count = min(lanes, columns.count - first)
+      edit panel = panels[first * height..]
+      if @lines is :spaced(_, distance) {
+        transpose(
+          @line(columns.first + first, rows.first).entries,
+          distance,
+          count,
+          height,
+          edit panel,
+          lanes,
+        )
       } else {
-        for i in 0..height {
-          panel[i * lanes + j % lanes] = column.entries[i * column.step]
+        for lane in 0..count {
+          column = @line(columns.first + first + lane, rows.first)
+          for i in 0..height { panel[i * lanes + lane] = column.entries[i * column.step] }
         }
       }
     }
@@ -111,10 +162,9 @@ pub fn View.by_columns(self) -> List<M> {
 pub fn unpack<M: Machine>(panels: [M], height: Size, edit entries: [M]) {
   if height == 1 { return entries.copy_from(panels[..entries.size]) }
 
-  for j in 0..entries.size / height {
-    panel = panels.chunk(j / lanes, height * lanes)
-    edit column = entries.chunk(j, height)
-    for i in 0..height { column[i] = panel[i * lanes + j % lanes] }
+  for start in 0..entries.size by height * lanes {
+    columns = min(lanes, (entries.size - start) / height)
+    transpose(panels[start..], lanes, height, columns, edit entries[start..], height)
   }
 }
 
