@@ -2,8 +2,10 @@
 
 import ../scalar { Scalar }
 import ./budget { Budget, area }
+import ./fast/dots { run_length }
+import ./fast/updates { Updated }
 import ./form { Form }
-import ./grid { Grid }
+import ./grid { Grid, is_fast }
 import ./problems { TooLarge }
 
 // Returns the form times x.
@@ -27,12 +29,41 @@ pub fn apply<T: Scalar>(form: Form<T>, x: Grid<T>, edit budget: Budget) -> Grid<
     }
     :kronecker(pattern, tile) => apply_kronecker(pattern, tile, x, edit budget)
     :sum(terms) => {
+      if apply_update(form, x, edit budget) is some(image) { return image }
+
       var total = apply(terms[0], x, edit budget)
       for term in terms[1..] { total = total.plus(apply(term, x, edit budget), edit budget) }
       total
     }
     :product(factors) => apply_in_turn(factors, x, edit budget)
   }
+}
+
+// The vector code applies a diagonal plus a correction without storing the image of each.
+fn apply_update<T: Scalar>(form: Form<T>, x: Grid<T>, edit budget: Budget) -> Grid<T>? {
+  if budget.is_dry_run
+      or not is_fast<T>(x.rows, budget)
+      or x.size() > budget.limit
+      or x.columns > x.rows {
+    return none
+  }
+
+  update = try form.as_update()
+  :diagonal(diagonal) = update.base.kind() else return none
+  rank = update.tall.columns
+  if rank > run_length { return none }
+
+  entries = try diagonal.as_slice()
+  weights = update.wide.times(x, edit budget)
+  Grid.build(x.rows, x.columns, "adding into", x.size() * (2 * rank + 1), edit budget, () => {
+    matrix = Updated {
+      diagonal: T.as_machine_twins(entries),
+      us: update.tall.view().transposed(),
+      vs: update.wide.view(),
+    }
+
+    T.from_machine_twins(matrix.images(x.view().transposed(), weights.view().transposed()))
+  })
 }
 
 fn apply_in_turn<T: Scalar>(factors: [Form<T>], x: Grid<T>, edit budget: Budget) -> Grid<T> {

@@ -9,6 +9,7 @@ import ./grid { Grid }
 import ./lu { Lu }
 import ./problems { OutOfRange, Singular, TooLarge }
 import ./solver { Solver }
+import ./update_solving { LongUpdate }
 
 // A power of two, so scaling by it is exact. Its square fits easily in an F32.
 const radix = 65_536
@@ -101,6 +102,12 @@ pub fn determinant<T: Field>(form: Form<T>, edit budget: Budget) -> Scaled<T> fa
     }
 
     if pivots is some(grid) { return of_blocks(grid, edit budget) }
+  }
+
+  if LongUpdate.of(form, budget, (edit dry_run) => { _ = factor(form, edit dry_run) }) is some(long)
+      and long.solve(none, edit budget) is some(solved) {
+    return product_of(long.diagonal, edit budget)
+      .times(of_lu(solved.core, edit budget), edit budget)
   }
 
   solver = factor(form, edit budget) catch Singular(_) { return Scaled { mantissa: T.from_int(0) } }

@@ -61,15 +61,19 @@ fn by_woodbury<T: Field>(form: Form<T>, update: Update<T>, edit budget: Budget) 
 
   base = factor(update.base, edit budget) catch Singular(_) { return none }
   z = base.solve(update.tall, edit budget)
-  identity = expand(Form<T>.unit(z.columns), edit budget)
-  small = identity.plus(update.wide.times(z, edit budget), edit budget)
-  core = Lu.of(small, edit budget) catch Singular(singular) {
+  core = woodbury_core(update.wide.times(z, edit budget), edit budget) catch Singular(singular) {
     if is_weak_pivot(base, form, edit budget) { return none }
     fail singular
   }
 
   solver = Solver<T>.new(form.rows, :woodbury(Woodbury { base, z, wide: update.wide, core }))
   if is_accurate(solver, form, edit budget) { solver } else { none }
+}
+
+// Factors I + WZ, given WZ.
+pub fn woodbury_core<T: Field>(product: Grid<T>, edit budget: Budget) -> Lu<T>
+    fails Singular | TooLarge {
+  Lu.of(expand(Form<T>.unit(product.rows), edit budget).plus(product, edit budget), edit budget)
 }
 
 // Tries each square block as the pivot. Returns none if none will do.
@@ -114,7 +118,7 @@ fn by_blocks<T: Field>(form: Form<T>, given: Blocks<T>, edit budget: Budget) -> 
 }
 
 // A form that's mostly full saves little work, and floats round less if any row can be the pivot.
-fn is_safer_in_full<T: Field>(form: Form<T>, budget: Budget) -> Bool {
+pub fn is_safer_in_full<T: Field>(form: Form<T>, budget: Budget) -> Bool {
   full = area(form.rows, form.columns)
   T.epsilon > 0.0 and 2 * form.stored > full and full <= budget.limit
 }

@@ -5,7 +5,7 @@
 import ../scalar { Field }
 import ./budget { Budget }
 import ./fast/machine { lanes }
-import ./fast/updates { least_ratios }
+import ./fast/measuring { least_ratios }
 import ./form { Form, Update }
 import ./grid { Grid, is_fast }
 import ./problems { Singular, TooLarge }
@@ -20,8 +20,15 @@ pub fn patch_diagonal<T: Field>(update: Update<T>, edit budget: Budget) -> Updat
     else => return update
   }
 
-  if budget.is_dry_run { return update }
-  rows = weak_rows(entries, update, budget)
+  if budget.is_dry_run or (T.epsilon == 0.0 and not entries.has_zero()) { return update }
+
+  bounds = if is_fast<T>(size, budget) and size <= budget.limit {
+    least_ratios(entries.transposed().view(), update.tall.transposed().view(), update.wide.view())
+  } else {
+    List<F64>()
+  }
+
+  rows = weak_rows(entries, update, bounds)
   if rows.is_empty() { return update }
 
   zero = T.from_int(0)
@@ -54,28 +61,18 @@ fn Strength.is_below(self, other: Strength) -> Bool {
 
 // Returns the rows whose entries are zero, or for a float, nearly so. The correction can make up
 // for no more entries than its rank, so an entry only counts if it's far below the next weakest.
-fn weak_rows<T: Field>(entries: Grid<T>, update: Update<T>, budget: Budget) -> List<Size>
+//
+// `bounds` may have the least ratio in each group of rows, so that few groups have to be looked at.
+pub fn weak_rows<T: Field>(entries: Grid<T>, update: Update<T>, bounds: [F64]) -> List<Size>
     fails Singular {
-  if T.epsilon == 0.0 and not entries.has_zero() { return [] }
-
   rank = update.tall.columns
   wide = update.wide.transposed()
   var threshold = T.epsilon.sqrt().sqrt(), weakest = List<Strength>()
-
-  // The vector code bounds each group of rows, so that few groups have to be looked at.
-  bounds = if is_fast<T>(entries.rows, budget) and entries.rows <= budget.limit {
-    least_ratios(entries.transposed().view(), update.tall.transposed().view(), update.wide.view())
-  } else {
-    List<F64>()
-  }
+  if not bounds.is_empty() and bounds.all(least => least >= threshold) { return [] }
 
   for first in 0..entries.rows by lanes {
-    if bounds.get(first / lanes) is some(least)
-        and weakest.size > rank
-        and not Strength { row: first, is_zero: least < 0.0, ratio: least }.is_below(
-          weakest[rank]
-        ) {
-      continue
+    if bounds.get(first / lanes) is some(least) and weakest.get(rank) is some(last) {
+      if not Strength { row: first, is_zero: least < 0.0, ratio: least }.is_below(last) { continue }
     }
 
     for row in first..min(first + lanes, entries.rows) {

@@ -8,6 +8,8 @@ import random
 import ../scalar { Field }
 import ./apply { apply }
 import ./budget { Budget, area }
+import ./fast/measuring { larger }
+import ./fast/updates { Norms }
 import ./form { Form }
 import ./grid { Grid }
 import ./problems { TooLarge }
@@ -32,10 +34,18 @@ pub fn is_accurate<T: Field>(solver: Solver<T>, form: Form<T>, edit budget: Budg
   image = apply(form, b, edit budget)
   x = solver.solve(b, edit budget)
   error = residual(form, x, b, edit budget)
+  if budget.is_dry_run { return true }
 
+  norms = Norms { probe: norm(b), image: norm(image), solution: norm(x), residual: norm(error) }
+  is_within_tolerance<T>(norms, form.rows, budget)
+}
+
+pub fn is_within_tolerance<T: Field>(norms: Norms, size: Size, budget: Budget) -> Bool {
   // An infinity or a NaN in the matrix itself isn't the shortcut's fault.
-  if budget.is_dry_run or not norm(image).is_finite() { return true }
-  norm(error) / (norm(image) / norm(b) * norm(x) + norm(b)) <= tolerance_for<T>(form.rows, budget)
+  if not norms.image.is_finite() { return true }
+
+  scale = norms.image / norms.probe * norms.solution + norms.probe
+  norms.residual / scale <= tolerance_for<T>(size, budget)
 }
 
 // Whether the pivot is so near to singular, beside the whole, that rounding alone could have made
@@ -77,7 +87,7 @@ fn residual<T: Field>(form: Form<T>, x: Grid<T>, b: Grid<T>, edit budget: Budget
 }
 
 // The entries follow no pattern that a matrix is likely to share, and are the same on every run.
-fn probe<T: Field>(size: Size, edit budget: Budget) -> Grid<T> {
+pub fn probe<T: Field>(size: Size, edit budget: Budget) -> Grid<T> {
   var rng = random.new(1)
   Grid.tabulate(size, 1, "probing with", 0, edit budget, (_, _) => T.from_int(1 + rng.below(1024)))
 }
@@ -85,10 +95,6 @@ fn probe<T: Field>(size: Size, edit budget: Budget) -> Grid<T> {
 // The largest magnitude in a column, or NaN if it has one.
 fn norm<T: Field>(column: Grid<T>) -> F64 {
   var largest = 0.0
-  for row in 0..column.rows {
-    magnitude = column.at(row, 0).magnitude()
-    if magnitude > largest or magnitude.is_nan() { largest = magnitude }
-  }
-
+  column.each_in_column(entry => { largest = larger(largest, entry.magnitude()) })
   largest
 }

@@ -15,7 +15,7 @@ pub const run_length = 128
 const runs = 8
 pub const stretch_length = runs * run_length
 
-pub fn stretch(at: Size, length: Size) -> Span {
+fn stretch(at: Size, length: Size) -> Span {
   Span { first: at * stretch_length, count: min(stretch_length, length - at * stretch_length) }
 }
 

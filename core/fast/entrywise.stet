@@ -1,7 +1,7 @@
 // Arithmetic on matching entries of two grids.
 
 import cpu/simd512
-import ./machine { Machine }
+import ./machine { Machine, lanes }
 import ./panels { View, by_strips }
 
 // To divide, the divisors have to be prepared first.
@@ -23,7 +23,25 @@ pub simd fn combine<M: Machine>(edit xs: [M], operator: Operator, ys: [M]) {
   combine_here(edit xs, operator, ys)
 }
 
-// The same, for a caller that's vector code itself.
+// Combines each row of a strip with the same numbers, one for each column.
+pub simd fn with_each_row<M: Machine>(
+  take strip: List<M>,
+  operator: Operator,
+  take ys: List<M>,
+) -> List<M> {
+  simd512.enable()
+  ys.grow_to(ys.size.round_up(lanes), M.lane_from_int(1))
+  height = strip.size / ys.size
+  for at in 0..ys.size / lanes {
+    for i in 0..height {
+      combine_here(edit strip.chunk(at * height + i, lanes), operator, ys.chunk(at, lanes))
+    }
+  }
+
+  strip
+}
+
+// `combine`, for a caller that's vector code itself.
 pub inline fn combine_here<M: Machine>(edit xs: [M], operator: Operator, ys: [M]) {
   require xs.size == ys.size
 

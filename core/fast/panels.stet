@@ -15,6 +15,7 @@ pub const strip_room = 4096
 pub data Span { first: Size, count: Size }
 
 pub fn Span.all(count: Size) -> Span { Span { first: 0, count } }
+pub inline fn Span.of<T>(self, items: [T]) -> [T] { items[@first..][..@count] }
 
 // A row or a column, whose entries are `step` apart.
 pub data Line<M: Machine> { entries: [M], step: Size }
@@ -62,7 +63,7 @@ pub fn View.copy_row(self, row: Size, first: Size, edit target: [M]) {
   }
 }
 
-pub fn View.transposed(self) -> View<M> {
+pub fn View.transposed(take self) -> View<M> {
   match @lines {
     :spaced(line, distance) if @lines_are_rows =>
       View.of(@columns, @rows, line.entries, line.step, distance)

@@ -1,0 +1,98 @@
+// How large numbers are, for deciding whether a shortcut is safe with floats.
+
+import cpu/simd512
+import ./dots { by_stretches, padded }
+import ./machine { Machine, lanes }
+import ./panels { View }
+
+// A NaN counts as the largest of all.
+pub inline fn larger(a: F64, b: F64) -> F64 {
+  if (b > a) | b.is_nan() { b } else { a }
+}
+
+pub simd fn largest<M: Machine>(numbers: [M]) -> F64 {
+  simd512.enable()
+  var in_lanes = [0.0; lanes], found = 0.0
+  for at in 0..numbers.size / lanes {
+    part = numbers.chunk(at, lanes)
+    for lane in 0..lanes {
+      in_lanes[lane] = larger(in_lanes[lane], part[lane].lane_magnitude())
+    }
+  }
+
+  for magnitude in in_lanes { found = larger(found, magnitude) }
+  for number in numbers.last_items(numbers.size % lanes) {
+    found = larger(found, number.lane_magnitude())
+  }
+
+  found
+}
+
+// For each `lanes` entries of a diagonal, returns the least ratio of one to a correction at that
+// place, or -1 if one is zero. A ratio that's NaN is left out. The diagonal is given as one row,
+// and so is each vector of the correction.
+pub fn least_ratios<M: Machine>(diagonal: View<M>, us: View<M>, vs: View<M>) -> List<F64> {
+  by_stretches(diagonal.columns, (_, span) => {
+    least_ratios_in(
+      diagonal.rows_in(span).slices()[0],
+      us.rows_in(span).slices(),
+      vs.rows_in(span).slices(),
+    )
+  }).flatten()
+}
+
+// The same, for one stretch.
+pub fn least_ratios_in<M: Machine>(diagonal: [M], us: [[M]], vs: [[M]]) -> List<F64> {
+  var ratios = List.filled(diagonal.size.ceil_div(lanes), 0.0)
+  if diagonal.size % lanes == 0 {
+    find_ratios(diagonal, us, vs, edit ratios)
+  } else {
+    longer = (us + vs).map(vector => padded(vector, M.lane_from_int(0)))
+    vectors = longer.map(vector => vector[..])
+    find_ratios(
+      padded(diagonal, M.lane_from_int(1)),
+      vectors[..us.size],
+      vectors[us.size..],
+      edit ratios,
+    )
+  }
+
+  ratios
+}
+
+simd fn find_ratios<M: Machine>(diagonal: [M], us: [[M]], vs: [[M]], edit ratios: [F64]) {
+  simd512.enable()
+  for at in 0..ratios.size {
+    entries = diagonal.chunk(at, lanes)
+    (u, v) = (largest_in_lanes(us, at), largest_in_lanes(vs, at))
+    var each = [0.0; lanes]
+    for lane in 0..lanes {
+      entry = entries[lane].lane_magnitude()
+      ratio = entry / (u[lane] * v[lane])
+      each[lane] = if entry == 0.0 { -1.0 } else { ratio }
+    }
+
+    var least = F64.infinity()
+    for ratio in each {
+      least = if ratio < least { ratio } else { least }
+    }
+
+    ratios[at] = least
+  }
+}
+
+// As in patching.stet's `largest_in_row`, a NaN only counts if it comes first.
+inline fn largest_in_lanes<M: Machine>(vectors: [[M]], at: Size) -> [F64; lanes] {
+  var found = [0.0; lanes]
+  top = vectors[0].chunk(at, lanes)
+  for lane in 0..lanes { found[lane] = top[lane].lane_magnitude() }
+  for vector in vectors[1..] {
+    part = vector.chunk(at, lanes)
+    for lane in 0..lanes {
+      magnitude = part[lane].lane_magnitude()
+      found[lane] = if magnitude > found[lane] { magnitude } else { found[lane] }
+    }
+  }
+
+  found
+}
