@@ -28,14 +28,15 @@ pub fn apply<T: Scalar>(form: Form<T>, x: Grid<T>, edit budget: Budget) -> Grid<
       apply_to_axes(form, x, edit budget).reshaped(x.columns, form.rows, edit budget).turned()
     }
     :kronecker(pattern, tile) => apply_kronecker(pattern, tile, x, edit budget)
-    :sum(terms) => {
+    :sum => {
       if apply_update(form, x, edit budget) is some(image) { return image }
 
+      terms = form.terms()
       var total = apply(terms[0], x, edit budget)
       for term in terms[1..] { total = total.plus(apply(term, x, edit budget), edit budget) }
       total
     }
-    :product(factors) => apply_in_turn(factors, x, edit budget)
+    :product => apply_in_turn(form.factors(), x, edit budget)
   }
 }
 
@@ -147,7 +148,8 @@ fn rough_cost<T: Scalar>(form: Form<T>) -> F64 {
       (pattern_first, tile_first) = kronecker_costs(pattern, tile)
       min(pattern_first, tile_first)
     }
-    :sum(parts) | :product(parts) => parts.sum(part => rough_cost(part))
+    :sum => form.terms().sum(term => rough_cost(term))
+    :product => form.factors().sum(factor => rough_cost(factor))
   }
 }
 
@@ -173,14 +175,16 @@ pub fn expand<T: Scalar>(form: Form<T>, edit budget: Budget) -> Grid<T> fails To
         outer.at(i / inner.rows, j / inner.columns).mul(inner.at(i % inner.rows, j % inner.columns))
       })
     }
-    :sum(terms) => {
+    :sum => {
+      terms = form.terms()
       var total = expand(terms[0], edit budget)
       for term in terms[1..] { total = total.plus(expand(term, edit budget), edit budget) }
       total
     }
     // Starting from the narrower end keeps the arrays along the way small.
-    :product(_) if form.rows < form.columns => expand(form.transposed(), edit budget).transposed()
-    :product(factors) => {
+    :product if form.rows < form.columns => expand(form.transposed(), edit budget).transposed()
+    :product => {
+      factors = form.factors()
       last = factors.size - 1
       apply_in_turn(factors[..last], expand(factors[last], edit budget), edit budget)
     }

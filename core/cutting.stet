@@ -59,11 +59,12 @@ fn piece<T: Scalar>(form: Form<T>, rows: Span, columns: Span) -> Form<T>? {
         try piece(m.d, bottom, right),
       )
     }
-    :sum(terms) => {
+    :sum => {
+      terms = form.terms()
       pieces = terms.filter_map(term => piece(term, rows, columns))
       if pieces.size == terms.size { Form.sum(rows.count, columns.count, pieces) } else { none }
     }
-    :kronecker(_, _) | :product(_) => none
+    :kronecker(_, _) | :product => none
   }
 }
 

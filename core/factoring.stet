@@ -39,17 +39,17 @@ pub fn factor<T: Field>(form: Form<T>, edit budget: Budget) -> Solver<T> fails S
     :kronecker(pattern, tile) => {
       Solver<T>.new(size, :kronecker(factor(pattern, edit budget), factor(tile, edit budget)))
     }
-    :product(factors) if factors.any(each => each.columns < size) => fail Singular {}
-    :product(factors) if factors.all(each => each.columns == size) => {
-      Solver<T>.new(size, :product(factors.map(each => factor(each, edit budget))))
+    :product if form.factors().any(each => each.columns < size) => fail Singular {}
+    :product if form.factors().all(each => each.columns == size) => {
+      Solver<T>.new(size, :product(form.factors().map(each => factor(each, edit budget))))
     }
-    :sum(_) if form.as_update() is some(update) => {
+    :sum if form.as_update() is some(update) => {
       by_woodbury(form, patch_diagonal(update, edit budget), edit budget)
         else factor_in_full(form, "its main part can't be a pivot", edit budget)
     }
     :blocks(m) => by_blocks(form, m, edit budget)
       else factor_in_full(form, "none of its blocks can be a pivot", edit budget)
-    :low_rank(_, _) | :product(_) | :sum(_) => {
+    :low_rank(_, _) | :product | :sum => {
       factor_in_full(form, "no identity inverts it", edit budget)
     }
   }
@@ -86,14 +86,14 @@ fn by_blocks<T: Field>(form: Form<T>, given: Blocks<T>, edit budget: Budget) -> 
     fail Singular {}
   }
 
-  blocks = if pivot_choices(given).is_empty() {
+  var blocks = given, choices = pivot_choices(given)
+  if choices.is_empty() {
     at = if 0 < given.a.rows < size { given.a.rows } else { given.a.columns }
-    try cut(form, at, at)
-  } else {
-    given
+    blocks = try cut(form, at, at)
+    choices = pivot_choices(blocks)
   }
 
-  for swaps in pivot_choices(blocks) {
+  for swaps in choices {
     m = blocks.swapped(swaps.rows, swaps.columns)
     if not m.b.is_zero() and is_safer_in_full(form, budget) { return none }
 

@@ -12,8 +12,8 @@ pub type Kind<T: Scalar> =
   | low_rank(Grid<T>, Grid<T>)  // A tall grid times a wide one.
   | blocks(Blocks<T>)
   | kronecker(Form<T>, Form<T>)  // A pattern, and the tile that's repeated in it.
-  | sum(List<Form<T>>)           // Two or more terms that no identity merges.
-  | product(List<Form<T>>)       // Two or more factors that are applied in turn.
+  | sum                          // Two or more `terms` that no identity merges.
+  | product                      // Two or more `factors` that are applied in turn.
 
 // The matrix [[a, b], [c, d]], in which a block may be empty. Larger layouts are trees of these, so
 // the zeros around a block diagonal take almost no room.
@@ -26,7 +26,12 @@ pub fn Blocks.swapped(self, rows: Bool, columns: Bool) -> Blocks<T> {
 }
 
 // Some of a batch's blocks are known by the first of them, and the form's size.
-type Node<T: Scalar> = zero | kind(Frozen<Kind<T>>) | batch(Frozen<Batch<T>>, Size)
+type Node<T: Scalar> =
+  | zero
+  | kind(Frozen<Kind<T>>)
+  | batch(Frozen<Batch<T>>, Size)
+  | sum(Frozen<List<Form<T>>>)
+  | product(Frozen<List<Form<T>>>)
 
 // `stored` counts the numbers that it holds, and counts a shared part each time that it appears.
 pub type Form<T: Scalar> {
@@ -67,7 +72,7 @@ pub fn Form.low_rank(tall: Grid<T>, wide: Grid<T>) -> Form<T> {
   Form.new(tall.rows, wide.columns, tall.size() + wide.size(), :low_rank(tall, wide))
 }
 
-pub fn Form.blocks(a: Form<T>, b: Form<T>, c: Form<T>, d: Form<T>) -> Form<T> {
+pub fn Form.blocks(take a: Form<T>, take b: Form<T>, take c: Form<T>, take d: Form<T>) -> Form<T> {
   require a.rows == b.rows, c.rows == d.rows, a.columns == c.columns, b.columns == d.columns
 
   rows = a.rows + c.rows
@@ -76,9 +81,10 @@ pub fn Form.blocks(a: Form<T>, b: Form<T>, c: Form<T>, d: Form<T>) -> Form<T> {
   if stored == 0 { return Form.zero(rows, columns) }
 
   // A block that's the whole matrix stands for itself, so a recursion on blocks always shrinks.
-  for block in [a, b, c, d] {
-    if block.rows == rows and block.columns == columns { return block }
-  }
+  if a.rows == rows and a.columns == columns { return a }
+  if a.rows == rows and a.columns == 0 { return b }
+  if a.rows == 0 and a.columns == columns { return c }
+  if a.rows == 0 and a.columns == 0 { return d }
 
   Form.new(rows, columns, stored, :blocks(Blocks { a, b, c, d }))
 }
@@ -122,48 +128,59 @@ pub fn Form.kronecker(pattern: Form<T>, tile: Form<T>) -> Form<T> {
   Form.new(rows, columns, pattern.stored + tile.stored, :kronecker(pattern, tile))
 }
 
-pub fn Form.sum(rows: Size, columns: Size, terms: [Form<T>]) -> Form<T> {
-  flat = terms.flat_map(term => term.terms())
-  if flat.size <= 1 { return flat.first() else Form.zero(rows, columns) }
-  Form.new(rows, columns, flat.sum(term => term.stored), :sum(flat))
+pub fn Form.sum(rows: Size, columns: Size, take terms: List<Form<T>>) -> Form<T> {
+  if terms.any(term => term.node is :zero | :sum(_)) {
+    terms = terms.flat_map(term => term.terms())
+  }
+
+  if terms.size <= 1 { return terms.pop() else Form.zero(rows, columns) }
+
+  stored = terms.sum(term => term.stored)
+  Form { rows, columns, stored, node: :sum(Frozen.of(terms)) }
 }
 
 // The forms that this is the sum of. A zero has none.
 pub fn Form.terms(self) -> List<Form<T>> {
-  match @kind() {
+  match @node {
     :zero => []
-    :sum(terms) => terms
+    :sum(terms) => if @is_transposed { terms.map(term => term.transposed()) } else { terms.value }
     else => [self]
   }
 }
 
-pub fn Form.product(factors: [Form<T>]) -> Form<T> {
+pub fn Form.product(take factors: List<Form<T>>) -> Form<T> {
   require not factors.is_empty()
 
-  flat = factors.flat_map(factor => factor.factors())
-  if flat.size == 1 { return flat[0] }
-  rows = flat[0].rows
-  columns = flat[flat.size - 1].columns
-  if flat.any(factor => factor.is_zero()) { return Form.zero(rows, columns) }
-  Form.new(rows, columns, flat.sum(factor => factor.stored), :product(flat))
+  if factors.size == 1 { return factors.remove(0) }
+  if factors.any(factor => factor.node is :product(_)) {
+    factors = factors.flat_map(factor => factor.factors())
+  }
+
+  rows = factors[0].rows
+  columns = factors[factors.size - 1].columns
+  if factors.any(factor => factor.is_zero()) { return Form.zero(rows, columns) }
+
+  stored = factors.sum(factor => factor.stored)
+  Form { rows, columns, stored, node: :product(Frozen.of(factors)) }
 }
 
 pub fn Form.factors(self) -> List<Form<T>> {
-  if @kind() is :product(factors) { factors } else { [self] }
+  :product(factors) = @node else return [self]
+  if not @is_transposed { return factors.value }
+
+  count = factors.value.size
+  List.filled_by(count, at => factors[count - 1 - at].transposed())
 }
 
 // A sum with a low-rank term, seen as a base plus tall times wide.
 pub data Update<T: Scalar> { base: Form<T>, tall: Grid<T>, wide: Grid<T> }
 
 pub fn Form.as_update(self) -> Update<T>? {
-  :sum(terms) = @kind() else return none
-  for at, term in terms {
-    if term.kind() is :low_rank(tall, wide) {
-      return Update { base: Form.sum(@rows, @columns, terms[..at] + terms[at + 1..]), tall, wide }
-    }
-  }
-
-  none
+  :sum(own) = @node else return none
+  at = try own.find_where(term => term.node is :kind(:low_rank(_, _)))
+  var terms = @terms()
+  :low_rank(tall, wide) = terms.remove(at).kind() else panic("it was just found to have low rank")
+  Update { base: Form.sum(@rows, @columns, terms), tall, wide }
 }
 
 pub fn Form.is_square(self) -> Bool { @rows == @columns }
@@ -179,6 +196,8 @@ pub fn Form.transposed(self) -> Form<T> {
 pub fn Form.kind(self) -> Kind<T> {
   match @node {
     :zero => :zero
+    :sum(_) => :sum
+    :product(_) => :product
     :kind(kind) => if @is_transposed { kind.transposed() } else { kind.value }
     :batch(batch, first) if @rows == batch.size => {
       :dense(if @is_transposed { batch.block(first).transposed() } else { batch.block(first) })
@@ -205,7 +224,7 @@ fn Form.part_of_batch(self, batch: Frozen<Batch<T>>, first: Size, count: Size) -
 
 fn Kind.transposed(self) -> Kind<T> {
   match self {
-    :zero | :identity(_) | :diagonal(_) => self
+    :zero | :identity(_) | :diagonal(_) | :sum | :product => self
     :dense(grid) => :dense(grid.transposed())
     :low_rank(tall, wide) => :low_rank(wide.transposed(), tall.transposed())
     :blocks(m) => :blocks(Blocks {
@@ -215,8 +234,6 @@ fn Kind.transposed(self) -> Kind<T> {
       d: m.d.transposed(),
     })
     :kronecker(pattern, tile) => :kronecker(pattern.transposed(), tile.transposed())
-    :sum(terms) => :sum(terms.map(term => term.transposed()))
-    :product(factors) => :product(factors.reversed().map(factor => factor.transposed()))
   }
 }
 
@@ -231,7 +248,8 @@ pub fn Form.is_same(self, other: Form<T>) -> Bool {
     (:low_rank(u, v), :low_rank(x, y)) => u.is_same(x) and v.is_same(y)
     (:blocks(m), :blocks(n)) => are_same([m.a, m.b, m.c, m.d], [n.a, n.b, n.c, n.d])
     (:kronecker(u, v), :kronecker(x, y)) => u.is_same(x) and v.is_same(y)
-    (:sum(xs), :sum(ys)) | (:product(xs), :product(ys)) => are_same(xs, ys)
+    (:sum, :sum) => are_same(@terms(), other.terms())
+    (:product, :product) => are_same(@factors(), other.factors())
     else => false
   }
 }
@@ -258,8 +276,8 @@ pub fn Form.outline(self, depth: Int = 3) -> Text {
     :low_rank(tall, _) => "rank-{tall.columns} {@shape()}"
     :blocks(m) => @outline_of_parts("blocks", [m.a, m.b, m.c, m.d], depth)
     :kronecker(pattern, tile) => @outline_of_parts("kronecker", [pattern, tile], depth)
-    :sum(terms) => @outline_of_parts("sum", terms, depth)
-    :product(factors) => @outline_of_parts("product", factors, depth)
+    :sum => @outline_of_parts("sum", @terms(), depth)
+    :product => @outline_of_parts("product", @factors(), depth)
   }
 }
 

@@ -149,6 +149,8 @@ pub fn Grid.tabulate(
   entry: fn(Size, Size) -> T,
 ) -> Grid<T> {
   Grid.build(rows, columns, action, area(rows, columns) * operations_each, edit budget, () => {
+    if columns == 1 { return List.filled_by(rows, row => entry(row, 0)) }
+
     var entries = List<T>()
     entries.reserve(rows * columns)
     for row in 0..rows {
@@ -182,6 +184,22 @@ pub inline fn Grid.at(self, row: Int, column: Int) -> read T {
 fn joined_entry<T: Scalar>(parts: [Grid<T>], at: Int) -> read T {
   part = parts[at / parts[0].columns]
   part.packed()[at % part.columns * part.column_step]
+}
+
+// Reads a flat grid more quickly than `at` does.
+type Flat<T> { entries: [T], row_step: Int, column_step: Int }
+
+inline fn Grid.flat(self) -> Flat<T>? {
+  :flat(entries) = @entries else return none
+  Flat {
+    entries: try entries.slice(@start, entries.value.size),
+    row_step: @row_step,
+    column_step: @column_step,
+  }
+}
+
+inline fn Flat.at(self, row: Int, column: Int) -> read T {
+  @entries[row * @row_step + column * @column_step]
 }
 
 pub fn Grid.row(self, row: Int) -> List<T> { List.filled_by(@columns, column => @at(row, column)) }
@@ -314,14 +332,15 @@ inline fn Grid.entrywise(
     })
   }
 
-  Grid.tabulate(
-    @rows,
-    @columns,
-    action,
-    1,
-    edit budget,
-    (i, j) => each_pair(@at(i, j), other.at(i, j)),
-  )
+  if @flat() is some(a) and other.flat() is some(b) {
+    return Grid.tabulate(@rows, @columns, action, 1, edit budget, (i, j) => {
+      each_pair(a.at(i, j), b.at(i, j))
+    })
+  }
+
+  Grid.tabulate(@rows, @columns, action, 1, edit budget, (i, j) => {
+    each_pair(@at(i, j), other.at(i, j))
+  })
 }
 
 // Multiplies every entry by the one number in `factor`.
@@ -373,18 +392,29 @@ pub fn Grid.summing(self) -> Summing {
 fn Grid.multiply_by_dots(self, other: Grid<T>, terms_in_run: Size, edit product: [T]) {
   require terms_in_run > 0
 
+  flat = @flat()
+  other_flat = other.flat()
   for first in 0..@columns by terms_in_run {
     end = min(first + terms_in_run, @columns)
     for i in 0..@rows {
       for j in 0..other.columns {
-        var run = @at(i, first).mul(other.at(first, j))
-        for k in first + 1..end { run = run.add(@at(i, k).mul(other.at(k, j))) }
+        run = if flat is some(a) and other_flat is some(b) {
+          sum_of(first, end, k => a.at(i, k).mul(b.at(k, j)))
+        } else {
+          sum_of(first, end, k => @at(i, k).mul(other.at(k, j)))
+        }
 
         edit total = product[i * other.columns + j]
         total = if first == 0 { run } else { total.add(run) }
       }
     }
   }
+}
+
+inline fn sum_of<T: Scalar>(first: Int, end: Int, term: fn(Int) -> T) -> T {
+  var sum = term(first)
+  for k in first + 1..end { sum = sum.add(term(k)) }
+  sum
 }
 
 // Adds up multiples of the other's rows, which have to be packed. The inner loop is vectorized.

@@ -38,8 +38,8 @@ pub fn add_signature<T: Scalar>(form: Form<T>, edit marks: List<Mark>) {
       }
     }
     :kronecker(pattern, tile) => add_parts(form, :kronecker, [pattern, tile], edit marks)
-    :sum(terms) => add_parts(form, :sum, terms, edit marks)
-    :product(factors) => add_parts(form, :product, factors, edit marks)
+    :sum => add_parts(form, :sum, form.terms(), edit marks)
+    :product => add_parts(form, :product, form.factors(), edit marks)
   }
 }
 

@@ -45,6 +45,8 @@ pub fn add<T: Scalar>(a: Form<T>, b: Form<T>, edit budget: Budget) -> Form<T> fa
   require a.rows == b.rows, a.columns == b.columns
   claim if succeeds { result.stored <= old budget.limit }
 
+  if b.is_zero() { return settle(a, edit budget) }
+
   var terms = a.terms()
   for term in b.terms() {
     var next = term, at = 0
@@ -180,10 +182,11 @@ pub fn scale<T: Scalar>(form: Form<T>, factor: Grid<T>, edit budget: Budget) -> 
       Form.kronecker(scale(pattern, factor, edit budget), tile)
     }
     :kronecker(pattern, tile) => Form.kronecker(pattern, scale(tile, factor, edit budget))
-    :sum(terms) => {
-      Form.sum(form.rows, form.columns, terms.map(term => scale(term, factor, edit budget)))
+    :sum => {
+      Form.sum(form.rows, form.columns, form.terms().map(term => scale(term, factor, edit budget)))
     }
-    :product(factors) => {
+    :product => {
+      factors = form.factors()
       at = factors.find_min_by(each => each.stored) else panic("a product has factors")
       Form.product(factors[..at] + [scale(factors[at], factor, edit budget)] + factors[at + 1..])
     }
