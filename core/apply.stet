@@ -3,7 +3,7 @@
 import ../scalar { Scalar }
 import ./budget { Budget, area }
 import ./fast/dots { run_length }
-import ./fast/updates { Updated }
+import ./fast/updates { Updated, pass_room }
 import ./form { Form }
 import ./grid { Grid, is_fast }
 import ./problems { TooLarge }
@@ -52,7 +52,7 @@ fn apply_update<T: Scalar>(form: Form<T>, x: Grid<T>, edit budget: Budget) -> Gr
   update = try form.as_update()
   :diagonal(diagonal) = update.base.kind() else return none
   rank = update.tall.columns
-  if rank > run_length { return none }
+  if rank > run_length or pass_room(rank) > budget.limit { return none }
 
   entries = try diagonal.as_slice()
   weights = update.wide.times(x, edit budget)

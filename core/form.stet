@@ -183,6 +183,7 @@ pub fn Form.as_update(self) -> Update<T>? {
   Update { base: Form.sum(@rows, @columns, terms), tall, wide }
 }
 
+pub fn Form.is_product(self) -> Bool { @node is :product(_) }
 pub fn Form.is_square(self) -> Bool { @rows == @columns }
 
 // Whether it's stored as a zero. Another form may happen to have only zeros in it.

@@ -302,13 +302,18 @@ pub fn Grid.rows_scaled(self, factors: Grid<T>, edit budget: Budget) -> Grid<T> 
 }
 
 pub fn Grid.rows_divided<T: Field>(self, divisors: Grid<T>, edit budget: Budget) -> Grid<T> {
-  prepared = if is_fast<T>(@size(), budget) and not budget.is_dry_run and @size() <= budget.limit {
+  will_divide = not budget.is_dry_run and @size() <= budget.limit
+  prepared = if T.MachineTwin.is_modular and is_fast<T>(@size(), budget) and will_divide {
     Grid.column(T.from_machine_twins(prepared_row(divisors.transposed().view())))
   } else {
     divisors
   }
 
   @entrywise(prepared.widened(@columns), "dividing", :divide, edit budget, (x, y) => x.div(y))
+}
+
+pub fn Grid.reciprocals<T: Field>(self, edit budget: Budget) -> Grid<T> {
+  Grid.column([T.from_int(1)]).repeated(@rows).rows_divided(self, edit budget)
 }
 
 // Views a column as that many columns of copies.

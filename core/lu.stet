@@ -54,7 +54,7 @@ fn pivot_row<T: Field>(entries: [T], n: Size, k: Size) -> Size? {
 }
 
 fn eliminate_below<T: Field>(edit entries: List<T>, n: Size, k: Size) {
-  if T.has_machine_twin {
+  if T.has_machine_twin and n - k > 2 {
     var twins = T.into_machine_twins(entries.take())
     eliminating.eliminate_below(edit twins, n, k)
     entries = T.from_machine_twins(twins)

@@ -6,6 +6,7 @@ import ../scalar { Field }
 import ./budget { Budget }
 import ./fast/machine { lanes }
 import ./fast/measuring { least_ratios }
+import ./fast/updates { pass_room }
 import ./form { Form, Update }
 import ./grid { Grid, is_fast }
 import ./problems { Singular, TooLarge }
@@ -22,7 +23,8 @@ pub fn patch_diagonal<T: Field>(update: Update<T>, edit budget: Budget) -> Updat
 
   if budget.is_dry_run or (T.epsilon == 0.0 and not entries.has_zero()) { return update }
 
-  bounds = if is_fast<T>(size, budget) and size <= budget.limit {
+  bounds = if is_fast<T>(size, budget)
+      and max(size, pass_room(update.tall.columns)) <= budget.limit {
     least_ratios(entries.transposed().view(), update.tall.transposed().view(), update.wide.view())
   } else {
     List<F64>()

@@ -17,6 +17,10 @@ pub fn multiply<T: Scalar>(a: Form<T>, b: Form<T>, edit budget: Budget) -> Form<
 
   if a.is_zero() or b.is_zero() { return Form.zero(a.rows, b.columns) }
 
+  if not a.is_product() and not b.is_product() {
+    return settle(merge(a, b, edit budget) else Form.product([a, b]), edit budget)
+  }
+
   var factors = a.factors()
   for factor in b.factors() {
     var next = factor

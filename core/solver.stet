@@ -77,10 +77,9 @@ fn Solver.solve_axes(self, take b: Grid<T>, edit budget: Budget) -> Grid<T> fail
 pub fn Solver.inverse(self, edit budget: Budget) -> Form<T> fails TooLarge {
   claim if succeeds { result.stored <= old budget.limit }
 
-  one = Grid.column([T.from_int(1)])
   inverse = match @method.value {
-    :identity(scale) => Form.identity(@size, one.rows_divided(scale, edit budget))
-    :diagonal(entries) => Form.diagonal(one.repeated(@size).rows_divided(entries, edit budget))
+    :identity(scale) => Form.identity(@size, scale.reciprocals(edit budget))
+    :diagonal(entries) => Form.diagonal(entries.reciprocals(edit budget))
     :dense(lu) => Form.dense(lu.solve(expand(Form<T>.unit(@size), edit budget), edit budget))
     :kronecker(pattern, tile) =>
       Form.kronecker(pattern.inverse(edit budget), tile.inverse(edit budget))

@@ -20,7 +20,7 @@ pub fn solve<T: Field>(form: Form<T>, b: [T], edit budget: Budget) -> Grid<T>
 
   long =
     LongUpdate.of(form, budget, (edit dry_run) => { _ = solve_by_factors(form, b, edit dry_run) })
-  if long?.solve(b, edit budget) is some(solved) { return Grid.column(solved.x) }
+  if long?.solve(b, edit budget) is some(solved) { return Grid.column(take solved.x) }
 
   solve_by_factors(form, b, edit budget)
 }

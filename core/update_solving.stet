@@ -8,7 +8,7 @@ import ../scalar { Field }
 import ./budget { Budget }
 import ./factoring { is_safer_in_full, woodbury_core }
 import ./fast/dots { run_length, stretch_length }
-import ./fast/updates { Updated }
+import ./fast/updates { Updated, pass_room }
 import ./form { Form, Update }
 import ./grid { Grid }
 import ./lu { Lu }
@@ -31,7 +31,7 @@ pub fn LongUpdate.of(
   rank = update.tall.columns
   is_in_runs = T.epsilon == 0.0 or Grid<T>.blank(form.rows, rank).summing() is :in_runs
   if not is_in_runs or rank > run_length or diagonal.as_slice() is none { return none }
-  if is_safer_in_full(form, budget) { return none }
+  if is_safer_in_full(form, budget) or pass_room(rank) > budget.limit { return none }
 
   var dry_run = budget.dry_run()
   plan(edit dry_run) catch _ { return none }
@@ -88,7 +88,7 @@ fn LongUpdate.solve_and_refine(self, b: [T]?, edit budget: Budget) -> Solved<T>?
 pub fn LongUpdate.inverse(self, edit budget: Budget) -> Form<T>? fails TooLarge {
   solved = try @solve(none, edit budget)
   (size, rank) = (@diagonal.rows, @update.tall.columns)
-  reciprocals = Grid.column([T.from_int(1)]).repeated(size).rows_divided(@diagonal, edit budget)
+  reciprocals = @diagonal.reciprocals(edit budget)
   (us, vs) =
     @twin().inverse_vectors(T.as_machine_twins(reciprocals.packed()), solved.core.triangles())
   tall = Grid.of(size, rank, T.from_machine_twins(us))

@@ -107,13 +107,15 @@ simd fn add_float_sums<M: Machine>(vs: [[M]], xs: [[M]], edit sums: [M]) {
 
 // Adds up `run_sums` of each stretch in order.
 pub fn totals<M: Machine>(stretches: [[M]]) -> List<M> {
-  var found = List.filled(stretches[0].size / runs, M.empty_sum())
+  count = stretches[0].size / runs
+  if stretches.size < 64 { return List.filled_by(count, at => total(stretches, at)) }
+  parallel.filled_by(count, at => total(stretches, at))
+}
+
+fn total<M: Machine>(stretches: [[M]], at: Size) -> M {
+  var found = M.empty_sum()
   for sums in stretches {
-    for at in 0..found.size {
-      var total = found[at]
-      for sum in sums.chunk(at, runs) { total = total.lane_add(sum) }
-      found[at] = total
-    }
+    for sum in sums.chunk(at, runs) { found = found.lane_add(sum) }
   }
 
   found

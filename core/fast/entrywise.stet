@@ -24,17 +24,13 @@ pub simd fn combine<M: Machine>(edit xs: [M], operator: Operator, ys: [M]) {
 }
 
 // Combines each row of a strip with the same numbers, one for each column.
-pub simd fn with_each_row<M: Machine>(
-  take strip: List<M>,
-  operator: Operator,
-  take ys: List<M>,
-) -> List<M> {
+pub simd fn with_each_row<M: Machine>(take strip: List<M>, operator: Operator, ys: [M]) -> List<M> {
   simd512.enable()
-  ys.grow_to(ys.size.round_up(lanes), M.lane_from_int(1))
-  height = strip.size / ys.size
-  for at in 0..ys.size / lanes {
+  height = strip.size / ys.size.round_up(lanes)
+  for at in 0..ys.size.ceil_div(lanes) {
+    own = ys.chunk_up_to(at, lanes)
     for i in 0..height {
-      combine_here(edit strip.chunk(at * height + i, lanes), operator, ys.chunk(at, lanes))
+      combine_here(edit strip[(at * height + i) * lanes..][..own.size], operator, own)
     }
   }
 

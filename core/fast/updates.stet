@@ -13,6 +13,9 @@ import ./measuring { largest, larger, least_ratios_in }
 import ./multiplying { times_panels }
 import ./panels { Span, View, by_strips }
 
+// The most numbers in a working array: a stretch of each column of Z, and of three more vectors.
+pub fn pass_room(rank: Size) -> i128 { i128(rank + 3) * stretch_length }
+
 // Each vector of the correction is a row.
 pub data Updated<M: Machine> { diagonal: [M], us: View<M>, vs: View<M> }
 
