@@ -1,0 +1,100 @@
+// Joining grids, and reading their entries in other shapes.
+
+part of grid
+
+// Puts another grid's rows below this one's.
+pub fn Grid.above(self, other: Grid<T>, edit budget: Budget) -> Grid<T> {
+  require @columns == other.columns
+
+  if @shared_above(other, budget) is some(joined) { return joined.reserved(edit budget) }
+
+  Grid.tabulate(@rows + other.rows, @columns, "joining", 0, edit budget, (i, j) => {
+    if i < @rows { @at(i, j) } else { other.at(i - @rows, j) }
+  })
+}
+
+pub fn Grid.beside(self, other: Grid<T>, edit budget: Budget) -> Grid<T> {
+  require @rows == other.rows
+
+  if should_share_rows<T>(@columns + other.columns, @rows)
+      and @transposed().shared_above(other.transposed(), budget) is some(joined) {
+    return joined.turned().reserved(edit budget)
+  }
+
+  Grid.tabulate(@rows, @columns + other.columns, "joining", 0, edit budget, (i, j) => {
+    if j < @columns { @at(i, j) } else { other.at(i, j - @columns) }
+  })
+}
+
+// Joins two grids without copying them, if their rows suit that.
+fn Grid.shared_above(self, other: Grid<T>, budget: Budget) -> Grid<T>? {
+  if budget.is_dry_run or not should_share_rows<T>(@rows + other.rows, @columns) { return none }
+  Grid.joined((try @flat_rows()) + (try other.flat_rows()), @columns)
+}
+
+fn Grid.flat_rows(self) -> List<Grid<T>>? {
+  :joined(parts) = @entries else return List.filled_by(@rows, row => @row_range(row, 1))
+  if @column_step != 1 { return none }
+
+  length = parts[0].columns
+  List.filled_by(@rows, row => {
+    start = @start + row * @row_step
+    parts[start / length].column_range(start % length, @columns)
+  })
+}
+
+// The room is asked for even though no copy is made, so that only shapes decide what's refused.
+fn Grid.reserved(take self, edit budget: Budget) -> Grid<T> {
+  budget.reserve(@size(), () => "joining a {@rows}x{@columns} array")
+  self
+}
+
+// Reads the same entries, row by row, as a grid of another shape.
+pub fn Grid.reshaped(self, rows: Size, columns: Size, edit budget: Budget) -> Grid<T> {
+  require area(rows, columns) == @size()
+
+  // The room is asked for even if no copy is made, so that only shapes decide what's refused.
+  budget.reserve(@size(), () => "reshaping a {@rows}x{@columns} array")
+  is_in_order = (@rows == 1 or @row_step == @columns) and (@columns == 1 or @column_step == 1)
+  packed = if is_in_order and @entries is not :joined(_) {
+    self
+  } else if @rows > @columns and is_fast<T>(@size(), budget) {
+    Grid<T>.build_fast(
+      @rows,
+      @columns,
+      "reshaping",
+      0,
+      edit budget,
+      _ => @transposed().view().by_columns(),
+    )
+  } else {
+    Grid<T>.tabulate(@rows, @columns, "reshaping", 0, edit budget, (i, j) => @at(i, j))
+  }
+
+  Grid { ..packed, rows, columns, row_step: columns, column_step: 1, is_flipped: false }
+}
+
+pub fn Grid.with_rows(self, rows: Size, edit budget: Budget) -> Grid<T> {
+  budget.reserve(@size(), () => "reshaping a {@rows}x{@columns} array")
+  @reshaped(rows, Int(@size()) / rows, edit budget)
+}
+
+// The transpose, which a product then treats as a grid that was made that way.
+pub fn Grid.turned(self) -> Grid<T> { Grid { ..@transposed(), is_flipped: false } }
+
+// Treats each run of `width` columns as one cell, and transposes the cells.
+pub fn Grid.cells_transposed(self, width: Size, edit budget: Budget) -> Grid<T> {
+  require width > 0, @columns % width == 0
+
+  Grid.build(@columns / width, @rows * width, "regrouping", 0, edit budget, () => {
+    var entries = List<T>()
+    entries.reserve(@rows * @columns)
+    for first in 0..@columns by width {
+      for row in 0..@rows {
+        for column in first..first + width { entries.push(@at(row, column)) }
+      }
+    }
+
+    entries
+  })
+}
