@@ -94,6 +94,8 @@ pub Modular<p> is Machine {
   inline fn lane_div(self, prepared: Modular<p>) -> Modular<p> { @lane_mul(prepared) }
 
   inline fn lane_mul(self, other: Modular<p>) -> Modular<p> {
+    claim result.value == @value * other.value % p
+
     if 2 <= p < 1 << 31 { Modular { value: Int(reduced<p>(@term(other))) } } else { @mul(other) }
   }
 

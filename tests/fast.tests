@@ -92,7 +92,9 @@ fn transcript<T: Recorded>(family: Family, seed: u64) -> List<Text> {
   source.rarity = source.one_of([5, 300, 3000, 1 << 40, 1 << 40])
   (a, b) = any_pair<T>(family, edit source)
   stored = Int(a.stored())
-  limit = source.one_of([no_limit, no_limit, 6 * stored, stored, source.rng.below(2 * stored)])
+
+  // None of these lets a long sum be written out, which would take minutes.
+  limit = source.one_of([500_000, 500_000, 6 * stored, stored, source.rng.below(2 * stored)])
   combining(a, b, limit) + solving(a, source.numbers<T>(a.columns()), limit)
 }
 
@@ -128,4 +130,36 @@ test "that holds for each family in each scalar" {
 test "a batch's last pivot needn't have a reciprocal, if nothing is divided by it" {
   block = Matrix.dense([[1, 1], [1, 3]].map(row => row.map(n => Modular<6>.new(n))))
   expect Matrix.block_diagonal(List.filled(40, block)).determinant(no_limit).value == 4
+}
+
+test "a long diagonal with a zero, a tiny entry or a NaN is still patched" {
+  set_time_limit(120s)
+  odd = each(0.0, 1e-20, 1e-5, 0.0 / 0.0)
+  row = each(0, 1099)
+  found = with_odd_entry<F64>(odd, row)
+  expect found == with_odd_entry(Wrapped { number: odd }, row)
+  expect found[5].contains("rank-3") == (odd < 1e-10)
+}
+
+fn with_odd_entry<T: Recorded>(odd: T, row: Size) -> List<Text> {
+  var source = Source { rng: random.new(1), rarity: 1 << 40 }
+  var entries = source.numbers<T>(1100)
+  entries[row] = odd
+  a = Matrix.diagonal(entries).plus(source.low_rank<T>(1100, 2), no_limit)
+  solving(a, source.numbers<T>(1100), 100_000)
+}
+
+// The square of -1 is 1, and no product of remainders is larger before it's reduced.
+fn adds_largest_products<p>(count: Size) -> Bool {
+  a = Matrix.dense(List.filled(8, List.filled(count, Modular<p>.new(-1))))
+  a.times(a.transposed(), no_limit).to_rows(64).flatten().all(entry => entry.value == count % p)
+}
+
+test "sums of the largest products are right for moduli around the vector code's bounds" {
+  count = each(9, 131, 2051)
+  expect adds_largest_products<3>(count)
+  expect adds_largest_products<1_073_741_824>(count)
+  expect adds_largest_products<1_431_655_777>(count)
+  expect adds_largest_products<2_147_483_647>(count)
+  expect adds_largest_products<2_147_483_648>(count)
 }

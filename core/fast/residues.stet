@@ -9,6 +9,7 @@ pub type Short<p> = u64
 // Takes off a multiple of p.
 pub inline fn shortened<p>(sum: u64) -> Short<p> {
   require p >= 2
+  claim result % u64(p) == sum % u64(p)
 
   if p < 1 << 31 { sum - product(u32(sum >> 32), u32(0xffff_ffff / p * p)) } else { sum % u64(p) }
 }
@@ -16,7 +17,8 @@ pub inline fn shortened<p>(sum: u64) -> Short<p> {
 // Returns the remainder of a product or a shortened sum. This is Barrett's method, whose guess at
 // the quotient is at most 2 too small.
 pub inline fn reduced<p>(n: u64) -> u64 {
-  require p >= 2
+  require p >= 2, n >> 32 < u64(p)
+  claim result == n % u64(p)
 
   if p >= 1 << 31 { return n % u64(p) }
 
