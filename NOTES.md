@@ -3,6 +3,7 @@
 ## Open questions about the spec
 - **What does the size limit count?** We count numbers: those in each matrix or working array that a call makes, the result included. It isn't a limit on their total, nor on the digits of an exact number.
 - **What is a cost?** We count additions, subtractions, multiplications and divisions of scalars, as one each. A chain's cost is that of building its product, and not of using it afterward.
+- **May the processor's work differ from the count?** For floats and modular numbers, we count the method's operations, and let the vector code carry them out in its own way. It pads short vectors, finds many modular reciprocals from one, and works some quotients out again where that's quicker than storing them.
 - **Is an integer an "exact scalar"?** We let integers be added, multiplied, transposed and applied. Inverses, solutions and determinants need a scalar that can divide, such as a fraction.
 
 ## Rules that must always hold
@@ -14,9 +15,10 @@
 6. With floats, a shortcut doesn't give me a wrong answer to a well-conditioned problem.
 
 ## Other rules that a user would notice
-- Building and transposing take no limit, since they only wrap or share the caller's own numbers.
+- Building and transposing take no limit, since they only wrap, share or copy the caller's own numbers. A block diagonal of small equal blocks copies a block each time that it appears.
 - A computed matrix is written out in full once that takes less room than its structure.
 - A tall dense matrix times a wide one is kept as a low-rank matrix if that's smaller, at no cost. So a chain's cheapest order can differ from the textbook's for full matrices.
+- An estimate's `largest` is the room that the call needs. If the limit is higher, the vector code may use larger working arrays, and if it's too low for those, the call is slower.
 - A part that appears twice counts twice toward the limit.
 - Among groupings that cost the same, the one with the smallest result wins. If none fits the limit, the failure names the step that came closest.
 - A singular matrix's determinant is zero, and an empty one's is 1. A product of no matrices is refused.

@@ -52,21 +52,40 @@ Any other sum or product is kept as a list of its terms or factors, which is sti
 
 With floats, a shortcut is tried on a probe vector, and dropped if it loses more than half of the digits, or far fewer if the matrix is small and the limit lets it be written out. `solve` then refines its answer, so prefer it to `inverse`.
 
-Choosing a chain's order takes milliseconds for ten factors. It grows at least with the cube of their number, and took up to ten seconds for 80 of mixed kinds. The estimate doesn't count that.
+## Speed
+`F64`, `F32` and `Modular` use vector instructions and every core. Their answers are the same to the last bit on any number of cores. A modulus of 2^31 or more gets the cores but not the vectors, and any other scalar gets neither.
+
+These are milliseconds for a million rows, on four cores with AVX-512, in `F64` and then modulo 2,147,483,647.
+
+| | Diagonal plus rank 10 | Three 100x100 Kronecker factors | 100,000 blocks of 10x10 |
+|-|-|-|-|
+| Plus its transpose | 1, 1 | under 1 | 7, 10 |
+| Times its transpose | 21, 27 | under 1 | 6, 7 |
+| Inverse | 28, 29 | under 1 | 7, 12 |
+| Determinant | 15, 10 | under 1 | 6, 8 |
+| Apply | 4, 5 | 4, 5 | 3, 3 |
+| Solve | 19, 11 | 4, 6 | 3, 6 |
+
+A block diagonal is that fast if it has at least 32 dense blocks of one size, up to 16x16. Other blocks are worked one at a time, as are those of a larger matrix that's being solved, which for small blocks is tens of times slower. `low_rank` keeps long vectors without copying them, if you don't use them again.
+
+Choosing a chain's order took 9 ms for 30 factors of mixed kinds, and 0.4 s for 80. It grows at least with the cube of their number, and the estimate doesn't count it.
+
+To time your own machine, `stet build` bench/main.stet or bench/unusual.stet.
 
 ## What's proved, and what's only tested
 **Proved,** for calls that return:
-- `to_rows` fails if the full matrix has more entries than the limit, and so does the function that every computed array comes from.
-- Addition, subtraction and multiplication modulo p are right. That's checked at a few values of p.
+- `to_rows` fails if the full matrix has more entries than the limit, and so does the function that the general code makes its arrays with.
+- Adding, subtracting or multiplying two numbers modulo 2,147,483,647 is right, and so are the remainders that the vector code takes with that modulus. Other moduli, and adding up many products, are only tested.
 
 **Checked on every call,** with a proof that no path skips the check: a sum, difference, multiple, product or inverse holds no more numbers than the limit, as `stored()` counts them.
 
 **Only tested:**
 - Exact results equal those of full matrices, and a matrix is called singular only if it is. Random nested matrices are compared with a textbook model.
+- The vector code gives the general code's answers to the last bit, with the same estimates and refusals (tests/fast.tests).
 - The chosen grouping is the cheapest that fits the limit. Chains of up to six are compared with every grouping.
-- Estimates equal the arithmetic that's then done, as counted by a scalar that tallies it.
+- Estimates equal the arithmetic that's then done, as counted by a scalar that tallies it, and so runs the general code.
 - A limit never changes an exact answer, and a call that fits its estimate's `largest` isn't refused.
 - Floats keep their accuracy with tiny pivots. The probe is one vector, so it's a safeguard and not a guarantee.
-- Each form stays compact with a million rows (slow/million_rows.stet).
+- Each form stays compact with a million rows (tests/million_rows.stet).
 
-That the recursions end, and that shapes agree inside the package, aren't proved. A mismatch would panic.
+That the recursions end, and that shapes agree inside the package, aren't proved. A mismatch would panic. The vector code only runs if the limit has room for its working arrays, but its sizes for those are neither proved nor tested.
