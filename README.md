@@ -31,7 +31,9 @@ demo/main.stet goes on to Kronecker products, a blocked call and exact fractions
 | Ask the cost | `estimate_plus`, `estimate_minus`, `estimate_scaled`, `estimate_times`, `estimate_product`, `estimate_inverse`, `estimate_apply`, `estimate_solve`, `estimate_determinant`, `estimate_to_rows` |
 | Look | `a.rows()`, `a.columns()`, `a.stored()`, and `"{a}"` for its structure |
 
-An estimate has the number of scalar `operations`, the `largest` matrix or array along the way, and the result's `outline`. If the call would be blocked, its estimate fails in the same way. Estimates don't look for zero or tiny pivots, so a call that meets one may cost more, or be blocked after all.
+An estimate has the number of scalar `operations`, the result's `outline`, and `largest`, which is a limit that the call fits in. If you allow more than that, the vector code may use larger working arrays, up to your limit.
+
+An estimate is blocked exactly when its call is, and in the same words, with one exception. The estimate of an inverse, a solution or a determinant doesn't look for zero or tiny pivots. A call that meets one takes other steps, so it may cost more or less, be blocked after all, or get through where its estimate was blocked. For instance, a determinant is 0 as soon as one factor turns out to be singular, however large the others are.
 
 A call can fail with `BadShape`, `Singular`, `OutOfRange` (a determinant that doesn't fit a float) or `TooLarge`, which names the operation and its blocking step:
 

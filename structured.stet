@@ -26,8 +26,8 @@ pub type Singular = problems.Singular
 pub type OutOfRange = problems.OutOfRange
 pub type LogDeterminant<T: Field> = determinants.LogDeterminant<T>
 
-// What a call will cost: how many scalars it adds, subtracts, multiplies or divides, the most
-// numbers that it holds in one matrix or array, and the structure of its result.
+// What a call will cost: how many scalars it adds, subtracts, multiplies or divides, a limit that
+// it fits in, and the structure of its result.
 pub data Estimate { operations: i128, largest: Size, outline: Text }
 
 // A matrix never changes, and copies of it share their numbers.
@@ -188,7 +188,8 @@ pub fn Matrix.to_rows(self, limit: Size) -> List<List<T>> fails TooLarge {
   List.filled_by(grid.rows, row => grid.row(row))
 }
 
-// Each estimate does none of the arithmetic, and fails as its call would if that would be blocked.
+// Each estimate does none of the arithmetic, and is blocked just as its call would be. But it takes
+// every pivot to be usable, so a call that meets a zero or tiny one may go another way.
 
 pub fn Matrix.estimate_plus(self, other: Matrix<T>, limit: Size) -> Estimate
     fails BadShape | TooLarge {

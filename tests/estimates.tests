@@ -1,8 +1,8 @@
-import random { Rng }
+import random
 import ../scalar { Scalar }
 import ../structured { BadShape, Estimate, Matrix, OutOfRange, Singular, TooLarge }
 import ./counted { Counted, Counter, Tally }
-import ./samples { any_size, low_rank, no_limit, numbers, repeatedly, sample }
+import ./samples { any_size, no_limit, numbers, repeatedly, sample, with_good_pivots }
 
 with Tally = Counter.new()
 
@@ -43,42 +43,9 @@ test "estimates are the work that's then done" (seed: u64) {
   })
 }
 
-// Every square part has random entries from a large field, so that no pivot is zero.
-fn with_good_pivots(size: Size, depth: Int, edit rng: Rng) -> Matrix<Counted> {
-  half = size / 2
-  random_number = Counted.from_int(1 + rng.below(1_000_000_000))
-  if depth == 0 or half < 2 {
-    leaf = match rng.below(3) {
-      0 => Matrix<Counted>.identity(size)
-      1 => Matrix.diagonal(
-        List.filled_by(size, _ => Counted.from_int(1 + rng.below(1_000_000_000)))
-      )
-      else => Matrix.dense(List.filled_by(size, _ => {
-        List.filled_by(size, _ => Counted.from_int(rng.below(1_000_000_000)))
-      }))
-    }
-
-    return leaf.scaled(random_number, no_limit)
-  }
-
-  part = with_good_pivots(half, depth - 1, edit rng)
-  other = with_good_pivots(half, depth - 1, edit rng)
-  tiled = Matrix.kronecker(with_good_pivots(2, 0, edit rng), part)
-  match rng.below(5) {
-    0 => tiled.plus(low_rank<Counted>(size, size, edit rng).matrix, no_limit)
-    1 => tiled.times(with_good_pivots(size, depth - 1, edit rng), no_limit)
-    2 => tiled
-    else => {
-      b = sample<Counted>(half, half, 0, edit rng).matrix
-      c = low_rank<Counted>(half, half, edit rng).matrix
-      Matrix.blocks([[part, b.times(c, no_limit)], [c, other]])
-    }
-  }
-}
-
 test "estimates of solving are the work that's then done, if no pivot is zero" (seed: u64) {
   var rng = random.new(seed)
-  a = with_good_pivots(24, 2, edit rng)
+  a = with_good_pivots<Counted>(24, 2, edit rng)
   b = numbers<Counted>(24, edit rng)
   check(limit => a.estimate_inverse(limit), limit => "{a.inverse(limit)}")
   check(limit => a.estimate_solve(limit), limit => shape(a.solve(b, limit).size, 1))

@@ -167,6 +167,38 @@ pub fn sample<T: Scalar>(rows: Size, columns: Size, depth: Int, edit rng: Rng) -
   }
 }
 
+fn large_number<T: Scalar>(edit rng: Rng) -> T { T.from_int(1 + rng.below(1_000_000_000)) }
+
+// Every square part has random entries from a large field, so that no pivot is zero.
+pub fn with_good_pivots<T: Scalar>(size: Size, depth: Int, edit rng: Rng) -> Matrix<T> {
+  half = size / 2
+  if depth == 0 or half < 2 {
+    plain = match rng.below(3) {
+      0 => Matrix<T>.identity(size)
+      1 => Matrix.diagonal(List.filled_by(size, _ => large_number<T>(edit rng)))
+      else => Matrix.dense(List.filled_by(size, _ => {
+        List.filled_by(size, _ => large_number<T>(edit rng))
+      }))
+    }
+
+    return plain.scaled(large_number<T>(edit rng), no_limit)
+  }
+
+  part = with_good_pivots<T>(half, depth - 1, edit rng)
+  other = with_good_pivots<T>(half, depth - 1, edit rng)
+  tiled = Matrix.kronecker(with_good_pivots<T>(2, 0, edit rng), part)
+  match rng.below(5) {
+    0 => tiled.plus(low_rank<T>(size, size, edit rng).matrix, no_limit)
+    1 => tiled.times(with_good_pivots<T>(size, depth - 1, edit rng), no_limit)
+    2 => tiled
+    else => {
+      b = sample<T>(half, half, 0, edit rng).matrix
+      c = low_rank<T>(half, half, edit rng).matrix
+      Matrix.blocks([[part, b.times(c, no_limit)], [c, other]])
+    }
+  }
+}
+
 // Calls `check` with several generators for each seed, since a test only gets so many seeds.
 pub fn repeatedly<E>(seed: u64, check: fn(edit Rng) fails E) fails E {
   var rng = random.new(seed)
