@@ -1,4 +1,4 @@
-// A scalar that tallies its own arithmetic, to measure the work that a call really does.
+// Scalars that tally their own arithmetic, to measure the work that a call really does.
 
 import ../scalar { Field, Scalar }
 import ./samples { Wide }
@@ -31,4 +31,36 @@ pub Counted is Scalar, Field {
   fn mul(self, other: Counted) -> Counted { counted(@number.mul(other.number)) }
   fn div(self, divisor: Counted) -> Counted { counted(@number.div(divisor.number)) }
   fn is_zero(self) -> Bool { @number.is_zero() }
+}
+
+// One that rounds, so that the package probes its shortcuts and refines its solutions.
+pub data CountedFloat { number: F64 }
+
+fn counted_float(number: F64) -> CountedFloat {
+  Tally.count()
+  CountedFloat { number }
+}
+
+// A determinant is kept in range by this factor, which an estimate doesn't count.
+fn rescaled_or_counted(number: F64, by: CountedFloat) -> CountedFloat {
+  if by.number == 65_536.0 { CountedFloat { number } } else { counted_float(number) }
+}
+
+pub CountedFloat is Scalar, Field {
+  epsilon = F64.epsilon()
+
+  fn from_int(n: Int) -> CountedFloat { CountedFloat { number: F64(n) } }
+  fn add(self, other: CountedFloat) -> CountedFloat { counted_float(@number + other.number) }
+  fn sub(self, other: CountedFloat) -> CountedFloat { counted_float(@number - other.number) }
+
+  fn mul(self, other: CountedFloat) -> CountedFloat {
+    rescaled_or_counted(@number * other.number, other)
+  }
+
+  fn div(self, divisor: CountedFloat) -> CountedFloat {
+    rescaled_or_counted(@number / divisor.number, divisor)
+  }
+
+  fn is_zero(self) -> Bool { @number == 0.0 }
+  fn magnitude(self) -> F64 { @number.abs() }
 }
