@@ -22,7 +22,7 @@
 - A part that appears twice counts twice toward the limit.
 - Among groupings that cost the same, the one with the smallest result wins. If none fits the limit, the failure names the step that came closest.
 - A singular matrix's determinant is zero, and an empty one's is 1. A product of no matrices is refused.
-- A float matrix is singular only if a pivot comes out as exactly zero. A nearly singular one gives large numbers, and a NaN is passed on.
+- A float matrix is singular only if a pivot comes out as exactly zero. If a weak main part or large corrections that cancel could have caused that, it's written out to make sure, or the call is blocked. A nearly singular one gives large numbers, and a NaN is passed on.
 - A float block matrix or low-rank sum that's more than half full, and isn't block triangular, is solved in full if the limit allows, since that rounds less.
 - For floats, an estimate counts the probes and the refinement, but not comparisons or the rescaling that keeps a determinant in range.
 - A matrix has at most 2^56 rows and columns, which is the largest Size.

@@ -13,7 +13,7 @@ import ./lu { Lu }
 import ./patching { patch_diagonal }
 import ./problems { Singular, TooLarge }
 import ./products { multiply }
-import ./rounding { is_accurate, is_weak_pivot }
+import ./rounding { has_canceling_terms, is_accurate, is_weak_pivot }
 import ./solver { Schur, Solver, Swaps, Woodbury }
 import ./sums { add, negate }
 
@@ -63,6 +63,7 @@ fn by_woodbury<T: Field>(form: Form<T>, update: Update<T>, edit budget: Budget) 
   z = base.solve(update.tall, edit budget)
   core = woodbury_core(update.wide.times(z, edit budget), edit budget) catch Singular(singular) {
     if is_weak_pivot(base, form, edit budget) { return none }
+    if has_canceling_terms(update, form, edit budget) { return none }
     fail singular
   }
 

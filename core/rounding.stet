@@ -10,7 +10,7 @@ import ./apply { apply }
 import ./budget { Budget, area }
 import ./fast/measuring { larger }
 import ./fast/updates { Norms }
-import ./form { Form }
+import ./form { Form, Update }
 import ./grid { Grid }
 import ./problems { TooLarge }
 import ./solver { Solver }
@@ -58,6 +58,22 @@ pub fn is_weak_pivot<T: Field>(pivot: Solver<T>, whole: Form<T>, edit budget: Bu
   stretch = norm(apply(whole, b, edit budget)) / norm(b)
   growth = stretch * norm(pivot.solve(b.row_range(0, pivot.size), edit budget)) / norm(b)
   not (growth * tolerance<T>() <= 1.0)
+}
+
+// Whether a correction has a term that's far larger than the whole, and so cancels against others.
+// Woodbury's core multiplies such terms together, so rounding alone could have made it singular.
+pub fn has_canceling_terms<T: Field>(update: Update<T>, whole: Form<T>, edit budget: Budget) -> Bool
+    fails TooLarge {
+  if T.epsilon == 0.0 or budget.is_dry_run { return false }
+
+  b = probe<T>(whole.rows, edit budget)
+  most = norm(apply(whole, b, edit budget)) / tolerance<T>().sqrt()
+  weights = update.wide.times(b, edit budget)
+  for k in 0..weights.rows {
+    if norm(update.tall.column_range(k, 1)) * weights.at(k, 0).magnitude() > most { return true }
+  }
+
+  false
 }
 
 // Solves for b, and then for what that left over if a shortcut may have lost digits.

@@ -149,6 +149,37 @@ fn with_odd_entry<T: Recorded>(odd: T, row: Size) -> List<Text> {
   solving(a, source.numbers<T>(1100), 100_000)
 }
 
+// Two large corrections cancel. Every entry is as weak as the next, so only the probe can object.
+fn with_canceling_corrections<T: Recorded>() -> List<Text> {
+  var source = Source { rng: random.new(1), rarity: 1 << 40 }
+  large = source.low_rank<T>(1100, 1).scaled(T.from_int(1 << 40), no_limit)
+  a = source.diagonal<T>(1100).plus(large, no_limit).minus(large, no_limit)
+  solving(a, source.numbers<T>(1100), 100_000)
+}
+
+test "a long sum whose shortcut fails its probe is blocked, and not answered wrongly" {
+  found = with_canceling_corrections<F64>()
+  expect found == with_canceling_corrections<Wrapped<F64>>()
+  for at in [3, 5, 7] {
+    expect found[at].contains("since its main part can't be a pivot")
+  }
+}
+
+fn long_sum_within<T: Recorded>(limit: Size) -> List<Text> {
+  var source = Source { rng: random.new(1), rarity: 1 << 40 }
+  a = source.diagonal<T>(3000).plus(source.low_rank<T>(3000, 2), no_limit)
+  solving(a, source.numbers<T>(3000), limit)
+}
+
+// These fall on each side of the room that the passes need, that Z needs, and that the inverse
+// does.
+test "a long sum is refused as the general code refuses it, though the passes would fit" {
+  limit = each(5119, 5120, 5999, 6000, 14_999, 15_000)
+  expect long_sum_within<F64>(limit) == long_sum_within<Wrapped<F64>>(limit)
+  expect long_sum_within<Modular<2_147_483_647>>(limit)
+    == long_sum_within<Wrapped<Modular<2_147_483_647>>>(limit)
+}
+
 // The square of -1 is 1, and no product of remainders is larger before it's reduced.
 fn adds_largest_products<p>(count: Size) -> Bool {
   a = Matrix.dense(List.filled(8, List.filled(count, Modular<p>.new(-1))))

@@ -129,3 +129,18 @@ test "a matrix isn't called singular because a tiny pivot swamped its complement
   corner = Matrix<F64>.identity(2).scaled(3.0, 1)
   check_recovers(Matrix.blocks([[weak, border.transposed()], [border, corner]]), no_limit)
 }
+
+test "a matrix isn't called singular because two large corrections cancel" {
+  var rng = random.new(each(1, 2))
+  d = Matrix.diagonal(List.filled_by(50, i => 1.0 + F64(i) / 50.0))
+  (u, v) = (List.filled_by(50, _ => rng.normal()), List.filled_by(50, _ => rng.normal()))
+  large = Matrix.low_rank([u], [v]).scaled(10.0.powi(each(0..20)), no_limit)
+  a = d.plus(large, no_limit).minus(large, no_limit)
+  b = d.apply(known_answer(50), no_limit)
+  for i, found in a.solve(b, no_limit) { expect is_close(found, known_answer(50)[i]) }
+  expect (a.determinant(no_limit) / d.determinant(no_limit) - 1.0).abs() <= 1e-9
+
+  // With no room to write it out, the call may be blocked.
+  expect not a.solve(b, 1000) fails Singular {}
+  if a.determinant(1000) returns determinant { expect determinant != 0.0 }
+}

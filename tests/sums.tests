@@ -49,6 +49,27 @@ test "Kronecker products are added whichever factors they share" (seed: u64) {
   })
 }
 
+test "factors that are nearly alike aren't taken for a shared one" {
+  var rng = random.new(1)
+  tiled = dense<Wide>(3, 3, edit rng).kronecker(dense<Wide>(4, 4, edit rng))
+  (d, e) = (diagonal<Wide>(12, edit rng), diagonal<Wide>(12, edit rng))
+  alike = [
+    d.times(tiled),
+    e.times(tiled),
+    tiled.times(d),
+    d.times(tiled).times(e),
+    d.plus(tiled),
+    e.plus(tiled),
+    d.times(tiled).plus(e),
+  ]
+
+  (i, j) = (each(0..7), each(0..7))
+  left = dense<Wide>(2, 2, edit rng).kronecker(alike[i])
+  total = left.plus(dense<Wide>(2, 2, edit rng).kronecker(alike[j]))
+  expect total.agrees()
+  expect "{total.matrix}".starts_with("kronecker") == (i == j)
+}
+
 test "Kronecker products that share a factor stay one product" {
   var rng = random.new(1)
   a = dense<Wide>(3, 3, edit rng)
