@@ -144,3 +144,16 @@ test "a matrix isn't called singular because two large corrections cancel" {
   expect not a.solve(b, 1000) fails Singular {}
   if a.determinant(1000) returns determinant { expect determinant != 0.0 }
 }
+
+// The limit rules out falling back on the full matrix, so every answer comes from the shortcuts.
+test "shortcuts solve a well-conditioned matrix of any magnitude, or are blocked" (seed: u64) {
+  var rng = random.new(seed), same = random.new(seed)
+  a = sample<F64>(12, 12, 2, edit rng)
+  (_, some(inverse)) = sample<Rational>(12, 12, 2, edit same).full.eliminated() else return
+  entries = inverse.cells.flat_map(row => row.map(x => x.to_float() else panic("it's small")))
+  if largest(entries) * largest(a.full.cells.flatten()) > 1e4 { return }
+
+  for scale in [1e-100, 1e-9, 1.0, 1e9, 1e100] {
+    check_solves(a.matrix.scaled(scale, no_limit), 12 * 12 - 1) catch TooLarge(_) {}
+  }
+}
