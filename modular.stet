@@ -3,7 +3,9 @@
 pub module
 
 import ./core/fast/machine { Four, Machine }
-import ./core/fast/residues { product, reduced, shortened }
+import ./core/fast/residues {
+  difference_of, product_of, reciprocal_of, reduced, shortened, sum_of, term_of,
+}
 import ./scalar { Field, Scalar }
 
 // A number modulo p, as in Modular<1_000_000_007>. Division panics if p isn't prime and the divisor
@@ -22,6 +24,12 @@ pub fn Modular.new(n: Int) -> Modular<p> {
   Modular { value: n.floor_mod(p) }
 }
 
+inline fn modulus<p>() -> Size {
+  require p >= 2
+
+  p
+}
+
 pub Modular<p> is Scalar, Field {
   has_machine_twin = true
   MachineTwin = Modular<p>
@@ -34,44 +42,32 @@ pub Modular<p> is Scalar, Field {
   fn add(self, other: Modular<p>) -> Modular<p> {
     claim result.value == (@value + other.value) % p
 
-    room = p - other.value
-    Modular { value: if @value >= room { @value - room } else { @value + other.value } }
+    Modular { value: sum_of(@value, other.value, modulus<p>()) }
   }
 
   fn sub(self, other: Modular<p>) -> Modular<p> {
     claim (result.value + other.value) % p == @value
 
-    difference = @value - other.value
-    Modular { value: if difference < 0 { difference + p } else { difference } }
+    Modular { value: difference_of(@value, other.value, modulus<p>()) }
   }
 
   fn mul(self, other: Modular<p>) -> Modular<p> {
     claim result.value == @value * other.value % p
 
-    // The narrow product is several times as fast.
-    if p <= 1 << 31 { return Modular { value: @value * other.value % p } }
-    Modular { value: Int(i128(@value) * i128(other.value) % i128(p)) }
+    Modular { value: product_of(@value, other.value, modulus<p>()) }
   }
 
   fn div(self, divisor: Modular<p>) -> Modular<p> {
+    claim result.value * divisor.value % p == @value
+
     @mul(divisor.reciprocal() else panic("the divisor is zero, or the modulus isn't prime"))
   }
 
   fn is_zero(self) -> Bool { @value == 0 }
 }
 
-// This is Euclid's extended algorithm. Each remainder is its multiplier times self, modulo p.
 fn Modular.reciprocal(self) -> Modular<p>? {
-  var remainder = p, next_remainder = @value, multiplier = 0, next_multiplier = 1
-  while next_remainder > 0 {
-    decreases next_remainder
-
-    quotient = remainder / next_remainder
-    (remainder, next_remainder) = (next_remainder, remainder % next_remainder)
-    (multiplier, next_multiplier) = (next_multiplier, multiplier - quotient * next_multiplier)
-  }
-
-  if remainder == 1 { Modular<p>.new(multiplier) } else { none }
+  Modular { value: try reciprocal_of(@value, modulus<p>()) }
 }
 
 // Only the package's vector code uses this.
@@ -96,14 +92,18 @@ pub Modular<p> is Machine {
   inline fn lane_mul(self, other: Modular<p>) -> Modular<p> {
     claim result.value == @value * other.value % p
 
-    if 2 <= p < 1 << 31 { Modular { value: Int(reduced<p>(@term(other))) } } else { @mul(other) }
+    if 2 <= p < 1 << 31 {
+      Modular { value: Int(reduced(@term(other), modulus<p>())) }
+    } else {
+      @mul(other)
+    }
   }
 
   // Products are always added. To subtract them, the sum is negated before and after.
   inline fn start_sum(self, adds: Bool) -> Short<p> { u64(@signed(adds).value) }
 
   inline fn with_product(sum: Short<p>, _adds: Bool, a: Modular<p>, b: Modular<p>) -> Short<p> {
-    shortened<p>(sum + a.term(b))
+    shortened(sum + a.term(b), modulus<p>())
   }
 
   inline fn with_products(
@@ -112,17 +112,16 @@ pub Modular<p> is Machine {
     a: Four<Modular<p>>,
     b: Four<Modular<p>>,
   ) -> Short<p> {
-    shortened<p>(a.0.term(b.0) + a.1.term(b.1) + a.2.term(b.2) + a.3.term(b.3) + sum)
+    shortened(a.0.term(b.0) + a.1.term(b.1) + a.2.term(b.2) + a.3.term(b.3) + sum, modulus<p>())
   }
 
   inline fn finish_sum(sum: Short<p>, adds: Bool) -> Modular<p> {
-    Modular<p> { value: Int(reduced<p>(sum)) }.signed(adds)
+    Modular<p> { value: Int(reduced(sum, modulus<p>())) }.signed(adds)
   }
 }
 
-// A number below 2^62 that has the same remainder as the product.
 inline fn Modular.term(self, other: Modular<p>) -> u64 {
-  if p < 1 << 31 { product(u32(@value), u32(other.value)) } else { u64(@mul(other).value) }
+  term_of(@value, other.value, modulus<p>())
 }
 
 inline fn Modular.signed(self, is_positive: Bool) -> Modular<p> {
