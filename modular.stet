@@ -2,9 +2,12 @@
 
 pub module
 
-import ./core/fast/machine { Four, Machine }
+part proofs/modular
+
+import ./core/fast/machine { Four, Machine, stepped }
 import ./core/fast/residues {
-  difference_of, product_of, reciprocal_of, reduced, shortened, sum_of, term_of,
+  adds_a_term, difference_of, product_of, reciprocal_of, reduced, shortened, signed, sum_of,
+  term_of, total_of,
 }
 import ./scalar { Field, Scalar }
 
@@ -100,7 +103,7 @@ pub Modular<p> is Machine {
   }
 
   // Products are always added. To subtract them, the sum is negated before and after.
-  inline fn start_sum(self, adds: Bool) -> Short<p> { u64(@signed(adds).value) }
+  inline fn start_sum(self, adds: Bool) -> Short<p> { u64(signed(@value, adds, modulus<p>())) }
 
   inline fn with_product(sum: Short<p>, _adds: Bool, a: Modular<p>, b: Modular<p>) -> Short<p> {
     shortened(sum + a.term(b), modulus<p>())
@@ -116,18 +119,33 @@ pub Modular<p> is Machine {
   }
 
   inline fn finish_sum(sum: Short<p>, adds: Bool) -> Modular<p> {
-    Modular<p> { value: Int(reduced(sum, modulus<p>())) }.signed(adds)
+    Modular { value: signed(Int(reduced(sum, modulus<p>())), adds, modulus<p>()) }
+  }
+
+  fn product_law(_sum: Short<p>, _adds: Bool, _a: Modular<p>, _b: Modular<p>) -> Bool {
+    _ = modulus<p>()
+    proof {
+      is_one_step(_sum, _a.term(_b), Modular<p>.with_product(_sum, _adds, _a, _b), _adds, _a, _b)
+    }
+
+    true
+  }
+
+  fn products_law(_sum: Short<p>, _adds: Bool, _a: Four<Modular<p>>, _b: Four<Modular<p>>) -> Bool {
+    _ = modulus<p>()
+    proof {
+      (t0, t1, t2, t3) = (_a.0.term(_b.0), _a.1.term(_b.1), _a.2.term(_b.2), _a.3.term(_b.3))
+      short = Modular<p>.with_products(_sum, _adds, _a, _b)
+      is_one_step(_sum, t0, _sum + t0, _adds, _a.0, _b.0)
+      is_one_step(_sum + t0, t1, _sum + t0 + t1, _adds, _a.1, _b.1)
+      is_one_step(_sum + t0 + t1, t2, _sum + t0 + t1 + t2, _adds, _a.2, _b.2)
+      is_one_step(_sum + t0 + t1 + t2, t3, short, _adds, _a.3, _b.3)
+    }
+
+    true
   }
 }
 
 inline fn Modular.term(self, other: Modular<p>) -> u64 {
   term_of(@value, other.value, modulus<p>())
-}
-
-inline fn Modular.signed(self, is_positive: Bool) -> Modular<p> {
-  if is_positive {
-    self
-  } else {
-    Modular { value: if @value == 0 { 0 } else { p - @value } }
-  }
 }

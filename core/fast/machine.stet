@@ -27,9 +27,12 @@ pub trait Machine: Plain + Equal {
   empty_sum() -> Self uses nothing
 
   // A sum that products are being added to, or else subtracted from. A modular one is only reduced
-  // when it's finished.
+  // when it's finished, and then has to be what the plain operations would have given.
   type Running: Plain
+
   start_sum(self, adds: Bool) -> Self.Running uses nothing
+    claim identical(Self.finish_sum(result, adds), self)
+
   with_product(sum: Self.Running, adds: Bool, a: Self, b: Self) -> Self.Running uses nothing
 
   with_products(
@@ -40,9 +43,57 @@ pub trait Machine: Plain + Equal {
   ) -> Self.Running uses nothing
 
   finish_sum(sum: Self.Running, adds: Bool) -> Self uses nothing
+
+  // These are only here for their claims. On the members above, they'd leave guards in the vector
+  // loops.
+  product_law(sum: Self.Running, adds: Bool, a: Self, b: Self) -> Bool uses nothing
+    claim result
+      and identical(
+        Self.finish_sum(Self.with_product(sum, adds, a, b), adds),
+        stepped(Self.finish_sum(sum, adds), adds, a, b),
+      )
+
+  products_law(sum: Self.Running, adds: Bool, a: Four<Self>, b: Four<Self>) -> Bool uses nothing
+    claim result
+      and identical(
+        Self.finish_sum(Self.with_products(sum, adds, a, b), adds),
+        stepped_four_times(Self.finish_sum(sum, adds), adds, a, b),
+      )
 }
 
 pub type Four<M> = (M, M, M, M)
+
+pub spec fn stepped<M: Machine>(total: M, adds: Bool, a: M, b: M) -> M {
+  opaque
+
+  if adds { total.lane_add(a.lane_mul(b)) } else { total.lane_sub(a.lane_mul(b)) }
+}
+
+pub spec fn stepped_four_times<M: Machine>(total: M, adds: Bool, a: Four<M>, b: Four<M>) -> M {
+  halfway = stepped(stepped(total, adds, a.0, b.0), adds, a.1, b.1)
+  stepped(stepped(halfway, adds, a.2, b.2), adds, a.3, b.3)
+}
+
+spec fn agrees<M: Machine>(found: M, expected: M?) -> Bool {
+  if expected is some(total) { identical(found, total) } else { true }
+}
+
+// A lane's total after `count` products, one at a time. It's none if `a` or `b` would panic.
+spec fn in_turn<M: Machine>(
+  total: M,
+  adds: Bool,
+  count: Size,
+  lane: Size,
+  a: fn(Size, Size) -> M,
+  b: fn(Size, Size) -> M,
+) -> M? {
+  if count == 0 { return total }
+
+  before = try in_turn(total, adds, count - 1, lane, a, b)
+  stepped(before, adds, try factor(a, count - 1, lane), try factor(b, count - 1, lane))
+}
+
+fn factor<M: Machine>(at: fn(Size, Size) -> M, k: Size, lane: Size) -> M? { at(k, lane) }
 
 // In each lane, adds or subtracts a(k, lane) times b(k, lane), for each k below `count` in turn.
 pub inline fn accumulate<M: Machine>(
@@ -53,26 +104,49 @@ pub inline fn accumulate<M: Machine>(
   b: fn(Size, Size) -> M,
 ) {
   require totals.size == lanes
+  claim every lane in 0..lanes {
+    agrees(totals[lane], in_turn(old totals[lane], sign is :plus, count, lane, a, b))
+  }
 
   adds = sign is :plus
   var sums = [M.empty_sum().start_sum(adds); lanes], k: Size = 0
   for lane in 0..lanes { sums[lane] = totals[lane].start_sum(adds) }
   while k + 4 <= count {
+    invariant k <= count
+    invariant every lane in 0..lanes {
+      agrees(M.finish_sum(sums[lane], adds), in_turn(totals[lane], adds, k, lane, a, b))
+    }
+
     for lane in 0..lanes {
-      sums[lane] = M.with_products(
-        sums[lane],
-        adds,
-        (a(k, lane), a(k + 1, lane), a(k + 2, lane), a(k + 3, lane)),
-        (b(k, lane), b(k + 1, lane), b(k + 2, lane), b(k + 3, lane)),
-      )
+      invariant every each in 0..lanes {
+        done = if each < lane { k + 4 } else { k }
+        agrees(M.finish_sum(sums[each], adds), in_turn(totals[each], adds, done, each, a, b))
+      }
+
+      xs = (a(k, lane), a(k + 1, lane), a(k + 2, lane), a(k + 3, lane))
+      ys = (b(k, lane), b(k + 1, lane), b(k + 2, lane), b(k + 3, lane))
+      prove M.products_law(sums[lane], adds, xs, ys)
+      sums[lane] = M.with_products(sums[lane], adds, xs, ys)
+      prove agrees(
+        M.finish_sum(sums[lane], adds),
+        in_turn(totals[lane], adds, k + 4, lane, a, b),
+      ) by {
+        unfold in_turn(totals[lane], adds, k + 4, lane, a, b) 4
+      }
     }
 
     k += 4
   }
 
   for rest in k..count {
+    invariant every lane in 0..lanes {
+      agrees(M.finish_sum(sums[lane], adds), in_turn(totals[lane], adds, rest, lane, a, b))
+    }
+
     for lane in 0..lanes {
-      sums[lane] = M.with_product(sums[lane], adds, a(rest, lane), b(rest, lane))
+      (x, y) = (a(rest, lane), b(rest, lane))
+      prove M.product_law(sums[lane], adds, x, y)
+      sums[lane] = M.with_product(sums[lane], adds, x, y)
     }
   }
 
@@ -89,6 +163,8 @@ pub F64 is Machine {
   fn empty_sum() -> F64 { -0.0 }
   fn start_sum(self, _adds: Bool) -> F64 { self }
   fn finish_sum(sum: F64, _adds: Bool) -> F64 { sum }
+  fn product_law(_sum: F64, _adds: Bool, _a: F64, _b: F64) -> Bool { true }
+  fn products_law(_sum: F64, _adds: Bool, _a: Four<F64>, _b: Four<F64>) -> Bool { true }
 
   inline fn with_products(sum: F64, adds: Bool, a: Four<F64>, b: Four<F64>) -> F64 {
     one_by_one(sum, adds, a, b)
@@ -109,6 +185,8 @@ pub F32 is Machine {
   fn empty_sum() -> F32 { -0.0 }
   fn start_sum(self, _adds: Bool) -> F32 { self }
   fn finish_sum(sum: F32, _adds: Bool) -> F32 { sum }
+  fn product_law(_sum: F32, _adds: Bool, _a: F32, _b: F32) -> Bool { true }
+  fn products_law(_sum: F32, _adds: Bool, _a: Four<F32>, _b: Four<F32>) -> Bool { true }
 
   inline fn with_products(sum: F32, adds: Bool, a: Four<F32>, b: Four<F32>) -> F32 {
     one_by_one(sum, adds, a, b)

@@ -4,6 +4,8 @@
 // The modulus is an argument and not a type's parameter, so that each claim is proved for every
 // modulus. Inlining makes it a constant again.
 
+part proofs/residues
+
 pub inline fn sum_of(a: Int, b: Int, p: Size) -> Int {
   require 0 <= a < p, 0 <= b < p
   claim never panics
@@ -59,13 +61,6 @@ pub inline fn reciprocal_of(n: Int, p: Size) -> Int? {
   if remainder == 1 { multiplier.floor_mod(p) } else { none }
 }
 
-proof fn is_reciprocal(multiplier: Int, n: Size, wraps: Int, p: Size) {
-  require p >= 2, multiplier * n + wraps * p == 1
-  claim multiplier.floor_mod(p) * n % p == 1
-
-  division_is_unique(multiplier.floor_mod(p) * n, p, -wraps - multiplier.floor_div(p) * n, 1)
-}
-
 inline fn product(a: u32, b: u32) -> u64 { u64(a) * u64(b) }
 
 // A small number that has the same remainder as the product.
@@ -92,6 +87,35 @@ pub proof fn short_sums_have_room(p: Size) {
   require p >= 2
   claim largest_short(p) + 4 * largest_term(p) <= u64.max_value()
   claim p - 1 <= largest_short(p) and largest_short(p) >> 32 < p
+}
+
+// The number that a sum stands for. To subtract products, it's negated before and after.
+pub spec fn total_of(sum: Int, adds: Bool, p: Int) -> Int {
+  opaque
+
+  require p >= 2
+  claim 0 <= result < p
+
+  (if adds { sum } else { -sum }).floor_mod(p)
+}
+
+pub inline fn signed(n: Int, is_positive: Bool, p: Size) -> Int {
+  require p >= 2, 0 <= n < p
+  claim result == total_of(n, is_positive, p) and total_of(result, is_positive, p) == n
+
+  if is_positive {
+    n
+  } else {
+    if n == 0 { 0 } else { p - n }
+  }
+}
+
+// Adding a term to a sum adds or subtracts its product, whatever multiple of p is then taken off.
+pub proof fn adds_a_term(sum: Int, term: Int, next: Int, adds: Bool, a: Int, b: Int, p: Int) {
+  require p >= 2, sum >= 0, term >= 0, next >= 0, a >= 0, b >= 0
+  require term % p == a * b % p, next % p == (sum + term) % p
+  claim total_of(next, adds, p)
+    == (total_of(sum, adds, p) + if adds { a * b % p } else { -(a * b % p) }).floor_mod(p)
 }
 
 // Takes off a multiple of p.
@@ -124,20 +148,3 @@ pub inline fn reduced(n: u64, p: Size) -> u64 {
 
 // Subtracts the step if it can. Otherwise the difference wraps, and so is the larger.
 inline fn less_once(n: u64, step: u64) -> u64 { min(n, n -% step) }
-
-proof fn quotient_is_close(n: Int, p: Int, scale: Int, quotient: Int) {
-  require 0 < scale < p <= 2 * scale, 0 <= n < p * (1 << 31)
-  require quotient == n / scale * ((1 << 32) * scale / p) / (1 << 32)
-  claim quotient * p <= n < (quotient + 3) * p
-
-  (top, reciprocal) = (n / scale, (1 << 32) * scale / p)
-  prove 0 <= top < 1 << 32
-  prove (1 << 32) * scale - p < reciprocal * p <= (1 << 32) * scale
-  prove top * ((1 << 32) * scale - p) <= top * reciprocal * p <= top * (1 << 32) * scale
-  prove quotient * (1 << 32) * p <= top * reciprocal * p < (quotient + 1) * (1 << 32) * p
-}
-
-proof fn same_remainder(larger: Int, smaller: Int, multiple: Int, p: Int) {
-  require p > 0, smaller >= 0, multiple >= 0, larger == smaller + multiple * p
-  claim larger % p == smaller % p
-}
