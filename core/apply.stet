@@ -55,12 +55,13 @@ fn apply_update<T: Scalar>(form: Form<T>, x: Grid<T>, edit budget: Budget) -> Gr
   if rank > run_length or pass_room(rank) > budget.limit { return none }
 
   entries = try diagonal.as_slice()
-  weights = update.wide.times(x, edit budget)
+  (limit, weights) = (budget.limit, update.wide.times(x, edit budget))
   Grid.build(x.rows, x.columns, "adding into", x.size() * (2 * rank + 1), edit budget, () => {
     matrix = Updated {
       diagonal: T.as_machine_twins(entries),
       us: update.tall.view().transposed(),
       vs: update.wide.view(),
+      limit,
     }
 
     T.from_machine_twins(matrix.images(x.view().transposed(), weights.view().transposed()))

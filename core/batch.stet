@@ -50,14 +50,14 @@ pub fn Batch.build_like<T: Scalar, E>(
   self,
   operations_each: i128,
   edit budget: Budget,
-  make: fn() -> List<T.MachineTwin> fails E,
+  make: fn(Size) -> List<T.MachineTwin> fails E,
 ) -> Batch<T>? fails E {
   if @count.ceil_div(lanes) * group_room(@size) > budget.limit { return none }
 
   entries = if budget.is_dry_run {
     Grid<T>.blank(0, 1)
   } else {
-    Grid.column(T.from_machine_twins(make()))
+    Grid.column(T.from_machine_twins(make(budget.limit)))
   }
 
   budget.spend(operations_each * @count, @stored())
@@ -66,7 +66,7 @@ pub fn Batch.build_like<T: Scalar, E>(
 
 pub fn Batch.plus(self, other: Batch<T>, edit budget: Budget) -> Batch<T>? {
   if @size != other.size { return none }
-  @build_like(area(@size, @size), edit budget, () => @groups().plus(other.groups()))
+  @build_like(area(@size, @size), edit budget, limit => @groups().plus(other.groups(), limit))
 }
 
 pub fn Batch.times(self, other: Batch<T>, edit budget: Budget) -> Batch<T>? {
@@ -74,7 +74,7 @@ pub fn Batch.times(self, other: Batch<T>, edit budget: Budget) -> Batch<T>? {
   @build_like(
     area(@size, @size) * (2 * @size - 1),
     edit budget,
-    () => @groups().times(other.groups()),
+    limit => @groups().times(other.groups(), limit),
   )
 }
 
@@ -83,7 +83,7 @@ pub fn Batch.columns_scaled(self, factors: Grid<T>, edit budget: Budget) -> Batc
   @build_like(
     area(@size, @size),
     edit budget,
-    () => @groups().columns_scaled(factors.transposed().view()),
+    limit => @groups().columns_scaled(factors.transposed().view(), limit),
   )
 }
 
@@ -92,5 +92,6 @@ pub fn Batch.apply(self, x: Grid<T>, edit budget: Budget) -> Grid<T>? {
 
   budget.spend(x.size() * (2 * @size - 1), x.size())
   if budget.is_dry_run { return Grid<T>.blank(x.rows, x.columns) }
-  Grid.of(x.rows, x.columns, T.from_machine_twins(@groups().apply(x.transposed().view())))
+  images = @groups().apply(x.transposed().view(), budget.limit)
+  Grid.of(x.rows, x.columns, T.from_machine_twins(images))
 }

@@ -20,9 +20,8 @@ pub fn solve<T: Field>(batch: Batch<T>, b: [T], edit budget: Budget) -> Grid<T>?
     Grid<T>.blank(batch.rows(), 1)
   } else {
     sides = View.of(1, b.size, T.as_machine_twins(b), b.size, 1)
-    Grid.column(
-      T.from_machine_twins(try if_usable(() => group_solving.solve(batch.groups(), sides)))
-    )
+    found = try if_usable(() => group_solving.solve(batch.groups(), sides, budget.limit))
+    Grid.column(T.from_machine_twins(found))
   }
 
   each = elimination_cost(batch.size) + substitution_cost(batch.size, 1)
@@ -35,7 +34,7 @@ pub fn inverse<T: Field>(batch: Batch<T>, edit budget: Budget) -> Batch<T>? fail
 
   each = elimination_cost(batch.size) + substitution_cost(batch.size, batch.size)
   try if_usable(
-    () => batch.build_like(each, edit budget, () => group_solving.inverse(batch.groups()))
+    () => batch.build_like(each, edit budget, limit => group_solving.inverse(batch.groups(), limit))
   )
 }
 
@@ -46,7 +45,7 @@ pub fn pivots<T: Field>(batch: Batch<T>, edit budget: Budget) -> Grid<T>? fails 
   found = if budget.is_dry_run {
     Grid<T>.blank(batch.count, batch.size + 1)
   } else {
-    entries = try if_usable(() => group_solving.pivots(batch.groups()))
+    entries = try if_usable(() => group_solving.pivots(batch.groups(), budget.limit))
     Grid.of(batch.count, batch.size + 1, T.from_machine_twins(entries))
   }
 

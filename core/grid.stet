@@ -92,18 +92,18 @@ pub fn is_fast<T: Scalar>(numbers: i128, budget: Budget) -> Bool {
 }
 
 // Builds a grid by the vector code, which makes wide ones, column by column. `make` is told if the
-// grid is tall, and then makes its transpose.
+// grid is tall, and then makes its transpose. It's also told the limit.
 pub fn Grid.build_fast(
   rows: Size,
   columns: Size,
   action: Str,
   operations: i128,
   edit budget: Budget,
-  make: fn(Bool) -> List<T.MachineTwin>,
+  make: fn(Bool, Size) -> List<T.MachineTwin>,
 ) -> Grid<T> fails TooLarge {
-  is_tall = rows > columns
+  (is_tall, limit) = (rows > columns, budget.limit)
   grid = Grid.build(rows, columns, action, operations, edit budget, () => {
-    T.from_machine_twins(make(is_tall))
+    T.from_machine_twins(make(is_tall, limit))
   })
 
   if is_tall { grid } else { grid.read_by_columns() }

@@ -18,7 +18,7 @@ pub fn Grid.rows_scaled(self, factors: Grid<T>, edit budget: Budget) -> Grid<T> 
 pub fn Grid.rows_divided<T: Field>(self, divisors: Grid<T>, edit budget: Budget) -> Grid<T> {
   will_divide = not budget.is_dry_run and @size() <= budget.limit
   prepared = if T.MachineTwin.is_modular and is_fast<T>(@size(), budget) and will_divide {
-    Grid.column(T.from_machine_twins(prepared_row(divisors.transposed().view())))
+    Grid.column(T.from_machine_twins(prepared_row(divisors.transposed().view(), budget.limit)))
   } else {
     divisors
   }
@@ -45,9 +45,9 @@ inline fn Grid.entrywise(
   require @rows == other.rows, @columns == other.columns
 
   if is_fast<T>(@size(), budget) {
-    return Grid<T>.build_fast(@rows, @columns, action, @size(), edit budget, is_tall => {
+    return Grid<T>.build_fast(@rows, @columns, action, @size(), edit budget, (is_tall, limit) => {
       (a, b) = if is_tall { (@transposed(), other.transposed()) } else { (self, other) }
-      combined(a.view(), operator, b.view())
+      combined(a.view(), operator, b.view(), limit)
     })
   }
 
@@ -75,14 +75,13 @@ pub fn Grid.times(self, other: Grid<T>, edit budget: Budget) -> Grid<T> {
   operations = entry_count * max(2 * @columns - 1, 0)
   summing = other.summing()
   if is_fast<T>(operations / 4, budget) {
-    limit = budget.limit
     return Grid<T>.build_fast(
       @rows,
       other.columns,
       "multiplying into",
       operations,
       edit budget,
-      is_tall => {
+      (is_tall, limit) => {
         (a, b) = if is_tall { (other.transposed(), @transposed()) } else { (self, other) }
         multiplying.product(a.view(), b.view(), summing, limit)
       },

@@ -65,7 +65,7 @@ pub fn Grid.reshaped(self, rows: Size, columns: Size, edit budget: Budget) -> Gr
       "reshaping",
       0,
       edit budget,
-      _ => @transposed().view().by_columns(),
+      (_, limit) => @transposed().view().by_columns(limit),
     )
   } else {
     Grid<T>.tabulate(@rows, @columns, "reshaping", 0, edit budget, (i, j) => @at(i, j))

@@ -89,11 +89,11 @@ pub fn Lu.solve(self, b: Grid<T>, edit budget: Budget) -> Grid<T> fails TooLarge
   require b.rows == @factors.rows
 
   (n, width) = (b.rows, b.columns)
-  operations = substitution_cost(n, width)
-  if width >= lanes / 4 and is_fast<T>(operations / 4, budget) and n * lanes <= budget.limit {
+  (operations, limit) = (substitution_cost(n, width), budget.limit)
+  if width >= lanes / 4 and is_fast<T>(operations / 4, budget) and n * lanes <= limit {
     return Grid
       .build(n, width, "solving for", operations, edit budget, () => {
-        T.from_machine_twins(@triangles().solve(b.view()))
+        T.from_machine_twins(@triangles().solve(b.view(), limit))
       })
       .read_by_columns()
   }

@@ -25,7 +25,8 @@ pub fn patch_diagonal<T: Field>(update: Update<T>, edit budget: Budget) -> Updat
 
   bounds = if is_fast<T>(size, budget)
       and max(size, pass_room(update.tall.columns)) <= budget.limit {
-    least_ratios(entries.transposed().view(), update.tall.transposed().view(), update.wide.view())
+    (us, vs) = (update.tall.transposed().view(), update.wide.view())
+    least_ratios(entries.transposed().view(), us, vs, budget.limit)
   } else {
     List<F64>()
   }

@@ -8,7 +8,7 @@ import ../scalar { Field }
 import ./budget { Budget }
 import ./factoring { is_safer_in_full, woodbury_core }
 import ./fast/dots { run_length, stretch_length }
-import ./fast/updates { Updated, pass_room }
+import ./fast/updates { Updated, survey_room }
 import ./form { Form, Update }
 import ./grid { Grid }
 import ./lu { Lu }
@@ -16,7 +16,7 @@ import ./patching { weak_rows }
 import ./problems { Singular, TooLarge }
 import ./rounding { is_within_tolerance, probe }
 
-pub data LongUpdate<T: Field> { diagonal: Grid<T>, update: Update<T> }
+pub data LongUpdate<T: Field> { diagonal: Grid<T>, update: Update<T>, limit: Size }
 
 // `plan` is the general code for the call. A dry run of it shows whether the limit allows the call.
 pub fn LongUpdate.of(
@@ -31,11 +31,11 @@ pub fn LongUpdate.of(
   rank = update.tall.columns
   is_in_runs = T.epsilon == 0.0 or Grid<T>.blank(form.rows, rank).summing() is :in_runs
   if not is_in_runs or rank > run_length or diagonal.as_slice() is none { return none }
-  if is_safer_in_full(form, budget) or pass_room(rank) > budget.limit { return none }
+  if is_safer_in_full(form, budget) or survey_room(rank, form.rows) > budget.limit { return none }
 
   var dry_run = budget.dry_run()
   plan(edit dry_run) catch _ { return none }
-  LongUpdate { diagonal, update }
+  LongUpdate { diagonal, update, limit: budget.limit }
 }
 
 // Woodbury's core, and the solution for b if there was one.
@@ -101,6 +101,7 @@ fn LongUpdate.twin(self) -> Updated<T.MachineTwin> {
     diagonal: T.as_machine_twins(@diagonal.packed()[..@diagonal.rows]),
     us: @update.tall.view().transposed(),
     vs: @update.wide.view(),
+    limit: @limit,
   }
 }
 

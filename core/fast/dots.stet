@@ -7,6 +7,7 @@ import cpu/simd512
 import ./entrywise { combine_here }
 import ./machine { Machine, accumulate, lanes }
 import ./panels { Span }
+import ./room { working_array, zeros }
 import ./transposing { transpose }
 
 // A product is worked in runs of this many terms, which keeps its operands in the cache.
@@ -23,25 +24,35 @@ pub inline fn by_stretches<R>(length: Size, work: pure fn(Size, Span) -> R) -> L
   parallel.filled_by(length.ceil_div(stretch_length), at => work(at, stretch(at, length)))
 }
 
-// Returns the sum of each run of each product, for each x in turn, and within that for each v.
-pub fn run_sums<M: Machine>(vs: [[M]], xs: [[M]]) -> List<M> {
-  if vs[0].size == stretch_length { return whole_sums(vs, xs) }
-
-  // The product of -0 and 0 changes no sum.
-  long_vs = vs.map(v => padded(v, M.empty_sum()))
-  long_xs = xs.map(x => padded(x, M.lane_from_int(0)))
-  whole_sums(long_vs.map(v => v[..]), long_xs.map(x => x[..]))
+// How many sums are kept for this many products of vectors, until `totals` adds them up.
+pub fn sums_room(products: i128, length: Size) -> i128 {
+  products * runs * length.ceil_div(stretch_length)
 }
 
-pub fn padded<M: Machine>(vector: [M], padding: M) -> List<M> {
-  var longer = copy vector
-  longer.grow_to(stretch_length, padding)
+// Returns the sum of each run of each product, for each x in turn, and within that for each v.
+pub fn run_sums<M: Machine>(vs: [[M]], xs: [[M]], limit: Size) -> List<M> {
+  if vs[0].size == stretch_length { return whole_sums(vs, xs, limit) }
+
+  // The product of -0 and 0 changes no sum.
+  long_vs = vs.map(v => padded(v, M.empty_sum(), limit))
+  long_xs = xs.map(x => padded(x, M.lane_from_int(0), limit))
+  whole_sums(long_vs.map(v => v[..]), long_xs.map(x => x[..]), limit)
+}
+
+pub fn padded<M: Machine>(vector: [M], padding: M, limit: Size) -> List<M> {
+  var longer = working_array(stretch_length, padding, limit)
+  longer[..vector.size].copy_from(vector)
   longer
 }
 
-fn whole_sums<M: Machine>(vs: [[M]], xs: [[M]]) -> List<M> {
-  var sums = List.filled(xs.size * vs.size * runs, M.empty_sum())
-  if M.is_modular { add_exact_sums(vs, xs, edit sums) } else { add_float_sums(vs, xs, edit sums) }
+fn whole_sums<M: Machine>(vs: [[M]], xs: [[M]], limit: Size) -> List<M> {
+  var sums = working_array(xs.size * vs.size * runs, M.empty_sum(), limit)
+  if M.is_modular {
+    add_exact_sums(vs, xs, edit sums)
+  } else {
+    add_float_sums(vs, xs, edit sums, limit)
+  }
+
   sums
 }
 
@@ -66,9 +77,9 @@ simd fn add_exact_sums<M: Machine>(vs: [[M]], xs: [[M]], edit sums: [M]) {
 }
 
 // A run's terms have to be added in order, so it's the runs that are worked side by side.
-simd fn add_float_sums<M: Machine>(vs: [[M]], xs: [[M]], edit sums: [M]) {
+simd fn add_float_sums<M: Machine>(vs: [[M]], xs: [[M]], edit sums: [M], limit: Size) {
   simd512.enable()
-  var weights = List.filled(xs.size * stretch_length, M.lane_from_int(0))
+  var weights = zeros<M>(xs.size * stretch_length, limit)
   for j, x in xs {
     transpose(x, run_length, runs, run_length, edit weights.chunk(j, stretch_length), runs)
   }
@@ -106,7 +117,9 @@ simd fn add_float_sums<M: Machine>(vs: [[M]], xs: [[M]], edit sums: [M]) {
 }
 
 // Adds up `run_sums` of each stretch in order.
-pub fn totals<M: Machine>(stretches: [[M]]) -> List<M> {
+pub fn totals<M: Machine>(stretches: [[M]], limit: Size) -> List<M> {
+  require stretches.size * stretches[0].size <= limit
+
   count = stretches[0].size / runs
   if stretches.size < 64 { return List.filled_by(count, at => total(stretches, at)) }
   parallel.filled_by(count, at => total(stretches, at))

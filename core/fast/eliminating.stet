@@ -4,6 +4,7 @@ import cpu/simd512
 import ./entrywise { prepare }
 import ./machine { Machine, accumulate, lanes }
 import ./panels { View, by_strips }
+import ./room { zeros }
 
 // Clears column k below the pivot, and leaves the multipliers there.
 pub simd fn eliminate_below<M: Machine>(edit entries: [M], n: Size, k: Size) {
@@ -35,14 +36,14 @@ pub fn Triangles.of(factors: [M], order: [Size]) -> Triangles<M> {
 }
 
 // Returns the solution for each column of b, one after another.
-pub fn Triangles.solve(self, b: View<M>) -> List<M> {
-  by_strips(b.rows, b.columns, 0, columns => @solve_strip(b.strip(columns)))
+pub fn Triangles.solve(self, b: View<M>, limit: Size) -> List<M> {
+  by_strips(b.rows, b.columns, 0, limit, columns => @solve_strip(b.strip(columns, limit), limit))
 }
 
-pub simd fn Triangles.solve_strip(self, given: [M]) -> List<M> {
+pub simd fn Triangles.solve_strip(self, given: [M], limit: Size) -> List<M> {
   simd512.enable()
   n = @order.size
-  var strip = List.filled(given.size, M.lane_from_int(0))
+  var strip = zeros<M>(given.size, limit)
   for at in 0..given.size / (n * lanes) {
     edit x = strip.chunk(at, n * lanes)
     for i in 0..n {

@@ -8,10 +8,10 @@ import ./panels { View, by_strips }
 pub type Operator = add | subtract | multiply | divide
 
 // Returns the results, column by column.
-pub fn combined<M: Machine>(a: View<M>, operator: Operator, b: View<M>) -> List<M> {
-  by_strips(a.rows, a.columns, 0, columns => {
-    var strip = a.strip(columns)
-    combine(edit strip, operator, b.strip(columns))
+pub fn combined<M: Machine>(a: View<M>, operator: Operator, b: View<M>, limit: Size) -> List<M> {
+  by_strips(a.rows, a.columns, 0, limit, columns => {
+    var strip = a.strip(columns, limit)
+    combine(edit strip, operator, b.strip(columns, limit))
     strip
   })
 }
@@ -58,9 +58,9 @@ pub inline fn combine_here<M: Machine>(edit xs: [M], operator: Operator, ys: [M]
 }
 
 // Returns the one row of a grid, prepared for dividing by.
-pub fn prepared_row<M: Machine>(divisors: View<M>) -> List<M> {
-  by_strips(1, divisors.columns, 0, columns => {
-    var strip = divisors.strip(columns)
+pub fn prepared_row<M: Machine>(divisors: View<M>, limit: Size) -> List<M> {
+  by_strips(1, divisors.columns, 0, limit, columns => {
+    var strip = divisors.strip(columns, limit)
     prepare(edit strip[..columns.count])
     strip
   })

@@ -6,17 +6,18 @@ import ./entrywise { combine_here, try_prepare }
 import ./groups { Groups, by_groups, group_room }
 import ./machine { Machine, accumulate, lanes }
 import ./panels { View, unpack }
+import ./room { Cell, zero_cells, zeros }
 
 // A pivot that isn't zero can lack a reciprocal if the modulus isn't prime.
 pub type BadPivot = zero | no_reciprocal
 
 // `b` has one row.
-pub fn solve<M: Machine>(blocks: Groups<M>, b: View<M>) -> List<M> fails BadPivot {
+pub fn solve<M: Machine>(blocks: Groups<M>, b: View<M>, limit: Size) -> List<M> fails BadPivot {
   n = blocks.size
-  var x = List.filled(b.columns, M.lane_from_int(0))
+  var x = zeros<M>(b.columns, limit)
   x.parallel_chunks(n * lanes, (start, edit part) => {
     group = start / (n * lanes)
-    var system = System.of(blocks, group, 1), cells = blocks.part_of(group, b, 0)
+    var system = System.of(blocks, group, 1, limit), cells = blocks.part_of(group, b, 0, limit)
     for i in 0..n {
       system.cells[i * system.width + n].copy_from(cells.chunk(i, lanes))
     }
@@ -29,10 +30,10 @@ pub fn solve<M: Machine>(blocks: Groups<M>, b: View<M>) -> List<M> fails BadPivo
   x
 }
 
-pub fn inverse<M: Machine>(blocks: Groups<M>) -> List<M> fails BadPivot {
+pub fn inverse<M: Machine>(blocks: Groups<M>, limit: Size) -> List<M> fails BadPivot {
   n = blocks.size
-  by_groups(blocks.count, group_room(n), (group, edit cells) => {
-    var system = System.of(blocks, group, n)
+  by_groups(blocks.count, group_room(n), limit, (group, edit cells) => {
+    var system = System.of(blocks, group, n, limit)
     for i in 0..n {
       system.cells[i * system.width + n + i].fill(M.lane_from_int(1))
     }
@@ -43,11 +44,11 @@ pub fn inverse<M: Machine>(blocks: Groups<M>) -> List<M> fails BadPivot {
 }
 
 // Returns each block's pivots, and then 1 or -1 for an even or odd number of swaps.
-pub fn pivots<M: Machine>(blocks: Groups<M>) -> List<M> fails BadPivot {
+pub fn pivots<M: Machine>(blocks: Groups<M>, limit: Size) -> List<M> fails BadPivot {
   n = blocks.size
-  var found = List.filled(blocks.count * (n + 1), M.lane_from_int(0))
+  var found = zeros<M>(blocks.count * (n + 1), limit)
   found.parallel_chunks((n + 1) * lanes, (start, edit part) => {
-    var system = System.of(blocks, start / ((n + 1) * lanes), 0)
+    var system = System.of(blocks, start / ((n + 1) * lanes), 0, limit)
     system.eliminate()
     for lane in 0..system.used {
       edit own = part.chunk(lane, n + 1)
@@ -59,8 +60,6 @@ pub fn pivots<M: Machine>(blocks: Groups<M>) -> List<M> fails BadPivot {
   found
 }
 
-type Cell<M> = [M; lanes]
-
 // A group's blocks, with their right-hand sides as further columns.
 type System<M: Machine> {
   size: Size,
@@ -71,16 +70,16 @@ type System<M: Machine> {
   is_odd: [Bool; lanes] = [false; lanes],
 }
 
-simd fn System.of(blocks: Groups<M>, group: Size, sides: Size) -> System<M> {
+simd fn System.of(blocks: Groups<M>, group: Size, sides: Size, limit: Size) -> System<M> {
   simd512.enable()
   (size, width) = (blocks.size, blocks.size + sides)
-  zeros = [M.lane_from_int(0); lanes]
-  var cells = List.filled(size * width, zeros)
+  var cells = zero_cells<M>(size * width, limit)
   for i in 0..size {
     for j in 0..size { cells[i * width + j].copy_from(blocks.cell(group, i, j)) }
   }
 
-  System { size, width, used: blocks.count_in(group), cells, divisors: List.filled(size, zeros) }
+  divisors = zero_cells<M>(size, limit)
+  System { size, width, used: blocks.count_in(group), cells, divisors }
 }
 
 // This is Crout's order, in which an entry has all its products subtracted at once. They're the

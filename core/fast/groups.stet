@@ -7,6 +7,7 @@ import cpu/simd512
 import ./entrywise { combine }
 import ./machine { Machine, accumulate, lanes }
 import ./panels { View }
+import ./room { zeros }
 
 pub data Groups<M: Machine> { entries: [M], size: Size, count: Size, is_transposed: Bool }
 
@@ -21,10 +22,10 @@ pub inline fn Groups.cell(self, group: Size, i: Size, j: Size) -> [M] {
 pub fn Groups.count_in(self, group: Size) -> Size { min(lanes, @count - group * lanes) }
 
 // Returns a group's part of one row of `vectors`, as a cell for each row of a block.
-pub fn Groups.part_of(self, group: Size, vectors: View<M>, row: Size) -> List<M> {
-  var entries = List.filled(@count_in(group) * @size, M.lane_from_int(0))
+pub fn Groups.part_of(self, group: Size, vectors: View<M>, row: Size, limit: Size) -> List<M> {
+  var entries = zeros<M>(@count_in(group) * @size, limit)
   vectors.copy_row(row, group * lanes * @size, edit entries)
-  View.of(@size, @count_in(group), entries, 1, @size).all_panels()
+  View.of(@size, @count_in(group), entries, 1, @size).all_panels(limit)
 }
 
 simd fn Groups.copy_to(self, group: Size, edit cells: [M]) {
@@ -36,8 +37,8 @@ simd fn Groups.copy_to(self, group: Size, edit cells: [M]) {
   }
 }
 
-fn Groups.copy_of(self, group: Size) -> List<M> {
-  var cells = List.filled(group_room(@size), M.lane_from_int(0))
+fn Groups.copy_of(self, group: Size, limit: Size) -> List<M> {
+  var cells = zeros<M>(group_room(@size), limit)
   @copy_to(group, edit cells)
   cells
 }
@@ -46,16 +47,19 @@ fn Groups.copy_of(self, group: Size) -> List<M> {
 pub inline fn by_groups<M: Machine, E>(
   count: Size,
   room: Size,
+  limit: Size,
   fill: pure fn(Size, edit [M]) fails E,
 ) -> List<M> fails E {
-  var entries = List.filled(count.ceil_div(lanes) * room, M.lane_from_int(0))
+  var entries = zeros<M>(count.ceil_div(lanes) * room, limit)
   entries.parallel_chunks(room, (start, edit part) => fill(start / room, edit part))
   entries
 }
 
+// Building a matrix has no limit, since it only copies the caller's numbers.
 pub fn pack<M: Machine>(blocks: [View<M>], size: Size) -> List<M> {
-  by_groups(blocks.size, group_room(size), (group, edit cells) => {
-    var row = List.filled(size, M.lane_from_int(0))
+  whole: Size = blocks.size.ceil_div(lanes) * group_room(size)
+  by_groups(blocks.size, group_room(size), whole, (group, edit cells) => {
+    var row = zeros<M>(size, size)
     for lane, block in blocks.chunk_up_to(group, lanes) {
       for i in 0..size {
         block.copy_row(i, 0, edit row)
@@ -66,41 +70,41 @@ pub fn pack<M: Machine>(blocks: [View<M>], size: Size) -> List<M> {
   })
 }
 
-pub fn Groups.plus(self, other: Groups<M>) -> List<M> {
-  by_groups(@count, group_room(@size), (group, edit cells) => {
+pub fn Groups.plus(self, other: Groups<M>, limit: Size) -> List<M> {
+  by_groups(@count, group_room(@size), limit, (group, edit cells) => {
     @copy_to(group, edit cells)
-    combine(edit cells, :add, other.copy_of(group))
+    combine(edit cells, :add, other.copy_of(group, limit))
   })
 }
 
 // Multiplies each column by the matching entry of the one row of `factors`.
-pub fn Groups.columns_scaled(self, factors: View<M>) -> List<M> {
-  by_groups(@count, group_room(@size), (group, edit cells) => {
+pub fn Groups.columns_scaled(self, factors: View<M>, limit: Size) -> List<M> {
+  by_groups(@count, group_room(@size), limit, (group, edit cells) => {
     @copy_to(group, edit cells)
-    part = @part_of(group, factors, 0)
+    part = @part_of(group, factors, 0, limit)
     for i in 0..@size { combine(edit cells.chunk(i, part.size), :multiply, part) }
   })
 }
 
-pub fn Groups.times(self, other: Groups<M>) -> List<M> {
+pub fn Groups.times(self, other: Groups<M>, limit: Size) -> List<M> {
   columns = Groups { ..other, is_transposed: not other.is_transposed }
-  by_groups(@count, group_room(@size), (group, edit cells) => {
-    dot_products(@copy_of(group), columns.copy_of(group), @size, edit cells)
+  by_groups(@count, group_room(@size), limit, (group, edit cells) => {
+    dot_products(@copy_of(group, limit), columns.copy_of(group, limit), @size, edit cells)
   })
 }
 
 // Applies the block diagonal to each row of `vectors`, and returns the images as the columns of a
 // grid, row by row.
-pub fn Groups.apply(self, vectors: View<M>) -> List<M> {
+pub fn Groups.apply(self, vectors: View<M>, limit: Size) -> List<M> {
   width = vectors.rows
   room = lanes * @size * width
-  var images = List.filled(vectors.columns * width, M.lane_from_int(0))
+  var images = zeros<M>(vectors.columns * width, limit)
   images.parallel_chunks(room, (start, edit part) => {
     group = start / room
-    rows = @copy_of(group)
-    var image = List.filled(@size * lanes, M.lane_from_int(0))
+    rows = @copy_of(group, limit)
+    var image = zeros<M>(@size * lanes, limit)
     for k in 0..width {
-      dot_products(rows, @part_of(group, vectors, k), @size, edit image)
+      dot_products(rows, @part_of(group, vectors, k, limit), @size, edit image)
       for lane in 0..@count_in(group) {
         for i in 0..@size {
           part[(lane * @size + i) * width + k] = image[i * lanes + lane]

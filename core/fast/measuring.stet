@@ -4,6 +4,7 @@ import cpu/simd512
 import ./dots { by_stretches, padded }
 import ./machine { Machine, lanes }
 import ./panels { View }
+import ./room { zeros }
 
 // A NaN counts as the largest of all.
 pub inline fn larger(a: F64, b: F64) -> F64 {
@@ -31,26 +32,32 @@ pub simd fn largest<M: Machine>(numbers: [M]) -> F64 {
 // For each `lanes` entries of a diagonal, returns the least ratio of one to a correction at that
 // place, or -1 if one is zero. A ratio that's NaN is left out. The diagonal is given as one row,
 // and so is each vector of the correction.
-pub fn least_ratios<M: Machine>(diagonal: View<M>, us: View<M>, vs: View<M>) -> List<F64> {
+pub fn least_ratios<M: Machine>(
+  diagonal: View<M>,
+  us: View<M>,
+  vs: View<M>,
+  limit: Size,
+) -> List<F64> {
   by_stretches(diagonal.columns, (_, span) => {
     least_ratios_in(
-      diagonal.rows_in(span).slices()[0],
-      us.rows_in(span).slices(),
-      vs.rows_in(span).slices(),
+      diagonal.rows_in(span, limit).slices()[0],
+      us.rows_in(span, limit).slices(),
+      vs.rows_in(span, limit).slices(),
+      limit,
     )
   }).flatten()
 }
 
 // The same, for one stretch.
-pub fn least_ratios_in<M: Machine>(diagonal: [M], us: [[M]], vs: [[M]]) -> List<F64> {
-  var ratios = List.filled(diagonal.size.ceil_div(lanes), 0.0)
+pub fn least_ratios_in<M: Machine>(diagonal: [M], us: [[M]], vs: [[M]], limit: Size) -> List<F64> {
+  var ratios = zeros<F64>(diagonal.size.ceil_div(lanes), limit)
   if diagonal.size % lanes == 0 {
     find_ratios(diagonal, us, vs, edit ratios)
   } else {
-    longer = (us + vs).map(vector => padded(vector, M.lane_from_int(0)))
+    longer = (us + vs).map(vector => padded(vector, M.lane_from_int(0), limit))
     vectors = longer.map(vector => vector[..])
     find_ratios(
-      padded(diagonal, M.lane_from_int(1)),
+      padded(diagonal, M.lane_from_int(1), limit),
       vectors[..us.size],
       vectors[us.size..],
       edit ratios,

@@ -1,10 +1,11 @@
 // Products of grids.
 
 import cpu/simd512
-import ./dots { by_stretches, run_length, run_sums, stretch_length }
+import ./dots { by_stretches, run_length, run_sums, stretch_length, sums_room }
 import ./entrywise { combine }
 import ./machine { Machine, accumulate, lanes }
 import ./panels { Span, View, by_strips }
+import ./room { working_array }
 
 // A product's terms are added one after another, or else each run's are and then the runs are,
 // which rounds less.
@@ -16,18 +17,18 @@ pub fn product<M: Machine>(a: View<M>, b: View<M>, summing: Summing, limit: Size
 
   runs = a.columns.ceil_div(run_length)
   is_long = b.columns <= run_length and a.columns >= 2 * stretch_length
-  if is_long and (summing is :in_runs or M.is_modular) and b.columns * stretch_length <= limit {
-    return long_product(a, b.transposed())
+  if is_long and (summing is :in_runs or M.is_modular) and long_room(a.rows, b) <= limit {
+    return long_product(a, b.transposed(), limit)
   }
 
-  by_strips(a.rows, b.columns, min(a.columns, run_length), columns => {
-    var totals = of_run(a, b, 0, columns)
+  by_strips(a.rows, b.columns, min(a.columns, run_length), limit, columns => {
+    var totals = of_run(a, b, 0, columns, limit)
     for run in 1..runs {
       if summing is :in_turn {
         terms = terms_of(run, b.rows)
-        add_product(edit totals, a, terms, b.panels(terms, columns))
+        add_product(edit totals, a, terms, b.panels(terms, columns, limit))
       } else {
-        combine(edit totals, :add, of_run(a, b, run, columns))
+        combine(edit totals, :add, of_run(a, b, run, columns, limit))
       }
     }
 
@@ -35,27 +36,37 @@ pub fn product<M: Machine>(a: View<M>, b: View<M>, summing: Summing, limit: Size
   })
 }
 
+// It copies a stretch of each of b's columns, and keeps the sums of every stretch.
+fn long_room<M: Machine>(rows: Size, b: View<M>) -> i128 {
+  max(b.columns * stretch_length, sums_room(rows * b.columns, b.rows))
+}
+
 // A small product of many terms has too few strips to share out.
-fn long_product<M: Machine>(xs: View<M>, vs: View<M>) -> List<M> {
+fn long_product<M: Machine>(xs: View<M>, vs: View<M>, limit: Size) -> List<M> {
   sums = by_stretches(
     vs.columns,
-    (_, span) => run_sums(vs.rows_in(span).slices(), xs.rows_in(span).slices()),
+    (_, span) => run_sums(
+      vs.rows_in(span, limit).slices(),
+      xs.rows_in(span, limit).slices(),
+      limit,
+    ),
   )
-  View.of(xs.rows, vs.rows, dots.totals(sums.map(each => each[..])), vs.rows, 1).by_columns()
+  View.of(xs.rows, vs.rows, dots.totals(sums.map(each => each[..]), limit), vs.rows, 1)
+    .by_columns(limit)
 }
 
 fn terms_of(run: Size, term_count: Size) -> Span {
   Span { first: run * run_length, count: min(run_length, term_count - run * run_length) }
 }
 
-fn of_run<M: Machine>(a: View<M>, b: View<M>, run: Size, columns: Span) -> List<M> {
+fn of_run<M: Machine>(a: View<M>, b: View<M>, run: Size, columns: Span, limit: Size) -> List<M> {
   terms = terms_of(run, b.rows)
-  times_panels(a, terms, b.panels(terms, columns))
+  times_panels(a, terms, b.panels(terms, columns, limit), limit)
 }
 
 // Returns the panels of some columns of a, times the given panels.
-pub fn times_panels<M: Machine>(a: View<M>, terms: Span, panels: [M]) -> List<M> {
-  var totals = List.filled(panels.size / terms.count * a.rows, M.empty_sum())
+pub fn times_panels<M: Machine>(a: View<M>, terms: Span, panels: [M], limit: Size) -> List<M> {
+  var totals = working_array(panels.size / terms.count * a.rows, M.empty_sum(), limit)
   add_product(edit totals, a, terms, panels)
   totals
 }

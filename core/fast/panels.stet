@@ -6,6 +6,7 @@
 
 import cpu/simd512
 import ./machine { Machine, lanes }
+import ./room { zeros }
 import ./transposing { transpose }
 
 // No strip holds more numbers than this, unless the grid that's being made does.
@@ -79,7 +80,7 @@ pub fn View.transposed(take self) -> View<M> {
 // Some columns of each row, which are only copied if they aren't side by side already.
 pub type Rows<M: Machine> { borrowed: List<[M]> = [], copied: List<M> = [], length: Size }
 
-pub fn View.rows_in(self, columns: Span) -> Rows<M> {
+pub fn View.rows_in(self, columns: Span, limit: Size) -> Rows<M> {
   length = columns.count
   var borrowed = List<[M]>()
   borrowed.reserve(@rows)
@@ -91,7 +92,7 @@ pub fn View.rows_in(self, columns: Span) -> Rows<M> {
 
   if borrowed.size == @rows { return Rows { borrowed, length } }
 
-  var copied = List.filled(@rows * length, M.lane_from_int(0))
+  var copied = zeros<M>(@rows * length, limit)
   if not @lines_are_rows and @lines is :spaced(_, distance) {
     transpose(@line(columns.first, 0).entries, distance, length, @rows, edit copied, length)
   } else {
@@ -105,13 +106,16 @@ pub fn Rows.slices(self) -> List<[M]> {
   if @copied.is_empty() { @borrowed } else { @copied.chunks(@length).list() }
 }
 
-pub fn View.all_panels(self) -> List<M> { @strip(Span.all(@columns)) }
-pub fn View.strip(self, columns: Span) -> List<M> { @panels(Span.all(@rows), columns) }
+pub fn View.all_panels(self, limit: Size) -> List<M> { @strip(Span.all(@columns), limit) }
 
-pub simd fn View.panels(self, rows: Span, columns: Span) -> List<M> {
+pub fn View.strip(self, columns: Span, limit: Size) -> List<M> {
+  @panels(Span.all(@rows), columns, limit)
+}
+
+pub simd fn View.panels(self, rows: Span, columns: Span, limit: Size) -> List<M> {
   simd512.enable()
   height = rows.count
-  var panels = List.filled(height * columns.count.round_up(lanes), M.lane_from_int(0))
+  var panels = zeros<M>(height * columns.count.round_up(lanes), limit)
   if not @lines_are_rows {
     for first in 0..columns.count by lanes {
       count = min(lanes, columns.count - first)
@@ -155,8 +159,8 @@ pub simd fn View.panels(self, rows: Span, columns: Span) -> List<M> {
   panels
 }
 
-pub fn View.by_columns(self) -> List<M> {
-  by_strips(@rows, @columns, 0, columns => @strip(columns))
+pub fn View.by_columns(self, limit: Size) -> List<M> {
+  by_strips(@rows, @columns, 0, limit, columns => @strip(columns, limit))
 }
 
 // Copies panels out, column by column, until `entries` is full.
@@ -170,7 +174,12 @@ pub fn unpack<M: Machine>(panels: [M], height: Size, edit entries: [M]) {
 }
 
 // How many columns a strip has, if its panels have up to this many rows.
-pub fn strip_width(height: Size) -> Size { max(strip_room / 2 / (height * lanes), 1) * lanes }
+pub fn strip_width(height: Size) -> Size {
+  // Its panels fit in `strip_room`, or else it's just one panel wide.
+  claim result > 0 and result % lanes == 0 and height * result <= max(strip_room, height * lanes)
+
+  max(strip_room / 2 / (height * lanes), 1) * lanes
+}
 
 // Returns a grid's entries, column by column, given the panels of each strip. `depth` is the most
 // rows in any other panels that `strip` makes.
@@ -178,9 +187,10 @@ pub inline fn by_strips<M: Machine>(
   rows: Size,
   columns: Size,
   depth: Size,
+  limit: Size,
   strip: pure fn(Span) -> List<M>,
 ) -> List<M> {
-  var entries = List.filled(rows * columns, M.lane_from_int(0))
+  var entries = zeros<M>(rows * columns, limit)
   entries.parallel_chunks(rows * strip_width(max(rows, depth)), (start, edit part) => {
     unpack(strip(Span { first: start / rows, count: part.size / rows }), rows, edit part)
   })
