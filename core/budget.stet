@@ -13,6 +13,9 @@ pub type Budget {
   pub readonly largest: Size = 0,
 }
   claim @largest <= @limit
+  claim every method {
+    @limit == old @limit and @operation == old @operation and @is_dry_run == old @is_dry_run
+  }
 
 pub fn Budget.new(operation: Operation, limit: Size) -> Budget {
   Budget { operation, limit, is_dry_run: false }
@@ -26,7 +29,11 @@ pub fn Budget.dry_run(self) -> Budget {
 // Asks for room for one matrix or array. The step is only described if it's refused.
 pub fn Budget.reserve(edit self, needed: i128, step: fn() -> Text) fails TooLarge {
   claim fails == (needed > old @limit)
-  claim @limit == old @limit and @is_dry_run == old @is_dry_run
+  claim if fails TooLarge(blocked) {
+    blocked.operation == @operation and blocked.needed == needed and blocked.limit == @limit
+  }
+
+  claim if succeeds { @largest == max(old @largest, needed) }
 
   if needed > @limit {
     fail TooLarge { operation: @operation, step: step(), needed, limit: @limit }
@@ -40,7 +47,7 @@ pub fn Budget.charge(edit self, operations: i128) { @operations += operations }
 // Counts a step whose largest array is already known to fit.
 pub fn Budget.spend(edit self, operations: i128, needed: i128) {
   require needed <= @limit
-  claim @limit == old @limit and @is_dry_run == old @is_dry_run
+  claim @largest == max(old @largest, needed)
 
   if needed > @largest { @largest = Int(needed) }
   @charge(operations)

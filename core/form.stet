@@ -41,9 +41,28 @@ pub type Form<T: Scalar> {
   node: Node<T>,
   is_transposed: Bool = false,
 }
+  // Each part has this claim too, so `stored` counts the entries of every grid at any depth.
+  claim match @node {
+    :zero => @stored == 0
+    :kind(kind) => @stored == numbers_in(kind.value)
+    :batch(batch, _) => @rows == @columns and @stored == @rows * batch.size
+    :sum(parts) | :product(parts) => @stored == parts.value.sum(part => part.stored)
+  }
+
+spec fn numbers_in<T: Scalar>(kind: Kind<T>) -> Int {
+  match kind {
+    :zero | :sum | :product => 0
+    :identity(grid) | :diagonal(grid) | :dense(grid) => grid.rows * grid.columns
+    :low_rank(tall, wide) => tall.rows * tall.columns + wide.rows * wide.columns
+    :blocks(m) => m.a.stored + m.b.stored + m.c.stored + m.d.stored
+    :kronecker(pattern, tile) => pattern.stored + tile.stored
+  }
+}
 
 // Every empty matrix is a zero, so that no rule has to allow for one.
 fn Form.new(rows: Size, columns: Size, stored: i128, take kind: Kind<T>) -> Form<T> {
+  proved require stored == numbers_in(kind)
+
   if rows == 0 or columns == 0 { return Form.zero(rows, columns) }
   Form { rows, columns, stored, node: :kind(Frozen.of(kind)) }
 }
@@ -53,12 +72,16 @@ pub fn Form.zero(rows: Size, columns: Size) -> Form<T> {
 }
 
 pub fn Form.identity(size: Size, scale: Grid<T>) -> Form<T> {
+  require scale.rows == 1, scale.columns == 1
+
   Form.new(size, size, 1, :identity(scale))
 }
 
 pub fn Form.unit(size: Size) -> Form<T> { Form.identity(size, Grid.column([T.from_int(1)])) }
 
 pub fn Form.diagonal(entries: Grid<T>) -> Form<T> {
+  require entries.columns == 1
+
   Form.new(entries.rows, entries.rows, entries.rows, :diagonal(entries))
 }
 
