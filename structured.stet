@@ -145,6 +145,10 @@ pub fn Matrix.grouping(chain: [Matrix<T>], limit: Size) -> Text fails BadShape |
 
 // Returns the product with a vector.
 pub fn Matrix.apply(self, vector: [T], limit: Size) -> List<T> fails BadShape | TooLarge {
+  claim if succeeds {
+    result.size == @rows() and max(result.size, vector.size) <= limit
+  }
+
   @check_takes(vector)
   var budget = Budget.new(:application, limit)
   apply(@form, Grid.copied(vector, @columns(), edit budget), edit budget).into_list()
@@ -161,6 +165,8 @@ pub fn Matrix.inverse<T: Field>(self, limit: Size) -> Matrix<T>
 // Returns the x for which this matrix times x is b.
 pub fn Matrix.solve<T: Field>(self, b: [T], limit: Size) -> List<T>
     fails BadShape | Singular | TooLarge {
+  claim if b.size > limit { fails }
+
   @check_takes(b)
   var budget = Budget.new(:solution, limit)
   solving.solve(@square(), b, edit budget).into_list()

@@ -8,9 +8,15 @@ import ./form { Form }
 import ./grid { Grid, is_fast }
 import ./problems { TooLarge }
 
+// An image has the right shape, and fits the limit.
+spec fn is_image<T: Scalar>(image: Grid<T>, rows: Int, x: Grid<T>, limit: Int) -> Bool {
+  image.rows == rows and image.columns == x.columns and rows * x.columns <= limit
+}
+
 // Returns the form times x.
 pub fn apply<T: Scalar>(form: Form<T>, x: Grid<T>, edit budget: Budget) -> Grid<T> fails TooLarge {
   require form.columns == x.rows
+  claim if succeeds { is_image(result, form.rows, x, old budget.limit) }
 
   if form.as_batch() is some(batch) and batch.apply(x, edit budget) is some(image) { return image }
 
@@ -42,6 +48,9 @@ pub fn apply<T: Scalar>(form: Form<T>, x: Grid<T>, edit budget: Budget) -> Grid<
 
 // The vector code applies a diagonal plus a correction without storing the image of each.
 fn apply_update<T: Scalar>(form: Form<T>, x: Grid<T>, edit budget: Budget) -> Grid<T>? {
+  claim if succeeds and result is some(image) { is_image(image, x.rows, x, old budget.limit) }
+  claim if succeeds and result is not none { form.rows == form.columns }
+
   if budget.is_dry_run
       or not is_fast<T>(x.rows, budget)
       or x.size() > budget.limit
@@ -68,9 +77,18 @@ fn apply_update<T: Scalar>(form: Form<T>, x: Grid<T>, edit budget: Budget) -> Gr
   })
 }
 
-fn apply_in_turn<T: Scalar>(factors: [Form<T>], x: Grid<T>, edit budget: Budget) -> Grid<T> {
+fn apply_in_turn<T: Scalar>(factors: [Form<T>], x: Grid<T>, edit budget: Budget) -> Grid<T>
+    fails TooLarge {
+  claim if succeeds and factors.size > 0 { is_image(result, factors[0].rows, x, old budget.limit) }
+
   var y = x
-  for factor in reverse factors { y = apply(factor, y, edit budget) }
+  for at, factor in reverse factors {
+    invariant y.columns == x.columns
+    invariant at == factors.size or is_image(y, factors[at].rows, x, old budget.limit)
+
+    y = apply(factor, y, edit budget)
+  }
+
   y
 }
 
@@ -79,7 +97,10 @@ fn apply_side_by_side<T: Scalar>(
   right: Form<T>,
   x: Grid<T>,
   edit budget: Budget,
-) -> Grid<T> {
+) -> Grid<T> fails TooLarge {
+  require left.rows == right.rows
+  claim if succeeds { is_image(result, left.rows, x, old budget.limit) }
+
   upper = x.row_range(0, left.columns)
   lower = x.row_range(left.columns, right.columns)
   if right.is_zero() { return apply(left, upper, edit budget) }
@@ -106,7 +127,11 @@ fn apply_kronecker<T: Scalar>(
   tile: Form<T>,
   x: Grid<T>,
   edit budget: Budget,
-) -> Grid<T> {
+) -> Grid<T> fails TooLarge {
+  claim if succeeds {
+    is_image(result, pattern.rows * tile.rows, x, old budget.limit)
+  }
+
   width = x.columns
   var y = x.reshaped(pattern.columns, tile.columns * width, edit budget)
   is_pattern_first = should_pattern_go_first(pattern, tile, budget.limit / width)

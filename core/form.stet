@@ -49,6 +49,53 @@ pub type Form<T: Scalar> {
     :sum(parts) | :product(parts) => @stored == parts.value.sum(part => part.stored)
   }
 
+  claim if @is_transposed {
+    @node.has_shape(@columns, @rows)
+  } else {
+    @node.has_shape(@rows, @columns)
+  }
+
+spec fn Node.has_shape(self, rows: Int, columns: Int) -> Bool {
+  match self {
+    :zero => true
+    :kind(kind) => kind.value is not :sum | :product and kind.has_shape(rows, columns)
+    :batch(batch, _) => rows == columns and (batch.size == 0 or rows % batch.size == 0)
+    :sum(terms) => terms.value.size > 0 and all_have_shape(terms.value, rows, columns)
+    :product(factors) => is_chain(factors.value, rows, columns)
+  }
+}
+
+// Whether the parts fit together, and make a matrix of that shape.
+pub spec fn Kind.has_shape(self, rows: Int, columns: Int) -> Bool {
+  match self {
+    :zero | :sum | :product => true
+    :identity(scale) => rows == columns and scale.rows == 1 and scale.columns == 1
+    :diagonal(entries) => rows == columns and entries.rows == rows and entries.columns == 1
+    :dense(grid) => grid.rows == rows and grid.columns == columns
+    :low_rank(tall, wide) =>
+      tall.rows == rows and tall.columns == wide.rows and wide.columns == columns
+    :blocks(m) => m.a.rows == m.b.rows
+      and m.c.rows == m.d.rows
+      and m.a.rows + m.c.rows == rows
+      and m.a.columns == m.c.columns
+      and m.b.columns == m.d.columns
+      and m.a.columns + m.b.columns == columns
+    :kronecker(pattern, tile) =>
+      pattern.rows * tile.rows == rows and pattern.columns * tile.columns == columns
+  }
+}
+
+pub spec fn all_have_shape<T: Scalar>(forms: [Form<T>], rows: Int, columns: Int) -> Bool {
+  every form in forms { form.rows == rows and form.columns == columns }
+}
+
+pub spec fn is_chain<T: Scalar>(factors: [Form<T>], rows: Int, columns: Int) -> Bool {
+  factors.size > 0
+    and factors[0].rows == rows
+    and factors[factors.size - 1].columns == columns
+    and every at in 1..factors.size { factors[at - 1].columns == factors[at].rows }
+}
+
 spec fn numbers_in<T: Scalar>(kind: Kind<T>) -> Int {
   match kind {
     :zero | :sum | :product => 0
@@ -62,6 +109,7 @@ spec fn numbers_in<T: Scalar>(kind: Kind<T>) -> Int {
 // Every empty matrix is a zero, so that no rule has to allow for one.
 fn Form.new(rows: Size, columns: Size, stored: i128, take kind: Kind<T>) -> Form<T> {
   proved require stored == numbers_in(kind)
+  proved require kind is not :sum | :product and kind.has_shape(rows, columns)
 
   if rows == 0 or columns == 0 { return Form.zero(rows, columns) }
   Form { rows, columns, stored, node: :kind(Frozen.of(kind)) }
@@ -139,6 +187,8 @@ pub fn Form.batched_size(self) -> Size? {
 }
 
 pub fn Form.kronecker(pattern: Form<T>, tile: Form<T>) -> Form<T> {
+  claim result.rows == pattern.rows * tile.rows and result.columns == pattern.columns * tile.columns
+
   rows = pattern.rows * tile.rows
   columns = pattern.columns * tile.columns
   if pattern.is_zero() or tile.is_zero() { return Form.zero(rows, columns) }
@@ -156,6 +206,10 @@ pub fn Form.sum(rows: Size, columns: Size, take terms: List<Form<T>>) -> Form<T>
     terms = terms.flat_map(term => term.terms())
   }
 
+  if terms.any(term => term.rows != rows or term.columns != columns) {
+    panic("a sum's terms have its shape")
+  }
+
   if terms.size <= 1 { return terms.pop() else Form.zero(rows, columns) }
 
   stored = terms.sum(term => term.stored)
@@ -164,6 +218,8 @@ pub fn Form.sum(rows: Size, columns: Size, take terms: List<Form<T>>) -> Form<T>
 
 // The forms that this is the sum of. A zero has none.
 pub fn Form.terms(self) -> List<Form<T>> {
+  claim all_have_shape(result, @rows, @columns)
+
   match @node {
     :zero => []
     :sum(terms) => if @is_transposed { terms.map(term => term.transposed()) } else { terms.value }
@@ -179,6 +235,10 @@ pub fn Form.product(take factors: List<Form<T>>) -> Form<T> {
     factors = factors.flat_map(factor => factor.factors())
   }
 
+  for at in 1..factors.size {
+    if factors[at - 1].columns != factors[at].rows { panic("a product's factors meet") }
+  }
+
   rows = factors[0].rows
   columns = factors[factors.size - 1].columns
   if factors.any(factor => factor.is_zero()) { return Form.zero(rows, columns) }
@@ -188,6 +248,8 @@ pub fn Form.product(take factors: List<Form<T>>) -> Form<T> {
 }
 
 pub fn Form.factors(self) -> List<Form<T>> {
+  claim is_chain(result, @rows, @columns)
+
   :product(factors) = @node else return [self]
   if not @is_transposed { return factors.value }
 
@@ -218,6 +280,8 @@ pub fn Form.transposed(self) -> Form<T> {
 }
 
 pub fn Form.kind(self) -> Kind<T> {
+  claim result.has_shape(@rows, @columns)
+
   match @node {
     :zero => :zero
     :sum(_) => :sum

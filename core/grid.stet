@@ -101,6 +101,8 @@ pub fn Grid.build_fast(
   edit budget: Budget,
   make: fn(Bool, Size) -> List<T.MachineTwin>,
 ) -> Grid<T> fails TooLarge {
+  claim if succeeds { result.is_within(rows, columns, old budget.limit) }
+
   (is_tall, limit) = (rows > columns, budget.limit)
   grid = Grid.build(rows, columns, action, operations, edit budget, () => {
     T.from_machine_twins(make(is_tall, limit))
@@ -149,7 +151,9 @@ pub fn Grid.tabulate(
   operations_each: u8,
   edit budget: Budget,
   entry: fn(Size, Size) -> T,
-) -> Grid<T> {
+) -> Grid<T> fails TooLarge {
+  claim if succeeds { result.is_within(rows, columns, old budget.limit) }
+
   Grid.build(rows, columns, action, area(rows, columns) * operations_each, edit budget, () => {
     if columns == 1 { return List.filled_by(rows, row => entry(row, 0)) }
 
@@ -170,6 +174,10 @@ pub fn Grid.copied(vector: [T], size: Size, edit budget: Budget) -> Grid<T> {
 
 pub fn Grid.zeros(rows: Size, columns: Size, edit budget: Budget) -> Grid<T> {
   Grid.tabulate(rows, columns, "filling", 0, edit budget, (_, _) => T.from_int(0))
+}
+
+pub spec fn Grid.is_within(self, rows: Int, columns: Int, limit: Int) -> Bool {
+  @rows == rows and @columns == columns and rows * columns <= limit
 }
 
 pub fn Grid.size(self) -> i128 { area(@rows, @columns) }
@@ -209,6 +217,7 @@ pub fn Grid.row(self, row: Int) -> List<T> { List.filled_by(@columns, column => 
 // Returns a column's entries, without copying them if nothing else shares them.
 pub fn Grid.into_list(take self) -> List<T> {
   require @columns == 1
+  claim result.size == @rows
 
   is_whole_list = @row_step == 1 and @entries is :flat(list) and list.value.size == @rows
   if not is_whole_list { return @transposed().row(0) }

@@ -41,8 +41,9 @@ inline fn Grid.entrywise(
   operator: Operator,
   edit budget: Budget,
   each_pair: fn(T, T) -> T,
-) -> Grid<T> {
+) -> Grid<T> fails TooLarge {
   require @rows == other.rows, @columns == other.columns
+  claim if succeeds { result.is_within(@rows, @columns, old budget.limit) }
 
   if is_fast<T>(@size(), budget) {
     return Grid<T>.build_fast(@rows, @columns, action, @size(), edit budget, (is_tall, limit) => {
@@ -67,8 +68,9 @@ pub fn Grid.scaled(self, factor: Grid<T>, edit budget: Budget) -> Grid<T> {
   @rows_scaled(factor.repeated(@rows), edit budget)
 }
 
-pub fn Grid.times(self, other: Grid<T>, edit budget: Budget) -> Grid<T> {
+pub fn Grid.times(self, other: Grid<T>, edit budget: Budget) -> Grid<T> fails TooLarge {
   require @columns == other.rows
+  claim if succeeds { result.is_within(@rows, other.columns, old budget.limit) }
 
   // Only a product that's over the limit could overflow this, and that one is never charged.
   entry_count = min(area(@rows, other.columns), budget.limit)

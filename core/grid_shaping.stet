@@ -3,8 +3,11 @@
 part of grid
 
 // Puts another grid's rows below this one's.
-pub fn Grid.above(self, other: Grid<T>, edit budget: Budget) -> Grid<T> {
+pub fn Grid.above(self, other: Grid<T>, edit budget: Budget) -> Grid<T> fails TooLarge {
   require @columns == other.columns
+  claim if succeeds {
+    result.is_within(@rows + other.rows, @columns, old budget.limit)
+  }
 
   if @shared_above(other, budget) is some(joined) { return joined.reserved(edit budget) }
 
@@ -33,6 +36,8 @@ fn Grid.shared_above(self, other: Grid<T>, budget: Budget) -> Grid<T>? {
 }
 
 fn Grid.flat_rows(self) -> List<Grid<T>>? {
+  claim if result is some(rows) { rows.size == @rows }
+
   :joined(parts) = @entries else return List.filled_by(@rows, row => @row_range(row, 1))
   if @column_step != 1 { return none }
 
@@ -50,8 +55,10 @@ fn Grid.reserved(take self, edit budget: Budget) -> Grid<T> {
 }
 
 // Reads the same entries, row by row, as a grid of another shape.
-pub fn Grid.reshaped(self, rows: Size, columns: Size, edit budget: Budget) -> Grid<T> {
+pub fn Grid.reshaped(self, rows: Size, columns: Size, edit budget: Budget) -> Grid<T>
+    fails TooLarge {
   require area(rows, columns) == @size()
+  claim if succeeds { result.is_within(rows, columns, old budget.limit) }
 
   // The room is asked for even if no copy is made, so that only shapes decide what's refused.
   budget.reserve(@size(), () => "reshaping a {@rows}x{@columns} array")

@@ -14,6 +14,8 @@ import ./update_solving { LongUpdate }
 // Returns the x for which the form times x is b. A dry run doesn't read b.
 pub fn solve<T: Field>(form: Form<T>, b: [T], edit budget: Budget) -> Grid<T>
     fails Singular | TooLarge {
+  claim if form.rows > old budget.limit { fails }
+
   if form.as_batch() is some(batch) and batch_solving.solve(batch, b, edit budget) is some(x) {
     return x
   }
@@ -25,7 +27,10 @@ pub fn solve<T: Field>(form: Form<T>, b: [T], edit budget: Budget) -> Grid<T>
   solve_by_factors(form, b, edit budget)
 }
 
-fn solve_by_factors<T: Field>(form: Form<T>, b: [T], edit budget: Budget) -> Grid<T> {
+fn solve_by_factors<T: Field>(form: Form<T>, b: [T], edit budget: Budget) -> Grid<T>
+    fails Singular | TooLarge {
+  claim if form.rows > old budget.limit { fails }
+
   solver = factor(form, edit budget)
   solve_refined(solver, form, Grid.copied(b, form.rows, edit budget), edit budget)
 }
