@@ -4,6 +4,8 @@
 // since groupings of one run can give different structures, and a dearer one may make the later
 // products cheaper. So a run keeps its cheapest grouping for each structure that it can have.
 
+part proofs/chain
+
 import ../scalar { Scalar }
 import ./budget { Budget }
 import ./form { Form }
@@ -30,54 +32,176 @@ type Way { grouping: Frozen<Grouping>, structure: Size, operations: i128 }
 type Run { ways: List<Way> = [], blocked: TooLarge? = none }
 
 type Outcome = done(Size, i128) | blocked(TooLarge)
+type Outcomes = Map<(Size, Size), Outcome>
 
 // A product's cost depends only on the structures of its two sides, so each pair is tried once.
+// `leaves` has the structure of each factor.
 type Planner<T: Scalar> {
   budget: Budget,
   structures: List<Form<T>> = [],
   by_signature: Map<List<Mark>, Size> = Map(),
   marks: List<Mark> = [],
-  outcomes: Map<(Size, Size), Outcome> = Map(),
+  leaves: List<Size> = [],
+  outcomes: Outcomes = Map(),
+}
+
+// What a grouping comes to. It's unknown if it needs a product that was never tried.
+spec type Price = unknown | blocked | done(Size, Int)
+
+spec fn price(outcomes: Outcomes, leaves: [Size], grouping: Grouping) -> Price {
+  match grouping {
+    :factor(at) => if at < leaves.size { Price.done(leaves[at], 0) } else { Price.unknown }
+    :pair(left, right) =>
+      joined(outcomes, price(outcomes, leaves, left.value), price(outcomes, leaves, right.value))
+  }
+}
+
+spec fn joined(outcomes: Outcomes, left: Price, right: Price) -> Price {
+  match (left, right) {
+    (:unknown, _) | (_, :unknown) => :unknown
+    (:blocked, _) | (_, :blocked) => :blocked
+    (:done(a, of_a), :done(b, of_b)) => match outcomes.get((a, b)) {
+      none => :unknown
+      some(:blocked(_)) => :blocked
+      some(:done(structure, operations)) => :done(structure, of_a + of_b + operations)
+    }
+  }
+}
+
+// Whether it has each factor from `first` to `last` once, in order.
+spec fn spans(grouping: Grouping, first: Int, last: Int) -> Bool {
+  claim if result { first <= last and end_of(grouping) == last }
+
+  match grouping {
+    :factor(at) => first == at and at == last
+    :pair(left, right) => spans(left.value, first, end_of(left.value))
+      and spans(right.value, end_of(left.value) + 1, last)
+  }
+}
+
+spec fn end_of(grouping: Grouping) -> Int {
+  match grouping {
+    :factor(at) => at
+    :pair(_, right) => end_of(right.value)
+  }
 }
 
 // Returns the grouping that takes the fewest operations, among those that fit the budget's limit.
 // Of those that tie, it returns one whose result is smallest.
 pub fn cheapest_grouping<T: Scalar>(factors: [Form<T>], budget: Budget) -> Grouping fails TooLarge {
   require not factors.is_empty()
+  claim if succeeds { spans(result, 0, factors.size - 1) }
 
   var planner = Planner<T> { budget }
+  planner.leaves = factors.map(factor => planner.place_of(factor))
+  planner.cheapest().grouping.value
+}
 
-  // runs[first][n] is for the factors from `first` to `first + n`.
-  var runs = List.filled_by(factors.size, at => {
-    way = Way {
-      grouping: Frozen.of(Grouping.factor(at)),
-      structure: planner.place_of(factors[at]),
-      operations: 0,
-    }
+fn Planner.cheapest(edit self) -> Way fails TooLarge {
+  require not @leaves.is_empty()
+  spec last = old @leaves.size - 1
 
-    [Run { ways: [way] }].list()
-  })
+  // The way is a grouping of the whole chain, at its true price.
+  claim if succeeds { is_priced(@outcomes, @leaves, result, 0, last) }
 
-  for n in 1..factors.size {
-    for first in 0..factors.size - n {
-      var run = Run {}
-      for split in 0..n {
-        middle = first + split + 1
-        planner.try_split(runs[first][split], runs[middle][n - split - 1], edit run, () => {
-          "{numbered(first, middle - 1)} times {numbered(middle, first + n)}"
-        })
+  // Every grouping is blocked or costs at least as much, and it only fails if all are blocked.
+  claim every other: Grouping {
+    if spans(other, 0, last) {
+      match price(@outcomes, @leaves, other) {
+        :unknown => false
+        :blocked => true
+        :done(_, operations) => succeeds and result.operations <= operations
       }
-
-      runs[first].push(run)
     }
   }
 
-  whole = runs[0][factors.size - 1]
-  best = whole.ways.min_by(way => (way.operations, planner.structures[way.structure].stored)) else {
+  // runs[n][first] is for the factors from `first` to `first + n`.
+  var runs = [@single_factors()].list()
+  for n in 1..@leaves.size {
+    invariant runs.size == n and are_best(@outcomes, @leaves, runs)
+
+    spec before = @outcomes
+    longer = @longer_runs(runs)
+    proof runs_stay_best(before, @outcomes, @leaves, runs)
+    proof one_more_length(@outcomes, @leaves, runs, longer)
+    runs.push(longer)
+  }
+
+  whole = runs[@leaves.size - 1][0]
+  prove is_best(@outcomes, @leaves, whole, 0, last)
+  proof unfold is_best(@outcomes, @leaves, whole, 0, last)
+  least = whole.ways.map(way => way.operations).min() else {
     fail whole.blocked else panic("a run has a way or an obstacle")
   }
 
-  best.grouping.value
+  tied = whole.ways.filter(way => way.operations == least)
+  tied.min_by(way => @structures[way.structure].stored) else panic("some way costs the least")
+}
+
+fn Planner.single_factors(self) -> List<Run> {
+  claim is_best_row(@outcomes, @leaves, result, 0)
+
+  runs = List.filled_by(@leaves.size, at => Run {
+    ways: [Way { grouping: Frozen.of(Grouping.factor(at)), structure: @leaves[at], operations: 0 }],
+  })
+
+  prove every at in 0..runs.size { is_best(@outcomes, @leaves, runs[at], at, at) } by {
+    single_is_best(@outcomes, @leaves, runs[at], at)
+  }
+
+  runs
+}
+
+// Returns the runs that have one more factor than the longest so far.
+fn Planner.longer_runs(edit self, runs: [List<Run>]) -> List<Run> {
+  proved require 0 < runs.size < @leaves.size, are_best(@outcomes, @leaves, runs)
+  claim extends(old @outcomes, @outcomes)
+  claim is_best_row(@outcomes, @leaves, result, runs.size)
+
+  var longer = List<Run>()
+  for first in 0..@leaves.size - runs.size {
+    invariant extends(old @outcomes, @outcomes) and longer.size == first
+    invariant every at in 0..first { is_best(@outcomes, @leaves, longer[at], at, at + runs.size) }
+
+    spec before = @outcomes
+    proof runs_stay_best(old @outcomes, before, @leaves, runs)
+    run = @run_from(first, runs)
+    prove every at in 0..first { is_best(@outcomes, @leaves, longer[at], at, at + runs.size) } by {
+      run_stays_best(before, @outcomes, @leaves, longer[at], at, at + runs.size)
+    }
+
+    longer.push(run)
+  }
+
+  longer
+}
+
+fn Planner.run_from(edit self, first: Size, runs: [List<Run>]) -> Run {
+  proved require runs.size > 0, first + runs.size < @leaves.size, are_best(@outcomes, @leaves, runs)
+  claim extends(old @outcomes, @outcomes)
+  claim is_best(@outcomes, @leaves, result, first, first + runs.size)
+
+  last = first + runs.size
+  var run = Run {}
+  proof no_splits_yet(@outcomes, @leaves, run, first, last)
+  for middle in first + 1..last + 1 {
+    invariant extends(old @outcomes, @outcomes)
+    invariant is_best_before(@outcomes, @leaves, run, first, middle, last)
+
+    proof runs_stay_best(old @outcomes, @outcomes, @leaves, runs)
+    (left, right) = (runs[middle - 1 - first][first], runs[last - middle][middle])
+    @try_split(left, right, Split { first, middle, last }, edit run)
+  }
+
+  proof all_splits_done(@outcomes, @leaves, run, first, last)
+  run
+}
+
+// A run's right part starts at the factor `middle`.
+type Split { first: Size, middle: Size, last: Size }
+
+fn Split.text(self) -> Text {
+  "{numbered(@first, @middle - 1)} times {numbered(@middle, @last)}"
 }
 
 fn numbered(first: Int, last: Int) -> Text {
@@ -85,23 +209,68 @@ fn numbered(first: Int, last: Int) -> Text {
 }
 
 // Offers a run each way of multiplying its left part by its right.
-fn Planner.try_split(edit self, left: Run, right: Run, edit run: Run, name: fn() -> Text) {
+fn Planner.try_split(edit self, left: Run, right: Run, split: Split, edit run: Run) {
+  spec first = split.first
+  spec middle = split.middle
+  spec last = split.last
+
+  proved require is_best(@outcomes, @leaves, left, first, middle - 1)
+  proved require is_best(@outcomes, @leaves, right, middle, last)
+  proved require is_best_before(@outcomes, @leaves, run, first, middle, last)
+  claim extends(old @outcomes, @outcomes)
+  claim is_best_before(@outcomes, @leaves, run, first, middle + 1, last)
+
   if left.ways.is_empty() and left.blocked is some(obstacle) { run.note(obstacle) }
   if right.ways.is_empty() and right.blocked is some(obstacle) { run.note(obstacle) }
 
-  for a in left.ways {
-    for b in right.ways {
-      match @outcome(a.structure, b.structure) {
-        :done(structure, operations) =>
-          run.offer(a, b, structure, a.operations + b.operations + operations)
-        :blocked(obstacle) =>
-          run.note(TooLarge { ..obstacle, step: "{obstacle.step} for {name()}" })
-      }
+  for i, a in left.ways {
+    invariant extends(old @outcomes, @outcomes) and improves(old run.ways, run.ways)
+    invariant has_only(@outcomes, run.ways, old run.ways, left.ways, right.ways)
+    invariant every done in 0..i { has_tried(@outcomes, run.ways, left.ways[done], right.ways) }
+
+    for j, b in right.ways {
+      invariant extends(old @outcomes, @outcomes) and improves(old run.ways, run.ways)
+      invariant has_only(@outcomes, run.ways, old run.ways, left.ways, right.ways)
+      invariant every done in 0..i { has_tried(@outcomes, run.ways, left.ways[done], right.ways) }
+      invariant has_tried(@outcomes, run.ways, a, right.ways[..j])
+
+      @try_pair(a, b, split, edit run)
     }
+  }
+
+  proof split_is_done(
+    old @outcomes,
+    @outcomes,
+    @leaves,
+    left,
+    right,
+    old run,
+    run,
+    first,
+    middle,
+    last,
+  )
+}
+
+fn Planner.try_pair(edit self, a: Way, b: Way, split: Split, edit run: Run) {
+  claim extends(old @outcomes, @outcomes) and improves(old run.ways, run.ways)
+  claim is_matched(joined(@outcomes, a.price(), b.price()), run.ways)
+  claim every way in run.ways { (old run.ways).has(way) or is_product(@outcomes, way, a, b) }
+
+  match @outcome(a.structure, b.structure) {
+    :done(structure, operations) =>
+      run.offer(a, b, structure, a.operations + b.operations + operations)
+    :blocked(obstacle) =>
+      run.note(TooLarge { ..obstacle, step: "{obstacle.step} for {split.text()}" })
   }
 }
 
 fn Run.offer(edit self, a: Way, b: Way, structure: Size, operations: i128) {
+  claim improves(old @ways, @ways) and is_matched(:done(structure, operations), @ways)
+  claim every way in @ways {
+    (old @ways).has(way) or (way.pairs(a, b) and way.price() == :done(structure, operations))
+  }
+
   rival = @ways.find_where(way => way.structure == structure)
   if rival is some(at) and @ways[at].operations <= operations { return }
 
@@ -115,6 +284,8 @@ fn Run.note(edit self, obstacle: TooLarge) {
 }
 
 fn Planner.outcome(edit self, left: Size, right: Size) -> Outcome {
+  claim extends(old @outcomes, @outcomes) and @outcomes.get((left, right)) == result
+
   if @outcomes.get((left, right)) is some(known) { return known }
 
   var budget = @budget.dry_run()

@@ -1,6 +1,6 @@
 import random { Rng }
 import ../structured { BadShape, Matrix, TooLarge }
-import ./samples { Sample, Wide, any_size, dense, diagonal, no_limit, sample }
+import ./samples { Sample, Wide, any_size, dense, diagonal, low_rank, no_limit, sample }
 
 data Attempt { product: Matrix<Wide>, operations: i128 }
 
@@ -32,22 +32,45 @@ fn any_chain(edit rng: Rng) -> List<Sample<Wide>> {
   })
 }
 
-test "no grouping that fits the limit is cheaper than the one that's chosen" (seed: u64) {
-  var rng = random.new(seed)
-  samples = any_chain(edit rng)
-  chain = samples.map(each => each.matrix)
-  limit = if rng.below(2) == 0 { no_limit } else { rng.below(200) }
+fn check_cheapest(chain: [Matrix<Wide>], limit: Size) -> Matrix<Wide>? {
   attempts = every_grouping(chain, limit).filter(attempt => attempt.product.stored() <= limit)
-  cheapest = attempts.map(attempt => attempt.operations).min() else {
+  best = attempts.map(attempt => (attempt.operations, attempt.product.stored())).min() else {
     expect Matrix.product(chain, limit) fails TooLarge { operation: :product, .. }
-    return
+    return none
   }
 
-  expect Matrix.estimate_product(chain, limit).operations == cheapest
+  product = Matrix.product(chain, limit)
+  expect (Matrix.estimate_product(chain, limit).operations, product.stored()) == best
+  product
+}
+
+test "no grouping that fits the limit is cheaper, or as cheap and smaller" (seed: u64) {
+  var rng = random.new(seed)
+  samples = any_chain(edit rng)
+  limit = if rng.below(2) == 0 { no_limit } else { rng.below(200) }
+  product = check_cheapest(samples.map(each => each.matrix), limit) else return
 
   var full = samples[0].full
   for each in samples[1..] { full = full.times(each.full) }
-  expect Sample { matrix: Matrix.product(chain, limit), full }.agrees()
+  expect Sample { matrix: product, full }.agrees()
+}
+
+// The planner takes a packed batch and a tree of the same blocks for one structure.
+fn packed_or_not(edit rng: Rng) -> Matrix<Wide> {
+  parts = List.filled_by(34, _ => dense<Wide>(2, 2, edit rng).matrix)
+  match rng.below(5) {
+    0 => diagonal<Wide>(68, edit rng).matrix
+    1 => diagonal<Wide>(68, edit rng).plus(low_rank<Wide>(68, 68, edit rng)).matrix
+    2 => Matrix.block_diagonal([parts[..17], parts[17..]].map(half => Matrix.block_diagonal(half)))
+    3 => Matrix.block_diagonal(parts).transposed()
+    else => Matrix.block_diagonal(parts)
+  }
+}
+
+test "that holds for chains of packed blocks too" (seed: u64) {
+  var rng = random.new(seed)
+  chain = List.filled_by(4, _ => packed_or_not(edit rng))
+  _ = check_cheapest(chain, if rng.below(2) == 0 { no_limit } else { 100 + rng.below(700) })
 }
 
 test "a chain that ends in a vector is worked from the right" {
