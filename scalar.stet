@@ -10,12 +10,24 @@ import ./core/fast/machine { Machine }
 // identities for Kronecker products and determinants depend on that.
 pub trait Scalar: Copy + Owned + Equal {
   from_int(n: Int) -> Self
+    claim if Self.is_integer { result.as_integer() == n }
+
   add(self, other: Self) -> Self
+    claim if Self.is_integer { result.as_integer() == @as_integer() + other.as_integer() }
+
   sub(self, other: Self) -> Self
+    claim if Self.is_integer { result.as_integer() == @as_integer() - other.as_integer() }
+
   mul(self, other: Self) -> Self
+    claim if Self.is_integer { result.as_integer() == @as_integer() * other.as_integer() }
+
   is_zero(self) -> Bool
 
-  // Leave the rest out. It's how the package's floats and modular numbers reach its vector code:
+  // Leave the rest out. The identities are proved for integers, and this is how proofs read one.
+  const is_integer: Bool = false
+  spec as_integer(self) -> Int { 0 }
+
+  // This is how the package's floats and modular numbers reach its vector code:
   // each is its own twin, so nothing is converted.
   const has_machine_twin: Bool = false
   type MachineTwin: Machine = F64
@@ -81,6 +93,9 @@ pub F32 is Scalar, Field {
 }
 
 pub big.Integer is Scalar {
+  is_integer = true
+
+  spec fn as_integer(self) -> Int { @value() }
   fn from_int(n: Int) -> big.Integer { big.Integer.from_int(n) }
   fn add(self, other: big.Integer) -> big.Integer { @add(other) }
   fn sub(self, other: big.Integer) -> big.Integer { @sub(other) }

@@ -1,6 +1,6 @@
 // Full rectangles of numbers, which every form of matrix is made from.
 
-part grid_arithmetic, grid_shaping
+part grid_arithmetic, grid_shaping, proofs/grid
 
 import ../scalar { Field, Scalar }
 import ./budget { Budget, area }
@@ -26,6 +26,33 @@ pub type Grid<T: Scalar> {
 
   // Whether it's the transpose of the grid that was made, however that one's entries are laid out.
   is_flipped: Bool = false,
+}
+  claim T.has_machine_twin or @entries is not :joined(_)
+
+// Whether the claims about entries apply: these are integers, and their arithmetic is really done.
+pub spec fn is_worked<T: Scalar>(budget: Budget) -> Bool { is_whole<T>() and not budget.is_dry_run }
+
+pub spec fn is_whole<T: Scalar>() -> Bool { T.is_integer and not T.has_machine_twin }
+
+pub spec fn Grid.entry(self, row: Int, column: Int) -> Int {
+  :flat(list) = @entries else return 0
+  integer_at(list.value, @start + row * @row_step + column * @column_step)
+}
+
+spec fn integer_at<T: Scalar>(list: [T], at: Int) -> Int {
+  if 0 <= at < list.size { list[at].as_integer() } else { 0 }
+}
+
+// The first `count` terms of entry (i, j) of a times b.
+pub spec fn dot<T: Scalar>(a: Grid<T>, b: Grid<T>, i: Int, j: Int, count: Int) -> Int {
+  range_list(0, count).sum(k => a.entry(i, k) * b.entry(k, j))
+}
+
+// Whether each entry is what the function says.
+pub spec fn Grid.has_entries(self, entry: fn(Int, Int) -> Int) -> Bool {
+  every i in 0..@rows {
+    every j in 0..@columns { @entry(i, j) == entry(i, j) }
+  }
 }
 
 // Wraps numbers that already exist, given row by row.
@@ -57,6 +84,8 @@ fn should_share_rows<T: Scalar>(rows: Size, columns: Size) -> Bool {
 }
 
 fn Grid.joined(take rows: List<Grid<T>>, columns: Size) -> Grid<T> {
+  proved require T.has_machine_twin
+
   Grid { rows: rows.size, columns, entries: :joined(Frozen.of(rows)), row_step: columns }
 }
 
@@ -144,7 +173,7 @@ pub fn Grid.packed(self) -> [T] {
 }
 
 // Builds a grid from a function of the row and the column, which costs `operations_each` a call.
-pub fn Grid.tabulate(
+pub inline fn Grid.tabulate(
   rows: Size,
   columns: Size,
   action: Str,
@@ -152,19 +181,20 @@ pub fn Grid.tabulate(
   edit budget: Budget,
   entry: fn(Size, Size) -> T,
 ) -> Grid<T> fails TooLarge {
-  claim if succeeds { result.is_within(rows, columns, old budget.limit) }
+  grid = Grid.build(
+    rows,
+    columns,
+    action,
+    area(rows, columns) * operations_each,
+    edit budget,
+    () => {
+      if columns == 1 { return List.filled_by(rows, row => entry(row, 0)) }
+      List.filled_by(rows * columns, at => entry(at / columns, at % columns))
+    },
+  )
 
-  Grid.build(rows, columns, action, area(rows, columns) * operations_each, edit budget, () => {
-    if columns == 1 { return List.filled_by(rows, row => entry(row, 0)) }
-
-    var entries = List<T>()
-    entries.reserve(rows * columns)
-    for row in 0..rows {
-      for column in 0..columns { entries.push(entry(row, column)) }
-    }
-
-    entries
-  })
+  proof places_are_in_order(rows, columns)
+  grid
 }
 
 // Copies the caller's vector, which a dry run doesn't read.
@@ -172,7 +202,9 @@ pub fn Grid.copied(vector: [T], size: Size, edit budget: Budget) -> Grid<T> {
   Grid.build(size, 1, "copying the vector to", 0, edit budget, () => copy vector)
 }
 
-pub fn Grid.zeros(rows: Size, columns: Size, edit budget: Budget) -> Grid<T> {
+pub fn Grid.zeros(rows: Size, columns: Size, edit budget: Budget) -> Grid<T> fails TooLarge {
+  claim if succeeds and is_worked<T>(old budget) { result.has_entries((_, _) => 0) }
+
   Grid.tabulate(rows, columns, "filling", 0, edit budget, (_, _) => T.from_int(0))
 }
 
@@ -183,6 +215,8 @@ pub spec fn Grid.is_within(self, rows: Int, columns: Int, limit: Int) -> Bool {
 pub fn Grid.size(self) -> i128 { area(@rows, @columns) }
 
 pub inline fn Grid.at(self, row: Int, column: Int) -> read T {
+  claim if is_whole<T>() { result.as_integer() == @entry(row, column) }
+
   at = @start + row * @row_step + column * @column_step
   match @entries {
     :flat(entries) => entries.value[at]
@@ -259,6 +293,8 @@ pub fn Grid.is_same(self, other: Grid<T>) -> Bool {
 }
 
 pub fn Grid.transposed(self) -> Grid<T> {
+  claim result.has_entries((i, j) => @entry(j, i))
+
   Grid {
     ..self,
     rows: @columns,
@@ -272,6 +308,8 @@ pub fn Grid.transposed(self) -> Grid<T> {
 // Returns the given number of rows, from `first` on.
 pub fn Grid.row_range(self, first: Size, count: Size) -> Grid<T> {
   require first + count <= @rows
+  claim result.rows == count and result.columns == @columns
+  claim result.has_entries((i, j) => @entry(first + i, j))
 
   Grid { ..self, rows: count, start: @start + first * @row_step }
 }

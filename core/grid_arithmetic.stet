@@ -2,7 +2,11 @@
 
 part of grid
 
-pub fn Grid.plus(self, other: Grid<T>, edit budget: Budget) -> Grid<T> {
+pub fn Grid.plus(self, other: Grid<T>, edit budget: Budget) -> Grid<T> fails TooLarge {
+  claim if succeeds and is_worked<T>(old budget) {
+    result.has_entries((i, j) => @entry(i, j) + other.entry(i, j))
+  }
+
   @entrywise(other, "adding into", :add, edit budget, (x, y) => x.add(y))
 }
 
@@ -11,7 +15,11 @@ pub fn Grid.minus(self, other: Grid<T>, edit budget: Budget) -> Grid<T> {
 }
 
 // Multiplies each row by the matching entry of a column.
-pub fn Grid.rows_scaled(self, factors: Grid<T>, edit budget: Budget) -> Grid<T> {
+pub fn Grid.rows_scaled(self, factors: Grid<T>, edit budget: Budget) -> Grid<T> fails TooLarge {
+  claim if succeeds and is_worked<T>(old budget) {
+    result.has_entries((i, j) => factors.entry(i, 0) * @entry(i, j))
+  }
+
   @entrywise(factors.widened(@columns), "scaling", :multiply, edit budget, (x, y) => x.mul(y))
 }
 
@@ -71,6 +79,9 @@ pub fn Grid.scaled(self, factor: Grid<T>, edit budget: Budget) -> Grid<T> {
 pub fn Grid.times(self, other: Grid<T>, edit budget: Budget) -> Grid<T> fails TooLarge {
   require @columns == other.rows
   claim if succeeds { result.is_within(@rows, other.columns, old budget.limit) }
+  claim if succeeds and is_worked<T>(old budget) {
+    result.has_entries((i, j) => dot(self, other, i, j, @columns))
+  }
 
   // Only a product that's over the limit could overflow this, and that one is never charged.
   entry_count = min(area(@rows, other.columns), budget.limit)
@@ -90,6 +101,7 @@ pub fn Grid.times(self, other: Grid<T>, edit budget: Budget) -> Grid<T> fails To
     )
   }
 
+  proof places_are_in_order(@rows, other.columns)
   Grid.build(@rows, other.columns, "multiplying into", operations, edit budget, () => {
     var entries = List.filled(@rows * other.columns, T.from_int(0))
     match summing {
@@ -109,51 +121,157 @@ pub fn Grid.summing(self) -> Summing {
   if @columns >= 16 and not @is_flipped { :in_turn } else { :in_runs }
 }
 
-// This suits any layout, and a product with few columns.
-fn Grid.multiply_by_dots(self, other: Grid<T>, terms_in_run: Size, edit product: [T]) {
-  require terms_in_run > 0
-
-  flat = @flat()
-  other_flat = other.flat()
-  for first in 0..@columns by terms_in_run {
-    end = min(first + terms_in_run, @columns)
-    for i in 0..@rows {
-      for j in 0..other.columns {
-        run = if flat is some(a) and other_flat is some(b) {
-          sum_of(first, end, k => a.at(i, k).mul(b.at(k, j)))
-        } else {
-          sum_of(first, end, k => @at(i, k).mul(other.at(k, j)))
-        }
-
-        edit total = product[i * other.columns + j]
-        total = if first == 0 { run } else { total.add(run) }
-      }
-    }
+// Whether each entry of a product, row by row, is the sum of as many terms as `count` says.
+spec fn has_terms<T: Scalar>(
+  product: [T],
+  a: Grid<T>,
+  b: Grid<T>,
+  count: fn(Int, Int) -> Int,
+) -> Bool {
+  not is_whole<T>() or every at in 0..product.size {
+    b.columns > 0
+      and product[at].as_integer()
+        == dot(a, b, at / b.columns, at % b.columns, count(at / b.columns, at % b.columns))
   }
 }
 
-inline fn sum_of<T: Scalar>(first: Int, end: Int, term: fn(Int) -> T) -> T {
-  var sum = term(first)
-  for k in first + 1..end { sum = sum.add(term(k)) }
+// This suits any layout, and a product with few columns.
+fn Grid.multiply_by_dots(self, other: Grid<T>, terms_in_run: Size, edit product: [T]) {
+  require terms_in_run > 0, product.size == @rows * other.columns
+  claim if has_terms(old product, self, other, (_, _) => 0) {
+    has_terms(product, self, other, (_, _) => @columns)
+  }
+
+  spec is_fresh = has_terms(product, self, other, (_, _) => 0)
+  var first: Size = 0
+  while first < @columns {
+    invariant first <= @columns
+    invariant if is_fresh { has_terms(product, self, other, (_, _) => first) }
+
+    end = min(first + terms_in_run, @columns)
+    @add_run(other, first, end, edit product)
+    first = end
+  }
+}
+
+inline fn Grid.add_run(self, other: Grid<T>, first: Size, end: Size, edit product: [T]) {
+  require first < end, product.size == @rows * other.columns
+  claim if is_whole<T>() {
+    every at in 0..product.size {
+      (i, j) = (at / other.columns, at % other.columns)
+      before = if first == 0 { 0 } else { old product[at].as_integer() }
+      product[at].as_integer()
+        == before + dot(self, other, i, j, end) - dot(self, other, i, j, first)
+    }
+  }
+
+  for at, edit total in product {
+    run = @run_of(other, at / other.columns, at % other.columns, first, end)
+    total = if first == 0 { run } else { total.add(run) }
+  }
+}
+
+// The sum of the terms of entry (i, j) from `first` up to `end`.
+inline fn Grid.run_of(self, other: Grid<T>, i: Int, j: Int, first: Size, end: Size) -> T {
+  require first < end
+  claim if is_whole<T>() {
+    result.as_integer() == dot(self, other, i, j, end) - dot(self, other, i, j, first)
+  }
+
+  var sum = @at(i, first).mul(other.at(first, j))
+  if @flat() is some(a) and other.flat() is some(b) {
+    for k in first + 1..end {
+      invariant if is_whole<T>() {
+        sum.as_integer() == dot(self, other, i, j, k) - dot(self, other, i, j, first)
+      }
+
+      sum = sum.add(a.at(i, k).mul(b.at(k, j)))
+    }
+  } else {
+    for k in first + 1..end {
+      invariant if is_whole<T>() {
+        sum.as_integer() == dot(self, other, i, j, k) - dot(self, other, i, j, first)
+      }
+
+      sum = sum.add(@at(i, k).mul(other.at(k, j)))
+    }
+  }
+
   sum
 }
 
 // Adds up multiples of the other's rows, which have to be packed. The inner loop is vectorized.
 simd fn Grid.multiply_by_rows(self, other: Grid<T>, edit product: [T]) {
-  entries = other.packed()
-  for first in 0..other.columns by run_length {
+  require other.column_step == 1, product.size == @rows * other.columns
+  claim if has_terms(old product, self, other, (_, _) => 0) {
+    has_terms(product, self, other, (_, _) => @columns)
+  }
+
+  spec is_fresh = has_terms(product, self, other, (_, _) => 0)
+  var first: Size = 0
+  while first < other.columns {
+    invariant first <= other.columns
+    invariant if is_fresh {
+      has_terms(product, self, other, (_, j) => if j < first { @columns } else { 0 })
+    }
+
     count = min(run_length, other.columns - first)
     for i in 0..@rows {
-      edit totals = product[i * other.columns + first..][..count]
-      for k in 0..@columns {
-        factor = @at(i, k)
-        row = entries[k * other.row_step + first..][..count]
-        if k == 0 {
-          for j in 0..count { totals[j] = factor.mul(row[j]) }
-        } else {
-          for j in 0..count { totals[j] = totals[j].add(factor.mul(row[j])) }
-        }
+      invariant if is_fresh {
+        has_terms(
+          product,
+          self,
+          other,
+          (row, j) => if j < first or (j < first + count and row < i) { @columns } else { 0 },
+        )
       }
+
+      proof span_of_row(i, first, count, other.columns)
+      @set_part_of_row(other, i, first, edit product[i * other.columns + first..][..count])
     }
+
+    first += count
+  }
+}
+
+inline fn Grid.set_part_of_row(self, other: Grid<T>, i: Size, first: Size, edit totals: [T]) {
+  require other.column_step == 1
+  claim if is_whole<T>() and @columns > 0 {
+    every j in 0..totals.size {
+      totals[j].as_integer() == dot(self, other, i, first + j, @columns)
+    }
+  }
+
+  claim if @columns == 0 { identical(totals, old totals) }
+
+  entries = other.packed()
+  for k in 0..@columns {
+    invariant if is_whole<T>() and k > 0 {
+      every j in 0..totals.size { totals[j].as_integer() == dot(self, other, i, first + j, k) }
+    }
+
+    row = entries[k * other.row_step + first..][..totals.size]
+    prove if is_whole<T>() {
+      every j in 0..totals.size { row[j].as_integer() == other.entry(k, first + j) }
+    }
+
+    add_multiple(edit totals, @at(i, k), row, k == 0)
+  }
+}
+
+inline fn add_multiple<T: Scalar>(edit totals: [T], factor: T, row: [T], is_first: Bool) {
+  require totals.size == row.size
+  claim if is_whole<T>() {
+    every j in 0..totals.size {
+      totals[j].as_integer()
+        == factor.as_integer() * row[j].as_integer()
+          + if is_first { 0 } else { old totals[j].as_integer() }
+    }
+  }
+
+  if is_first {
+    for j in 0..totals.size { totals[j] = factor.mul(row[j]) }
+  } else {
+    for j in 0..totals.size { totals[j] = totals[j].add(factor.mul(row[j])) }
   }
 }

@@ -9,6 +9,10 @@ pub fn Grid.above(self, other: Grid<T>, edit budget: Budget) -> Grid<T> fails To
     result.is_within(@rows + other.rows, @columns, old budget.limit)
   }
 
+  claim if succeeds and is_worked<T>(old budget) {
+    result.has_entries((i, j) => if i < @rows { @entry(i, j) } else { other.entry(i - @rows, j) })
+  }
+
   if @shared_above(other, budget) is some(joined) { return joined.reserved(edit budget) }
 
   Grid.tabulate(@rows + other.rows, @columns, "joining", 0, edit budget, (i, j) => {
@@ -16,8 +20,19 @@ pub fn Grid.above(self, other: Grid<T>, edit budget: Budget) -> Grid<T> fails To
   })
 }
 
-pub fn Grid.beside(self, other: Grid<T>, edit budget: Budget) -> Grid<T> {
+pub fn Grid.beside(self, other: Grid<T>, edit budget: Budget) -> Grid<T> fails TooLarge {
   require @rows == other.rows
+  claim if succeeds {
+    result.is_within(@rows, @columns + other.columns, old budget.limit)
+  }
+
+  claim if succeeds and is_worked<T>(old budget) {
+    result.has_entries((i, j) => if j < @columns {
+      @entry(i, j)
+    } else {
+      other.entry(i, j - @columns)
+    })
+  }
 
   if should_share_rows<T>(@columns + other.columns, @rows)
       and @transposed().shared_above(other.transposed(), budget) is some(joined) {
