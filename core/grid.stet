@@ -39,7 +39,12 @@ pub spec fn Grid.entry(self, row: Int, column: Int) -> Int {
   integer_at(list.value, @start + row * @row_step + column * @column_step)
 }
 
-spec fn integer_at<T: Scalar>(list: [T], at: Int) -> Int {
+// An entry by its place in the rows, read one after another.
+pub spec fn Grid.nth(self, at: Int) -> Int {
+  if @columns == 0 { 0 } else { @entry(at / @columns, at % @columns) }
+}
+
+pub spec fn integer_at<T: Scalar>(list: [T], at: Int) -> Int {
   if 0 <= at < list.size { list[at].as_integer() } else { 0 }
 }
 
@@ -198,7 +203,11 @@ pub inline fn Grid.tabulate(
 }
 
 // Copies the caller's vector, which a dry run doesn't read.
-pub fn Grid.copied(vector: [T], size: Size, edit budget: Budget) -> Grid<T> {
+pub fn Grid.copied(vector: [T], size: Size, edit budget: Budget) -> Grid<T> fails TooLarge {
+  claim if succeeds and is_worked<T>(old budget) {
+    result.has_entries((i, _) => integer_at(vector, i))
+  }
+
   Grid.build(size, 1, "copying the vector to", 0, edit budget, () => copy vector)
 }
 
@@ -246,14 +255,25 @@ inline fn Flat.at(self, row: Int, column: Int) -> read T {
   @entries[row * @row_step + column * @column_step]
 }
 
-pub fn Grid.row(self, row: Int) -> List<T> { List.filled_by(@columns, column => @at(row, column)) }
+pub fn Grid.row(self, row: Int) -> List<T> {
+  claim result.size == @columns
+  claim if is_whole<T>() {
+    every j in 0..@columns { result[j].as_integer() == @entry(row, j) }
+  }
+
+  List.filled_by(@columns, column => @at(row, column))
+}
 
 // Returns a column's entries, without copying them if nothing else shares them.
 pub fn Grid.into_list(take self) -> List<T> {
   require @columns == 1
   claim result.size == @rows
+  claim if is_whole<T>() {
+    every i in 0..@rows { result[i].as_integer() == @entry(i, 0) }
+  }
 
-  is_whole_list = @row_step == 1 and @entries is :flat(list) and list.value.size == @rows
+  is_whole_list =
+    @start == 0 and @row_step == 1 and @entries is :flat(list) and list.value.size == @rows
   if not is_whole_list { return @transposed().row(0) }
 
   :flat(entries) = take @entries else panic("it was just found to be flat")
@@ -333,6 +353,7 @@ pub fn Grid.spaced_square(self, first: Size, size: Size, step: Size) -> Grid<T> 
 // Views a single number as a column of copies.
 pub fn Grid.repeated(self, count: Size) -> Grid<T> {
   require @rows == 1
+  claim result.has_entries((_, j) => @entry(0, j))
 
   Grid { ..self, rows: count, row_step: 0 }
 }

@@ -72,7 +72,11 @@ inline fn Grid.entrywise(
 }
 
 // Multiplies every entry by the one number in `factor`.
-pub fn Grid.scaled(self, factor: Grid<T>, edit budget: Budget) -> Grid<T> {
+pub fn Grid.scaled(self, factor: Grid<T>, edit budget: Budget) -> Grid<T> fails TooLarge {
+  claim if succeeds and is_worked<T>(old budget) {
+    result.has_entries((i, j) => factor.entry(0, 0) * @entry(i, j))
+  }
+
   @rows_scaled(factor.repeated(@rows), edit budget)
 }
 

@@ -74,6 +74,9 @@ pub fn Grid.reshaped(self, rows: Size, columns: Size, edit budget: Budget) -> Gr
     fails TooLarge {
   require area(rows, columns) == @size()
   claim if succeeds { result.is_within(rows, columns, old budget.limit) }
+  claim if succeeds and is_worked<T>(old budget) {
+    result.has_entries((i, j) => @nth(i * columns + j))
+  }
 
   // The room is asked for even if no copy is made, so that only shapes decide what's refused.
   budget.reserve(@size(), () => "reshaping a {@rows}x{@columns} array")
@@ -93,6 +96,7 @@ pub fn Grid.reshaped(self, rows: Size, columns: Size, edit budget: Budget) -> Gr
     Grid<T>.tabulate(@rows, @columns, "reshaping", 0, edit budget, (i, j) => @at(i, j))
   }
 
+  proof if is_worked<T>(budget) { is_read_in_order(self, packed, rows, columns) }
   Grid { ..packed, rows, columns, row_step: columns, column_step: 1, is_flipped: false }
 }
 
@@ -102,21 +106,70 @@ pub fn Grid.with_rows(self, rows: Size, edit budget: Budget) -> Grid<T> {
 }
 
 // The transpose, which a product then treats as a grid that was made that way.
-pub fn Grid.turned(self) -> Grid<T> { Grid { ..@transposed(), is_flipped: false } }
+pub fn Grid.turned(self) -> Grid<T> {
+  claim result.has_entries((i, j) => @entry(j, i))
+
+  Grid { ..@transposed(), is_flipped: false }
+}
 
 // Treats each run of `width` columns as one cell, and transposes the cells.
-pub fn Grid.cells_transposed(self, width: Size, edit budget: Budget) -> Grid<T> {
+pub fn Grid.cells_transposed(self, width: Size, edit budget: Budget) -> Grid<T> fails TooLarge {
   require width > 0, @columns % width == 0
+  claim if succeeds {
+    result.is_within(@columns / width, @rows * width, old budget.limit)
+  }
 
+  claim if succeeds and is_worked<T>(old budget) {
+    result.has_entries((i, j) => @entry(j / width, i * width + j % width))
+  }
+
+  proof places_are_in_order(@columns / width, @rows * width)
   Grid.build(@columns / width, @rows * width, "regrouping", 0, edit budget, () => {
     var entries = List<T>()
     entries.reserve(@rows * @columns)
-    for first in 0..@columns by width {
-      for row in 0..@rows {
-        for column in first..first + width { entries.push(@at(row, column)) }
+    for cell in 0..@columns / width {
+      invariant entries.size == cell * (@rows * width)
+      invariant if is_whole<T>() {
+        every i in 0..cell {
+          every j in 0..@rows * width {
+            integer_at(entries, i * (@rows * width) + j) == @entry(j / width, i * width + j % width)
+          }
+        }
       }
+
+      proof places_are_in_order(cell, @rows * width)
+      @add_cells(cell * width, width, edit entries)
     }
 
     entries
   })
+}
+
+// Adds `width` columns of each row to a list.
+inline fn Grid.add_cells(self, first: Size, width: Size, edit entries: List<T>) {
+  require width > 0
+  spec start = old entries.size
+
+  claim entries.size == start + @rows * width
+  claim every at in 0..start { integer_at(entries, at) == integer_at(old entries, at) }
+  claim if is_whole<T>() {
+    every j in 0..@rows * width {
+      integer_at(entries, start + j) == @entry(j / width, first + j % width)
+    }
+  }
+
+  var row: Size = 0, column: Size = 0
+  for done in 0..@rows * width {
+    invariant entries.size == start + done and done == row * width + column and column < width
+    invariant every at in 0..start { integer_at(entries, at) == integer_at(old entries, at) }
+    invariant if is_whole<T>() {
+      every j in 0..done {
+        integer_at(entries, start + j) == @entry(j / width, first + j % width)
+      }
+    }
+
+    proof index_splits(row, column, width)
+    entries.push(@at(row, first + column))
+    (row, column) = if column + 1 == width { (row + 1, 0) } else { (row, column + 1) }
+  }
 }

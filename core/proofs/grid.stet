@@ -19,3 +19,28 @@ proof fn span_of_row(row: Int, first: Int, count: Int, width: Int) {
       and if is_inside { at % width == at - row * width } else { true }
   }
 }
+
+proof fn is_read_in_order<T: Scalar>(grid: Grid<T>, packed: Grid<T>, rows: Int, columns: Int) {
+  require rows >= 0, columns >= 0, rows * columns == grid.rows * grid.columns
+  require packed.rows == grid.rows, packed.columns == grid.columns
+  require packed.has_entries((i, j) => grid.entry(i, j))
+  require packed.rows == 1 or packed.row_step == packed.columns
+  require packed.columns == 1 or packed.column_step == 1
+  claim every i in 0..rows {
+    every j in 0..columns {
+      listed = if packed.entries is :flat(list) {
+        integer_at(list.value, packed.start + i * columns + j)
+      } else {
+        0
+      }
+
+      listed == grid.nth(i * columns + j)
+    }
+  }
+
+  places_are_in_order(rows, columns)
+  prove every at in 0..grid.rows * grid.columns {
+    (row, column) = (at / grid.columns, at % grid.columns)
+    0 <= row < grid.rows and row * packed.row_step + column * packed.column_step == at
+  }
+}
