@@ -20,12 +20,15 @@ pub type Batch<T: Scalar> {
   pub readonly count: Size,
   is_transposed: Bool = false,
 }
+  claim T.has_machine_twin and @count > 0
 
 pub fn should_batch<T: Scalar>(size: Size, count: Size) -> Bool {
   T.has_machine_twin and 1 <= size <= largest_block and count >= lanes
 }
 
 pub fn Batch.of(blocks: [Grid<T>]) -> Batch<T> {
+  require T.has_machine_twin, not blocks.is_empty()
+
   size = blocks[0].rows
   entries = groups.pack(blocks.map(block => block.view()), size)
   Batch { entries: Grid.column(T.from_machine_twins(entries)), size, count: blocks.size }

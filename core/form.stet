@@ -1,8 +1,11 @@
 // How a matrix is stored. Building a form shares its parts, and does no arithmetic.
 
+part form_entries, proofs/form
+
 import ../scalar { Scalar }
 import ./batch { Batch }
-import ./grid { Grid }
+import ./grid { Grid, dot, is_whole }
+import ./proofs/algebra { associates, place_in_run, run_of }
 
 pub type Kind<T: Scalar> =
   | zero
@@ -58,7 +61,10 @@ pub type Form<T: Scalar> {
 spec fn Node.has_shape(self, rows: Int, columns: Int) -> Bool {
   match self {
     :zero => true
-    :kind(kind) => kind.value is not :sum | :product and kind.has_shape(rows, columns)
+    :kind(kind) => kind.value is not :sum | :product
+      and rows > 0
+      and columns > 0
+      and kind.has_shape(rows, columns)
     :batch(batch, _) => rows == columns and (batch.size == 0 or rows % batch.size == 0)
     :sum(terms) => terms.value.size > 0 and all_have_shape(terms.value, rows, columns)
     :product(factors) => is_chain(factors.value, rows, columns)
@@ -219,10 +225,15 @@ pub fn Form.sum(rows: Size, columns: Size, take terms: List<Form<T>>) -> Form<T>
 // The forms that this is the sum of. A zero has none.
 pub fn Form.terms(self) -> List<Form<T>> {
   claim all_have_shape(result, @rows, @columns)
+  claim @has_entries((i, j) => result.sum(term => term.entry(i, j)))
 
   match @node {
     :zero => []
-    :sum(terms) => if @is_transposed { terms.map(term => term.transposed()) } else { terms.value }
+    :sum(own) => {
+      terms = if @is_transposed { own.map(term => term.transposed()) } else { own.value }
+      proof terms_add_up(self, terms)
+      terms
+    }
     else => [self]
   }
 }
@@ -249,12 +260,20 @@ pub fn Form.product(take factors: List<Form<T>>) -> Form<T> {
 
 pub fn Form.factors(self) -> List<Form<T>> {
   claim is_chain(result, @rows, @columns)
+  claim @has_entries((i, j) => chain_entry(result, 0, result.size, i, j))
 
   :product(factors) = @node else return [self]
   if not @is_transposed { return factors.value }
 
   count = factors.value.size
-  List.filled_by(count, at => factors[count - 1 - at].transposed())
+  flipped = List.filled_by(count, at => factors[count - 1 - at].transposed())
+  prove every i in 0..@rows {
+    every j in 0..@columns { @entry(i, j) == chain_entry(flipped, 0, count, i, j) }
+  } by {
+    chain_is_transposed(factors.value, flipped, 0, i, j)
+  }
+
+  flipped
 }
 
 // A sum with a low-rank term, seen as a base plus tall times wide.
@@ -281,12 +300,26 @@ pub fn Form.transposed(self) -> Form<T> {
 
 pub fn Form.kind(self) -> Kind<T> {
   claim result.has_shape(@rows, @columns)
+  claim result is not :kronecker(_, _) or (@rows > 0 and @columns > 0)
+  claim if is_whole<T>() and result is not :sum | :product {
+    @has_entries((i, j) => result.entry(i, j))
+  }
 
   match @node {
     :zero => :zero
     :sum(_) => :sum
     :product(_) => :product
-    :kind(kind) => if @is_transposed { kind.transposed() } else { kind.value }
+    :kind(kind) if @is_transposed => {
+      flipped = kind.transposed()
+      prove every i in 0..@rows {
+        every j in 0..@columns { flipped.entry(i, j) == kind.value.entry(j, i) }
+      } by {
+        cases kind.value
+      }
+
+      flipped
+    }
+    :kind(kind) => kind.value
     :batch(batch, first) if @rows == batch.size => {
       :dense(if @is_transposed { batch.block(first).transposed() } else { batch.block(first) })
     }
