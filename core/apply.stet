@@ -1,55 +1,115 @@
 // Multiplying a form by columns of numbers, and writing one out in full.
 
+part proofs/apply, proofs/kronecker
+
 import ../scalar { Scalar }
 import ./budget { Budget, area }
 import ./fast/dots { run_length }
 import ./fast/updates { Updated, pass_room }
-import ./form { Form }
-import ./grid { Grid, is_fast }
+import ./form { Blocks, Form, Kind, all_have_shape, by_first_factor, chain_entry }
+import ./grid { Grid, dot, is_fast, is_worked }
 import ./problems { TooLarge }
+import ./proofs/algebra {
+  associates, by_one_factor_first, in_two_parts, one_term, place_in_run, run_of, same_factors,
+  through_a_product,
+}
 
 // An image has the right shape, and fits the limit.
 spec fn is_image<T: Scalar>(image: Grid<T>, rows: Int, x: Grid<T>, limit: Int) -> Bool {
   image.rows == rows and image.columns == x.columns and rows * x.columns <= limit
 }
 
+// Whether y is the full matrix times x.
+pub spec fn is_times<T: Scalar>(y: Grid<T>, form: Form<T>, x: Grid<T>) -> Bool {
+  y.has_entries((i, j) => form.image(x, i, j))
+}
+
 // Returns the form times x.
 pub fn apply<T: Scalar>(form: Form<T>, x: Grid<T>, edit budget: Budget) -> Grid<T> fails TooLarge {
   require form.columns == x.rows
   claim if succeeds { is_image(result, form.rows, x, old budget.limit) }
+  claim if succeeds and is_worked<T>(old budget) { is_times(result, form, x) }
 
   if form.as_batch() is some(batch) and batch.apply(x, edit budget) is some(image) { return image }
 
-  match form.kind() {
+  kind = form.kind()
+  proof if is_worked<T>(budget) and kind is not :sum | :product { plain_image(form, kind, x) }
+  match kind {
     :zero => Grid<T>.zeros(form.rows, x.columns, edit budget)
     :identity(scale) => x.scaled(scale, edit budget)
     :diagonal(entries) => x.rows_scaled(entries, edit budget)
     :dense(grid) => grid.times(x, edit budget)
-    :low_rank(tall, wide) => tall.times(wide.times(x, edit budget), edit budget)
+    :low_rank(tall, wide) => {
+      weights = wide.times(x, edit budget)
+      proof if is_worked<T>(budget) { low_rank_image(form, tall, wide, x, weights) }
+      tall.times(weights, edit budget)
+    }
     :blocks(m) => {
+      proof if is_worked<T>(budget) { blocks_image(form, m, x) }
       top = apply_side_by_side(m.a, m.b, x, edit budget)
       top.above(apply_side_by_side(m.c, m.d, x, edit budget), edit budget)
     }
     :kronecker(pattern, tile) if pattern.is_square() and tile.is_square() => {
-      apply_to_axes(form, x, edit budget).reshaped(x.columns, form.rows, edit budget).turned()
-    }
-    :kronecker(pattern, tile) => apply_kronecker(pattern, tile, x, edit budget)
-    :sum => {
-      if apply_update(form, x, edit budget) is some(image) { return image }
+      moved = apply_to_axes(form, x, edit budget)
+      wide = moved.reshaped(x.columns, form.rows, edit budget)
+      proof if is_worked<T>(budget) {
+        index_splits(x.columns, 0, form.rows)
+        axes_are_restored(form, x, moved, wide)
+      }
 
-      terms = form.terms()
-      var total = apply(terms[0], x, edit budget)
-      for term in terms[1..] { total = total.plus(apply(term, x, edit budget), edit budget) }
-      total
+      wide.turned()
     }
-    :product => apply_in_turn(form.factors(), x, edit budget)
+    :kronecker(pattern, tile) => {
+      prove if is_worked<T>(budget) {
+        every i in 0..form.rows {
+          every j in 0..x.columns {
+            form.image(x, i, j) == kronecker_image(pattern, tile, i, k => x.entry(k, j))
+          }
+        }
+      } by {
+        prove every i in 0..form.rows {
+          every j in 0..x.columns {
+            form.image(x, i, j) == kronecker_image(pattern, tile, i, k => x.entry(k, j))
+          }
+        } by {
+          is_kronecker_image(form, pattern, tile, i, k => x.entry(k, j))
+        }
+      }
+
+      apply_kronecker(pattern, tile, x, edit budget)
+    }
+    :sum => apply_update(form, x, edit budget) else apply_terms(form, x, edit budget)
+    :product => {
+      factors = form.factors()
+      apply_in_turn(factors, factors.size, x, edit budget)
+    }
   }
+}
+
+fn apply_terms<T: Scalar>(form: Form<T>, x: Grid<T>, edit budget: Budget) -> Grid<T>
+    fails TooLarge {
+  claim if succeeds { is_image(result, form.rows, x, old budget.limit) }
+  claim if succeeds and is_worked<T>(old budget) { is_times(result, form, x) }
+
+  terms = form.terms()
+  var total = apply(terms[0], x, edit budget)
+  for at in 1..terms.size {
+    invariant is_image(total, form.rows, x, old budget.limit)
+    invariant if is_worked<T>(old budget) {
+      total.has_entries((i, j) => terms.first_items(at).sum(term => term.image(x, i, j)))
+    }
+
+    total = total.plus(apply(terms[at], x, edit budget), edit budget)
+  }
+
+  proof sum_image(form, terms, x)
+  total
 }
 
 // The vector code applies a diagonal plus a correction without storing the image of each.
 fn apply_update<T: Scalar>(form: Form<T>, x: Grid<T>, edit budget: Budget) -> Grid<T>? {
   claim if succeeds and result is some(image) { is_image(image, x.rows, x, old budget.limit) }
-  claim if succeeds and result is not none { form.rows == form.columns }
+  claim if succeeds and result is not none { form.rows == form.columns and T.has_machine_twin }
 
   if budget.is_dry_run
       or not is_fast<T>(x.rows, budget)
@@ -77,16 +137,37 @@ fn apply_update<T: Scalar>(form: Form<T>, x: Grid<T>, edit budget: Budget) -> Gr
   })
 }
 
-fn apply_in_turn<T: Scalar>(factors: [Form<T>], x: Grid<T>, edit budget: Budget) -> Grid<T>
-    fails TooLarge {
-  claim if succeeds and factors.size > 0 { is_image(result, factors[0].rows, x, old budget.limit) }
+// Applies the first `count` factors, from the last of them back.
+fn apply_in_turn<T: Scalar>(
+  factors: [Form<T>],
+  count: Size,
+  x: Grid<T>,
+  edit budget: Budget,
+) -> Grid<T> fails TooLarge {
+  require count <= factors.size
+  claim if succeeds {
+    if count == 0 {
+      identical(result, x)
+    } else {
+      is_image(result, factors[0].rows, x, old budget.limit)
+    }
+  }
+
+  claim if succeeds and is_worked<T>(old budget) { is_chain_image(result, factors, 0, count, x) }
 
   var y = x
-  for at, factor in reverse factors {
-    invariant y.columns == x.columns
-    invariant at == factors.size or is_image(y, factors[at].rows, x, old budget.limit)
+  for at in reverse 0..count {
+    invariant if at == count {
+      identical(y, x)
+    } else {
+      is_image(y, factors[at].rows, x, old budget.limit)
+    }
 
-    y = apply(factor, y, edit budget)
+    invariant if is_worked<T>(old budget) { is_chain_image(y, factors, at, count, x) }
+
+    next = apply(factors[at], y, edit budget)
+    proof if is_worked<T>(budget) { one_more_factor(factors, at, count, x, y, next) }
+    y = next
   }
 
   y
@@ -100,9 +181,13 @@ fn apply_side_by_side<T: Scalar>(
 ) -> Grid<T> fails TooLarge {
   require left.rows == right.rows
   claim if succeeds { is_image(result, left.rows, x, old budget.limit) }
+  claim if succeeds and is_worked<T>(old budget) {
+    result.has_entries((i, j) => pair_image(left, right, x, i, j))
+  }
 
   upper = x.row_range(0, left.columns)
   lower = x.row_range(left.columns, right.columns)
+  proof by_halves(left, right, x, upper, lower)
   if right.is_zero() { return apply(left, upper, edit budget) }
   if left.is_zero() { return apply(right, lower, edit budget) }
   apply(left, upper, edit budget).plus(apply(right, lower, edit budget), edit budget)
@@ -113,11 +198,31 @@ fn apply_side_by_side<T: Scalar>(
 // columns' axis ends up first. The vector code writes its products transposed, so that's free.
 fn apply_to_axes<T: Scalar>(form: Form<T>, take x: Grid<T>, edit budget: Budget) -> Grid<T>
     fails TooLarge {
+  spec size = (old x).rows * (old x).columns
+
+  require form.rows == form.columns > 0, x.size() % form.rows == 0
+  claim if succeeds { result.rows * result.columns == size }
+  claim if succeeds and is_worked<T>(old budget) { is_on_axis(result, form, x, size / form.rows) }
+
   if form.kind() is :kronecker(pattern, tile) and pattern.is_square() {
-    return apply_to_axes(tile, apply_to_axes(pattern, x, edit budget), edit budget)
+    halfway = apply_to_axes(pattern, x, edit budget)
+    spec before = halfway
+    moved = apply_to_axes(tile, halfway, edit budget)
+    proof if is_worked<T>(budget) {
+      rest = size / form.rows
+      division_is_unique(size, pattern.rows, tile.rows * rest, 0)
+      division_is_unique(size, tile.rows, rest * pattern.rows, 0)
+      on_two_axes(form, pattern, tile, old x, before, moved, rest)
+    }
+
+    return moved
   }
 
-  apply(form, x.with_rows(form.rows, edit budget), edit budget).transposed()
+  rows = x.with_rows(form.rows, edit budget)
+  image = apply(form, rows, edit budget)
+  moved = image.transposed()
+  proof if is_worked<T>(budget) { on_one_axis(form, x, rows, image, moved) }
+  moved
 }
 
 // Each column of x is read as a matrix with a row for each of the pattern's columns. The pattern
@@ -128,18 +233,55 @@ fn apply_kronecker<T: Scalar>(
   x: Grid<T>,
   edit budget: Budget,
 ) -> Grid<T> fails TooLarge {
+  require tile.rows > 0, tile.columns > 0, x.rows == pattern.columns * tile.columns
   claim if succeeds {
     is_image(result, pattern.rows * tile.rows, x, old budget.limit)
   }
 
+  claim if succeeds and is_worked<T>(old budget) {
+    result.has_entries((i, j) => kronecker_image(pattern, tile, i, k => x.entry(k, j)))
+  }
+
   width = x.columns
-  var y = x.reshaped(pattern.columns, tile.columns * width, edit budget)
+  y = x.reshaped(pattern.columns, tile.columns * width, edit budget)
   is_pattern_first = should_pattern_go_first(pattern, tile, budget.limit / width)
-  if is_pattern_first { y = apply(pattern, y, edit budget) }
-  y = apply(tile, y.cells_transposed(width, edit budget), edit budget)
-  y = y.cells_transposed(width, edit budget)
-  if not is_pattern_first { y = apply(pattern, y, edit budget) }
-  y.reshaped(pattern.rows * tile.rows, width, edit budget)
+  halfway = if is_pattern_first {
+    apply(pattern, y, edit budget)
+  } else {
+    apply_across(tile, y, width, edit budget)
+  }
+
+  z = if is_pattern_first {
+    apply_across(tile, halfway, width, edit budget)
+  } else {
+    apply(pattern, halfway, edit budget)
+  }
+
+  image = z.reshaped(pattern.rows * tile.rows, width, edit budget)
+  proof if is_worked<T>(budget) {
+    folds_into_cells(x, y, tile.columns)
+    folds_into_cells(image, z, tile.rows)
+    in_either_order(pattern, tile, x, y, halfway, z, image, is_pattern_first)
+  }
+
+  image
+}
+
+// Applies the tile along each row, whose cells are `width` wide.
+fn apply_across<T: Scalar>(tile: Form<T>, y: Grid<T>, width: Size, edit budget: Budget) -> Grid<T>
+    fails TooLarge {
+  claim if succeeds {
+    result.rows == y.rows and result.columns == tile.rows * width
+  }
+
+  claim if succeeds and is_worked<T>(old budget) { is_across(result, tile, y, width) }
+
+  turned = y.cells_transposed(width, edit budget)
+  image = apply(tile, turned, edit budget)
+  z = image.cells_transposed(width, edit budget)
+  proof index_splits(y.rows, 0, width)
+  proof if is_worked<T>(budget) { goes_across(tile, y, turned, image, z, width) }
+  z
 }
 
 // Chooses the cheaper order, unless only the other one's halfway result fits in `room` numbers.
@@ -212,7 +354,7 @@ pub fn expand<T: Scalar>(form: Form<T>, edit budget: Budget) -> Grid<T> fails To
     :product => {
       factors = form.factors()
       last = factors.size - 1
-      apply_in_turn(factors[..last], expand(factors[last], edit budget), edit budget)
+      apply_in_turn(factors, last, expand(factors[last], edit budget), edit budget)
     }
   }
 }

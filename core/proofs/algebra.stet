@@ -9,6 +9,11 @@ pub spec fn place_in_run(k: Int, n: Int) -> Int {
   if n > 0 { k % n } else { 0 }
 }
 
+pub proof fn same_factors(count: Int, a: fn(Int) -> Int, f: fn(Int) -> Int, g: fn(Int) -> Int) {
+  require every k in 0..count { f(k) == g(k) }
+  claim range_list(0, count).sum(k => a(k) * f(k)) == range_list(0, count).sum(k => a(k) * g(k))
+}
+
 // a(bc) = (ab)c, for a row a, a matrix b and a column c.
 pub proof fn associates(
   m: Int,
@@ -41,6 +46,23 @@ pub proof fn associates(
     k => a(k) * range_list(0, n).sum(l => b(k, l) * c(l)),
     l => range_list(0, m).sum(k => a(k) * b(k, l)) * c(l),
   )
+}
+
+// The same, where ab and bc have been worked out.
+pub proof fn through_a_product(
+  m: Int,
+  n: Int,
+  a: fn(Int) -> Int,
+  b: fn(Int, Int) -> Int,
+  c: fn(Int) -> Int,
+  ab: fn(Int) -> Int,
+  bc: fn(Int) -> Int,
+) {
+  require every l in 0..n { ab(l) == range_list(0, m).sum(k => a(k) * b(k, l)) }
+  require every k in 0..m { bc(k) == range_list(0, n).sum(l => b(k, l) * c(l)) }
+  claim range_list(0, m).sum(k => a(k) * bc(k)) == range_list(0, n).sum(l => ab(l) * c(l))
+
+  associates(m, n, a, b, c)
 }
 
 pub proof fn one_term(count: Int, at: Int, f: fn(Int) -> Int) {
@@ -77,7 +99,7 @@ pub proof fn in_runs(m: Int, n: Int, f: fn(Int) -> Int, run: fn(Int) -> Int) {
 }
 
 // The Kronecker product of two rows p and t, times a column v. Either row can go first.
-pub proof fn by_factors(m: Int, n: Int, p: fn(Int) -> Int, t: fn(Int) -> Int, v: fn(Int) -> Int) {
+proof fn by_factors(m: Int, n: Int, p: fn(Int) -> Int, t: fn(Int) -> Int, v: fn(Int) -> Int) {
   require m >= 0, n > 0
 
   spec whole = range_list(0, m * n).sum(k => p(run_of(k, n)) * t(place_in_run(k, n)) * v(k))
@@ -108,4 +130,43 @@ pub proof fn by_factors(m: Int, n: Int, p: fn(Int) -> Int, t: fn(Int) -> Int, v:
     c => p(c) * range_list(0, n).sum(d => t(d) * v(c * n + d)),
   )
   associates(m, n, p, (c, d) => v(c * n + d), t)
+}
+
+// The same, where the products and the first factor's sums have been worked out.
+pub proof fn by_one_factor_first(
+  m: Int,
+  n: Int,
+  p: fn(Int) -> Int,
+  t: fn(Int) -> Int,
+  v: fn(Int) -> Int,
+  row: fn(Int) -> Int,
+  halfway: fn(Int) -> Int,
+  is_p_first: Bool,
+) {
+  require m >= 0, n > 0, every k in 0..m * n { row(k) == p(run_of(k, n)) * t(place_in_run(k, n)) }
+  require if is_p_first {
+    every d in 0..n { halfway(d) == range_list(0, m).sum(c => p(c) * v(c * n + d)) }
+  } else {
+    every c in 0..m { halfway(c) == range_list(0, n).sum(d => t(d) * v(c * n + d)) }
+  }
+
+  claim if is_p_first {
+    range_list(0, m * n).sum(k => row(k) * v(k)) == range_list(0, n).sum(d => t(d) * halfway(d))
+  }
+
+  claim if not is_p_first {
+    range_list(0, m * n).sum(k => row(k) * v(k)) == range_list(0, m).sum(c => p(c) * halfway(c))
+  }
+
+  by_factors(m, n, p, t, v)
+  sum_same(
+    range_list(0, m * n),
+    k => row(k) * v(k),
+    k => p(run_of(k, n)) * t(place_in_run(k, n)) * v(k),
+  )
+  if is_p_first {
+    same_factors(n, t, halfway, d => range_list(0, m).sum(c => p(c) * v(c * n + d)))
+  } else {
+    same_factors(m, p, halfway, c => range_list(0, n).sum(d => t(d) * v(c * n + d)))
+  }
 }
