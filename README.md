@@ -76,18 +76,24 @@ To time your own machine, `stet build` bench/main.stet or bench/unusual.stet.
 
 ## What's proved, and what's only tested
 **Proved,** for calls that return:
-- `to_rows` fails if the full matrix has more entries than the limit, and so does the function that the general code makes its arrays with.
-- Adding, subtracting or multiplying two numbers modulo 2,147,483,647 is right, and so are the remainders that the vector code takes with that modulus. Other moduli, and adding up many products, are only tested.
+- With `big.Integer`, `apply` gives the full matrix's product, `to_rows` gives its entries and `transposed` its transpose, for any nesting of the forms. core/form_entries.stet says what each form's entries are. Other scalars run the same code, apart from the vector code, but are only tested.
+- `product` picks a grouping of the whole chain, and no grouping that fits the limit has a lower estimated cost. Planning only fails if every grouping is blocked. The proof stops at the planner's table of what each product of two structures costs, which is filled by dry runs.
+- `stored()` is the number of entries in the parts that a matrix is made of, and those parts' shapes fit together. It doesn't count the spare lanes of packed blocks, or the rest of an array that a part is a view of.
+- `to_rows` fails if the full matrix has more entries than the limit, `apply` if its vector or its answer does, and `solve` if its vector does. So does the function that the general code makes its arrays with, in any call, a determinant included. That no other code makes an array is only a convention.
+- Adding, subtracting, multiplying and finding a reciprocal are right for every modulus. So are the vector code's remainders, and its sums never overflow.
+- The vector code's loop for adding up many products gives what plain operations in order would, to the last bit. That's proved for `F64`, and modulo 2,147,483,647 and 281,474,976,710,597. Feeding it the right numbers is only tested.
 
-**Checked on every call,** with a proof that no path skips the check: a sum, difference, multiple, product or inverse holds no more numbers than the limit, as `stored()` counts them.
+**Checked on every call:**
+- A sum, difference, multiple, product or inverse holds no more numbers than the limit, as `stored()` counts them. It's proved that no path skips this check.
+- Each array that the vector code fills is within the limit. It's only let in if there's room, and would panic if that test were wrong, so tests/room.tests makes calls on both sides of each threshold. Copies of a part of an array, and a few hundred numbers on the stack, aren't checked.
 
 **Only tested:**
-- Exact results equal those of full matrices, and a matrix is called singular only if it is. Random nested matrices are compared with a textbook model.
+- Exact sums, products, inverses, solutions and determinants equal those of full matrices, and a matrix is called singular only if it is. Random nested matrices are compared with a textbook model.
 - The vector code gives the general code's answers to the last bit, with the same estimates and refusals (tests/fast.tests).
-- The chosen grouping is the cheapest that fits the limit. Chains of up to six are compared with every grouping.
-- Estimates equal the arithmetic that's then done, as counted by a scalar that tallies it, and so runs the general code.
-- A limit never changes an exact answer, and a call that fits its estimate's `largest` isn't refused.
-- Floats keep their accuracy with tiny pivots. The probe is one vector, so it's a safeguard and not a guarantee.
+- A product's cost depends only on the structures of its two sides, and the smallest result wins a tie. Chains of up to six are compared with every grouping.
+- Estimates equal the arithmetic that's then done, with a float's probes and refinement. Scalars that tally their work count it, so they run the general code.
+- Each call is blocked exactly when and as its estimate is, if no pivot is zero, and names its operation. A limit never changes an exact answer, and a call that fits its estimate's `largest` isn't refused.
+- Floats keep their accuracy with tiny pivots, and with corrections that cancel. The probe is one vector, so it's a safeguard and not a guarantee.
 - Each form stays compact with a million rows (tests/million_rows.stet).
 
-That the recursions end, and that shapes agree inside the package, aren't proved. A mismatch would panic. The vector code only runs if the limit has room for its working arrays, but its sizes for those are neither proved nor tested.
+That the recursions end isn't proved, and nor is it that no call panics.

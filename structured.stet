@@ -11,7 +11,7 @@ import ./core/budget { Budget, area }
 import ./core/chain { cheapest_grouping, multiply_grouped }
 import ./core/determinant as determinants
 import ./core/form { Form }
-import ./core/grid { Grid }
+import ./core/grid { Grid, integer_at, is_whole }
 import ./core/layout
 import ./core/problems
 import ./core/products { multiply }
@@ -97,7 +97,18 @@ pub fn Matrix.columns(self) -> Size { @form.columns }
 // How many numbers it holds. A part that appears twice is counted twice.
 pub fn Matrix.stored(self) -> i128 { @form.stored }
 
-pub fn Matrix.transposed(self) -> Matrix<T> { Matrix { form: @form.transposed() } }
+// An entry of the full matrix, if its scalars are integers. core/form_entries.stet defines it.
+spec fn Matrix.entry(self, i: Int, j: Int) -> Int { @form.entry(i, j) }
+
+spec fn Matrix.is_full(self, rows: Int, columns: Int, entry: fn(Int, Int) -> Int) -> Bool {
+  @rows() == rows and @columns() == columns and (not is_whole<T>() or @form.has_entries(entry))
+}
+
+pub fn Matrix.transposed(self) -> Matrix<T> {
+  claim result.is_full(@columns(), @rows(), (i, j) => @entry(j, i))
+
+  Matrix { form: @form.transposed() }
+}
 
 pub fn Matrix.plus(self, other: Matrix<T>, limit: Size) -> Matrix<T> fails BadShape | TooLarge {
   claim if succeeds { result.stored() <= limit }
@@ -149,6 +160,13 @@ pub fn Matrix.apply(self, vector: [T], limit: Size) -> List<T> fails BadShape | 
     result.size == @rows() and max(result.size, vector.size) <= limit
   }
 
+  claim if succeeds and is_whole<T>() {
+    every i in 0..@rows() {
+      integer_at(result, i)
+        == range_list(0, @columns()).sum(k => @entry(i, k) * integer_at(vector, k))
+    }
+  }
+
   @check_takes(vector)
   var budget = Budget.new(:application, limit)
   apply(@form, Grid.copied(vector, @columns(), edit budget), edit budget).into_list()
@@ -188,6 +206,15 @@ pub fn Matrix.log_determinant<T: Field + Float>(self, limit: Size) -> LogDetermi
 // Writes the matrix out in full.
 pub fn Matrix.to_rows(self, limit: Size) -> List<List<T>> fails TooLarge {
   claim if @rows() * @columns() > limit { fails }
+  claim if succeeds {
+    result.size == @rows() and every row in result { row.size == @columns() }
+  }
+
+  claim if succeeds and is_whole<T>() {
+    every i in 0..@rows() {
+      every j in 0..@columns() { result[i][j].as_integer() == @entry(i, j) }
+    }
+  }
 
   var budget = Budget.new(:expansion, limit)
   grid = @expanded(edit budget)

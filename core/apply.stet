@@ -6,7 +6,9 @@ import ../scalar { Scalar }
 import ./budget { Budget, area }
 import ./fast/dots { run_length }
 import ./fast/updates { Updated, pass_room }
-import ./form { Blocks, Form, Kind, all_have_shape, by_first_factor, chain_entry }
+import ./form {
+  Blocks, Form, Kind, all_have_shape, by_first_factor, by_last_factor, chain_entry, is_chain,
+}
 import ./grid { Grid, dot, is_fast, is_worked }
 import ./problems { TooLarge }
 import ./proofs/algebra {
@@ -323,6 +325,8 @@ fn rough_cost<T: Scalar>(form: Form<T>) -> F64 {
 
 pub fn expand<T: Scalar>(form: Form<T>, edit budget: Budget) -> Grid<T> fails TooLarge {
   claim if form.rows * form.columns > old budget.limit { fails }
+  claim if succeeds { result.rows == form.rows and result.columns == form.columns }
+  claim if succeeds and is_worked<T>(old budget) { result.has_entries((i, j) => form.entry(i, j)) }
 
   budget.reserve(area(form.rows, form.columns), () => "expanding {form.outline()}")
   match form.kind() {
@@ -339,14 +343,22 @@ pub fn expand<T: Scalar>(form: Form<T>, edit budget: Budget) -> Grid<T> fails To
     :kronecker(pattern, tile) => {
       outer = expand(pattern, edit budget)
       inner = expand(tile, edit budget)
-      Grid.tabulate(form.rows, form.columns, "filling", 1, edit budget, (i, j) => {
-        outer.at(i / inner.rows, j / inner.columns).mul(inner.at(i % inner.rows, j % inner.columns))
-      })
+      proof places_fit(pattern.rows, tile.rows)
+      proof places_fit(pattern.columns, tile.columns)
+      expand_kronecker(outer, inner, edit budget)
     }
     :sum => {
       terms = form.terms()
       var total = expand(terms[0], edit budget)
-      for term in terms[1..] { total = total.plus(expand(term, edit budget), edit budget) }
+      for at in 1..terms.size {
+        invariant total.rows == form.rows and total.columns == form.columns
+        invariant if is_worked<T>(old budget) {
+          total.has_entries((i, j) => terms.first_items(at).sum(term => term.entry(i, j)))
+        }
+
+        total = total.plus(expand(terms[at], edit budget), edit budget)
+      }
+
       total
     }
     // Starting from the narrower end keeps the arrays along the way small.
@@ -354,7 +366,10 @@ pub fn expand<T: Scalar>(form: Form<T>, edit budget: Budget) -> Grid<T> fails To
     :product => {
       factors = form.factors()
       last = factors.size - 1
-      apply_in_turn(factors, last, expand(factors[last], edit budget), edit budget)
+      start = expand(factors[last], edit budget)
+      whole = apply_in_turn(factors, last, start, edit budget)
+      proof if is_worked<T>(budget) { from_last_factor(factors, start, whole) }
+      whole
     }
   }
 }
@@ -362,6 +377,8 @@ pub fn expand<T: Scalar>(form: Form<T>, edit budget: Budget) -> Grid<T> fails To
 // Every computed form ends here. It's written out if that takes less room, and held to the limit.
 pub fn settle<T: Scalar>(form: Form<T>, edit budget: Budget) -> Form<T> fails TooLarge {
   claim if succeeds { result.stored <= old budget.limit }
+  claim if succeeds { result.rows == form.rows and result.columns == form.columns }
+  claim if succeeds and is_worked<T>(old budget) { result.has_entries((i, j) => form.entry(i, j)) }
 
   is_wasteful = form.stored > area(form.rows, form.columns)
   settled = if is_wasteful { Form.dense(expand(form, edit budget)) } else { form }
@@ -369,7 +386,37 @@ pub fn settle<T: Scalar>(form: Form<T>, edit budget: Budget) -> Form<T> fails To
   settled
 }
 
-fn expand_diagonal<T: Scalar>(entries: Grid<T>, edit budget: Budget) -> Grid<T> {
+fn expand_kronecker<T: Scalar>(outer: Grid<T>, inner: Grid<T>, edit budget: Budget) -> Grid<T>
+    fails TooLarge {
+  spec down = inner.rows
+  spec across = inner.columns
+
+  claim if succeeds {
+    result.rows == outer.rows * down and result.columns == outer.columns * across
+  }
+
+  claim if succeeds and is_worked<T>(old budget) {
+    result.has_entries((i, j) => {
+      outer.entry(run_of(i, down), run_of(j, across))
+        * inner.entry(place_in_run(i, down), place_in_run(j, across))
+    })
+  }
+
+  (rows, columns) = (outer.rows * inner.rows, outer.columns * inner.columns)
+  Grid.tabulate(rows, columns, "filling", 1, edit budget, (i, j) => {
+    outer.at(i / inner.rows, j / inner.columns).mul(inner.at(i % inner.rows, j % inner.columns))
+  })
+}
+
+fn expand_diagonal<T: Scalar>(entries: Grid<T>, edit budget: Budget) -> Grid<T> fails TooLarge {
+  claim if succeeds {
+    result.rows == entries.rows and result.columns == entries.rows
+  }
+
+  claim if succeeds and is_worked<T>(old budget) {
+    result.has_entries((i, j) => if i == j { entries.entry(i, 0) } else { 0 })
+  }
+
   Grid.tabulate(entries.rows, entries.rows, "filling", 0, edit budget, (i, j) => {
     if i == j { entries.at(i, 0) } else { T.from_int(0) }
   })

@@ -199,3 +199,29 @@ proof fn one_more_factor<T: Scalar>(
     }
   }
 }
+
+proof fn from_last_factor<T: Scalar>(factors: [Form<T>], start: Grid<T>, whole: Grid<T>) {
+  require is_chain(factors, whole.rows, whole.columns)
+  require start.rows == factors[factors.size - 1].rows, start.columns == whole.columns
+  require every i in 0..start.rows {
+    every j in 0..start.columns { start.entry(i, j) == factors[factors.size - 1].entry(i, j) }
+  }
+
+  require is_chain_image(whole, factors, 0, factors.size - 1, start)
+  claim every i in 0..whole.rows {
+    every j in 0..whole.columns {
+      whole.entry(i, j) == chain_entry(factors, 0, factors.size, i, j)
+    }
+  } by {
+    if factors.size > 1 {
+      last = factors[factors.size - 1]
+      by_last_factor(factors, 0, factors.size, i, j)
+      same_factors(
+        start.rows,
+        k => chain_entry(factors, 0, factors.size - 1, i, k),
+        k => start.entry(k, j),
+        k => last.entry(k, j),
+      )
+    }
+  }
+}

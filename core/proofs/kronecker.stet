@@ -69,6 +69,13 @@ proof fn index_fits(a: Int, b: Int, count: Int, width: Int) {
   index_splits(a, b, width)
 }
 
+proof fn places_fit(count: Int, width: Int) {
+  require count >= 0, width >= 0
+  claim every k in 0..count * width {
+    0 <= run_of(k, width) < count and 0 <= place_in_run(k, width) < width
+  }
+}
+
 spec fn is_regrouped<T: Scalar>(z: Grid<T>, y: Grid<T>, width: Int) -> Bool {
   width > 0
     and z.columns == y.rows * width
