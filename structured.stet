@@ -10,8 +10,8 @@ import ./core/apply { apply, expand }
 import ./core/budget { Budget, area }
 import ./core/chain { cheapest_grouping, multiply_grouped }
 import ./core/determinant as determinants
-import ./core/form { Form }
-import ./core/grid { Grid, integer_at, is_whole }
+import ./core/form { Form, kronecker_entry }
+import ./core/grid { Grid, dot, integer_at, is_whole }
 import ./core/layout
 import ./core/problems
 import ./core/products { multiply }
@@ -39,29 +39,53 @@ pub Matrix<T> is Shown {
 }
 
 pub fn Matrix.zero(rows: Size, columns: Size) -> Matrix<T> {
+  claim result.is_full(rows, columns, (_, _) => 0)
+
   Matrix { form: Form<T>.zero(rows, columns) }
 }
 
-pub fn Matrix.identity(size: Size) -> Matrix<T> { Matrix { form: Form<T>.unit(size) } }
+pub fn Matrix.identity(size: Size) -> Matrix<T> {
+  claim result.is_full(size, size, (i, j) => if i == j { 1 } else { 0 })
+
+  Matrix { form: Form<T>.unit(size) }
+}
 
 pub fn Matrix.diagonal(take entries: List<T>) -> Matrix<T> {
+  claim result.is_full(entries.size, entries.size, (i, j) => if i == j {
+    integer_at(entries, i)
+  } else {
+    0
+  })
+
   Matrix { form: Form.diagonal(Grid.column(entries)) }
 }
 
 // A matrix with no structure, from its rows.
 pub fn Matrix.dense(rows: [List<T>]) -> Matrix<T> fails BadShape {
+  claim if succeeds {
+    result.is_full(rows.size, rows.first()?.size else 0, (i, j) => cell(rows, i, j))
+  }
+
   Matrix { form: Form.dense(Grid.of_copied_rows(rows, common_size(rows))) }
 }
 
 // The sum of the outer products of us[k] and vs[k]. That's U times the transpose of V, where the
 // vectors are the columns of U and V.
 pub fn Matrix.low_rank(take us: List<List<T>>, take vs: List<List<T>>) -> Matrix<T> fails BadShape {
+  claim if succeeds and is_whole<T>() {
+    result.is_full(us.first()?.size else 0, vs.first()?.size else 0, (i, j) => {
+      range_list(0, us.size).sum(k => cell(us, k, i) * cell(vs, k, j))
+    })
+  }
+
   if us.size != vs.size {
     fail BadShape { reason: "can't pair {us.size} left vectors with {vs.size} right ones" }
   }
 
   (rows, columns) = (common_size(us), common_size(vs))
-  Matrix { form: Form.low_rank(Grid.of_rows(us, rows).transposed(), Grid.of_rows(vs, columns)) }
+  (tall, wide) = (Grid.of_rows(us, rows).transposed(), Grid.of_rows(vs, columns))
+  proof if is_whole<T>() { is_outer_sum(tall, wide, old us, old vs) }
+  Matrix { form: Form.low_rank(tall, wide) }
 }
 
 // A matrix of matrices, from its rows of blocks.
@@ -76,8 +100,37 @@ pub fn Matrix.block_diagonal(blocks: [Matrix<T>]) -> Matrix<T> fails BadShape {
 
 // The Kronecker product, in which each entry of the pattern is replaced by that times the tile.
 pub fn Matrix.kronecker(pattern: Matrix<T>, tile: Matrix<T>) -> Matrix<T> fails BadShape {
+  claim if succeeds {
+    result.is_full(
+      pattern.rows() * tile.rows(),
+      pattern.columns() * tile.columns(),
+      (i, j) => kronecker_entry(pattern.form, tile.form, i, j),
+    )
+  }
+
   layout.check_size(area(pattern.rows(), tile.rows()), area(pattern.columns(), tile.columns()))
   Matrix { form: Form.kronecker(pattern.form, tile.form) }
+}
+
+spec fn cell<T: Scalar>(lists: [List<T>], i: Int, j: Int) -> Int {
+  if 0 <= i < lists.size { integer_at(lists[i], j) } else { 0 }
+}
+
+proof fn is_outer_sum<T: Scalar>(tall: Grid<T>, wide: Grid<T>, us: [List<T>], vs: [List<T>]) {
+  require tall.columns == us.size, tall.has_entries((i, k) => cell(us, k, i))
+  require wide.rows == us.size, wide.has_entries((k, j) => cell(vs, k, j))
+  claim every i in 0..tall.rows {
+    every j in 0..wide.columns {
+      dot(tall, wide, i, j, tall.columns)
+        == range_list(0, us.size).sum(k => cell(us, k, i) * cell(vs, k, j))
+    }
+  } by {
+    sum_same(
+      range_list(0, us.size),
+      k => tall.entry(i, k) * wide.entry(k, j),
+      k => cell(us, k, i) * cell(vs, k, j),
+    )
+  }
 }
 
 fn forms_of<T: Scalar>(matrices: [Matrix<T>]) -> List<Form<T>> { matrices.map(each => each.form) }
@@ -98,7 +151,7 @@ pub fn Matrix.columns(self) -> Size { @form.columns }
 pub fn Matrix.stored(self) -> i128 { @form.stored }
 
 // An entry of the full matrix, if its scalars are integers. core/form_entries.stet defines it.
-spec fn Matrix.entry(self, i: Int, j: Int) -> Int { @form.entry(i, j) }
+pub spec fn Matrix.entry(self, i: Int, j: Int) -> Int { @form.entry(i, j) }
 
 spec fn Matrix.is_full(self, rows: Int, columns: Int, entry: fn(Int, Int) -> Int) -> Bool {
   @rows() == rows and @columns() == columns and (not is_whole<T>() or @form.has_entries(entry))

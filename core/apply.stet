@@ -8,6 +8,7 @@ import ./fast/dots { run_length }
 import ./fast/updates { Updated, pass_room }
 import ./form {
   Blocks, Form, Kind, all_have_shape, by_first_factor, by_last_factor, chain_entry, is_chain,
+  kronecker_entry,
 }
 import ./grid { Grid, dot, is_fast, is_worked }
 import ./problems { TooLarge }

@@ -1,11 +1,11 @@
 // How a matrix is stored. Building a form shares its parts, and does no arithmetic.
 
-part form_entries, proofs/form
+part form_entries, proofs/building, proofs/form
 
 import ../scalar { Scalar }
 import ./batch { Batch }
 import ./grid { Grid, dot, is_whole }
-import ./proofs/algebra { associates, place_in_run, run_of }
+import ./proofs/algebra { associates, place_in_run, run_of, through_a_product }
 
 pub type Kind<T: Scalar> =
   | zero
@@ -151,11 +151,16 @@ pub fn Form.low_rank(tall: Grid<T>, wide: Grid<T>) -> Form<T> {
 
 pub fn Form.blocks(take a: Form<T>, take b: Form<T>, take c: Form<T>, take d: Form<T>) -> Form<T> {
   require a.rows == b.rows, c.rows == d.rows, a.columns == c.columns, b.columns == d.columns
+  claim result.is_full(
+    a.rows + c.rows,
+    a.columns + b.columns,
+    (i, j) => Kind<T>.blocks(Blocks { a, b, c, d }).entry(i, j),
+  )
 
   rows = a.rows + c.rows
   columns = a.columns + b.columns
   stored = a.stored + b.stored + c.stored + d.stored
-  if stored == 0 { return Form.zero(rows, columns) }
+  if a.is_zero() and b.is_zero() and c.is_zero() and d.is_zero() { return Form.zero(rows, columns) }
 
   // A block that's the whole matrix stands for itself, so a recursion on blocks always shrinks.
   if a.rows == rows and a.columns == columns { return a }
@@ -194,6 +199,7 @@ pub fn Form.batched_size(self) -> Size? {
 
 pub fn Form.kronecker(pattern: Form<T>, tile: Form<T>) -> Form<T> {
   claim result.rows == pattern.rows * tile.rows and result.columns == pattern.columns * tile.columns
+  claim if is_whole<T>() { result.is_kronecker(pattern, tile) }
 
   rows = pattern.rows * tile.rows
   columns = pattern.columns * tile.columns
@@ -201,25 +207,50 @@ pub fn Form.kronecker(pattern: Form<T>, tile: Form<T>) -> Form<T> {
 
   // Nesting always to the right lets two products line up however they were grouped.
   if pattern.kind() is :kronecker(outer, inner) {
-    return Form.kronecker(outer, Form.kronecker(inner, tile))
+    rest = Form.kronecker(inner, tile)
+    proof if is_whole<T>() { kronecker_regroups(pattern, outer, inner, tile, rest) }
+    return Form.kronecker(outer, rest)
   }
 
   Form.new(rows, columns, pattern.stored + tile.stored, :kronecker(pattern, tile))
 }
 
 pub fn Form.sum(rows: Size, columns: Size, take terms: List<Form<T>>) -> Form<T> {
-  if terms.any(term => term.node is :zero | :sum(_)) {
-    terms = terms.flat_map(term => term.terms())
-  }
+  require terms.all(term => term.rows == rows and term.columns == columns)
+  claim result.is_full(rows, columns, (i, j) => terms.sum(term => term.entry(i, j)))
 
-  if terms.any(term => term.rows != rows or term.columns != columns) {
-    panic("a sum's terms have its shape")
-  }
-
+  if terms.any(term => term.node is :zero | :sum(_)) { terms = all_terms(rows, columns, terms) }
   if terms.size <= 1 { return terms.pop() else Form.zero(rows, columns) }
 
   stored = terms.sum(term => term.stored)
-  Form { rows, columns, stored, node: :sum(Frozen.of(terms)) }
+  spec parts = terms
+  form = Form { rows, columns, stored, node: :sum(Frozen.of(terms)) }
+  proof terms_add_up(form, parts)
+  form
+}
+
+fn all_terms<T: Scalar>(_rows: Size, _columns: Size, forms: [Form<T>]) -> List<Form<T>> {
+  proved require all_have_shape(forms, _rows, _columns)
+  claim all_have_shape(result, _rows, _columns)
+  claim every i in 0.._rows {
+    every j in 0.._columns {
+      result.sum(term => term.entry(i, j)) == forms.sum(form => form.entry(i, j))
+    }
+  }
+
+  var terms = List<Form<T>>()
+  for at, form in forms {
+    invariant all_have_shape(terms, _rows, _columns)
+    invariant every i in 0.._rows {
+      every j in 0.._columns {
+        terms.sum(term => term.entry(i, j)) == forms[..at].sum(each => each.entry(i, j))
+      }
+    }
+
+    terms.append(form.terms())
+  }
+
+  terms
 }
 
 // The forms that this is the sum of. A zero has none.
@@ -239,23 +270,61 @@ pub fn Form.terms(self) -> List<Form<T>> {
 }
 
 pub fn Form.product(take factors: List<Form<T>>) -> Form<T> {
-  require not factors.is_empty()
+  require not factors.is_empty(), are_a_chain(factors)
+  claim result.is_full(
+    factors[0].rows,
+    factors[factors.size - 1].columns,
+    (i, j) => chain_entry(factors, 0, factors.size, i, j),
+  )
 
   if factors.size == 1 { return factors.remove(0) }
   if factors.any(factor => factor.node is :product(_)) {
-    factors = factors.flat_map(factor => factor.factors())
-  }
-
-  for at in 1..factors.size {
-    if factors[at - 1].columns != factors[at].rows { panic("a product's factors meet") }
+    factors = all_factors(factors)
+    proof unfold same_product(old factors, factors)
   }
 
   rows = factors[0].rows
   columns = factors[factors.size - 1].columns
-  if factors.any(factor => factor.is_zero()) { return Form.zero(rows, columns) }
+  if factors.find_where(factor => factor.is_zero()) is some(_at) {
+    prove every i in 0..rows {
+      every j in 0..columns { chain_entry(factors, 0, factors.size, i, j) == 0 }
+    } by {
+      zero_spreads(factors, 0, _at, i, j)
+    }
+
+    return Form.zero(rows, columns)
+  }
 
   stored = factors.sum(factor => factor.stored)
   Form { rows, columns, stored, node: :product(Frozen.of(factors)) }
+}
+
+fn are_a_chain<T: Scalar>(factors: [Form<T>]) -> Bool {
+  claim result == every at in 1..factors.size { factors[at - 1].columns == factors[at].rows }
+
+  for at in 1..factors.size {
+    if factors[at - 1].columns != factors[at].rows { return false }
+  }
+
+  true
+}
+
+fn all_factors<T: Scalar>(forms: [Form<T>]) -> List<Form<T>> {
+  proved require every at in 1..forms.size { forms[at - 1].columns == forms[at].rows }
+  claim same_product(forms, result)
+
+  var factors = List<Form<T>>()
+  for at, form in forms {
+    invariant same_product(forms[..at], factors)
+
+    own = form.factors()
+    prove same_product([form], own) by { unfold same_product([form], own) }
+    proof products_join(forms[..at], factors, [form], own)
+    prove identical(forms[..at + 1], forms[..at] + [form])
+    factors.append(own)
+  }
+
+  factors
 }
 
 pub fn Form.factors(self) -> List<Form<T>> {
@@ -280,6 +349,17 @@ pub fn Form.factors(self) -> List<Form<T>> {
 pub data Update<T: Scalar> { base: Form<T>, tall: Grid<T>, wide: Grid<T> }
 
 pub fn Form.as_update(self) -> Update<T>? {
+  claim if result is some(u) and is_whole<T>() {
+    u.tall.rows == @rows
+      and u.tall.columns == u.wide.rows
+      and u.wide.columns == @columns
+      and u.base.is_full(
+        @rows,
+        @columns,
+        (i, j) => @entry(i, j) - dot(u.tall, u.wide, i, j, u.tall.columns),
+      )
+  }
+
   :sum(own) = @node else return none
   at = try own.find_where(term => term.node is :kind(:low_rank(_, _)))
   var terms = @terms()

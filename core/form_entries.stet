@@ -81,6 +81,23 @@ spec fn chain_terms<T: Scalar>(
     + factors[first].entry(i, k) * chain_entry(factors, first + 1, end, k, j)
 }
 
+pub spec fn kronecker_entry<T: Scalar>(pattern: Form<T>, tile: Form<T>, i: Int, j: Int) -> Int {
+  pattern.entry(run_of(i, tile.rows), run_of(j, tile.columns))
+    * tile.entry(place_in_run(i, tile.rows), place_in_run(j, tile.columns))
+}
+
+pub spec fn Form.is_kronecker(self, pattern: Form<T>, tile: Form<T>) -> Bool {
+  @is_full(
+    pattern.rows * tile.rows,
+    pattern.columns * tile.columns,
+    (i, j) => kronecker_entry(pattern, tile, i, j),
+  )
+}
+
+pub spec fn Form.is_full(self, rows: Int, columns: Int, entry: fn(Int, Int) -> Int) -> Bool {
+  @rows == rows and @columns == columns and @has_entries(entry)
+}
+
 // Whether each entry is what the function says.
 pub spec fn Form.has_entries(self, entry: fn(Int, Int) -> Int) -> Bool {
   every i in 0..@rows {

@@ -69,6 +69,12 @@ pub fn Grid.of(rows: Size, columns: Size, take entries: List<T>) -> Grid<T> {
 
 // Wraps rows, which have to have that many columns.
 pub fn Grid.of_rows(take rows: List<List<T>>, columns: Size) -> Grid<T> {
+  claim if is_whole<T>() {
+    result.rows == rows.size and result.columns == columns and every i in 0..rows.size {
+      every j in 0..columns { result.entry(i, j) == integer_at(rows[i], j) }
+    }
+  }
+
   if not should_share_rows<T>(rows.size, columns) { return Grid.of_copied_rows(rows, columns) }
 
   var parts = List<Grid<T>>()
@@ -77,9 +83,26 @@ pub fn Grid.of_rows(take rows: List<List<T>>, columns: Size) -> Grid<T> {
 }
 
 pub fn Grid.of_copied_rows(rows: [List<T>], columns: Size) -> Grid<T> {
+  require rows.all(row => row.size == columns)
+  claim result.rows == rows.size and result.columns == columns
+  claim every i in 0..rows.size {
+    every j in 0..columns { result.entry(i, j) == integer_at(rows[i], j) }
+  }
+
   var entries = List<T>()
   entries.reserve_exact(rows.size * columns)
-  for row in rows { entries.extend(row) }
+  for at, row in rows {
+    invariant entries.size == at * columns
+    invariant every i in 0..at {
+      every j in 0..columns {
+        integer_at(entries, i * columns + j) == integer_at(rows[i], j)
+      }
+    }
+
+    proof places_are_in_order(at, columns)
+    entries.extend(row)
+  }
+
   Grid.of(rows.size, columns, entries)
 }
 

@@ -2,11 +2,6 @@
 
 part of apply
 
-spec fn kronecker_entry<T: Scalar>(pattern: Form<T>, tile: Form<T>, i: Int, k: Int) -> Int {
-  pattern.entry(run_of(i, tile.rows), run_of(k, tile.columns))
-    * tile.entry(place_in_run(i, tile.rows), place_in_run(k, tile.columns))
-}
-
 spec fn kronecker_image<T: Scalar>(
   pattern: Form<T>,
   tile: Form<T>,
