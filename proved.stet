@@ -24,3 +24,21 @@ pub fn applied(a: Matrix<Integer>, x: [Integer], limit: Size) -> List<Integer>
 
   a.apply(x, limit)
 }
+
+pub fn combined(
+  a: Matrix<Integer>,
+  by: Integer,
+  b: Matrix<Integer>,
+  c: Matrix<Integer>,
+  limit: Size,
+) -> Matrix<Integer> fails BadShape | TooLarge {
+  claim if succeeds {
+    every i in 0..a.rows() {
+      every j in 0..a.columns() {
+        result.entry(i, j) == a.entry(i, j) + by.value() * b.entry(i, j) - c.entry(j, i)
+      }
+    }
+  }
+
+  a.plus(b.scaled(by, limit), limit).minus(c.transposed(), limit)
+}

@@ -165,6 +165,9 @@ pub fn Matrix.transposed(self) -> Matrix<T> {
 
 pub fn Matrix.plus(self, other: Matrix<T>, limit: Size) -> Matrix<T> fails BadShape | TooLarge {
   claim if succeeds { result.stored() <= limit }
+  claim if succeeds and is_whole<T>() {
+    result.is_full(@rows(), @columns(), (i, j) => @entry(i, j) + other.entry(i, j))
+  }
 
   @check_same_shape(other)
   var budget = Budget.new(:sum, limit)
@@ -173,6 +176,9 @@ pub fn Matrix.plus(self, other: Matrix<T>, limit: Size) -> Matrix<T> fails BadSh
 
 pub fn Matrix.minus(self, other: Matrix<T>, limit: Size) -> Matrix<T> fails BadShape | TooLarge {
   claim if succeeds { result.stored() <= limit }
+  claim if succeeds and is_whole<T>() {
+    result.is_full(@rows(), @columns(), (i, j) => @entry(i, j) - other.entry(i, j))
+  }
 
   @check_same_shape(other)
   var budget = Budget.new(:difference, limit)
@@ -181,6 +187,9 @@ pub fn Matrix.minus(self, other: Matrix<T>, limit: Size) -> Matrix<T> fails BadS
 
 pub fn Matrix.scaled(self, by: T, limit: Size) -> Matrix<T> fails TooLarge {
   claim if succeeds { result.stored() <= limit }
+  claim if succeeds and is_whole<T>() {
+    result.is_full(@rows(), @columns(), (i, j) => by.as_integer() * @entry(i, j))
+  }
 
   var budget = Budget.new(:scaling, limit)
   Matrix { form: sums.scale(@form, Grid.column([by]), edit budget) }

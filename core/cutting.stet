@@ -2,6 +2,7 @@
 
 import ../scalar { Scalar }
 import ./form { Blocks, Form }
+import ./grid { is_whole }
 
 // A run of rows or columns.
 data Span { first: Size, count: Size }
@@ -20,6 +21,17 @@ fn Span.split(self, cut: Size) -> (Span, Span) {
 // Returns four blocks, of which the first has the given size. Returns none if a cut goes through a
 // form that can't be cut, such as a Kronecker product.
 pub fn cut<T: Scalar>(form: Form<T>, rows: Size, columns: Size) -> Blocks<T>? {
+  claim if result is some(m) and is_whole<T>() {
+    m.a.is_full(rows, columns, (i, j) => form.entry(i, j))
+      and m.b.is_full(rows, form.columns - columns, (i, j) => form.entry(i, columns + j))
+      and m.c.is_full(form.rows - rows, columns, (i, j) => form.entry(rows + i, j))
+      and m.d.is_full(
+        form.rows - rows,
+        form.columns - columns,
+        (i, j) => form.entry(rows + i, columns + j),
+      )
+  }
+
   top = Span { first: 0, count: rows }
   bottom = Span { first: rows, count: form.rows - rows }
   left = Span { first: 0, count: columns }
@@ -32,16 +44,27 @@ pub fn cut<T: Scalar>(form: Form<T>, rows: Size, columns: Size) -> Blocks<T>? {
   }
 }
 
+spec fn is_piece<T: Scalar>(part: Form<T>, form: Form<T>, rows: Span, columns: Span) -> Bool {
+  part.is_full(rows.count, columns.count, (i, j) => form.entry(rows.first + i, columns.first + j))
+}
+
 fn piece<T: Scalar>(form: Form<T>, rows: Span, columns: Span) -> Form<T>? {
+  require rows.end() <= form.rows, columns.end() <= form.columns
+  claim if result is some(part) and is_whole<T>() { is_piece(part, form, rows, columns) }
+
   if rows.count == form.rows and columns.count == form.columns { return form }
   if rows.count == 0 or columns.count == 0 { return Form<T>.zero(rows.count, columns.count) }
 
   match form.kind() {
     :zero => Form<T>.zero(rows.count, columns.count)
-    :identity(scale) => diagonal_piece(rows, columns, span => Form.identity(span.count, scale))
-    :diagonal(entries) => diagonal_piece(rows, columns, span => {
-      Form.diagonal(entries.row_range(span.first, span.count))
-    })
+    :identity(scale) => {
+      span = rows.shared_with(columns)
+      among_zeros(Form.identity(span.count, scale), span, rows, columns)
+    }
+    :diagonal(entries) => {
+      span = rows.shared_with(columns)
+      among_zeros(Form.diagonal(entries.row_range(span.first, span.count)), span, rows, columns)
+    }
     :dense(grid) => {
       Form.dense(grid.row_range(rows.first, rows.count).column_range(columns.first, columns.count))
     }
@@ -59,25 +82,55 @@ fn piece<T: Scalar>(form: Form<T>, rows: Span, columns: Span) -> Form<T>? {
         try piece(m.d, bottom, right),
       )
     }
-    :sum => {
-      terms = form.terms()
-      pieces = terms.filter_map(term => piece(term, rows, columns))
-      if pieces.size == terms.size { Form.sum(rows.count, columns.count, pieces) } else { none }
-    }
+    :sum => piece_of_sum(form, rows, columns)
     :kronecker(_, _) | :product => none
   }
 }
 
-// A piece of a diagonal matrix is a stretch of its diagonal, with zeros around it.
-fn diagonal_piece<T: Scalar>(rows: Span, columns: Span, stretch: fn(Span) -> Form<T>) -> Form<T> {
-  first = max(rows.first, columns.first)
-  end = min(rows.end(), columns.end())
-  if first >= end { return Form.zero(rows.count, columns.count) }
+fn piece_of_sum<T: Scalar>(form: Form<T>, rows: Span, columns: Span) -> Form<T>? {
+  require rows.end() <= form.rows, columns.end() <= form.columns
+  claim if result is some(part) and is_whole<T>() { is_piece(part, form, rows, columns) }
 
-  before = Form<T>.zero(first - rows.first, first - columns.first)
-  after = Form<T>.zero(rows.end() - end, columns.end() - end)
-  Form.block_diagonal(
-    before,
-    Form.block_diagonal(stretch(Span { first, count: end - first }), after),
-  )
+  terms = form.terms()
+  var pieces = List<Form<T>>()
+  for at, term in terms {
+    invariant if is_whole<T>() {
+      every i in 0..rows.count {
+        every j in 0..columns.count {
+          pieces.sum(each => each.entry(i, j))
+            == terms[..at].sum(each => each.entry(rows.first + i, columns.first + j))
+        }
+      }
+    }
+
+    pieces.push(try piece(term, rows, columns))
+  }
+
+  Form.sum(rows.count, columns.count, pieces)
+}
+
+fn Span.shared_with(self, other: Span) -> Span {
+  first = max(@first, other.first)
+  Span { first, count: max(min(@end(), other.end()) - first, 0) }
+}
+
+// A piece of a diagonal matrix is a stretch of its diagonal, with zeros around it.
+fn among_zeros<T: Scalar>(stretch: Form<T>, span: Span, rows: Span, columns: Span) -> Form<T> {
+  require stretch.rows == span.count, stretch.columns == span.count
+  spec top = span.first - rows.first
+  spec left = span.first - columns.first
+
+  claim result.is_full(rows.count, columns.count, (i, j) => {
+    if 0 <= i - top < span.count and 0 <= j - left < span.count {
+      stretch.entry(i - top, j - left)
+    } else {
+      0
+    }
+  })
+
+  if span.count == 0 { return Form.zero(rows.count, columns.count) }
+
+  before = Form<T>.zero(span.first - rows.first, span.first - columns.first)
+  after = Form<T>.zero(rows.end() - span.end(), columns.end() - span.end())
+  Form.block_diagonal(before, Form.block_diagonal(stretch, after))
 }

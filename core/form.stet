@@ -440,6 +440,8 @@ fn Kind.transposed(self) -> Kind<T> {
 
 // Whether two forms have the same structure and the same numbers.
 pub fn Form.is_same(self, other: Form<T>) -> Bool {
+  claim if result and is_whole<T>() { is_like(self, other) }
+
   if @rows != other.rows or @columns != other.columns or @stored != other.stored { return false }
 
   match (@kind(), other.kind()) {
@@ -447,15 +449,32 @@ pub fn Form.is_same(self, other: Form<T>) -> Bool {
     (:identity(x), :identity(y)) | (:diagonal(x), :diagonal(y)) | (:dense(x), :dense(y)) =>
       x.is_same(y)
     (:low_rank(u, v), :low_rank(x, y)) => u.is_same(x) and v.is_same(y)
-    (:blocks(m), :blocks(n)) => are_same([m.a, m.b, m.c, m.d], [n.a, n.b, n.c, n.d])
-    (:kronecker(u, v), :kronecker(x, y)) => u.is_same(x) and v.is_same(y)
-    (:sum, :sum) => are_same(@terms(), other.terms())
-    (:product, :product) => are_same(@factors(), other.factors())
+    (:blocks(m), :blocks(n)) =>
+      m.a.is_same(n.a) and m.b.is_same(n.b) and m.c.is_same(n.c) and m.d.is_same(n.d)
+    (:kronecker(u, v), :kronecker(x, y)) if u.is_same(x) and v.is_same(y) => {
+      proof if is_whole<T>() { like_kroneckers(u, v, x, y) }
+      true
+    }
+    (:sum, :sum) => @has_same_list(other, true)
+    (:product, :product) => @has_same_list(other, false)
     else => false
   }
 }
 
+fn Form.has_same_list(self, other: Form<T>, is_sum: Bool) -> Bool {
+  proved require @rows == other.rows, @columns == other.columns
+  claim if result and is_whole<T>() { is_like(self, other) }
+
+  (xs, ys) = if is_sum { (@terms(), other.terms()) } else { (@factors(), other.factors()) }
+  if not are_same(xs, ys) { return false }
+
+  proof if is_whole<T>() { like_lists(self, other, xs, ys, is_sum) }
+  true
+}
+
 fn are_same<T: Scalar>(xs: [Form<T>], ys: [Form<T>]) -> Bool {
+  claim if result and is_whole<T>() { are_alike(xs, ys) }
+
   if xs.size != ys.size { return false }
   for i, x in xs {
     if not x.is_same(ys[i]) { return false }

@@ -325,6 +325,10 @@ pub simd fn Grid.has_zero(self) -> Bool {
 }
 
 pub fn Grid.is_same(self, other: Grid<T>) -> Bool {
+  claim if result and is_whole<T>() {
+    @rows == other.rows and @columns == other.columns and @has_entries((i, j) => other.entry(i, j))
+  }
+
   if @rows != other.rows or @columns != other.columns { return false }
   for i in 0..@rows {
     for j in 0..@columns {
@@ -358,6 +362,9 @@ pub fn Grid.row_range(self, first: Size, count: Size) -> Grid<T> {
 }
 
 pub fn Grid.column_range(self, first: Size, count: Size) -> Grid<T> {
+  claim result.rows == @rows and result.columns == count
+  claim result.has_entries((i, j) => @entry(i, first + j))
+
   @transposed().row_range(first, count).transposed()
 }
 

@@ -1,22 +1,39 @@
 // The identities for sums and multiples.
 
+part proofs/sums
+
 import ../scalar { Scalar }
-import ./apply { apply, expand, settle }
+import ./apply { apply, expand, is_times, settle }
 import ./budget { Budget, area }
 import ./cutting { cut }
 import ./fast/machine { Sign }
-import ./form { Blocks, Form }
-import ./grid { Grid }
+import ./form {
+  Blocks, Form, Kind, all_have_shape, by_first_factor, chain_entry, entry_is_inside,
+  kronecker_entry,
+}
+import ./grid { Grid, dot, is_whole, is_worked }
 import ./problems { TooLarge }
+import ./proofs/algebra { in_two_parts, one_term, place_in_run, run_of }
 
 // Adds or subtracts the caller's own matrices. Kronecker products that share a factor are merged
 // first, and only here, since a dry run couldn't compare numbers that it hasn't worked out.
 pub fn combine<T: Scalar>(a: Form<T>, sign: Sign, b: Form<T>, edit budget: Budget) -> Form<T>
     fails TooLarge {
+  require a.rows == b.rows, a.columns == b.columns
   claim if succeeds { result.stored <= old budget.limit }
+  claim if succeeds and is_worked<T>(old budget) { is_combined(result, a, sign, b) }
 
   var unmatched = a.terms(), rest = List<Form<T>>()
-  for term in b.terms() {
+  terms = b.terms()
+  for done, term in terms {
+    invariant if is_worked<T>(old budget) {
+      all_have_shape(unmatched, a.rows, a.columns) and add_up_to(rest, a, (i, j) => {
+        a.entry(i, j)
+          - unmatched.sum(each => each.entry(i, j))
+          + signum(sign) * terms.first_items(done).sum(each => each.entry(i, j))
+      })
+    }
+
     at = unmatched.find_where(other => shares_a_factor(other, term))
     rest.push(match at {
       some(i) => combine_unshared(unmatched.remove(i), sign, term, edit budget)
@@ -35,40 +52,95 @@ fn shares_a_factor<T: Scalar>(a: Form<T>, b: Form<T>) -> Bool {
 // P⊗T + P⊗U = P⊗(T + U), and P⊗T + Q⊗T = (P + Q)⊗T.
 fn combine_unshared<T: Scalar>(a: Form<T>, sign: Sign, b: Form<T>, edit budget: Budget) -> Form<T>
     fails TooLarge {
-  (:kronecker(p, t), :kronecker(q, u)) = (a.kind(), b.kind()) else panic("they share a factor")
-  if p.is_same(q) { return Form.kronecker(p, combine(t, sign, u, edit budget)) }
-  Form.kronecker(combine(p, sign, q, edit budget), t)
+  require a.rows == b.rows, a.columns == b.columns
+  claim if succeeds and is_worked<T>(old budget) { is_combined(result, a, sign, b) }
+
+  (:kronecker(p, t), :kronecker(q, u)) =
+    (a.kind(), b.kind()) else panic("they're Kronecker products")
+  is_pattern_shared = p.is_same(q)
+  if not is_pattern_shared and not t.is_same(u) { panic("they share a factor") }
+
+  spec given = (p, t)
+  (pattern, tile) = if is_pattern_shared {
+    (p, combine(t, sign, u, edit budget))
+  } else {
+    (combine(p, sign, q, edit budget), t)
+  }
+
+  proof if is_worked<T>(budget) {
+    share_a_factor(given.0, given.1, q, u, pattern, tile, 1, 1, signum(sign), is_pattern_shared)
+  }
+
+  Form.kronecker(pattern, tile)
 }
 
 // Merges the terms that an identity can, and keeps the rest as a list.
 pub fn add<T: Scalar>(a: Form<T>, b: Form<T>, edit budget: Budget) -> Form<T> fails TooLarge {
   require a.rows == b.rows, a.columns == b.columns
   claim if succeeds { result.stored <= old budget.limit }
+  claim if succeeds and is_worked<T>(old budget) { is_sum(result, a, b) }
 
   if b.is_zero() { return settle(a, edit budget) }
 
   var terms = a.terms()
-  for term in b.terms() {
-    var next = term, at = 0
-    while at < terms.size {
-      if merge(terms[at], next, edit budget) is some(merged) {
-        // What comes out may be of another kind, which merges with a term that was passed over.
-        _ = terms.remove(at)
-        next = merged
-        at = 0
-      } else {
-        at += 1
-      }
+  others = b.terms()
+  for at, term in others {
+    invariant if is_worked<T>(old budget) {
+      add_up_to(
+        terms,
+        a,
+        (i, j) => a.entry(i, j) + others.first_items(at).sum(each => each.entry(i, j)),
+      )
     }
 
-    terms.push(next)
+    add_term(edit terms, term, edit budget)
   }
 
   settle(Form.sum(a.rows, a.columns, terms), edit budget)
 }
 
+// Whether the terms have this form's shape, and that sum.
+spec fn add_up_to<T: Scalar>(terms: [Form<T>], form: Form<T>, entry: fn(Int, Int) -> Int) -> Bool {
+  all_have_shape(terms, form.rows, form.columns) and every i in 0..form.rows {
+    every j in 0..form.columns { terms.sum(term => term.entry(i, j)) == entry(i, j) }
+  }
+}
+
+fn add_term<T: Scalar>(edit terms: List<Form<T>>, term: Form<T>, edit budget: Budget)
+    fails TooLarge {
+  spec given = old terms
+  spec applies = is_worked<T>(old budget) and all_have_shape(given, term.rows, term.columns)
+
+  claim if succeeds and applies {
+    add_up_to(terms, term, (i, j) => given.sum(each => each.entry(i, j)) + term.entry(i, j))
+  }
+
+  var next = term, at = 0
+  while at < terms.size {
+    invariant if applies {
+      next.rows == term.rows and next.columns == term.columns and add_up_to(terms, term, (i, j) => {
+        given.sum(each => each.entry(i, j)) + term.entry(i, j) - next.entry(i, j)
+      })
+    }
+
+    if merge(terms[at], next, edit budget) is some(merged) {
+      // What comes out may be of another kind, which merges with a term that was passed over.
+      _ = terms.remove(at)
+      next = merged
+      at = 0
+    } else {
+      at += 1
+    }
+  }
+
+  terms.push(next)
+}
+
 // Returns the sum as one term, or none if no identity gives that.
 fn merge<T: Scalar>(a: Form<T>, b: Form<T>, edit budget: Budget) -> Form<T>? fails TooLarge {
+  require a.rows == b.rows, a.columns == b.columns
+  claim if succeeds and is_worked<T>(old budget) and result is some(sum) { is_sum(sum, a, b) }
+
   if a.as_batch() is some(x) and b.as_batch() is some(y) and x.plus(y, edit budget) is some(sum) {
     return Form.batch(sum)
   }
@@ -82,7 +154,9 @@ fn merge<T: Scalar>(a: Form<T>, b: Form<T>, edit budget: Budget) -> Form<T>? fai
     }
     (:low_rank(tall, wide), :low_rank(other_tall, other_wide)) => {
       if a.stored + b.stored > area(a.rows, a.columns) { return add_in_full(a, b, edit budget) }
-      Form.low_rank(tall.beside(other_tall, edit budget), wide.above(other_wide, edit budget))
+      (left, right) = (tall.beside(other_tall, edit budget), wide.above(other_wide, edit budget))
+      proof if is_worked<T>(budget) { ranks_add(tall, wide, other_tall, other_wide, left, right) }
+      Form.low_rank(left, right)
     }
     // A low-rank term stays outside the blocks, where it costs less to keep and to invert.
     (:blocks(m), :blocks(_) | :identity(_) | :diagonal(_)) => add_blocks(m, b, edit budget)
@@ -93,11 +167,22 @@ fn merge<T: Scalar>(a: Form<T>, b: Form<T>, edit budget: Budget) -> Form<T>? fai
   }
 }
 
-fn add_in_full<T: Scalar>(a: Form<T>, b: Form<T>, edit budget: Budget) -> Form<T> {
+fn add_in_full<T: Scalar>(a: Form<T>, b: Form<T>, edit budget: Budget) -> Form<T> fails TooLarge {
+  claim if succeeds and is_worked<T>(old budget) { is_sum(result, a, b) }
+
   Form.dense(expand(a, edit budget).plus(expand(b, edit budget), edit budget))
 }
 
-fn add_blocks<T: Scalar>(m: Blocks<T>, other: Form<T>, edit budget: Budget) -> Form<T>? {
+fn add_blocks<T: Scalar>(m: Blocks<T>, other: Form<T>, edit budget: Budget) -> Form<T>?
+    fails TooLarge {
+  claim if succeeds and is_worked<T>(old budget) and result is some(sum) {
+    sum.is_full(
+      other.rows,
+      other.columns,
+      (i, j) => Kind<T>.blocks(m).entry(i, j) + other.entry(i, j),
+    )
+  }
+
   n = try cut(other, m.a.rows, m.a.columns)
   Form.blocks(
     add(m.a, n.a, edit budget),
@@ -113,42 +198,107 @@ fn add_kronecker<T: Scalar>(
   other: Form<T>,
   edit budget: Budget,
 ) -> Form<T>? fails TooLarge {
+  require other.rows == pattern.rows * tile.rows > 0,
+    other.columns == pattern.columns * tile.columns > 0
+  claim if succeeds and is_worked<T>(old budget) and result is some(sum) {
+    sum.is_full(
+      other.rows,
+      other.columns,
+      (i, j) => kronecker_entry(pattern, tile, i, j) + other.entry(i, j),
+    )
+  }
+
   if other.kind() is :diagonal(entries) {
     if not is_diagonal(pattern) or not is_diagonal(tile) { return none }
     ones = Grid.column([T.from_int(1)]).repeated(other.rows)
-    own = apply(Form.kronecker(pattern, tile), ones, edit budget)
+    whole = Form.kronecker(pattern, tile)
+    own = apply(whole, ones, edit budget)
+    proof if is_worked<T>(budget) {
+      stays_diagonal(whole, pattern, tile)
+      diagonal_is_read(whole, ones, own)
+    }
+
     return Form.diagonal(own.plus(entries, edit budget))
   }
 
-  (other_pattern, other_tile) = try as_kronecker(other, pattern.rows, pattern.columns)
+  (other_pattern, other_tile) = try as_kronecker(other, pattern, tile)
 
   // Multiples of the identity are a shared factor too: xI⊗T + yI⊗U = I⊗(xT + yU).
   if (pattern.kind(), other_pattern.kind()) is (:identity(x), :identity(y)) {
     inner = add(scale(tile, x, edit budget), scale(other_tile, y, edit budget), edit budget)
-    return Form.kronecker(Form<T>.unit(pattern.rows), inner)
+    unit = Form<T>.unit(pattern.rows)
+    proof if is_worked<T>(budget) {
+      share_a_factor(
+        pattern,
+        tile,
+        other_pattern,
+        other_tile,
+        unit,
+        inner,
+        x.entry(0, 0),
+        y.entry(0, 0),
+        1,
+        true,
+      )
+    }
+
+    return Form.kronecker(unit, inner)
   }
 
   (:identity(x), :identity(y)) = (tile.kind(), other_tile.kind()) else return none
   outer = add(scale(pattern, x, edit budget), scale(other_pattern, y, edit budget), edit budget)
-  Form.kronecker(outer, Form<T>.unit(tile.rows))
+  unit = Form<T>.unit(tile.rows)
+  proof if is_worked<T>(budget) {
+    share_a_factor(
+      pattern,
+      tile,
+      other_pattern,
+      other_tile,
+      outer,
+      unit,
+      x.entry(0, 0),
+      y.entry(0, 0),
+      1,
+      false,
+    )
+  }
+
+  Form.kronecker(outer, unit)
 }
 
-// Returns a pattern of the given size and a tile, if the form is known to be their product.
-fn as_kronecker<T: Scalar>(form: Form<T>, rows: Size, columns: Size) -> (Form<T>, Form<T>)? {
+// Returns a pattern and a tile of the same shapes as these, if the form is known to be their
+// product.
+fn as_kronecker<T: Scalar>(form: Form<T>, p: Form<T>, t: Form<T>) -> (Form<T>, Form<T>)? {
+  require form.rows == p.rows * t.rows > 0, form.columns == p.columns * t.columns > 0
+  claim if result is some((pattern, tile)) and is_whole<T>() {
+    form.is_kronecker(pattern, tile)
+      and pattern.rows == p.rows
+      and pattern.columns == p.columns
+      and tile.rows == t.rows
+      and tile.columns == t.columns
+  }
+
   match form.kind() {
-    :kronecker(pattern, tile) if pattern.rows == rows and pattern.columns == columns =>
+    :kronecker(pattern, tile) if pattern.rows == p.rows and pattern.columns == p.columns =>
       (pattern, tile)
-    :identity(factor) if rows == columns => {
-      (Form<T>.unit(rows), Form.identity(form.rows / rows, factor))
+    :identity(factor) if p.is_square() => {
+      (pattern, tile) = (Form<T>.unit(p.rows), Form.identity(t.rows, factor))
+      proof if is_whole<T>() { identity_splits(form, pattern, tile, factor.entry(0, 0)) }
+      (pattern, tile)
     }
     else => none
   }
 }
 
 fn is_diagonal<T: Scalar>(form: Form<T>) -> Bool {
+  claim if result and is_whole<T>() { is_only_diagonal(form) }
+
   match form.kind() {
     :identity(_) | :diagonal(_) => true
-    :kronecker(pattern, tile) => is_diagonal(pattern) and is_diagonal(tile)
+    :kronecker(pattern, tile) if is_diagonal(pattern) and is_diagonal(tile) => {
+      proof if is_whole<T>() { stays_diagonal(form, pattern, tile) }
+      true
+    }
     else => false
   }
 }
@@ -156,7 +306,9 @@ fn is_diagonal<T: Scalar>(form: Form<T>) -> Bool {
 // Multiplies a form by the one number in `factor`.
 pub fn scale<T: Scalar>(form: Form<T>, factor: Grid<T>, edit budget: Budget) -> Form<T>
     fails TooLarge {
+  require factor.rows == 1, factor.columns == 1
   claim if succeeds { result.stored <= old budget.limit }
+  claim if succeeds and is_worked<T>(old budget) { is_multiple(result, factor.entry(0, 0), form) }
 
   if form.as_batch() is some(batch)
       and batch.columns_scaled(factor.repeated(form.rows), edit budget) is some(multiple) {
@@ -168,33 +320,111 @@ pub fn scale<T: Scalar>(form: Form<T>, factor: Grid<T>, edit budget: Budget) -> 
     :identity(grid) => Form.identity(form.rows, grid.scaled(factor, edit budget))
     :diagonal(grid) => Form.diagonal(grid.scaled(factor, edit budget))
     :dense(grid) => Form.dense(grid.scaled(factor, edit budget))
-    :low_rank(tall, wide) if form.rows <= form.columns => {
-      Form.low_rank(tall.scaled(factor, edit budget), wide)
-    }
-    :low_rank(tall, wide) => Form.low_rank(tall, wide.scaled(factor, edit budget))
+    :low_rank(tall, wide) => scale_low_rank(tall, wide, factor, edit budget)
     :blocks(m) => Form.blocks(
       scale(m.a, factor, edit budget),
       scale(m.b, factor, edit budget),
       scale(m.c, factor, edit budget),
       scale(m.d, factor, edit budget),
     )
-    :kronecker(pattern, tile) if pattern.stored <= tile.stored => {
-      Form.kronecker(scale(pattern, factor, edit budget), tile)
-    }
-    :kronecker(pattern, tile) => Form.kronecker(pattern, scale(tile, factor, edit budget))
-    :sum => {
-      Form.sum(form.rows, form.columns, form.terms().map(term => scale(term, factor, edit budget)))
-    }
-    :product => {
-      factors = form.factors()
-      at = factors.find_min_by(each => each.stored) else panic("a product has factors")
-      Form.product(factors[..at] + [scale(factors[at], factor, edit budget)] + factors[at + 1..])
-    }
+    :kronecker(pattern, tile) => scale_kronecker(pattern, tile, factor, edit budget)
+    :sum => scale_terms(form, factor, edit budget)
+    :product => scale_a_factor(form, factor, edit budget)
   }
 
   settle(scaled, edit budget)
 }
 
+// These scale the smallest part that will do.
+fn scale_low_rank<T: Scalar>(
+  u: Grid<T>,
+  v: Grid<T>,
+  factor: Grid<T>,
+  edit budget: Budget,
+) -> Form<T> fails TooLarge {
+  claim if succeeds and is_worked<T>(old budget) {
+    result.is_full(u.rows, v.columns, (i, j) => factor.entry(0, 0) * dot(u, v, i, j, u.columns))
+  }
+
+  is_tall = u.rows <= v.columns
+  tall = if is_tall { u.scaled(factor, edit budget) } else { u }
+  wide = if is_tall { v } else { v.scaled(factor, edit budget) }
+  form = Form.low_rank(tall, wide)
+  proof if is_worked<T>(budget) {
+    rank_is_scaled(factor.entry(0, 0), u, v, tall, wide, is_tall)
+  }
+
+  form
+}
+
+fn scale_kronecker<T: Scalar>(
+  p: Form<T>,
+  t: Form<T>,
+  factor: Grid<T>,
+  edit budget: Budget,
+) -> Form<T> fails TooLarge {
+  claim if succeeds and is_worked<T>(old budget) {
+    result.is_full(
+      p.rows * t.rows,
+      p.columns * t.columns,
+      (i, j) => factor.entry(0, 0) * kronecker_entry(p, t, i, j),
+    )
+  }
+
+  (pattern, tile) = if p.stored <= t.stored {
+    (scale(p, factor, edit budget), t)
+  } else {
+    (p, scale(t, factor, edit budget))
+  }
+
+  proof if is_worked<T>(budget) { kronecker_is_scaled(factor.entry(0, 0), p, t, pattern, tile) }
+  Form.kronecker(pattern, tile)
+}
+
+fn scale_a_factor<T: Scalar>(form: Form<T>, factor: Grid<T>, edit budget: Budget) -> Form<T>
+    fails TooLarge {
+  claim if succeeds and is_worked<T>(old budget) { is_multiple(result, factor.entry(0, 0), form) }
+
+  var factors = form.factors()
+  spec given = factors
+  at = factors.find_min_by(each => each.stored) else panic("a product has factors")
+  factors[at] = scale(factors[at], factor, edit budget)
+  proof if is_worked<T>(budget) {
+    prove every i in 0..form.rows {
+      every j in 0..form.columns {
+        chain_entry(factors, 0, factors.size, i, j) == factor.entry(0, 0) * form.entry(i, j)
+      }
+    } by {
+      chain_is_scaled(factor.entry(0, 0), given, factors, at, 0, i, j)
+    }
+  }
+
+  Form.product(factors)
+}
+
+fn scale_terms<T: Scalar>(form: Form<T>, factor: Grid<T>, edit budget: Budget) -> Form<T>
+    fails TooLarge {
+  claim if succeeds and is_worked<T>(old budget) { is_multiple(result, factor.entry(0, 0), form) }
+
+  terms = form.terms()
+  var scaled = List<Form<T>>()
+  for at, term in terms {
+    invariant if is_worked<T>(old budget) {
+      add_up_to(
+        scaled,
+        form,
+        (i, j) => factor.entry(0, 0) * terms.first_items(at).sum(each => each.entry(i, j)),
+      )
+    }
+
+    scaled.push(scale(term, factor, edit budget))
+  }
+
+  Form.sum(form.rows, form.columns, scaled)
+}
+
 pub fn negate<T: Scalar>(form: Form<T>, edit budget: Budget) -> Form<T> fails TooLarge {
+  claim if succeeds and is_worked<T>(old budget) { is_multiple(result, -1, form) }
+
   scale(form, Grid.column([T.from_int(-1)]), edit budget)
 }

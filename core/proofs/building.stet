@@ -169,3 +169,86 @@ proof fn zero_spreads<T: Scalar>(factors: [Form<T>], first: Int, at: Int, i: Int
     }
   }
 }
+
+pub proof fn entry_is_inside<T: Scalar>(pattern: Form<T>, tile: Form<T>, i: Int, j: Int) {
+  require 0 <= i < pattern.rows * tile.rows, 0 <= j < pattern.columns * tile.columns
+  claim 0 <= run_of(i, tile.rows) < pattern.rows and 0 <= place_in_run(i, tile.rows) < tile.rows
+  claim 0 <= run_of(j, tile.columns) < pattern.columns
+    and 0 <= place_in_run(j, tile.columns) < tile.columns
+  claim if tile.rows == tile.columns {
+    (i == j)
+      == (run_of(i, tile.rows) == run_of(j, tile.rows)
+        and place_in_run(i, tile.rows) == place_in_run(j, tile.rows))
+  }
+
+  quotient_bound(i, tile.rows, pattern.rows)
+  quotient_bound(j, tile.columns, pattern.columns)
+}
+
+pub spec fn is_like<T: Scalar>(a: Form<T>, b: Form<T>) -> Bool {
+  a.is_full(b.rows, b.columns, (i, j) => b.entry(i, j))
+}
+
+spec fn are_alike<T: Scalar>(xs: [Form<T>], ys: [Form<T>]) -> Bool {
+  xs.size == ys.size and every at in 0..xs.size { is_like(xs[at], ys[at]) }
+}
+
+proof fn like_terms<T: Scalar>(xs: [Form<T>], ys: [Form<T>], count: Int, i: Int, j: Int) {
+  require 0 <= count <= xs.size, xs.size == ys.size
+  require every at in 0..xs.size { xs[at].entry(i, j) == ys[at].entry(i, j) }
+  claim xs[..count].sum(term => term.entry(i, j)) == ys[..count].sum(term => term.entry(i, j))
+  decreases count
+
+  if count > 0 { like_terms(xs, ys, count - 1, i, j) }
+}
+
+proof fn like_factors<T: Scalar>(xs: [Form<T>], ys: [Form<T>], first: Int, i: Int, j: Int) {
+  require are_alike(xs, ys), 0 <= first < xs.size
+  require every at in 1..xs.size { xs[at - 1].columns == xs[at].rows }
+  require 0 <= i < xs[first].rows, 0 <= j < xs[xs.size - 1].columns
+  claim chain_entry(xs, first, xs.size, i, j) == chain_entry(ys, first, xs.size, i, j)
+  decreases xs.size - first
+
+  prove is_like(xs[first], ys[first])
+
+  if first + 1 < xs.size {
+    by_first_factor(xs, first, xs.size, i, j)
+    by_first_factor(ys, first, xs.size, i, j)
+    prove every k in 0..xs[first].columns {
+      xs[first].entry(i, k) == ys[first].entry(i, k)
+        and chain_entry(xs, first + 1, xs.size, k, j) == chain_entry(ys, first + 1, xs.size, k, j)
+    } by {
+      like_factors(xs, ys, first + 1, k, j)
+    }
+  }
+}
+
+proof fn like_lists<T: Scalar>(a: Form<T>, b: Form<T>, xs: [Form<T>], ys: [Form<T>], is_sum: Bool) {
+  require a.rows == b.rows, a.columns == b.columns, are_alike(xs, ys)
+  require if is_sum {
+    all_have_shape(xs, a.rows, a.columns)
+      and a.has_entries((i, j) => xs.sum(term => term.entry(i, j)))
+      and b.has_entries((i, j) => ys.sum(term => term.entry(i, j)))
+  } else {
+    is_chain(xs, a.rows, a.columns)
+      and a.has_entries((i, j) => chain_entry(xs, 0, xs.size, i, j))
+      and b.has_entries((i, j) => chain_entry(ys, 0, ys.size, i, j))
+  }
+
+  claim every i in 0..a.rows {
+    every j in 0..a.columns { a.entry(i, j) == b.entry(i, j) }
+  } by {
+    if is_sum { like_terms(xs, ys, xs.size, i, j) } else { like_factors(xs, ys, 0, i, j) }
+  }
+}
+
+proof fn like_kroneckers<T: Scalar>(u: Form<T>, v: Form<T>, x: Form<T>, y: Form<T>) {
+  require is_like(u, x), is_like(v, y)
+  claim every i in 0..u.rows * v.rows {
+    every j in 0..u.columns * v.columns {
+      kronecker_entry(u, v, i, j) == kronecker_entry(x, y, i, j)
+    }
+  } by {
+    entry_is_inside(u, v, i, j)
+  }
+}
