@@ -42,3 +42,16 @@ pub fn combined(
 
   a.plus(b.scaled(by, limit), limit).minus(c.transposed(), limit)
 }
+
+pub fn multiplied(a: Matrix<Integer>, b: Matrix<Integer>, limit: Size) -> Matrix<Integer>
+    fails BadShape | TooLarge {
+  claim if succeeds {
+    every i in 0..a.rows() {
+      every j in 0..b.columns() {
+        result.entry(i, j) == range_list(0, a.columns()).sum(k => a.entry(i, k) * b.entry(k, j))
+      }
+    }
+  }
+
+  a.times(b, limit)
+}

@@ -14,7 +14,7 @@ import ./core/form { Form, kronecker_entry }
 import ./core/grid { Grid, dot, integer_at, is_whole }
 import ./core/layout
 import ./core/problems
-import ./core/products { multiply }
+import ./core/products { multiply, rows_by_columns }
 import ./core/solving
 import ./core/sums
 import ./scalar { Field, Scalar }
@@ -197,9 +197,17 @@ pub fn Matrix.scaled(self, by: T, limit: Size) -> Matrix<T> fails TooLarge {
 
 pub fn Matrix.times(self, other: Matrix<T>, limit: Size) -> Matrix<T> fails BadShape | TooLarge {
   claim if succeeds { result.stored() <= limit }
+  claim if succeeds and is_whole<T>() {
+    result.is_full(
+      @rows(),
+      other.columns(),
+      (i, j) => range_list(0, @columns()).sum(k => @entry(i, k) * other.entry(k, j)),
+    )
+  }
 
   @check_meets(other)
   var budget = Budget.new(:product, limit)
+  proof rows_by_columns(@form, other.form)
   Matrix { form: multiply(@form, other.form, edit budget) }
 }
 

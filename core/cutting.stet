@@ -21,16 +21,7 @@ fn Span.split(self, cut: Size) -> (Span, Span) {
 // Returns four blocks, of which the first has the given size. Returns none if a cut goes through a
 // form that can't be cut, such as a Kronecker product.
 pub fn cut<T: Scalar>(form: Form<T>, rows: Size, columns: Size) -> Blocks<T>? {
-  claim if result is some(m) and is_whole<T>() {
-    m.a.is_full(rows, columns, (i, j) => form.entry(i, j))
-      and m.b.is_full(rows, form.columns - columns, (i, j) => form.entry(i, columns + j))
-      and m.c.is_full(form.rows - rows, columns, (i, j) => form.entry(rows + i, j))
-      and m.d.is_full(
-        form.rows - rows,
-        form.columns - columns,
-        (i, j) => form.entry(rows + i, columns + j),
-      )
-  }
+  claim if result is some(m) and is_whole<T>() { is_cut(m, form, rows, columns) }
 
   top = Span { first: 0, count: rows }
   bottom = Span { first: rows, count: form.rows - rows }
@@ -42,6 +33,17 @@ pub fn cut<T: Scalar>(form: Form<T>, rows: Size, columns: Size) -> Blocks<T>? {
     c: try piece(form, bottom, left),
     d: try piece(form, bottom, right),
   }
+}
+
+pub spec fn is_cut<T: Scalar>(m: Blocks<T>, form: Form<T>, rows: Int, columns: Int) -> Bool {
+  m.a.is_full(rows, columns, (i, j) => form.entry(i, j))
+    and m.b.is_full(rows, form.columns - columns, (i, j) => form.entry(i, columns + j))
+    and m.c.is_full(form.rows - rows, columns, (i, j) => form.entry(rows + i, j))
+    and m.d.is_full(
+      form.rows - rows,
+      form.columns - columns,
+      (i, j) => form.entry(rows + i, columns + j),
+    )
 }
 
 spec fn is_piece<T: Scalar>(part: Form<T>, form: Form<T>, rows: Span, columns: Span) -> Bool {

@@ -1,95 +1,199 @@
 // The identities for the product of two forms.
 
+part proofs/products
+
 import ../scalar { Scalar }
-import ./apply { apply, expand, settle }
+import ./apply { apply, expand, is_times, settle }
 import ./batch { Batch }
 import ./budget { Budget, area }
-import ./cutting { cut }
-import ./form { Blocks, Form }
-import ./grid { Grid }
+import ./cutting { cut, is_cut }
+import ./form {
+  Blocks, Form, Kind, by_first_factor, chain_entry, chains_join, entry_is_inside, is_chain,
+  kronecker_entry, products_join, same_product,
+}
+import ./grid { Grid, dot, is_whole, is_worked }
 import ./problems { TooLarge }
+import ./proofs/algebra {
+  distributes, in_two_parts, mixed_product, one_term, place_in_run, run_of, same_factors,
+  through_a_product,
+}
 import ./sums { add, scale }
 
 // Merges the factors that an identity can, and keeps the rest as a list.
 pub fn multiply<T: Scalar>(a: Form<T>, b: Form<T>, edit budget: Budget) -> Form<T> fails TooLarge {
   require a.columns == b.rows
   claim if succeeds { result.stored <= old budget.limit }
+  claim if succeeds and is_worked<T>(old budget) { is_product_of(result, a, b) }
 
-  if a.is_zero() or b.is_zero() { return Form.zero(a.rows, b.columns) }
+  if a.is_zero() or b.is_zero() {
+    proof by_zero(a, b)
+    return Form.zero(a.rows, b.columns)
+  }
 
   if not a.is_product() and not b.is_product() {
+    proof by_pair(a, b)
     return settle(merge(a, b, edit budget) else Form.product([a, b]), edit budget)
   }
 
   var factors = a.factors()
-  for factor in b.factors() {
-    var next = factor
-    while factors.last() is some(last) and merge(last, next, edit budget) is some(merged) {
-      next = settle(merged, edit budget)
-      _ = factors.pop()
+  spec given = factors
+  others = b.factors()
+  proof is_own_product(factors)
+  for at, factor in others {
+    invariant if is_worked<T>(old budget) { same_product(factors, given + others[..at]) }
+
+    proof if is_worked<T>(budget) {
+      one_more(factors, given + others[..at], factor)
+      is_own_product(factors + [factor])
+      prove identical(given + others[..at] + [factor], given + others[..at + 1])
     }
 
-    factors.push(next)
+    spec before = factors
+    add_factor(edit factors, factor, edit budget)
+    proof if is_worked<T>(budget) {
+      same_in_turn(factors, before + [factor], given + others[..at + 1])
+    }
+  }
+
+  proof if is_worked<T>(budget) {
+    prove identical(others[..others.size], others)
+    by_chains(a, b, given, others, factors)
   }
 
   settle(Form.product(factors), edit budget)
 }
 
+fn add_factor<T: Scalar>(edit factors: List<Form<T>>, factor: Form<T>, edit budget: Budget)
+    fails TooLarge {
+  spec whole = old factors + [factor]
+  spec applies = is_worked<T>(old budget) and same_product(whole, whole)
+
+  claim if succeeds and applies { same_product(factors, whole) }
+
+  var next = factor
+  while factors.last() is some(last) and merge(last, next, edit budget) is some(merged) {
+    invariant if applies { same_product(factors + [next], whole) }
+
+    spec (chain, left, right) = (factors + [next], last, next)
+    next = settle(merged, edit budget)
+    _ = factors.pop()
+    proof if applies {
+      prove identical(chain, factors + [left, right])
+      merging_keeps(factors, left, right, next, whole)
+    }
+  }
+
+  spec chain = factors + [next]
+  factors.push(next)
+  prove identical(factors, chain)
+}
+
 // Returns the product as one factor, or none if no identity gives that. Each rule is written for
 // one side, and serves the other by way of transposes.
 fn merge<T: Scalar>(a: Form<T>, b: Form<T>, edit budget: Budget) -> Form<T>? fails TooLarge {
+  require a.columns == b.rows
+  claim if succeeds and is_worked<T>(old budget) and result is some(product) {
+    is_product_of(product, a, b)
+  }
+
   if times_batch(a, b, edit budget) is some(product) { return Form.batch(product) }
 
   match (a.kind(), b.kind()) {
-    (:zero, _) | (_, :zero) => Form<T>.zero(a.rows, b.columns)
-    (:identity(factor), _) => scale(b, factor, edit budget)
+    (:zero, _) | (_, :zero) => {
+      proof if is_worked<T>(budget) { by_zero(a, b) }
+      Form<T>.zero(a.rows, b.columns)
+    }
+    (:identity(factor), _) => {
+      proof if is_worked<T>(budget) { by_diagonal(a, b, _ => factor.entry(0, 0)) }
+      scale(b, factor, edit budget)
+    }
     (:low_rank(left, _), :low_rank(right, _)) if left.columns < right.columns => {
       merge_mirrored(a, b, edit budget)
     }
     (_, :identity(_)) => merge_mirrored(a, b, edit budget)
-    (_, :low_rank(tall, wide)) => Form.low_rank(apply(a, tall, edit budget), wide)
+    (_, :low_rank(tall, wide)) => {
+      image = apply(a, tall, edit budget)
+      proof if is_worked<T>(budget) { by_low_rank(a, b, tall, wide, image) }
+      Form.low_rank(image, wide)
+    }
     (:low_rank(_, _), _) => merge_mirrored(a, b, edit budget)
-    (_, :dense(grid)) => times_dense(a, grid, edit budget)
+    (_, :dense(grid)) => {
+      proof if is_worked<T>(budget) { by_dense(a, b, grid) }
+      times_dense(a, grid, edit budget)
+    }
     (:dense(_), _) => merge_mirrored(a, b, edit budget)
-    (:diagonal(x), :diagonal(y)) => Form.diagonal(x.rows_scaled(y, edit budget))
+    (:diagonal(x), :diagonal(y)) => {
+      proof if is_worked<T>(budget) { by_diagonal(a, b, i => x.entry(i, 0)) }
+      Form.diagonal(x.rows_scaled(y, edit budget))
+    }
     (:kronecker(p, t), :kronecker(q, u)) if p.columns == q.rows => {
-      Form.kronecker(multiply(p, q, edit budget), multiply(t, u, edit budget))
+      (pattern, tile) = (multiply(p, q, edit budget), multiply(t, u, edit budget))
+      proof if is_worked<T>(budget) { by_kroneckers(a, b, p, t, q, u, pattern, tile) }
+      Form.kronecker(pattern, tile)
     }
-    (:blocks(m), :blocks(n)) => {
-      times_blocks(m, try cut(b, m.a.columns, n.a.columns), edit budget)
-    }
-    (:blocks(m), :diagonal(_)) => times_blocks(m, try cut(b, m.a.columns, m.a.columns), edit budget)
+    (:blocks(_), :blocks(n)) => times_blocks(a, b, n.a.columns, edit budget)
+    (:blocks(m), :diagonal(_)) => times_blocks(a, b, m.a.columns, edit budget)
     (:diagonal(_), :blocks(_)) => merge_mirrored(a, b, edit budget)
     else => {
       update = a.as_update() else {
         return if b.as_update() is none { none } else { merge_mirrored(a, b, edit budget) }
       }
 
-      correction = multiply(Form.low_rank(update.tall, update.wide), b, edit budget)
+      term = Form.low_rank(update.tall, update.wide)
+      proof if is_worked<T>(budget) { by_terms(a, update.base, term, b) }
+      correction = multiply(term, b, edit budget)
       add(multiply(update.base, b, edit budget), correction, edit budget)
     }
   }
 }
 
-fn merge_mirrored<T: Scalar>(a: Form<T>, b: Form<T>, edit budget: Budget) -> Form<T>? {
+fn merge_mirrored<T: Scalar>(a: Form<T>, b: Form<T>, edit budget: Budget) -> Form<T>?
+    fails TooLarge {
+  require a.columns == b.rows
+  claim if succeeds and is_worked<T>(old budget) and result is some(product) {
+    is_product_of(product, a, b)
+  }
+
+  proof by_mirror(a, b)
   merge(b.transposed(), a.transposed(), edit budget)?.transposed()
 }
 
 // The product is only worked out if it's no larger than its factors. A tall matrix times a wide one
 // is kept as a low-rank matrix instead.
-fn times_dense<T: Scalar>(a: Form<T>, grid: Grid<T>, edit budget: Budget) -> Form<T>? {
+fn times_dense<T: Scalar>(a: Form<T>, grid: Grid<T>, edit budget: Budget) -> Form<T>?
+    fails TooLarge {
+  claim if succeeds and is_worked<T>(old budget) and result is some(product) {
+    product.is_full(a.rows, grid.columns, (i, j) => a.image(grid, i, j))
+  }
+
   stored = a.stored + grid.size()
   if area(a.rows, grid.columns) <= stored { return Form.dense(apply(a, grid, edit budget)) }
-  if area(a.rows, a.columns) <= stored { Form.low_rank(expand(a, edit budget), grid) } else { none }
+  if area(a.rows, a.columns) > stored { return none }
+
+  tall = expand(a, edit budget)
+  proof if is_worked<T>(budget) { by_expanded(a, tall, grid) }
+  Form.low_rank(tall, grid)
 }
 
-fn times_batch<T: Scalar>(a: Form<T>, b: Form<T>, edit budget: Budget) -> Batch<T>? {
+fn times_batch<T: Scalar>(a: Form<T>, b: Form<T>, edit budget: Budget) -> Batch<T>? fails TooLarge {
+  claim if succeeds and is_whole<T>() { result is none }
+
   batch = try a.as_batch()
   if b.kind() is :diagonal(entries) { return batch.columns_scaled(entries, edit budget) }
   batch.times(try b.as_batch(), edit budget)
 }
 
-fn times_blocks<T: Scalar>(m: Blocks<T>, n: Blocks<T>, edit budget: Budget) -> Form<T> {
+// Cuts b to meet a's blocks, with that many columns on its left.
+fn times_blocks<T: Scalar>(a: Form<T>, b: Form<T>, columns: Size, edit budget: Budget) -> Form<T>?
+    fails TooLarge {
+  require a.columns == b.rows
+  claim if succeeds and is_worked<T>(old budget) and result is some(product) {
+    is_product_of(product, a, b)
+  }
+
+  :blocks(m) = a.kind() else panic("it has blocks")
+  n = try cut(b, m.a.columns, columns)
+  proof if is_worked<T>(budget) { by_blocks(a, b, m, n) }
   Form.blocks(
     add(multiply(m.a, n.a, edit budget), multiply(m.b, n.c, edit budget), edit budget),
     add(multiply(m.a, n.b, edit budget), multiply(m.b, n.d, edit budget), edit budget),

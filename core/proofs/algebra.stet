@@ -170,3 +170,50 @@ pub proof fn by_one_factor_first(
     same_factors(m, p, halfway, c => range_list(0, n).sum(d => t(d) * v(c * n + d)))
   }
 }
+
+// A row of a Kronecker product, times a column of another.
+pub proof fn mixed_product(
+  m: Int,
+  n: Int,
+  p: fn(Int) -> Int,
+  t: fn(Int) -> Int,
+  q: fn(Int) -> Int,
+  u: fn(Int) -> Int,
+  row: fn(Int) -> Int,
+  column: fn(Int) -> Int,
+) {
+  require m >= 0, n > 0, every k in 0..m * n { row(k) == p(run_of(k, n)) * t(place_in_run(k, n)) }
+  require every k in 0..m * n { column(k) == q(run_of(k, n)) * u(place_in_run(k, n)) }
+  claim range_list(0, m * n).sum(k => row(k) * column(k))
+    == range_list(0, m).sum(c => p(c) * q(c)) * range_list(0, n).sum(d => t(d) * u(d))
+
+  inner = range_list(0, n).sum(d => t(d) * u(d))
+  prove every c in 0..m {
+    q(c) * inner == range_list(0, n).sum(d => t(d) * column(c * n + d))
+  } by {
+    prove every d in 0..n { column(c * n + d) == q(c) * u(d) } by {
+      index_splits(c, d, n)
+      prove c * n + d < m * n
+    }
+
+    sum_scaled(range_list(0, n), q(c), d => t(d) * u(d), d => t(d) * column(c * n + d))
+  }
+
+  by_one_factor_first(m, n, p, t, column, row, c => q(c) * inner, false)
+  sum_scaled(range_list(0, m), inner, c => p(c) * q(c), c => p(c) * (q(c) * inner))
+}
+
+pub proof fn distributes(
+  count: Int,
+  sum: fn(Int) -> Int,
+  x: fn(Int) -> Int,
+  y: fn(Int) -> Int,
+  z: fn(Int) -> Int,
+) {
+  require count >= 0, every k in 0..count { sum(k) == x(k) + y(k) }
+  claim range_list(0, count).sum(k => sum(k) * z(k))
+    == range_list(0, count).sum(k => x(k) * z(k)) + range_list(0, count).sum(k => y(k) * z(k))
+  decreases count
+
+  if count > 0 { distributes(count - 1, sum, x, y, z) }
+}
