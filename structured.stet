@@ -11,10 +11,10 @@ import ./core/budget { Budget, area }
 import ./core/chain { cheapest_grouping, multiply_grouped }
 import ./core/determinant as determinants
 import ./core/form { Form, kronecker_entry }
-import ./core/grid { Grid, dot, integer_at, is_whole }
+import ./core/grid { Grid, dot, integer_at, is_whole, is_worked }
 import ./core/layout
 import ./core/problems
-import ./core/products { multiply, rows_by_columns }
+import ./core/products { is_run, multiply, rows_by_columns }
 import ./core/solving
 import ./core/sums
 import ./scalar { Field, Scalar }
@@ -214,6 +214,7 @@ pub fn Matrix.times(self, other: Matrix<T>, limit: Size) -> Matrix<T> fails BadS
 // Multiplies a chain of matrices, grouped in the order that takes the fewest operations.
 pub fn Matrix.product(chain: [Matrix<T>], limit: Size) -> Matrix<T> fails BadShape | TooLarge {
   claim if succeeds { result.stored() <= limit }
+  claim if succeeds and is_whole<T>() { is_run(result.form, forms_of(chain), 0, chain.size) }
 
   var budget = Budget.new(:product, limit)
   Matrix { form: multiply_chain(chain, edit budget) }
@@ -363,7 +364,11 @@ fn estimate<T: Scalar, E>(
   Estimate { operations: budget.operations, largest: budget.largest, outline: form.outline() }
 }
 
-fn multiply_chain<T: Scalar>(chain: [Matrix<T>], edit budget: Budget) -> Form<T> {
+fn multiply_chain<T: Scalar>(chain: [Matrix<T>], edit budget: Budget) -> Form<T>
+    fails BadShape | TooLarge {
+  claim if succeeds and is_worked<T>(old budget) { is_run(result, forms_of(chain), 0, chain.size) }
+  claim if succeeds { result.stored <= old budget.limit }
+
   factors = factors_of(chain)
   product = multiply_grouped(factors, cheapest_grouping(factors, budget), edit budget)
 

@@ -9,8 +9,9 @@ part proofs/chain
 import ../scalar { Scalar }
 import ./budget { Budget }
 import ./form { Form }
+import ./grid { is_worked }
 import ./problems { TooLarge }
-import ./products { multiply }
+import ./products { is_run, multiply, runs_join }
 import ./signature { Mark, add_signature }
 
 pub type Grouping = factor(Size) | pair(Frozen<Grouping>, Frozen<Grouping>)
@@ -70,12 +71,21 @@ spec fn joined(outcomes: Outcomes, left: Price, right: Price) -> Price {
 
 // Whether it has each factor from `first` to `last` once, in order.
 spec fn spans(grouping: Grouping, first: Int, last: Int) -> Bool {
-  claim if result { first <= last and end_of(grouping) == last }
+  claim if result {
+    first <= last and start_of(grouping) == first and end_of(grouping) == last
+  }
 
   match grouping {
     :factor(at) => first == at and at == last
     :pair(left, right) => spans(left.value, first, end_of(left.value))
       and spans(right.value, end_of(left.value) + 1, last)
+  }
+}
+
+spec fn start_of(grouping: Grouping) -> Int {
+  match grouping {
+    :factor(at) => at
+    :pair(left, _) => start_of(left.value)
   }
 }
 
@@ -313,11 +323,22 @@ pub fn multiply_grouped<T: Scalar>(
   grouping: Grouping,
   edit budget: Budget,
 ) -> Form<T> fails TooLarge {
+  spec first = start_of(grouping)
+  spec last = end_of(grouping)
+  spec applies = is_worked<T>(old budget) and spans(grouping, first, last)
+
+  claim if succeeds and applies { is_run(result, factors, first, last + 1) }
+
   match grouping {
     :factor(at) => factors[at]
     :pair(left, right) => {
       a = multiply_grouped(factors, left.value, edit budget)
-      multiply(a, multiply_grouped(factors, right.value, edit budget), edit budget)
+      b = multiply_grouped(factors, right.value, edit budget)
+      proof if applies and a.columns == b.rows {
+        runs_join(a, b, factors, first, start_of(right.value), last + 1)
+      }
+
+      multiply(a, b, edit budget)
     }
   }
 }

@@ -342,3 +342,84 @@ proof fn by_chains<T: Scalar>(
     )
   }
 }
+
+// A chain's product is the same wherever it's split.
+proof fn splits_at<T: Scalar>(
+  factors: [Form<T>],
+  first: Int,
+  middle: Int,
+  end: Int,
+  i: Int,
+  j: Int,
+) {
+  require 0 <= first < middle < end <= factors.size
+  claim chain_entry(factors, first, end, i, j) == range_list(0, factors[middle - 1].columns)
+    .sum(l => chain_entry(factors, first, middle, i, l) * chain_entry(factors, middle, end, l, j))
+  decreases middle - first
+
+  (head, n) = (factors[first], factors[middle - 1].columns)
+  by_first_factor(factors, first, end, i, j)
+  if first + 1 == middle {
+    prove every k in 0..n {
+      chain_entry(factors, first, middle, i, k) == head.entry(i, k)
+    }
+  } else {
+    prove every k in 0..head.columns {
+      chain_entry(factors, first + 1, end, k, j) == range_list(0, n).sum(
+        l => chain_entry(factors, first + 1, middle, k, l) * chain_entry(factors, middle, end, l, j)
+      )
+    } by {
+      splits_at(factors, first + 1, middle, end, k, j)
+    }
+
+    prove every l in 0..n {
+      chain_entry(factors, first, middle, i, l) == range_list(0, head.columns)
+        .sum(k => head.entry(i, k) * chain_entry(factors, first + 1, middle, k, l))
+    } by {
+      by_first_factor(factors, first, middle, i, l)
+    }
+
+    through_a_product(
+      head.columns,
+      n,
+      k => head.entry(i, k),
+      (k, l) => chain_entry(factors, first + 1, middle, k, l),
+      l => chain_entry(factors, middle, end, l, j),
+      l => chain_entry(factors, first, middle, i, l),
+      k => chain_entry(factors, first + 1, end, k, j),
+    )
+  }
+}
+
+pub spec fn is_run<T: Scalar>(product: Form<T>, factors: [Form<T>], first: Int, end: Int) -> Bool {
+  0 <= first < end <= factors.size
+    and product.is_full(
+      factors[first].rows,
+      factors[end - 1].columns,
+      (i, j) => chain_entry(factors, first, end, i, j),
+    )
+}
+
+pub proof fn runs_join<T: Scalar>(
+  a: Form<T>,
+  b: Form<T>,
+  factors: [Form<T>],
+  first: Int,
+  middle: Int,
+  end: Int,
+) {
+  require is_run(a, factors, first, middle), is_run(b, factors, middle, end), a.columns == b.rows
+  claim every i in 0..a.rows {
+    every j in 0..b.columns {
+      product_entry(a, b, i, j) == chain_entry(factors, first, end, i, j)
+    }
+  } by {
+    unfold product_entry(a, b, i, j)
+    splits_at(factors, first, middle, end, i, j)
+    sum_same(
+      range_list(0, a.columns),
+      k => a.entry(i, k) * b.entry(k, j),
+      l => chain_entry(factors, first, middle, i, l) * chain_entry(factors, middle, end, l, j),
+    )
+  }
+}
