@@ -90,11 +90,17 @@ pub fn Matrix.low_rank(take us: List<List<T>>, take vs: List<List<T>>) -> Matrix
 
 // A matrix of matrices, from its rows of blocks.
 pub fn Matrix.blocks(rows: [List<Matrix<T>>]) -> Matrix<T> fails BadShape {
+  claim if succeeds and rows.size > 0 and rows[0].size > 0 {
+    layout.is_table(result.form, rows.map(row => forms_of(row)), 0, rows[0].size)
+  }
+
   Matrix { form: layout.block_rows(rows.map(row => forms_of(row))) }
 }
 
 // The blocks down the diagonal, with zeros elsewhere. They needn't be square.
 pub fn Matrix.block_diagonal(blocks: [Matrix<T>]) -> Matrix<T> fails BadShape {
+  claim if succeeds and is_whole<T>() { layout.is_block_diagonal(result.form, forms_of(blocks)) }
+
   Matrix { form: layout.block_diagonal(forms_of(blocks)) }
 }
 

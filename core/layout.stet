@@ -1,24 +1,43 @@
 // Arranging forms as blocks.
 
+part proofs/layout
+
 import ../scalar { Scalar }
 import ./batch { Batch, should_batch }
-import ./form { Form }
+import ./form { Blocks, Form, Kind }
+import ./grid { is_whole }
 import ./problems { BadShape }
 
 pub fn block_diagonal<T: Scalar>(blocks: [Form<T>]) -> Form<T> fails BadShape {
+  claim if succeeds and is_whole<T>() { is_block_diagonal(result, blocks) }
+
   check_size(blocks.sum(block => i128(block.rows)), blocks.sum(block => i128(block.columns)))
   diagonal_tree(blocks)
 }
 
 fn diagonal_tree<T: Scalar>(blocks: [Form<T>]) -> Form<T> {
+  claim if is_whole<T>() { is_block_diagonal(result, blocks) }
+
   if blocks.size <= 1 { return blocks.first() else Form.zero(0, 0) }
   if as_batch(blocks) is some(batch) { return Form.batch(batch) }
 
   half = blocks.size / 2
-  Form.block_diagonal(diagonal_tree(blocks[..half]), diagonal_tree(blocks[half..]))
+  form = Form.block_diagonal(diagonal_tree(blocks[..half]), diagonal_tree(blocks[half..]))
+  proof if is_whole<T>() {
+    sizes_split(blocks, half)
+    prove every i in 0..form.rows {
+      every j in 0..form.columns { form.entry(i, j) == diagonal_entry(blocks, i, j) }
+    } by {
+      diagonal_splits(blocks, half, i, j)
+    }
+  }
+
+  form
 }
 
 fn as_batch<T: Scalar>(blocks: [Form<T>]) -> Batch<T>? {
+  claim if is_whole<T>() { result is none }
+
   size = blocks[0].rows
   if not should_batch<T>(size, blocks.size) { return none }
   if blocks.any(block => block.rows != size or block.columns != size) { return none }
@@ -28,13 +47,23 @@ fn as_batch<T: Scalar>(blocks: [Form<T>]) -> Batch<T>? {
 }
 
 pub fn block_rows<T: Scalar>(rows: [List<Form<T>>]) -> Form<T> fails BadShape {
+  claim if succeeds and rows.size > 0 and rows[0].size > 0 {
+    is_table(result, rows, 0, rows[0].size)
+  }
+
   top = rows.first() else return Form.zero(0, 0)
   for i, row in rows {
+    invariant every r in 0..i { fits(rows[r], top) }
+
     if row.size != top.size {
       fail BadShape { reason: "row {i} has {row.size} blocks, and row 0 has {top.size}" }
     }
 
     for j, block in row {
+      invariant every c in 0..j {
+        row[c].rows == row[0].rows and row[c].columns == top[c].columns
+      }
+
       if block.rows != row[0].rows or block.columns != top[j].columns {
         needed = "{row[0].rows}x{top[j].columns}"
         fail BadShape { reason: "block {j} of row {i} is {block.shape()}, and has to be {needed}" }
@@ -50,18 +79,27 @@ pub fn block_rows<T: Scalar>(rows: [List<Form<T>>]) -> Form<T> fails BadShape {
 // Arranges the blocks from `first` up to `end` of each row. Rows and columns are halved alike, so
 // blocks on the diagonal stay there.
 fn tree<T: Scalar>(rows: [List<Form<T>>], first: Size, end: Size) -> Form<T> {
-  if first == end { return Form.zero(rows.sum(row => row[0].rows), 0) }
+  spec applies = are_regular(rows) and first <= end <= rows[0].size
+
+  claim if applies { is_table(result, rows, first, end) }
+
+  if first == end {
+    proof heights_add_up(rows)
+    return Form.zero(rows.sum(row => row[0].rows), 0)
+  }
+
   if rows.size == 1 and end - first == 1 { return rows[0][first] }
 
   half = (rows.size + 1) / 2
   middle = (first + end + 1) / 2
   a = tree(rows[..half], first, middle)
   b = tree(rows[..half], middle, end)
-  if rows.size == 1 {
-    return Form.blocks(a, b, Form.zero(0, a.columns), Form.zero(0, b.columns))
-  }
-
-  Form.blocks(a, b, tree(rows[half..], first, middle), tree(rows[half..], middle, end))
+  c = if rows.size == 1 { Form<T>.zero(0, a.columns) } else { tree(rows[half..], first, middle) }
+  d = if rows.size == 1 { Form<T>.zero(0, b.columns) } else { tree(rows[half..], middle, end) }
+  spec m = Blocks { a, b, c, d }
+  form = Form.blocks(a, b, c, d)
+  proof if applies { by_quarters(form, m, rows, half, first, middle, end) }
+  form
 }
 
 pub fn check_size(rows: i128, columns: i128) fails BadShape {
