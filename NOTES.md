@@ -1,7 +1,7 @@
 # Notes
 
 ## Open questions about the spec
-- **What does the size limit count?** We count numbers: those in each matrix or working array that a call makes, the result included. It isn't a limit on their total, nor on the digits of an exact number.
+- **What does the size limit count?** We count numbers: those in each matrix or working array that a call makes, the result included. The partial sums of one long product count as one array. It isn't a limit on the arrays' total, nor on the digits of an exact number.
 - **What is a cost?** We count additions, subtractions, multiplications and divisions of scalars, as one each. A chain's cost is that of building its product, and not of using it afterward.
 - **May the processor's work differ from the count?** For floats and modular numbers, we count the method's operations, and let the vector code carry them out in its own way. It pads short vectors, finds many modular reciprocals from one, and works some quotients out again where that's quicker than storing them.
 - **Is an integer an "exact scalar"?** We let integers be added, multiplied, transposed and applied. Inverses, solutions and determinants need a scalar that can divide, such as a fraction.

@@ -76,7 +76,12 @@ To time your own machine, `stet build` bench/main.stet or bench/unusual.stet.
 
 ## What's proved, and what's only tested
 **Proved,** for calls that return:
-- With `big.Integer`, `apply` gives the full matrix's product, `to_rows` gives its entries and `transposed` its transpose, for any nesting of the forms. core/form_entries.stet says what each form's entries are. Other scalars run the same code, apart from the vector code, but are only tested.
+- With `big.Integer`, every structured identity short of dividing gives what full matrices would, for any nesting of the forms:
+  - The constructors give the entries that were asked for, and `to_rows` reads them back. A `blocks` with no blocks is left out.
+  - `plus`, `minus`, `scaled`, `transposed`, `times` and `apply` give the textbook's entries.
+  - `product` gives the whole chain's product, however it's grouped.
+
+  core/form_entries.stet says what each form's entries are. Other scalars run the same code, apart from the vector code, but are only tested. These proofs don't say that a call succeeds.
 - `product` picks a grouping of the whole chain, and no grouping that fits the limit has a lower estimated cost. Planning only fails if every grouping is blocked. The proof stops at the planner's table of what each product of two structures costs, which is filled by dry runs.
 - `stored()` is the number of entries in the parts that a matrix is made of, and those parts' shapes fit together. It doesn't count the spare lanes of packed blocks, or the rest of an array that a part is a view of.
 - `to_rows` fails if the full matrix has more entries than the limit, `apply` if its vector or its answer does, and `solve` if its vector does. So does the function that the general code makes its arrays with, in any call, a determinant included. That no other code makes an array is only a convention.
@@ -88,7 +93,7 @@ To time your own machine, `stet build` bench/main.stet or bench/unusual.stet.
 - Each array that the vector code fills is within the limit. It's only let in if there's room, and would panic if that test were wrong, so tests/room.tests makes calls on both sides of each threshold. Copies of a part of an array, and a few hundred numbers on the stack, aren't checked.
 
 **Only tested:**
-- Exact sums, products, inverses, solutions and determinants equal those of full matrices, and a matrix is called singular only if it is. Random nested matrices are compared with a textbook model.
+- Exact inverses, solutions and determinants equal those of full matrices, as do the sums and products of fractions and modular numbers, and a matrix is called singular only if it is. Random nested matrices are compared with a textbook model.
 - The vector code gives the general code's answers to the last bit, with the same estimates and refusals (tests/fast.tests).
 - A product's cost depends only on the structures of its two sides, and the smallest result wins a tie. Chains of up to six are compared with every grouping.
 - Estimates equal the arithmetic that's then done, with a float's probes and refinement. Scalars that tally their work count it, so they run the general code.

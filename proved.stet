@@ -55,3 +55,39 @@ pub fn multiplied(a: Matrix<Integer>, b: Matrix<Integer>, limit: Size) -> Matrix
 
   a.times(b, limit)
 }
+
+pub fn chained(chain: [Matrix<Integer>], limit: Size) -> Matrix<Integer> fails BadShape | TooLarge {
+  claim if succeeds {
+    result.rows() == chain[0].rows() and result.columns() == chain[chain.size - 1].columns()
+  }
+
+  Matrix.product(chain, limit)
+}
+
+pub fn side_by_side(a: Matrix<Integer>, b: Matrix<Integer>) -> Matrix<Integer> fails BadShape {
+  claim if succeeds {
+    result.is_full(a.rows(), a.columns() + b.columns(), (i, j) => if j < a.columns() {
+      a.entry(i, j)
+    } else {
+      b.entry(i, j - a.columns())
+    })
+  }
+
+  Matrix.blocks([[a, b]])
+}
+
+pub fn corner_to_corner(a: Matrix<Integer>, d: Matrix<Integer>) -> Matrix<Integer> fails BadShape {
+  claim if succeeds {
+    result.is_full(
+      a.rows() + d.rows(),
+      a.columns() + d.columns(),
+      (i, j) => match (i < a.rows(), j < a.columns()) {
+        (true, true) => a.entry(i, j)
+        (false, false) => d.entry(i - a.rows(), j - a.columns())
+        else => 0
+      },
+    )
+  }
+
+  Matrix.block_diagonal([a, d])
+}

@@ -159,7 +159,7 @@ pub fn Matrix.stored(self) -> i128 { @form.stored }
 // An entry of the full matrix, if its scalars are integers. core/form_entries.stet defines it.
 pub spec fn Matrix.entry(self, i: Int, j: Int) -> Int { @form.entry(i, j) }
 
-spec fn Matrix.is_full(self, rows: Int, columns: Int, entry: fn(Int, Int) -> Int) -> Bool {
+pub spec fn Matrix.is_full(self, rows: Int, columns: Int, entry: fn(Int, Int) -> Int) -> Bool {
   @rows() == rows and @columns() == columns and (not is_whole<T>() or @form.has_entries(entry))
 }
 
