@@ -124,6 +124,8 @@ pub Modular<p> is Machine {
 
   fn product_law(_sum: Short<p>, _adds: Bool, _a: Modular<p>, _b: Modular<p>) -> Bool {
     _ = modulus<p>()
+
+    // The unreduced sum stands for the same residue as one plain step would give.
     proof {
       is_one_step(_sum, _a.term(_b), Modular<p>.with_product(_sum, _adds, _a, _b), _adds, _a, _b)
     }

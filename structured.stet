@@ -14,7 +14,7 @@ import ./core/form { Form, kronecker_entry }
 import ./core/grid { Grid, dot, integer_at, is_whole, is_worked }
 import ./core/layout
 import ./core/problems
-import ./core/products { is_run, multiply, rows_by_columns }
+import ./core/products { is_run, multiply }
 import ./core/solving
 import ./core/sums
 import ./scalar { Field, Scalar }
@@ -130,12 +130,6 @@ proof fn is_outer_sum<T: Scalar>(tall: Grid<T>, wide: Grid<T>, us: [List<T>], vs
       dot(tall, wide, i, j, tall.columns)
         == range_list(0, us.size).sum(k => cell(us, k, i) * cell(vs, k, j))
     }
-  } by {
-    sum_same(
-      range_list(0, us.size),
-      k => tall.entry(i, k) * wide.entry(k, j),
-      k => cell(us, k, i) * cell(vs, k, j),
-    )
   }
 }
 
@@ -213,7 +207,6 @@ pub fn Matrix.times(self, other: Matrix<T>, limit: Size) -> Matrix<T> fails BadS
 
   @check_meets(other)
   var budget = Budget.new(:product, limit)
-  proof rows_by_columns(@form, other.form)
   Matrix { form: multiply(@form, other.form, edit budget) }
 }
 

@@ -166,6 +166,7 @@ fn apply_in_turn<T: Scalar>(
       is_image(y, factors[at].rows, x, old budget.limit)
     }
 
+    // y is x times the factors that have been applied.
     invariant if is_worked<T>(old budget) { is_chain_image(y, factors, at, count, x) }
 
     next = apply(factors[at], y, edit budget)
@@ -214,7 +215,6 @@ fn apply_to_axes<T: Scalar>(form: Form<T>, take x: Grid<T>, edit budget: Budget)
     proof if is_worked<T>(budget) {
       rest = size / form.rows
       division_is_unique(size, pattern.rows, tile.rows * rest, 0)
-      division_is_unique(size, tile.rows, rest * pattern.rows, 0)
       on_two_axes(form, pattern, tile, old x, before, moved, rest)
     }
 
@@ -263,7 +263,6 @@ fn apply_kronecker<T: Scalar>(
   image = z.reshaped(pattern.rows * tile.rows, width, edit budget)
   proof if is_worked<T>(budget) {
     folds_into_cells(x, y, tile.columns)
-    folds_into_cells(image, z, tile.rows)
     in_either_order(pattern, tile, x, y, halfway, z, image, is_pattern_first)
   }
 
@@ -282,7 +281,6 @@ fn apply_across<T: Scalar>(tile: Form<T>, y: Grid<T>, width: Size, edit budget: 
   turned = y.cells_transposed(width, edit budget)
   image = apply(tile, turned, edit budget)
   z = image.cells_transposed(width, edit budget)
-  proof index_splits(y.rows, 0, width)
   proof if is_worked<T>(budget) { goes_across(tile, y, turned, image, z, width) }
   z
 }

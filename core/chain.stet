@@ -133,13 +133,11 @@ fn Planner.cheapest(edit self) -> Way fails TooLarge {
     spec before = @outcomes
     longer = @longer_runs(runs)
     proof runs_stay_best(before, @outcomes, @leaves, runs)
-    proof one_more_length(@outcomes, @leaves, runs, longer)
     runs.push(longer)
   }
 
   whole = runs[@leaves.size - 1][0]
   prove is_best(@outcomes, @leaves, whole, 0, last)
-  proof unfold is_best(@outcomes, @leaves, whole, 0, last)
   least = whole.ways.map(way => way.operations).min() else {
     fail whole.blocked else panic("a run has a way or an obstacle")
   }
@@ -155,10 +153,6 @@ fn Planner.single_factors(self) -> List<Run> {
     ways: [Way { grouping: Frozen.of(Grouping.factor(at)), structure: @leaves[at], operations: 0 }],
   })
 
-  prove every at in 0..runs.size { is_best(@outcomes, @leaves, runs[at], at, at) } by {
-    single_is_best(@outcomes, @leaves, runs[at], at)
-  }
-
   runs
 }
 
@@ -171,10 +165,8 @@ fn Planner.longer_runs(edit self, runs: [List<Run>]) -> List<Run> {
   var longer = List<Run>()
   for first in 0..@leaves.size - runs.size {
     invariant extends(old @outcomes, @outcomes) and longer.size == first
-    invariant every at in 0..first { is_best(@outcomes, @leaves, longer[at], at, at + runs.size) }
 
     spec before = @outcomes
-    proof runs_stay_best(old @outcomes, before, @leaves, runs)
     run = @run_from(first, runs)
     prove every at in 0..first { is_best(@outcomes, @leaves, longer[at], at, at + runs.size) } by {
       run_stays_best(before, @outcomes, @leaves, longer[at], at, at + runs.size)
@@ -193,8 +185,8 @@ fn Planner.run_from(edit self, first: Size, runs: [List<Run>]) -> Run {
 
   last = first + runs.size
   var run = Run {}
-  proof no_splits_yet(@outcomes, @leaves, run, first, last)
   for middle in first + 1..last + 1 {
+    // The run is as good as any grouping whose last split is before `middle`.
     invariant extends(old @outcomes, @outcomes)
     invariant is_best_before(@outcomes, @leaves, run, first, middle, last)
 
@@ -203,7 +195,6 @@ fn Planner.run_from(edit self, first: Size, runs: [List<Run>]) -> Run {
     @try_split(left, right, Split { first, middle, last }, edit run)
   }
 
-  proof all_splits_done(@outcomes, @leaves, run, first, last)
   run
 }
 
@@ -234,8 +225,6 @@ fn Planner.try_split(edit self, left: Run, right: Run, split: Split, edit run: R
   if right.ways.is_empty() and right.blocked is some(obstacle) { run.note(obstacle) }
 
   for i, a in left.ways {
-    invariant extends(old @outcomes, @outcomes) and improves(old run.ways, run.ways)
-    invariant has_only(@outcomes, run.ways, old run.ways, left.ways, right.ways)
     invariant every done in 0..i { has_tried(@outcomes, run.ways, left.ways[done], right.ways) }
 
     for j, b in right.ways {

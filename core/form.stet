@@ -240,7 +240,6 @@ fn all_terms<T: Scalar>(_rows: Size, _columns: Size, forms: [Form<T>]) -> List<F
 
   var terms = List<Form<T>>()
   for at, form in forms {
-    invariant all_have_shape(terms, _rows, _columns)
     invariant every i in 0.._rows {
       every j in 0.._columns {
         terms.sum(term => term.entry(i, j)) == forms[..at].sum(each => each.entry(i, j))
@@ -278,10 +277,7 @@ pub fn Form.product(take factors: List<Form<T>>) -> Form<T> {
   )
 
   if factors.size == 1 { return factors.remove(0) }
-  if factors.any(factor => factor.node is :product(_)) {
-    factors = all_factors(factors)
-    proof unfold same_product(old factors, factors)
-  }
+  if factors.any(factor => factor.node is :product(_)) { factors = all_factors(factors) }
 
   rows = factors[0].rows
   columns = factors[factors.size - 1].columns
@@ -315,12 +311,8 @@ fn all_factors<T: Scalar>(forms: [Form<T>]) -> List<Form<T>> {
 
   var factors = List<Form<T>>()
   for at, form in forms {
-    invariant same_product(forms[..at], factors)
-
     own = form.factors()
-    prove same_product([form], own) by { unfold same_product([form], own) }
     proof products_join(forms[..at], factors, [form], own)
-    prove identical(forms[..at + 1], forms[..at] + [form])
     factors.append(own)
   }
 

@@ -146,12 +146,8 @@ fn Grid.multiply_by_dots(self, other: Grid<T>, terms_in_run: Size, edit product:
     has_terms(product, self, other, (_, _) => @columns)
   }
 
-  spec is_fresh = has_terms(product, self, other, (_, _) => 0)
   var first: Size = 0
   while first < @columns {
-    invariant first <= @columns
-    invariant if is_fresh { has_terms(product, self, other, (_, _) => first) }
-
     end = min(first + terms_in_run, @columns)
     @add_run(other, first, end, edit product)
     first = end
@@ -214,7 +210,6 @@ simd fn Grid.multiply_by_rows(self, other: Grid<T>, edit product: [T]) {
   spec is_fresh = has_terms(product, self, other, (_, _) => 0)
   var first: Size = 0
   while first < other.columns {
-    invariant first <= other.columns
     invariant if is_fresh {
       has_terms(product, self, other, (_, j) => if j < first { @columns } else { 0 })
     }
@@ -230,7 +225,6 @@ simd fn Grid.multiply_by_rows(self, other: Grid<T>, edit product: [T]) {
         )
       }
 
-      proof span_of_row(i, first, count, other.columns)
       @set_part_of_row(other, i, first, edit product[i * other.columns + first..][..count])
     }
 
@@ -255,9 +249,6 @@ inline fn Grid.set_part_of_row(self, other: Grid<T>, i: Size, first: Size, edit 
     }
 
     row = entries[k * other.row_step + first..][..totals.size]
-    prove if is_whole<T>() {
-      every j in 0..totals.size { row[j].as_integer() == other.entry(k, first + j) }
-    }
 
     add_multiple(edit totals, @at(i, k), row, k == 0)
   }

@@ -123,7 +123,6 @@ pub fn Grid.cells_transposed(self, width: Size, edit budget: Budget) -> Grid<T> 
     result.has_entries((i, j) => @entry(j / width, i * width + j % width))
   }
 
-  proof places_are_in_order(@columns / width, @rows * width)
   Grid.build(@columns / width, @rows * width, "regrouping", 0, edit budget, () => {
     var entries = List<T>()
     entries.reserve(@rows * @columns)
@@ -161,14 +160,12 @@ inline fn Grid.add_cells(self, first: Size, width: Size, edit entries: List<T>) 
   var row: Size = 0, column: Size = 0
   for done in 0..@rows * width {
     invariant entries.size == start + done and done == row * width + column and column < width
-    invariant every at in 0..start { integer_at(entries, at) == integer_at(old entries, at) }
     invariant if is_whole<T>() {
       every j in 0..done {
         integer_at(entries, start + j) == @entry(j / width, first + j % width)
       }
     }
 
-    proof index_splits(row, column, width)
     entries.push(@at(row, first + column))
     (row, column) = if column + 1 == width { (row + 1, 0) } else { (row, column + 1) }
   }

@@ -72,20 +72,16 @@ fn add_factor<T: Scalar>(edit factors: List<Form<T>>, factor: Form<T>, edit budg
 
   var next = factor
   while factors.last() is some(last) and merge(last, next, edit budget) is some(merged) {
+    // Merging never changes the product of the whole list.
     invariant if applies { same_product(factors + [next], whole) }
 
-    spec (chain, left, right) = (factors + [next], last, next)
+    spec (left, right) = (last, next)
     next = settle(merged, edit budget)
     _ = factors.pop()
-    proof if applies {
-      prove identical(chain, factors + [left, right])
-      merging_keeps(factors, left, right, next, whole)
-    }
+    proof if applies { merging_keeps(factors, left, right, next, whole) }
   }
 
-  spec chain = factors + [next]
   factors.push(next)
-  prove identical(factors, chain)
 }
 
 // Returns the product as one factor, or none if no identity gives that. Each rule is written for

@@ -117,6 +117,7 @@ fn add_term<T: Scalar>(edit terms: List<Form<T>>, term: Form<T>, edit budget: Bu
 
   var next = term, at = 0
   while at < terms.size {
+    // The terms and `next` always come to the same total.
     invariant if applies {
       next.rows == term.rows and next.columns == term.columns and add_up_to(terms, term, (i, j) => {
         given.sum(each => each.entry(i, j)) + term.entry(i, j) - next.entry(i, j)
@@ -295,10 +296,7 @@ fn is_diagonal<T: Scalar>(form: Form<T>) -> Bool {
 
   match form.kind() {
     :identity(_) | :diagonal(_) => true
-    :kronecker(pattern, tile) if is_diagonal(pattern) and is_diagonal(tile) => {
-      proof if is_whole<T>() { stays_diagonal(form, pattern, tile) }
-      true
-    }
+    :kronecker(pattern, tile) => is_diagonal(pattern) and is_diagonal(tile)
     else => false
   }
 }

@@ -46,7 +46,6 @@ pub inline fn reciprocal_of(n: Int, p: Size) -> Int? {
     invariant remainder == multiplier * n + wraps * p
     invariant next_remainder == next_multiplier * n + next_wraps * p
     invariant remainder.gcd(next_remainder) == p.gcd(n)
-    invariant 0 <= next_remainder < remainder <= p
     decreases next_remainder
 
     quotient = remainder / next_remainder
@@ -142,7 +141,6 @@ pub inline fn reduced(n: u64, p: Size) -> u64 {
   quotient = product(u32(small >> shift), u32((1 << (32 + shift)) / p)) >> 32
   proof quotient_is_close(small, p, 1 << shift, quotient)
   proof same_remainder(n, small, if small == n { 0 } else { 1 << 31 }, p)
-  proof same_remainder(small, small - quotient * p, quotient, p)
   less_once(less_once(small - product(u32(quotient), u32(p)), u64(p)), u64(p))
 }
 

@@ -191,10 +191,7 @@ pub proof fn mixed_product(
   prove every c in 0..m {
     q(c) * inner == range_list(0, n).sum(d => t(d) * column(c * n + d))
   } by {
-    prove every d in 0..n { column(c * n + d) == q(c) * u(d) } by {
-      index_splits(c, d, n)
-      prove c * n + d < m * n
-    }
+    prove every d in 0..n { column(c * n + d) == q(c) * u(d) }
 
     sum_scaled(range_list(0, n), q(c), d => t(d) * u(d), d => t(d) * column(c * n + d))
   }

@@ -113,17 +113,6 @@ proof fn sum_image<T: Scalar>(form: Form<T>, terms: [Form<T>], x: Grid<T>) {
       form.image(x, i, j) == terms.sum(term => term.image(x, i, j))
     }
   } by {
-    prove every k in 0..form.columns {
-      form.entry(i, k) * x.entry(k, j) == terms.sum(term => term.entry(i, k) * x.entry(k, j))
-    } by {
-      sum_scaled(
-        terms,
-        x.entry(k, j),
-        term => term.entry(i, k),
-        term => term.entry(i, k) * x.entry(k, j),
-      )
-    }
-
     sum_by_rows_or_columns(
       terms,
       range_list(0, form.columns),

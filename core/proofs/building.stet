@@ -10,11 +10,8 @@ proof fn places_regroup(k: Int, p: Int, q: Int, t: Int) {
   claim place_in_run(run_of(k, t), q) == run_of(place_in_run(k, q * t), t)
   claim place_in_run(k, t) == place_in_run(place_in_run(k, q * t), t)
 
-  quotient_bound(k, t, p * q)
   (a, b, c) = (k / t / q, k / t % q, k % t)
   index_splits(b, c, t)
-  prove b * t + c < q * t
-  division_is_unique(k, q * t, a, b * t + c)
 }
 
 proof fn kronecker_regroups<T: Scalar>(
@@ -63,8 +60,6 @@ proof fn chain_is_moved<T: Scalar>(a: [Form<T>], b: [Form<T>], first: Int, i: In
   claim chain_entry(a + b, a.size + first, a.size + b.size, i, j)
     == chain_entry(b, first, b.size, i, j)
   decreases b.size - first
-
-  prove identical((a + b)[a.size + first], b[first])
 
   if first + 1 < b.size {
     by_first_factor(a + b, a.size + first, a.size + b.size, i, j)
@@ -129,10 +124,7 @@ pub proof fn products_join<T: Scalar>(a: [Form<T>], b: [Form<T>], x: [Form<T>], 
   claim same_product(a + x, b + y)
 
   if a.size > 0 {
-    unfold same_product(a, b)
-    unfold same_product(x, y)
     (rows, columns) = (a[0].rows, x[x.size - 1].columns)
-    prove is_chain(a + x, rows, columns) and is_chain(b + y, rows, columns)
     prove every i in 0..rows {
       every j in 0..columns {
         chain_entry(a + x, 0, a.size + x.size, i, j) == chain_entry(b + y, 0, b.size + y.size, i, j)
@@ -146,10 +138,6 @@ pub proof fn products_join<T: Scalar>(a: [Form<T>], b: [Form<T>], x: [Form<T>], 
         l => chain_entry(b, 0, b.size, i, l) * chain_entry(y, 0, y.size, l, j),
       )
     }
-
-    unfold same_product(a + x, b + y)
-  } else {
-    prove identical(a + x, x) and identical(b + y, y)
   }
 }
 
@@ -180,9 +168,6 @@ pub proof fn entry_is_inside<T: Scalar>(pattern: Form<T>, tile: Form<T>, i: Int,
       == (run_of(i, tile.rows) == run_of(j, tile.rows)
         and place_in_run(i, tile.rows) == place_in_run(j, tile.rows))
   }
-
-  quotient_bound(i, tile.rows, pattern.rows)
-  quotient_bound(j, tile.columns, pattern.columns)
 }
 
 pub spec fn is_like<T: Scalar>(a: Form<T>, b: Form<T>) -> Bool {
@@ -208,8 +193,6 @@ proof fn like_factors<T: Scalar>(xs: [Form<T>], ys: [Form<T>], first: Int, i: In
   require 0 <= i < xs[first].rows, 0 <= j < xs[xs.size - 1].columns
   claim chain_entry(xs, first, xs.size, i, j) == chain_entry(ys, first, xs.size, i, j)
   decreases xs.size - first
-
-  prove is_like(xs[first], ys[first])
 
   if first + 1 < xs.size {
     by_first_factor(xs, first, xs.size, i, j)
@@ -248,7 +231,5 @@ proof fn like_kroneckers<T: Scalar>(u: Form<T>, v: Form<T>, x: Form<T>, y: Form<
     every j in 0..u.columns * v.columns {
       kronecker_entry(u, v, i, j) == kronecker_entry(x, y, i, j)
     }
-  } by {
-    entry_is_inside(u, v, i, j)
   }
 }

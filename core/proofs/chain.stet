@@ -98,12 +98,6 @@ spec fn has_only(
   }
 }
 
-proof fn joined_stays(before: Outcomes, after: Outcomes, left: Price, right: Price) {
-  require extends(before, after)
-  claim joined(before, left, right) is :unknown
-    or joined(after, left, right) == joined(before, left, right)
-}
-
 proof fn price_stays(before: Outcomes, after: Outcomes, leaves: [Size], grouping: Grouping) {
   require extends(before, after)
   claim price(before, leaves, grouping) is :unknown
@@ -112,12 +106,6 @@ proof fn price_stays(before: Outcomes, after: Outcomes, leaves: [Size], grouping
   if grouping is :pair(left, right) {
     price_stays(before, after, leaves, left.value)
     price_stays(before, after, leaves, right.value)
-    joined_stays(
-      before,
-      after,
-      price(before, leaves, left.value),
-      price(before, leaves, right.value),
-    )
   }
 }
 
@@ -143,8 +131,6 @@ proof fn run_stays_best(
   claim is_best(after, leaves, run, first, last)
 
   prices_stay(before, after, leaves)
-  unfold is_best(before, leaves, run, first, last)
-  unfold is_best(after, leaves, run, first, last)
 }
 
 proof fn runs_stay_best(before: Outcomes, after: Outcomes, leaves: [Size], runs: [List<Run>]) {
@@ -157,38 +143,6 @@ proof fn runs_stay_best(before: Outcomes, after: Outcomes, leaves: [Size], runs:
     } by {
       run_stays_best(before, after, leaves, runs[n][first], first, first + n)
     }
-  }
-}
-
-proof fn one_more_length(outcomes: Outcomes, leaves: [Size], runs: [List<Run>], longer: List<Run>) {
-  require are_best(outcomes, leaves, runs), is_best_row(outcomes, leaves, longer, runs.size)
-  claim are_best(outcomes, leaves, runs + [longer])
-}
-
-proof fn single_is_best(outcomes: Outcomes, leaves: [Size], run: Run, at: Int) {
-  require 0 <= at < leaves.size, run.ways.size == 1
-  require run.ways[0].grouping.value is :factor(own) and own == at
-  require run.ways[0].price() == :done(leaves[at], 0)
-  claim is_best(outcomes, leaves, run, at, at)
-
-  unfold is_best(outcomes, leaves, run, at, at)
-}
-
-proof fn no_splits_yet(outcomes: Outcomes, leaves: [Size], run: Run, first: Int, last: Int) {
-  require run.ways.size == 0
-  claim is_best_before(outcomes, leaves, run, first, first + 1, last)
-
-  unfold is_best_before(outcomes, leaves, run, first, first + 1, last)
-}
-
-proof fn all_splits_done(outcomes: Outcomes, leaves: [Size], run: Run, first: Int, last: Int) {
-  require first < last, is_best_before(outcomes, leaves, run, first, last + 1, last)
-  claim is_best(outcomes, leaves, run, first, last)
-
-  unfold is_best_before(outcomes, leaves, run, first, last + 1, last)
-  unfold is_best(outcomes, leaves, run, first, last)
-  prove every other: Grouping {
-    if spans(other, first, last) { splits_before(other, first, last + 1, last) }
   }
 }
 
@@ -228,9 +182,6 @@ proof fn split_is_done(
 
   run_stays_best(before, after, leaves, left, first, middle - 1)
   run_stays_best(before, after, leaves, right, middle, last)
-  unfold is_best(after, leaves, left, first, middle - 1)
-  unfold is_best(after, leaves, right, middle, last)
-  unfold is_best_before(before, leaves, earlier, first, middle, last)
   prove every way in run.ways { is_priced(after, leaves, way, first, last) } by {
     price_stays(before, after, leaves, way.grouping.value)
   }
@@ -240,12 +191,11 @@ proof fn split_is_done(
       is_matched(price(after, leaves, other), run.ways)
     }
   } by {
+    // A grouping that splits here is matched by the best ways for its two sides.
     price_stays(before, after, leaves, other)
     if other is :pair(a, b) and end_of(a.value) + 1 == middle {
       (of_a, of_b) = (price(after, leaves, a.value), price(after, leaves, b.value))
       pair_is_matched(after, of_a, of_b, left.ways, right.ways, run.ways)
     }
   }
-
-  unfold is_best_before(after, leaves, run, first, middle + 1, last)
 }

@@ -76,7 +76,6 @@ proof fn chain_is_transposed<T: Scalar>(
   decreases factors.size - first
 
   end = factors.size - first
-  prove is_transpose(flipped[first], factors[end - 1])
   if end > 1 {
     prove every k in 0..flipped[first].columns {
       chain_entry(flipped, first + 1, factors.size, k, j) == chain_entry(factors, 0, end - 1, j, k)
@@ -119,11 +118,7 @@ proof fn terms_add_up<T: Scalar>(form: Form<T>, terms: [Form<T>]) {
   } by {
     adds_up(terms, terms.size, i, j)
     if form.node is :sum(own) {
-      if form.is_transposed {
-        sum_is_transposed(own.value, terms, terms.size, i, j)
-      } else {
-        prove identical(terms, own.value)
-      }
+      if form.is_transposed { sum_is_transposed(own.value, terms, terms.size, i, j) }
     }
   }
 }

@@ -11,15 +11,6 @@ proof fn places_are_in_order(rows: Int, columns: Int) {
   }
 }
 
-proof fn span_of_row(row: Int, first: Int, count: Int, width: Int) {
-  require row >= 0, first >= 0, count > 0, first + count <= width
-  claim every at: Size {
-    is_inside = row * width + first <= at < row * width + first + count
-    is_inside == (at / width == row and first <= at % width < first + count)
-      and if is_inside { at % width == at - row * width } else { true }
-  }
-}
-
 proof fn is_read_in_order<T: Scalar>(grid: Grid<T>, packed: Grid<T>, rows: Int, columns: Int) {
   require rows >= 0, columns >= 0, rows * columns == grid.rows * grid.columns
   require packed.rows == grid.rows, packed.columns == grid.columns
@@ -36,11 +27,5 @@ proof fn is_read_in_order<T: Scalar>(grid: Grid<T>, packed: Grid<T>, rows: Int, 
 
       listed == grid.nth(i * columns + j)
     }
-  }
-
-  places_are_in_order(rows, columns)
-  prove every at in 0..grid.rows * grid.columns {
-    (row, column) = (at / grid.columns, at % grid.columns)
-    0 <= row < grid.rows and row * packed.row_step + column * packed.column_step == at
   }
 }

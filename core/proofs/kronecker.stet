@@ -60,8 +60,6 @@ proof fn index_fits(a: Int, b: Int, count: Int, width: Int) {
   require 0 <= a < count, 0 <= b < width
   claim 0 <= a * width + b < count * width
   claim (a * width + b) / width == a and (a * width + b) % width == b
-
-  index_splits(a, b, width)
 }
 
 proof fn places_fit(count: Int, width: Int) {
@@ -136,26 +134,11 @@ proof fn folds_into_cells<T: Scalar>(x: Grid<T>, y: Grid<T>, count: Int) {
   require y.has_entries((i, j) => x.nth(i * y.columns + j))
     or x.has_entries((i, j) => y.nth(i * x.columns + j))
   claim is_in_cells(x, y, count)
-
-  unfold is_in_cells(x, y, count)
-  prove every c in 0..y.rows {
-    every d in 0..count {
-      every j in 0..x.columns { y.entry(c, d * x.columns + j) == x.entry(c * count + d, j) }
-    }
-  } by {
-    index_fits(d, j, count, x.columns)
-    index_fits(c, d, y.rows, count)
-    index_fits(c * count + d, j, x.rows, x.columns)
-    index_fits(c, d * x.columns + j, y.rows, y.columns)
-    prove c * y.columns + (d * x.columns + j) == (c * count + d) * x.columns + j
-  }
 }
 
 proof fn in_one_cell<T: Scalar>(x: Grid<T>, y: Grid<T>, count: Int, c: Int, d: Int, j: Int) {
   require is_in_cells(x, y, count), 0 <= c < y.rows, 0 <= d < count, 0 <= j < x.columns
   claim y.entry(c, d * x.columns + j) == x.entry(c * count + d, j)
-
-  unfold is_in_cells(x, y, count)
 }
 
 proof fn across_one_row<T: Scalar>(
@@ -170,8 +153,6 @@ proof fn across_one_row<T: Scalar>(
   require is_across(z, tile, y, width), 0 <= a < y.rows, 0 <= b < tile.rows, 0 <= j < width
   claim z.entry(a, b * width + j)
     == range_list(0, tile.columns).sum(d => tile.entry(b, d) * y.entry(a, d * width + j))
-
-  unfold is_across(z, tile, y, width)
 }
 
 proof fn in_either_order<T: Scalar>(
@@ -279,12 +260,6 @@ proof fn is_kronecker_image<T: Scalar>(
     == kronecker_image(pattern, tile, i, v)
 
   prove every k in 0..form.columns { form.entry(i, k) == kronecker_entry(pattern, tile, i, k) }
-
-  sum_same(
-    range_list(0, form.columns),
-    k => form.entry(i, k) * v(k),
-    k => kronecker_entry(pattern, tile, i, k) * v(k),
-  )
 }
 
 // Whether y is the form applied to x's first axis, which has then moved behind the `rest`.
@@ -331,8 +306,6 @@ proof fn at_one_place<T: Scalar>(y: Grid<T>, form: Form<T>, x: Grid<T>, rest: In
   require is_on_axis(y, form, x, rest), 0 <= r < rest, 0 <= i < form.rows
   claim y.nth(r * form.rows + i)
     == range_list(0, form.columns).sum(k => form.entry(i, k) * x.nth(k * rest + r))
-
-  unfold is_on_axis(y, form, x, rest)
 }
 
 proof fn on_two_axes<T: Scalar>(

@@ -25,8 +25,6 @@ proof fn sizes_split<T: Scalar>(blocks: [Form<T>], half: Int) {
   require 0 <= half <= blocks.size
   claim height(blocks) == height(blocks[..half]) + height(blocks[half..])
   claim width(blocks) == width(blocks[..half]) + width(blocks[half..])
-
-  prove identical(blocks, blocks[..half] + blocks[half..])
 }
 
 proof fn diagonal_splits<T: Scalar>(blocks: [Form<T>], half: Int, i: Int, j: Int) {
@@ -43,14 +41,8 @@ proof fn diagonal_splits<T: Scalar>(blocks: [Form<T>], half: Int, i: Int, j: Int
 
   decreases half
 
-  if half == 0 {
-    prove identical(blocks[half..], blocks)
-  } else {
+  if half > 0 {
     (head, rest) = (blocks[0], blocks[1..])
-    sizes_split(blocks[..half], 1)
-    prove identical(blocks[..half][..1], [head])
-    prove identical(blocks[..half][1..], rest[..half - 1])
-      and identical(blocks[half..], rest[half - 1..])
     if i >= head.rows and j >= head.columns {
       diagonal_splits(rest, half - 1, i - head.rows, j - head.columns)
     }
@@ -127,14 +119,6 @@ spec fn are_regular<T: Scalar>(rows: [List<Form<T>>]) -> Bool {
   rows.size > 0 and every i in 0..rows.size { fits(rows[i], rows[0]) }
 }
 
-proof fn same_width<T: Scalar>(row: [Form<T>], top: [Form<T>], first: Int, end: Int) {
-  require fits(row, top)
-  claim row_width(row, first, end) == row_width(top, first, end)
-  decreases end - first
-
-  if first < end { same_width(row, top, first + 1, end) }
-}
-
 proof fn row_splits<T: Scalar>(row: [Form<T>], first: Int, middle: Int, end: Int, i: Int, j: Int) {
   require 0 <= first <= middle <= end <= row.size
 
@@ -182,7 +166,6 @@ proof fn columns_split<T: Scalar>(
   decreases rows.size
 
   if not rows.is_empty() {
-    same_width(rows[0], top, first, middle)
     row_splits(rows[0], first, middle, end, i, j)
     columns_split(rows[1..], top, first, middle, end, i - row_height(rows[0]), j)
   }
@@ -212,11 +195,7 @@ proof fn rows_split<T: Scalar>(
 
   decreases half
 
-  if half == 0 {
-    prove identical(rows[half..], rows)
-  } else {
-    prove identical(rows[..half][1..], rows[1..][..half - 1])
-      and identical(rows[half..], rows[1..][half - 1..])
+  if half > 0 {
     rows_split(rows[1..], half - 1, first, end, i - row_height(rows[0]), j)
   }
 }
@@ -225,10 +204,7 @@ proof fn heights_add_up<T: Scalar>(rows: [List<Form<T>>]) {
   claim total_height(rows) == rows.sum(row => row_height(row))
   decreases rows.size
 
-  if not rows.is_empty() {
-    heights_add_up(rows[1..])
-    prove identical(rows, [rows[0]] + rows[1..])
-  }
+  if not rows.is_empty() { heights_add_up(rows[1..]) }
 }
 
 proof fn by_quarters<T: Scalar>(
@@ -256,8 +232,6 @@ proof fn by_quarters<T: Scalar>(
   )
   claim is_table(form, rows, first, end)
 
-  rows_split(rows, half, first, end, 0, 0)
-  row_splits(rows[0], first, middle, end, 0, 0)
   prove every i in 0..form.rows {
     every j in 0..form.columns { form.entry(i, j) == table_entry(rows, first, end, i, j) }
   } by {

@@ -13,23 +13,10 @@ spec fn is_product_of<T: Scalar>(product: Form<T>, a: Form<T>, b: Form<T>) -> Bo
   product.is_full(a.rows, b.columns, (i, j) => product_entry(a, b, i, j))
 }
 
-pub proof fn rows_by_columns<T: Scalar>(a: Form<T>, b: Form<T>) {
-  claim every i in 0..a.rows {
-    every j in 0..b.columns {
-      product_entry(a, b, i, j) == range_list(0, a.columns).sum(k => a.entry(i, k) * b.entry(k, j))
-    }
-  } by {
-    unfold product_entry(a, b, i, j)
-  }
-}
-
 proof fn by_zero<T: Scalar>(a: Form<T>, b: Form<T>) {
   require a.columns == b.rows, a.has_entries((_, _) => 0) or b.has_entries((_, _) => 0)
   claim every i in 0..a.rows {
     every j in 0..b.columns { product_entry(a, b, i, j) == 0 }
-  } by {
-    unfold product_entry(a, b, i, j)
-    prove every k in 0..a.columns { a.entry(i, k) * b.entry(k, j) == 0 }
   }
 }
 
@@ -37,9 +24,6 @@ proof fn by_diagonal<T: Scalar>(a: Form<T>, b: Form<T>, entry: fn(Int) -> Int) {
   require a.is_full(b.rows, b.rows, (i, j) => if i == j { entry(i) } else { 0 })
   claim every i in 0..a.rows {
     every j in 0..b.columns { product_entry(a, b, i, j) == entry(i) * b.entry(i, j) }
-  } by {
-    unfold product_entry(a, b, i, j)
-    one_term(a.columns, i, k => a.entry(i, k) * b.entry(k, j))
   }
 }
 
@@ -47,9 +31,6 @@ proof fn by_dense<T: Scalar>(a: Form<T>, b: Form<T>, grid: Grid<T>) {
   require a.columns == b.rows, b.has_entries((i, j) => grid.entry(i, j))
   claim every i in 0..a.rows {
     every j in 0..b.columns { product_entry(a, b, i, j) == a.image(grid, i, j) }
-  } by {
-    unfold product_entry(a, b, i, j)
-    same_factors(a.columns, k => a.entry(i, k), k => b.entry(k, j), k => grid.entry(k, j))
   }
 }
 
@@ -57,12 +38,6 @@ proof fn by_expanded<T: Scalar>(a: Form<T>, full: Grid<T>, grid: Grid<T>) {
   require full.rows == a.rows, full.columns == a.columns, full.has_entries((i, j) => a.entry(i, j))
   claim every i in 0..a.rows {
     every j in 0..grid.columns { dot(full, grid, i, j, full.columns) == a.image(grid, i, j) }
-  } by {
-    sum_same(
-      range_list(0, a.columns),
-      k => full.entry(i, k) * grid.entry(k, j),
-      k => a.entry(i, k) * grid.entry(k, j),
-    )
   }
 }
 
@@ -81,7 +56,6 @@ proof fn by_low_rank<T: Scalar>(
       product_entry(a, b, i, j) == dot(image, wide, i, j, image.columns)
     }
   } by {
-    unfold product_entry(a, b, i, j)
     through_a_product(
       a.columns,
       tall.columns,
@@ -105,15 +79,6 @@ proof fn by_mirror<T: Scalar>(a: Form<T>, b: Form<T>) {
     (x, y) = (b.transposed(), a.transposed())
     unfold product_entry(a, b, i, j)
     unfold product_entry(x, y, j, i)
-    prove every k in 0..a.columns {
-      x.entry(j, k) == b.entry(k, j) and y.entry(k, i) == a.entry(i, k)
-    }
-
-    sum_same(
-      range_list(0, a.columns),
-      k => a.entry(i, k) * b.entry(k, j),
-      k => x.entry(j, k) * y.entry(k, i),
-    )
   }
 }
 
@@ -156,11 +121,8 @@ proof fn by_kroneckers<T: Scalar>(
       k => a.entry(i, k),
       k => b.entry(k, j),
     )
-    unfold product_entry(a, b, i, j)
     unfold product_entry(p, q, row, column)
     unfold product_entry(t, u, down, across)
-    prove product_entry(a, b, i, j)
-      == product_entry(p, q, row, column) * product_entry(t, u, down, across)
   }
 }
 
@@ -174,9 +136,6 @@ proof fn by_terms<T: Scalar>(a: Form<T>, x: Form<T>, y: Form<T>, b: Form<T>) {
       product_entry(a, b, i, j) == product_entry(x, b, i, j) + product_entry(y, b, i, j)
     }
   } by {
-    unfold product_entry(a, b, i, j)
-    unfold product_entry(x, b, i, j)
-    unfold product_entry(y, b, i, j)
     distributes(
       a.columns,
       k => a.entry(i, k),
@@ -213,9 +172,6 @@ proof fn by_halves<T: Scalar>(
   claim product_entry(a, b, i, j)
     == product_entry(left, top, row, column) + product_entry(right, bottom, row, column)
 
-  unfold product_entry(a, b, i, j)
-  unfold product_entry(left, top, row, column)
-  unfold product_entry(right, bottom, row, column)
   in_two_parts(
     left.columns,
     right.columns,
@@ -246,10 +202,6 @@ proof fn by_blocks<T: Scalar>(a: Form<T>, b: Form<T>, m: Blocks<T>, n: Blocks<T>
       (n.b, n.d, j - n.a.columns)
     }
 
-    prove every k in 0..left.columns { a.entry(i, k) == left.entry(row, k) }
-    prove every k in 0..left.columns { b.entry(k, j) == top.entry(k, column) }
-    prove every k in 0..right.columns { a.entry(i, left.columns + k) == right.entry(row, k) }
-    prove every k in 0..right.columns { b.entry(left.columns + k, j) == bottom.entry(k, column) }
     by_halves(a, b, i, j, left, right, top, bottom, row, column)
   }
 }
@@ -258,7 +210,6 @@ proof fn by_pair<T: Scalar>(a: Form<T>, b: Form<T>) {
   claim every i in 0..a.rows {
     every j in 0..b.columns { product_entry(a, b, i, j) == chain_entry([a, b], 0, 2, i, j) }
   } by {
-    unfold product_entry(a, b, i, j)
     by_first_factor([a, b], 0, 2, i, j)
     same_factors(
       a.columns,
@@ -272,25 +223,18 @@ proof fn by_pair<T: Scalar>(a: Form<T>, b: Form<T>) {
 proof fn is_own_product<T: Scalar>(factors: [Form<T>]) {
   require every at in 1..factors.size { factors[at - 1].columns == factors[at].rows }
   claim same_product(factors, factors)
-
-  unfold same_product(factors, factors)
 }
 
 proof fn one_more<T: Scalar>(factors: [Form<T>], whole: [Form<T>], next: Form<T>) {
   require same_product(factors, whole), whole.size > 0, whole[whole.size - 1].columns == next.rows
   claim same_product(factors + [next], whole + [next])
 
-  is_own_product([next])
   products_join(factors, whole, [next], [next])
 }
 
 proof fn same_in_turn<T: Scalar>(a: [Form<T>], b: [Form<T>], c: [Form<T>]) {
   require same_product(a, b), same_product(b, c)
   claim same_product(a, c)
-
-  unfold same_product(a, b)
-  unfold same_product(b, c)
-  unfold same_product(a, c)
 }
 
 proof fn merging_keeps<T: Scalar>(
@@ -303,16 +247,8 @@ proof fn merging_keeps<T: Scalar>(
   require same_product(rest + [last, next], whole), is_product_of(merged, last, next)
   claim same_product(rest + [merged], whole)
 
-  chain = rest + [last, next]
-  prove every at in 1..chain.size { chain[at - 1].columns == chain[at].rows }
-  prove every at in 0..rest.size { identical(chain[at], rest[at]) }
-  prove identical(chain[rest.size], last) and identical(chain[rest.size + 1], next)
   by_pair(last, next)
-  unfold same_product([merged], [last, next])
-  prove same_product([merged], [last, next])
-  is_own_product(rest)
   products_join(rest, rest, [merged], [last, next])
-  same_in_turn(rest + [merged], chain, whole)
 }
 
 proof fn by_chains<T: Scalar>(
@@ -332,8 +268,6 @@ proof fn by_chains<T: Scalar>(
       product_entry(a, b, i, j) == chain_entry(factors, 0, factors.size, i, j)
     }
   } by {
-    unfold same_product(factors, xs + ys)
-    unfold product_entry(a, b, i, j)
     chains_join(xs, ys, 0, i, j)
     sum_same(
       range_list(0, a.columns),
@@ -372,13 +306,6 @@ proof fn splits_at<T: Scalar>(
       splits_at(factors, first + 1, middle, end, k, j)
     }
 
-    prove every l in 0..n {
-      chain_entry(factors, first, middle, i, l) == range_list(0, head.columns)
-        .sum(k => head.entry(i, k) * chain_entry(factors, first + 1, middle, k, l))
-    } by {
-      by_first_factor(factors, first, middle, i, l)
-    }
-
     through_a_product(
       head.columns,
       n,
@@ -414,7 +341,6 @@ pub proof fn runs_join<T: Scalar>(
       product_entry(a, b, i, j) == chain_entry(factors, first, end, i, j)
     }
   } by {
-    unfold product_entry(a, b, i, j)
     splits_at(factors, first, middle, end, i, j)
     sum_same(
       range_list(0, a.columns),

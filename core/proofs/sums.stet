@@ -102,7 +102,6 @@ proof fn chain_is_scaled<T: Scalar>(
     (end, head, own, times) =
       (given.size, given[first], scaled[first], if first <= at { factor } else { 1 })
     by_first_factor(given, first, end, i, j)
-    by_first_factor(scaled, first, end, i, j)
     prove every k in 0..head.columns {
       own.entry(i, k) * chain_entry(scaled, first + 1, end, k, j)
         == times * (head.entry(i, k) * chain_entry(given, first + 1, end, k, j))
@@ -141,12 +140,6 @@ proof fn kronecker_is_scaled<T: Scalar>(
 proof fn stays_diagonal<T: Scalar>(form: Form<T>, pattern: Form<T>, tile: Form<T>) {
   require form.is_kronecker(pattern, tile), is_only_diagonal(pattern), is_only_diagonal(tile)
   claim is_only_diagonal(form)
-
-  prove every i in 0..form.rows {
-    every j in 0..form.columns { i == j or form.entry(i, j) == 0 }
-  } by {
-    entry_is_inside(pattern, tile, i, j)
-  }
 }
 
 proof fn diagonal_is_read<T: Scalar>(form: Form<T>, ones: Grid<T>, image: Grid<T>) {
@@ -155,9 +148,7 @@ proof fn diagonal_is_read<T: Scalar>(form: Form<T>, ones: Grid<T>, image: Grid<T
     image.columns == 1,
     is_times(image, form, ones)
   require ones.rows == form.rows, ones.columns == 1, ones.has_entries((_, _) => 1)
-  claim every i in 0..form.rows { image.entry(i, 0) == form.entry(i, i) } by {
-    one_term(form.columns, i, k => form.entry(i, k) * ones.entry(k, 0))
-  }
+  claim every i in 0..form.rows { image.entry(i, 0) == form.entry(i, i) }
 }
 
 spec fn is_identity<T: Scalar>(form: Form<T>, size: Int, scale: Int) -> Bool {
@@ -168,12 +159,6 @@ proof fn identity_splits<T: Scalar>(form: Form<T>, pattern: Form<T>, tile: Form<
   require is_identity(form, pattern.rows * tile.rows, scale)
   require is_identity(pattern, pattern.rows, 1), is_identity(tile, tile.rows, scale)
   claim form.is_kronecker(pattern, tile)
-
-  prove every i in 0..form.rows {
-    every j in 0..form.columns { form.entry(i, j) == kronecker_entry(pattern, tile, i, j) }
-  } by {
-    entry_is_inside(pattern, tile, i, j)
-  }
 }
 
 // xS⊗T + yS⊗U = S⊗(xT + yU), and the same with the tile shared.

@@ -15,10 +15,7 @@ proof fn quotient_is_close(n: Int, p: Int, scale: Int, quotient: Int) {
   claim quotient * p <= n < (quotient + 3) * p
 
   (top, reciprocal) = (n / scale, (1 << 32) * scale / p)
-  prove 0 <= top < 1 << 32
-  prove (1 << 32) * scale - p < reciprocal * p <= (1 << 32) * scale
   prove top * ((1 << 32) * scale - p) <= top * reciprocal * p <= top * (1 << 32) * scale
-  prove quotient * (1 << 32) * p <= top * reciprocal * p < (quotient + 1) * (1 << 32) * p
 }
 
 proof fn same_remainder(larger: Int, smaller: Int, multiple: Int, p: Int) {
