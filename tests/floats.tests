@@ -157,3 +157,11 @@ test "shortcuts solve a well-conditioned matrix of any magnitude, or are blocked
     check_solves(a.matrix.scaled(scale, no_limit), 12 * 12 - 1) catch TooLarge(_) {}
   }
 }
+
+test "a tiny pivot is noticed even if it's a power of two among whole numbers" {
+  weak = Matrix.block_diagonal([Matrix<F64>.diagonal([2.0.powi(-42)]), Matrix<F64>.identity(19)])
+  first = List.filled_by(20, i => if i == 0 { 1.0 } else { 0.0 })
+  nearly_identity = weak.plus(Matrix.low_rank([first], [first]), no_limit)
+  image = nearly_identity.inverse(no_limit).apply(List.filled(20, 0.1), no_limit)
+  expect is_close(image[0], 0.1)
+}
