@@ -102,10 +102,17 @@ fn residual<T: Field>(form: Form<T>, x: Grid<T>, b: Grid<T>, edit budget: Budget
   b.minus(apply(form, x, edit budget), edit budget)
 }
 
+// A prime, so that a fraction of it uses all of a float's digits.
+const probe_denominator = 40_009
+
 // The entries follow no pattern that a matrix is likely to share, and are the same on every run.
+// They're fractions, since arithmetic on whole numbers can be exact where any other would round.
 pub fn probe<T: Field>(size: Size, edit budget: Budget) -> Grid<T> {
   var rng = random.new(1)
-  Grid.tabulate(size, 1, "probing with", 0, edit budget, (_, _) => T.from_int(1 + rng.below(1024)))
+  denominator = T.from_int(probe_denominator)
+  Grid.tabulate(size, 1, "probing with", 1, edit budget, (_, _) => {
+    T.from_int(1 + rng.below(probe_denominator - 1)).div(denominator)
+  })
 }
 
 // The largest magnitude in a column, or NaN if it has one.

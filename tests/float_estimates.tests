@@ -82,11 +82,12 @@ test "the probe and the refinement cost what they do on paper" {
   n = each(50, 2000)
 
   // For D + uv, an image takes Dx, v times x, u times that and a sum. A solution takes a quotient
-  // by D, v times that, a quotient by the core, z times that and a difference.
+  // by D, v times that, a quotient by the core, z times that and a difference. Each entry
+  // of the probe is a quotient.
   image = n + (2 * n - 1) + n + n
   solution = n + (2 * n - 1) + 1 + n + n
   residual = image + n
-  probe = image + solution + residual
+  probe = n + image + solution + residual
   refinement = residual + solution + n
 
   (float, exact) = (updated<F64>(n), updated<Wide>(n))
