@@ -165,3 +165,12 @@ test "a tiny pivot is noticed even if it's a power of two among whole numbers" {
   image = nearly_identity.inverse(no_limit).apply(List.filled(20, 0.1), no_limit)
   expect is_close(image[0], 0.1)
 }
+
+test "a shortcut isn't trusted just because the probe's image overflows" {
+  weak = Matrix.block_diagonal([Matrix<F32>.diagonal([1e-6]), Matrix<F32>.identity(99)])
+  first = List.filled_by(100, i => F32(if i == 0 { 1.0 } else { 0.0 }))
+  top_row = Matrix.low_rank([first], [List.filled(100, F32(1.0))])
+  a = weak.plus(top_row, no_limit).scaled(1e37, no_limit)
+  b = a.apply(first.map(x => x * 0.3), no_limit)
+  expect (a.inverse(no_limit).apply(b, no_limit)[0] - 0.3).abs() <= 1e-5
+}
