@@ -7,7 +7,7 @@ import ./samples { no_limit }
 
 const size = 24
 
-type Layout = updated_blocks | updated_kronecker | two_by_two | bordered
+type Layout = updated_blocks | updated_kronecker | heavy_row | two_by_two | bordered
 
 // Sums and products of whole numbers and powers of two are often exact, and hide a loss of digits.
 type Entries = whole | drawn
@@ -38,6 +38,10 @@ fn with_weak_pivot(layout: Layout, tiny: F64, entries: Entries, edit rng: Rng) -
     :updated_kronecker => {
       updated(Matrix.kronecker(weak(half, tiny), weak(2, 1.0)), entries, edit rng)
     }
+    :heavy_row => {
+      top = Matrix.low_rank(spikes(1, size, :whole, edit rng), [List.filled(size, 1.0)])
+      Matrix.block_diagonal([weak(half, tiny), one]).plus(top, no_limit)
+    }
     :two_by_two => {
       Matrix.blocks([[weak(half, tiny), one], [one, Matrix.diagonal(List.filled(half, -1.0))]])
     }
@@ -53,24 +57,29 @@ fn is_within(found: [F64], expected: [F64], error: F64) -> Bool {
   List.filled_by(found.size, i => found[i] - expected[i]).all(gap => gap.abs() <= error)
 }
 
-fn check(a: Matrix<F64>, limit: Size, edit rng: Rng) {
-  full = Matrix.dense(a.to_rows(no_limit))
+// The matrix is multiplied by `root` twice, and the right-hand side once.
+fn check(plain: Matrix<F64>, root: F64, error: F64, limit: Size, edit rng: Rng) {
+  a = plain.scaled(root * root, no_limit)
+  full = Matrix.dense(plain.to_rows(no_limit))
   x = List.filled_by(size, _ => rng.float())
-  b = full.apply(x, no_limit)
+  b = full.apply(x, no_limit).map(y => y * root)
   solution = a.solve(b, limit)
-  expect is_within(solution, x, 1e-11)
+  expect is_within(solution.map(y => y * root), x, error)
 
   (found, expected) = (a.log_determinant(limit), full.log_determinant(no_limit))
   expect found.sign == expected.sign
-  expect (found.log_magnitude - expected.log_magnitude).abs() <= 1e-6
+  expect (found.log_magnitude - F64(2 * size) * root.ln() - expected.log_magnitude).abs() <= 1e-6
 }
 
-test "a weak pivot of any size spoils no answer" {
-  (layout, entries) = (each(Layout.all), each(Entries.all))
+test "a weak pivot of any size spoils no answer, at any scale" {
+  (layout, entries, root) = (each(Layout.all), each(Entries.all), each(1.0, 1e-140, 5e153))
   var rng = random.new(1)
+
+  // A heavy row makes the norms that the probe goes by over 100 times as large.
+  error = if layout is :heavy_row { 1e-9 } else { 1e-11 }
   for bits in 0..64 {
     a = with_weak_pivot(layout, 2.0.powi(-bits), entries, edit rng)
-    check(a, no_limit, edit rng)
-    check(a, size * size - 1, edit rng) catch TooLarge(_) {}
+    check(a, root, error, no_limit, edit rng)
+    check(a, root, error, size * size - 1, edit rng) catch TooLarge(_) {}
   }
 }
