@@ -37,15 +37,20 @@ pub fn is_accurate<T: Field>(solver: Solver<T>, form: Form<T>, edit budget: Budg
   if budget.is_dry_run { return true }
 
   norms = Norms { probe: norm(b), image: norm(image), solution: norm(x), residual: norm(error) }
-  is_within_tolerance<T>(norms, form.rows, budget)
+  is_within_tolerance<T>(norms, form.rows, budget) or is_past_saving(form, norms, edit budget)
+}
+
+// An infinity or a NaN in the matrix itself isn't the shortcut's fault. An image can overflow
+// without one, but that of a vector of zeros can't.
+fn is_past_saving<T: Field>(form: Form<T>, norms: Norms, edit budget: Budget) -> Bool
+    fails TooLarge {
+  if norms.image.is_finite() { return false }
+  not norm(apply(form, Grid<T>.zeros(form.rows, 1, edit budget), edit budget)).is_finite()
 }
 
 pub fn is_within_tolerance<T: Field>(norms: Norms, size: Size, budget: Budget) -> Bool {
-  // An infinity or a NaN in the matrix itself isn't the shortcut's fault.
-  if not norms.image.is_finite() { return true }
-
   scale = norms.image / norms.probe * norms.solution + norms.probe
-  norms.residual / scale <= tolerance_for<T>(size, budget)
+  scale.is_finite() and norms.residual / scale <= tolerance_for<T>(size, budget)
 }
 
 // Whether the pivot is so near to singular, beside the whole, that rounding alone could have made
@@ -60,14 +65,16 @@ pub fn is_weak_pivot<T: Field>(pivot: Solver<T>, whole: Form<T>, edit budget: Bu
   not (growth * tolerance<T>() <= 1.0)
 }
 
-// Whether a correction has a term that's far larger than the whole, and so cancels against others.
-// Woodbury's core multiplies such terms together, so rounding alone could have made it singular.
+// Whether a correction may have a term that's far larger than the whole, and so cancels against
+// others. Woodbury's core multiplies such terms together, so rounding could have made it singular.
 pub fn has_canceling_terms<T: Field>(update: Update<T>, whole: Form<T>, edit budget: Budget) -> Bool
     fails TooLarge {
   if T.epsilon == 0.0 or budget.is_dry_run { return false }
 
   b = probe<T>(whole.rows, edit budget)
   most = norm(apply(whole, b, edit budget)) / tolerance<T>().sqrt()
+  if not most.is_finite() { return true }
+
   weights = update.wide.times(b, edit budget)
   for k in 0..weights.rows {
     if norm(update.tall.column_range(k, 1)) * weights.at(k, 0).magnitude() > most { return true }
