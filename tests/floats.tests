@@ -174,3 +174,15 @@ test "a shortcut isn't trusted just because the probe's image overflows" {
   b = a.apply(first.map(x => x * 0.3), no_limit)
   expect (a.inverse(no_limit).apply(b, no_limit)[0] - 0.3).abs() <= 1e-5
 }
+
+test "an inverse isn't trusted just because solving by the same shortcuts is accurate" {
+  weak = Matrix.block_diagonal([Matrix<F64>.diagonal([1e-7]), Matrix<F64>.identity(49)])
+  first = List.filled_by(50, i => if i == 0 { 1.0 } else { 0.0 })
+  block = weak.plus(Matrix.low_rank([first], [first]), no_limit)
+  a = Matrix.blocks([[block, Matrix<F64>.zero(50, 50)], [Matrix<F64>.identity(50), block]])
+  b = a.apply(List.filled(100, 0.3), 1000)
+  expect is_close(a.solve(b, 1000)[50], 0.3)
+
+  found = "{a.inverse(1000).apply(b, 1000)[50]}" catch problem { "{problem}" }
+  expect found.contains("since its compact inverse loses too many digits")
+}
