@@ -7,7 +7,7 @@ import ./samples { no_limit }
 
 const size = 24
 
-type Layout = updated_blocks | updated_kronecker | heavy_row | two_by_two | bordered
+type Layout = updated_blocks | updated_kronecker | heavy_row | two_by_two | bordered | triangular
 
 // Sums and products of whole numbers and powers of two are often exact, and hide a loss of digits.
 type Entries = whole | drawn
@@ -50,6 +50,11 @@ fn with_weak_pivot(layout: Layout, tiny: F64, entries: Entries, edit rng: Rng) -
       row = Matrix.dense(spikes(2, size - 2, entries, edit rng))
       Matrix.blocks([[weak(size - 2, tiny), column], [row, Matrix<F64>.zero(2, 2)]])
     }
+    :triangular => {
+      base = Matrix.block_diagonal([weak(1, tiny), Matrix<F64>.identity(half - 1)])
+      block = updated(base, entries, edit rng)
+      Matrix.blocks([[block, Matrix<F64>.zero(half, half)], [one, block]])
+    }
   }
 }
 
@@ -58,17 +63,21 @@ fn is_within(found: [F64], expected: [F64], error: F64) -> Bool {
 }
 
 // The matrix is multiplied by `root` twice, and the right-hand side once.
-fn check(plain: Matrix<F64>, root: F64, error: F64, limit: Size, edit rng: Rng) {
+fn check(plain: Matrix<F64>, root: F64, slack: F64, limit: Size, edit rng: Rng) {
   a = plain.scaled(root * root, no_limit)
   full = Matrix.dense(plain.to_rows(no_limit))
   x = List.filled_by(size, _ => rng.float())
   b = full.apply(x, no_limit).map(y => y * root)
   solution = a.solve(b, limit)
-  expect is_within(solution.map(y => y * root), x, error)
+  expect is_within(solution.map(y => y * root), x, 1e-11 * slack)
 
   (found, expected) = (a.log_determinant(limit), full.log_determinant(no_limit))
   expect found.sign == expected.sign
   expect (found.log_magnitude - F64(2 * size) * root.ln() - expected.log_magnitude).abs() <= 1e-6
+
+  // An inverse isn't refined, so it may lose half of the digits, and a few for the condition.
+  inverse = a.inverse(limit)
+  expect is_within(inverse.apply(b, no_limit).map(y => y * root), x, 1e-6 * slack)
 }
 
 test "a weak pivot of any size spoils no answer, at any scale" {
@@ -76,10 +85,10 @@ test "a weak pivot of any size spoils no answer, at any scale" {
   var rng = random.new(1)
 
   // A heavy row makes the norms that the probe goes by over 100 times as large.
-  error = if layout is :heavy_row { 1e-9 } else { 1e-11 }
+  slack = if layout is :heavy_row { 100.0 } else { 1.0 }
   for bits in 0..64 {
     a = with_weak_pivot(layout, 2.0.powi(-bits), entries, edit rng)
-    check(a, root, error, no_limit, edit rng)
-    check(a, root, error, size * size - 1, edit rng) catch TooLarge(_) {}
+    check(a, root, slack, no_limit, edit rng)
+    check(a, root, slack, size * size - 1, edit rng) catch TooLarge(_) {}
   }
 }
