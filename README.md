@@ -52,7 +52,7 @@ A call can fail with `BadShape`, `Singular`, `OutOfRange` (a determinant that do
 
 Any other sum or product is kept as a list of its terms or factors, which is still cheap to apply. A product of square factors is inverted factor by factor. What's left, such as a Kronecker product plus a diagonal, has to be written out to be inverted, and so is blocked if that's over the limit.
 
-With floats, a shortcut is tried on a probe vector, and dropped if it loses more than half of the digits, or far fewer if the matrix is small and the limit lets it be written out. `solve` then refines its answer, so prefer it to `inverse`.
+With floats, a shortcut is tried on a probe vector, and dropped if it loses more than half of the digits, or far fewer if the matrix is small and the limit lets it be written out. An inverse is probed in the same way. `solve` then refines its answer, so prefer it to `inverse`.
 
 ## Speed
 `F64`, `F32` and `Modular` use vector instructions and every core. Their answers are the same to the last bit on any number of cores. A modulus of 2^31 or more gets the cores but not the vectors, and any other scalar gets neither.

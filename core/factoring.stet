@@ -67,7 +67,8 @@ fn by_woodbury<T: Field>(form: Form<T>, update: Update<T>, edit budget: Budget) 
     fail singular
   }
 
-  solver = Solver<T>.new(form.rows, :woodbury(Woodbury { base, z, wide: update.wide, core }))
+  solver =
+    Solver<T>.new(form.rows, :woodbury(Woodbury { whole: form, base, z, wide: update.wide, core }))
   if is_accurate(solver, form, edit budget) { solver } else { none }
 }
 
@@ -111,7 +112,7 @@ fn by_blocks<T: Field>(form: Form<T>, given: Blocks<T>, edit budget: Budget) -> 
       fail singular
     }
 
-    solver = Solver<T>.new(size, :schur(Schur { swaps, pivot, x, c: m.c, complement }))
+    solver = Solver<T>.new(size, :schur(Schur { whole: form, swaps, pivot, x, c: m.c, complement }))
     if m.b.is_zero() or is_accurate(solver, form, edit budget) { return solver }
   }
 
@@ -146,7 +147,7 @@ fn check_no_zeros<T: Field>(column: Grid<T>, budget: Budget) fails Singular {
   if not budget.is_dry_run and column.has_zero() { fail Singular {} }
 }
 
-fn factor_in_full<T: Field>(form: Form<T>, reason: Str, edit budget: Budget) -> Solver<T> {
+pub fn factor_in_full<T: Field>(form: Form<T>, reason: Str, edit budget: Budget) -> Solver<T> {
   budget.reserve(area(form.rows, form.columns), () => "expanding {form.outline()}, since {reason},")
   Solver<T>.new(form.rows, :dense(Lu.of(expand(form, edit budget), edit budget)))
 }

@@ -28,11 +28,25 @@ fn tolerance_for<T: Field>(size: Size, budget: Budget) -> F64 {
 // Whether the solver's backward error on the probe is within the tolerance.
 pub fn is_accurate<T: Field>(solver: Solver<T>, form: Form<T>, edit budget: Budget) -> Bool
     fails TooLarge {
+  passes_probe(form, edit budget, (b, edit same) => solver.solve(b, edit same))
+}
+
+// An inverse needs a probe of its own. Its parts are multiplied together, and so are their errors.
+pub fn is_accurate_inverse<T: Field>(inverse: Form<T>, form: Form<T>, edit budget: Budget) -> Bool
+    fails TooLarge {
+  passes_probe(form, edit budget, (b, edit same) => apply(inverse, b, edit same))
+}
+
+fn passes_probe<T: Field>(
+  form: Form<T>,
+  edit budget: Budget,
+  solve: fn(Grid<T>, edit Budget) -> Grid<T> fails TooLarge,
+) -> Bool fails TooLarge {
   if T.epsilon == 0.0 { return true }
 
   b = probe<T>(form.rows, edit budget)
   image = apply(form, b, edit budget)
-  x = solver.solve(b, edit budget)
+  x = solve(b, edit budget)
   error = residual(form, x, b, edit budget)
   if budget.is_dry_run { return true }
 
@@ -91,11 +105,13 @@ pub fn solve_refined<T: Field>(
   edit budget: Budget,
 ) -> Grid<T> fails TooLarge {
   x = solver.solve(b, edit budget)
-  if T.epsilon == 0.0 or not may_lose_digits(solver) { return x }
+  if not may_lose_digits(solver) { return x }
   x.plus(solver.solve(residual(form, x, b, edit budget), edit budget), edit budget)
 }
 
-fn may_lose_digits<T: Field>(solver: Solver<T>) -> Bool {
+pub fn may_lose_digits<T: Field>(solver: Solver<T>) -> Bool {
+  if T.epsilon == 0.0 { return false }
+
   match solver.method.value {
     :identity(_) | :diagonal(_) | :dense(_) => false
     :kronecker(pattern, tile) => may_lose_digits(pattern) or may_lose_digits(tile)

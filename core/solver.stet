@@ -23,7 +23,13 @@ pub type Method<T: Field> =
 
 // For B + UW, where U is tall and W is wide. With Z = B⁻¹U and the small core I + WZ, the inverse
 // is B⁻¹ - Z core⁻¹ W B⁻¹.
-pub data Woodbury<T: Field> { base: Solver<T>, z: Grid<T>, wide: Grid<T>, core: Lu<T> }
+pub data Woodbury<T: Field> {
+  whole: Form<T>,
+  base: Solver<T>,
+  z: Grid<T>,
+  wide: Grid<T>,
+  core: Lu<T>,
+}
 
 // The exchanges of blocks that bring the pivot to the top left.
 pub data Swaps { rows: Bool, columns: Bool }
@@ -31,6 +37,7 @@ pub data Swaps { rows: Bool, columns: Bool }
 // For blocks that are [[A, B], [C, D]] after the swaps. A is the pivot, X is A⁻¹B, and the
 // complement is D - CX.
 pub data Schur<T: Field> {
+  whole: Form<T>,
   swaps: Swaps,
   pivot: Solver<T>,
   x: Form<T>,
@@ -90,7 +97,9 @@ pub fn Solver.inverse(self, edit budget: Budget) -> Form<T> fails TooLarge {
       correction = Form.low_rank(w.z, w.core.solve(wide, edit budget))
       add(base, negate(correction, edit budget), edit budget)
     }
-    :schur(s) => s.inverse(edit budget)
+    :schur(s) => {
+      s.inverse_from(s.pivot.inverse(edit budget), s.complement.inverse(edit budget), edit budget)
+    }
   }
 
   settle(inverse, edit budget)
@@ -122,9 +131,7 @@ fn minus_product<T: Field>(y: Grid<T>, form: Form<T>, x: Grid<T>, edit budget: B
 }
 
 // With P and Q the inverses of the pivot and the complement, it's [[P + XQCP, -XQ], [-QCP, Q]].
-fn Schur.inverse(self, edit budget: Budget) -> Form<T> {
-  p = @pivot.inverse(edit budget)
-  q = @complement.inverse(edit budget)
+pub fn Schur.inverse_from(self, p: Form<T>, q: Form<T>, edit budget: Budget) -> Form<T> {
   minus_x = negate(@x, edit budget)
   c = multiply(q, multiply(negate(@c, edit budget), p, edit budget), edit budget)
   a = add(p, multiply(minus_x, c, edit budget), edit budget)

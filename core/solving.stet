@@ -4,11 +4,12 @@ import ../scalar { Field }
 import ./apply { settle }
 import ./batch_solving
 import ./budget { Budget }
-import ./factoring { factor }
+import ./factoring { factor, factor_in_full }
 import ./form { Form }
 import ./grid { Grid }
 import ./problems { Singular, TooLarge }
-import ./rounding { solve_refined }
+import ./rounding { is_accurate_inverse, may_lose_digits, solve_refined }
+import ./solver { Solver }
 import ./update_solving { LongUpdate }
 
 // Returns the x for which the form times x is b. A dry run doesn't read b.
@@ -43,10 +44,46 @@ pub fn invert<T: Field>(form: Form<T>, edit budget: Budget) -> Form<T> fails Sin
   }
 
   long = LongUpdate.of(form, budget, (edit dry_run) => {
-    _ = factor(form, edit dry_run).inverse(edit dry_run)
+    _ = probed_inverse(factor(form, edit dry_run), edit dry_run)
   })
 
-  if long?.inverse(edit budget) is some(inverse) { return settle(inverse, edit budget) }
+  if long?.inverse(edit budget) is some(inverse)
+      and is_accurate_inverse(inverse, form, edit budget) {
+    return settle(inverse, edit budget)
+  }
 
-  factor(form, edit budget).inverse(edit budget)
+  probed_inverse(factor(form, edit budget), edit budget)
+}
+
+// Parts whose inverses are only put side by side are probed apart, since the whole may have too
+// many rows for a vector.
+fn probed_inverse<T: Field>(solver: Solver<T>, edit budget: Budget) -> Form<T>
+    fails Singular | TooLarge {
+  claim if succeeds { result.stored <= old budget.limit }
+
+  if not may_lose_digits(solver) { return solver.inverse(edit budget) }
+
+  inverse = match solver.method.value {
+    :kronecker(pattern, tile) =>
+      Form.kronecker(probed_inverse(pattern, edit budget), probed_inverse(tile, edit budget))
+    :product(factors) =>
+      Form.product(factors.reversed().map(each => probed_inverse(each, edit budget)))
+    :schur(s) if s.x.is_zero() and s.c.is_zero() => {
+      p = probed_inverse(s.pivot, edit budget)
+      s.inverse_from(p, probed_inverse(s.complement, edit budget), edit budget)
+    }
+    :schur(s) => probed_as_one(solver, s.whole, edit budget)
+    :woodbury(w) => probed_as_one(solver, w.whole, edit budget)
+    :identity(_) | :diagonal(_) | :dense(_) => panic("only a shortcut may lose digits")
+  }
+
+  settle(inverse, edit budget)
+}
+
+fn probed_as_one<T: Field>(solver: Solver<T>, whole: Form<T>, edit budget: Budget) -> Form<T>
+    fails Singular | TooLarge {
+  inverse = solver.inverse(edit budget)
+  if is_accurate_inverse(inverse, whole, edit budget) { return inverse }
+  factor_in_full(whole, "its compact inverse loses too many digits", edit budget)
+    .inverse(edit budget)
 }

@@ -90,11 +90,14 @@ test "the probe and the refinement cost what they do on paper" {
   probe = n + image + solution + residual
   refinement = residual + solution + n
 
+  // The inverse is another diagonal plus rank 1, and has a probe of its own.
+  inverse_probe = n + image + image + residual
+
   (float, exact) = (updated<F64>(n), updated<Wide>(n))
   expect float.estimate_determinant(no_limit).operations
     == exact.estimate_determinant(no_limit).operations + probe
   expect float.estimate_inverse(no_limit).operations
-    == exact.estimate_inverse(no_limit).operations + probe
+    == exact.estimate_inverse(no_limit).operations + probe + inverse_probe
   expect float.estimate_solve(no_limit).operations
     == exact.estimate_solve(no_limit).operations + probe + refinement
 

@@ -186,3 +186,11 @@ test "an inverse isn't trusted just because solving by the same shortcuts is acc
   found = "{a.inverse(1000).apply(b, 1000)[50]}" catch problem { "{problem}" }
   expect found.contains("since its compact inverse loses too many digits")
 }
+
+test "probing an inverse takes no vector longer than the part that has a shortcut" {
+  ones = List.filled(100, 1.0)
+  part = Matrix<F64>.identity(100).plus(Matrix.low_rank([ones], [ones]), 201)
+  huge = Matrix<F64>.identity(1 << 40)
+  a = each(Matrix.kronecker(huge, part), Matrix.block_diagonal([huge, part]))
+  expect a.inverse(202).stored() == 202
+}
