@@ -194,3 +194,10 @@ test "probing an inverse takes no vector longer than the part that has a shortcu
   a = each(Matrix.kronecker(huge, part), Matrix.block_diagonal([huge, part]))
   expect a.inverse(202).stored() == 202
 }
+
+test "a long product with 16 columns is as accurate as one with 15" {
+  set_time_limit(120s)
+  row = Matrix.dense([List.filled(50_000, F32(0.1))])
+  columns = Matrix.dense(List.filled(50_000, List.filled(each(15, 16), F32(1.0))))
+  expect (row.times(columns, no_limit).to_rows(16)[0][0] - 5000.0).abs() <= 0.1
+}
