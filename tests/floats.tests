@@ -201,3 +201,18 @@ test "a long product with 16 columns is as accurate as one with 15" {
   columns = Matrix.dense(List.filled(50_000, List.filled(each(15, 16), F32(1.0))))
   expect (row.times(columns, no_limit).to_rows(16)[0][0] - 5000.0).abs() <= 0.1
 }
+
+fn filled(rows: Size, columns: Size, entry: F32, is_transposed: Bool) -> Matrix<F32> {
+  if is_transposed { return filled(columns, rows, entry, false).transposed() }
+  Matrix.dense(List.filled(rows, List.filled(columns, entry)))
+}
+
+// A limit of 4095 keeps the vector code out.
+test "a long sum of products keeps its digits, whatever the shapes and layouts" {
+  set_time_limit(120s)
+  a = filled(each(1, 17), 10_000, 0.1, each(false, true))
+  b = filled(10_000, each(1, 15, 16, 33), 1.0, each(false, true))
+  for entry in a.times(b, each(4095, no_limit)).to_rows(no_limit).flatten() {
+    expect (entry - 1000.0).abs() <= 0.005
+  }
+}

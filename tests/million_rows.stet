@@ -85,7 +85,17 @@ fn exercise_all<T: Field>(scalar: Str) {
   exercise("{scalar}, bordered diagonal", bordered, edit rng)
 }
 
+// Terms of one sign make the rounding errors of a long sum pile up.
+fn exercise_single_precision(rank: Size) {
+  var rng = random.new(1)
+  vectors = List.filled_by(rank, _ => List.filled_by(size, _ => F32(rng.float() / 100.0)))
+  a = diagonal<F32>(size, edit rng).plus(Matrix.low_rank(vectors, vectors), 2 * limit)
+  x = numbers<F32>(size, edit rng).map(each => each.abs())
+  check_same(a.solve(a.apply(x, limit), limit), x, "F32, diagonal plus rank {rank}: solve")
+}
+
 fn main() {
   exercise_all<F64>("floats")
+  for rank in [3, 16, 19] { exercise_single_precision(rank) }
   exercise_all<Exact>("exact")
 }
