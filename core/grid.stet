@@ -4,7 +4,7 @@ part grid_arithmetic, grid_shaping, proofs/grid
 
 import ../scalar { Field, Scalar }
 import ./budget { Budget, area }
-import ./fast/dots { run_length }
+import ./fast/dots { run_length, stretch_length }
 import ./fast/entrywise { Operator, combined, prepared_row }
 import ./fast/multiplying { Summing }
 import ./fast/panels { Line, View, strip_room }

@@ -120,9 +120,10 @@ pub fn Grid.times(self, other: Grid<T>, edit budget: Budget) -> Grid<T> fails To
 }
 
 // The order in which a product adds its terms, if this grid is on the right. That decides a float's
-// last bits, so it mustn't depend on which code laid the entries out.
+// last bits, so it mustn't depend on which code laid the entries out. A long sum is always added
+// in runs, since one running total would lose too many digits.
 pub fn Grid.summing(self) -> Summing {
-  if @columns >= 16 and not @is_flipped { :in_turn } else { :in_runs }
+  if @columns >= 16 and @rows < stretch_length and not @is_flipped { :in_turn } else { :in_runs }
 }
 
 // Whether each entry of a product, row by row, is the sum of as many terms as `count` says.

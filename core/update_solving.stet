@@ -29,8 +29,7 @@ pub fn LongUpdate.of(
   update = try form.as_update()
   :diagonal(diagonal) = update.base.kind() else return none
   rank = update.tall.columns
-  is_in_runs = T.epsilon == 0.0 or Grid<T>.blank(form.rows, rank).summing() is :in_runs
-  if not is_in_runs or rank > run_length or diagonal.as_slice() is none { return none }
+  if rank > run_length or diagonal.as_slice() is none { return none }
   if is_safer_in_full(form, budget) or survey_room(rank, form.rows) > budget.limit { return none }
 
   var dry_run = budget.dry_run()

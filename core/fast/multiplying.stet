@@ -17,7 +17,7 @@ pub fn product<M: Machine>(a: View<M>, b: View<M>, summing: Summing, limit: Size
 
   runs = a.columns.ceil_div(run_length)
   is_long = b.columns <= run_length and a.columns >= 2 * stretch_length
-  if is_long and (summing is :in_runs or M.is_modular) and long_room(a.rows, b) <= limit {
+  if is_long and summing is :in_runs and long_room(a.rows, b) <= limit {
     return long_product(a, b.transposed(), limit)
   }
 
