@@ -1,9 +1,10 @@
 // The search for a block to divide by.
 
+import random { Rng }
 import ../scalar { Scalar }
 import ../structured { Matrix }
 import ./counted { Counted, Counter, Tally }
-import ./samples { no_limit }
+import ./samples { no_limit, sample }
 
 with Tally = Counter.new()
 
@@ -25,4 +26,26 @@ test "a singular matrix's work doesn't double with each border that it's given" 
 
   expect a.determinant(no_limit).is_zero()
   expect determinant_work(a) <= 10 * elimination(a.rows())
+}
+
+// Gives a matrix one or two more rows and columns, on any sides. Their entries are often zero.
+fn bordered(a: Matrix<Counted>, edit rng: Rng) -> Matrix<Counted> {
+  (size, width) = (a.rows(), 1 + rng.below(2))
+  b = sample<Counted>(size, width, 0, edit rng).matrix
+  c = sample<Counted>(width, size, 0, edit rng).matrix
+  var rows = [[a, b].list(), [c, sample<Counted>(width, width, 0, edit rng).matrix].list()].list()
+  if rng.below(2) == 0 { rows.reverse() }
+  if rng.below(2) == 0 { rows = rows.map(row => row.reversed()) }
+  Matrix.blocks(rows)
+}
+
+test "whatever its pivots are, each level of nesting costs at most a few eliminations" {
+  set_time_limit(120s)
+  var rng = random.new(u64(each(0..20)))
+  zeros = rng.below(30)
+  var a = Matrix.diagonal(List.filled_by(30, i => Counted.from_int(max(i - zeros, 0))))
+  for depth in 1..=14 {
+    a = bordered(a, edit rng)
+    expect determinant_work(a) <= 3 * depth * elimination(a.rows())
+  }
 }
