@@ -9,7 +9,7 @@ import ./budget { Budget, area }
 import ./cutting { cut }
 import ./form { Blocks, Form, Update }
 import ./grid { Grid }
-import ./lu { Lu }
+import ./lu { Lu, elimination_cost }
 import ./patching { patch_diagonal }
 import ./problems { Singular, TooLarge }
 import ./products { multiply }
@@ -95,7 +95,10 @@ fn by_blocks<T: Field>(form: Form<T>, given: Blocks<T>, edit budget: Budget) -> 
     choices = pivot_choices(blocks)
   }
 
+  start = budget.operations
   for swaps in choices {
+    if is_quicker_in_full(form, budget.operations - start, budget) { return none }
+
     m = blocks.swapped(swaps.rows, swaps.columns)
     if not m.b.is_zero() and is_safer_in_full(form, budget) { return none }
 
@@ -117,6 +120,13 @@ fn by_blocks<T: Field>(form: Form<T>, given: Blocks<T>, edit budget: Budget) -> 
   }
 
   none
+}
+
+// The next pivot's complement holds the block that just failed, and factors it again. So the search
+// ends once it has cost as much as elimination, or else each level of nesting could double the
+// work.
+fn is_quicker_in_full<T: Field>(form: Form<T>, spent: i128, budget: Budget) -> Bool {
+  area(form.rows, form.columns) <= budget.limit and spent >= elimination_cost(form.rows)
 }
 
 // A form that's mostly full saves little work, and floats round less if any row can be the pivot.
