@@ -4,7 +4,7 @@ import random { Rng }
 import ../scalar { Scalar }
 import ../structured { Matrix }
 import ./counted { Counted, Counter, Tally }
-import ./samples { no_limit, sample }
+import ./samples { Wide, no_limit, sample }
 
 with Tally = Counter.new()
 
@@ -48,4 +48,11 @@ test "whatever its pivots are, each level of nesting costs at most a few elimina
     a = bordered(a, edit rng)
     expect determinant_work(a) <= 3 * depth * elimination(a.rows())
   }
+}
+
+test "a pivot is found among three rows of blocks" {
+  d = Matrix.diagonal(List.filled_by(1000, i => Wide.new(i + 1)))
+  o = Matrix<Wide>.zero(1000, 1000)
+  a = Matrix.blocks([[o, o, d], [o, d, o], [d, o, o]])
+  expect a.inverse(3000).stored() == 3000
 }
