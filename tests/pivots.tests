@@ -1,10 +1,11 @@
 // The search for a block to divide by.
 
 import random { Rng }
-import ../scalar { Scalar }
-import ../structured { Matrix }
+import ../scalar { Field, Scalar }
+import ../structured { Matrix, Singular }
 import ./counted { Counted, Counter, Tally }
-import ./samples { Wide, no_limit, sample }
+import ./full { Full }
+import ./samples { Wide, no_limit, numbers, sample }
 
 with Tally = Counter.new()
 
@@ -55,4 +56,43 @@ test "a pivot is found among three rows of blocks" {
   o = Matrix<Wide>.zero(1000, 1000)
   a = Matrix.blocks([[o, o, d], [o, d, o], [d, o, o]])
   expect a.inverse(3000).stored() == 3000
+}
+
+// Most entries are zero, and the rest are so alike that many square parts are singular.
+fn any_pattern<T: Field>(size: Size, edit rng: Rng) -> Full<T> {
+  var order = List.filled_by(size, i => i)
+  rng.shuffle(edit order)
+  sparseness = 1 + rng.below(2 * size)
+  cells = List.filled_by(size, i => List.filled_by(size, j => {
+    T.from_int(if order[i] == j or rng.below(sparseness) == 0 { 1 + rng.below(2) } else { 0 })
+  }))
+
+  Full { rows: size, columns: size, cells }
+}
+
+// Lays out multiples of the tile as blocks, which gives the same matrix as a Kronecker product.
+fn laid_out<T: Field>(pattern: Full<T>, tile: Matrix<T>) -> Matrix<T> {
+  o = Matrix<T>.zero(tile.rows(), tile.rows())
+  Matrix.blocks(pattern.cells.map(row => {
+    row.map(factor => if factor.is_zero() { o } else { tile.scaled(factor, no_limit) })
+  }))
+}
+
+// The limit has no room for even one block in full.
+test "any layout of invertible blocks and zeros is solved without being written out" (seed: u64) {
+  var rng = random.new(seed)
+  (height, limit) = (51, 51 * 51 - 1)
+  pattern = any_pattern<Wide>(1 + rng.below(7), edit rng)
+  tile = Matrix.diagonal(List.filled_by(height, i => Wide.new(i + 1)))
+  a = laid_out(pattern, tile)
+  same = Matrix.kronecker(Matrix.dense(pattern.cells), tile)
+  expect a.determinant(limit) == same.determinant(limit)
+
+  b = numbers<Wide>(a.rows(), edit rng)
+  if pattern.eliminated().1 is none {
+    expect a.solve(b, limit) fails Singular {}
+  } else {
+    expect a.solve(b, limit) == same.solve(b, limit)
+    expect a.inverse(limit).apply(b, limit) == same.solve(b, limit)
+  }
 }
