@@ -140,6 +140,8 @@ fn of_solver<T: Field>(solver: Solver<T>, edit budget: Budget) -> Scaled<T> {
         of_solver(s.pivot, edit budget).times(of_solver(s.complement, edit budget), edit budget)
       total.signed(Int(is_odd), edit budget)
     }
+    :rotated(rotation, inner) =>
+      of_solver(inner, edit budget).signed(Int(rotation.is_odd(solver.size)), edit budget)
   }
 }
 

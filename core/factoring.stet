@@ -11,8 +11,10 @@ import ./form { Blocks, Form, Update }
 import ./grid { Grid }
 import ./lu { Lu, elimination_cost }
 import ./patching { patch_diagonal }
+import ./places { Place, has_empty_row }
 import ./problems { Singular, TooLarge }
 import ./products { multiply }
+import ./rotating { Rotation }
 import ./rounding { has_canceling_terms, is_accurate, is_weak_pivot }
 import ./solver { Schur, Solver, Swaps, Woodbury }
 import ./sums { add, negate }
@@ -78,7 +80,7 @@ pub fn woodbury_core<T: Field>(product: Grid<T>, edit budget: Budget) -> Lu<T>
   Lu.of(expand(Form<T>.unit(product.rows), edit budget).plus(product, edit budget), edit budget)
 }
 
-// Tries each square block as the pivot. Returns none if none will do.
+// Tries each square block as the pivot, and then those inside them. Returns none if none will do.
 fn by_blocks<T: Field>(form: Form<T>, given: Blocks<T>, edit budget: Budget) -> Solver<T>? {
   // Rows with this many zeros in common can't be independent.
   size = form.rows
@@ -91,7 +93,7 @@ fn by_blocks<T: Field>(form: Form<T>, given: Blocks<T>, edit budget: Budget) -> 
   var blocks = given, choices = pivot_choices(given)
   if choices.is_empty() {
     at = if 0 < given.a.rows < size { given.a.rows } else { given.a.columns }
-    blocks = try cut(form, at, at)
+    blocks = cut(form, at, at) else given
     choices = pivot_choices(blocks)
   }
 
@@ -108,18 +110,59 @@ fn by_blocks<T: Field>(form: Form<T>, given: Blocks<T>, edit budget: Budget) -> 
       continue
     }
 
-    x = pivot.solve_form(m.b, edit budget)
-    rest = add(m.d, negate(multiply(m.c, x, edit budget), edit budget), edit budget)
-    complement = factor(rest, edit budget) catch Singular(singular) {
-      if not m.b.is_zero() and is_weak_pivot(pivot, form, edit budget) { continue }
-      fail singular
-    }
+    if by_schur(form, m, swaps, pivot, edit budget) is some(solver) { return solver }
+  }
 
-    solver = Solver<T>.new(size, :schur(Schur { whole: form, swaps, pivot, x, c: m.c, complement }))
-    if m.b.is_zero() or is_accurate(solver, form, edit budget) { return solver }
+  if has_empty_row(form, budget) or has_empty_row(form.transposed(), budget) { fail Singular {} }
+  if is_safer_in_full(form, budget) { return none }
+  by_inner_block(form, start, edit budget)
+}
+
+// Brings the largest invertible block from deeper in the tree to the top left. If floats then fail
+// their probe, no other is tried, since each would mean another search of the complement.
+fn by_inner_block<T: Field>(form: Form<T>, start: i128, edit budget: Budget) -> Solver<T>? {
+  var places = Heap<Place<T>>()
+  for quarter in Place { block: form }.parts() {
+    for part in quarter.parts() { places.push(part, is_larger) }
+  }
+
+  while places.pop(is_larger) is some(place) {
+    if is_quicker_in_full(form, budget.operations - start, budget) { return none }
+
+    for part in place.parts() { places.push(part, is_larger) }
+    if not place.block.is_square() { continue }
+
+    rotation = Rotation { row: place.row, column: place.column }
+    rotated = rotation.of(form) else continue
+    m = cut(rotated, place.block.rows, place.block.rows) else continue
+    pivot = factor(m.a, edit budget) catch Singular(_) { continue }
+    inner = try by_schur(rotated, m, Swaps { rows: false, columns: false }, pivot, edit budget)
+    return Solver<T>.new(form.rows, :rotated(rotation, inner))
   }
 
   none
+}
+
+fn is_larger<T: Field>(a: Place<T>, b: Place<T>) -> Bool { a.block.rows > b.block.rows }
+
+// `m` has the form's blocks after the swaps. Returns none if the pivot is too weak for floats.
+fn by_schur<T: Field>(
+  form: Form<T>,
+  m: Blocks<T>,
+  swaps: Swaps,
+  pivot: Solver<T>,
+  edit budget: Budget,
+) -> Solver<T>? {
+  x = pivot.solve_form(m.b, edit budget)
+  rest = add(m.d, negate(multiply(m.c, x, edit budget), edit budget), edit budget)
+  complement = factor(rest, edit budget) catch Singular(singular) {
+    if not m.b.is_zero() and is_weak_pivot(pivot, form, edit budget) { return none }
+    fail singular
+  }
+
+  schur = Schur { whole: form, swaps, pivot, x, c: m.c, complement }
+  solver = Solver<T>.new(form.rows, :schur(schur))
+  if m.b.is_zero() or is_accurate(solver, form, edit budget) { solver } else { none }
 }
 
 // The next pivot's complement holds the block that just failed, and factors it again. So the search

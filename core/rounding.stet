@@ -118,6 +118,7 @@ pub fn may_lose_digits<T: Field>(solver: Solver<T>) -> Bool {
     :product(factors) => factors.any(factor => may_lose_digits(factor))
     :woodbury(_) => true
     :schur(s) => not s.x.is_zero() or may_lose_digits(s.pivot) or may_lose_digits(s.complement)
+    :rotated(_, inner) => may_lose_digits(inner)
   }
 }
 

@@ -72,6 +72,7 @@ fn probed_inverse<T: Field>(solver: Solver<T>, edit budget: Budget) -> Form<T>
       p = probed_inverse(s.pivot, edit budget)
       s.inverse_from(p, probed_inverse(s.complement, edit budget), edit budget)
     }
+    :rotated(rotation, inner) => rotation.undone_in(probed_inverse(inner, edit budget))
     :schur(s) => probed_as_one(solver, s.whole, edit budget)
     :woodbury(w) => probed_as_one(solver, w.whole, edit budget)
     :identity(_) | :diagonal(_) | :dense(_) => panic("only a shortcut may lose digits")

@@ -83,6 +83,10 @@ fn exercise_all<T: Field>(scalar: Str) {
   ])
 
   exercise("{scalar}, bordered diagonal", bordered, edit rng)
+
+  (d, o) = (diagonal<T>(size / 4, edit rng), Matrix<T>.zero(size / 4, size / 4))
+  shuffled = Matrix.blocks([[d, o, o, o], [o, o, d, o], [o, d, o, o], [o, o, o, d]])
+  exercise("{scalar}, shuffled blocks", shuffled, edit rng)
 }
 
 // Terms of one sign make the rounding errors of a long sum pile up.
