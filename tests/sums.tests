@@ -86,3 +86,16 @@ test "Kronecker products that share a factor stay one product" {
   d = diagonal<Wide>(3, edit rng)
   expect "{d.kronecker(d).plus(diagonal<Wide>(9, edit rng)).matrix}" == "diagonal 9"
 }
+
+test "a shared tile is found even if the patterns are Kronecker products" {
+  var rng = random.new(1)
+  tile = diagonal<Wide>(1000, edit rng).matrix
+  [a, b] = List.filled_by(2, _ => {
+    Matrix.kronecker(
+      dense<Wide>(3, 3, edit rng).kronecker(dense<Wide>(3, 3, edit rng)).matrix,
+      tile,
+    )
+  }) else panic("there are two")
+
+  expect "{a.plus(b, 3000).inverse(3000)}" == "kronecker(dense 9x9, diagonal 1000)"
+}
