@@ -1,6 +1,7 @@
-import random
+import random { Rng }
 import ../structured { BadShape, Matrix, TooLarge }
-import ./samples { Wide, any_size, blocks, dense, diagonal, no_limit, repeatedly, sample }
+import ./full { Full }
+import ./samples { Sample, Wide, any_size, blocks, dense, diagonal, no_limit, repeatedly, sample }
 
 test "block matrices are added wherever they're cut" (seed: u64) {
   repeatedly(seed, (edit rng) => {
@@ -98,4 +99,41 @@ test "a shared tile is found even if the patterns are Kronecker products" {
   }) else panic("there are two")
 
   expect "{a.plus(b, 3000).inverse(3000)}" == "kronecker(dense 9x9, diagonal 1000)"
+}
+
+fn any_factors(count: Size, edit rng: Rng) -> Sample<Wide> {
+  if count == 1 { return dense<Wide>(2, 2, edit rng) }
+
+  split = 1 + rng.below(count - 1)
+  pattern = any_factors(count - split, edit rng)
+  pattern.kronecker(any_factors(split, edit rng))
+}
+
+// Either one factor of that size, or several that are grouped in any way.
+fn any_side(count: Size, edit rng: Rng) -> Sample<Wide> {
+  if rng.below(3) > 0 { return any_factors(count, edit rng) }
+  dense<Wide>(1 << count, 1 << count, edit rng)
+}
+
+test "a sum is one product if either end is shared, however the rest is made up" (seed: u64) {
+  var rng = random.new(seed)
+  count = 1 + rng.below(3)
+  one = Sample { matrix: Matrix<Wide>.identity(4), full: Full<Wide>.identity(4) }
+  is_identity = rng.below(2) == 0
+  common = if is_identity { one } else { any_side(2, edit rng) }
+  is_last = rng.below(2) == 0
+  terms = List.filled_by(2, _ => {
+    own = any_side(count, edit rng)
+    if is_last { own.kronecker(common) } else { common.kronecker(own) }
+  })
+
+  var total = if rng.below(2) == 0 { terms[0].plus(terms[1]) } else { terms[0].minus(terms[1]) }
+  expect total.agrees() and "{total.matrix}".starts_with("kronecker")
+
+  if is_identity {
+    size = total.full.rows
+    shift = Sample { matrix: Matrix<Wide>.identity(size), full: Full<Wide>.identity(size) }
+    total = if rng.below(2) == 0 { terms[0].minus(shift) } else { shift.plus(terms[0]) }
+    expect total.agrees() and "{total.matrix}".starts_with("kronecker")
+  }
 }
