@@ -215,6 +215,23 @@ pub fn Form.kronecker(pattern: Form<T>, tile: Form<T>) -> Form<T> {
   Form.new(rows, columns, pattern.stored + tile.stored, :kronecker(pattern, tile))
 }
 
+pub type End = first | last
+
+// Groups a Kronecker product as a pattern and a tile, of which the one at that end is one factor.
+pub fn Form.split(self, end: End) -> (Form<T>, Form<T>) {
+  claim @rows == result.0.rows * result.1.rows > 0
+  claim @columns == result.0.columns * result.1.columns > 0
+  claim if is_whole<T>() { @is_kronecker(result.0, result.1) }
+
+  :kronecker(pattern, tile) = @kind() else panic("it's a Kronecker product")
+  if end is :first or tile.kind() is not :kronecker(_, _) { return (pattern, tile) }
+
+  (middle, last) = tile.split(:last)
+  front = Form.kronecker(pattern, middle)
+  proof if is_whole<T>() { kronecker_regroups(front, pattern, middle, last, tile) }
+  (front, last)
+}
+
 pub fn Form.sum(rows: Size, columns: Size, take terms: List<Form<T>>) -> Form<T> {
   require terms.all(term => term.rows == rows and term.columns == columns)
   claim result.is_full(rows, columns, (i, j) => terms.sum(term => term.entry(i, j)))

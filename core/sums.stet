@@ -8,7 +8,7 @@ import ./budget { Budget, area }
 import ./cutting { cut }
 import ./fast/machine { Sign }
 import ./form {
-  Blocks, Form, Kind, all_have_shape, by_first_factor, chain_entry, entry_is_inside,
+  Blocks, End, Form, Kind, all_have_shape, by_first_factor, chain_entry, entry_is_inside,
   kronecker_entry,
 }
 import ./grid { Grid, dot, is_whole, is_worked }
@@ -45,8 +45,8 @@ pub fn combine<T: Scalar>(a: Form<T>, sign: Sign, b: Form<T>, edit budget: Budge
 }
 
 fn shares_a_factor<T: Scalar>(a: Form<T>, b: Form<T>) -> Bool {
-  (:kronecker(p, t), :kronecker(q, u)) = (a.kind(), b.kind()) else return false
-  p.is_same(q) or t.is_same(u)
+  (:kronecker(p, _), :kronecker(q, _)) = (a.kind(), b.kind()) else return false
+  p.is_same(q) or a.split(:last).1.is_same(b.split(:last).1)
 }
 
 // P⊗T + P⊗U = P⊗(T + U), and P⊗T + Q⊗T = (P + Q)⊗T.
@@ -55,9 +55,10 @@ fn combine_unshared<T: Scalar>(a: Form<T>, sign: Sign, b: Form<T>, edit budget: 
   require a.rows == b.rows, a.columns == b.columns
   claim if succeeds and is_worked<T>(old budget) { is_combined(result, a, sign, b) }
 
-  (:kronecker(p, t), :kronecker(q, u)) =
-    (a.kind(), b.kind()) else panic("they're Kronecker products")
-  is_pattern_shared = p.is_same(q)
+  is_pattern_shared = a.split(:first).0.is_same(b.split(:first).0)
+  end = if is_pattern_shared { End.first } else { End.last }
+  (p, t) = a.split(end)
+  (q, u) = b.split(end)
   if not is_pattern_shared and not t.is_same(u) { panic("they share a factor") }
 
   spec given = (p, t)
@@ -162,8 +163,8 @@ fn merge<T: Scalar>(a: Form<T>, b: Form<T>, edit budget: Budget) -> Form<T>? fai
     // A low-rank term stays outside the blocks, where it costs less to keep and to invert.
     (:blocks(m), :blocks(_) | :identity(_) | :diagonal(_)) => add_blocks(m, b, edit budget)
     (:identity(_) | :diagonal(_), :blocks(m)) => add_blocks(m, a, edit budget)
-    (:kronecker(pattern, tile), _) => add_kronecker(pattern, tile, b, edit budget)
-    (_, :kronecker(pattern, tile)) => add_kronecker(pattern, tile, a, edit budget)
+    (:kronecker(_, _), _) => add_at_either_end(a, b, edit budget)
+    (_, :kronecker(_, _)) => add_at_either_end(b, a, edit budget)
     else => none
   }
 }
@@ -191,6 +192,20 @@ fn add_blocks<T: Scalar>(m: Blocks<T>, other: Form<T>, edit budget: Budget) -> F
     add(m.c, n.c, edit budget),
     add(m.d, n.d, edit budget),
   )
+}
+
+fn add_at_either_end<T: Scalar>(tiled: Form<T>, other: Form<T>, edit budget: Budget) -> Form<T>?
+    fails TooLarge {
+  require tiled.rows == other.rows, tiled.columns == other.columns
+  claim if succeeds and is_worked<T>(old budget) and result is some(sum) {
+    is_sum(sum, tiled, other)
+  }
+
+  (first, rest) = tiled.split(:first)
+  if add_kronecker(first, rest, other, edit budget) is some(sum) { return sum }
+
+  (front, last) = tiled.split(:last)
+  add_kronecker(front, last, other, edit budget)
 }
 
 fn add_kronecker<T: Scalar>(
@@ -282,6 +297,10 @@ fn as_kronecker<T: Scalar>(form: Form<T>, p: Form<T>, t: Form<T>) -> (Form<T>, F
   match form.kind() {
     :kronecker(pattern, tile) if pattern.rows == p.rows and pattern.columns == p.columns =>
       (pattern, tile)
+    :kronecker(_, _) => {
+      (front, last) = form.split(:last)
+      if front.rows == p.rows and front.columns == p.columns { (front, last) } else { none }
+    }
     :identity(factor) if p.is_square() => {
       (pattern, tile) = (Form<T>.unit(p.rows), Form.identity(t.rows, factor))
       proof if is_whole<T>() { identity_splits(form, pattern, tile, factor.entry(0, 0)) }

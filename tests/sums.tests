@@ -90,7 +90,7 @@ test "Kronecker products that share a factor stay one product" {
 
 test "a shared tile is found even if the patterns are Kronecker products" {
   var rng = random.new(1)
-  tile = diagonal<Wide>(1000, edit rng).matrix
+  tile = Matrix.diagonal(List.filled_by(1000, i => Wide.new(i + 1)))
   [a, b] = List.filled_by(2, _ => {
     Matrix.kronecker(
       dense<Wide>(3, 3, edit rng).kronecker(dense<Wide>(3, 3, edit rng)).matrix,
