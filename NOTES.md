@@ -4,6 +4,10 @@
 - **What does the size limit count?** We count numbers: those in each matrix or working array that a call makes, the result included. The partial sums of one long product count as one array. It isn't a limit on the arrays' total, nor on the digits of an exact number.
 - **What is a cost?** We count additions, subtractions, multiplications and divisions of scalars, as one each. A chain's cost is that of building its product, and not of using it afterward.
 - **May the processor's work differ from the count?** For floats and modular numbers, we count the method's operations, and let the vector code carry them out in its own way. It pads short vectors, finds many modular reciprocals from one, and works some quotients out again where that's quicker than storing them.
+- **Must a chain's order be the cheapest, however long it takes to find?** We always find the cheapest. For block matrices that are each cut in a different place, that takes time and memory that about triple with each factor, and the size limit doesn't stop it. The alternatives are to refuse such a chain, or to settle for a good order.
+- **Should a float product be probed, as an inverse is?** We don't probe it, so rule 6 can fail there. Two compact inverses that each lost seven digits gave 0.3008 for 0.3 once multiplied together, though applying them in turn was right. A probe would need room for a vector, and would block such a product.
+- **Should building a matrix obey a limit?** It takes none. A block diagonal of 200,000 copies of one 16x16 block is packed into 400 MB for the vector code. The alternatives are a limit on `block_diagonal`, or sharing the block and running tens of times slower.
+- **How deeply may matrices be nested?** We set no bound, so a call on one that's nested past about 20,000 levels panics. The alternatives are to refuse to build it, or to rebalance its blocks.
 - **Is an integer an "exact scalar"?** We let integers be added, multiplied, transposed and applied. Inverses, solutions and determinants need a scalar that can divide, such as a fraction.
 
 ## Rules that must always hold
@@ -24,5 +28,7 @@
 - A singular matrix's determinant is zero, and an empty one's is 1. A product of no matrices is refused.
 - A float matrix is singular only if a pivot comes out as exactly zero. If a weak main part or large corrections that cancel could have caused that, it's written out to make sure, or the call is blocked. A nearly singular one gives large numbers, and a NaN is passed on.
 - A float block matrix or low-rank sum that's more than half full, and isn't block triangular, is solved in full if the limit allows, since that rounds less.
+- A block matrix that fits the limit is written out once looking for a pivot has cost as much as solving it in full.
+- Near the ends of a float's range, a shortcut can overflow on the way to a finite answer, and then gives an infinity or a NaN.
 - For floats, an estimate counts the probes and the refinement, but not comparisons or the rescaling that keeps a determinant in range.
 - A matrix has at most 2^56 rows and columns, which is the largest Size.

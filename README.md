@@ -13,7 +13,7 @@ fn main() {
   d = Matrix.diagonal(List.filled_by(1_000_000, i => F64(i + 1)))
   a = d.plus(Matrix.low_rank([ones], [ones]), limit)
 
-  Console.print("{a.estimate_solve(limit).operations}")  // 35999997
+  Console.print("{a.estimate_solve(limit).operations}")  // 36999997
   Console.print(a.solve(ones, limit)[0].to_fixed(6))     // 0.064966
   Console.print("{a.inverse(limit)}")  // sum(diagonal 1000000, rank-1 1000000x1000000)
 }
@@ -33,26 +33,26 @@ demo/main.stet goes on to Kronecker products, a blocked call and exact fractions
 
 An estimate has the number of scalar `operations`, the result's `outline`, and `largest`, which is a limit that the call fits in. If you allow more than that, the vector code may use larger working arrays, up to your limit.
 
-An estimate is blocked exactly when its call is, and in the same words, with one exception. The estimate of an inverse, a solution or a determinant doesn't look for zero or tiny pivots. A call that meets one takes other steps, so it may cost more or less, be blocked after all, or get through where its estimate was blocked. For instance, a determinant is 0 as soon as one factor turns out to be singular, however large the others are.
+An estimate is blocked exactly when its call is, and in the same words, with one exception. The estimate of an inverse, a solution or a determinant doesn't look for zero or tiny pivots. A call that meets one takes other steps, so it may cost more or less, be blocked after all, or get through where its estimate was blocked. For instance, a determinant is 0 as soon as one factor turns out to be singular, however large the ones after it are.
 
 A call can fail with `BadShape`, `Singular`, `OutOfRange` (a determinant that doesn't fit a float) or `TooLarge`, which names the operation and its blocking step:
 
     the inverse is blocked: expanding sum(kronecker(dense 4x4, dense 5x5), diagonal 20), since no identity inverts it, needs 400 numbers, and the limit is 399
 
 ## Scalars
-`F64` and `F32` work as they are. For exact answers, import `local/structured/rational { Rational }` or `local/structured/modular { Modular }`, as in `Rational(1, 3)` and `Modular<7>.new(3)`. `big.Integer` can do all that needs no division. For a type of your own, implement the traits in scalar.stet, as tests/other_scalars.tests does for complex numbers.
+`F64` and `F32` work as they are. For exact answers, import `local/structured/rational { Rational }` or `local/structured/modular { Modular }`, as in `Rational(1, 3)` and `Modular<7>.new(3)`. A modulus can have up to 48 bits. `big.Integer` can do all that needs no division. For a type of your own, implement the traits in scalar.stet, as tests/other_scalars.tests does for complex numbers.
 
 ## What stays compact
 | Form | Sums | Products | Inverse, solution and determinant |
 |-|-|-|-|
 | Diagonal | With diagonals and blocks | With diagonals and blocks | Entry by entry |
 | Anything plus low rank | Ranks add | Ranks add | Woodbury's identity, if the main part is diagonal (zeros are allowed) or can itself be inverted |
-| Blocks | Block by block, cut to line up | The same | Schur complements, if some block is invertible |
-| Kronecker | If a factor is shared | If the factors line up | Factor by factor |
+| Blocks | Block by block, cut to line up | The same | Schur complements, if some block is invertible, and then the same for what's left. The call is blocked if it tries a block that's too large to write out and has no identity |
+| Kronecker | If the first or the last factor is shared | If the factors line up, from the first on | Factor by factor |
 
 Any other sum or product is kept as a list of its terms or factors, which is still cheap to apply. A product of square factors is inverted factor by factor. What's left, such as a Kronecker product plus a diagonal, has to be written out to be inverted, and so is blocked if that's over the limit.
 
-With floats, a shortcut is tried on a probe vector, and dropped if it loses more than half of the digits, or far fewer if the matrix is small and the limit lets it be written out. An inverse is probed in the same way. `solve` then refines its answer, so prefer it to `inverse`.
+With floats, a shortcut is tried on a probe vector, and dropped if it loses more than half of the digits, or far fewer if the matrix is small and the limit lets it be written out. An inverse is probed in the same way. `solve` then refines its answer, so prefer it to `inverse`. Sums and products aren't probed, so a product of two inverses can lose what each has lost, added together.
 
 ## Speed
 `F64`, `F32` and `Modular` use vector instructions and every core. Their answers are the same to the last bit on any number of cores. A modulus of 2^31 or more gets the cores but not the vectors, and any other scalar gets neither.
@@ -63,14 +63,16 @@ These are milliseconds for a million rows, on four cores with AVX-512, in `F64` 
 |-|-|-|-|
 | Plus its transpose | 1, 1 | under 1 | 7, 10 |
 | Times its transpose | 21, 27 | under 1 | 6, 7 |
-| Inverse | 28, 29 | under 1 | 7, 12 |
+| Inverse | 40, 29 | under 1 | 7, 12 |
 | Determinant | 15, 10 | under 1 | 6, 8 |
 | Apply | 4, 5 | 4, 5 | 3, 3 |
 | Solve | 19, 11 | 4, 6 | 3, 6 |
 
 A block diagonal is that fast if it has at least 32 dense blocks of one size, up to 16x16. Other blocks are worked one at a time, as are those of a larger matrix that's being solved, which for small blocks is tens of times slower. `low_rank` keeps long vectors without copying them, if you don't use them again.
 
-Choosing a chain's order took 9 ms for 30 factors of mixed kinds, and 0.4 s for 80. It grows at least with the cube of their number, and the estimate doesn't count it.
+Choosing a chain's order took 9 ms for 30 factors of mixed kinds, and 0.4 s for 80. It grows at least with the cube of their number, and neither the estimate nor the limit counts it. It grows exponentially if the factors are block matrices that are each cut in a different place: 16 took 9 s and 1.2 GB, and each further one about triples that. Multiply a long chain of those with `times`.
+
+Give `block_diagonal` all its blocks in one call. Adding them one at a time nests the matrix a level for each, and somewhere past 20,000 levels a call runs out of stack and panics.
 
 To time your own machine, `stet build` bench/main.stet or bench/unusual.stet.
 
@@ -82,7 +84,7 @@ To time your own machine, `stet build` bench/main.stet or bench/unusual.stet.
   - `product` gives the whole chain's product, however it's grouped.
 
   core/form_entries.stet says what each form's entries are. Other scalars run the same code, apart from the vector code, but are only tested. These proofs don't say that a call succeeds.
-- `product` picks a grouping of the whole chain, and no grouping that fits the limit has a lower estimated cost. Planning only fails if every grouping is blocked. The proof stops at the planner's table of what each product of two structures costs, which is filled by dry runs.
+- `product` picks a grouping of the whole chain, and no grouping that fits the limit has a lower estimated cost. Planning only fails if every grouping is blocked. The proof stops at the planner's tables of each factor's structure and of what each product of two structures costs. Filling those in is only tested.
 - `stored()` is the number of entries in the parts that a matrix is made of, and those parts' shapes fit together. It doesn't count the spare lanes of packed blocks, or the rest of an array that a part is a view of.
 - `to_rows` fails if the full matrix has more entries than the limit, `apply` if its vector or its answer does, and `solve` if its vector does. So does the function that the general code makes its arrays with, in any call, a determinant included. That no other code makes an array is only a convention.
 - Adding, subtracting, multiplying and finding a reciprocal are right for every modulus. So are the vector code's remainders, and its sums never overflow.
@@ -98,7 +100,8 @@ To time your own machine, `stet build` bench/main.stet or bench/unusual.stet.
 - A product's cost depends only on the structures of its two sides, and the smallest result wins a tie. Chains of up to six are compared with every grouping.
 - Estimates equal the arithmetic that's then done, with a float's probes and refinement. Scalars that tally their work count it, so they run the general code.
 - Each call is blocked exactly when and as its estimate is, if no pivot is zero, and names its operation. A limit never changes an exact answer, and a call that fits its estimate's `largest` isn't refused.
-- Floats keep their accuracy with tiny pivots, and with corrections that cancel. The probe is one vector, so it's a safeguard and not a guarantee.
+- Float solutions, inverses and determinants keep their accuracy with tiny pivots at any scale (tests/weak_pivots.tests), and with corrections that cancel. The probe is one vector, so it's a safeguard and not a guarantee.
+- Any layout of invertible diagonal blocks and zeros that's drawn is solved without being written out, and the search for a pivot costs at most a few eliminations for each level of nesting (tests/pivots.tests).
 - Each form stays compact with a million rows (tests/million_rows.stet).
 
 That the recursions end isn't proved, and nor is it that no call panics.
