@@ -186,8 +186,9 @@ fn Planner.run_from(edit self, first: Size, runs: [List<Run>]) -> Run {
   last = first + runs.size
   var run = Run {}
   for middle in first + 1..last + 1 {
-    // The run is as good as any grouping whose last split is before `middle`.
     invariant extends(old @outcomes, @outcomes)
+
+    // The run is as good as any grouping whose last split is before `middle`.
     invariant is_best_before(@outcomes, @leaves, run, first, middle, last)
 
     proof runs_stay_best(old @outcomes, @outcomes, @leaves, runs)
@@ -225,10 +226,13 @@ fn Planner.try_split(edit self, left: Run, right: Run, split: Split, edit run: R
   if right.ways.is_empty() and right.blocked is some(obstacle) { run.note(obstacle) }
 
   for i, a in left.ways {
+    // Each earlier way on the left has met every way on the right.
     invariant every done in 0..i { has_tried(@outcomes, run.ways, left.ways[done], right.ways) }
 
     for j, b in right.ways {
       invariant extends(old @outcomes, @outcomes) and improves(old run.ways, run.ways)
+
+      // The run gains no way but a product of one from each side.
       invariant has_only(@outcomes, run.ways, old run.ways, left.ways, right.ways)
       invariant every done in 0..i { has_tried(@outcomes, run.ways, left.ways[done], right.ways) }
       invariant has_tried(@outcomes, run.ways, a, right.ways[..j])

@@ -93,12 +93,15 @@ pub fn Grid.of_copied_rows(rows: [List<T>], columns: Size) -> Grid<T> {
   entries.reserve_exact(rows.size * columns)
   for at, row in rows {
     invariant entries.size == at * columns
+
+    // The rows so far are in their places.
     invariant every i in 0..at {
       every j in 0..columns {
         integer_at(entries, i * columns + j) == integer_at(rows[i], j)
       }
     }
 
+    // The next row goes after all of those places.
     proof places_are_in_order(at, columns)
     entries.extend(row)
   }

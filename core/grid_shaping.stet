@@ -136,6 +136,7 @@ pub fn Grid.cells_transposed(self, width: Size, edit budget: Budget) -> Grid<T> 
         }
       }
 
+      // The next cells go after all those that are in place.
       proof places_are_in_order(cell, @rows * width)
       @add_cells(cell * width, width, edit entries)
     }

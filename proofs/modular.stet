@@ -8,5 +8,6 @@ proof fn is_one_step<p>(sum: Int, term: Int, next: Int, adds: Bool, a: Modular<p
   claim stepped(Modular<p> { value: total_of(sum, adds, p) }, adds, a, b).value
     == total_of(next, adds, p)
 
+  // That's the same fact about plain remainders.
   adds_a_term(sum, term, next, adds, a.value, b.value, p)
 }

@@ -180,6 +180,7 @@ proof fn split_is_done(
   require every a in left.ways { has_tried(after, run.ways, a, right.ways) }
   claim is_best_before(after, leaves, run, first, middle + 1, last)
 
+  // Neither side is any less the best for the outcomes that were added.
   run_stays_best(before, after, leaves, left, first, middle - 1)
   run_stays_best(before, after, leaves, right, middle, last)
   prove every way in run.ways { is_priced(after, leaves, way, first, last) } by {

@@ -75,10 +75,6 @@ proof fn by_mirror<T: Scalar>(a: Form<T>, b: Form<T>) {
     every j in 0..b.columns {
       product_entry(a, b, i, j) == product_entry(b.transposed(), a.transposed(), j, i)
     }
-  } by {
-    (x, y) = (b.transposed(), a.transposed())
-    unfold product_entry(a, b, i, j)
-    unfold product_entry(x, y, j, i)
   }
 }
 
