@@ -103,5 +103,6 @@ To time your own machine, `stet build` bench/main.stet or bench/unusual.stet.
 - Float solutions, inverses and determinants keep their accuracy with tiny pivots at any scale (tests/weak_pivots.tests), and with corrections that cancel. The probe is one vector, so it's a safeguard and not a guarantee.
 - Any layout of invertible diagonal blocks and zeros that's drawn is solved without being written out, and the search for a pivot costs at most a few eliminations for each level of nesting (tests/pivots.tests).
 - Each form stays compact with a million rows (tests/million_rows.stet).
+- With fractions and a user's own scalars, calls on each form with 10,000 rows stay under 50 MB, so none makes a square array behind the limit's back (tests/memory.tests).
 
 That the recursions end isn't proved, and nor is it that no call panics.
