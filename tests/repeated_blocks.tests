@@ -1,5 +1,6 @@
 // A block diagonal's room goes by the numbers that it was given, however often each block appears.
 
+import random
 import tasks
 import ../structured { Matrix }
 
@@ -19,4 +20,18 @@ test "one block or two that appear 200,000 times aren't copied" {
   (size, kinds) = each((17, 1), (16, 1), (16, 2))
   given = List.filled_by(kinds, number => block(size, number))
   expect builds_in(100 << 20, List.filled_by(200_000, at => given[at % kinds]))
+}
+
+// A diagonal here and there splits the blocks into runs, in which a block may appear only once.
+test "any pattern of repeats takes twice the numbers given, and a little for each" (seed: u64) {
+  var rng = random.new(seed)
+  (size, kinds, count) = (1 + rng.below(16), 1 << rng.below(9), 4000)
+  given = List.filled_by(kinds, number => block(size, number))
+  (run, gap) = (1 << rng.below(3), 1 << (6 + rng.below(8)))
+  var blocks = List.filled_by(count, at => {
+    if at % gap == gap - 1 { Matrix<F64>.identity(size) } else { given[at / run % kinds] }
+  })
+
+  if rng.below(3) == 0 { rng.shuffle(edit blocks) }
+  expect builds_in(2 * kinds * size * size * 8 + 600 * count, blocks)
 }
