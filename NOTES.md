@@ -3,7 +3,6 @@
 ## Open questions about the spec
 - **Must a chain's order be the cheapest, however long it takes to find?** We always find the cheapest. For block matrices that are each cut in a different place, that takes time and memory that about triple with each factor, and the size limit doesn't stop it. The alternatives are to refuse such a chain, or to settle for a good order.
 - **Should a float product be probed, as an inverse is?** We don't probe it, so rule 6 can fail there. Two compact inverses that each lost seven digits gave 0.3008 for 0.3 once multiplied together, though applying them in turn was right. A probe would need room for a vector, and would block such a product.
-- **Should building a matrix obey a limit?** It takes none. A block diagonal of 200,000 copies of one 16x16 block is packed into 400 MB for the vector code. The alternatives are a limit on `block_diagonal`, or sharing the block and running tens of times slower.
 - **How deeply may matrices be nested?** We set no bound, so a call on one that's nested past about 20,000 levels panics. The alternatives are to refuse to build it, or to rebalance its blocks.
 
 ## Rules that must always hold
@@ -18,7 +17,8 @@
 - The size limit counts the numbers in each matrix or working array that a call makes, the result included. The partial sums of one long product count as one array. It isn't a limit on the arrays' total, nor on the digits of an exact number.
 - A cost counts additions, subtractions, multiplications and divisions of scalars, as one each. A chain's cost is that of building its product, and not of using it afterward.
 - The vector code may carry those operations out in its own way. It pads short vectors, finds many modular reciprocals from one, and works some quotients out again where that's quicker than storing them.
-- Building and transposing take no limit, since they only wrap, share or copy the caller's own numbers. A block diagonal of small equal blocks copies a block each time that it appears.
+- Building and transposing take no limit. Their room grows only with the numbers that the caller gave, plus a little for each appearance of a block.
+- A block counts as repeated if an earlier one has the same entries, even if it was built separately.
 - A computed matrix is written out in full once that takes less room than its structure.
 - A tall dense matrix times a wide one is kept as a low-rank matrix if that's smaller, at no cost. So a chain's cheapest order can differ from the textbook's for full matrices.
 - An estimate's `largest` is the room that the call needs. If the limit is higher, the vector code may use larger working arrays, and if it's too low for those, the call is slower.

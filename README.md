@@ -68,7 +68,7 @@ These are milliseconds for a million rows, on four cores with AVX-512, in `F64` 
 | Apply | 4, 5 | 4, 5 | 3, 3 |
 | Solve | 19, 11 | 4, 6 | 3, 6 |
 
-A block diagonal is that fast if it has at least 32 dense blocks of one size, up to 16x16. Other blocks are worked one at a time, as are those of a larger matrix that's being solved, which for small blocks is tens of times slower. `low_rank` keeps long vectors without copying them, if you don't use them again.
+A block diagonal is that fast if it has at least 32 dense blocks of one size, up to 16x16, which are then copied side by side. If they're over 4x4 and most of them repeat earlier ones, they're shared instead. Those and any other blocks are worked one at a time, as are those of a larger matrix that's being solved, which for small blocks is tens of times slower. `low_rank` keeps long vectors without copying them, if you don't use them again.
 
 Choosing a chain's order took 9 ms for 30 factors of mixed kinds, and 0.4 s for 80. It grows at least with the cube of their number, and neither the estimate nor the limit counts it. It grows exponentially if the factors are block matrices that are each cut in a different place: 16 took 9 s and 1.2 GB, and each further one about triples that. Multiply a long chain of those with `times`.
 
@@ -103,6 +103,7 @@ To time your own machine, `stet build` bench/main.stet or bench/unusual.stet.
 - Float solutions, inverses and determinants keep their accuracy with tiny pivots at any scale (tests/weak_pivots.tests), and with corrections that cancel. The probe is one vector, so it's a safeguard and not a guarantee.
 - Any layout of invertible diagonal blocks and zeros that's drawn is solved without being written out, and the search for a pivot costs at most a few eliminations for each level of nesting (tests/pivots.tests).
 - Each form stays compact with a million rows (tests/million_rows.stet).
+- A block diagonal of repeated blocks takes about twice the numbers that it was given at most, and a few hundred bytes for each appearance (tests/repeated_blocks.tests).
 - With fractions and a user's own scalars, calls on each form with 10,000 rows stay under 50 MB, so none makes a square array behind the limit's back (tests/memory.tests).
 
 That the recursions end isn't proved, and nor is it that no call panics.

@@ -87,6 +87,7 @@ pub Modular<p> is Machine {
     if @value == 0 { 0.0 } else { 1.0 }
   }
 
+  fn lane_bits(self) -> u64 { u64(@value) }
   fn empty_sum() -> Modular<p> { Modular<p>.new(0) }
   inline fn lane_add(self, other: Modular<p>) -> Modular<p> { @add(other) }
   inline fn lane_sub(self, other: Modular<p>) -> Modular<p> { @sub(other) }

@@ -13,6 +13,9 @@ import ./grid { Grid }
 // A group of larger blocks wouldn't fit the cache, and each is enough work by itself.
 const largest_block = 16
 
+// A copy of a block that's no larger takes less room than its place in a tree would.
+const largest_cheap_copy = 4
+
 // `entries` is a column, in the order of fast/groups.stet.
 pub type Batch<T: Scalar> {
   entries: Grid<T>,
@@ -25,6 +28,9 @@ pub type Batch<T: Scalar> {
 pub fn should_batch<T: Scalar>(size: Size, count: Size) -> Bool {
   T.has_machine_twin and 1 <= size <= largest_block and count >= lanes
 }
+
+// Whether it takes more room to pack such a block again than to share it.
+pub fn is_dear_to_copy(size: Size) -> Bool { size > largest_cheap_copy }
 
 pub fn Batch.of(blocks: [Grid<T>]) -> Batch<T> {
   require T.has_machine_twin, not blocks.is_empty()

@@ -2,27 +2,63 @@
 
 part proofs/layout
 
+import random
 import ../scalar { Scalar }
-import ./batch { Batch, should_batch }
+import ./batch { Batch, is_dear_to_copy, should_batch }
+import ./fast/groups { fingerprints }
 import ./form { Blocks, Form, Kind }
-import ./grid { is_whole }
+import ./grid { Grid, is_whole }
 import ./problems { BadShape }
 
 pub fn block_diagonal<T: Scalar>(blocks: [Form<T>]) -> Form<T> fails BadShape {
   claim if succeeds and is_whole<T>() { is_block_diagonal(result, blocks) }
 
   check_size(blocks.sum(block => i128(block.rows)), blocks.sum(block => i128(block.columns)))
-  diagonal_tree(blocks)
+  diagonal_tree(blocks, dear_repeats(blocks))
 }
 
-fn diagonal_tree<T: Scalar>(blocks: [Form<T>]) -> Form<T> {
+// Marks each block that packing would copy again, unless there are too few to matter. If half were
+// repeats, a sample of this size would have dozens, so distinct blocks needn't all be read.
+fn dear_repeats<T: Scalar>(blocks: [Form<T>]) -> List<Bool> {
+  var rng = random.new(1)
+  one_in = max(blocks.size.isqrt() / 8, 1)
+  if repeats_in(blocks.filter(_ => rng.below(one_in) == 0)).has(true) { return repeats_in(blocks) }
+  List.filled(blocks.size, false)
+}
+
+// Nothing tells whether two blocks share their numbers, so this goes by their entries. To take a
+// block for a repeat when it isn't could only cost speed.
+fn repeats_in<T: Scalar>(blocks: [Form<T>]) -> List<Bool> {
+  var places = List<Size>(), grids = List<Grid<T>>()
+  for at, block in blocks {
+    if not should_batch<T>(block.rows, blocks.size) or not is_dear_to_copy(block.rows) { continue }
+    if block.is_square() and block.kind() is :dense(grid) {
+      places.push(at)
+      grids.push(grid)
+    }
+  }
+
+  var is_repeat = List.filled(blocks.size, false), seen = Set<u64>()
+  for k, fingerprint in fingerprints(grids.map(grid => grid.view())) {
+    is_repeat[places[k]] = not seen.add(fingerprint)
+  }
+
+  is_repeat
+}
+
+// A run is only packed if at most half of it is repeats, which keeps the batches to about twice the
+// numbers that were given.
+fn diagonal_tree<T: Scalar>(blocks: [Form<T>], is_repeat: [Bool]) -> Form<T> {
   claim if is_whole<T>() { is_block_diagonal(result, blocks) }
 
   if blocks.size <= 1 { return blocks.first() else Form.zero(0, 0) }
-  if as_batch(blocks) is some(batch) { return Form.batch(batch) }
+  if 2 * is_repeat.count(each => each) <= blocks.size and as_batch(blocks) is some(batch) {
+    return Form.batch(batch)
+  }
 
   half = blocks.size / 2
-  form = Form.block_diagonal(diagonal_tree(blocks[..half]), diagonal_tree(blocks[half..]))
+  upper = diagonal_tree(blocks[..half], is_repeat[..half])
+  form = Form.block_diagonal(upper, diagonal_tree(blocks[half..], is_repeat[half..]))
   proof if is_whole<T>() {
     sizes_split(blocks, half)
     prove every i in 0..form.rows {

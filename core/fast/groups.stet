@@ -3,6 +3,7 @@
 // They're stored in groups of `lanes` blocks. A group has a cell for each entry of a block, row by
 // row, and the cell has that entry of every block. The last group may have spare lanes.
 
+import parallel
 import cpu/simd512
 import ./entrywise { combine }
 import ./machine { Machine, accumulate, lanes }
@@ -53,6 +54,23 @@ pub inline fn by_groups<M: Machine, E>(
   var entries = zeros<M>(count.ceil_div(lanes) * room, limit)
   entries.parallel_chunks(room, (start, edit part) => fill(start / room, edit part))
   entries
+}
+
+// Returns a number for each square block. Two have the same one if they store the same entries in
+// the same order, and otherwise almost never.
+pub fn fingerprints<M: Machine>(blocks: [View<M>]) -> List<u64> {
+  parallel.map(blocks, block => {
+    var hash = u64(block.rows)
+    for i in 0..block.rows {
+      line = block.line(i, 0)
+      for j in 0..block.columns {
+        bits = line.entries[j * line.step].lane_bits()
+        hash = ((hash ^ bits) *% 0x9e37_79b9_7f4a_7c15).rotate_left(29)
+      }
+    }
+
+    hash
+  })
 }
 
 // Building a matrix has no limit, since it only copies the caller's numbers.

@@ -18,6 +18,7 @@ pub trait Machine: Plain + Equal {
   lane_sub(self, other: Self) -> Self uses nothing
   lane_mul(self, other: Self) -> Self uses nothing
   lane_magnitude(self) -> F64 uses nothing
+  lane_bits(self) -> u64 uses nothing
 
   // A divisor is prepared once, and can then be used many times. A modular one may be unusable.
   as_divisor(self) -> Self? uses nothing { self }
@@ -160,6 +161,7 @@ pub F64 is Machine {
   fn lane_mul(self, other: F64) -> F64 { self * other }
   fn lane_div(self, prepared: F64) -> F64 { self / prepared }
   fn lane_magnitude(self) -> F64 { @abs() }
+  fn lane_bits(self) -> u64 { @bits() }
   fn empty_sum() -> F64 { -0.0 }
   fn start_sum(self, _adds: Bool) -> F64 { self }
   fn finish_sum(sum: F64, _adds: Bool) -> F64 { sum }
@@ -182,6 +184,7 @@ pub F32 is Machine {
   fn lane_mul(self, other: F32) -> F32 { self * other }
   fn lane_div(self, prepared: F32) -> F32 { self / prepared }
   fn lane_magnitude(self) -> F64 { F64(@abs()) }
+  fn lane_bits(self) -> u64 { u64(@bits()) }
   fn empty_sum() -> F32 { -0.0 }
   fn start_sum(self, _adds: Bool) -> F32 { self }
   fn finish_sum(sum: F32, _adds: Bool) -> F32 { sum }
