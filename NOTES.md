@@ -3,7 +3,6 @@
 ## Open questions about the spec
 - **Must a chain's order be the cheapest, however long it takes to find?** We always find the cheapest. For block matrices that are each cut in a different place, that takes time and memory that about triple with each factor, and the size limit doesn't stop it. The alternatives are to refuse such a chain, or to settle for a good order.
 - **Should a float product be probed, as an inverse is?** We don't probe it, so rule 6 can fail there. Two compact inverses that each lost seven digits gave 0.3008 for 0.3 once multiplied together, though applying them in turn was right. A probe would need room for a vector, and would block such a product.
-- **How deeply may matrices be nested?** We set no bound, so a call on one that's nested past about 20,000 levels panics. The alternatives are to refuse to build it, or to rebalance its blocks.
 
 ## Rules that must always hold
 1. With exact scalars, every result equals the one that full matrices would give. A matrix is called singular only if it is.
@@ -12,6 +11,7 @@
 4. My matrices stay compact: a diagonal plus a small correction, a block matrix or a Kronecker product with a million rows is added, multiplied, inverted and solved without being written out.
 5. The cost that I'm told beforehand is the work that's then done, unless a pivot turns out to be unusable.
 6. With floats, a shortcut doesn't give me a wrong answer to a well-conditioned problem.
+7. No depth of nesting ends my program. I get an answer, or I'm told what blocked it.
 
 ## Other rules that a user would notice
 - The size limit counts the numbers in each matrix or working array that a call makes, the result included. The partial sums of one long product count as one array. It isn't a limit on the arrays' total, nor on the digits of an exact number.

@@ -54,6 +54,13 @@ Any other sum or product is kept as a list of its terms or factors, which is sti
 
 With floats, a shortcut is tried on a probe vector, and dropped if it loses more than half of the digits, or far fewer if the matrix is small and the limit lets it be written out. An inverse is probed in the same way. `solve` then refines its answer, so prefer it to `inverse`. Sums and products aren't probed, so a product of two inverses can lose what each has lost, added together.
 
+## Fixed bounds
+These are the same on every machine, and no limit raises them.
+
+**A matrix can be nested 11,000 levels deep.** A Kronecker product, two rows and columns of blocks, or a sum or product that's kept as a list is one level deeper than its deepest part. A layout of n blocks a side adds about log₂ n levels, so give `block_diagonal` all its blocks in one call if you can. Building a deeper matrix fails with `BadShape`. A call fails with `TooLarge`, at the step "nesting its parts", if its result or its work would be deeper, as when one matrix's levels begin where the other's end. That depth takes up to 56 MB of the 64 MiB of stack that a Stet program and its tasks get by default.
+
+Lining up two deep matrices that are cut in different places copies their levels. Once a call holds a million such copies, which takes about 1,400 levels nested from opposite ends, it keeps the rest as a list of terms or factors.
+
 ## Speed
 `F64`, `F32` and `Modular` use vector instructions and every core. Their answers are the same to the last bit on any number of cores. A modulus of 2^31 or more gets the cores but not the vectors, and any other scalar gets neither.
 
@@ -72,8 +79,6 @@ A block diagonal is that fast if it has at least 32 dense blocks of one size, up
 
 Choosing a chain's order took 9 ms for 30 factors of mixed kinds, and 0.4 s for 80. It grows at least with the cube of their number, and neither the estimate nor the limit counts it. It grows exponentially if the factors are block matrices that are each cut in a different place: 16 took 9 s and 1.2 GB, and each further one about triples that. Multiply a long chain of those with `times`.
 
-Give `block_diagonal` all its blocks in one call. Adding them one at a time nests the matrix a level for each, and somewhere past 20,000 levels a call runs out of stack and panics.
-
 To time your own machine, `stet build` bench/main.stet or bench/unusual.stet.
 
 ## What's proved, and what's only tested
@@ -91,7 +96,7 @@ To time your own machine, `stet build` bench/main.stet or bench/unusual.stet.
 - The vector code's loop for adding up many products gives what plain operations in order would, to the last bit. That's proved for `F64`, and modulo 2,147,483,647 and 281,474,976,710,597. Feeding it the right numbers is only tested.
 
 **Checked on every call:**
-- A sum, difference, multiple, product or inverse holds no more numbers than the limit, as `stored()` counts them. It's proved that no path skips this check.
+- A sum, difference, multiple, product or inverse holds no more numbers than the limit, as `stored()` counts them, and no matrix is nested past the fixed bound. It's proved that no path skips these checks. Counting the levels is only tested.
 - Each array that the vector code fills is within the limit. It's only let in if there's room, and would panic if that test were wrong, so tests/room.tests makes calls on both sides of each threshold. Copies of a part of an array, and a few hundred numbers on the stack, aren't checked.
 
 **Only tested:**
@@ -103,6 +108,7 @@ To time your own machine, `stet build` bench/main.stet or bench/unusual.stet.
 - Float solutions, inverses and determinants keep their accuracy with tiny pivots at any scale (tests/weak_pivots.tests), and with corrections that cancel. The probe is one vector, so it's a safeguard and not a guarantee.
 - Any layout of invertible diagonal blocks and zeros that's drawn is solved without being written out, and the search for a pivot costs at most a few eliminations for each level of nesting (tests/pivots.tests).
 - Each form stays compact with a million rows (tests/million_rows.stet).
+- Nine kinds of nesting are answered at 10,000 levels, and don't run out of stack at the bound (tests/nesting.tests).
 - A block diagonal of repeated blocks takes about twice the numbers that it was given at most, and a few hundred bytes for each appearance (tests/repeated_blocks.tests).
 - With fractions and a user's own scalars, calls on each form with 10,000 rows stay under 50 MB, so none makes a square array behind the limit's back (tests/memory.tests).
 

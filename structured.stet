@@ -7,7 +7,7 @@
 pub module
 
 import ./core/apply { apply, expand }
-import ./core/budget { Budget, area }
+import ./core/budget { Budget, area, deepest_nesting }
 import ./core/chain { cheapest_grouping, multiply_grouped }
 import ./core/determinant as determinants
 import ./core/form { Form, kronecker_entry }
@@ -32,6 +32,7 @@ pub data Estimate { operations: i128, largest: Size, outline: Text }
 
 // A matrix never changes, and copies of it share their numbers.
 pub type Matrix<T: Scalar> { form: Form<T> }
+  claim @form.depth <= deepest_nesting
 
 // A matrix prints as its structure, such as "rank-2 1000x1000".
 pub Matrix<T> is Shown {
@@ -94,14 +95,14 @@ pub fn Matrix.blocks(rows: [List<Matrix<T>>]) -> Matrix<T> fails BadShape {
     layout.is_table(result.form, rows.map(row => forms_of(row)), 0, rows[0].size)
   }
 
-  Matrix { form: layout.block_rows(rows.map(row => forms_of(row))) }
+  Matrix.nested(layout.block_rows(rows.map(row => forms_of(row))))
 }
 
 // The blocks down the diagonal, with zeros elsewhere. They needn't be square.
 pub fn Matrix.block_diagonal(blocks: [Matrix<T>]) -> Matrix<T> fails BadShape {
   claim if succeeds and is_whole<T>() { layout.is_block_diagonal(result.form, forms_of(blocks)) }
 
-  Matrix { form: layout.block_diagonal(forms_of(blocks)) }
+  Matrix.nested(layout.block_diagonal(forms_of(blocks)))
 }
 
 // The Kronecker product, in which each entry of the pattern is replaced by that times the tile.
@@ -115,7 +116,15 @@ pub fn Matrix.kronecker(pattern: Matrix<T>, tile: Matrix<T>) -> Matrix<T> fails 
   }
 
   layout.check_size(area(pattern.rows(), tile.rows()), area(pattern.columns(), tile.columns()))
-  Matrix { form: Form.kronecker(pattern.form, tile.form) }
+  Matrix.nested(Form.kronecker(pattern.form, tile.form))
+}
+
+fn Matrix.nested(take form: Form<T>) -> Matrix<T> fails BadShape {
+  if form.depth > deepest_nesting {
+    fail BadShape { reason: "a matrix can't be nested more than {deepest_nesting} levels deep" }
+  }
+
+  Matrix { form }
 }
 
 spec fn cell<T: Scalar>(lists: [List<T>], i: Int, j: Int) -> Int {
@@ -366,13 +375,14 @@ fn estimate<T: Scalar, E>(
 fn multiply_chain<T: Scalar>(chain: [Matrix<T>], edit budget: Budget) -> Form<T>
     fails BadShape | TooLarge {
   claim if succeeds and is_worked<T>(old budget) { is_run(result, forms_of(chain), 0, chain.size) }
-  claim if succeeds { result.stored <= old budget.limit }
+  claim if succeeds { result.fits(old budget.limit) }
 
   factors = factors_of(chain)
   product = multiply_grouped(factors, cheapest_grouping(factors, budget), edit budget)
 
   // A chain of one factor has met no other check.
   budget.reserve(product.stored, () => "keeping {product.outline()}")
+  budget.check_depth(product.depth)
   product
 }
 

@@ -373,15 +373,17 @@ pub fn expand<T: Scalar>(form: Form<T>, edit budget: Budget) -> Grid<T> fails To
   }
 }
 
-// Every computed form ends here. It's written out if that takes less room, and held to the limit.
+// Every computed form ends here. It's written out if that takes less room, and held to the limit
+// and to the deepest nesting.
 pub fn settle<T: Scalar>(form: Form<T>, edit budget: Budget) -> Form<T> fails TooLarge {
-  claim if succeeds { result.stored <= old budget.limit }
+  claim if succeeds { result.fits(old budget.limit) }
   claim if succeeds { result.rows == form.rows and result.columns == form.columns }
   claim if succeeds and is_worked<T>(old budget) { result.has_entries((i, j) => form.entry(i, j)) }
 
   is_wasteful = form.stored > area(form.rows, form.columns)
   settled = if is_wasteful { Form.dense(expand(form, edit budget)) } else { form }
   budget.reserve(settled.stored, () => "keeping {settled.outline()}")
+  budget.check_depth(settled.depth)
   settled
 }
 

@@ -3,7 +3,17 @@
 // An estimate is a dry run of the real code: it takes the same steps and charges the same budget,
 // but makes blank grids and does no arithmetic. So there's no second cost model to keep in step.
 
-import ./problems { Operation, TooLarge }
+import ./problems { Operation, TooLarge, nesting_step }
+
+// No level of a recursion takes more than about 5 KB of stack, and a program has 64 MiB.
+pub const deepest_nesting = 11_000
+
+// Lining one matrix up with another copies some of its levels, at about 300 bytes each. Every level
+// of a recursion keeps its copies, so they could grow with the square of the depth.
+const max_copied_levels = 1_000_000
+
+// How far a recursion has gone down, and how many levels it has copied on the way.
+pub type Descent { levels: Size = 0, copied: Int = 0 }
 
 pub type Budget {
   operation: Operation,
@@ -11,6 +21,7 @@ pub type Budget {
   pub readonly is_dry_run: Bool,
   pub readonly operations: i128 = 0,
   pub readonly largest: Size = 0,
+  descent: Descent = Descent {},
 }
   claim @largest <= @limit
   claim every method {
@@ -51,6 +62,34 @@ pub fn Budget.spend(edit self, operations: i128, needed: i128) {
 
   if needed > @largest { @largest = Int(needed) }
   @charge(operations)
+}
+
+// Fails if a form of this depth, below the levels that the call has gone down, is too deep.
+pub fn Budget.check_depth(self, depth: Int) fails TooLarge {
+  claim if succeeds { depth <= deepest_nesting }
+
+  needed = @descent.levels + depth
+  if needed > deepest_nesting {
+    fail TooLarge { operation: @operation, step: nesting_step, needed, limit: deepest_nesting }
+  }
+}
+
+// Goes a level down into forms of this depth, and returns what to give `ascend`. A recursion that
+// only follows the parts of one form needn't do this, since it ends within that form's depth.
+pub fn Budget.descend(edit self, depth: Int) -> Descent fails TooLarge {
+  @check_depth(depth)
+  above = @descent
+  @descent.levels += 1
+  above
+}
+
+pub fn Budget.ascend(edit self, to: Descent) { @descent = to }
+
+// Whether there's room to keep this many more copied levels, until the next `ascend`.
+pub fn Budget.keep_copies(edit self, levels: Int) -> Bool {
+  if levels > max_copied_levels - @descent.copied { return false }
+  @descent.copied += levels
+  true
 }
 
 // The number of entries in a full matrix, which may not fit an Int.

@@ -1,6 +1,8 @@
-// Cutting a form into blocks, so that it lines up with another. Nothing is copied.
+// Cutting a form into blocks, so that it lines up with another. No numbers are copied, but each
+// level that a cut goes through is.
 
 import ../scalar { Scalar }
+import ./budget { Budget }
 import ./form { Blocks, Form }
 import ./grid { is_whole }
 
@@ -23,15 +25,36 @@ fn Span.split(self, cut: Size) -> (Span, Span) {
 pub fn cut<T: Scalar>(form: Form<T>, rows: Size, columns: Size) -> Blocks<T>? {
   claim if result is some(m) and is_whole<T>() { is_cut(m, form, rows, columns) }
 
+  var copied = 0
+  quarters(form, rows, columns, edit copied)
+}
+
+// Cuts a form for a recursion that keeps the blocks. Also returns none if it has no room for them.
+pub fn cut_to_keep<T: Scalar>(
+  form: Form<T>,
+  rows: Size,
+  columns: Size,
+  edit budget: Budget,
+) -> Blocks<T>? {
+  claim if result is some(m) and is_whole<T>() { is_cut(m, form, rows, columns) }
+
+  var copied = 0
+  m = quarters(form, rows, columns, edit copied)
+  if budget.keep_copies(copied) { m } else { none }
+}
+
+fn quarters<T: Scalar>(form: Form<T>, rows: Size, columns: Size, edit copied: Int) -> Blocks<T>? {
+  claim if result is some(m) and is_whole<T>() { is_cut(m, form, rows, columns) }
+
   top = Span { first: 0, count: rows }
   bottom = Span { first: rows, count: form.rows - rows }
   left = Span { first: 0, count: columns }
   right = Span { first: columns, count: form.columns - columns }
   Blocks {
-    a: try piece(form, top, left),
-    b: try piece(form, top, right),
-    c: try piece(form, bottom, left),
-    d: try piece(form, bottom, right),
+    a: try piece(form, top, left, edit copied),
+    b: try piece(form, top, right, edit copied),
+    c: try piece(form, bottom, left, edit copied),
+    d: try piece(form, bottom, right, edit copied),
   }
 }
 
@@ -50,13 +73,14 @@ spec fn is_piece<T: Scalar>(part: Form<T>, form: Form<T>, rows: Span, columns: S
   part.is_full(rows.count, columns.count, (i, j) => form.entry(rows.first + i, columns.first + j))
 }
 
-fn piece<T: Scalar>(form: Form<T>, rows: Span, columns: Span) -> Form<T>? {
+fn piece<T: Scalar>(form: Form<T>, rows: Span, columns: Span, edit copied: Int) -> Form<T>? {
   require rows.end() <= form.rows, columns.end() <= form.columns
   claim if result is some(part) and is_whole<T>() { is_piece(part, form, rows, columns) }
 
   if rows.count == form.rows and columns.count == form.columns { return form }
   if rows.count == 0 or columns.count == 0 { return Form<T>.zero(rows.count, columns.count) }
 
+  if not form.is_zero() { copied += 1 }
   match form.kind() {
     :zero => Form<T>.zero(rows.count, columns.count)
     :identity(scale) => {
@@ -78,18 +102,18 @@ fn piece<T: Scalar>(form: Form<T>, rows: Span, columns: Span) -> Form<T>? {
       (top, bottom) = rows.split(m.a.rows)
       (left, right) = columns.split(m.a.columns)
       Form.blocks(
-        try piece(m.a, top, left),
-        try piece(m.b, top, right),
-        try piece(m.c, bottom, left),
-        try piece(m.d, bottom, right),
+        try piece(m.a, top, left, edit copied),
+        try piece(m.b, top, right, edit copied),
+        try piece(m.c, bottom, left, edit copied),
+        try piece(m.d, bottom, right, edit copied),
       )
     }
-    :sum => piece_of_sum(form, rows, columns)
+    :sum => piece_of_sum(form, rows, columns, edit copied)
     :kronecker(_, _) | :product => none
   }
 }
 
-fn piece_of_sum<T: Scalar>(form: Form<T>, rows: Span, columns: Span) -> Form<T>? {
+fn piece_of_sum<T: Scalar>(form: Form<T>, rows: Span, columns: Span, edit copied: Int) -> Form<T>? {
   require rows.end() <= form.rows, columns.end() <= form.columns
   claim if result is some(part) and is_whole<T>() { is_piece(part, form, rows, columns) }
 
@@ -105,7 +129,7 @@ fn piece_of_sum<T: Scalar>(form: Form<T>, rows: Span, columns: Span) -> Form<T>?
       }
     }
 
-    pieces.push(try piece(term, rows, columns))
+    pieces.push(try piece(term, rows, columns, edit copied))
   }
 
   Form.sum(rows.count, columns.count, pieces)

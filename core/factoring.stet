@@ -22,6 +22,18 @@ import ./sums { add, negate }
 pub fn factor<T: Field>(form: Form<T>, edit budget: Budget) -> Solver<T> fails Singular | TooLarge {
   require form.rows == form.columns
 
+  above = budget.descend(form.depth)
+  solver = choose_method(form, edit budget) catch Singular(singular) {
+    budget.ascend(above)
+    fail singular
+  }
+
+  budget.ascend(above)
+  solver
+}
+
+fn choose_method<T: Field>(form: Form<T>, edit budget: Budget) -> Solver<T>
+    fails Singular | TooLarge {
   size = form.rows
   match form.kind() {
     :zero if size == 0 => Solver<T>.new(0, :diagonal(Grid<T>.blank(0, 1)))
@@ -136,6 +148,9 @@ fn by_inner_block<T: Field>(form: Form<T>, start: i128, edit budget: Budget) -> 
     rotated = rotation.of(form) else continue
     m = cut(rotated, place.block.rows, place.block.rows) else continue
     pivot = factor(m.a, edit budget) catch Singular(_) { continue }
+
+    // The rotation is a level of its own, which `factor` leaves along with the form's.
+    _ = budget.descend(rotated.depth)
     inner = try by_schur(rotated, m, Swaps { rows: false, columns: false }, pivot, edit budget)
     return Solver<T>.new(form.rows, :rotated(rotation, inner))
   }

@@ -4,6 +4,7 @@ part form_entries, proofs/building, proofs/form
 
 import ../scalar { Scalar }
 import ./batch { Batch }
+import ./budget { deepest_nesting }
 import ./grid { Grid, dot, is_whole }
 import ./proofs/algebra { associates, place_in_run, run_of, through_a_product }
 
@@ -37,10 +38,12 @@ type Node<T: Scalar> =
   | product(Frozen<List<Form<T>>>)
 
 // `stored` counts the numbers that it holds, and counts a shared part each time that it appears.
+// `depth` counts the levels of parts below it.
 pub type Form<T: Scalar> {
   pub readonly rows: Size,
   pub readonly columns: Size,
   pub readonly stored: i128,
+  pub readonly depth: u32 = 0,
   node: Node<T>,
   is_transposed: Bool = false,
 }
@@ -70,6 +73,8 @@ spec fn Node.has_shape(self, rows: Int, columns: Int) -> Bool {
     :product(factors) => is_chain(factors.value, rows, columns)
   }
 }
+
+pub spec fn Form.fits(self, limit: Int) -> Bool { @stored <= limit and @depth <= deepest_nesting }
 
 // Whether the parts fit together, and make a matrix of that shape.
 pub spec fn Kind.has_shape(self, rows: Int, columns: Int) -> Bool {
@@ -118,8 +123,23 @@ fn Form.new(rows: Size, columns: Size, stored: i128, take kind: Kind<T>) -> Form
   proved require kind is not :sum | :product and kind.has_shape(rows, columns)
 
   if rows == 0 or columns == 0 { return Form.zero(rows, columns) }
-  Form { rows, columns, stored, node: :kind(Frozen.of(kind)) }
+  depth = match kind {
+    :blocks(m) => 1 + max(max(m.a.depth, m.b.depth), max(m.c.depth, m.d.depth))
+    :kronecker(pattern, tile) => 1 + max(pattern.depth, tile.depth)
+    else => 0
+  }
+
+  Form { rows, columns, stored, depth, node: :kind(Frozen.of(kind)) }
 }
+
+fn depth_over<T: Scalar>(parts: [Form<T>]) -> u32 {
+  var deepest: u32 = 0
+  for part in parts { deepest = max(deepest, part.depth) }
+  deepest + 1
+}
+
+// The depth of the tree that a batch of this many blocks stands for.
+fn depth_of_halving(count: Size) -> u32 { u32(max(count - 1, 0).bit_width()) }
 
 pub fn Form.zero(rows: Size, columns: Size) -> Form<T> {
   Form { rows, columns, stored: 0, node: :zero }
@@ -176,8 +196,8 @@ pub fn Form.block_diagonal(a: Form<T>, d: Form<T>) -> Form<T> {
 }
 
 pub fn Form.batch(take batch: Batch<T>) -> Form<T> {
-  (rows, stored) = (batch.rows(), batch.stored())
-  Form { rows, columns: rows, stored, node: :batch(Frozen.of(batch), 0) }
+  (rows, stored, depth) = (batch.rows(), batch.stored(), depth_of_halving(batch.count))
+  Form { rows, columns: rows, stored, depth, node: :batch(Frozen.of(batch), 0) }
 }
 
 // Returns none for a part of a batch too.
@@ -241,7 +261,8 @@ pub fn Form.sum(rows: Size, columns: Size, take terms: List<Form<T>>) -> Form<T>
 
   stored = terms.sum(term => term.stored)
   spec parts = terms
-  form = Form { rows, columns, stored, node: :sum(Frozen.of(terms)) }
+  depth = depth_over(terms)
+  form = Form { rows, columns, stored, depth, node: :sum(Frozen.of(terms)) }
   proof terms_add_up(form, parts)
   form
 }
@@ -309,7 +330,8 @@ pub fn Form.product(take factors: List<Form<T>>) -> Form<T> {
   }
 
   stored = factors.sum(factor => factor.stored)
-  Form { rows, columns, stored, node: :product(Frozen.of(factors)) }
+  depth = depth_over(factors)
+  Form { rows, columns, stored, depth, node: :product(Frozen.of(factors)) }
 }
 
 fn are_a_chain<T: Scalar>(factors: [Form<T>]) -> Bool {
@@ -427,6 +449,7 @@ fn Form.part_of_batch(self, batch: Frozen<Batch<T>>, first: Size, count: Size) -
     rows,
     columns: rows,
     stored: rows * batch.size,
+    depth: depth_of_halving(count),
     node: :batch(batch, first),
     is_transposed: @is_transposed,
   }

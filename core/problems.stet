@@ -12,12 +12,21 @@ pub type Operation =
   | solution
   | determinant
 
-// A step of the operation would have held more numbers than the caller's limit allows.
+// A step of the operation would have held more numbers than the caller's limit allows. But if the
+// step is one of those below, it met a fixed bound, which `needed` and `limit` then refer to.
 pub data TooLarge { operation: Operation, step: Text, needed: i128, limit: Size }
+
+pub const nesting_step = "nesting its parts"
 
 pub TooLarge is Shown {
   fn text(self) -> Text {
-    "the {@operation.name} is blocked: {@step} needs {@needed} numbers, and the limit is {@limit}"
+    shortage = if @step == nesting_step {
+      "{@needed} levels, and the fixed bound is {@limit}"
+    } else {
+      "{@needed} numbers, and the limit is {@limit}"
+    }
+
+    "the {@operation.name} is blocked: {@step} needs {shortage}"
   }
 }
 

@@ -6,7 +6,7 @@ import ../scalar { Scalar }
 import ./apply { apply, expand, is_times, settle }
 import ./batch { Batch }
 import ./budget { Budget, area }
-import ./cutting { cut, is_cut }
+import ./cutting { cut_to_keep, is_cut }
 import ./form {
   Blocks, Form, Kind, by_first_factor, chain_entry, chains_join, entry_is_inside, is_chain,
   kronecker_entry, products_join, same_product,
@@ -22,7 +22,7 @@ import ./sums { add, scale }
 // Merges the factors that an identity can, and keeps the rest as a list.
 pub fn multiply<T: Scalar>(a: Form<T>, b: Form<T>, edit budget: Budget) -> Form<T> fails TooLarge {
   require a.columns == b.rows
-  claim if succeeds { result.stored <= old budget.limit }
+  claim if succeeds { result.fits(old budget.limit) }
   claim if succeeds and is_worked<T>(old budget) { is_product_of(result, a, b) }
 
   if a.is_zero() or b.is_zero() {
@@ -84,15 +84,42 @@ fn add_factor<T: Scalar>(edit factors: List<Form<T>>, factor: Form<T>, edit budg
   factors.push(next)
 }
 
-// Returns the product as one factor, or none if no identity gives that. Each rule is written for
-// one side, and serves the other by way of transposes.
+// Returns the product as one factor, or none if no identity gives that.
 fn merge<T: Scalar>(a: Form<T>, b: Form<T>, edit budget: Budget) -> Form<T>? fails TooLarge {
   require a.columns == b.rows
   claim if succeeds and is_worked<T>(old budget) and result is some(product) {
     is_product_of(product, a, b)
   }
 
-  if times_batch(a, b, edit budget) is some(product) { return Form.batch(product) }
+  above = budget.descend(max(a.depth, b.depth))
+  merged = if times_batch(a, b, edit budget) is some(batch) {
+    some(Form.batch(batch))
+  } else if where_to_cut(a, b) is some(columns) {
+    times_blocks(a, b, columns, edit budget)
+  } else {
+    merge_whole(a, b, edit budget)
+  }
+
+  budget.ascend(above)
+  merged
+}
+
+// How many of b's columns go on its left, if the product is worked block by block.
+fn where_to_cut<T: Scalar>(a: Form<T>, b: Form<T>) -> Size? {
+  match (a.kind(), b.kind()) {
+    (:blocks(_), :blocks(n)) => n.a.columns
+    (:blocks(m), :diagonal(_)) => m.a.columns
+    else => none
+  }
+}
+
+// Each rule is written for one side, and serves the other by way of transposes. They're kept apart
+// from the rule for blocks so that each level of those takes less stack.
+fn merge_whole<T: Scalar>(a: Form<T>, b: Form<T>, edit budget: Budget) -> Form<T>? fails TooLarge {
+  require a.columns == b.rows
+  claim if succeeds and is_worked<T>(old budget) and result is some(product) {
+    is_product_of(product, a, b)
+  }
 
   match (a.kind(), b.kind()) {
     (:zero, _) | (_, :zero) => {
@@ -127,8 +154,6 @@ fn merge<T: Scalar>(a: Form<T>, b: Form<T>, edit budget: Budget) -> Form<T>? fai
       proof if is_worked<T>(budget) { by_kroneckers(a, b, p, t, q, u, pattern, tile) }
       Form.kronecker(pattern, tile)
     }
-    (:blocks(_), :blocks(n)) => times_blocks(a, b, n.a.columns, edit budget)
-    (:blocks(m), :diagonal(_)) => times_blocks(a, b, m.a.columns, edit budget)
     (:diagonal(_), :blocks(_)) => merge_mirrored(a, b, edit budget)
     else => {
       update = a.as_update() else {
@@ -188,7 +213,7 @@ fn times_blocks<T: Scalar>(a: Form<T>, b: Form<T>, columns: Size, edit budget: B
   }
 
   :blocks(m) = a.kind() else panic("it has blocks")
-  n = try cut(b, m.a.columns, columns)
+  n = try cut_to_keep(b, m.a.columns, columns, edit budget)
   proof if is_worked<T>(budget) { by_blocks(a, b, m, n) }
   Form.blocks(
     add(multiply(m.a, n.a, edit budget), multiply(m.b, n.c, edit budget), edit budget),

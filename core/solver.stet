@@ -88,8 +88,9 @@ fn Solver.solve_axes(self, take b: Grid<T>, edit budget: Budget) -> Grid<T> fail
 }
 
 pub fn Solver.inverse(self, edit budget: Budget) -> Form<T> fails TooLarge {
-  claim if succeeds { result.stored <= old budget.limit }
+  claim if succeeds { result.fits(old budget.limit) }
 
+  above = budget.descend(0)
   inverse = match @method.value {
     :identity(scale) => Form.identity(@size, scale.reciprocals(edit budget))
     :diagonal(entries) => Form.diagonal(entries.reciprocals(edit budget))
@@ -109,6 +110,7 @@ pub fn Solver.inverse(self, edit budget: Budget) -> Form<T> fails TooLarge {
     :rotated(rotation, inner) => rotation.undone_in(inner.inverse(edit budget))
   }
 
+  budget.ascend(above)
   settle(inverse, edit budget)
 }
 

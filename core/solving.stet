@@ -37,7 +37,7 @@ fn solve_by_factors<T: Field>(form: Form<T>, b: [T], edit budget: Budget) -> Gri
 }
 
 pub fn invert<T: Field>(form: Form<T>, edit budget: Budget) -> Form<T> fails Singular | TooLarge {
-  claim if succeeds { result.stored <= old budget.limit }
+  claim if succeeds { result.fits(old budget.limit) }
 
   if form.as_batch() is some(batch) and batch_solving.inverse(batch, edit budget) is some(inverse) {
     return settle(Form.batch(inverse), edit budget)
@@ -59,10 +59,11 @@ pub fn invert<T: Field>(form: Form<T>, edit budget: Budget) -> Form<T> fails Sin
 // many rows for a vector.
 fn probed_inverse<T: Field>(solver: Solver<T>, edit budget: Budget) -> Form<T>
     fails Singular | TooLarge {
-  claim if succeeds { result.stored <= old budget.limit }
+  claim if succeeds { result.fits(old budget.limit) }
 
   if not may_lose_digits(solver) { return solver.inverse(edit budget) }
 
+  above = budget.descend(0)
   inverse = match solver.method.value {
     :kronecker(pattern, tile) =>
       Form.kronecker(probed_inverse(pattern, edit budget), probed_inverse(tile, edit budget))
@@ -78,6 +79,7 @@ fn probed_inverse<T: Field>(solver: Solver<T>, edit budget: Budget) -> Form<T>
     :identity(_) | :diagonal(_) | :dense(_) => panic("only a shortcut may lose digits")
   }
 
+  budget.ascend(above)
   settle(inverse, edit budget)
 }
 

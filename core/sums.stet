@@ -5,7 +5,7 @@ part proofs/sums
 import ../scalar { Scalar }
 import ./apply { apply, expand, is_times, settle }
 import ./budget { Budget, area }
-import ./cutting { cut }
+import ./cutting { cut_to_keep }
 import ./fast/machine { Sign }
 import ./form {
   Blocks, End, Form, Kind, all_have_shape, by_first_factor, chain_entry, entry_is_inside,
@@ -20,9 +20,10 @@ import ./proofs/algebra { in_two_parts, one_term, place_in_run, run_of }
 pub fn combine<T: Scalar>(a: Form<T>, sign: Sign, b: Form<T>, edit budget: Budget) -> Form<T>
     fails TooLarge {
   require a.rows == b.rows, a.columns == b.columns
-  claim if succeeds { result.stored <= old budget.limit }
+  claim if succeeds { result.fits(old budget.limit) }
   claim if succeeds and is_worked<T>(old budget) { is_combined(result, a, sign, b) }
 
+  above = budget.descend(max(a.depth, b.depth))
   var unmatched = a.terms(), rest = List<Form<T>>()
   terms = b.terms()
   for done, term in terms {
@@ -36,11 +37,13 @@ pub fn combine<T: Scalar>(a: Form<T>, sign: Sign, b: Form<T>, edit budget: Budge
 
     at = unmatched.find_where(other => shares_a_factor(other, term))
     rest.push(match at {
-      some(i) => combine_unshared(unmatched.remove(i), sign, term, edit budget)
-      none => if sign is :minus { negate(term, edit budget) } else { term }
+      some(i) if budget.keep_copies(2 * term.depth) =>
+        combine_unshared(unmatched.remove(i), sign, term, edit budget)
+      else => if sign is :minus { negate(term, edit budget) } else { term }
     })
   }
 
+  budget.ascend(above)
   add(Form.sum(a.rows, a.columns, unmatched), Form.sum(a.rows, a.columns, rest), edit budget)
 }
 
@@ -78,7 +81,7 @@ fn combine_unshared<T: Scalar>(a: Form<T>, sign: Sign, b: Form<T>, edit budget: 
 // Merges the terms that an identity can, and keeps the rest as a list.
 pub fn add<T: Scalar>(a: Form<T>, b: Form<T>, edit budget: Budget) -> Form<T> fails TooLarge {
   require a.rows == b.rows, a.columns == b.columns
-  claim if succeeds { result.stored <= old budget.limit }
+  claim if succeeds { result.fits(old budget.limit) }
   claim if succeeds and is_worked<T>(old budget) { is_sum(result, a, b) }
 
   if b.is_zero() { return settle(a, edit budget) }
@@ -125,7 +128,10 @@ fn add_term<T: Scalar>(edit terms: List<Form<T>>, term: Form<T>, edit budget: Bu
       })
     }
 
-    if merge(terms[at], next, edit budget) is some(merged) {
+    above = budget.descend(max(terms[at].depth, next.depth))
+    sum = merge(terms[at], next, edit budget)
+    budget.ascend(above)
+    if sum is some(merged) {
       // What comes out may be of another kind, which merges with a term that was passed over.
       _ = terms.remove(at)
       next = merged
@@ -140,6 +146,23 @@ fn add_term<T: Scalar>(edit terms: List<Form<T>>, term: Form<T>, edit budget: Bu
 
 // Returns the sum as one term, or none if no identity gives that.
 fn merge<T: Scalar>(a: Form<T>, b: Form<T>, edit budget: Budget) -> Form<T>? fails TooLarge {
+  require a.rows == b.rows, a.columns == b.columns
+  claim if succeeds and is_worked<T>(old budget) and result is some(sum) { is_sum(sum, a, b) }
+
+  if is_tiled_beside(a, b) { return add_at_either_end(a, b, edit budget) }
+  if is_tiled_beside(b, a) { return add_at_either_end(b, a, edit budget) }
+  merge_untiled(a, b, edit budget)
+}
+
+// Whether it's a Kronecker product, and the other isn't already written out.
+fn is_tiled_beside<T: Scalar>(form: Form<T>, other: Form<T>) -> Bool {
+  form.kind() is :kronecker(_, _) and other.kind() is not :dense(_)
+}
+
+// These rules are kept apart from that for Kronecker products so that each level of those takes
+// less stack.
+fn merge_untiled<T: Scalar>(a: Form<T>, b: Form<T>, edit budget: Budget) -> Form<T>?
+    fails TooLarge {
   require a.rows == b.rows, a.columns == b.columns
   claim if succeeds and is_worked<T>(old budget) and result is some(sum) { is_sum(sum, a, b) }
 
@@ -163,8 +186,6 @@ fn merge<T: Scalar>(a: Form<T>, b: Form<T>, edit budget: Budget) -> Form<T>? fai
     // A low-rank term stays outside the blocks, where it costs less to keep and to invert.
     (:blocks(m), :blocks(_) | :identity(_) | :diagonal(_)) => add_blocks(m, b, edit budget)
     (:identity(_) | :diagonal(_), :blocks(m)) => add_blocks(m, a, edit budget)
-    (:kronecker(_, _), _) => add_at_either_end(a, b, edit budget)
-    (_, :kronecker(_, _)) => add_at_either_end(b, a, edit budget)
     else => none
   }
 }
@@ -185,7 +206,7 @@ fn add_blocks<T: Scalar>(m: Blocks<T>, other: Form<T>, edit budget: Budget) -> F
     )
   }
 
-  n = try cut(other, m.a.rows, m.a.columns)
+  n = try cut_to_keep(other, m.a.rows, m.a.columns, edit budget)
   Form.blocks(
     add(m.a, n.a, edit budget),
     add(m.b, n.b, edit budget),
@@ -204,6 +225,7 @@ fn add_at_either_end<T: Scalar>(tiled: Form<T>, other: Form<T>, edit budget: Bud
   (first, rest) = tiled.split(:first)
   if add_kronecker(first, rest, other, edit budget) is some(sum) { return sum }
 
+  if not budget.keep_copies(2 * tiled.depth) { return none }
   (front, last) = tiled.split(:last)
   add_kronecker(front, last, other, edit budget)
 }
@@ -324,7 +346,7 @@ fn is_diagonal<T: Scalar>(form: Form<T>) -> Bool {
 pub fn scale<T: Scalar>(form: Form<T>, factor: Grid<T>, edit budget: Budget) -> Form<T>
     fails TooLarge {
   require factor.rows == 1, factor.columns == 1
-  claim if succeeds { result.stored <= old budget.limit }
+  claim if succeeds { result.fits(old budget.limit) }
   claim if succeeds and is_worked<T>(old budget) { is_multiple(result, factor.entry(0, 0), form) }
 
   if form.as_batch() is some(batch)

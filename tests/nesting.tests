@@ -90,6 +90,7 @@ fn refusals(a: Matrix<Wide>, b: Matrix<Wide>) -> List<Bool> {
   if a.rows() != a.columns() { return all }
   all
     + [
+      is_too_deep(() => a.plus(unit, no_limit)),
       is_too_deep(() => a.estimate_solve(no_limit)),
       is_too_deep(() => a.estimate_inverse(no_limit)),
       is_too_deep(() => a.estimate_determinant(no_limit)),
@@ -128,4 +129,18 @@ test "matrices that are nested from opposite ends are combined in bounded room" 
     tripled = tower.plus(tower.scaled(Wide.new(2), limit), limit)
     expect tripled.estimate_apply(no_limit).outline == "dense 1048576x1"
   })
+}
+
+test "past 11,000 levels, building and computing are refused by name" {
+  set_time_limit(120s)
+  a = deepest(:left, 11_000, block())
+  expect Matrix.block_diagonal([a, block()]) fails BadShape {
+    reason: "a matrix can't be nested more than 11000 levels deep",
+  }
+
+  expect a.estimate_solve(limit) succeeds
+  tiled = Matrix.kronecker(block(), Matrix<Wide>.identity(a.rows() / 2))
+  refusal = "{a.plus(tiled, limit)}" catch problem { "{problem}" }
+  expect refusal
+    == "the sum is blocked: nesting its parts needs 11001 levels, and the fixed bound is 11000"
 }
