@@ -1,16 +1,17 @@
 # Notes
 
 ## Open questions about the spec
+- **Half of which digits?** A product's error is measured against each entry of its image, or against the average entry if that's larger. So an entry that's far below the average can keep fewer of its own.
+- **What if a float product has no room for a probe?** Its blocks and Kronecker factors are probed apart, and what can't be probed at all is returned unchecked, since accurate products have to stay compact. The alternative is to refuse it.
 - **Must a chain's order be the cheapest, however long it takes to find?** We always find the cheapest. For block matrices that are each cut in a different place, that takes time and memory that about triple with each factor, and the size limit doesn't stop it. The alternatives are to refuse such a chain, or to settle for a good order.
-- **Should a float product be probed, as an inverse is?** We don't probe it, so rule 6 can fail there. Two compact inverses that each lost seven digits gave 0.3008 for 0.3 once multiplied together, though applying them in turn was right. A probe would need room for a vector, and would block such a product.
 
 ## Rules that must always hold
 1. With exact scalars, every result equals the one that full matrices would give. A matrix is called singular only if it is.
 2. Nothing is expanded beyond my size limit, and a call that's refused tells me which operation blocked it.
 3. A chain of products is grouped in the order with the lowest estimated cost.
 4. My matrices stay compact: a diagonal plus a small correction, a block matrix or a Kronecker product with a million rows is added, multiplied, inverted and solved without being written out.
-5. The cost that I'm told beforehand is the work that's then done, unless a pivot turns out to be unusable.
-6. With floats, a shortcut doesn't give me a wrong answer to a well-conditioned problem.
+5. The cost that I'm told beforehand is the work that's then done, unless a pivot turns out to be unusable or digits cancel in a float product.
+6. With floats, a shortcut or a product doesn't give me a wrong answer to a well-conditioned problem. A product keeps about half of the digits wherever applying its factors in turn does.
 7. No depth of nesting ends my program. I get an answer, or I'm told what blocked it.
 
 ## Other rules that a user would notice
@@ -28,6 +29,8 @@
 - A float matrix is singular only if a pivot comes out as exactly zero. If a weak main part or large corrections that cancel could have caused that, it's written out to make sure, or the call is blocked. A nearly singular one gives large numbers, and a NaN is passed on.
 - A float block matrix or low-rank sum that's more than half full, and isn't block triangular, is solved in full if the limit allows, since that rounds less.
 - A block matrix that fits the limit is written out once looking for a pivot has cost as much as solving it in full.
+- A float product whose factors do no better in turn, such as one that's zero but for rounding, stays merged.
+- A float chain in which digits cancel is probed whole, which its estimate doesn't count. If that fails, it's multiplied again from the right, whatever its cheapest order was.
 - Near the ends of a float's range, a shortcut can overflow on the way to a finite answer, and then gives an infinity or a NaN.
 - For floats, an estimate counts the probes and the refinement, but not comparisons or the rescaling that keeps a determinant in range.
 - A matrix has at most 2^56 rows and columns, which is the largest Size.

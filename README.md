@@ -33,14 +33,14 @@ demo/main.stet goes on to Kronecker products, a blocked call and exact fractions
 
 An estimate has the number of scalar `operations`, the result's `outline`, and `largest`, which is a limit that the call fits in. If you allow more than that, the vector code may use larger working arrays, up to your limit.
 
-An estimate is blocked exactly when its call is, and in the same words, with one exception. The estimate of an inverse, a solution or a determinant doesn't look for zero or tiny pivots. A call that meets one takes other steps, so it may cost more or less, be blocked after all, or get through where its estimate was blocked. For instance, a determinant is 0 as soon as one factor turns out to be singular, however large the ones after it are.
+An estimate is blocked exactly when its call is, and in the same words, with one exception. An estimate reads no numbers, so it doesn't see zero or tiny pivots, or digits that cancel in a float product. A call that meets those takes other steps, so it may cost more or less, be blocked after all, or get through where its estimate was blocked. For instance, a determinant is 0 as soon as one factor turns out to be singular, however large the ones after it are.
 
 A call can fail with `BadShape`, `Singular`, `OutOfRange` (a determinant that doesn't fit a float) or `TooLarge`, which names the operation and its blocking step:
 
     the inverse is blocked: expanding sum(kronecker(dense 4x4, dense 5x5), diagonal 20), since no identity inverts it, needs 400 numbers, and the limit is 399
 
 ## Scalars
-`F64` and `F32` work as they are. For exact answers, import `local/structured/rational { Rational }` or `local/structured/modular { Modular }`, as in `Rational(1, 3)` and `Modular<7>.new(3)`. A modulus can have up to 48 bits. `big.Integer` can do all that needs no division. For a type of your own, implement the traits in scalar.stet, as tests/other_scalars.tests does for complex numbers.
+`F64` and `F32` work as they are. For exact answers, import `local/structured/rational { Rational }` or `local/structured/modular { Modular }`, as in `Rational(1, 3)` and `Modular<7>.new(3)`. A modulus can have up to 48 bits. `big.Integer` can do all that needs no division. For a type of your own, implement the traits in scalar.stet, as tests/other_scalars.tests does for complex numbers. One that rounds gives its `epsilon` and `magnitude` as a `Scalar`.
 
 ## What stays compact
 | Form | Sums | Products | Inverse, solution and determinant |
@@ -52,7 +52,9 @@ A call can fail with `BadShape`, `Singular`, `OutOfRange` (a determinant that do
 
 Any other sum or product is kept as a list of its terms or factors, which is still cheap to apply. A product of square factors is inverted factor by factor. What's left, such as a Kronecker product plus a diagonal, has to be written out to be inverted, and so is blocked if that's over the limit.
 
-With floats, a shortcut is tried on a probe vector, and dropped if it loses more than half of the digits, or far fewer if the matrix is small and the limit lets it be written out. An inverse is probed in the same way. `solve` then refines its answer, so prefer it to `inverse`. Sums and products aren't probed, so a product of two inverses can lose what each has lost, added together.
+With floats, a shortcut is tried on a probe vector, and dropped if it loses more than half of the digits, or far fewer if the matrix is small and the limit lets it be written out. An inverse is probed in the same way. `solve` then refines its answer, so prefer it to `inverse`.
+
+A product is probed if both sides hold sums of terms, which may cancel. If merging them loses more than half of the digits, and applying them in turn doesn't, they're kept as a list of factors, and the call is blocked only if that's over the limit. A chain in which digits cancel is also probed as a whole. A matrix that's too large for a vector is probed block by block, or factor by factor. Sums aren't probed.
 
 ## Fixed bounds
 These are the same on every machine, and no limit raises them.
@@ -69,7 +71,7 @@ These are milliseconds for a million rows, on four cores with AVX-512, in `F64` 
 | | Diagonal plus rank 10 | Three 100x100 Kronecker factors | 100,000 blocks of 10x10 |
 |-|-|-|-|
 | Plus its transpose | 1, 1 | under 1 | 7, 10 |
-| Times its transpose | 21, 27 | under 1 | 6, 7 |
+| Times its transpose | 55, 27 | under 1 | 6, 7 |
 | Inverse | 40, 29 | under 1 | 7, 12 |
 | Determinant | 15, 10 | under 1 | 6, 8 |
 | Apply | 4, 5 | 4, 5 | 3, 3 |
@@ -106,6 +108,7 @@ To time your own machine, `stet build` bench/main.stet or bench/unusual.stet.
 - Estimates equal the arithmetic that's then done, with a float's probes and refinement. Scalars that tally their work count it, so they run the general code.
 - Each call is blocked exactly when and as its estimate is, if no pivot is zero, and names its operation. A limit never changes an exact answer, and a call that fits its estimate's `largest` isn't refused.
 - Float solutions, inverses and determinants keep their accuracy with tiny pivots at any scale (tests/weak_pivots.tests), and with corrections that cancel. The probe is one vector, so it's a safeguard and not a guarantee.
+- Float products agree with their factors applied in turn, with cancellation of any size in each form, and ordinary ones are as compact as exact ones (tests/float_products.tests). Their probe is two vectors, so it's a safeguard too.
 - Any layout of invertible diagonal blocks and zeros that's drawn is solved without being written out, and the search for a pivot costs at most a few eliminations for each level of nesting (tests/pivots.tests).
 - Each form stays compact with a million rows (tests/million_rows.stet).
 - Nine kinds of nesting are answered at 10,000 levels, and don't run out of stack at the bound (tests/nesting.tests).

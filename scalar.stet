@@ -23,6 +23,15 @@ pub trait Scalar: Copy + Owned + Equal {
 
   is_zero(self) -> Bool
 
+  // A type that rounds has to give these two, and an exact one leaves them out. The first is the
+  // gap between 1 and the next number.
+  const epsilon: F64 = 0.0
+
+  // The absolute value, which is used to choose pivots and to notice lost digits.
+  magnitude(self) -> F64 {
+    if @is_zero() { 0.0 } else { 1.0 }
+  }
+
   // Leave the rest out. The identities are proved for integers, and this is how proofs read one.
   const is_integer: Bool = false
   spec as_integer(self) -> Int { 0 }
@@ -43,19 +52,10 @@ pub trait Scalar: Copy + Owned + Equal {
   }
 }
 
-// A Scalar that can also be divided, as inverses, solutions and determinants need. An exact type
-// only gives `div`. One that rounds has to give `epsilon` and `magnitude` too.
+// A Scalar that can also be divided, as inverses, solutions and determinants need.
 pub trait Field: Scalar {
-  // The gap between 1 and the next number, or 0 if the type is exact.
-  const epsilon: F64 = 0.0
-
   // The package never passes a divisor of zero.
   div(self, divisor: Self) -> Self
-
-  // The absolute value, which is used to choose pivots. Any nonzero pivot suits an exact type.
-  magnitude(self) -> F64 {
-    if @is_zero() { 0.0 } else { 1.0 }
-  }
 }
 
 pub F64 is Scalar, Field {

@@ -14,7 +14,7 @@ import ./core/form { Form, kronecker_entry }
 import ./core/grid { Grid, dot, integer_at, is_whole, is_worked }
 import ./core/layout
 import ./core/problems
-import ./core/products { is_run, multiply }
+import ./core/products { is_run, kept_accurate, multiply }
 import ./core/solving
 import ./core/sums
 import ./scalar { Field, Scalar }
@@ -216,7 +216,8 @@ pub fn Matrix.times(self, other: Matrix<T>, limit: Size) -> Matrix<T> fails BadS
 
   @check_meets(other)
   var budget = Budget.new(:product, limit)
-  Matrix { form: multiply(@form, other.form, edit budget) }
+  product = multiply(@form, other.form, edit budget)
+  Matrix { form: kept_accurate(product, [@form, other.form], edit budget) }
 }
 
 // Multiplies a chain of matrices, grouped in the order that takes the fewest operations.
@@ -383,7 +384,7 @@ fn multiply_chain<T: Scalar>(chain: [Matrix<T>], edit budget: Budget) -> Form<T>
   // A chain of one factor has met no other check.
   budget.reserve(product.stored, () => "keeping {product.outline()}")
   budget.check_depth(product.depth)
-  product
+  kept_accurate(product, factors, edit budget)
 }
 
 fn factors_of<T: Scalar>(chain: [Matrix<T>]) -> List<Form<T>> {

@@ -12,8 +12,9 @@ pub const deepest_nesting = 11_000
 // of a recursion keeps its copies, so they could grow with the square of the depth.
 const max_copied_levels = 1_000_000
 
-// How far a recursion has gone down, and how many levels it has copied on the way.
-pub type Descent { levels: Size = 0, copied: Int = 0 }
+// How far a recursion has gone down, how many levels it has copied on the way, and whether one of
+// those above will probe its work.
+pub type Descent { levels: Size = 0, copied: Int = 0, is_probed: Bool = false }
 
 pub type Budget {
   operation: Operation,
@@ -22,6 +23,9 @@ pub type Budget {
   pub readonly operations: i128 = 0,
   pub readonly largest: Size = 0,
   descent: Descent = Descent {},
+
+  // Whether a float product has lost enough digits for a later one to make that matter.
+  pub readonly has_canceled: Bool = false,
 }
   claim @largest <= @limit
   claim every method {
@@ -35,6 +39,11 @@ pub fn Budget.new(operation: Operation, limit: Size) -> Budget {
 // Returns an unspent budget with the same limit, for finding what something would cost.
 pub fn Budget.dry_run(self) -> Budget {
   Budget { operation: @operation, limit: @limit, is_dry_run: true }
+}
+
+// Returns an unspent budget for a step that's held to a lower limit.
+pub fn Budget.within(self, limit: Size) -> Budget {
+  Budget { operation: @operation, limit: min(limit, @limit), is_dry_run: @is_dry_run }
 }
 
 // Asks for room for one matrix or array. The step is only described if it's refused.
@@ -91,6 +100,18 @@ pub fn Budget.keep_copies(edit self, levels: Int) -> Bool {
   @descent.copied += levels
   true
 }
+
+// Whether a product at this level has to probe itself. An inverse or a solution is probed whole.
+pub fn Budget.needs_probe(self) -> Bool { @operation is :product and not @descent.is_probed }
+
+// Spares the levels below their probes, and returns what to give `ascend`.
+pub fn Budget.probe_here(edit self) -> Descent {
+  here = @descent
+  @descent.is_probed = true
+  here
+}
+
+pub fn Budget.note_canceling(edit self) { @has_canceled = true }
 
 // The number of entries in a full matrix, which may not fit an Int.
 pub fn area(rows: Size, columns: Size) -> i128 { i128(rows) * i128(columns) }

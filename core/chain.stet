@@ -11,6 +11,7 @@ import ./budget { Budget }
 import ./form { Form }
 import ./grid { is_worked }
 import ./problems { TooLarge }
+import ./product_probes { watch_for_canceling }
 import ./products { is_run, multiply, runs_join }
 import ./signature { Mark, add_signature }
 
@@ -331,7 +332,9 @@ pub fn multiply_grouped<T: Scalar>(
         runs_join(a, b, factors, first, start_of(right.value), last + 1)
       }
 
-      multiply(a, b, edit budget)
+      product = multiply(a, b, edit budget)
+      if factors.size > 2 { watch_for_canceling(a, b, product, edit budget) }
+      product
     }
   }
 }

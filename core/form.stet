@@ -38,12 +38,14 @@ type Node<T: Scalar> =
   | product(Frozen<List<Form<T>>>)
 
 // `stored` counts the numbers that it holds, and counts a shared part each time that it appears.
-// `depth` counts the levels of parts below it.
+// `depth` counts the levels of parts below it. `has_terms` says that some entry is kept as a sum,
+// whose terms could be far larger than it is.
 pub type Form<T: Scalar> {
   pub readonly rows: Size,
   pub readonly columns: Size,
   pub readonly stored: i128,
   pub readonly depth: u32 = 0,
+  pub readonly has_terms: Bool = false,
   node: Node<T>,
   is_transposed: Bool = false,
 }
@@ -129,7 +131,14 @@ fn Form.new(rows: Size, columns: Size, stored: i128, take kind: Kind<T>) -> Form
     else => 0
   }
 
-  Form { rows, columns, stored, depth, node: :kind(Frozen.of(kind)) }
+  has_terms = match kind {
+    :low_rank(tall, _) => tall.columns > 1
+    :blocks(m) => m.a.has_terms or m.b.has_terms or m.c.has_terms or m.d.has_terms
+    :kronecker(pattern, tile) => pattern.has_terms or tile.has_terms
+    else => false
+  }
+
+  Form { rows, columns, stored, depth, has_terms, node: :kind(Frozen.of(kind)) }
 }
 
 fn depth_over<T: Scalar>(parts: [Form<T>]) -> u32 {
@@ -262,7 +271,7 @@ pub fn Form.sum(rows: Size, columns: Size, take terms: List<Form<T>>) -> Form<T>
   stored = terms.sum(term => term.stored)
   spec parts = terms
   depth = depth_over(terms)
-  form = Form { rows, columns, stored, depth, node: :sum(Frozen.of(terms)) }
+  form = Form { rows, columns, stored, depth, has_terms: true, node: :sum(Frozen.of(terms)) }
   proof terms_add_up(form, parts)
   form
 }
@@ -331,7 +340,7 @@ pub fn Form.product(take factors: List<Form<T>>) -> Form<T> {
 
   stored = factors.sum(factor => factor.stored)
   depth = depth_over(factors)
-  Form { rows, columns, stored, depth, node: :product(Frozen.of(factors)) }
+  Form { rows, columns, stored, depth, has_terms: true, node: :product(Frozen.of(factors)) }
 }
 
 fn are_a_chain<T: Scalar>(factors: [Form<T>]) -> Bool {

@@ -6,6 +6,7 @@ import ../scalar { Field, Scalar }
 import ./budget { Budget, area }
 import ./fast/dots { run_length, stretch_length }
 import ./fast/entrywise { Operator, combined, prepared_row }
+import ./fast/measuring { larger }
 import ./fast/multiplying { Summing }
 import ./fast/panels { Line, View, strip_room }
 import ./problems { TooLarge }
@@ -325,6 +326,20 @@ pub simd fn Grid.has_zero(self) -> Bool {
   var zeros: u64 = 0
   @each_in_column(entry => { zeros |= u64(entry.is_zero()) })
   zeros != 0
+}
+
+// The largest magnitude of an entry, or NaN if it has one.
+pub fn Grid.largest(self) -> F64 {
+  if @rows > @columns { return @transposed().largest() }
+  if @rows == 0 { return 0.0 }
+  if T.has_machine_twin { return measuring.largest_in(@view()) }
+
+  var found = 0.0
+  for i in 0..@rows {
+    for j in 0..@columns { found = larger(found, @at(i, j).magnitude()) }
+  }
+
+  found
 }
 
 pub fn Grid.is_same(self, other: Grid<T>) -> Bool {

@@ -13,6 +13,7 @@ import ./form {
 }
 import ./grid { Grid, dot, is_whole, is_worked }
 import ./problems { TooLarge }
+import ./product_probes { can_probe, is_accurate_product, is_exact }
 import ./proofs/algebra {
   distributes, in_two_parts, mixed_product, one_term, place_in_run, run_of, same_factors,
   through_a_product,
@@ -63,6 +64,32 @@ pub fn multiply<T: Scalar>(a: Form<T>, b: Form<T>, edit budget: Budget) -> Form<
   settle(Form.product(factors), edit budget)
 }
 
+// Each merge is accurate beside its own entries, but if digits canceled in one, another may have
+// magnified what was lost. So the whole product is then probed. If it fails, the factors are merged
+// again from the right, but only where the whole stays accurate.
+pub fn kept_accurate<T: Scalar>(product: Form<T>, chain: [Form<T>], edit budget: Budget) -> Form<T>
+    fails TooLarge {
+  claim if succeeds and is_whole<T>() { identical(result, product) }
+  claim if succeeds and product.fits(old budget.limit) { result.fits(old budget.limit) }
+
+  if is_exact<T>() or not budget.has_canceled { return product }
+
+  given = chain.flat_map(each => each.factors())
+  if given.size <= 2 or is_accurate_product(product, given, edit budget) { return product }
+
+  var factors = given
+  for at in reverse 1..given.size {
+    above = budget.descend(0)
+    attempt = some(multiply(factors[at - 1], factors[at], edit budget)) catch TooLarge(_) { none }
+    budget.ascend(above)
+    merged = attempt else continue
+    trial = factors[..at - 1] + [merged] + factors[at + 1..]
+    if is_accurate_product(Form.product(trial), given, edit budget) { factors = trial }
+  }
+
+  settle(Form.product(factors), edit budget)
+}
+
 fn add_factor<T: Scalar>(edit factors: List<Form<T>>, factor: Form<T>, edit budget: Budget)
     fails TooLarge {
   spec whole = old factors + [factor]
@@ -84,7 +111,7 @@ fn add_factor<T: Scalar>(edit factors: List<Form<T>>, factor: Form<T>, edit budg
   factors.push(next)
 }
 
-// Returns the product as one factor, or none if no identity gives that.
+// Returns the product as one factor, or none if no identity gives that accurately.
 fn merge<T: Scalar>(a: Form<T>, b: Form<T>, edit budget: Budget) -> Form<T>? fails TooLarge {
   require a.columns == b.rows
   claim if succeeds and is_worked<T>(old budget) and result is some(product) {
@@ -92,16 +119,59 @@ fn merge<T: Scalar>(a: Form<T>, b: Form<T>, edit budget: Budget) -> Form<T>? fai
   }
 
   above = budget.descend(max(a.depth, b.depth))
-  merged = if times_batch(a, b, edit budget) is some(batch) {
-    some(Form.batch(batch))
-  } else if where_to_cut(a, b) is some(columns) {
-    times_blocks(a, b, columns, edit budget)
+  merged = if should_probe(a, b, budget) {
+    merge_and_probe(a, b, edit budget)
   } else {
-    merge_whole(a, b, edit budget)
+    by_an_identity(a, b, edit budget)
   }
 
   budget.ascend(above)
   merged
+}
+
+// If both sides have terms that cancel, merging them multiplies what each loses, where applying
+// them in turn only adds that up. Parts whose products are only put side by side are probed apart,
+// and so are those of a form that's too large for a vector.
+fn should_probe<T: Scalar>(a: Form<T>, b: Form<T>, budget: Budget) -> Bool {
+  claim if is_whole<T>() { not result }
+
+  if is_exact<T>() or not a.has_terms or not b.has_terms or not budget.needs_probe() {
+    return false
+  }
+
+  is_side_by_side = match (a.kind(), b.kind()) {
+    (:kronecker(_, _), :kronecker(_, _)) => true
+    (:blocks(m), :blocks(_)) => m.b.is_zero() and m.c.is_zero()
+    else => false
+  }
+
+  not is_side_by_side and can_probe([a, b], budget)
+}
+
+fn merge_and_probe<T: Scalar>(a: Form<T>, b: Form<T>, edit budget: Budget) -> Form<T>?
+    fails TooLarge {
+  here = budget.probe_here()
+  merged = try by_an_identity(a, b, edit budget)
+  if is_accurate_product(merged, [a, b], edit budget) { return merged }
+
+  // It may be enough to keep some of their parts apart, which those parts' own probes will do.
+  budget.ascend(here)
+  in_part = try (by_an_identity(a, b, edit budget) catch TooLarge(_) { none })
+  is_better =
+    in_part.stored < a.stored + b.stored and is_accurate_product(in_part, [a, b], edit budget)
+  if is_better { in_part } else { none }
+}
+
+fn by_an_identity<T: Scalar>(a: Form<T>, b: Form<T>, edit budget: Budget) -> Form<T>?
+    fails TooLarge {
+  require a.columns == b.rows
+  claim if succeeds and is_worked<T>(old budget) and result is some(product) {
+    is_product_of(product, a, b)
+  }
+
+  if times_batch(a, b, edit budget) is some(product) { return Form.batch(product) }
+  if where_to_cut(a, b) is some(columns) { return times_blocks(a, b, columns, edit budget) }
+  merge_whole(a, b, edit budget)
 }
 
 // How many of b's columns go on its left, if the product is worked block by block.

@@ -72,6 +72,26 @@ test "a float's estimates are the work that's then done" (seed: u64) {
   }
 }
 
+test "so are those of a float's products" (seed: u64) {
+  var rng = random.new(seed)
+  chain = List.filled_by(3 + rng.below(2), _ => near_identity<CountedFloat>(24, 2, edit rng))
+  expect work_of(() => chain[0].times(chain[1], no_limit))
+    == chain[0].estimate_times(chain[1], no_limit).operations
+  expect work_of(() => Matrix.product(chain, no_limit))
+    == Matrix.estimate_product(chain, no_limit).operations
+}
+
+test "a float chain's order is the cheapest with its probes counted" (seed: u64) {
+  var rng = random.new(seed)
+  [a, b, c] =
+    List.filled_by(3, _ => near_identity<F64>(24, 2, edit rng)) else panic("there are three")
+  left = a.estimate_times(b, no_limit).operations
+    + a.times(b, no_limit).estimate_times(c, no_limit).operations
+  right = b.estimate_times(c, no_limit).operations
+    + a.estimate_times(b.times(c, no_limit), no_limit).operations
+  expect Matrix.estimate_product([a, b, c], no_limit).operations == min(left, right)
+}
+
 fn updated<T: Field>(size: Size) -> Matrix<T> {
   ones = List.filled(size, T.from_int(1))
   d = Matrix.diagonal(List.filled_by(size, i => T.from_int(size + i)))

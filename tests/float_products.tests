@@ -1,8 +1,10 @@
 // A product of floats has to keep about half of the digits that applying its factors in turn does.
 
 import random { Rng }
-import ../structured { Matrix }
-import ./samples { no_limit }
+import ../scalar { Field }
+import ../structured { Matrix, TooLarge }
+import ./samples { Wide, no_limit, sample }
+import ./transcripts { Wrapped }
 
 const limit = 100_000
 
@@ -133,4 +135,60 @@ test "so is a chain of dense matrices that undo each other" {
   pad = Matrix<F64>.dense([[1.0, 0.0], [0.0, 1.0], [0.5, 0.5]])
   chain = [pad.times(s, limit), undone, s, undone.times(pad.transposed(), limit)]
   check_against_in_turn(Matrix.product(chain, limit), chain, edit rng)
+}
+
+fn square_of_canceling<T: Field>(large: Int, scale: T) -> T {
+  first = List.filled_by(size, i => T.from_int(Int(i == 0)))
+  base = Matrix.diagonal(first.map(x => x.mul(T.from_int(large)).add(T.from_int(1))))
+  term = Matrix.low_rank([first], [first]).scaled(T.from_int(large), limit)
+  a = base.minus(term, limit).scaled(scale, limit)
+  x = List.filled(size, T.from_int(3).div(T.from_int(10)))
+  a.times(a, limit).apply(x, limit)[0].div(scale).div(scale)
+}
+
+test "that holds for each kind of float, and at any scale" {
+  expect (square_of_canceling<F32>(1000, each(1.0, 1e-15, 1e15)) - 0.3).abs() <= 1e-4
+  expect (square_of_canceling<F64>(1_000_000, each(1e-145, 1e147)) - 0.3).abs() <= 1e-9
+  expect (square_of_canceling(1_000_000, Wrapped { number: 1.0 }).number - 0.3).abs() <= 1e-9
+}
+
+test "a product is only refused if its accurate form doesn't fit" {
+  v = weak_inverse(1000, 0.000001)
+  expect v.estimate_times(v, 4003) succeeds
+  expect v.times(v, 4003) fails TooLarge { operation: :product, needed: 4004, .. }
+  expect "{v.times(v, 4004)}".starts_with("product(sum(")
+}
+
+test "only the parts that need it are kept apart" {
+  (v, d) = (weak_inverse(size, 0.000001), Matrix.diagonal(List.filled(1000, 0.7)))
+  corner = Matrix.low_rank([List.filled(1000, 0.001)], [List.filled(size, 0.1)])
+  a = Matrix.blocks([
+    [v, Matrix<F64>.zero(size, 1000)],
+    [each(corner, Matrix<F64>.zero(1000, size)), d],
+  ])
+  expect "{a.times(a, limit)}".ends_with("diagonal 1000)")
+}
+
+// Sevenths make the floats round.
+fn drawn_product<T: Field>(seed: u64) -> (Text, i128) {
+  var rng = random.new(seed)
+  chain = List.filled_by(2, _ => {
+    sample<T>(18, 18, 2, edit rng).matrix.scaled(T.from_int(1).div(T.from_int(7)), no_limit)
+  })
+
+  product = chain[0].times(chain[1], no_limit)
+  ("{product}", product.stored())
+}
+
+test "an ordinary product is as compact as an exact one" (seed: u64) {
+  expect drawn_product<F64>(seed) == drawn_product<Wide>(seed)
+}
+
+test "so is one that's zero but for rounding, or has a NaN" {
+  var rng = random.new(1)
+  u = spike(size, 0.3, edit rng)
+  along = Matrix.low_rank([u], [u.map(x => x / u.sum(y => y * y))])
+  across = Matrix<F64>.identity(size).minus(along, limit)
+  other = along.plus(along, limit).scaled(each(1.0, 0.0 / 0.0), limit)
+  expect "{across.times(other, limit)}" == "rank-2 64x64"
 }

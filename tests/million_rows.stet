@@ -96,9 +96,26 @@ fn exercise_single_precision(rank: Size) {
   a = diagonal<F32>(size, edit rng).plus(Matrix.low_rank(vectors, vectors), 2 * limit)
   x = numbers<F32>(size, edit rng).map(each => each.abs())
   check_same(a.solve(a.apply(x, limit), limit), x, "F32, diagonal plus rank {rank}: solve")
+  if not "{a.times(a, 4 * limit)}".starts_with("sum(diagonal") {
+    fail Wrong { what: "F32, diagonal plus rank {rank}: an accurate product wasn't merged" }
+  }
+}
+
+// The inverse's two terms are about 1/t, and cancel.
+fn exercise_canceling_terms(t: F64, squared: F64, cubed: F64) {
+  room = 100 * size
+  first = List.filled_by(size, i => if i == 0 { 1.0 } else { 0.0 })
+  base = Matrix.block_diagonal([Matrix<F64>.diagonal([t]), Matrix<F64>.identity(size - 1)])
+  v = base.plus(Matrix.low_rank([first], [first]), room).inverse(room)
+  for (power, start) in [(v.times(v, room), squared), (Matrix.product([v, v, v], room), cubed)] {
+    expected = first.map(x => if x == 1.0 { start } else { 0.3 })
+    check_same(power.apply(List.filled(size, 0.3), room), expected, "a power of an inverse")
+  }
 }
 
 fn main() {
+  exercise_canceling_terms(0.000001, 0.2999994000, 0.2999991000)
+  exercise_canceling_terms(2.0.powi(-22), 0.2999998569, 0.2999997854)
   exercise_all<F64>("floats")
   for rank in [3, 16, 19] { exercise_single_precision(rank) }
   exercise_all<Exact>("exact")

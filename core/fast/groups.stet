@@ -7,6 +7,7 @@ import parallel
 import cpu/simd512
 import ./entrywise { combine }
 import ./machine { Machine, accumulate, lanes }
+import ./measuring { larger }
 import ./panels { View }
 import ./room { zeros }
 
@@ -21,6 +22,19 @@ pub inline fn Groups.cell(self, group: Size, i: Size, j: Size) -> [M] {
 
 // How many of a group's lanes have a block.
 pub fn Groups.count_in(self, group: Size) -> Size { min(lanes, @count - group * lanes) }
+
+// The largest magnitude in any block. The spare lanes may hold anything.
+pub fn Groups.largest(self) -> F64 {
+  whole = @count / lanes
+  var found = measuring.largest(@entries[..whole * group_room(@size)])
+  if whole * lanes == @count { return found }
+
+  for cell in @entries.chunk(whole, group_room(@size)).chunks(lanes) {
+    found = larger(found, measuring.largest(cell[..@count_in(whole)]))
+  }
+
+  found
+}
 
 // Returns a group's part of one row of `vectors`, as a cell for each row of a block.
 pub fn Groups.part_of(self, group: Size, vectors: View<M>, row: Size, limit: Size) -> List<M> {

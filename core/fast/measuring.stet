@@ -29,6 +29,32 @@ pub simd fn largest<M: Machine>(numbers: [M]) -> F64 {
   found
 }
 
+pub fn largest_in<M: Machine>(view: View<M>) -> F64 {
+  (count, length) = if view.lines_are_rows {
+    (view.rows, view.columns)
+  } else {
+    (view.columns, view.rows)
+  }
+
+  if view.lines is :spaced(all, distance) and all.step == 1 and distance == length {
+    return largest(all.entries[..count * length])
+  }
+
+  var found = 0.0
+  for at in 0..count {
+    line = view.line(at, 0)
+    if line.step == 1 {
+      found = larger(found, largest(line.entries[..length]))
+    } else {
+      for k in 0..length {
+        found = larger(found, line.entries[k * line.step].lane_magnitude())
+      }
+    }
+  }
+
+  found
+}
+
 // For each `lanes` entries of a diagonal, returns the least ratio of one to a correction at that
 // place, or -1 if one is zero. A ratio that's NaN is left out. The diagonal is given as one row,
 // and so is each vector of the correction.

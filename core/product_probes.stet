@@ -1,0 +1,160 @@
+// Tells whether a product of floats kept about half of the digits that applying its factors in turn
+// does, by trying both on probe vectors.
+
+import random
+import ../scalar { Scalar }
+import ./apply { apply }
+import ./budget { Budget }
+import ./fast/measuring { larger }
+import ./form { Form }
+import ./grid { Grid }
+import ./problems { TooLarge }
+
+pub fn is_exact<T: Scalar>() -> Bool { T.is_integer or T.epsilon == 0.0 }
+
+// A little under half of the digits, since another vector may lose more than the probes do.
+fn tolerance<T: Scalar>() -> F64 { T.epsilon.sqrt() / 4.0 }
+
+// A loss of a quarter of the digits, two of which would come to half.
+fn notable_loss<T: Scalar>() -> F64 { 1.0 / T.epsilon.sqrt().sqrt() }
+
+// However high the limit is, a probe takes little more room than the factors do.
+fn room_for<T: Scalar>(factors: [Form<T>], budget: Budget) -> Size {
+  Size(min(2 * max(factors.sum(factor => factor.stored), 1 << 20), budget.limit))
+}
+
+fn longest_side<T: Scalar>(factors: [Form<T>]) -> Size {
+  factors.map(factor => max(factor.rows, factor.columns)).max() else panic("there are factors")
+}
+
+pub fn can_probe<T: Scalar>(factors: [Form<T>], budget: Budget) -> Bool {
+  longest_side(factors) <= room_for(factors, budget)
+}
+
+// A product passes if there turns out to be no room to probe it.
+pub fn is_accurate_product<T: Scalar>(
+  product: Form<T>,
+  factors: [Form<T>],
+  edit budget: Budget,
+) -> Bool {
+  var own = budget.within(room_for(factors, budget))
+  verdict = judge(product, factors, edit own) catch TooLarge(_) { Verdict.accurate }
+  budget.spend(own.operations, own.largest)
+  if verdict is not :accurate { budget.note_canceling() }
+  verdict is not :spoiled
+}
+
+const small_probe = 2
+
+// A product is `fragile` if it's accurate but has lost some digits.
+type Verdict = accurate | fragile | spoiled
+
+fn judge<T: Scalar>(product: Form<T>, factors: [Form<T>], edit budget: Budget) -> Verdict
+    fails TooLarge {
+  count = if 2 * longest_side(factors) <= budget.limit { 2 } else { 1 }
+
+  // A Scalar can't divide, so the probes get all of a float's digits by being large. If that
+  // overflows, small ones have to do.
+  for least in [(1.0 / T.epsilon).to_int_clamped(1, 1 << 60), small_probe] {
+    x = probes<T>(product.columns, count, least, edit budget)
+    (expected, found) = (in_turn(factors, x, edit budget), apply(product, x, edit budget))
+    gaps = found.minus(expected, edit budget)
+    if budget.is_dry_run { return :accurate }
+
+    errors =
+      List.filled_by(count, k => error_of(gaps.column_range(k, 1), expected.column_range(k, 1)))
+    if errors.all(error => error <= T.epsilon * notable_loss<T>()) { return :accurate }
+    if errors.all(error => error <= tolerance<T>()) { return :fragile }
+    if least > small_probe and not gaps.largest().is_finite() { continue }
+
+    // The factors may do no better in turn, as when the product is zero but for rounding. Their own
+    // error shows in how far three times the probes are from giving three times the image.
+    three = Grid.column([T.from_int(3)])
+    noise = in_turn(factors, x.scaled(three, edit budget), edit budget)
+      .minus(expected.scaled(three, edit budget), edit budget)
+    for k, error in errors {
+      (gap, own) = (gaps.column_range(k, 1).largest(), noise.column_range(k, 1).largest())
+      if own.is_finite() and not (error <= tolerance<T>() or gap <= 3.0 * own) { return :spoiled }
+    }
+
+    return :fragile
+  }
+
+  panic("the small probes give a verdict")
+}
+
+// Each entry is from `least` to twice that, so that none is overlooked. The first vector is
+// positive, which brings out errors that add up, and the second has mixed signs.
+fn probes<T: Scalar>(size: Size, count: Size, least: Int, edit budget: Budget) -> Grid<T>
+    fails TooLarge {
+  var rng = random.new(1)
+  rows = Grid.tabulate(count, size, "probing with", 0, edit budget, (k, _) => {
+    drawn = rng.below(2 * least)
+    entry = least + drawn / 2
+    T.from_int(if k == 1 and drawn % 2 == 1 { -entry } else { entry })
+  })
+
+  rows.turned()
+}
+
+fn in_turn<T: Scalar>(factors: [Form<T>], x: Grid<T>, edit budget: Budget) -> Grid<T>
+    fails TooLarge {
+  var image = x
+  for _, factor in reverse factors { image = apply(factor, image, edit budget) }
+  image
+}
+
+// The largest gap, as a part of the image's entry there or else of its average entry. Going by the
+// largest entry would let a huge one excuse all the others.
+fn error_of<T: Scalar>(gaps: Grid<T>, image: Grid<T>) -> F64 {
+  share = 1.0 / F64(image.rows)
+  var average = 0.0, error = 0.0
+  image.each_in_column(entry => { average += share * entry.magnitude() })
+  for i in 0..gaps.rows {
+    gap = gaps.at(i, 0).magnitude()
+    if gap != 0.0 {
+      error = larger(error, gap / max(image.at(i, 0).magnitude(), average))
+    }
+  }
+
+  error
+}
+
+// Notes a product that's far smaller than its sides suggest, since its rounding errors aren't. This
+// only compares numbers, and so costs nothing.
+pub fn watch_for_canceling<T: Scalar>(
+  a: Form<T>,
+  b: Form<T>,
+  product: Form<T>,
+  edit budget: Budget,
+) {
+  if is_exact<T>() or budget.is_dry_run or budget.has_canceled { return }
+  if largest_term(a) * largest_term(b) > notable_loss<T>() * largest_term(product) {
+    budget.note_canceling()
+  }
+}
+
+// About how large the terms of its entries get.
+fn largest_term<T: Scalar>(form: Form<T>) -> F64 {
+  if form.as_batch() is some(batch) { return batch.groups().largest() }
+
+  match form.kind() {
+    :zero => 0.0
+    :identity(grid) | :diagonal(grid) | :dense(grid) => grid.largest()
+    :low_rank(tall, wide) => tall.largest() * wide.largest()
+    :blocks(m) => largest_of([m.a, m.b, m.c, m.d])
+    :kronecker(pattern, tile) => largest_term(pattern) * largest_term(tile)
+    :sum => largest_of(form.terms())
+    :product => {
+      var total = 1.0
+      for factor in form.factors() { total *= largest_term(factor) }
+      total
+    }
+  }
+}
+
+fn largest_of<T: Scalar>(forms: [Form<T>]) -> F64 {
+  var found = 0.0
+  for form in forms { found = larger(found, largest_term(form)) }
+  found
+}
