@@ -29,7 +29,7 @@
 - A float matrix is singular only if a pivot comes out as exactly zero. If a weak main part or large corrections that cancel could have caused that, it's written out to make sure, or the call is blocked. A nearly singular one gives large numbers, and a NaN is passed on.
 - A float block matrix or low-rank sum that's more than half full, and isn't block triangular, is solved in full if the limit allows, since that rounds less.
 - A block matrix that fits the limit is written out once looking for a pivot has cost as much as solving it in full.
-- A float product whose factors do no better in turn, such as one that's zero but for rounding, stays merged.
+- A float product whose factors keep hardly any digits in turn, such as one that's zero but for rounding, stays merged.
 - A float chain in which digits cancel is probed whole, which its estimate doesn't count. If that fails, it's multiplied again from the right, whatever its cheapest order was.
 - Near the ends of a float's range, a shortcut can overflow on the way to a finite answer, and then gives an infinity or a NaN.
 - For floats, an estimate counts the probes and the refinement, but not comparisons or the rescaling that keeps a determinant in range.

@@ -74,13 +74,20 @@ fn judge<T: Scalar>(product: Form<T>, factors: [Form<T>], edit budget: Budget) -
       .minus(expected.scaled(three, edit budget), edit budget)
     for k, error in errors {
       (gap, own) = (gaps.column_range(k, 1).largest(), noise.column_range(k, 1).largest())
-      if own.is_finite() and not (error <= tolerance<T>() or gap <= 3.0 * own) { return :spoiled }
+      is_excused = not own.is_finite() or (gap <= 3.0 * own and may_be_excused<T>(error))
+      if not (error <= tolerance<T>() or is_excused) { return :spoiled }
     }
 
     return :fragile
   }
 
   panic("the small probes give a verdict")
+}
+
+// An error that's about as large as the factors' own is let through if it's near the tolerance, or
+// leaves little to save. Otherwise each product in a row of them could be a few times worse.
+fn may_be_excused<T: Scalar>(error: F64) -> Bool {
+  error <= 8.0 * tolerance<T>() or error * notable_loss<T>() >= 1.0
 }
 
 // Each entry is from `least` to twice that, so that none is overlooked. The first vector is

@@ -80,7 +80,7 @@ fn check_against_in_turn(product: Matrix<F64>, chain: [Matrix<F64>], edit rng: R
   expect gaps.all(gap => gap.abs() <= 3e-7 * largest(expected))
 }
 
-test "any product of such matrices is as right as its factors are in turn" (seed: u64) {
+fn check_drawn_chain(seed: u64) {
   var rng = random.new(seed)
   (usual, is_mixed) = (Layout.all[rng.below(Layout.all.size)], rng.below(3) == 0)
   chain = List.filled_by(2 + rng.below(4), _ => {
@@ -94,7 +94,14 @@ test "any product of such matrices is as right as its factors are in turn" (seed
   check_against_in_turn(so_far, chain, edit rng)
 }
 
-test "so is one that's too large for any vector" {
+test "any product of such matrices is as right as its factors are in turn" (seed: u64) {
+  check_drawn_chain(seed)
+}
+
+// A long search found this one.
+test "small losses don't build up over a row of products" { check_drawn_chain(564_296) }
+
+test "a product is right even if it's too large for any vector" {
   (v, huge) = (weak_inverse(size, 0.000001), Matrix<F64>.identity(1 << 40))
   (tall, wide) = (Matrix<F64>.zero(1 << 40, size), Matrix<F64>.zero(size, 1 << 40))
   a = Matrix.blocks([[v, wide], [tall, huge]])
