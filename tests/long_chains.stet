@@ -2,6 +2,7 @@
 // answer or be refused by name, within a few seconds and about 500 MB. Each chain is run in a
 // process of its own, so that the peak memory is that chain's.
 
+import random
 import tasks
 import unix { Process }
 import ../modular { Modular }
@@ -43,10 +44,99 @@ fn usage() -> (Duration, Int) {
   (Duration.from_ms((user + system) / 1000), peak)
 }
 
-fn main() {
-  product = bounded(() => Matrix.product(cut_apart(16), 10_000)) else return
-  expected = List.filled_by(100, i => Exact.new(1 << max(16 - i / 5, 0)))
-  if product.to_rows(10_000) != Matrix.diagonal(expected).to_rows(10_000) {
+fn ones(rows: Size, columns: Size) -> Matrix<Exact> {
+  Matrix.dense(List.filled(rows, List.filled(columns, Exact.new(1))))
+}
+
+fn dense_chain(count: Size) -> List<Matrix<Exact>> {
+  var rng = random.new(1)
+  sides = List.filled_by(count + 1, _ => 5 + rng.below(56))
+  List.filled_by(count, at => ones(sides[at], sides[at + 1]))
+}
+
+// The ways in which a search can be too much.
+type Excess =
+  | structures        // A run of factors can have very many.
+  | shapes            // There are many runs, each with a few.
+  | splits            // Every run has one structure, but many places to split.
+  | factors           // There are too many to start on.
+  | obstacles         // Nearly every product is blocked.
+  | lists             // No factors merge, so each structure is as long as its run.
+  | shared_parts      // One factor has 2^40 parts.
+  | block_products    // One product takes a billion products of blocks.
+  | new_blocks        // One product has 100 million blocks.
+  | opposite_nesting  // Each product copies a deep tree again and again.
+
+fn chain_with(excess: Excess) -> List<Matrix<Exact>> {
+  one = twos(1)
+  match excess {
+    :structures => cut_apart(19)
+    :shapes => dense_chain(600)
+    :splits => List.filled(2000, one)
+    :factors => List.filled(2_000_000, one)
+    :obstacles => dense_chain(1500)
+    :lists => {
+      tiled = Matrix.kronecker(ones(100, 100), ones(100, 100))
+      List.filled_by(1000, at => if at % 2 == 0 { tiled } else { twos(10_000) })
+    }
+    :shared_parts => {
+      var a = Matrix.block_diagonal([ones(2, 2), ones(2, 2)])
+      for _ in 1..40 { a = Matrix.block_diagonal([a, a]) }
+      List.filled(3, a)
+    }
+    :block_products => List.filled(3, Matrix.blocks(List.filled(1000, List.filled(1000, twos(3)))))
+    :new_blocks => {
+      row = Matrix.blocks([List.filled(10_000, twos(3))])
+      [row.transposed(), row, row.transposed()]
+    }
+    :opposite_nesting => {
+      var left = one, right = one
+      for _ in 0..10_000 {
+        (left, right) = (Matrix.block_diagonal([left, one]), Matrix.block_diagonal([one, right]))
+      }
+
+      List.filled_by(12, at => if at % 2 == 0 { left } else { right })
+    }
+  }
+}
+
+fn check_case_of_sixteen() {
+  chain = cut_apart(16)
+  product = bounded(() => Matrix.product(chain, 10_000))
+  estimate = bounded(() => Matrix.estimate_product(chain, 10_000))
+  grouping = bounded(() => Matrix.grouping(chain, 10_000))
+  if (estimate is none, grouping is none) != (product is none, product is none) {
+    fail Wrong { what: "a product, its estimate and its grouping weren't refused alike" }
+  }
+
+  expected = Matrix.diagonal(List.filled_by(100, i => Exact.new(1 << max(16 - i / 5, 0))))
+  if product is some(found) and found.to_rows(10_000) != expected.to_rows(10_000) {
     fail Wrong { what: "the product of 16 factors" }
   }
+}
+
+// These were ordered before the search had a bound, at these costs.
+fn check_still_answered() {
+  for (chain, limit, cost) in [
+    (cut_apart(8), 10_000, 182),
+    (dense_chain(200), 1_000_000, 2_092_884),
+  ] {
+    if bounded(() => Matrix.estimate_product(chain, limit))?.operations != cost {
+      fail Wrong { what: "the cost of {chain.size} factors" }
+    }
+  }
+}
+
+// With no argument, it lists the chains.
+fn main() {
+  [name] = Env.args() else return Console.print(
+    (["sixteen", "answered"].list() + Excess.all.map(each => each.name)).join(" ")
+  )
+
+  if name == "sixteen" { return check_case_of_sixteen() }
+  if name == "answered" { return check_still_answered() }
+
+  excess = Excess.from_name(name) else fail Wrong { what: "there's no such chain" }
+  chain = chain_with(excess)
+  _ = bounded(() => Matrix.grouping(chain, if excess is :obstacles { 600 } else { 1 << 56 }))
 }
