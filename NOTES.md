@@ -3,16 +3,15 @@
 ## Open questions about the spec
 - **Half of which digits?** A product's error is measured against each entry of its image, or against the average entry if that's larger. So an entry that's far below the average can keep fewer of its own.
 - **What if a float product has no room for a probe?** Its blocks and Kronecker factors are probed apart, and what can't be probed at all is returned unchecked, since accurate products have to stay compact. The alternative is to refuse it.
-- **Must a chain's order be the cheapest, however long it takes to find?** We always find the cheapest. For block matrices that are each cut in a different place, that takes time and memory that about triple with each factor, and the size limit doesn't stop it. The alternatives are to refuse such a chain, or to settle for a good order.
 
 ## Rules that must always hold
 1. With exact scalars, every result equals the one that full matrices would give. A matrix is called singular only if it is.
 2. Nothing is expanded beyond my size limit, and a call that's refused tells me which operation blocked it.
-3. A chain of products is grouped in the order with the lowest estimated cost.
+3. A chain that's answered is grouped in the order with the lowest estimated cost.
 4. My matrices stay compact: a diagonal plus a small correction, a block matrix or a Kronecker product with a million rows is added, multiplied, inverted and solved without being written out.
 5. The cost that I'm told beforehand is the work that's then done, unless a pivot turns out to be unusable or digits cancel in a float product.
 6. With floats, a shortcut or a product doesn't give me a wrong answer to a well-conditioned problem. A product keeps about half of the digits wherever applying its factors in turn does.
-7. No depth of nesting ends my program. I get an answer, or I'm told what blocked it.
+7. No chain or depth of nesting ends my program. I get an answer, or I'm told what blocked it.
 
 ## Other rules that a user would notice
 - The size limit counts the numbers in each matrix or working array that a call makes, the result included. The partial sums of one long product count as one array. It isn't a limit on the arrays' total, nor on the digits of an exact number.

@@ -57,7 +57,9 @@ With floats, a shortcut is tried on a probe vector, and dropped if it loses more
 A product is probed if both sides hold sums of terms, which may cancel. If merging them loses more than half of the digits, and applying them in turn doesn't, they're kept as a list of factors, and the call is blocked only if that's over the limit. A chain in which digits cancel is also probed as a whole. A matrix that's too large for a vector is probed block by block, or factor by factor. Sums aren't probed.
 
 ## Fixed bounds
-These are the same on every machine, and no limit raises them.
+These are the same on every machine, and no limit raises them. When one blocks a call, `TooLarge`'s `needed` and `limit` refer to that bound.
+
+**The search for a chain's order gets 5 billion steps and 520 million bytes,** by its own count, which is a few seconds and about 500 MB. It never settles for a dearer order. Past either bound, `product`, `estimate_product` and `grouping` all fail with `TooLarge`, whose step names "the search for an order". Multiply such a chain with `times`, or in shorter pieces. The search took 9 ms for 30 factors of mixed kinds. It reaches about 150 of those, 200 dense matrices of many shapes, 700 that are all alike, or 10 block matrices that are each cut in a different place. Neither the estimate nor the limit counts it.
 
 **A matrix can be nested 11,000 levels deep.** A Kronecker product, two rows and columns of blocks, or a sum or product that's kept as a list is one level deeper than its deepest part. A layout of n blocks a side adds about log₂ n levels, so give `block_diagonal` all its blocks in one call if you can. Building a deeper matrix fails with `BadShape`. A call fails with `TooLarge`, at the step "nesting its parts", if its result or its work would be deeper, as when one matrix's levels begin where the other's end. That depth takes up to 56 MB of the 64 MiB of stack that a Stet program and its tasks get by default.
 
@@ -79,8 +81,6 @@ These are milliseconds for a million rows, on four cores with AVX-512, in `F64` 
 
 A block diagonal is that fast if it has at least 32 dense blocks of one size, up to 16x16, which are then copied side by side. If they're over 4x4 and most of them repeat earlier ones, they're shared instead. Those and any other blocks are worked one at a time, as are those of a larger matrix that's being solved, which for small blocks is tens of times slower. `low_rank` keeps long vectors without copying them, if you don't use them again.
 
-Choosing a chain's order took 9 ms for 30 factors of mixed kinds, and 0.4 s for 80. It grows at least with the cube of their number, and neither the estimate nor the limit counts it. It grows exponentially if the factors are block matrices that are each cut in a different place: 16 took 9 s and 1.2 GB, and each further one about triples that. Multiply a long chain of those with `times`.
-
 To time your own machine, `stet build` bench/main.stet or bench/unusual.stet.
 
 ## What's proved, and what's only tested
@@ -91,7 +91,7 @@ To time your own machine, `stet build` bench/main.stet or bench/unusual.stet.
   - `product` gives the whole chain's product, however it's grouped.
 
   core/form_entries.stet says what each form's entries are. Other scalars run the same code, apart from the vector code, but are only tested. These proofs don't say that a call succeeds.
-- `product` picks a grouping of the whole chain, and no grouping that fits the limit has a lower estimated cost. Planning only fails if every grouping is blocked. The proof stops at the planner's tables of each factor's structure and of what each product of two structures costs. Filling those in is only tested.
+- `product` picks a grouping of the whole chain, and no grouping that fits the limit has a lower estimated cost. Planning only fails if every grouping is blocked, or if the search meets its fixed bound. The proof stops at the planner's tables of each factor's structure and of what each product of two structures costs. Filling those in is only tested.
 - `stored()` is the number of entries in the parts that a matrix is made of, and those parts' shapes fit together. It doesn't count the spare lanes of packed blocks, or the rest of an array that a part is a view of.
 - `to_rows` fails if the full matrix has more entries than the limit, `apply` if its vector or its answer does, and `solve` if its vector does. So does the function that the general code makes its arrays with, in any call, a determinant included. That no other code makes an array is only a convention.
 - Adding, subtracting, multiplying and finding a reciprocal are right for every modulus. So are the vector code's remainders, and its sums never overflow.
@@ -111,6 +111,7 @@ To time your own machine, `stet build` bench/main.stet or bench/unusual.stet.
 - Float products agree with their factors applied in turn, with cancellation of any size in each form, and ordinary ones are as compact as exact ones (tests/float_products.tests). Their probe is two vectors, so it's a safeguard too.
 - Any layout of invertible diagonal blocks and zeros that's drawn is solved without being written out, and the search for a pivot costs at most a few eliminations for each level of nesting (tests/pivots.tests).
 - Each form stays compact with a million rows (tests/million_rows.stet).
+- The search for an order is answered or refused within 600 MB and seconds, for ten chains that each grow in another way (tests/long_chains.stet). Its count of steps and bytes is only an approximation of the real ones.
 - Nine kinds of nesting are answered at 10,000 levels, and don't run out of stack at the bound (tests/nesting.tests).
 - A block diagonal of repeated blocks takes about twice the numbers that it was given at most, and a few hundred bytes for each appearance (tests/repeated_blocks.tests).
 - With fractions and a user's own scalars, calls on each form with 10,000 rows stay under 50 MB, so none makes a square array behind the limit's back (tests/memory.tests).

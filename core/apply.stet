@@ -374,7 +374,7 @@ pub fn expand<T: Scalar>(form: Form<T>, edit budget: Budget) -> Grid<T> fails To
 }
 
 // Every computed form ends here. It's written out if that takes less room, and held to the limit
-// and to the deepest nesting.
+// and to the fixed bounds.
 pub fn settle<T: Scalar>(form: Form<T>, edit budget: Budget) -> Form<T> fails TooLarge {
   claim if succeeds { result.fits(old budget.limit) }
   claim if succeeds { result.rows == form.rows and result.columns == form.columns }
@@ -384,6 +384,7 @@ pub fn settle<T: Scalar>(form: Form<T>, edit budget: Budget) -> Form<T> fails To
   settled = if is_wasteful { Form.dense(expand(form, edit budget)) } else { form }
   budget.reserve(settled.stored, () => "keeping {settled.outline()}")
   budget.check_depth(settled.depth)
+  budget.check_effort(settled.parts)
   settled
 }
 

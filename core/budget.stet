@@ -3,18 +3,23 @@
 // An estimate is a dry run of the real code: it takes the same steps and charges the same budget,
 // but makes blank grids and does no arithmetic. So there's no second cost model to keep in step.
 
+import ./effort { Effort }
 import ./problems { Operation, TooLarge, nesting_step }
 
 // No level of a recursion takes more than about 5 KB of stack, and a program has 64 MiB.
 pub const deepest_nesting = 11_000
 
-// Lining one matrix up with another copies some of its levels, at about 300 bytes each. Every level
+// Lining one matrix up with another copies some of its levels, at about 350 bytes each. Every level
 // of a recursion keeps its copies, so they could grow with the square of the depth.
 const max_copied_levels = 1_000_000
 
-// How far a recursion has gone down, how many levels it has copied on the way, and whether one of
-// those above will probe its work.
-pub type Descent { levels: Size = 0, copied: Int = 0, is_probed: Bool = false }
+// How far a recursion has gone down, and what it has on the way.
+pub type Descent {
+  levels: Size = 0,
+  copied: Int = 0,          // The levels that it copied to line forms up.
+  finished: Int = 0,        // The parts of the products that wait to be put together.
+  is_probed: Bool = false,  // Whether a level above will probe this one's work.
+}
 
 pub type Budget {
   operation: Operation,
@@ -26,6 +31,11 @@ pub type Budget {
 
   // Whether a float product has lost enough digits for a later one to make that matter.
   pub readonly has_canceled: Bool = false,
+
+  // How many arrays and forms the call has made. If it's a trial in the search for an order,
+  // `search` is that search's effort before it began.
+  pub readonly made: Int = 0,
+  search: Effort? = none,
 }
   claim @largest <= @limit
   claim every method {
@@ -40,6 +50,9 @@ pub fn Budget.new(operation: Operation, limit: Size) -> Budget {
 pub fn Budget.dry_run(self) -> Budget {
   Budget { operation: @operation, limit: @limit, is_dry_run: true }
 }
+
+// Returns the budget for a dry run that's part of a search.
+pub fn Budget.trial(self, search: Effort) -> Budget { Budget { ..@dry_run(), search } }
 
 // Returns an unspent budget for a step that's held to a lower limit.
 pub fn Budget.within(self, limit: Size) -> Budget {
@@ -60,6 +73,7 @@ pub fn Budget.reserve(edit self, needed: i128, step: fn() -> Text) fails TooLarg
   }
 
   if needed > @largest { @largest = Int(needed) }
+  @made += 1
 }
 
 pub fn Budget.charge(edit self, operations: i128) { @operations += operations }
@@ -71,6 +85,23 @@ pub fn Budget.spend(edit self, operations: i128, needed: i128) {
 
   if needed > @largest { @largest = Int(needed) }
   @charge(operations)
+}
+
+// Counts a probe that had a budget of its own. It only makes arrays, which are quicker than forms.
+pub fn Budget.absorb(edit self, step: Budget) {
+  @spend(step.operations, step.largest)
+  @made += step.made / 3
+}
+
+// Notes a product that's held until the next `ascend`.
+pub fn Budget.keep_parts(edit self, parts: Int) { @descent.finished += parts }
+
+// Stops a trial that's more than its search can afford, now that it has a form with that many
+// parts.
+pub fn Budget.check_effort(self, parts: Int) fails TooLarge {
+  before = @search else return
+  held = max(parts, @descent.finished) + @descent.copied
+  if before.plus(Effort.of_trial(@made, held)).excess() is some(refusal) { fail refusal }
 }
 
 // Fails if a form of this depth, below the levels that the call has gone down, is too deep.
@@ -87,6 +118,7 @@ pub fn Budget.check_depth(self, depth: Int) fails TooLarge {
 // only follows the parts of one form needn't do this, since it ends within that form's depth.
 pub fn Budget.descend(edit self, depth: Int) -> Descent fails TooLarge {
   @check_depth(depth)
+  @made += 1
   above = @descent
   @descent.levels += 1
   above
@@ -96,6 +128,7 @@ pub fn Budget.ascend(edit self, to: Descent) { @descent = to }
 
 // Whether there's room to keep this many more copied levels, until the next `ascend`.
 pub fn Budget.keep_copies(edit self, levels: Int) -> Bool {
+  @made += levels
   if levels > max_copied_levels - @descent.copied { return false }
   @descent.copied += levels
   true

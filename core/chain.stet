@@ -8,6 +8,7 @@ part proofs/chain
 
 import ../scalar { Scalar }
 import ./budget { Budget }
+import ./effort { Effort }
 import ./form { Form }
 import ./grid { is_worked }
 import ./problems { TooLarge }
@@ -31,9 +32,9 @@ pub Grouping is Shown {
 type Way { grouping: Frozen<Grouping>, structure: Size, operations: i128 }
 
 // If a run has no ways, `blocked` is the obstacle that came closest to fitting.
-type Run { ways: List<Way> = [], blocked: TooLarge? = none }
+type Run { ways: List<Way> = [], blocked: Frozen<TooLarge>? = none }
 
-type Outcome = done(Size, i128) | blocked(TooLarge)
+type Outcome = done(Size, i128) | blocked(Frozen<TooLarge>)
 type Outcomes = Map<(Size, Size), Outcome>
 
 // A product's cost depends only on the structures of its two sides, so each pair is tried once.
@@ -45,6 +46,15 @@ type Planner<T: Scalar> {
   marks: List<Mark> = [],
   leaves: List<Size> = [],
   outcomes: Outcomes = Map(),
+  effort: Effort = Effort {},
+}
+
+// The search met its fixed bound, so nothing is known about the groupings.
+data GaveUp { refusal: TooLarge }
+
+fn Planner.spend(edit self, effort: Effort) fails GaveUp {
+  @effort = @effort.plus(effort)
+  if @effort.excess() is some(refusal) { fail GaveUp { refusal } }
 }
 
 // What a grouping comes to. It's unknown if it needs a product that was never tried.
@@ -104,20 +114,26 @@ pub fn cheapest_grouping<T: Scalar>(factors: [Form<T>], budget: Budget) -> Group
   claim if succeeds { spans(result, 0, factors.size - 1) }
 
   var planner = Planner<T> { budget }
-  planner.leaves = factors.map(factor => planner.place_of(factor))
-  planner.cheapest().grouping.value
+  {
+    planner.spend(Effort.of_splits(factors.size))
+    planner.leaves = factors.map(factor => planner.place_of(factor))
+    planner.cheapest().grouping.value
+  } catch GaveUp(gave_up) {
+    fail gave_up.refusal
+  }
 }
 
-fn Planner.cheapest(edit self) -> Way fails TooLarge {
+fn Planner.cheapest(edit self) -> Way fails GaveUp | TooLarge {
   require not @leaves.is_empty()
   spec last = old @leaves.size - 1
 
   // The way is a grouping of the whole chain, at its true price.
   claim if succeeds { is_priced(@outcomes, @leaves, result, 0, last) }
 
-  // Every grouping is blocked or costs at least as much, and it only fails if all are blocked.
+  // Unless the search gives up, every grouping is blocked or costs at least as much, and it only
+  // fails if all are blocked.
   claim every other: Grouping {
-    if spans(other, 0, last) {
+    if spans(other, 0, last) and not fails GaveUp(_) {
       match price(@outcomes, @leaves, other) {
         :unknown => false
         :blocked => true
@@ -140,7 +156,7 @@ fn Planner.cheapest(edit self) -> Way fails TooLarge {
   whole = runs[@leaves.size - 1][0]
   prove is_best(@outcomes, @leaves, whole, 0, last)
   least = whole.ways.map(way => way.operations).min() else {
-    fail whole.blocked else panic("a run has a way or an obstacle")
+    fail whole.blocked?.value else panic("a run has a way or an obstacle")
   }
 
   tied = whole.ways.filter(way => way.operations == least)
@@ -158,10 +174,10 @@ fn Planner.single_factors(self) -> List<Run> {
 }
 
 // Returns the runs that have one more factor than the longest so far.
-fn Planner.longer_runs(edit self, runs: [List<Run>]) -> List<Run> {
+fn Planner.longer_runs(edit self, runs: [List<Run>]) -> List<Run> fails GaveUp {
   proved require 0 < runs.size < @leaves.size, are_best(@outcomes, @leaves, runs)
   claim extends(old @outcomes, @outcomes)
-  claim is_best_row(@outcomes, @leaves, result, runs.size)
+  claim if succeeds { is_best_row(@outcomes, @leaves, result, runs.size) }
 
   var longer = List<Run>()
   for first in 0..@leaves.size - runs.size {
@@ -179,10 +195,12 @@ fn Planner.longer_runs(edit self, runs: [List<Run>]) -> List<Run> {
   longer
 }
 
-fn Planner.run_from(edit self, first: Size, runs: [List<Run>]) -> Run {
+fn Planner.run_from(edit self, first: Size, runs: [List<Run>]) -> Run fails GaveUp {
   proved require runs.size > 0, first + runs.size < @leaves.size, are_best(@outcomes, @leaves, runs)
   claim extends(old @outcomes, @outcomes)
-  claim is_best(@outcomes, @leaves, result, first, first + runs.size)
+  claim if succeeds {
+    is_best(@outcomes, @leaves, result, first, first + runs.size)
+  }
 
   last = first + runs.size
   var run = Run {}
@@ -197,6 +215,7 @@ fn Planner.run_from(edit self, first: Size, runs: [List<Run>]) -> Run {
     @try_split(left, right, Split { first, middle, last }, edit run)
   }
 
+  @spend(Effort.of_run(run.ways.size))
   run
 }
 
@@ -212,7 +231,7 @@ fn numbered(first: Int, last: Int) -> Text {
 }
 
 // Offers a run each way of multiplying its left part by its right.
-fn Planner.try_split(edit self, left: Run, right: Run, split: Split, edit run: Run) {
+fn Planner.try_split(edit self, left: Run, right: Run, split: Split, edit run: Run) fails GaveUp {
   spec first = split.first
   spec middle = split.middle
   spec last = split.last
@@ -221,7 +240,9 @@ fn Planner.try_split(edit self, left: Run, right: Run, split: Split, edit run: R
   proved require is_best(@outcomes, @leaves, right, middle, last)
   proved require is_best_before(@outcomes, @leaves, run, first, middle, last)
   claim extends(old @outcomes, @outcomes)
-  claim is_best_before(@outcomes, @leaves, run, first, middle + 1, last)
+  claim if succeeds {
+    is_best_before(@outcomes, @leaves, run, first, middle + 1, last)
+  }
 
   if left.ways.is_empty() and left.blocked is some(obstacle) { run.note(obstacle) }
   if right.ways.is_empty() and right.blocked is some(obstacle) { run.note(obstacle) }
@@ -256,16 +277,21 @@ fn Planner.try_split(edit self, left: Run, right: Run, split: Split, edit run: R
   )
 }
 
-fn Planner.try_pair(edit self, a: Way, b: Way, split: Split, edit run: Run) {
+fn Planner.try_pair(edit self, a: Way, b: Way, split: Split, edit run: Run) fails GaveUp {
   claim extends(old @outcomes, @outcomes) and improves(old run.ways, run.ways)
-  claim is_matched(joined(@outcomes, a.price(), b.price()), run.ways)
+  claim if succeeds {
+    is_matched(joined(@outcomes, a.price(), b.price()), run.ways)
+  }
+
   claim every way in run.ways { (old run.ways).has(way) or is_product(@outcomes, way, a, b) }
 
+  @spend(Effort.of_pair(run.ways.size))
   match @outcome(a.structure, b.structure) {
     :done(structure, operations) =>
       run.offer(a, b, structure, a.operations + b.operations + operations)
-    :blocked(obstacle) =>
-      run.note(TooLarge { ..obstacle, step: "{obstacle.step} for {split.text()}" })
+    :blocked(obstacle) => if run.is_closer(obstacle) {
+      run.blocked = Frozen.of(obstacle.during(split.text()))
+    }
   }
 }
 
@@ -282,33 +308,49 @@ fn Run.offer(edit self, a: Way, b: Way, structure: Size, operations: i128) {
   if rival is some(at) { @ways[at] = way } else { @ways.push(way) }
 }
 
-fn Run.note(edit self, obstacle: TooLarge) {
-  if @blocked is some(known) and known.needed <= obstacle.needed { return }
-  @blocked = obstacle
+fn Run.note(edit self, obstacle: Frozen<TooLarge>) {
+  if @is_closer(obstacle) { @blocked = obstacle }
 }
 
-fn Planner.outcome(edit self, left: Size, right: Size) -> Outcome {
-  claim extends(old @outcomes, @outcomes) and @outcomes.get((left, right)) == result
+fn Run.is_closer(self, obstacle: Frozen<TooLarge>) -> Bool {
+  known = @blocked else return true
+  obstacle.needed < known.needed
+}
+
+fn Planner.outcome(edit self, left: Size, right: Size) -> Outcome fails GaveUp {
+  claim extends(old @outcomes, @outcomes)
+  claim if succeeds { @outcomes.get((left, right)) == result }
 
   if @outcomes.get((left, right)) is some(known) { return known }
 
-  var budget = @budget.dry_run()
+  var budget = @budget.trial(@effort)
   outcome = {
     product = multiply(@structures[left], @structures[right], edit budget)
-    Outcome.done(@place_of(product), budget.operations)
-  } catch obstacle {
-    Outcome.blocked(obstacle)
+    known = @structures.size
+    place = @place_of(product)
+    @spend(Effort.of_trial(budget.made, if place == known { product.parts } else { 0 }))
+    Outcome.done(place, budget.operations)
+  } catch TooLarge(obstacle) {
+    if obstacle.is_of_search() { fail GaveUp { refusal: obstacle } }
+    @spend(Effort.of_obstacle(budget.made, obstacle.step.size))
+    Outcome.blocked(Frozen.of(obstacle))
   }
 
+  @spend(Effort.of_outcome())
   @outcomes[(left, right)] = outcome
   outcome
 }
 
-fn Planner.place_of(edit self, form: Form<T>) -> Size {
+fn Planner.place_of(edit self, form: Form<T>) -> Size fails GaveUp {
+  @spend(Effort.of_signature(form.parts))
   @marks.clear()
   add_signature(form, edit @marks)
   place = @by_signature.get_or_insert(@marks, @structures.size)
-  if place == @structures.size { @structures.push(form) }
+  if place == @structures.size {
+    @structures.push(form)
+    @spend(Effort.of_structure(@marks.size))
+  }
+
   place
 }
 

@@ -38,13 +38,15 @@ type Node<T: Scalar> =
   | product(Frozen<List<Form<T>>>)
 
 // `stored` counts the numbers that it holds, and counts a shared part each time that it appears.
-// `depth` counts the levels of parts below it. `has_terms` says that some entry is kept as a sum,
-// whose terms could be far larger than it is.
+// `parts` counts it and the forms in it in the same way, apart from zeros, and stops at the largest
+// u32. `depth` counts the levels of parts below it. `has_terms` says that some entry is kept as a
+// sum, whose terms could be far larger than it is.
 pub type Form<T: Scalar> {
   pub readonly rows: Size,
   pub readonly columns: Size,
   pub readonly stored: i128,
-  pub readonly depth: u32 = 0,
+  pub readonly parts: u32 = 1,
+  pub readonly depth: u16 = 0,
   pub readonly has_terms: Bool = false,
   node: Node<T>,
   is_transposed: Bool = false,
@@ -125,33 +127,38 @@ fn Form.new(rows: Size, columns: Size, stored: i128, take kind: Kind<T>) -> Form
   proved require kind is not :sum | :product and kind.has_shape(rows, columns)
 
   if rows == 0 or columns == 0 { return Form.zero(rows, columns) }
-  depth = match kind {
-    :blocks(m) => 1 + max(max(m.a.depth, m.b.depth), max(m.c.depth, m.d.depth))
-    :kronecker(pattern, tile) => 1 + max(pattern.depth, tile.depth)
-    else => 0
+  Makeup { parts, depth, has_terms } = match kind {
+    :low_rank(tall, _) => Makeup { has_terms: tall.columns > 1 }
+    :blocks(m) => Makeup {}.and_part(m.a).and_part(m.b).and_part(m.c).and_part(m.d)
+    :kronecker(pattern, tile) => Makeup {}.and_part(pattern).and_part(tile)
+    else => Makeup {}
   }
 
-  has_terms = match kind {
-    :low_rank(tall, _) => tall.columns > 1
-    :blocks(m) => m.a.has_terms or m.b.has_terms or m.c.has_terms or m.d.has_terms
-    :kronecker(pattern, tile) => pattern.has_terms or tile.has_terms
-    else => false
-  }
-
-  Form { rows, columns, stored, depth, has_terms, node: :kind(Frozen.of(kind)) }
+  Form { rows, columns, stored, parts, depth, has_terms, node: :kind(Frozen.of(kind)) }
 }
 
-fn depth_over<T: Scalar>(parts: [Form<T>]) -> u32 {
-  var deepest: u32 = 0
-  for part in parts { deepest = max(deepest, part.depth) }
-  deepest + 1
+// What a form knows of the forms in it, so that nothing has to walk through them to find out.
+data Makeup { parts: u32 = 1, depth: u16 = 0, has_terms: Bool = false }
+
+fn Makeup.and_part<T: Scalar>(self, part: Form<T>) -> Makeup {
+  Makeup {
+    parts: @parts.saturating_add(part.parts),
+    depth: max(@depth, part.depth + 1),
+    has_terms: @has_terms or part.has_terms,
+  }
+}
+
+fn Makeup.of_list<T: Scalar>(parts: [Form<T>]) -> Makeup {
+  var makeup = Makeup { has_terms: true }
+  for part in parts { makeup = makeup.and_part(part) }
+  makeup
 }
 
 // The depth of the tree that a batch of this many blocks stands for.
-fn depth_of_halving(count: Size) -> u32 { u32(max(count - 1, 0).bit_width()) }
+fn depth_of_halving(count: Size) -> u16 { u16(max(count - 1, 0).bit_width()) }
 
 pub fn Form.zero(rows: Size, columns: Size) -> Form<T> {
-  Form { rows, columns, stored: 0, node: :zero }
+  Form { rows, columns, stored: 0, parts: 0, node: :zero }
 }
 
 pub fn Form.identity(size: Size, scale: Grid<T>) -> Form<T> {
@@ -270,8 +277,17 @@ pub fn Form.sum(rows: Size, columns: Size, take terms: List<Form<T>>) -> Form<T>
 
   stored = terms.sum(term => term.stored)
   spec parts = terms
-  depth = depth_over(terms)
-  form = Form { rows, columns, stored, depth, has_terms: true, node: :sum(Frozen.of(terms)) }
+  Makeup { parts: count, depth, has_terms } = Makeup.of_list(terms)
+  form = Form {
+    rows,
+    columns,
+    stored,
+    parts: count,
+    depth,
+    has_terms,
+    node: :sum(Frozen.of(terms)),
+  }
+
   proof terms_add_up(form, parts)
   form
 }
@@ -339,8 +355,8 @@ pub fn Form.product(take factors: List<Form<T>>) -> Form<T> {
   }
 
   stored = factors.sum(factor => factor.stored)
-  depth = depth_over(factors)
-  Form { rows, columns, stored, depth, has_terms: true, node: :product(Frozen.of(factors)) }
+  Makeup { parts, depth, has_terms } = Makeup.of_list(factors)
+  Form { rows, columns, stored, parts, depth, has_terms, node: :product(Frozen.of(factors)) }
 }
 
 fn are_a_chain<T: Scalar>(factors: [Form<T>]) -> Bool {
@@ -407,6 +423,7 @@ pub fn Form.as_update(self) -> Update<T>? {
   Update { base: Form.sum(@rows, @columns, terms), tall, wide }
 }
 
+pub fn Form.is_kronecker_product(self) -> Bool { @node is :kind(:kronecker(_, _)) }
 pub fn Form.is_product(self) -> Bool { @node is :product(_) }
 pub fn Form.is_square(self) -> Bool { @rows == @columns }
 

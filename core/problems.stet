@@ -17,17 +17,32 @@ pub type Operation =
 pub data TooLarge { operation: Operation, step: Text, needed: i128, limit: Size }
 
 pub const nesting_step = "nesting its parts"
+pub const search_time_step = "the search for an order"
+pub const search_room_step = "storing the search for an order"
 
 pub TooLarge is Shown {
   fn text(self) -> Text {
     shortage = if @step == nesting_step {
       "{@needed} levels, and the fixed bound is {@limit}"
+    } else if @step == search_time_step {
+      "more than its fixed bound of {@limit} steps"
+    } else if @step == search_room_step {
+      "more than its fixed bound of {@limit} bytes"
     } else {
       "{@needed} numbers, and the limit is {@limit}"
     }
 
     "the {@operation.name} is blocked: {@step} needs {shortage}"
   }
+}
+
+internal fn TooLarge.is_of_search(self) -> Bool {
+  @step == search_time_step or @step == search_room_step
+}
+
+// Says which part of a call a step was for. The step of a fixed bound keeps its name.
+internal fn TooLarge.during(self, part: Str) -> TooLarge {
+  if @step == nesting_step { self } else { TooLarge { ..self, step: "{@step} for {part}" } }
 }
 
 // The sizes of the arguments don't fit together.

@@ -39,7 +39,7 @@ pub fn is_accurate_product<T: Scalar>(
 ) -> Bool {
   var own = budget.within(room_for(factors, budget))
   verdict = judge(product, factors, edit own) catch TooLarge(_) { Verdict.accurate }
-  budget.spend(own.operations, own.largest)
+  budget.absorb(own)
   if verdict is not :accurate { budget.note_canceling() }
   verdict is not :spoiled
 }

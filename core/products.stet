@@ -126,6 +126,7 @@ fn merge<T: Scalar>(a: Form<T>, b: Form<T>, edit budget: Budget) -> Form<T>? fai
   }
 
   budget.ascend(above)
+  if merged is some(product) { budget.keep_parts(product.parts) }
   merged
 }
 
@@ -176,6 +177,8 @@ fn by_an_identity<T: Scalar>(a: Form<T>, b: Form<T>, edit budget: Budget) -> For
 
 // How many of b's columns go on its left, if the product is worked block by block.
 fn where_to_cut<T: Scalar>(a: Form<T>, b: Form<T>) -> Size? {
+  if a.depth == 0 { return none }
+
   match (a.kind(), b.kind()) {
     (:blocks(_), :blocks(n)) => n.a.columns
     (:blocks(m), :diagonal(_)) => m.a.columns

@@ -156,7 +156,7 @@ fn merge<T: Scalar>(a: Form<T>, b: Form<T>, edit budget: Budget) -> Form<T>? fai
 
 // Whether it's a Kronecker product, and the other isn't already written out.
 fn is_tiled_beside<T: Scalar>(form: Form<T>, other: Form<T>) -> Bool {
-  form.kind() is :kronecker(_, _) and other.kind() is not :dense(_)
+  form.is_kronecker_product() and other.kind() is not :dense(_)
 }
 
 // These rules are kept apart from that for Kronecker products so that each level of those takes

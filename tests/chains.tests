@@ -105,3 +105,17 @@ test "a chain has to have factors that meet" {
   two = Matrix<F64>.identity(2)
   expect Matrix.product([two, two, Matrix<F64>.identity(3)], no_limit) fails BadShape { .. }
 }
+
+test "a search that's too long is refused by name, for the product, its estimate and its order" {
+  chain = List.filled(2000, Matrix<Wide>.identity(3))
+  refusals = [
+    "{Matrix.product(chain, no_limit)}" catch problem { "{problem}" },
+    "{Matrix.estimate_product(chain, no_limit)}" catch problem { "{problem}" },
+    Matrix.grouping(chain, no_limit) catch problem { "{problem}" },
+  ]
+
+  for refusal in refusals {
+    expect refusal
+      == "the product is blocked: the search for an order needs more than its fixed bound of 5000000000 steps"
+  }
+}

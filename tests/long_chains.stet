@@ -64,7 +64,7 @@ type Excess =
   | lists             // No factors merge, so each structure is as long as its run.
   | shared_parts      // One factor has 2^40 parts.
   | block_products    // One product takes a billion products of blocks.
-  | new_blocks        // One product has 100 million blocks.
+  | new_blocks        // One product has 67 million blocks.
   | opposite_nesting  // Each product copies a deep tree again and again.
 
 fn chain_with(excess: Excess) -> List<Matrix<Exact>> {
@@ -72,12 +72,12 @@ fn chain_with(excess: Excess) -> List<Matrix<Exact>> {
   match excess {
     :structures => cut_apart(19)
     :shapes => dense_chain(600)
-    :splits => List.filled(2000, one)
+    :splits => List.filled(800, one)
     :factors => List.filled(2_000_000, one)
-    :obstacles => dense_chain(1500)
+    :obstacles => dense_chain(700)
     :lists => {
       tiled = Matrix.kronecker(ones(100, 100), ones(100, 100))
-      List.filled_by(1000, at => if at % 2 == 0 { tiled } else { twos(10_000) })
+      List.filled_by(600, at => if at % 2 == 0 { tiled } else { twos(10_000) })
     }
     :shared_parts => {
       var a = Matrix.block_diagonal([ones(2, 2), ones(2, 2)])
@@ -86,7 +86,7 @@ fn chain_with(excess: Excess) -> List<Matrix<Exact>> {
     }
     :block_products => List.filled(3, Matrix.blocks(List.filled(1000, List.filled(1000, twos(3)))))
     :new_blocks => {
-      row = Matrix.blocks([List.filled(10_000, twos(3))])
+      row = Matrix.blocks([List.filled(8192, twos(3))])
       [row.transposed(), row, row.transposed()]
     }
     :opposite_nesting => {
