@@ -111,7 +111,7 @@ To time your own machine, `stet build` bench/main.stet or bench/unusual.stet.
 - Float products agree with their factors applied in turn, with cancellation of any size in each form, and ordinary ones are as compact as exact ones (tests/float_products.tests). Their probe is two vectors, so it's a safeguard too.
 - Any layout of invertible diagonal blocks and zeros that's drawn is solved without being written out, and the search for a pivot costs at most a few eliminations for each level of nesting (tests/pivots.tests).
 - Each form stays compact with a million rows (tests/million_rows.stet).
-- The search for an order is answered or refused within 600 MB and seconds, for ten chains that each grow in another way (tests/long_chains.stet). Its count of steps and bytes is only an approximation of the real ones.
+- The search for an order is answered or refused within 600 MB and seconds, for eleven chains that each grow in another way (tests/long_chains.stet). Its count of steps and bytes is only an approximation of the real ones.
 - Nine kinds of nesting are answered at 10,000 levels, and don't run out of stack at the bound (tests/nesting.tests).
 - A block diagonal of repeated blocks takes about twice the numbers that it was given at most, and a few hundred bytes for each appearance (tests/repeated_blocks.tests).
 - With fractions and a user's own scalars, calls on each form with 10,000 rows stay under 50 MB, so none makes a square array behind the limit's back (tests/memory.tests).

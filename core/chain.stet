@@ -53,8 +53,12 @@ type Planner<T: Scalar> {
 data GaveUp { refusal: TooLarge }
 
 fn Planner.spend(edit self, effort: Effort) fails GaveUp {
+  @check_affords(effort)
   @effort = @effort.plus(effort)
-  if @effort.excess() is some(refusal) { fail GaveUp { refusal } }
+}
+
+fn Planner.check_affords(self, effort: Effort) fails GaveUp {
+  if @effort.plus(effort).excess() is some(refusal) { fail GaveUp { refusal } }
 }
 
 // What a grouping comes to. It's unknown if it needs a product that was never tried.
@@ -343,6 +347,7 @@ fn Planner.outcome(edit self, left: Size, right: Size) -> Outcome fails GaveUp {
 
 fn Planner.place_of(edit self, form: Form<T>) -> Size fails GaveUp {
   @spend(Effort.of_signature(form.parts))
+  @check_affords(Effort.of_listing(form.parts))
   @marks.clear()
   add_signature(form, edit @marks)
   place = @by_signature.get_or_insert(@marks, @structures.size)

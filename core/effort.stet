@@ -34,6 +34,9 @@ pub fn Effort.of_trial(made: Int, held: Int) -> Effort {
 // Working out and looking up the signature of a form with that many parts.
 pub fn Effort.of_signature(parts: Int) -> Effort { Effort { steps: 80 * parts } }
 
+// The room that that takes for a moment, before the signature's length is known.
+pub fn Effort.of_listing(parts: Int) -> Effort { Effort { bytes: 160 * parts } }
+
 // Keeping a signature of that many marks, with its structure.
 pub fn Effort.of_structure(marks: Int) -> Effort { Effort { bytes: 200 + 48 * marks } }
 

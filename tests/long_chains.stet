@@ -63,6 +63,7 @@ type Excess =
   | obstacles         // Nearly every product is blocked.
   | lists             // No factors merge, so each structure is as long as its run.
   | shared_parts      // One factor has 2^40 parts.
+  | long_signature    // One factor has few enough to walk through, but too many to list.
   | block_products    // One product takes a billion products of blocks.
   | new_blocks        // One product has 67 million blocks.
   | opposite_nesting  // Each product copies a deep tree again and again.
@@ -79,9 +80,12 @@ fn chain_with(excess: Excess) -> List<Matrix<Exact>> {
       tiled = Matrix.kronecker(ones(100, 100), ones(100, 100))
       List.filled_by(600, at => if at % 2 == 0 { tiled } else { twos(10_000) })
     }
-    :shared_parts => {
-      var a = Matrix.block_diagonal([ones(2, 2), ones(2, 2)])
-      for _ in 1..40 { a = Matrix.block_diagonal([a, a]) }
+    :shared_parts | :long_signature => {
+      var a = Matrix.block_diagonal([ones(2, 2), one])
+      for _ in 1..if excess is :shared_parts { 40 } else { 23 } {
+        a = Matrix.block_diagonal([a, a])
+      }
+
       List.filled(3, a)
     }
     :block_products => List.filled(3, Matrix.blocks(List.filled(1000, List.filled(1000, twos(3)))))
