@@ -2,7 +2,4 @@
 # Only a built program shows the search's real time and memory.
 set -e
 stet build tests/long_chains.stet -o tmp/long_chains
-for chain in $(tmp/long_chains); do
-  echo "$chain"
-  tmp/long_chains "$chain"
-done
+tmp/long_chains | xargs -n 1 -P 3 tmp/long_chains

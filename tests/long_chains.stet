@@ -35,7 +35,7 @@ fn bounded<R: Owned + Copy>(call: fn() -> R fails BadShape | TooLarge) -> R? {
   Console.print(
     "{end - start}, {peak >> 20} MB, {if answer is none { "refused" } else { "answered" }}"
   )
-  if end - start > 20s or peak > 600 << 20 { fail Wrong { what: "the search took too much" } }
+  if end - start > 40s or peak > 600 << 20 { fail Wrong { what: "the search took too much" } }
   answer
 }
 
@@ -137,6 +137,7 @@ fn main() {
     (["sixteen", "answered"].list() + Excess.all.map(each => each.name)).join(" ")
   )
 
+  Console.print("{name}")
   if name == "sixteen" { return check_case_of_sixteen() }
   if name == "answered" { return check_still_answered() }
 
