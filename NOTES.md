@@ -1,8 +1,10 @@
 # Notes
 
 ## Open questions about the spec
+- **What if a float chain's cheapest order is inaccurate?** Rules 3 and 6 then clash, and we keep rule 6. A chain in which digits cancel is probed whole, which its estimate doesn't count. If that fails, or the factors that had to be kept apart don't fit, it's multiplied again from the right. `grouping` and the estimate still give the cheapest order.
 - **Half of which digits?** A product's error is measured against each entry of its image, or against the average entry if that's larger. So an entry that's far below the average can keep fewer of its own.
 - **What if a float product has no room for a probe?** Its blocks and Kronecker factors are probed apart, and what can't be probed at all is returned unchecked, since accurate products have to stay compact. The alternative is to refuse it.
+- **May a sum of very deep matrices stay a list of terms?** Lining up two of 10,000 levels, nested from opposite ends, would take 15 GB. So past about 1,400 such levels we keep the terms apart, and solving that sum is blocked unless it can be written out. The alternative is to rebalance trees of blocks.
 
 ## Rules that must always hold
 1. With exact scalars, every result equals the one that full matrices would give. A matrix is called singular only if it is.
@@ -29,7 +31,6 @@
 - A float block matrix or low-rank sum that's more than half full, and isn't block triangular, is solved in full if the limit allows, since that rounds less.
 - A block matrix that fits the limit is written out once looking for a pivot has cost as much as solving it in full.
 - A float product whose factors keep hardly any digits in turn, such as one that's zero but for rounding, stays merged.
-- A float chain in which digits cancel is probed whole, which its estimate doesn't count. If that fails, it's multiplied again from the right, whatever its cheapest order was.
 - Near the ends of a float's range, a shortcut can overflow on the way to a finite answer, and then gives an infinity or a NaN.
 - For floats, an estimate counts the probes and the refinement, but not comparisons or the rescaling that keeps a determinant in range.
 - A matrix has at most 2^56 rows and columns, which is the largest Size.

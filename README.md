@@ -54,7 +54,7 @@ Any other sum or product is kept as a list of its terms or factors, which is sti
 
 With floats, a shortcut is tried on a probe vector, and dropped if it loses more than half of the digits, or far fewer if the matrix is small and the limit lets it be written out. An inverse is probed in the same way. `solve` then refines its answer, so prefer it to `inverse`.
 
-A product is probed if both sides hold sums of terms, which may cancel. If merging them loses more than half of the digits, and applying them in turn doesn't, they're kept as a list of factors, and the call is blocked only if that's over the limit. A chain in which digits cancel is also probed as a whole. A matrix that's too large for a vector is probed block by block, or factor by factor. Sums aren't probed.
+A product is probed if both sides hold sums of terms, which may cancel. If merging them loses about half of the digits that applying them in turn gives, they're kept as a list of factors, and the call is blocked only if that's over the limit. A chain in which digits cancel is also probed as a whole, and multiplied again from the right if it fails. A matrix that's too large for a vector is probed block by block, or factor by factor. Sums aren't probed.
 
 ## Fixed bounds
 These are the same on every machine, and no limit raises them. When one blocks a call, `TooLarge`'s `needed` and `limit` refer to that bound.
@@ -91,7 +91,7 @@ To time your own machine, `stet build` bench/main.stet or bench/unusual.stet.
   - `product` gives the whole chain's product, however it's grouped.
 
   core/form_entries.stet says what each form's entries are. Other scalars run the same code, apart from the vector code, but are only tested. These proofs don't say that a call succeeds.
-- `product` picks a grouping of the whole chain, and no grouping that fits the limit has a lower estimated cost. Planning only fails if every grouping is blocked, or if the search meets its fixed bound. The proof stops at the planner's tables of each factor's structure and of what each product of two structures costs. Filling those in is only tested.
+- `product` picks a grouping of the whole chain, and no grouping that fits the limit has a lower estimated cost. Planning only fails if every grouping is blocked, or if the search meets its fixed bound. The proof stops at the planner's tables of each factor's structure and of what each product of two structures costs. Filling those in is only tested, and a float chain in which digits cancel may then be multiplied in another order.
 - `stored()` is the number of entries in the parts that a matrix is made of, and those parts' shapes fit together. It doesn't count the spare lanes of packed blocks, or the rest of an array that a part is a view of.
 - `to_rows` fails if the full matrix has more entries than the limit, `apply` if its vector or its answer does, and `solve` if its vector does. So does the function that the general code makes its arrays with, in any call, a determinant included. That no other code makes an array is only a convention.
 - Adding, subtracting, multiplying and finding a reciprocal are right for every modulus. So are the vector code's remainders, and its sums never overflow.
@@ -108,7 +108,7 @@ To time your own machine, `stet build` bench/main.stet or bench/unusual.stet.
 - Estimates equal the arithmetic that's then done, with a float's probes and refinement. Scalars that tally their work count it, so they run the general code.
 - Each call is blocked exactly when and as its estimate is, if no pivot is zero, and names its operation. A limit never changes an exact answer, and a call that fits its estimate's `largest` isn't refused.
 - Float solutions, inverses and determinants keep their accuracy with tiny pivots at any scale (tests/weak_pivots.tests), and with corrections that cancel. The probe is one vector, so it's a safeguard and not a guarantee.
-- Float products agree with their factors applied in turn, with cancellation of any size in each form, and ordinary ones are as compact as exact ones (tests/float_products.tests). Their probe is two vectors, so it's a safeguard too.
+- Float products agree with their factors applied in turn, with terms that cancel to up to seven digits in each form, and ordinary ones are as compact as exact ones (tests/float_products.tests). Their probe is two vectors, so it's a safeguard too.
 - Any layout of invertible diagonal blocks and zeros that's drawn is solved without being written out, and the search for a pivot costs at most a few eliminations for each level of nesting (tests/pivots.tests).
 - Each form stays compact with a million rows (tests/million_rows.stet).
 - The search for an order is answered or refused within 600 MB and seconds, for eleven chains that each grow in another way (tests/long_chains.stet). Its count of steps and bytes is only an approximation of the real ones.

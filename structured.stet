@@ -14,7 +14,8 @@ import ./core/form { Form, kronecker_entry }
 import ./core/grid { Grid, dot, integer_at, is_whole, is_worked }
 import ./core/layout
 import ./core/problems
-import ./core/products { is_run, kept_accurate, multiply }
+import ./core/product_probes { is_exact }
+import ./core/products { is_run, kept_accurate, multiply, multiply_carefully }
 import ./core/solving
 import ./core/sums
 import ./scalar { Field, Scalar }
@@ -379,7 +380,12 @@ fn multiply_chain<T: Scalar>(chain: [Matrix<T>], edit budget: Budget) -> Form<T>
   claim if succeeds { result.fits(old budget.limit) }
 
   factors = factors_of(chain)
-  product = multiply_grouped(factors, cheapest_grouping(factors, budget), edit budget)
+  grouping = cheapest_grouping(factors, budget)
+  product = multiply_grouped(factors, grouping, edit budget) catch blocked {
+    // Factors that had to be kept apart may not fit, though another order's do.
+    if is_exact<T>() or not budget.has_canceled { fail blocked }
+    return multiply_carefully(factors, edit budget)
+  }
 
   // A chain of one factor has met no other check.
   budget.reserve(product.stored, () => "keeping {product.outline()}")

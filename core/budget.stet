@@ -126,6 +126,9 @@ pub fn Budget.descend(edit self, depth: Int) -> Descent fails TooLarge {
 
 pub fn Budget.ascend(edit self, to: Descent) { @descent = to }
 
+// Goes back to the top, after a failure that left it further down.
+pub fn Budget.restart(edit self) { @descent = Descent {} }
+
 // Whether there's room to keep this many more copied levels, until the next `ascend`.
 pub fn Budget.keep_copies(edit self, levels: Int) -> Bool {
   @made += levels

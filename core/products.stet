@@ -65,8 +65,7 @@ pub fn multiply<T: Scalar>(a: Form<T>, b: Form<T>, edit budget: Budget) -> Form<
 }
 
 // Each merge is accurate beside its own entries, but if digits canceled in one, another may have
-// magnified what was lost. So the whole product is then probed. If it fails, the factors are merged
-// again from the right, but only where the whole stays accurate.
+// magnified what was lost. So the whole product is then probed.
 pub fn kept_accurate<T: Scalar>(product: Form<T>, chain: [Form<T>], edit budget: Budget) -> Form<T>
     fails TooLarge {
   claim if succeeds and is_whole<T>() { identical(result, product) }
@@ -77,16 +76,36 @@ pub fn kept_accurate<T: Scalar>(product: Form<T>, chain: [Form<T>], edit budget:
   given = chain.flat_map(each => each.factors())
   if given.size <= 2 or is_accurate_product(product, given, edit budget) { return product }
 
-  var factors = given
-  for at in reverse 1..given.size {
-    above = budget.descend(0)
-    attempt = some(multiply(factors[at - 1], factors[at], edit budget)) catch TooLarge(_) { none }
-    budget.ascend(above)
-    merged = attempt else continue
-    trial = factors[..at - 1] + [merged] + factors[at + 1..]
-    if is_accurate_product(Form.product(trial), given, edit budget) { factors = trial }
+  multiply_carefully(given, edit budget)
+}
+
+// Merges neighbors from the right, but only where that fits the limit and the whole stays accurate.
+pub fn multiply_carefully<T: Scalar>(given: [Form<T>], edit budget: Budget) -> Form<T>
+    fails TooLarge {
+  claim if succeeds { result.fits(old budget.limit) }
+
+  var factors = copy given, at = given.size - 1
+  while at > 0 {
+    budget.restart()
+    attempt = if at < factors.size {
+      some(multiply(factors[at - 1], factors[at], edit budget)) catch TooLarge(_) { none }
+    } else {
+      none
+    }
+
+    if attempt is some(merged) {
+      trial = factors[..at - 1] + [merged] + factors[at + 1..]
+      if is_accurate_product(Form.product(trial), given, edit budget) {
+        // What comes out may merge with a factor that was passed over.
+        factors = trial
+        continue
+      }
+    }
+
+    at -= 1
   }
 
+  budget.restart()
   settle(Form.product(factors), edit budget)
 }
 

@@ -199,3 +199,20 @@ test "so is one that's zero but for rounding, or has a NaN" {
   other = along.plus(along, limit).scaled(each(1.0, 0.0 / 0.0), limit)
   expect "{across.times(other, limit)}" == "rank-2 64x64"
 }
+
+// The cheapest order squares the inverse first, and there's no room to keep its factors apart.
+test "a chain isn't refused if only a product along the way doesn't fit" {
+  var rng = random.new(1)
+  first = spike(321, 0.0, edit rng)
+  blocks = List.filled_by(20, _ => Matrix.dense(List.filled_by(16, i => {
+    List.filled_by(16, j => 0.05 * rng.normal() + if i == j { 1.0 } else { 0.0 })
+  })))
+
+  base = Matrix.block_diagonal([Matrix<F64>.diagonal([0.000001])].list() + blocks)
+  v = base.plus(Matrix.low_rank([first], [first]), limit).inverse(limit)
+  thin = Matrix.dense(List.filled_by(321, _ => spike(35, 1.0, edit rng)))
+  (chain, order) = each(([v, v, thin], "((0 1) 2)"), ([thin.transposed(), v, v], "(0 (1 2))"))
+  room = Size(2 * v.stored() - 1)
+  expect Matrix.grouping(chain, room) == order
+  check_against_in_turn(Matrix.product(chain, room), chain, edit rng)
+}
