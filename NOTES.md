@@ -1,19 +1,17 @@
 # Notes
 
 ## Open questions about the spec
-- **What if a float chain's cheapest order is inaccurate?** Rules 3 and 6 then clash, and we keep rule 6. A chain in which digits cancel is probed whole, which its estimate doesn't count. If that fails, or the factors that had to be kept apart don't fit, it's multiplied again from the right. `grouping` and the estimate still give the cheapest order.
-- **Half of which digits?** A product's error is measured against each entry of its image, or against the average entry if that's larger. So an entry that's far below the average can keep fewer of its own.
-- **What if a float product has no room for a probe?** Its blocks and Kronecker factors are probed apart, and what can't be probed at all is returned unchecked, since accurate products have to stay compact. The alternative is to refuse it.
-- **May a sum of very deep matrices stay a list of terms?** Lining up two of 10,000 levels, nested from opposite ends, would take 15 GB. So past about 1,400 such levels we keep the terms apart, and solving that sum is blocked unless it can be written out. The alternative is to rebalance trees of blocks.
+None.
 
 ## Rules that must always hold
 1. With exact scalars, every result equals the one that full matrices would give. A matrix is called singular only if it is.
 2. Nothing is expanded beyond my size limit, and a call that's refused tells me which operation blocked it.
-3. A chain that's answered is grouped in the order with the lowest estimated cost.
+3. A chain that's answered is grouped in the order with the lowest estimated cost, but accuracy outranks that. A float chain in which digits cancel is probed whole, and multiplied again from the right if it fails or if the factors that had to be kept apart don't fit. `grouping` and the estimate still give the cheapest order.
 4. My matrices stay compact: a diagonal plus a small correction, a block matrix or a Kronecker product with a million rows is added, multiplied, inverted and solved without being written out.
-5. The cost that I'm told beforehand is the work that's then done, unless a pivot turns out to be unusable or digits cancel in a float product.
+5. The cost that I'm told beforehand is the work that's then done, unless a pivot turns out to be unusable or digits cancel in a float product. For a float sum of two Kronecker products it's a ceiling, and on drawn dense factors of 100 rows or more the work is at least a tenth of it.
 6. With floats, a shortcut or a product doesn't give me a wrong answer to a well-conditioned problem. A product keeps about half of the digits wherever applying its factors in turn does.
 7. No chain or depth of nesting ends my program. I get an answer, or I'm told what blocked it.
+8. A⊗B + C⊗D is solved and inverted, and its determinant found, within a limit of 20(m² + n²), if one of the m by m A and C is invertible, and so is one of the n by n B and D. With floats those two have to be well-conditioned. If A is a diagonal or an identity, 2mn² is also enough for A⊗B plus a diagonal or another such product. Rules 1, 2 and 6 hold for these sums.
 
 ## Other rules that a user would notice
 - The size limit counts the numbers in each matrix or working array that a call makes, the result included. The partial sums of one long product count as one array. It isn't a limit on the arrays' total, nor on the digits of an exact number.
@@ -30,6 +28,9 @@
 - A float matrix is singular only if a pivot comes out as exactly zero. If a weak main part or large corrections that cancel could have caused that, it's written out to make sure, or the call is blocked. A nearly singular one gives large numbers, and a NaN is passed on.
 - A float block matrix or low-rank sum that's more than half full, and isn't block triangular, is solved in full if the limit allows, since that rounds less.
 - A block matrix that fits the limit is written out once looking for a pivot has cost as much as solving it in full.
+- A float product's error is measured against each entry of its image, or against the average entry if that's larger. So an entry that's far below the average can keep fewer of its own digits.
+- A float product that has no room for any probe is returned unchecked.
+- A sum of very deep matrices may stay a list of terms, and solving it is then blocked unless it can be written out.
 - A float product whose factors keep hardly any digits in turn, such as one that's zero but for rounding, stays merged.
 - Near the ends of a float's range, a shortcut can overflow on the way to a finite answer, and then gives an infinity or a NaN.
 - For floats, an estimate counts the probes and the refinement, but not comparisons or the rescaling that keeps a determinant in range.
