@@ -24,7 +24,7 @@ demo/main.stet goes on to Kronecker products, a blocked call and exact fractions
 ## Calls
 | To | Call |
 |-|-|
-| Build | `Matrix.diagonal(entries)`, `dense(rows)`, `low_rank(us, vs)`, `kronecker(pattern, tile)`, `blocks(rows)`, `block_diagonal(blocks)`, `Matrix<T>.identity(n)`, `zero(rows, columns)`. The parts of a block or Kronecker matrix can be any matrices |
+| Build | `Matrix.diagonal(entries)`, `dense(rows)`, `low_rank(us, vs)`, `kronecker(pattern, tile)`, `kronecker_sum(a, b)` for A⊗I + I⊗B, `blocks(rows)`, `block_diagonal(blocks)`, `Matrix<T>.identity(n)`, `zero(rows, columns)`. The parts of a block or Kronecker matrix can be any matrices |
 | Combine | `a.plus(b, limit)`, `minus`, `times`, `a.scaled(by, limit)`, `a.inverse(limit)`, `a.transposed()` |
 | Multiply a chain | `Matrix.product(chain, limit)`. `Matrix.grouping(chain, limit)` shows its order, as in `(0 (1 2))` |
 | Get numbers | `a.apply(x, limit)`, `a.solve(b, limit)`, `a.determinant(limit)`, `a.log_determinant(limit)` for floats, `a.to_rows(limit)` |

@@ -16,6 +16,7 @@ import ./core/layout
 import ./core/problems
 import ./core/product_probes { is_exact }
 import ./core/products { is_run, kept_accurate, multiply, multiply_carefully }
+import ./core/proofs/algebra { place_in_run, run_of }
 import ./core/solving
 import ./core/sums
 import ./scalar { Field, Scalar }
@@ -118,6 +119,26 @@ pub fn Matrix.kronecker(pattern: Matrix<T>, tile: Matrix<T>) -> Matrix<T> fails 
 
   layout.check_size(area(pattern.rows(), tile.rows()), area(pattern.columns(), tile.columns()))
   Matrix.nested(Form.kronecker(pattern.form, tile.form))
+}
+
+// The Kronecker sum A⊗I + I⊗B of two square matrices.
+pub fn Matrix.kronecker_sum(a: Matrix<T>, b: Matrix<T>) -> Matrix<T> fails BadShape {
+  spec n = b.rows()
+
+  claim if succeeds {
+    result.is_full(a.rows() * n, a.rows() * n, (i, j) => {
+      (outer, inner) = ((run_of(i, n), run_of(j, n)), (place_in_run(i, n), place_in_run(j, n)))
+      (if inner.0 == inner.1 { a.entry(outer.0, outer.1) } else { 0 })
+        + (if outer.0 == outer.1 { b.entry(inner.0, inner.1) } else { 0 })
+    })
+  }
+
+  (pattern, tile) = (a.square(), b.square())
+  size = area(pattern.rows, tile.rows)
+  layout.check_size(size, size)
+  first = Form.kronecker(pattern, Form<T>.unit(tile.rows))
+  second = Form.kronecker(Form<T>.unit(pattern.rows), tile)
+  Matrix.nested(Form.sum(first.rows, first.columns, [first, second]))
 }
 
 fn Matrix.nested(take form: Form<T>) -> Matrix<T> fails BadShape {

@@ -1,5 +1,5 @@
 import ../structured { BadShape, Matrix, TooLarge }
-import ./samples { Wide, any_size, no_limit, numbers, repeatedly, sample }
+import ./samples { Sample, Wide, any_size, identity, no_limit, numbers, repeatedly, sample }
 
 test "any matrix expands and applies as the full one does" (seed: u64) {
   repeatedly(seed, (edit rng) => {
@@ -46,6 +46,26 @@ test "a Kronecker product is applied in the order that fits the limit" {
   x = List.filled(100, 1.0)
   expect Matrix.kronecker(ones, ones.transposed()).apply(x, 100) == List.filled(100, 100.0)
   expect Matrix.kronecker(ones.transposed(), ones).apply(x, 100) == List.filled(100, 100.0)
+}
+
+test "a Kronecker sum is each matrix times the other's identity" (seed: u64) {
+  repeatedly(seed, (edit rng) => {
+    (m, n) = (1 + rng.below(4), 1 + rng.below(4))
+    (a, b) = (sample<Wide>(m, m, 2, edit rng), sample<Wide>(n, n, 2, edit rng))
+    full = a.kronecker(identity<Wide>(n)).full.plus(identity<Wide>(m).kronecker(b).full)
+    expect Sample { matrix: Matrix.kronecker_sum(a.matrix, b.matrix), full }.agrees()
+  })
+}
+
+test "a Kronecker sum only holds its two matrices, which have to be square" {
+  square = Matrix<F64>.dense([[2.0, -1.0], [-1.0, 2.0]])
+  expect Matrix.kronecker_sum(square, Matrix<F64>.identity(1 << 50)).stored() == 7
+  expect "{Matrix.kronecker_sum(square, Matrix<F64>.dense([]))}" == "zero 0x0"
+
+  oblong = Matrix<F64>.dense([[1.0, 2.0, 3.0], [4.0, 5.0, 6.0]])
+  expect Matrix.kronecker_sum(oblong, square) fails BadShape { reason: "a 2x3 matrix isn't square" }
+  expect Matrix.kronecker_sum(square, oblong) fails BadShape { .. }
+  expect Matrix.kronecker_sum(square, Matrix<F64>.identity(1 << 56)) fails BadShape { .. }
 }
 
 test "blocks that don't line up are refused" {

@@ -59,6 +59,10 @@ pub fn zero<T: Scalar>(rows: Size, columns: Size) -> Sample<T> {
   }
 }
 
+pub fn identity<T: Scalar>(size: Size) -> Sample<T> {
+  Sample { matrix: Matrix<T>.identity(size), full: Full<T>.identity(size) }
+}
+
 pub fn dense<T: Scalar>(rows: Size, columns: Size, edit rng: Rng) -> Sample<T> {
   full = any_full<T>(rows, columns, edit rng)
   Sample { matrix: Matrix.dense(full.cells), full }
@@ -81,7 +85,7 @@ fn leaf<T: Scalar>(rows: Size, columns: Size, edit rng: Rng) -> Sample<T> {
     0 => zero<T>(rows, columns)
     1 | 2 => low_rank<T>(rows, columns, edit rng)
     3..=5 => dense<T>(rows, columns, edit rng)
-    6 | 7 => Sample { matrix: Matrix<T>.identity(rows), full: Full<T>.identity(rows) }
+    6 | 7 => identity<T>(rows)
     else => diagonal<T>(rows, edit rng)
   }
 }
