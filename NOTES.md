@@ -27,6 +27,7 @@ None.
 - A singular matrix's determinant is zero, and an empty one's is 1. A product of no matrices is refused.
 - A float matrix is singular only if a pivot comes out as exactly zero. If a weak main part or large corrections that cancel could have caused that, it's written out to make sure, or the call is blocked. A nearly singular one gives large numbers, and a NaN is passed on.
 - A float block matrix or low-rank sum that's more than half full, and isn't block triangular, is solved in full if the limit allows, since that rounds less.
+- If a matrix holds several sums of two Kronecker products, one way of solving is chosen for all those that it fits: the one that gives the whole call the lowest estimate. If no way fits a sum, the failure names the one that came closest.
 - A block matrix that fits the limit is written out once looking for a pivot has cost as much as solving it in full.
 - A float product's error is measured against each entry of its image, or against the average entry if that's larger. So an entry that's far below the average can keep fewer of its own digits.
 - A float product that has no room for any probe is returned unchecked.

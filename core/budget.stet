@@ -21,6 +21,9 @@ pub type Descent {
   is_probed: Bool = false,  // Whether a level above will probe this one's work.
 }
 
+// How to solve a sum of two Kronecker products, where more than one way fits the limit.
+pub type Way = in_full | by_blocks
+
 pub type Budget {
   operation: Operation,
   pub readonly limit: Size,
@@ -28,6 +31,7 @@ pub type Budget {
   pub readonly operations: i128 = 0,
   pub readonly largest: Size = 0,
   descent: Descent = Descent {},
+  pub readonly way: Way = :in_full,
 
   // Whether a float product has lost enough digits for a later one to make that matter.
   pub readonly has_canceled: Bool = false,
@@ -146,6 +150,8 @@ pub fn Budget.probe_here(edit self) -> Descent {
   @descent.is_probed = true
   here
 }
+
+pub fn Budget.prefer(edit self, way: Way) { @way = way }
 
 pub fn Budget.note_canceling(edit self) { @has_canceled = true }
 

@@ -10,6 +10,7 @@ import ./lu { Lu }
 import ./problems { OutOfRange, Singular, TooLarge }
 import ./solver { Solver }
 import ./update_solving { LongUpdate }
+import ./ways { by_cheapest_way }
 
 // A power of two, so scaling by it is exact. Its square fits easily in an F32.
 const radix = 65_536
@@ -110,8 +111,11 @@ pub fn determinant<T: Field>(form: Form<T>, edit budget: Budget) -> Scaled<T> fa
       .times(of_lu(solved.core, edit budget), edit budget)
   }
 
-  solver = factor(form, edit budget) catch Singular(_) { return Scaled { mantissa: T.from_int(0) } }
-  of_solver(solver, edit budget)
+  by_cheapest_way(form, edit budget, (edit same) => {
+    of_solver(factor(form, edit same), edit same)
+  }) catch Singular(_) {
+    Scaled { mantissa: T.from_int(0) }
+  }
 }
 
 fn of_solver<T: Field>(solver: Solver<T>, edit budget: Budget) -> Scaled<T> {
@@ -142,6 +146,8 @@ fn of_solver<T: Field>(solver: Solver<T>, edit budget: Budget) -> Scaled<T> {
     }
     :rotated(rotation, inner) =>
       of_solver(inner, edit budget).signed(Int(rotation.is_odd(solver.size)), edit budget)
+    :repeats(blocks) =>
+      product_of(blocks.pivots(edit budget), edit budget).signed(blocks.swaps(), edit budget)
   }
 }
 

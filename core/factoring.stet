@@ -18,6 +18,7 @@ import ./rotating { Rotation }
 import ./rounding { has_canceling_terms, is_accurate, is_weak_pivot }
 import ./solver { Schur, Solver, Swaps, Woodbury }
 import ./sums { add, negate }
+import ./ways { factor_sum }
 
 pub fn factor<T: Field>(form: Form<T>, edit budget: Budget) -> Solver<T> fails Singular | TooLarge {
   require form.rows == form.columns
@@ -63,9 +64,8 @@ fn choose_method<T: Field>(form: Form<T>, edit budget: Budget) -> Solver<T>
     }
     :blocks(m) => by_blocks(form, m, edit budget)
       else factor_in_full(form, "none of its blocks can be a pivot", edit budget)
-    :low_rank(_, _) | :product | :sum => {
-      factor_in_full(form, "no identity inverts it", edit budget)
-    }
+    :sum => factor_sum(form, edit budget)
+    :low_rank(_, _) | :product => factor_in_full(form, "no identity inverts it", edit budget)
   }
 }
 

@@ -6,6 +6,7 @@ import random
 import ../scalar { Scalar }
 import ./batch { Batch, is_dear_to_copy, should_batch }
 import ./fast/groups { fingerprints }
+import ./fast/machine { lanes }
 import ./form { Blocks, Form, Kind }
 import ./grid { Grid, is_whole }
 import ./problems { BadShape }
@@ -15,6 +16,32 @@ pub fn block_diagonal<T: Scalar>(blocks: [Form<T>]) -> Form<T> fails BadShape {
 
   check_size(blocks.sum(block => i128(block.rows)), blocks.sum(block => i128(block.columns)))
   diagonal_tree(blocks, dear_repeats(blocks))
+}
+
+// The same for square blocks that a call has made, which are packed if its limit has room for that.
+pub fn computed_diagonal<T: Scalar>(blocks: [Form<T>], limit: Size) -> Form<T> {
+  is_cramped = blocks[0].stored * blocks.size.round_up(lanes) > limit
+  diagonal_tree(blocks, List.filled(blocks.size, is_cramped))
+}
+
+// The tree for that many copies of one block, in a step for each level.
+pub fn copies<T: Scalar>(block: Form<T>, count: Size) -> Form<T> {
+  copies_and_one_more(block, count).0
+}
+
+fn copies_and_one_more<T: Scalar>(block: Form<T>, count: Size) -> (Form<T>, Form<T>) {
+  require count >= 1
+  decreases count
+
+  if count == 1 { return (block, Form.block_diagonal(block, block)) }
+
+  (half, more) = copies_and_one_more(block, count / 2)
+  uneven = Form.block_diagonal(half, more)
+  if count % 2 == 0 {
+    (Form.block_diagonal(half, half), uneven)
+  } else {
+    (uneven, Form.block_diagonal(more, more))
+  }
 }
 
 // Marks each block that packing would copy again, unless there are too few to matter. If half were

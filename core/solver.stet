@@ -8,6 +8,7 @@ import ./grid { Grid }
 import ./lu { Lu }
 import ./problems { TooLarge }
 import ./products { multiply }
+import ./repeats { Eliminated }
 import ./rotating { Rotation, rows_from }
 import ./sums { add, negate }
 
@@ -22,6 +23,7 @@ pub type Method<T: Field> =
   | woodbury(Woodbury<T>)
   | schur(Schur<T>)
   | rotated(Rotation, Solver<T>)  // The solver is for the matrix after the rotation.
+  | repeats(Eliminated<T>)
 
 // For B + UW, where U is tall and W is wide. With Z = B⁻¹U and the small core I + WZ, the inverse
 // is B⁻¹ - Z core⁻¹ W B⁻¹.
@@ -71,6 +73,7 @@ pub fn Solver.solve(self, b: Grid<T>, edit budget: Budget) -> Grid<T> fails TooL
       y.minus(w.z.times(weights, edit budget), edit budget)
     }
     :schur(s) => s.solve(b, edit budget)
+    :repeats(blocks) => blocks.solve(b, edit budget)
     :rotated(rotation, inner) => {
       x = inner.solve(rows_from(b, rotation.row, edit budget), edit budget)
       rows_from(x, @size - rotation.column, edit budget)
@@ -108,6 +111,7 @@ pub fn Solver.inverse(self, edit budget: Budget) -> Form<T> fails TooLarge {
       s.inverse_from(s.pivot.inverse(edit budget), s.complement.inverse(edit budget), edit budget)
     }
     :rotated(rotation, inner) => rotation.undone_in(inner.inverse(edit budget))
+    :repeats(blocks) => blocks.inverse(edit budget)
   }
 
   budget.ascend(above)

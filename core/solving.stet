@@ -11,6 +11,7 @@ import ./problems { Singular, TooLarge }
 import ./rounding { is_accurate_inverse, may_lose_digits, solve_refined }
 import ./solver { Solver }
 import ./update_solving { LongUpdate }
+import ./ways { by_cheapest_way }
 
 // Returns the x for which the form times x is b. A dry run doesn't read b.
 pub fn solve<T: Field>(form: Form<T>, b: [T], edit budget: Budget) -> Grid<T>
@@ -25,7 +26,7 @@ pub fn solve<T: Field>(form: Form<T>, b: [T], edit budget: Budget) -> Grid<T>
     LongUpdate.of(form, budget, (edit dry_run) => { _ = solve_by_factors(form, b, edit dry_run) })
   if long?.solve(b, edit budget) is some(solved) { return Grid.column(take solved.x) }
 
-  solve_by_factors(form, b, edit budget)
+  by_cheapest_way(form, edit budget, (edit same) => solve_by_factors(form, b, edit same))
 }
 
 fn solve_by_factors<T: Field>(form: Form<T>, b: [T], edit budget: Budget) -> Grid<T>
@@ -52,7 +53,11 @@ pub fn invert<T: Field>(form: Form<T>, edit budget: Budget) -> Form<T> fails Sin
     return settle(inverse, edit budget)
   }
 
-  probed_inverse(factor(form, edit budget), edit budget)
+  by_cheapest_way(
+    form,
+    edit budget,
+    (edit same) => probed_inverse(factor(form, edit same), edit same),
+  )
 }
 
 // Parts whose inverses are only put side by side are probed apart, since the whole may have too
@@ -76,7 +81,8 @@ fn probed_inverse<T: Field>(solver: Solver<T>, edit budget: Budget) -> Form<T>
     :rotated(rotation, inner) => rotation.undone_in(probed_inverse(inner, edit budget))
     :schur(s) => probed_as_one(solver, s.whole, edit budget)
     :woodbury(w) => probed_as_one(solver, w.whole, edit budget)
-    :identity(_) | :diagonal(_) | :dense(_) => panic("only a shortcut may lose digits")
+    :identity(_) | :diagonal(_) | :dense(_) | :repeats(_) =>
+      panic("only a shortcut may lose digits")
   }
 
   budget.ascend(above)

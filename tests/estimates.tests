@@ -1,8 +1,10 @@
-import random
+import random { Rng }
 import ../scalar { Scalar }
 import ../structured { BadShape, Estimate, Matrix, OutOfRange, Singular, TooLarge }
 import ./counted { Counted, Counter, Tally }
-import ./samples { any_size, no_limit, numbers, repeatedly, sample, with_good_pivots }
+import ./samples {
+  any_size, large_dense, large_diagonal, no_limit, numbers, repeatedly, sample, with_good_pivots,
+}
 
 with Tally = Counter.new()
 
@@ -43,13 +45,29 @@ test "estimates are the work that's then done" (seed: u64) {
   })
 }
 
-test "estimates of solving are the work that's then done, if no pivot is zero" (seed: u64) {
-  var rng = random.new(seed)
-  a = with_good_pivots<Counted>(24, 2, edit rng)
-  b = numbers<Counted>(24, edit rng)
+fn check_solving(a: Matrix<Counted>, edit rng: Rng) {
+  b = numbers<Counted>(a.rows(), edit rng)
   check(limit => a.estimate_inverse(limit), limit => "{a.inverse(limit)}")
   check(limit => a.estimate_solve(limit), limit => shape(a.solve(b, limit).size, 1))
   check(limit => a.estimate_determinant(limit), limit => shape([a.determinant(limit)].size, 1))
+}
+
+test "estimates of solving are the work that's then done, if no pivot is zero" (seed: u64) {
+  var rng = random.new(seed)
+  check_solving(with_good_pivots<Counted>(24, 2, edit rng), edit rng)
+}
+
+test "that holds for repeated measures" (seed: u64) {
+  var rng = random.new(seed)
+  (m, n) = (2 + rng.below(40), 1 + rng.below(4))
+  tiled = Matrix.kronecker(large_diagonal<Counted>(m, edit rng), large_dense<Counted>(n, edit rng))
+  other = if rng.below(2) == 0 {
+    large_diagonal<Counted>(m * n, edit rng)
+  } else {
+    Matrix.kronecker(Matrix<Counted>.identity(m), large_dense<Counted>(n, edit rng))
+  }
+
+  check_solving(tiled.plus(other, no_limit), edit rng)
 }
 
 test "a call is refused exactly when its estimate is, and for the same reason" (seed: u64) {

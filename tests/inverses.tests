@@ -7,19 +7,19 @@ import ./samples {
   sample,
 }
 
-fn check_against_full<T: Field>(a: Sample<T>, edit rng: Rng) {
+pub fn check_against_full<T: Field>(a: Sample<T>, edit rng: Rng, limit: Size = no_limit) {
   b = numbers<T>(a.full.rows, edit rng)
   (determinant, inverse) = a.full.eliminated()
-  expect a.matrix.determinant(no_limit) == determinant
+  expect a.matrix.determinant(limit) == determinant
 
   full = inverse else {
-    expect a.matrix.inverse(no_limit) fails Singular {}
-    expect a.matrix.solve(b, no_limit) fails Singular {}
+    expect a.matrix.inverse(limit) fails Singular {}
+    expect a.matrix.solve(b, limit) fails Singular {}
     return
   }
 
-  expect Sample { matrix: a.matrix.inverse(no_limit), full }.agrees()
-  expect a.matrix.solve(b, no_limit) == full.apply(b)
+  expect Sample { matrix: a.matrix.inverse(limit), full }.agrees()
+  expect a.matrix.solve(b, limit) == full.apply(b)
 }
 
 test "any square matrix is solved as the full one is" (seed: u64) {

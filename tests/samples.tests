@@ -22,6 +22,8 @@ pub fn Sample.agrees(self) -> Bool {
     and @matrix.to_rows(no_limit) == @full.cells
 }
 
+pub fn Sample.is_dense(self) -> Bool { "{@matrix}".starts_with("dense") }
+
 pub fn Sample.plus(self, other: Sample<T>) -> Sample<T> {
   Sample { matrix: @matrix.plus(other.matrix, no_limit), full: @full.plus(other.full) }
 }
@@ -173,16 +175,22 @@ pub fn sample<T: Scalar>(rows: Size, columns: Size, depth: Int, edit rng: Rng) -
 
 fn large_number<T: Scalar>(edit rng: Rng) -> T { T.from_int(1 + rng.below(1_000_000_000)) }
 
+pub fn large_diagonal<T: Scalar>(size: Size, edit rng: Rng) -> Matrix<T> {
+  Matrix.diagonal(List.filled_by(size, _ => large_number<T>(edit rng)))
+}
+
+pub fn large_dense<T: Scalar>(size: Size, edit rng: Rng) -> Matrix<T> {
+  Matrix.dense(List.filled_by(size, _ => List.filled_by(size, _ => large_number<T>(edit rng))))
+}
+
 // Every square part has random entries from a large field, so that no pivot is zero.
 pub fn with_good_pivots<T: Scalar>(size: Size, depth: Int, edit rng: Rng) -> Matrix<T> {
   half = size / 2
   if depth == 0 or half < 2 {
     plain = match rng.below(3) {
       0 => Matrix<T>.identity(size)
-      1 => Matrix.diagonal(List.filled_by(size, _ => large_number<T>(edit rng)))
-      else => Matrix.dense(List.filled_by(size, _ => {
-        List.filled_by(size, _ => large_number<T>(edit rng))
-      }))
+      1 => large_diagonal<T>(size, edit rng)
+      else => large_dense<T>(size, edit rng)
     }
 
     return plain.scaled(large_number<T>(edit rng), no_limit)

@@ -1,0 +1,101 @@
+// Chooses among the ways to solve a sum of two Kronecker products.
+//
+// Which is cheapest depends on the call, and on what the sum is a part of. So the whole call is
+// estimated with each way preferred in turn, and the budget then carries the best one down.
+
+import ../scalar { Field }
+import ./budget { Budget, Way, area }
+import ./factoring { factor, factor_in_full }
+import ./form { Form }
+import ./problems { Singular, TooLarge }
+import ./repeats { Repeats }
+import ./solver { Solver }
+import ./tiling { diagonal_of, has_tiled_sum, is_plainly_diagonal, tiled_terms }
+
+// Makes a call on the form, preferring the way that gives it the lowest estimate.
+pub inline fn by_cheapest_way<T: Field, R>(
+  form: Form<T>,
+  edit budget: Budget,
+  call: fn(edit Budget) -> R fails Singular | TooLarge,
+) -> R fails Singular | TooLarge {
+  way = cheapest_way(form, budget, (edit dry_run) => { _ = call(edit dry_run) })
+  if way is not :in_full {
+    budget.prefer(way)
+    return call(edit budget) catch TooLarge(_) {
+      // An unusable pivot took it off the estimate's path, where a full matrix may yet serve.
+      budget.restart()
+      budget.prefer(:in_full)
+      call(edit budget)
+    }
+  }
+
+  call(edit budget)
+}
+
+fn cheapest_way<T: Field>(
+  form: Form<T>,
+  budget: Budget,
+  call: fn(edit Budget) fails Singular | TooLarge,
+) -> Way {
+  var cheapest = Way.in_full, least: i128? = none
+  if not has_tiled_sum(form) { return cheapest }
+
+  for way in Way.all {
+    var dry_run = budget.dry_run()
+    dry_run.prefer(way)
+    call(edit dry_run) catch _ { continue }
+    if least is some(operations) and operations <= dry_run.operations { continue }
+    (cheapest, least) = (way, dry_run.operations)
+  }
+
+  cheapest
+}
+
+type Plan<T: Field> = in_full | diagonal | repeats(Repeats<T>)
+
+fn Plan.way(self) -> Way {
+  match self {
+    :in_full => :in_full
+    :diagonal | :repeats(_) => :by_blocks
+  }
+}
+
+fn Plan.room(self, size: Size) -> i128 {
+  match self {
+    :in_full => area(size, size)
+    :diagonal => size
+    :repeats(repeats) => repeats.room()
+  }
+}
+
+fn plans_for<T: Field>(form: Form<T>) -> List<Plan<T>> {
+  var plans = List<Plan<T>>()
+  if tiled_terms(form) is some((first, second)) {
+    if is_plainly_diagonal(form) {
+      plans.push(:diagonal)
+    } else if Repeats.of(first, second) is some(repeats) {
+      plans.push(:repeats(repeats))
+    }
+  }
+
+  plans.push(:in_full)
+  plans
+}
+
+// Factors a sum that has no low-rank term. If no plan fits, the one that came closest is refused.
+pub fn factor_sum<T: Field>(form: Form<T>, edit budget: Budget) -> Solver<T>
+    fails Singular | TooLarge {
+  size = form.rows
+  plans = plans_for(form).sorted_by(plan => {
+    (max(plan.room(size), budget.limit), plan.way() != budget.way)
+  })
+
+  match plans[0] {
+    :in_full => factor_in_full(form, "no identity inverts it", edit budget)
+    :diagonal => factor(Form.diagonal(diagonal_of(form, edit budget)), edit budget)
+    :repeats(repeats) => {
+      budget.reserve(repeats.room(), () => "writing out the blocks of {form.outline()}")
+      Solver<T>.new(size, :repeats(repeats.factored(edit budget)))
+    }
+  }
+}
