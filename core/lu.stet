@@ -6,6 +6,7 @@ import ./fast/eliminating { Triangles }
 import ./fast/machine { lanes }
 import ./grid { Grid, is_fast }
 import ./problems { Singular, TooLarge }
+import ./vectors { subtract_multiple }
 
 // U is on and above the diagonal of `factors`, and L is below it, without its diagonal of ones. Row
 // i of LU is row order[i] of the matrix.
@@ -71,12 +72,6 @@ fn eliminate_below<T: Field>(edit entries: List<T>, n: Size, k: Size) {
     )
     entries[i * n + k] = multiplier
   }
-}
-
-simd fn subtract_multiple<T: Field>(edit target: [T], multiplier: T, source: [T]) {
-  require target.size == source.size
-
-  for j in 0..target.size { target[j] = target[j].sub(multiplier.mul(source[j])) }
 }
 
 pub fn Lu.pivots(self) -> Grid<T> { @factors.diagonal() }

@@ -16,6 +16,7 @@ pub const strip_room = 4096
 pub data Span { first: Size, count: Size }
 
 pub fn Span.all(count: Size) -> Span { Span { first: 0, count } }
+pub fn Span.end(self) -> Size { @first + @count }
 pub inline fn Span.of<T>(self, items: [T]) -> [T] { items[@first..][..@count] }
 
 // A row or a column, whose entries are `step` apart.

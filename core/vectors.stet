@@ -1,0 +1,24 @@
+// Arithmetic on plain lists, for code that works inside one array and charges for it as a whole.
+
+import ../scalar { Scalar }
+
+// A vector of zeros with a 1 at that place.
+pub fn unit_vector<T: Scalar>(size: Size, at: Size) -> List<T> {
+  List.filled_by(size, i => T.from_int(Int(i == at)))
+}
+
+pub fn multiple<T: Scalar>(factor: T, source: [T]) -> List<T> { source.map(x => factor.mul(x)) }
+
+pub simd fn subtract_multiple<T: Scalar>(edit target: [T], multiplier: T, source: [T]) {
+  require target.size == source.size
+
+  for j in 0..target.size { target[j] = target[j].sub(multiplier.mul(source[j])) }
+}
+
+pub fn dot_product<T: Scalar>(a: [T], b: [T]) -> T {
+  require a.size == b.size > 0
+
+  var total = a[0].mul(b[0])
+  for j in 1..a.size { total = total.add(a[j].mul(b[j])) }
+  total
+}
