@@ -2,12 +2,26 @@
 
 import ../scalar { Scalar }
 
+pub fn zeros<T: Scalar>(size: Size) -> List<T> { List.filled(size, T.from_int(0)) }
+
 // A vector of zeros with a 1 at that place.
 pub fn unit_vector<T: Scalar>(size: Size, at: Size) -> List<T> {
   List.filled_by(size, i => T.from_int(Int(i == at)))
 }
 
 pub fn multiple<T: Scalar>(factor: T, source: [T]) -> List<T> { source.map(x => factor.mul(x)) }
+
+pub fn difference<T: Scalar>(a: [T], b: [T]) -> List<T> {
+  require a.size == b.size
+
+  List.filled_by(a.size, j => a[j].sub(b[j]))
+}
+
+pub simd fn add_multiple<T: Scalar>(edit target: [T], multiplier: T, source: [T]) {
+  require target.size == source.size
+
+  for j in 0..target.size { target[j] = target[j].add(multiplier.mul(source[j])) }
+}
 
 pub simd fn subtract_multiple<T: Scalar>(edit target: [T], multiplier: T, source: [T]) {
   require target.size == source.size

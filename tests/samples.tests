@@ -173,7 +173,7 @@ pub fn sample<T: Scalar>(rows: Size, columns: Size, depth: Int, edit rng: Rng) -
   }
 }
 
-fn large_number<T: Scalar>(edit rng: Rng) -> T { T.from_int(1 + rng.below(1_000_000_000)) }
+pub fn large_number<T: Scalar>(edit rng: Rng) -> T { T.from_int(1 + rng.below(1_000_000_000)) }
 
 pub fn large_diagonal<T: Scalar>(size: Size, edit rng: Rng) -> Matrix<T> {
   Matrix.diagonal(List.filled_by(size, _ => large_number<T>(edit rng)))
