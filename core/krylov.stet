@@ -26,13 +26,13 @@ pub fn companion_form<T: Field>(f: Grid<T>, edit budget: Budget) -> Similar<T> f
 
   n = f.rows
   var blocks = [Span.all(n)].list(), images = List<List<T>>()
-  vectors = Grid.build(n, n, "finding a basis in", basis_cost(n), edit budget, () => {
+  by_rows = Grid.build(n, n, "finding a basis in", basis_cost(n), edit budget, () => {
     found = chains_of(f)
     (blocks, images) = (found.blocks, found.images)
     found.vectors
   })
 
-  basis = vectors.transposed()
+  basis = by_rows.transposed()
   lu = Lu.of(basis, edit budget) catch Singular(_) { panic("the vectors are independent") }
   last_images = Grid.tabulate(n, blocks.size, "filling", 0, edit budget, (i, k) => images[k][i])
   last_columns = lu.solve(last_images, edit budget)

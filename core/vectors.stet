@@ -36,3 +36,7 @@ pub fn dot_product<T: Scalar>(a: [T], b: [T]) -> T {
   for j in 1..a.size { total = total.add(a[j].mul(b[j])) }
   total
 }
+
+pub fn transposed<T: Scalar>(rows: [List<T>]) -> List<List<T>> {
+  List.filled_by(rows[0].size, j => rows.map(row => row[j]))
+}
