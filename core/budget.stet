@@ -22,7 +22,7 @@ pub type Descent {
 }
 
 // How to solve a sum of two Kronecker products, where more than one way fits the limit.
-pub type Way = in_full | by_blocks
+pub type Way = in_full | by_blocks | by_triangles
 
 pub type Budget {
   operation: Operation,

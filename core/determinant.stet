@@ -71,7 +71,7 @@ pub fn Scaled.logarithm<T: Field + Float>(self) -> LogDeterminant<T> {
   }
 }
 
-fn Scaled.times(self, other: Scaled<T>, edit budget: Budget) -> Scaled<T> {
+pub fn Scaled.times(self, other: Scaled<T>, edit budget: Budget) -> Scaled<T> {
   budget.charge(1)
   if budget.is_dry_run { return self }
   @multiplied(other)
@@ -81,7 +81,7 @@ inline fn Scaled.multiplied(self, other: Scaled<T>) -> Scaled<T> {
   Scaled.new(@mantissa.mul(other.mantissa), @exponent + other.exponent)
 }
 
-fn Scaled.power(self, n: Size, edit budget: Budget) -> Scaled<T> {
+pub fn Scaled.power(self, n: Size, edit budget: Budget) -> Scaled<T> {
   require n >= 1
 
   if n == 1 { return self }
@@ -118,7 +118,7 @@ pub fn determinant<T: Field>(form: Form<T>, edit budget: Budget) -> Scaled<T> fa
   }
 }
 
-fn of_solver<T: Field>(solver: Solver<T>, edit budget: Budget) -> Scaled<T> {
+pub fn of_solver<T: Field>(solver: Solver<T>, edit budget: Budget) -> Scaled<T> {
   match solver.method.value {
     :identity(scale) => product_of(scale, edit budget).power(solver.size, edit budget)
     :diagonal(entries) => product_of(entries, edit budget)
@@ -148,6 +148,7 @@ fn of_solver<T: Field>(solver: Solver<T>, edit budget: Budget) -> Scaled<T> {
       of_solver(inner, edit budget).signed(Int(rotation.is_odd(solver.size)), edit budget)
     :repeats(blocks) =>
       product_of(blocks.pivots(edit budget), edit budget).signed(blocks.swaps(), edit budget)
+    :reduced(reduced) => reduced.determinant
   }
 }
 
@@ -176,7 +177,7 @@ fn of_packed_blocks<T: Field>(numbers: [T], size: Size, count: Size) -> Scaled<T
   upper.multiplied(of_packed_blocks(numbers[half * (size + 1)..], size, count - half))
 }
 
-fn product_of<T: Field>(column: Grid<T>, edit budget: Budget) -> Scaled<T> {
+pub fn product_of<T: Field>(column: Grid<T>, edit budget: Budget) -> Scaled<T> {
   budget.charge(max(column.rows - 1, 0))
   if budget.is_dry_run or column.rows == 0 { return Scaled { mantissa: T.from_int(1) } }
   of_column(column)

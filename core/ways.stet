@@ -8,6 +8,7 @@ import ./budget { Budget, Way, area }
 import ./factoring { factor, factor_in_full }
 import ./form { Form }
 import ./problems { Singular, TooLarge }
+import ./reducing { Aligned }
 import ./repeats { Repeats }
 import ./solver { Solver }
 import ./tiling { diagonal_of, has_tiled_sum, is_plainly_diagonal, tiled_terms }
@@ -51,12 +52,13 @@ fn cheapest_way<T: Field>(
   cheapest
 }
 
-type Plan<T: Field> = in_full | diagonal | repeats(Repeats<T>)
+type Plan<T: Field> = in_full | diagonal | repeats(Repeats<T>) | aligned(Aligned<T>)
 
 fn Plan.way(self) -> Way {
   match self {
     :in_full => :in_full
     :diagonal | :repeats(_) => :by_blocks
+    :aligned(_) => :by_triangles
   }
 }
 
@@ -65,12 +67,14 @@ fn Plan.room(self, size: Size) -> i128 {
     :in_full => area(size, size)
     :diagonal => size
     :repeats(repeats) => repeats.room()
+    :aligned(aligned) => aligned.room()
   }
 }
 
 fn plans_for<T: Field>(form: Form<T>) -> List<Plan<T>> {
   var plans = List<Plan<T>>()
   if tiled_terms(form) is some((first, second)) {
+    for aligned in Aligned.all(first, second) { plans.push(:aligned(aligned)) }
     if is_plainly_diagonal(form) {
       plans.push(:diagonal)
     } else if Repeats.of(first, second) is some(repeats) {
@@ -82,7 +86,8 @@ fn plans_for<T: Field>(form: Form<T>) -> List<Plan<T>> {
   plans
 }
 
-// Factors a sum that has no low-rank term. If no plan fits, the one that came closest is refused.
+// Factors a sum that has no low-rank term. The plans that don't fit come last, and the one that
+// comes closest is then refused.
 pub fn factor_sum<T: Field>(form: Form<T>, edit budget: Budget) -> Solver<T>
     fails Singular | TooLarge {
   size = form.rows
@@ -90,12 +95,25 @@ pub fn factor_sum<T: Field>(form: Form<T>, edit budget: Budget) -> Solver<T>
     (max(plan.room(size), budget.limit), plan.way() != budget.way)
   })
 
-  match plans[0] {
-    :in_full => factor_in_full(form, "no identity inverts it", edit budget)
-    :diagonal => factor(Form.diagonal(diagonal_of(form, edit budget)), edit budget)
-    :repeats(repeats) => {
-      budget.reserve(repeats.room(), () => "writing out the blocks of {form.outline()}")
-      Solver<T>.new(size, :repeats(repeats.factored(edit budget)))
+  var reason = "no identity inverts it"
+  for plan in plans {
+    match plan {
+      :in_full => break
+      :diagonal => return factor(Form.diagonal(diagonal_of(form, edit budget)), edit budget)
+      :repeats(repeats) => {
+        budget.reserve(repeats.room(), () => "writing out the blocks of {form.outline()}")
+        return Solver<T>.new(size, :repeats(repeats.factored(edit budget)))
+      }
+      :aligned(aligned) => {
+        budget.reserve(aligned.room(), () => "reducing the factors of {form.outline()}")
+        if aligned.reduced(edit budget) is some(reduced) {
+          return Solver<T>.new(size, :reduced(reduced))
+        }
+
+        reason = "its factors can't be pivots"
+      }
     }
   }
+
+  factor_in_full(form, reason, edit budget)
 }

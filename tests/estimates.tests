@@ -3,7 +3,8 @@ import ../scalar { Scalar }
 import ../structured { BadShape, Estimate, Matrix, OutOfRange, Singular, TooLarge }
 import ./counted { Counted, Counter, Tally }
 import ./samples {
-  any_size, large_dense, large_diagonal, no_limit, numbers, repeatedly, sample, with_good_pivots,
+  any_size, large_dense, large_diagonal, no_limit, numbers, repeatedly, sample, two_products,
+  with_good_pivots,
 }
 
 with Tally = Counter.new()
@@ -68,6 +69,11 @@ test "that holds for repeated measures" (seed: u64) {
   }
 
   check_solving(tiled.plus(other, no_limit), edit rng)
+}
+
+test "it holds for any other sum of two Kronecker products" (seed: u64) {
+  var rng = random.new(seed)
+  check_solving(two_products<Counted>(edit rng), edit rng)
 }
 
 test "a call is refused exactly when its estimate is, and for the same reason" (seed: u64) {

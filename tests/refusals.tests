@@ -1,10 +1,11 @@
 // Takes each call through every limit at which something blocks it.
 
-import random
+import random { Rng }
 import ../rational { Rational }
 import ../structured { BadShape, Estimate, Matrix, Operation, OutOfRange, Singular, TooLarge }
 import ./samples {
-  Tiny, Wide, any_size, dense, diagonal, numbers, repeatedly, sample, with_good_pivots,
+  Tiny, Wide, any_size, dense, diagonal, numbers, repeatedly, sample, two_products,
+  with_good_pivots,
 }
 
 fn refusal<R>(call: fn() -> R fails BadShape | OutOfRange | Singular | TooLarge) -> TooLarge? {
@@ -54,10 +55,8 @@ test "a call that doesn't divide is refused exactly when and as its estimate is"
   )
 }
 
-test "so is a call that divides, if no pivot is zero" (seed: u64) {
-  var rng = random.new(seed)
-  a = with_good_pivots<Wide>(16, 2, edit rng)
-  b = numbers<Wide>(16, edit rng)
+fn climb_dividing(a: Matrix<Wide>, edit rng: Rng) {
+  b = numbers<Wide>(a.rows(), edit rng)
   climb(:inverse, limit => a.estimate_inverse(limit), limit => a.inverse(limit).stored())
   climb(:solution, limit => a.estimate_solve(limit), limit => a.solve(b, limit).size)
   climb(
@@ -68,6 +67,16 @@ test "so is a call that divides, if no pivot is zero" (seed: u64) {
       0
     },
   )
+}
+
+test "so is a call that divides, if no pivot is zero" (seed: u64) {
+  var rng = random.new(seed)
+  climb_dividing(with_good_pivots<Wide>(16, 2, edit rng), edit rng)
+}
+
+test "so is one on a sum of two Kronecker products" (seed: u64) {
+  var rng = random.new(seed)
+  climb_dividing(two_products<Wide>(edit rng), edit rng)
 }
 
 // Returns the answer at the first limit that gives one, or none if the matrix is called singular.

@@ -36,6 +36,14 @@ pub fn Sample.times(self, other: Sample<T>) -> Sample<T> {
   Sample { matrix: @matrix.times(other.matrix, no_limit), full: @full.times(other.full) }
 }
 
+pub fn Sample.scaled(self, factor: T) -> Sample<T> {
+  Sample { matrix: @matrix.scaled(factor, no_limit), full: @full.scaled(factor) }
+}
+
+pub fn Sample.transposed(self) -> Sample<T> {
+  Sample { matrix: @matrix.transposed(), full: @full.transposed() }
+}
+
 pub fn Sample.kronecker(self, tile: Sample<T>) -> Sample<T> {
   Sample { matrix: Matrix.kronecker(@matrix, tile.matrix), full: @full.kronecker(tile.full) }
 }
@@ -148,10 +156,7 @@ pub fn sample<T: Scalar>(rows: Size, columns: Size, depth: Int, edit rng: Rng) -
   if depth == 0 { return leaf<T>(rows, columns, edit rng) }
 
   match rng.below(15) {
-    0 => {
-      a = sample<T>(columns, rows, depth - 1, edit rng)
-      Sample { matrix: a.matrix.transposed(), full: a.full.transposed() }
-    }
+    0 => sample<T>(columns, rows, depth - 1, edit rng).transposed()
     1 | 2 => kronecker<T>(rows, columns, depth - 1, edit rng)
     3..=5 => blocks<T>(rows, columns, depth - 1, edit rng)
     6..=8 => {
@@ -161,8 +166,7 @@ pub fn sample<T: Scalar>(rows: Size, columns: Size, depth: Int, edit rng: Rng) -
     }
     9 => {
       a = sample<T>(rows, columns, depth - 1, edit rng)
-      factor = numbers<T>(1, edit rng)[0]
-      Sample { matrix: a.matrix.scaled(factor, no_limit), full: a.full.scaled(factor) }
+      a.scaled(numbers<T>(1, edit rng)[0])
     }
     10..=13 => {
       inner = if rng.below(3) == 0 { any_size(edit rng) } else { rows }
@@ -209,6 +213,31 @@ pub fn with_good_pivots<T: Scalar>(size: Size, depth: Int, edit rng: Rng) -> Mat
       Matrix.blocks([[part, b.times(c, no_limit)], [c, other]])
     }
   }
+}
+
+// A factor whose eigenvalues are distinct, even after it's divided by a multiple of the identity.
+fn generic_factor<T: Scalar>(size: Size, edit rng: Rng) -> Matrix<T> {
+  (full, weights) = (large_dense<T>(size, edit rng), large_diagonal<T>(size, edit rng))
+  match rng.below(5) {
+    0 => weights
+    1 => weights.plus(low_rank<T>(size, size, edit rng).matrix, no_limit)
+    2 => Matrix.block_diagonal([large_dense<T>(size - 2, edit rng), large_dense<T>(2, edit rng)])
+    else => full
+  }
+}
+
+// A sum of two Kronecker products in which no pivot is zero.
+pub fn two_products<T: Scalar>(edit rng: Rng) -> Matrix<T> {
+  (m, n) = (4 + rng.below(4), 4 + rng.below(4))
+  (a, b) = (generic_factor<T>(m, edit rng), generic_factor<T>(n, edit rng))
+  other = match rng.below(4) {
+    0 => return Matrix.kronecker_sum(a, b)
+    1 => Matrix<T>.identity(m * n)
+    2 => Matrix.kronecker(large_dense<T>(m, edit rng), generic_factor<T>(n, edit rng))
+    else => Matrix.kronecker(generic_factor<T>(m, edit rng), generic_factor<T>(n, edit rng))
+  }
+
+  Matrix.kronecker(a, b).minus(other, no_limit)
 }
 
 // Calls `check` with several generators for each seed, since a test only gets so many seeds.
