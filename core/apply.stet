@@ -81,6 +81,7 @@ pub fn apply<T: Scalar>(form: Form<T>, x: Grid<T>, edit budget: Budget) -> Grid<
 
       apply_kronecker(pattern, tile, x, edit budget)
     }
+    :inverse(inverse) => inverse.apply(x, edit budget)
     :sum => apply_update(form, x, edit budget) else apply_terms(form, x, edit budget)
     :product => {
       factors = form.factors()
@@ -317,6 +318,7 @@ fn rough_cost<T: Scalar>(form: Form<T>) -> F64 {
       (pattern_first, tile_first) = kronecker_costs(pattern, tile)
       min(pattern_first, tile_first)
     }
+    :inverse(inverse) => 2.0 * rough_cost(inverse.steps.after) + F64(inverse.steps.core.cost)
     :sum => form.terms().sum(term => rough_cost(term))
     :product => form.factors().sum(factor => rough_cost(factor))
   }
@@ -346,6 +348,7 @@ pub fn expand<T: Scalar>(form: Form<T>, edit budget: Budget) -> Grid<T> fails To
       proof places_fit(pattern.columns, tile.columns)
       expand_kronecker(outer, inner, edit budget)
     }
+    :inverse(inverse) => inverse.apply(expand(Form<T>.unit(form.rows), edit budget), edit budget)
     :sum => {
       terms = form.terms()
       var total = expand(terms[0], edit budget)

@@ -109,7 +109,7 @@ fn piece<T: Scalar>(form: Form<T>, rows: Span, columns: Span, edit copied: Int) 
       )
     }
     :sum => piece_of_sum(form, rows, columns, edit copied)
-    :kronecker(_, _) | :product => none
+    :kronecker(_, _) | :inverse(_) | :product => none
   }
 }
 

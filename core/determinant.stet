@@ -6,6 +6,7 @@ import ./budget { Budget, area }
 import ./factoring { factor }
 import ./form { Form }
 import ./grid { Grid }
+import ./inverse { Inverse }
 import ./lu { Lu }
 import ./problems { OutOfRange, Singular, TooLarge }
 import ./solver { Solver }
@@ -17,7 +18,7 @@ const radix = 65_536
 
 // The mantissa times the radix to the exponent. A product of a million floats would otherwise
 // overflow on the way to an ordinary answer. An exact type's exponent is always 0.
-pub type Scaled<T: Field> { mantissa: T, exponent: i128 = 0 }
+pub type Scaled<T: Field> { pub readonly mantissa: T, pub readonly exponent: i128 = 0 }
 
 inline fn Scaled.new(take number: T, exponent: i128 = 0) -> Scaled<T> {
   is_in_range = T.epsilon == 0.0 or 1.0 / F64(radix) <= number.magnitude() <= F64(radix)
@@ -90,6 +91,12 @@ pub fn Scaled.power(self, n: Size, edit budget: Budget) -> Scaled<T> {
   if n % 2 == 0 { square } else { square.times(self, edit budget) }
 }
 
+fn Scaled.reciprocal(self, edit budget: Budget) -> Scaled<T> {
+  budget.charge(1)
+  if budget.is_dry_run { return self }
+  Scaled.new(T.from_int(1).div(@mantissa), -@exponent)
+}
+
 // Multiplies by -1 to the power `swaps`. That's done even if it's 1, so that a dry run, which
 // swaps nothing, is charged the same.
 fn Scaled.signed(self, swaps: Int, edit budget: Budget) -> Scaled<T> {
@@ -148,8 +155,13 @@ pub fn of_solver<T: Field>(solver: Solver<T>, edit budget: Budget) -> Scaled<T> 
       of_solver(inner, edit budget).signed(Int(rotation.is_odd(solver.size)), edit budget)
     :repeats(blocks) =>
       product_of(blocks.pivots(edit budget), edit budget).signed(blocks.swaps(), edit budget)
-    :reduced(reduced) => reduced.determinant
+    :reduced(inverse) => of_sum(inverse)
+    :inverted(inverse) => of_sum(inverse).reciprocal(edit budget)
   }
+}
+
+fn of_sum<T: Field>(inverse: Inverse<T>) -> Scaled<T> {
+  Scaled { mantissa: inverse.steps.mantissa, exponent: inverse.steps.exponent }
 }
 
 fn of_lu<T: Field>(lu: Lu<T>, edit budget: Budget) -> Scaled<T> {

@@ -64,6 +64,7 @@ fn choose_method<T: Field>(form: Form<T>, edit budget: Budget) -> Solver<T>
     }
     :blocks(m) => by_blocks(form, m, edit budget)
       else factor_in_full(form, "none of its blocks can be a pivot", edit budget)
+    :inverse(inverse) => Solver<T>.new(size, :inverted(inverse))
     :sum => factor_sum(form, edit budget)
     :low_rank(_, _) | :product => factor_in_full(form, "no identity inverts it", edit budget)
   }

@@ -6,6 +6,7 @@ import ../scalar { Scalar }
 import ./batch { Batch }
 import ./budget { deepest_nesting }
 import ./grid { Grid, dot, is_whole }
+import ./inverse { Inverse }
 import ./proofs/algebra { associates, place_in_run, run_of, through_a_product }
 
 pub type Kind<T: Scalar> =
@@ -16,6 +17,7 @@ pub type Kind<T: Scalar> =
   | low_rank(Grid<T>, Grid<T>)  // A tall grid times a wide one.
   | blocks(Blocks<T>)
   | kronecker(Form<T>, Form<T>)  // A pattern, and the tile that's repeated in it.
+  | inverse(Inverse<T>)          // The inverse of a sum of two Kronecker products.
   | sum                          // Two or more `terms` that no identity merges.
   | product                      // Two or more `factors` that are applied in turn.
 
@@ -97,6 +99,7 @@ pub spec fn Kind.has_shape(self, rows: Int, columns: Int) -> Bool {
       and m.a.columns + m.b.columns == columns
     :kronecker(pattern, tile) =>
       pattern.rows * tile.rows == rows and pattern.columns * tile.columns == columns
+    :inverse(inverse) => rows == columns and inverse.size() == rows
   }
 }
 
@@ -118,6 +121,7 @@ spec fn numbers_in<T: Scalar>(kind: Kind<T>) -> Int {
     :low_rank(tall, wide) => tall.rows * tall.columns + wide.rows * wide.columns
     :blocks(m) => m.a.stored + m.b.stored + m.c.stored + m.d.stored
     :kronecker(pattern, tile) => pattern.stored + tile.stored
+    :inverse(inverse) => inverse.stored()
   }
 }
 
@@ -131,6 +135,7 @@ fn Form.new(rows: Size, columns: Size, stored: i128, take kind: Kind<T>) -> Form
     :low_rank(tall, _) => Makeup { has_terms: tall.columns > 1 }
     :blocks(m) => Makeup {}.and_part(m.a).and_part(m.b).and_part(m.c).and_part(m.d)
     :kronecker(pattern, tile) => Makeup {}.and_part(pattern).and_part(tile)
+    :inverse(inverse) => Makeup {}.and_part(inverse.original())
     else => Makeup {}
   }
 
@@ -249,6 +254,10 @@ pub fn Form.kronecker(pattern: Form<T>, tile: Form<T>) -> Form<T> {
   }
 
   Form.new(rows, columns, pattern.stored + tile.stored, :kronecker(pattern, tile))
+}
+
+pub fn Form.inverse(inverse: Inverse<T>) -> Form<T> {
+  Form.new(inverse.size(), inverse.size(), inverse.stored(), :inverse(inverse))
 }
 
 pub type End = first | last
@@ -493,6 +502,7 @@ fn Kind.transposed(self) -> Kind<T> {
       d: m.d.transposed(),
     })
     :kronecker(pattern, tile) => :kronecker(pattern.transposed(), tile.transposed())
+    :inverse(inverse) => :inverse(inverse.transposed())
   }
 }
 
@@ -513,6 +523,7 @@ pub fn Form.is_same(self, other: Form<T>) -> Bool {
       proof if is_whole<T>() { like_kroneckers(u, v, x, y) }
       true
     }
+    (:inverse(x), :inverse(y)) => x.original().is_same(y.original())
     (:sum, :sum) => @has_same_list(other, true)
     (:product, :product) => @has_same_list(other, false)
     else => false
@@ -554,6 +565,7 @@ pub fn Form.outline(self, depth: Int = 3) -> Text {
     :low_rank(tall, _) => "rank-{tall.columns} {@shape()}"
     :blocks(m) => @outline_of_parts("blocks", [m.a, m.b, m.c, m.d], depth)
     :kronecker(pattern, tile) => @outline_of_parts("kronecker", [pattern, tile], depth)
+    :inverse(inverse) => @outline_of_parts("inverse", [inverse.original()], depth)
     :sum => @outline_of_parts("sum", @terms(), depth)
     :product => @outline_of_parts("product", @factors(), depth)
   }

@@ -20,6 +20,7 @@ pub spec fn Kind.entry(self, i: Int, j: Int) -> Int {
 
   match self {
     :zero | :sum | :product => 0
+    :inverse(_) => 0  // Integers are never inverted.
     :identity(scale) => if i == j { scale.entry(0, 0) } else { 0 }
     :diagonal(entries) => if i == j { entries.entry(i, 0) } else { 0 }
     :dense(grid) => grid.entry(i, j)

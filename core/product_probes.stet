@@ -151,6 +151,8 @@ fn largest_term<T: Scalar>(form: Form<T>) -> F64 {
     :low_rank(tall, wide) => tall.largest() * wide.largest()
     :blocks(m) => largest_of([m.a, m.b, m.c, m.d])
     :kronecker(pattern, tile) => largest_term(pattern) * largest_term(tile)
+    :inverse(inverse) =>
+      largest_term(inverse.steps.before) * inverse.steps.core.largest_reciprocal()
     :sum => largest_of(form.terms())
     :product => {
       var total = 1.0

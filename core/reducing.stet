@@ -12,6 +12,7 @@ import ./determinant { Scaled, of_solver, product_of }
 import ./factoring { factor }
 import ./form { Form }
 import ./grid { Grid }
+import ./inverse { Inverse, Steps }
 import ./krylov { companion_form }
 import ./problems { Singular, TooLarge }
 import ./substitution { Coupled }
@@ -38,20 +39,9 @@ pub fn Aligned.room(self) -> i128 {
   area(side, side)
 }
 
-// The sum's inverse is `after`, times the core's inverse, times `before`.
-pub data Reduced<T: Field> {
-  before: Form<T>,
-  core: Coupled<T>,
-  after: Form<T>,
-  determinant: Scaled<T>,
-}
-
-pub fn Reduced.solve(self, b: Grid<T>, edit budget: Budget) -> Grid<T> fails TooLarge {
-  apply(@after, @core.solve(apply(@before, b, edit budget), false, edit budget), edit budget)
-}
-
-// Returns none if both patterns are singular, or both tiles.
-pub fn Aligned.reduced(self, edit budget: Budget) -> Reduced<T>? fails Singular | TooLarge {
+// Returns the inverse of the terms' sum, or none if both patterns are singular, or both tiles.
+pub fn Aligned.inverse(self, sum: Form<T>, edit budget: Budget) -> Inverse<T>?
+    fails Singular | TooLarge {
   p = try Divisor.among(@first.pattern, @second.pattern, edit budget)
   q = try Divisor.among(@first.tile, @second.tile, edit budget)
   outer = companion_form(p.quotient(edit budget), edit budget)
@@ -61,15 +51,18 @@ pub fn Aligned.reduced(self, edit budget: Budget) -> Reduced<T>? fails Singular 
 
   of_p = p.determinant.power(q.inverse.rows, edit budget)
   of_q = q.determinant.power(p.inverse.rows, edit budget)
-  Reduced {
+  whole = of_p.times(of_q, edit budget).times(product_of(pivots, edit budget), edit budget)
+  Inverse.of(Steps {
+    sum,
     before: Form.kronecker(
       p.divides(outer.basis_inverse, edit budget),
       q.divides(inner.basis_inverse, edit budget),
     ),
     core,
     after: Form.kronecker(Form.dense(outer.basis), Form.dense(inner.basis)),
-    determinant: of_p.times(of_q, edit budget).times(product_of(pivots, edit budget), edit budget),
-  }
+    mantissa: whole.mantissa,
+    exponent: whole.exponent,
+  })
 }
 
 // The invertible one of two factors.

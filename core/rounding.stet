@@ -113,7 +113,7 @@ pub fn may_lose_digits<T: Field>(solver: Solver<T>) -> Bool {
   if T.epsilon == 0.0 { return false }
 
   match solver.method.value {
-    :identity(_) | :diagonal(_) | :dense(_) | :repeats(_) | :reduced(_) => false
+    :identity(_) | :diagonal(_) | :dense(_) | :repeats(_) | :reduced(_) | :inverted(_) => false
     :kronecker(pattern, tile) => may_lose_digits(pattern) or may_lose_digits(tile)
     :product(factors) => factors.any(factor => may_lose_digits(factor))
     :woodbury(_) => true

@@ -1,5 +1,5 @@
 // A form's whole structure as a short list of numbers. Two forms have the same signature exactly if
-// they have the same outline, to any depth.
+// they have the same outline, to any depth, and any inverses in them cost the same to apply.
 
 import ../scalar { Scalar }
 import ./form { Form }
@@ -12,11 +12,13 @@ type Tag =
   | low_rank
   | blocks
   | kronecker
+  | inverse
   | sum
   | product
   | equal_blocks
 
-// `detail` is a rank, a number of parts, or the size of each of some equal blocks.
+// `detail` is a rank, a number of parts, the size of each of some equal blocks, or an inverse's
+// cost.
 pub data Mark { tag: Tag, rows: Size, columns: Size, detail: Size }
 
 pub fn add_signature<T: Scalar>(form: Form<T>, edit marks: List<Mark>) {
@@ -38,6 +40,10 @@ pub fn add_signature<T: Scalar>(form: Form<T>, edit marks: List<Mark>) {
       }
     }
     :kronecker(pattern, tile) => add_parts(form, :kronecker, [pattern, tile], edit marks)
+    :inverse(inverse) => {
+      marks.push(mark(form, :inverse, Size(inverse.steps.core.cost)))
+      for part in [inverse.original(), inverse.steps.after] { add_signature(part, edit marks) }
+    }
     :sum => add_parts(form, :sum, form.terms(), edit marks)
     :product => add_parts(form, :product, form.factors(), edit marks)
   }

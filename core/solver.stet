@@ -5,10 +5,10 @@ import ./apply { apply, expand, settle }
 import ./budget { Budget }
 import ./form { Blocks, Form }
 import ./grid { Grid }
+import ./inverse { Inverse }
 import ./lu { Lu }
 import ./problems { TooLarge }
 import ./products { multiply }
-import ./reducing { Reduced }
 import ./repeats { Eliminated }
 import ./rotating { Rotation, rows_from }
 import ./sums { add, negate }
@@ -25,7 +25,8 @@ pub type Method<T: Field> =
   | schur(Schur<T>)
   | rotated(Rotation, Solver<T>)  // The solver is for the matrix after the rotation.
   | repeats(Eliminated<T>)
-  | reduced(Reduced<T>)
+  | reduced(Inverse<T>)   // The solver is for the sum that this is the inverse of.
+  | inverted(Inverse<T>)  // The solver is for the inverse itself.
 
 // For B + UW, where U is tall and W is wide. With Z = B⁻¹U and the small core I + WZ, the inverse
 // is B⁻¹ - Z core⁻¹ W B⁻¹.
@@ -76,7 +77,8 @@ pub fn Solver.solve(self, b: Grid<T>, edit budget: Budget) -> Grid<T> fails TooL
     }
     :schur(s) => s.solve(b, edit budget)
     :repeats(blocks) => blocks.solve(b, edit budget)
-    :reduced(reduced) => reduced.solve(b, edit budget)
+    :reduced(inverse) => inverse.apply(b, edit budget)
+    :inverted(inverse) => apply(inverse.original(), b, edit budget)
     :rotated(rotation, inner) => {
       x = inner.solve(rows_from(b, rotation.row, edit budget), edit budget)
       rows_from(x, @size - rotation.column, edit budget)
@@ -115,8 +117,8 @@ pub fn Solver.inverse(self, edit budget: Budget) -> Form<T> fails TooLarge {
     }
     :rotated(rotation, inner) => rotation.undone_in(inner.inverse(edit budget))
     :repeats(blocks) => blocks.inverse(edit budget)
-    :reduced(reduced) =>
-      Form.dense(reduced.solve(expand(Form<T>.unit(@size), edit budget), edit budget))
+    :reduced(inverse) => Form.inverse(inverse)
+    :inverted(inverse) => inverse.original()
   }
 
   budget.ascend(above)

@@ -85,6 +85,8 @@ pub fn Coupled.stored(self) -> i128 {
   @outer.grid.size() + @inner.grid.size() + @reciprocals.size()
 }
 
+pub fn Coupled.largest_reciprocal(self) -> F64 { @reciprocals.largest() }
+
 // A triangle's transpose is another if it's read backward, and so then are the vectors.
 pub fn Coupled.solve(self, b: Grid<T>, is_transposed: Bool, edit budget: Budget) -> Grid<T>
     fails TooLarge {

@@ -367,6 +367,7 @@ pub fn scale<T: Scalar>(form: Form<T>, factor: Grid<T>, edit budget: Budget) -> 
       scale(m.d, factor, edit budget),
     )
     :kronecker(pattern, tile) => scale_kronecker(pattern, tile, factor, edit budget)
+    :inverse(_) => Form.product([Form.identity(form.rows, factor), form])
     :sum => scale_terms(form, factor, edit budget)
     :product => scale_a_factor(form, factor, edit budget)
   }

@@ -24,7 +24,7 @@ pub fn has_tiled_sum<T: Scalar>(form: Form<T>) -> Bool {
   if not form.has_terms { return false }
 
   match form.kind() {
-    :zero | :identity(_) | :diagonal(_) | :dense(_) | :low_rank(_, _) => false
+    :zero | :identity(_) | :diagonal(_) | :dense(_) | :low_rank(_, _) | :inverse(_) => false
     :blocks(m) => [m.a, m.b, m.c, m.d].any(block => has_tiled_sum(block))
     :kronecker(pattern, tile) => has_tiled_sum(pattern) or has_tiled_sum(tile)
     :sum if form.as_update() is some(update) => has_tiled_sum(update.base)
@@ -97,7 +97,7 @@ pub fn is_plainly_diagonal<T: Scalar>(form: Form<T>) -> Bool {
 
   match form.kind() {
     :zero | :identity(_) | :diagonal(_) => true
-    :dense(_) | :low_rank(_, _) => form.rows == 1
+    :dense(_) | :low_rank(_, _) | :inverse(_) => form.rows == 1
     :blocks(m) => m.b.is_zero() and m.c.is_zero() and are_plainly_diagonal([m.a, m.d])
     :kronecker(pattern, tile) => are_plainly_diagonal([pattern, tile])
     :sum => are_plainly_diagonal(form.terms())

@@ -106,8 +106,8 @@ pub fn factor_sum<T: Field>(form: Form<T>, edit budget: Budget) -> Solver<T>
       }
       :aligned(aligned) => {
         budget.reserve(aligned.room(), () => "reducing the factors of {form.outline()}")
-        if aligned.reduced(edit budget) is some(reduced) {
-          return Solver<T>.new(size, :reduced(reduced))
+        if aligned.inverse(form, edit budget) is some(inverse) {
+          return Solver<T>.new(size, :reduced(inverse))
         }
 
         reason = "its factors can't be pivots"

@@ -6,18 +6,8 @@ import ../rational { Rational }
 import ../scalar { Field }
 import ../structured { Matrix, Singular, TooLarge }
 import ./grids { cycle, jordan_block, second_difference }
+import ./inverses { check_against_full }
 import ./samples { Sample, Tiny, Wide, dense, identity, low_rank, no_limit, numbers, sample }
-
-fn check<T: Field>(a: Sample<T>, limit: Size, edit rng: Rng) {
-  b = numbers<T>(a.full.rows, edit rng)
-  (determinant, inverse) = a.full.eliminated()
-  expect a.matrix.determinant(limit) == determinant
-  if inverse is some(full) {
-    expect a.matrix.solve(b, limit) == full.apply(b)
-  } else {
-    expect a.matrix.solve(b, limit) fails Singular {}
-  }
-}
 
 // Two factors of any form, in either order, of which one is invertible.
 fn any_side<T: Field>(size: Size, edit rng: Rng) -> List<Sample<T>> {
@@ -43,7 +33,7 @@ fn check_any<T: Field>(edit rng: Rng) {
     else => first.plus(second)
   }
 
-  check(sum, 20 * (m * m + n * n), edit rng)
+  check_against_full(sum, edit rng, 20 * (m * m + n * n))
 }
 
 test "a sum of two Kronecker products of any forms is solved as the full matrix is" (seed: u64) {
@@ -62,7 +52,7 @@ test "the invertible factors are found even if others would be smaller" {
   (weak, strong) = (low_rank<Wide>(3, 3, edit rng), dense<Wide>(3, 3, edit rng))
   first = dense<Wide>(5, 5, edit rng).kronecker(strong).kronecker(low_rank<Wide>(3, 3, edit rng))
   second = dense<Wide>(5, 5, edit rng).kronecker(weak).kronecker(dense<Wide>(3, 3, edit rng))
-  check(first.plus(second), 15 * 15, edit rng)
+  check_against_full(first.plus(second), edit rng, 45 * 45 - 1)
 }
 
 test "a term that's been multiplied by zero leaves a singular sum singular" {
