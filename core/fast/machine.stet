@@ -20,6 +20,10 @@ pub trait Machine: Plain + Equal {
   lane_magnitude(self) -> F64 uses nothing
   lane_bits(self) -> u64 uses nothing
 
+  // Only a float has these.
+  as_real(self) -> F64 uses nothing { panic("it isn't a float") }
+  from_real(_real: F64) -> Self uses nothing { panic("it isn't a float") }
+
   // A divisor is prepared once, and can then be used many times. A modular one may be unusable.
   as_divisor(self) -> Self? uses nothing { self }
   lane_div(self, prepared: Self) -> Self uses nothing
@@ -162,6 +166,8 @@ pub F64 is Machine {
   fn lane_div(self, prepared: F64) -> F64 { self / prepared }
   fn lane_magnitude(self) -> F64 { @abs() }
   fn lane_bits(self) -> u64 { @bits() }
+  fn as_real(self) -> F64 { self }
+  fn from_real(real: F64) -> F64 { real }
   fn empty_sum() -> F64 { -0.0 }
   fn start_sum(self, _adds: Bool) -> F64 { self }
   fn finish_sum(sum: F64, _adds: Bool) -> F64 { sum }
@@ -185,6 +191,8 @@ pub F32 is Machine {
   fn lane_div(self, prepared: F32) -> F32 { self / prepared }
   fn lane_magnitude(self) -> F64 { F64(@abs()) }
   fn lane_bits(self) -> u64 { u64(@bits()) }
+  fn as_real(self) -> F64 { F64(self) }
+  fn from_real(real: F64) -> F32 { F32(real) }
   fn empty_sum() -> F32 { -0.0 }
   fn start_sum(self, _adds: Bool) -> F32 { self }
   fn finish_sum(sum: F32, _adds: Bool) -> F32 { sum }
