@@ -26,6 +26,7 @@ None.
 - Among groupings that cost the same, the one with the smallest result wins. If none fits the limit, the failure names the step that came closest.
 - A singular matrix's determinant is zero, and an empty one's is 1. A product of no matrices is refused.
 - A float matrix is singular only if a pivot comes out as exactly zero. If a weak main part or large corrections that cancel could have caused that, it's written out to make sure, or the call is blocked. A nearly singular one gives large numbers, and a NaN is passed on.
+- A float sum of two Kronecker products is never called singular for a zero pivot in its reduced factors, which rounding could have made. It's written out to make sure, or the call is blocked.
 - A float block matrix or low-rank sum that's more than half full, and isn't block triangular, is solved in full if the limit allows, since that rounds less.
 - If a matrix holds several sums of two Kronecker products, one way of solving is chosen for all those that it fits: the one that gives the whole call the lowest estimate. If no way fits a sum, the failure names the one that came closest.
 - A block matrix that fits the limit is written out once looking for a pivot has cost as much as solving it in full.

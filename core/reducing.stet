@@ -10,12 +10,14 @@ import ./budget { Budget, area }
 import ./companions { Coupling }
 import ./determinant { Scaled, of_solver, product_of }
 import ./factoring { factor }
+import ./fast/measuring { largest }
 import ./form { Form }
 import ./grid { Grid }
 import ./inverse { Inverse, Steps }
-import ./krylov { companion_form }
+import ./krylov { Similar, companion_form }
 import ./problems { Singular, TooLarge }
-import ./substitution { Coupled }
+import ./real_schur { schur_form }
+import ./substitution { Coupled, room_each }
 import ./tiling { Tiled, diagonal_of, is_plainly_diagonal, pattern_sizes, tiled_at }
 
 // Two terms whose patterns have one size.
@@ -24,7 +26,8 @@ pub type Aligned<T: Field> { first: Tiled<T>, second: Tiled<T> }
 // Returns each way to line the terms up, with the smallest factors first. Any of them may be the
 // only one that has an invertible factor on each side.
 pub fn Aligned.all(first: Form<T>, second: Form<T>) -> List<Aligned<T>> {
-  if T.epsilon > 0.0 { return [] }
+  // A Schur form needs square roots and signs, which a user's own rounding scalar doesn't give.
+  if T.epsilon > 0.0 and not T.has_machine_twin { return [] }
 
   pattern_sizes(first, second)
     .sorted_by(size => max(size, first.rows / size))
@@ -35,19 +38,28 @@ pub fn Aligned.all(first: Form<T>, second: Form<T>) -> List<Aligned<T>> {
 }
 
 pub fn Aligned.room(self) -> i128 {
-  side = max(@first.pattern.rows, @first.tile.rows)
-  area(side, side)
+  (m, n) = (@first.pattern.rows, @first.tile.rows)
+  max(area(max(m, n), max(m, n)), area(m, n) * room_each<T>())
 }
 
-// Returns the inverse of the terms' sum, or none if both patterns are singular, or both tiles.
+// Returns the inverse of the terms' sum, or none if both patterns are singular, or both tiles. With
+// floats it also does if the iteration gives up, or at a zero pivot, which rounding may have made.
 pub fn Aligned.inverse(self, sum: Form<T>, edit budget: Budget) -> Inverse<T>?
     fails Singular | TooLarge {
   p = try Divisor.among(@first.pattern, @second.pattern, edit budget)
   q = try Divisor.among(@first.tile, @second.tile, edit budget)
-  outer = companion_form(p.quotient(edit budget), edit budget)
-  inner = companion_form(q.quotient(edit budget), edit budget)
+  outer = try triangular(p.quotient(edit budget), edit budget)
+  inner = try triangular(q.quotient(edit budget), edit budget)
   coupling = if p.is_first == q.is_first { Coupling.product } else { Coupling.sum }
-  (core, pivots) = Coupled.of(outer.triangle, inner.triangle, coupling, edit budget)
+  (core, pivots) = Coupled.of(
+    outer.triangle,
+    inner.triangle,
+    coupling,
+    edit budget,
+  ) catch Singular(singular) {
+    if T.epsilon > 0.0 { return none }
+    fail singular
+  }
 
   of_p = p.determinant.power(q.inverse.rows, edit budget)
   of_q = q.determinant.power(p.inverse.rows, edit budget)
@@ -65,32 +77,40 @@ pub fn Aligned.inverse(self, sum: Form<T>, edit budget: Budget) -> Inverse<T>?
   })
 }
 
+fn triangular<T: Field>(f: Grid<T>, edit budget: Budget) -> Similar<T>? fails TooLarge {
+  if T.epsilon > 0.0 { schur_form(f, edit budget) } else { companion_form(f, edit budget) }
+}
+
 // The invertible one of two factors.
 type Divisor<T: Field> { is_first: Bool, inverse: Form<T>, determinant: Scaled<T>, other: Form<T> }
 
-// The one that holds fewer numbers is tried first.
+// The one that holds fewer numbers is tried first. With floats the better conditioned is taken, and
+// nothing is better than an identity.
 fn Divisor.among(first: Form<T>, second: Form<T>, edit budget: Budget) -> Divisor<T>?
     fails Singular | TooLarge {
-  for is_first in if first.stored <= second.stored { [true, false] } else { [false, true] } {
-    (own, other) = if is_first { (first, second) } else { (second, first) }
-    if is_plainly_singular(own, budget) { continue }
+  (one, two) = (flattened(first, edit budget), flattened(second, edit budget))
+  var best: Divisor<T>? = none, least = F64.infinity()
+  for is_first in if one.stored <= two.stored { [true, false] } else { [false, true] } {
+    (given, own, other) = if is_first { (first, one, two) } else { (second, two, one) }
+    if is_plainly_singular(given, budget) { continue }
 
-    solver = factor(flattened(own, edit budget), edit budget) catch Singular(_) { continue }
+    solver = factor(own, edit budget) catch Singular(_) { continue }
     inverse = solver.inverse(edit budget)
-    return Divisor { is_first, inverse, determinant: of_solver(solver, edit budget), other }
+    divisor = Divisor { is_first, inverse, determinant: of_solver(solver, edit budget), other }
+    if T.epsilon == 0.0 or own.kind() is :identity(_) { return divisor }
+
+    // A dry run ends with the one that holds more numbers, whose steps cost at least as much.
+    condition = if budget.is_dry_run { 0.0 } else { norm(own) * norm(inverse) }
+    if best is none or condition <= least { best = divisor }
+    if condition <= least { least = condition }
   }
 
   // If one term has been multiplied by zero, the other is the whole sum, and has a singular factor.
-  if not budget.is_dry_run
-      and [first, second].any(each => is_all_zeros(expand(each, edit budget))) {
+  if best is none and not budget.is_dry_run and (is_all_zeros(one) or is_all_zeros(two)) {
     fail Singular {}
   }
 
-  none
-}
-
-fn is_all_zeros<T: Field>(grid: Grid<T>) -> Bool {
-  List.filled_by(grid.rows, i => grid.row(i).all(entry => entry.is_zero())).all(is_zero => is_zero)
+  best
 }
 
 // Whether its structure shows that, as a low rank does, so that an estimate can pass over it too.
@@ -100,10 +120,25 @@ fn is_plainly_singular<T: Field>(form: Form<T>, budget: Budget) -> Bool {
   false
 }
 
-// The rest of the work is on full factors anyway, and these two forms always have room.
+// The rest of the work is on full factors anyway, and these three forms always have room.
 fn flattened<T: Field>(form: Form<T>, edit budget: Budget) -> Form<T> fails TooLarge {
+  if form.kind() is :identity(_) { return form }
   if is_plainly_diagonal(form) { return Form.diagonal(diagonal_of(form, edit budget)) }
   Form.dense(expand(form, edit budget))
+}
+
+fn entries_of<T: Field>(flat: Form<T>) -> List<T> {
+  (:identity(grid) | :diagonal(grid) | :dense(grid)) = flat.kind() else panic("it's flat")
+  List.filled_by(grid.rows, i => grid.row(i)).flatten()
+}
+
+fn is_all_zeros<T: Field>(flat: Form<T>) -> Bool { entries_of(flat).all(entry => entry.is_zero()) }
+
+// The root of the sum of the squares, which no orthogonal change of basis alters.
+fn norm<T: Field>(flat: Form<T>) -> F64 {
+  magnitudes = entries_of(flat).map(entry => entry.magnitude())
+  scale = largest(magnitudes)
+  scale * magnitudes.sum(magnitude => (magnitude / scale).powi(2)).sqrt()
 }
 
 fn Divisor.quotient(self, edit budget: Budget) -> Grid<T> fails TooLarge {

@@ -113,10 +113,10 @@ pub fn may_lose_digits<T: Field>(solver: Solver<T>) -> Bool {
   if T.epsilon == 0.0 { return false }
 
   match solver.method.value {
-    :identity(_) | :diagonal(_) | :dense(_) | :repeats(_) | :reduced(_) | :inverted(_) => false
+    :identity(_) | :diagonal(_) | :dense(_) | :repeats(_) | :inverted(_) => false
     :kronecker(pattern, tile) => may_lose_digits(pattern) or may_lose_digits(tile)
     :product(factors) => factors.any(factor => may_lose_digits(factor))
-    :woodbury(_) => true
+    :woodbury(_) | :reduced(_) => true
     :schur(s) => not s.x.is_zero() or may_lose_digits(s.pivot) or may_lose_digits(s.complement)
     :rotated(_, inner) => may_lose_digits(inner)
   }

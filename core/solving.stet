@@ -81,7 +81,9 @@ fn probed_inverse<T: Field>(solver: Solver<T>, edit budget: Budget) -> Form<T>
     :rotated(rotation, inner) => rotation.undone_in(probed_inverse(inner, edit budget))
     :schur(s) => probed_as_one(solver, s.whole, edit budget)
     :woodbury(w) => probed_as_one(solver, w.whole, edit budget)
-    :identity(_) | :diagonal(_) | :dense(_) | :repeats(_) | :reduced(_) | :inverted(_) =>
+    // This inverse takes the very steps that the solver was probed with.
+    :reduced(own) => Form.inverse(own)
+    :identity(_) | :diagonal(_) | :dense(_) | :repeats(_) | :inverted(_) =>
       panic("only a shortcut may lose digits")
   }
 

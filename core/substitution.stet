@@ -10,7 +10,8 @@ import ./fast/panels { Span }
 import ./grid { Grid }
 import ./krylov { Triangle }
 import ./problems { Singular, TooLarge }
-import ./vectors { add_multiple, difference, subtract_multiple, transposed, zeros }
+import ./small_pairs
+import ./vectors { add_multiple, difference, dot_product, subtract_multiple, transposed, zeros }
 
 // `reciprocals` has a stretch for each pair of blocks, and `cost` is that of one solution.
 pub type Coupled<T: Scalar> {
@@ -29,29 +30,65 @@ pub fn Coupled.of<T: Field>(
   edit budget: Budget,
 ) -> (Coupled<T>, Grid<T>) fails Singular | TooLarge {
   (m, n) = (outer.grid.rows, inner.grid.rows)
-  operations = over_pairs(outer, inner, (a, b) => inverting_cost(max(a, b), min(a, b)))
+  (operations, cost) = costs_of(outer, inner, coupling)
+  (width, allowed) = (room_each<T>(), budget.within(budget.limit))
   var found = List<T>()
-  reciprocals = Grid.build(m, n, "inverting blocks into", operations, edit budget, () => {
+  reciprocals = Grid.build(m, n * width, "inverting blocks into", operations, edit budget, () => {
     var entries = List<T>()
     inner_blocks = Side.of(inner, false).blocks
     for a in Side.of(outer, false).blocks {
       for b in inner_blocks {
-        inverted = pair_of(a.companion, b.companion, coupling).inverted() else fail Singular {}
-        entries.extend(inverted.reciprocal)
-        entries.grow_by(a.span.count * b.span.count - inverted.reciprocal.size, T.from_int(0))
-        found.push(inverted.determinant)
+        (reciprocal, pivots) = inverted(a.entries, b.entries, coupling, allowed)
+        entries.extend(reciprocal)
+        entries.grow_by(a.span.count * b.span.count * width - reciprocal.size, T.from_int(0))
+        found.append(pivots)
       }
     }
 
     entries
   })
 
-  count = outer.blocks.size * inner.blocks.size
+  count = if T.epsilon > 0.0 { m * n } else { outer.blocks.size * inner.blocks.size }
   pivots = Grid.build(count, 1, "listing the pivots in", 0, edit budget, () => found.take())
-  cost = n * outside_blocks(outer)
-    + m * outside_blocks(inner)
-    + over_pairs(outer, inner, (a, b) => pair_cost(a, b, coupling))
   (Coupled { outer, inner, coupling, reciprocals, cost }, pivots)
+}
+
+// How many numbers are kept of the reciprocals, for each unknown.
+pub fn room_each<T: Scalar>() -> Size {
+  if T.epsilon > 0.0 { small_pairs.room_each } else { 1 }
+}
+
+fn inverted<T: Field>(
+  a: Entries<T>,
+  b: Entries<T>,
+  coupling: Coupling,
+  budget: Budget,
+) -> (List<T>, List<T>) fails Singular | TooLarge {
+  match (a, b) {
+    (:small(h), :small(k)) => small_pairs.inverted(h, k, coupling, budget)
+    (:companion(h), :companion(k)) => {
+      found = pair_of(h, k, coupling).inverted() else fail Singular {}
+      (found.reciprocal, [found.determinant].list())
+    }
+    else => panic("a scalar has one kind of block")
+  }
+}
+
+// The costs of finding the reciprocals, and of one solution. For floats they're ceilings.
+fn costs_of<T: Scalar>(outer: Triangle<T>, inner: Triangle<T>, coupling: Coupling) -> (i128, i128) {
+  (m, n) = (outer.grid.rows, inner.grid.rows)
+  if T.epsilon > 0.0 {
+    return (
+      area(m, n) * small_pairs.inverting_each,
+      area(m, n) * (m + n + small_pairs.solving_each),
+    )
+  }
+
+  between = n * outside_blocks(outer) + m * outside_blocks(inner)
+  (
+    over_pairs(outer, inner, (a, b) => inverting_cost(max(a, b), min(a, b))),
+    over_pairs(outer, inner, (a, b) => pair_cost(a, b, coupling)) + between,
+  )
 }
 
 fn over_pairs<T: Scalar>(
@@ -111,7 +148,17 @@ pub fn Coupled.solve(self, b: Grid<T>, is_transposed: Bool, edit budget: Budget)
 type Side<T: Scalar> { columns: List<List<T>>, blocks: List<Block<T>> }
 
 // `place` is where the block starts in the triangle that's stored.
-type Block<T: Scalar> { span: Span, place: Size, companion: Companion<T> }
+type Block<T: Scalar> { span: Span, place: Size, is_mirrored: Bool, entries: Entries<T> }
+
+// A float's blocks are small, and an exact scalar's are companions.
+type Entries<T: Scalar> = small(List<List<T>>) | companion(Companion<T>)
+
+fn Entries.times(self, x: [T]) -> List<T> {
+  match self {
+    :small(rows) => rows.map(row => dot_product(row, x))
+    :companion(companion) => companion.times(x)
+  }
+}
 
 fn Side.of(triangle: Triangle<T>, is_mirrored: Bool) -> Side<T> {
   (grid, size) = (triangle.grid, triangle.grid.rows)
@@ -119,17 +166,17 @@ fn Side.of(triangle: Triangle<T>, is_mirrored: Bool) -> Side<T> {
     if is_mirrored { grid.row(size - 1 - j).reversed() } else { grid.transposed().row(j) }
   })
 
-  blocks = triangle.blocks.map(span => {
-    column = grid.transposed().column_range(span.first, span.count).row(span.end() - 1)
-    if not is_mirrored {
-      return Block { span, place: span.first, companion: Companion.with_last_column(column) }
+  blocks = triangle.blocks.map(stored => {
+    span = if is_mirrored { Span { ..stored, first: size - stored.end() } } else { stored }
+    entries: Entries<T> = if T.epsilon > 0.0 {
+      :small(transposed(span.of(columns).map(column => copy span.of(column))))
+    } else if is_mirrored {
+      :companion(Companion.with_first_row(span.of(columns).map(column => column[span.first])))
+    } else {
+      :companion(Companion.with_last_column(copy span.of(columns[span.end() - 1])))
     }
 
-    Block {
-      span: Span { first: size - span.end(), count: span.count },
-      place: span.first,
-      companion: Companion.with_first_row(column.reversed()),
-    }
+    Block { span, place: stored.first, is_mirrored, entries }
   })
 
   Side { columns, blocks: if is_mirrored { blocks.reversed() } else { blocks } }
@@ -179,21 +226,25 @@ fn Coupled.solve_pair(
   (first, end) = (inner.span.first, inner.span.end())
   var known = images.map(row => copy row[first..end])
   if @coupling is :product {
-    known = transposed(transposed(known).map(column => outer.companion.times(column)))
+    known = transposed(transposed(known).map(column => outer.entries.times(column)))
   }
 
   sides = List.filled_by(z.size, i => difference(z[i][first..end], known[i]))
   for i, row in @divided(outer, inner, sides) {
     for j, x in row { z[i][first + j] = x }
     if @coupling is :sum { continue }
-    for j, y in inner.companion.times(row) { images[i][first + j] = images[i][first + j].add(y) }
+    for j, y in inner.entries.times(row) { images[i][first + j] = images[i][first + j].add(y) }
   }
 }
 
 fn Coupled.divided(self, outer: Block<T>, inner: Block<T>, sides: [List<T>]) -> List<List<T>> {
   (a, b) = (outer.span.count, inner.span.count)
-  reciprocal = @reciprocals.packed()[outer.place * @inner.grid.rows + a * inner.place..]
-  pair = pair_of(outer.companion, inner.companion, @coupling)
+  start = (outer.place * @inner.grid.rows + a * inner.place) * room_each<T>()
+  reciprocal = @reciprocals.packed()[start..]
+  (:companion(h), :companion(k)) = (outer.entries, inner.entries)
+    else return small_pairs.solve(reciprocal, outer.is_mirrored, sides)
+
+  pair = pair_of(h, k, @coupling)
   if a >= b {
     pair.solve(reciprocal, sides)
   } else {

@@ -10,6 +10,7 @@ import ./form { Form }
 import ./problems { Singular, TooLarge }
 import ./reducing { Aligned }
 import ./repeats { Repeats }
+import ./rounding { is_accurate }
 import ./solver { Solver }
 import ./tiling { diagonal_of, has_tiled_sum, is_plainly_diagonal, tiled_terms }
 
@@ -107,10 +108,15 @@ pub fn factor_sum<T: Field>(form: Form<T>, edit budget: Budget) -> Solver<T>
       :aligned(aligned) => {
         budget.reserve(aligned.room(), () => "reducing the factors of {form.outline()}")
         if aligned.inverse(form, edit budget) is some(inverse) {
-          return Solver<T>.new(size, :reduced(inverse))
+          solver = Solver<T>.new(size, :reduced(inverse))
+          if is_accurate(solver, form, edit budget) { return solver }
         }
 
-        reason = "its factors can't be pivots"
+        reason = if T.epsilon == 0.0 {
+          "its factors can't be pivots"
+        } else {
+          "reducing it loses too many digits"
+        }
       }
     }
   }

@@ -28,7 +28,8 @@ fn blur() {
   Console.print("unblur: {volume.inverse(limit)}")
 
   // No identity inverts this sum, so it would have to be written out.
-  damped = volume.plus(Matrix<F64>.identity(1_000_000), limit)
+  damping = Matrix.diagonal(List.filled_by(1_000_000, i => 1.0 + F64(i % 10)))
+  damped = volume.plus(damping, limit)
   _ = damped.inverse(limit) catch TooLarge(blocked) {
     Console.print("{blocked}")
     return
