@@ -146,3 +146,24 @@ test "a float sum serves under a correction, in a block and as a factor" (seed: 
 
   check(whole, limit, 10.0, edit rng)
 }
+
+test "the identity goes into a Kronecker sum in whichever order the three are added" {
+  (t, unit) = (second_difference<F64>(1000), Matrix<F64>.identity(1000))
+  terms = [Matrix.kronecker(t, unit), Matrix.kronecker(unit, t), Matrix<F64>.identity(1_000_000)]
+  (first, step) = (each(0..3), each(1, 2))
+  sum = terms[first]
+    .plus(terms[(first + step) % 3], 40_000_000)
+    .plus(terms[(first + 2 * step) % 3], 40_000_000)
+  expect sum.estimate_solve(40_000_000).operations
+    == Matrix.kronecker_sum(t, t).estimate_solve(40_000_000).operations
+}
+
+test "a limit that's too low for the factors blocks the call and its estimate by name" {
+  a = Matrix.kronecker_sum(second_difference<F64>(1000), second_difference<F64>(1000))
+  message = "{a.estimate_solve(500_000)}" catch problem { "{problem}" }
+  expect message
+    == "the solution is blocked: reducing the factors of sum(kronecker(dense 1000x1000, identity 1000), "
+      + "kronecker(identity 1000, dense 1000x1000)) needs 4000000 numbers, and the limit is 500000"
+  expect ("{a.solve(List.filled(1_000_000, 1.0), 500_000).size}" catch problem { "{problem}" })
+    == message
+}

@@ -1,0 +1,6 @@
+#!/bin/sh
+# The ticket's own cases. slow/large_sums.sh also runs the dearest sums, and checks the times.
+set -e
+stet build tests/large_sums.stet -o tmp/large_sums
+echo cycle_exact cycle_floats poisson shifted_poisson covariance repeated_measures |
+  xargs -n 1 -P 3 tmp/large_sums
