@@ -12,7 +12,7 @@ import ./form { Form }
 import ./grid { Grid }
 import ./lu { Lu }
 import ./problems { Singular, TooLarge }
-import ./vectors { dot_product, multiple, subtract_multiple, unit_vector }
+import ./vectors { multiple, unit_vector, update_start }
 
 // A square grid that has only zeros below these blocks on its diagonal.
 pub data Triangle<T: Scalar> { grid: Grid<T>, blocks: List<Span> }
@@ -53,7 +53,7 @@ data Chains<T: Field> { vectors: List<T>, blocks: List<Span>, images: List<List<
 
 fn chains_of<T: Field>(f: Grid<T>) -> Chains<T> {
   n = f.rows
-  rows = List.filled_by(n, i => f.row(i))
+  columns = List.filled_by(n, j => f.transposed().row(j))
   var chains = Chains<T> { vectors: [], blocks: [], images: [] }, echelon = Echelon<T> {}
 
   // A first vector with no zeros gives a diagonal or block matrix one block, as a dense one has.
@@ -62,7 +62,7 @@ fn chains_of<T: Field>(f: Grid<T>) -> Chains<T> {
     first = echelon.rows.size
     while echelon.rows.size < n and echelon.admit(next) {
       chains.vectors.extend(next)
-      next = rows.map(row => dot_product(row, next))
+      next = image_of(columns, next)
     }
 
     chains.blocks.push(Span { first, count: echelon.rows.size - first })
@@ -72,13 +72,19 @@ fn chains_of<T: Field>(f: Grid<T>) -> Chains<T> {
   }
 }
 
+fn image_of<T: Field>(columns: [List<T>], x: [T]) -> List<T> {
+  var image = multiple(x[0], columns[0])
+  for j in 1..x.size { update_start(edit image, :plus, x[j], columns[j]) }
+  image
+}
+
 // Each row has a 1 at its pivot, where the rows after it have zeros.
 type Echelon<T: Field> { rows: List<List<T>> = [], pivots: List<Size> = [] }
 
 // Adds a vector, unless it depends on the rows.
 fn Echelon.admit(edit self, vector: [T]) -> Bool {
   var rest = copy vector
-  for at, pivot in @pivots { subtract_multiple(edit rest, copy rest[pivot], @rows[at]) }
+  for at, pivot in @pivots { update_start(edit rest, :minus, copy rest[pivot], @rows[at]) }
 
   pivot = rest.find_where(entry => not entry.is_zero()) else return false
   @rows.push(multiple(T.from_int(1).div(rest[pivot]), rest))

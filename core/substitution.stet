@@ -11,7 +11,7 @@ import ./grid { Grid }
 import ./krylov { Triangle }
 import ./problems { Singular, TooLarge }
 import ./small_pairs
-import ./vectors { add_multiple, difference, dot_product, subtract_multiple, transposed, zeros }
+import ./vectors { difference, dot_product, transposed, update_start, zeros }
 
 // `reciprocals` has a stretch for each pair of blocks, and `cost` is that of one solution.
 pub type Coupled<T: Scalar> {
@@ -191,11 +191,8 @@ fn Coupled.substituted(self, outer: Side<T>, inner: Side<T>, b: [T]) -> List<T> 
     for i in first..end {
       var row = z[i].take()
       for k in end..m {
-        subtract_multiple(
-          edit row,
-          outer.columns[k][i],
-          if @coupling is :sum { z[k] } else { images[k] },
-        )
+        done = if @coupling is :sum { z[k][..] } else { images[k][..] }
+        update_start(edit row, :minus, outer.columns[k][i], done)
       }
 
       z[i] = row
@@ -206,7 +203,7 @@ fn Coupled.substituted(self, outer: Side<T>, inner: Side<T>, b: [T]) -> List<T> 
       start = across.span.first
       for i in first..end {
         for j in start..across.span.end() {
-          add_multiple(edit images[i][..start], z[i][j], inner.columns[j][..start])
+          update_start(edit images[i], :plus, z[i][j], inner.columns[j][..start])
         }
       }
     }

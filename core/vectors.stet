@@ -1,6 +1,8 @@
 // Arithmetic on plain lists, for code that works inside one array and charges for it as a whole.
 
 import ../scalar { Scalar }
+import ./fast/entrywise { add_multiples }
+import ./fast/machine { Sign, lanes }
 
 pub fn zeros<T: Scalar>(size: Size) -> List<T> { List.filled(size, T.from_int(0)) }
 
@@ -27,6 +29,20 @@ pub simd fn subtract_multiple<T: Scalar>(edit target: [T], multiplier: T, source
   require target.size == source.size
 
   for j in 0..target.size { target[j] = target[j].sub(multiplier.mul(source[j])) }
+}
+
+// Does one of those to the start of a list, by the vector code if the source is long enough.
+pub fn update_start<T: Scalar>(edit target: List<T>, sign: Sign, multiplier: T, source: [T]) {
+  if T.has_machine_twin and source.size >= lanes {
+    var twins = T.into_machine_twins(target.take())
+    factor = T.as_machine_twins([multiplier])[0]
+    add_multiples(edit twins[..source.size], sign, factor, T.as_machine_twins(source))
+    target = T.from_machine_twins(twins)
+  } else if sign is :plus {
+    add_multiple(edit target[..source.size], multiplier, source)
+  } else {
+    subtract_multiple(edit target[..source.size], multiplier, source)
+  }
 }
 
 pub fn dot_product<T: Scalar>(a: [T], b: [T]) -> T {

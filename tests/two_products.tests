@@ -8,6 +8,7 @@ import ../structured { Matrix, Singular, TooLarge }
 import ./grids { cycle, jordan_block, second_difference }
 import ./inverses { check_against_full }
 import ./samples { Sample, Tiny, Wide, dense, identity, low_rank, no_limit, numbers, sample }
+import ./transcripts { Recorded, Source, Wrapped, solving }
 
 // Two factors of any form, in either order, of which one is invertible.
 fn any_side<T: Field>(size: Size, edit rng: Rng) -> List<Sample<T>> {
@@ -71,6 +72,20 @@ test "a sum whose patterns are both singular is written out, or else blocked by 
   (sum, b) = (first.plus(second, no_limit), numbers<Wide>(42, edit rng))
   expect sum.apply(sum.solve(b, 42 * 42), no_limit) == b
   expect sum.solve(b, 1700) fails TooLarge { operation: :solution, needed: 1764, .. }
+}
+
+// Its factors are long enough for the vector code, and have a mix of large and small blocks.
+fn transcript<T: Recorded>(seed: u64) -> List<Text> {
+  var source = Source { rng: random.new(seed), rarity: 50 }
+  first = Matrix.kronecker(source.low_rank<T>(36, 3), source.low_rank<T>(34, 1))
+  second = Matrix.kronecker(source.dense<T>(36, 36), source.dense<T>(34, 34))
+  solving(first.plus(second.transposed(), no_limit), source.numbers<T>(36 * 34), 49_040)
+}
+
+test "the vector code changes no answer" {
+  set_time_limit(120s)
+  expect transcript<Wide>(1) == transcript<Wrapped<Wide>>(1)
+  expect not transcript<Wide>(1).any(line => line.contains("blocked") or line.contains("singular"))
 }
 
 fn lopsided<T: Field>() -> Matrix<T> {

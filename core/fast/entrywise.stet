@@ -1,7 +1,7 @@
 // Arithmetic on matching entries of two grids.
 
 import cpu/simd512
-import ./machine { Machine, lanes }
+import ./machine { Machine, Sign, lanes }
 import ./panels { View, by_strips }
 
 // To divide, the divisors have to be prepared first.
@@ -53,6 +53,22 @@ pub inline fn combine_here<M: Machine>(edit xs: [M], operator: Operator, ys: [M]
     }
     :divide => {
       for at in 0..xs.size { xs[at] = xs[at].lane_div(ys[at]) }
+    }
+  }
+}
+
+// Adds or subtracts the multiplier times each of the source's numbers.
+pub simd fn add_multiples<M: Machine>(edit target: [M], sign: Sign, multiplier: M, source: [M]) {
+  require target.size == source.size
+
+  simd512.enable()
+  if sign is :plus {
+    for j in 0..target.size {
+      target[j] = target[j].lane_add(multiplier.lane_mul(source[j]))
+    }
+  } else {
+    for j in 0..target.size {
+      target[j] = target[j].lane_sub(multiplier.lane_mul(source[j]))
     }
   }
 }
