@@ -44,7 +44,9 @@ fn check_use(use: Use, edit rng: Rng) {
     :added => expect v.minus(v.transposed()).plus(diagonal<Wide>(size, edit rng)).agrees()
     :multiplied => {
       check_against_full(v.times(v.transposed()), edit rng, limit)
-      expect low_rank<Wide>(3, size, edit rng).times(v).times(sum).agrees()
+      chain = [low_rank<Wide>(3, size, edit rng), v, identity<Wide>(size), sum, v.transposed()]
+      full = chain[0].full.times(v.full.transposed())
+      expect Sample { matrix: Matrix.product(chain.map(each => each.matrix), limit), full }.agrees()
     }
     :tiled => {
       (a, b) = (dense<Wide>(2, 1, edit rng), dense<Wide>(2, 1, edit rng))

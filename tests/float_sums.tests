@@ -109,6 +109,23 @@ test "terms that cancel spoil no answer" {
   }
 }
 
+// One pattern is weak where the other is strong, so the sum is well-conditioned though neither is.
+test "a sum with no well-conditioned pattern is answered rightly, or else blocked" {
+  var rng = random.new(1)
+  turn = each(Matrix<F64>.identity(m), strong_factor(m, edit rng))
+  for bits in 0..64 by 3 {
+    [first, second] = [0, 1].map(weak => {
+      weights =
+        Matrix.diagonal(List.filled_by(m, i => if i == weak { 2.0.powi(-bits) } else { 1.0 }))
+      Matrix.kronecker(turn.times(weights.times(turn, no_limit), no_limit), cycle<F64>(n, 3 + weak))
+    }) else panic("there are two")
+
+    check(first.plus(second, no_limit), limit, 1e4, edit rng) catch TooLarge(blocked) {
+      expect bits > 20 and blocked.step.contains("loses too many digits")
+    }
+  }
+}
+
 test "a zero pivot is only called singular once the sum has been written out" {
   a = Matrix.kronecker_sum(jordan_block<F64>(20, 1), jordan_block<F64>(20, -1))
   expect a.inverse(400 * 400) fails Singular {}

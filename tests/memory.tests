@@ -6,6 +6,7 @@ import tasks
 import ../rational { Rational }
 import ../scalar { Field }
 import ../structured { Matrix }
+import ./grids { cycle, second_difference }
 import ./samples { Wide }
 import ./transcripts { Wrapped }
 
@@ -20,7 +21,16 @@ test "a diagonal of fractions is applied in the room that its numbers take" {
   })
 }
 
-type Family = identity | diagonal | updated | zero_pivot | kronecker | oblong | bordered | product
+type Family =
+  | identity
+  | diagonal
+  | updated
+  | zero_pivot
+  | kronecker
+  | oblong
+  | bordered
+  | product
+  | repeated
 
 // Few values keep the fractions short.
 fn numbers<T: Field>(count: Size) -> List<T> { List.filled_by(count, i => T.from_int(1 + i % 2)) }
@@ -43,6 +53,7 @@ fn matrix_of<T: Field>(family: Family) -> Matrix<T> {
       Matrix.blocks([[top, border.transposed()], [border, Matrix<T>.zero(1, 1)]])
     }
     :product => Matrix.kronecker(pair, half).times(diagonal, limit)
+    :repeated => Matrix.kronecker(half, pair).plus(diagonal, limit)
   }
 }
 
@@ -71,5 +82,14 @@ test "no call on fractions or a user's own scalars takes room that grows as a sq
     :fraction => make_every_call<Rational>(family)
     :own_exact => make_every_call<Wrapped<Wide>>(family)
     :own_float => make_every_call<Wrapped<F64>>(family)
+  })
+}
+
+test "nor does one on a sum of two Kronecker products" {
+  set_time_limit(120s)
+  tasks.isolated(limits: room, () => {
+    a = Matrix.kronecker_sum(cycle<Wrapped<Wide>>(100, 3), second_difference<Wrapped<Wide>>(100))
+    (x, allowed) = (numbers<Wrapped<Wide>>(size), 40 * size)
+    expect a.inverse(allowed).apply(a.apply(x, allowed), allowed) == x
   })
 }

@@ -104,6 +104,17 @@ test "every call is answered at 10,000 levels of any nesting, and survives any m
   expect not refusals(a, a).has(true) or levels > 10_000
 }
 
+test "a sum of two Kronecker products survives a deep factor, and being deep itself" {
+  set_time_limit(120s)
+  (nesting, levels) = (each(Nesting.left, :flipped, :tiled, :wrapped), each(10_000, 40_000))
+  factor = deepest(nesting, min(levels, 10_998), Matrix<Wide>.identity(1 << 20))
+  sum = Matrix.kronecker_sum(block(), Matrix.diagonal(numbers([1, 2, 3, 4, 5, 6, 7, 8, 9])))
+  for a in [Matrix.kronecker_sum(factor, block()), deepest(nesting, levels, sum)] {
+    is_refused = is_too_deep(() => a.estimate_inverse(no_limit))
+    expect not is_refused or levels > 10_000
+  }
+}
+
 // The first is a plain block where the second is deep, so their depths add up.
 test "a call survives two matrices that are deep in different places" {
   set_time_limit(120s)
