@@ -10,13 +10,12 @@ import ./core/apply { apply, expand }
 import ./core/budget { Budget, area, deepest_nesting }
 import ./core/chain { cheapest_grouping, multiply_grouped }
 import ./core/determinant as determinants
-import ./core/form { Form, kronecker_entry }
+import ./core/form { Form, kronecker_entry, kronecker_sum_entry }
 import ./core/grid { Grid, dot, integer_at, is_whole, is_worked }
 import ./core/layout
 import ./core/problems
 import ./core/product_probes { is_exact }
 import ./core/products { is_run, kept_accurate, multiply, multiply_carefully }
-import ./core/proofs/algebra { place_in_run, run_of }
 import ./core/solving
 import ./core/sums
 import ./scalar { Field, Scalar }
@@ -123,22 +122,18 @@ pub fn Matrix.kronecker(pattern: Matrix<T>, tile: Matrix<T>) -> Matrix<T> fails 
 
 // The Kronecker sum A⊗I + I⊗B of two square matrices.
 pub fn Matrix.kronecker_sum(a: Matrix<T>, b: Matrix<T>) -> Matrix<T> fails BadShape {
-  spec n = b.rows()
-
   claim if succeeds {
-    result.is_full(a.rows() * n, a.rows() * n, (i, j) => {
-      (outer, inner) = ((run_of(i, n), run_of(j, n)), (place_in_run(i, n), place_in_run(j, n)))
-      (if inner.0 == inner.1 { a.entry(outer.0, outer.1) } else { 0 })
-        + (if outer.0 == outer.1 { b.entry(inner.0, inner.1) } else { 0 })
-    })
+    result.is_full(
+      a.rows() * b.rows(),
+      a.rows() * b.rows(),
+      (i, j) => kronecker_sum_entry(a.form, b.form, i, j),
+    )
   }
 
   (pattern, tile) = (a.square(), b.square())
   size = area(pattern.rows, tile.rows)
   layout.check_size(size, size)
-  first = Form.kronecker(pattern, Form<T>.unit(tile.rows))
-  second = Form.kronecker(Form<T>.unit(pattern.rows), tile)
-  Matrix.nested(Form.sum(first.rows, first.columns, [first, second]))
+  Matrix.nested(Form.kronecker_sum(pattern, tile))
 }
 
 fn Matrix.nested(take form: Form<T>) -> Matrix<T> fails BadShape {

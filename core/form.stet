@@ -256,6 +256,19 @@ pub fn Form.kronecker(pattern: Form<T>, tile: Form<T>) -> Form<T> {
   Form.new(rows, columns, pattern.stored + tile.stored, :kronecker(pattern, tile))
 }
 
+pub fn Form.kronecker_sum(a: Form<T>, b: Form<T>) -> Form<T> {
+  require a.rows == a.columns, b.rows == b.columns
+  claim result.rows == a.rows * b.rows and result.columns == a.rows * b.rows
+  claim if is_whole<T>() {
+    result.has_entries((i, j) => kronecker_sum_entry(a, b, i, j))
+  }
+
+  (outer, inner) = (Form<T>.unit(a.rows), Form<T>.unit(b.rows))
+  (first, second) = (Form.kronecker(a, inner), Form.kronecker(outer, b))
+  proof if is_whole<T>() { is_kronecker_sum(a, b, outer, inner, first, second) }
+  Form.sum(first.rows, first.columns, [first, second])
+}
+
 pub fn Form.inverse(inverse: Inverse<T>) -> Form<T> {
   Form.new(inverse.size(), inverse.size(), inverse.stored(), :inverse(inverse))
 }

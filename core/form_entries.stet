@@ -87,6 +87,14 @@ pub spec fn kronecker_entry<T: Scalar>(pattern: Form<T>, tile: Form<T>, i: Int, 
     * tile.entry(place_in_run(i, tile.rows), place_in_run(j, tile.columns))
 }
 
+// An entry of A⊗I + I⊗B, where both are square.
+pub spec fn kronecker_sum_entry<T: Scalar>(a: Form<T>, b: Form<T>, i: Int, j: Int) -> Int {
+  (down, across) = (run_of(i, b.rows), run_of(j, b.rows))
+  (row, column) = (place_in_run(i, b.rows), place_in_run(j, b.rows))
+  (if row == column { a.entry(down, across) } else { 0 })
+    + (if down == across { b.entry(row, column) } else { 0 })
+}
+
 pub spec fn Form.is_kronecker(self, pattern: Form<T>, tile: Form<T>) -> Bool {
   @is_full(
     pattern.rows * tile.rows,

@@ -170,6 +170,27 @@ pub proof fn entry_is_inside<T: Scalar>(pattern: Form<T>, tile: Form<T>, i: Int,
   }
 }
 
+proof fn is_kronecker_sum<T: Scalar>(
+  a: Form<T>,
+  b: Form<T>,
+  outer: Form<T>,
+  inner: Form<T>,
+  first: Form<T>,
+  second: Form<T>,
+) {
+  require a.rows == a.columns, b.rows == b.columns
+  require outer.is_full(a.rows, a.rows, (i, j) => if i == j { 1 } else { 0 })
+  require inner.is_full(b.rows, b.rows, (i, j) => if i == j { 1 } else { 0 })
+  require first.is_kronecker(a, inner), second.is_kronecker(outer, b)
+  claim every i in 0..first.rows {
+    every j in 0..first.columns {
+      first.entry(i, j) + second.entry(i, j) == kronecker_sum_entry(a, b, i, j)
+    }
+  } by {
+    entry_is_inside(a, b, i, j)
+  }
+}
+
 pub spec fn is_like<T: Scalar>(a: Form<T>, b: Form<T>) -> Bool {
   a.is_full(b.rows, b.columns, (i, j) => b.entry(i, j))
 }
