@@ -1,7 +1,7 @@
 # Notes
 
 ## Open questions about the spec
-None.
+- **Is a repeated eigenvalue an unusable pivot?** We take it to be. An exact factor with several eigenvectors for one eigenvalue, such as a low-rank one, gives zero pivots as it's reduced. The answer is still exact and fits the same limit, but the work differs from the estimate. The alternative is to call that estimate a ceiling too.
 
 ## Rules that must always hold
 1. With exact scalars, every result equals the one that full matrices would give. A matrix is called singular only if it is.

@@ -35,6 +35,8 @@ An estimate has the number of scalar `operations`, the result's `outline`, and `
 
 An estimate is blocked exactly when its call is, and in the same words, with one exception. An estimate reads no numbers, so it doesn't see zero or tiny pivots, or digits that cancel in a float product. A call that meets those takes other steps, so it may cost more or less, be blocked after all, or get through where its estimate was blocked. For instance, a determinant is 0 as soon as one factor turns out to be singular, however large the ones after it are.
 
+With floats, the work on a sum of two Kronecker products depends on its numbers, so **there the estimate is a ceiling.** Drawn dense factors of 100 rows or more take at least a tenth of it.
+
 A call can fail with `BadShape`, `Singular`, `OutOfRange` (a determinant that doesn't fit a float) or `TooLarge`, which names the operation and its blocking step:
 
     the inverse is blocked: expanding sum(kronecker(dense 4x4, dense 5x5), diagonal 20), since no identity inverts it, needs 400 numbers, and the limit is 399
@@ -49,12 +51,34 @@ A call can fail with `BadShape`, `Singular`, `OutOfRange` (a determinant that do
 | Anything plus low rank | Ranks add | Ranks add | Woodbury's identity, if the main part is diagonal (zeros are allowed) or can itself be inverted |
 | Blocks | Block by block, cut to line up | The same | Schur complements, if some block is invertible, and then the same for what's left. The call is blocked if it tries a block that's too large to write out and has no identity |
 | Kronecker | If the first or the last factor is shared | If the factors line up, from the first on | Factor by factor |
+| Two Kronecker products, added | A multiple of the identity goes into A⊗I or I⊗B | By reducing the factors, as below |
 
-Any other sum or product is kept as a list of its terms or factors, which is still cheap to apply. A product of square factors is inverted factor by factor. What's left, such as a Kronecker product plus a diagonal, has to be written out to be inverted, and so is blocked if that's over the limit.
+Any other sum or product is kept as a list of its terms or factors, which is still cheap to apply. A product of square factors is inverted factor by factor. What's left, such as a Kronecker product of dense factors plus a diagonal, has to be written out to be inverted, and so is blocked if that's over the limit.
 
 With floats, a shortcut is tried on a probe vector, and dropped if it loses more than half of the digits, or far fewer if the matrix is small and the limit lets it be written out. An inverse is probed in the same way. `solve` then refines its answer, so prefer it to `inverse`.
 
 A product is probed if both sides hold sums of terms, which may cancel. If merging them loses about half of the digits that applying them in turn gives, they're kept as a list of factors, and the call is blocked only if that's over the limit. A chain in which digits cancel is also probed as a whole, and multiplied again from the right if it fails. A matrix that's too large for a vector is probed block by block, or factor by factor. Sums aren't probed.
+
+## Sums of two Kronecker products
+A covariance on a grid is A⊗B plus noise, and Poisson's and Sylvester's equations are A⊗I + I⊗B.
+
+```stet
+grid = Matrix.kronecker_sum(t, t)  // t is 1,000 by 1,000.
+x = grid.solve(b, 40_000_000)
+v = grid.inverse(40_000_000)       // inverse(sum(kronecker(…), kronecker(…)))
+```
+
+**A⊗B + C⊗D takes a limit of 20(m² + n²),** where A and C are m by m, and B and D are n by n. One of A and C has to be invertible, and so does one of B and D. With floats, those two have to be well-conditioned. The factors can be of any form, and a multiple of the identity counts as a term. The work grows as m³ + n³.
+
+The inverse is a matrix like any other, which holds about 7(m² + n²) numbers at most. It keeps the reduced factors, so it's quick to apply, and it keeps the sum, so inverting it costs nothing. The sum and its inverse both serve under a low-rank correction, as a block and as a factor.
+
+**Repeated measures take a limit of 2mn².** If A is a diagonal or an identity, then A⊗B plus a diagonal, or plus another such product, is solved as the block diagonal that it is.
+
+If more than one way fits the limit, writing out included, the call takes the one with the lowest estimate.
+
+- Every exact scalar that divides works. A factor whose eigenvalues repeat, as a low-rank one's do, can give zero pivots, and the work then differs from the estimate.
+- `F64` and `F32` are reduced to Schur form, and probed like any other shortcut. If that fails, or a pivot is exactly zero, the sum is written out or the call is blocked.
+- A rounding scalar of your own only gets repeated measures.
 
 ## Fixed bounds
 These are the same on every machine, and no limit raises them. When one blocks a call, `TooLarge`'s `needed` and `limit` refer to that bound.
@@ -81,6 +105,8 @@ These are milliseconds for a million rows, on four cores with AVX-512, in `F64` 
 
 A block diagonal is that fast if it has at least 32 dense blocks of one size, up to 16x16, which are then copied side by side. If they're over 4x4 and most of them repeat earlier ones, they're shared instead. Those and any other blocks are worked one at a time, as are those of a larger matrix that's being solved, which for small blocks is tens of times slower. `low_rank` keeps long vectors without copying them, if you don't use them again.
 
+A sum of two Kronecker products on a 1,000 by 1,000 grid takes 2 to 16 s to solve or invert in `F64`, and about 3 s modulo 2,147,483,647, mostly on one core. Applying its inverse takes up to 1 s. Repeated measures with 100,000 blocks of 10x10 take about half a second.
+
 To time your own machine, `stet build` bench/main.stet or bench/unusual.stet.
 
 ## What's proved, and what's only tested
@@ -92,7 +118,7 @@ To time your own machine, `stet build` bench/main.stet or bench/unusual.stet.
 
   core/form_entries.stet says what each form's entries are. Other scalars run the same code, apart from the vector code, but are only tested. These proofs don't say that a call succeeds.
 - `product` picks a grouping of the whole chain, and no grouping that fits the limit has a lower estimated cost. Planning only fails if every grouping is blocked, or if the search meets its fixed bound. The proof stops at the planner's tables of each factor's structure and of what each product of two structures costs. Filling those in is only tested, and a float chain in which digits cancel may then be multiplied in another order.
-- `stored()` is the number of entries in the parts that a matrix is made of, and those parts' shapes fit together. It doesn't count the spare lanes of packed blocks, or the rest of an array that a part is a view of.
+- `stored()` is the number of entries in the parts that a matrix is made of, and those parts' shapes fit together. It doesn't count the spare lanes of packed blocks, or the rest of an array that a part is a view of. For the inverse of a sum of Kronecker products, it's whatever core/inverse.stet adds up.
 - `to_rows` fails if the full matrix has more entries than the limit, `apply` if its vector or its answer does, and `solve` if its vector does. So does the function that the general code makes its arrays with, in any call, a determinant included. That no other code makes an array is only a convention.
 - Adding, subtracting, multiplying and finding a reciprocal are right for every modulus. So are the vector code's remainders, and its sums never overflow.
 - The vector code's loop for adding up many products gives what plain operations in order would, to the last bit. That's proved for `F64`, and modulo 2,147,483,647 and 281,474,976,710,597. Feeding it the right numbers is only tested.
@@ -105,12 +131,13 @@ To time your own machine, `stet build` bench/main.stet or bench/unusual.stet.
 - Exact inverses, solutions and determinants equal those of full matrices, as do the sums and products of fractions and modular numbers, and a matrix is called singular only if it is. Random nested matrices are compared with a textbook model.
 - The vector code gives the general code's answers to the last bit, with the same estimates and refusals (tests/fast.tests).
 - A product's cost depends only on the structures of its two sides, and the smallest result wins a tie. Chains of up to six are compared with every grouping.
-- Estimates equal the arithmetic that's then done, with a float's probes and refinement. Scalars that tally their work count it, so they run the general code.
+- Estimates equal the arithmetic that's then done, with a float's probes and refinement. Scalars that tally their work count it, so they run the general code. A float's ceiling is only compared with the code's own count of its work (core/reducing.tests).
 - Each call is blocked exactly when and as its estimate is, if no pivot is zero, and names its operation. A limit never changes an exact answer, and a call that fits its estimate's `largest` isn't refused.
 - Float solutions, inverses and determinants keep their accuracy with tiny pivots at any scale (tests/weak_pivots.tests), and with corrections that cancel. The probe is one vector, so it's a safeguard and not a guarantee.
 - Float products agree with their factors applied in turn, with terms that cancel to up to seven digits in each form, and ordinary ones are as compact as exact ones (tests/float_products.tests). Their probe is two vectors, so it's a safeguard too.
 - Any layout of invertible diagonal blocks and zeros that's drawn is solved without being written out, and the search for a pivot costs at most a few eliminations for each level of nesting (tests/pivots.tests).
 - Each form stays compact with a million rows (tests/million_rows.stet).
+- Sums of two Kronecker products, and their inverses, give what full matrices would within the limits above, also modulo 2 and 7, and with floats whose factors are weak or cancel (tests/two_products.tests, repeated_measures.tests, compact_inverses.tests and float_sums.tests). tests/large_sums.stet runs them with a million rows, and slow/large_sums.sh checks their times. None of this is proved, apart from the entries of `kronecker_sum`.
 - The search for an order is answered or refused within 600 MB and seconds, for eleven chains that each grow in another way (tests/long_chains.stet). Its count of steps and bytes is only an approximation of the real ones.
 - Nine kinds of nesting are answered at 10,000 levels, and don't run out of stack at the bound (tests/nesting.tests).
 - A block diagonal of repeated blocks takes about twice the numbers that it was given at most, and a few hundred bytes for each appearance (tests/repeated_blocks.tests).
