@@ -186,8 +186,6 @@ proof fn is_kronecker_sum<T: Scalar>(
     every j in 0..first.columns {
       first.entry(i, j) + second.entry(i, j) == kronecker_sum_entry(a, b, i, j)
     }
-  } by {
-    entry_is_inside(a, b, i, j)
   }
 }
 
