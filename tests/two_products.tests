@@ -127,3 +127,17 @@ test "if writing out fits too, the lower estimate wins" {
   compact = a.estimate_solve(m * n * m * n - 1).operations
   expect a.estimate_solve(no_limit).operations == min(written, compact)
 }
+
+fn check_room<T: Field>(m: Size, n: Size) {
+  first = Matrix.kronecker(cycle<T>(m, 3), second_difference<T>(n))
+  a = first.plus(Matrix.kronecker(second_difference<T>(m), cycle<T>(n, 3)), no_limit)
+  limit = 20 * (m * m + n * n)
+  expect a.estimate_solve(limit) succeeds and a.estimate_determinant(limit) succeeds
+  expect a.estimate_inverse(limit).largest <= 8 * (m * m + n * n) or (m * n).pow(2) <= limit
+}
+
+test "the limit is enough however lopsided the grid is" {
+  (m, n) = (each(1, 2, 3, 4, 5, 7, 30, 200), each(1, 2, 3, 4, 5, 7, 30, 200))
+  check_room<Wide>(m, n)
+  check_room<F64>(m, n)
+}
