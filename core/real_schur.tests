@@ -40,7 +40,10 @@ fn check(f: Grid<F64>) -> i128 {
   n = f.rows
   var budget = Budget.new(:solution, n * n)
   similar = schur_form(f, edit budget) else panic("the iteration gave up")
-  (grid, error) = (similar.triangle.grid, 20.0 * F64(n) * F64.epsilon())
+
+  // Each sweep rounds again, and a Jordan block takes many, so the error also grows with the work.
+  sweeps = F64(budget.operations) / F64(24 * n * n)
+  (grid, error) = (similar.triangle.grid, (20.0 * F64(n) + 4.0 * sweeps) * F64.epsilon())
   expect largest_gap(product(product(similar.basis, grid), similar.basis_inverse), f)
     <= error * f.largest()
   expect largest_gap(
