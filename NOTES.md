@@ -1,17 +1,20 @@
 # Notes
 
 ## Open questions about the spec
-- **Is a repeated eigenvalue an unusable pivot?** We take it to be. An exact factor with several eigenvectors for one eigenvalue, such as a low-rank one, gives zero pivots as it's reduced. The answer is still exact and fits the same limit, but the work differs from the estimate. The alternative is to call that estimate a ceiling too.
+- **May a changed matrix remember what it replaced?** A change inside a block mustn't make the matrix grow, but it can make the only pivot singular, and the matrix still has to be solved wherever the original with a correction is. So we take it that it may. A block matrix or a sum remembers the entries that its last 16 changes in place replaced, and neither `stored()` nor the limit counts them. The alternative is to count them, which is one number of growth for each.
 
 ## Rules that must always hold
 1. With exact scalars, every result equals the one that full matrices would give. A matrix is called singular only if it is.
 2. Nothing is expanded beyond my size limit, and a call that's refused tells me which operation blocked it.
 3. A chain that's answered is grouped in the order with the lowest estimated cost, but accuracy outranks that. A float chain in which digits cancel is probed whole, and multiplied again from the right if it fails or if the factors that had to be kept apart don't fit. `grouping` and the estimate still give the cheapest order.
 4. My matrices stay compact: a diagonal plus a small correction, a block matrix or a Kronecker product with a million rows is added, multiplied, inverted and solved without being written out.
-5. The cost that I'm told beforehand is the work that's then done, unless a pivot turns out to be unusable or digits cancel in a float product. For a float sum of two Kronecker products it's a ceiling, and on drawn dense factors of 100 rows or more the work is at least a tenth of it.
+5. The cost that I'm told beforehand is the work that's then done, unless a pivot turns out to be unusable or digits cancel in a float product. A repeated eigenvalue counts as an unusable pivot. For a float sum of two Kronecker products it's a ceiling, and on drawn dense factors of 100 rows or more the work is at least a tenth of it.
 6. With floats, a shortcut or a product doesn't give me a wrong answer to a well-conditioned problem. A product keeps about half of the digits wherever applying its factors in turn does.
 7. No chain or depth of nesting ends my program. I get an answer, or I'm told what blocked it.
 8. A⊗B + C⊗D is solved and inverted, and its determinant found, within a limit of 20(m² + n²), if one of the m by m A and C is invertible, and so is one of the n by n B and D. With floats those two have to be well-conditioned. If A is a diagonal or an identity, 2mn² is also enough for A⊗B plus a diagonal or another such product. Rules 1, 2 and 6 hold for these sums.
+9. With exact scalars, the entry that I read is the full matrix's. A limit that lets me apply the matrix is enough, and diagonal, dense, low-rank, block and Kronecker forms, and sums of them, are read without making a vector.
+10. With exact scalars, a changed matrix differs from the original in that entry alone, and has my value there. The original stays as it was.
+11. A changed matrix grows by no more numbers than its rows plus its columns. A dense matrix, or a diagonal one that's changed on its diagonal, doesn't grow at all, even as a block. It can be solved wherever the original with a rank-1 correction can be, if the limit has room for the part that was changed.
 
 ## Other rules that a user would notice
 - The size limit counts the numbers in each matrix or working array that a call makes, the result included. The partial sums of one long product count as one array. It isn't a limit on the arrays' total, nor on the digits of an exact number.
@@ -36,4 +39,8 @@
 - A float product whose factors keep hardly any digits in turn, such as one that's zero but for rounding, stays merged.
 - Near the ends of a float's range, a shortcut can overflow on the way to a finite answer, and then gives an infinity or a NaN.
 - For floats, an estimate counts the probes and the refinement, but not comparisons or the rescaling that keeps a determinant in range.
+- The entry that's read counts as one number, so a limit of 0 blocks every reading.
+- A dense or diagonal part is changed in place in a term of a sum too. An identity that's changed on its diagonal becomes a diagonal, unless it's part of a larger matrix. Any other change adds a rank-1 correction to the whole matrix, even if the value is the one that was there.
+- A float that's changed by a correction, or in a sum, is kept as a difference. So it keeps fewer digits if it's far smaller than the old entry or the other terms. A correction from or to an infinity or a NaN spreads NaNs along its row.
+- If solving a matrix that was changed in place is blocked, it's tried as the matrix before its last change plus a correction, and so on back through the changes that it remembers. Transposing it, or building it into a larger one, keeps those, but only the outermost changed matrix's are used. A computed result may lose them.
 - A matrix has at most 2^56 rows and columns, which is the largest Size.
