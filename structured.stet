@@ -16,6 +16,7 @@ import ./core/layout
 import ./core/problems
 import ./core/product_probes { is_exact }
 import ./core/products { is_run, kept_accurate, multiply, multiply_carefully }
+import ./core/reading { read_entry }
 import ./core/solving
 import ./core/sums
 import ./scalar { Field, Scalar }
@@ -318,6 +319,12 @@ pub fn Matrix.to_rows(self, limit: Size) -> List<List<T>> fails TooLarge {
   List.filled_by(grid.rows, row => grid.row(row))
 }
 
+// Returns one entry. Rows and columns count from 0.
+pub fn Matrix.at(self, row: Int, column: Int, limit: Size) -> T fails BadShape | TooLarge {
+  var budget = Budget.new(:reading, limit)
+  @read(row, column, edit budget).at(0, 0)
+}
+
 // Each estimate does none of the arithmetic, and is blocked just as its call would be. But it takes
 // every pivot to be usable, so a call that meets a zero or tiny one may go another way.
 
@@ -380,6 +387,11 @@ pub fn Matrix.estimate_to_rows(self, limit: Size) -> Estimate fails TooLarge {
   estimate(:expansion, limit, (edit budget) => Form.dense(@expanded(edit budget)))
 }
 
+pub fn Matrix.estimate_at(self, row: Int, column: Int, limit: Size) -> Estimate
+    fails BadShape | TooLarge {
+  estimate(:reading, limit, (edit budget) => Form.dense(@read(row, column, edit budget)))
+}
+
 fn estimate<T: Scalar, E>(
   operation: Operation,
   limit: Size,
@@ -424,6 +436,12 @@ fn Matrix.expanded(self, edit budget: Budget) -> Grid<T> {
   grid
 }
 
+fn Matrix.read(self, row: Int, column: Int, edit budget: Budget) -> Grid<T> {
+  @check_has(row, column)
+  budget.reserve(1, () => "keeping an entry")
+  read_entry(@form, row, column, edit budget)
+}
+
 fn Matrix.square(self) -> Form<T> {
   if @rows() != @columns() {
     fail BadShape { reason: "a {@form.shape()} matrix isn't square" }
@@ -441,6 +459,12 @@ fn Matrix.check_meets(self, other: Matrix<T>) {
 fn Matrix.check_same_shape(self, other: Matrix<T>) {
   if @rows() != other.rows() or @columns() != other.columns() {
     fail BadShape { reason: "can't combine {@form.shape()} and {other.form.shape()} matrices" }
+  }
+}
+
+fn Matrix.check_has(self, row: Int, column: Int) {
+  if not (0 <= row < @rows() and 0 <= column < @columns()) {
+    fail BadShape { reason: "a {@form.shape()} matrix has no entry ({row}, {column})" }
   }
 }
 

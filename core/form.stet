@@ -31,6 +31,16 @@ pub fn Blocks.swapped(self, rows: Bool, columns: Bool) -> Blocks<T> {
   if columns { Blocks { a: m.b, b: m.a, c: m.d, d: m.c } } else { m }
 }
 
+// Returns the block that an entry is in, and the entry's row and column there.
+pub fn Blocks.locate(self, row: Size, column: Size) -> (Form<T>, Size, Size) {
+  match (row < @a.rows, column < @a.columns) {
+    (true, true) => (@a, row, column)
+    (true, false) => (@b, row, column - @a.columns)
+    (false, true) => (@c, row - @a.rows, column)
+    (false, false) => (@d, row - @a.rows, column - @a.columns)
+  }
+}
+
 // Some of a batch's blocks are known by the first of them, and the form's size.
 type Node<T: Scalar> =
   | zero

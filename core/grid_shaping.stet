@@ -44,6 +44,14 @@ pub fn Grid.beside(self, other: Grid<T>, edit budget: Budget) -> Grid<T> fails T
   })
 }
 
+// Returns a column that has this grid's one number in that row, and zeros in the others.
+pub fn Grid.among_zeros(self, rows: Size, row: Size, edit budget: Budget) -> Grid<T>
+    fails TooLarge {
+  Grid.tabulate(rows, 1, "filling", 0, edit budget, (i, _) => {
+    if i == row { @at(0, 0) } else { T.from_int(0) }
+  })
+}
+
 // Joins two grids without copying them, if their rows suit that.
 fn Grid.shared_above(self, other: Grid<T>, budget: Budget) -> Grid<T>? {
   if budget.is_dry_run or not should_share_rows<T>(@rows + other.rows, @columns) { return none }

@@ -11,6 +11,7 @@ pub type Operation =
   | inverse
   | solution
   | determinant
+  | reading
 
 // A step of the operation would have held more numbers than the caller's limit allows. But if the
 // step is one of those below, it met a fixed bound, which `needed` and `limit` then refer to.

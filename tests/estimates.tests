@@ -3,8 +3,8 @@ import ../scalar { Scalar }
 import ../structured { BadShape, Estimate, Matrix, OutOfRange, Singular, TooLarge }
 import ./counted { Counted, Counter, Tally }
 import ./samples {
-  any_size, large_dense, large_diagonal, no_limit, numbers, repeatedly, sample, two_products,
-  with_good_pivots,
+  any_place, any_size, large_dense, large_diagonal, no_limit, numbers, repeatedly, sample,
+  two_products, with_good_pivots,
 }
 
 with Tally = Counter.new()
@@ -43,6 +43,10 @@ test "estimates are the work that's then done" (seed: u64) {
     check(limit => a.estimate_times(c, limit), limit => "{a.times(c, limit)}")
     check(limit => a.estimate_apply(limit), limit => shape(a.apply(x, limit).size, 1))
     check(limit => a.estimate_to_rows(limit), limit => shape(a.to_rows(limit).size, k))
+    if m == 0 or k == 0 { return }
+
+    (i, j) = any_place(a, edit rng)
+    check(limit => a.estimate_at(i, j, limit), limit => shape([a.at(i, j, limit)].size, 1))
   })
 }
 

@@ -4,8 +4,8 @@
 import random
 import ../modular { Modular }
 import ../structured { Matrix }
-import ./samples { no_limit }
-import ./transcripts { Recorded, Source, Wrapped, combining, solving }
+import ./samples { any_place, no_limit }
+import ./transcripts { Recorded, Source, Wrapped, at_an_entry, combining, solving }
 
 type Family = oblong | square | updated | kronecker | blocks
 
@@ -95,7 +95,9 @@ fn transcript<T: Recorded>(family: Family, seed: u64) -> List<Text> {
 
   // None of these lets a long sum be written out, which would take minutes.
   limit = source.one_of([500_000, 500_000, 6 * stored, stored, source.rng.below(2 * stored)])
-  combining(a, b, limit) + solving(a, source.numbers<T>(a.columns()), limit)
+  whole = combining(a, b, limit) + solving(a, source.numbers<T>(a.columns()), limit)
+  (row, column) = any_place(a, edit source.rng)
+  whole + at_an_entry(a, row, column, limit)
 }
 
 fn compare<T: Recorded>(family: Family, seed: u64) {

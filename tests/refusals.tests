@@ -4,8 +4,8 @@ import random { Rng }
 import ../rational { Rational }
 import ../structured { BadShape, Estimate, Matrix, Operation, OutOfRange, Singular, TooLarge }
 import ./samples {
-  Tiny, Wide, any_size, dense, diagonal, numbers, repeatedly, sample, two_products,
-  with_good_pivots,
+  Tiny, Wide, any_place, any_size, any_with_entries, dense, diagonal, no_limit, numbers, repeatedly,
+  sample, two_products, with_good_pivots,
 }
 
 fn refusal<R>(call: fn() -> R fails BadShape | OutOfRange | Singular | TooLarge) -> TooLarge? {
@@ -53,6 +53,17 @@ test "a call that doesn't divide is refused exactly when and as its estimate is"
     limit => Matrix.estimate_product(chain, limit),
     limit => Matrix.product(chain, limit).stored(),
   )
+}
+
+fn climb_at_an_entry(a: Matrix<Wide>, edit rng: Rng) {
+  (i, j) = any_place(a, edit rng)
+  climb(:reading, limit => a.estimate_at(i, j, limit), limit => [a.at(i, j, limit)].size)
+}
+
+test "so is a call on one entry" (seed: u64) {
+  var rng = random.new(seed)
+  climb_at_an_entry(any_with_entries<Wide>(edit rng).matrix, edit rng)
+  climb_at_an_entry(two_products<Wide>(edit rng).inverse(no_limit), edit rng)
 }
 
 fn climb_dividing(a: Matrix<Wide>, edit rng: Rng) {

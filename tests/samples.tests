@@ -58,6 +58,19 @@ pub fn any_size(edit rng: Rng) -> Size {
   sizes[rng.below(sizes.size)]
 }
 
+// A row and a column. They're often on the diagonal, where more forms have a number.
+pub fn any_place<T: Scalar>(a: Matrix<T>, edit rng: Rng) -> (Int, Int) {
+  row = rng.below(a.rows())
+  (row, if row < a.columns() and rng.below(2) == 0 { row } else { rng.below(a.columns()) })
+}
+
+// A result of nested operations that isn't empty, and is usually square.
+pub fn any_with_entries<T: Scalar>(edit rng: Rng) -> Sample<T> {
+  rows = max(any_size(edit rng), 1)
+  columns = if rng.below(3) == 0 { max(any_size(edit rng), 1) } else { rows }
+  sample<T>(rows, columns, rng.below(4), edit rng)
+}
+
 fn any_full<T: Scalar>(rows: Size, columns: Size, edit rng: Rng) -> Full<T> {
   Full { rows, columns, cells: List.filled_by(rows, _ => numbers<T>(columns, edit rng)) }
 }

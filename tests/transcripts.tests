@@ -125,6 +125,13 @@ pub fn combining<T: Recorded>(a: Matrix<T>, b: Matrix<T>, limit: Size) -> List<T
   ]
 }
 
+pub fn at_an_entry<T: Recorded>(a: Matrix<T>, row: Int, column: Int, limit: Size) -> List<Text> {
+  [
+    outcome(() => "reading {a.estimate_at(row, column, limit)}"),
+    outcome(() => digest([a.at(row, column, limit)])),
+  ]
+}
+
 pub fn solving<T: Recorded>(a: Matrix<T>, x: [T], limit: Size) -> List<Text> {
   [
     outcome(() => "image {a.estimate_apply(limit)}"),
