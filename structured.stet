@@ -9,6 +9,7 @@ pub module
 import ./core/apply { apply, expand }
 import ./core/budget { Budget, area, deepest_nesting }
 import ./core/chain { cheapest_grouping, multiply_grouped }
+import ./core/changing { change }
 import ./core/determinant as determinants
 import ./core/form { Form, kronecker_entry, kronecker_sum_entry }
 import ./core/grid { Grid, dot, integer_at, is_whole, is_worked }
@@ -325,6 +326,14 @@ pub fn Matrix.at(self, row: Int, column: Int, limit: Size) -> T fails BadShape |
   @read(row, column, edit budget).at(0, 0)
 }
 
+// Returns the matrix that has this value at that entry, and is otherwise the same.
+pub fn Matrix.with_entry(self, row: Int, column: Int, value: T, limit: Size) -> Matrix<T>
+    fails BadShape | TooLarge {
+  @check_has(row, column)
+  var budget = Budget.new(:change, limit)
+  Matrix { form: change(@form, row, column, Grid.column([value]), edit budget) }
+}
+
 // Each estimate does none of the arithmetic, and is blocked just as its call would be. But it takes
 // every pivot to be usable, so a call that meets a zero or tiny one may go another way.
 
@@ -390,6 +399,16 @@ pub fn Matrix.estimate_to_rows(self, limit: Size) -> Estimate fails TooLarge {
 pub fn Matrix.estimate_at(self, row: Int, column: Int, limit: Size) -> Estimate
     fails BadShape | TooLarge {
   estimate(:reading, limit, (edit budget) => Form.dense(@read(row, column, edit budget)))
+}
+
+pub fn Matrix.estimate_with_entry(self, row: Int, column: Int, limit: Size) -> Estimate
+    fails BadShape | TooLarge {
+  @check_has(row, column)
+  estimate(
+    :change,
+    limit,
+    (edit budget) => change(@form, row, column, Grid<T>.blank(1, 1), edit budget),
+  )
 }
 
 fn estimate<T: Scalar, E>(

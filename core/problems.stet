@@ -12,6 +12,7 @@ pub type Operation =
   | solution
   | determinant
   | reading
+  | change
 
 // A step of the operation would have held more numbers than the caller's limit allows. But if the
 // step is one of those below, it met a fixed bound, which `needed` and `limit` then refer to.

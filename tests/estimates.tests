@@ -47,6 +47,7 @@ test "estimates are the work that's then done" (seed: u64) {
 
     (i, j) = any_place(a, edit rng)
     check(limit => a.estimate_at(i, j, limit), limit => shape([a.at(i, j, limit)].size, 1))
+    check(limit => a.estimate_with_entry(i, j, limit), limit => "{a.with_entry(i, j, x[0], limit)}")
   })
 }
 

@@ -17,6 +17,10 @@ pub fn Full.identity(size: Size) -> Full<T> { Full.diagonal(List.filled(size, T.
 
 pub fn Full.transposed(self) -> Full<T> { Full.by(@columns, @rows, (i, j) => @cells[j][i]) }
 
+pub fn Full.with_entry(self, row: Int, column: Int, value: T) -> Full<T> {
+  Full.by(@rows, @columns, (i, j) => if i == row and j == column { value } else { @cells[i][j] })
+}
+
 pub fn Full.times(self, other: Full<T>) -> Full<T> {
   Full.by(@rows, other.columns, (i, j) => {
     var total = T.from_int(0)

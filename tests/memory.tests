@@ -67,6 +67,7 @@ fn make_every_call<T: Field>(family: Family) {
   expect a.times(flipped, limit).rows() == size
   expect Matrix.product([a, flipped, a], limit).rows() == size
   expect a.times(Matrix.dense([x]).transposed(), limit).to_rows(limit).size == size
+  expect a.with_entry(1, 2, x[1], limit).at(1, 2, limit) == x[1]
   if a.columns() != size { return }
 
   expect a.solve(x, limit).size == size and a.inverse(limit).rows() == size

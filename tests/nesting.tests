@@ -86,6 +86,7 @@ fn refusals(a: Matrix<Wide>, b: Matrix<Wide>) -> List<Bool> {
     is_too_deep(() => a.estimate_apply(no_limit)),
     is_too_deep(() => a.estimate_to_rows(no_limit)),
     is_too_deep(() => a.estimate_at(a.rows() / 2, a.columns() / 2, no_limit)),
+    is_too_deep(() => a.estimate_with_entry(a.rows() / 2, a.columns() / 2, no_limit)),
   ].list()
 
   if a.rows() != a.columns() { return all }

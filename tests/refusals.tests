@@ -58,6 +58,11 @@ test "a call that doesn't divide is refused exactly when and as its estimate is"
 fn climb_at_an_entry(a: Matrix<Wide>, edit rng: Rng) {
   (i, j) = any_place(a, edit rng)
   climb(:reading, limit => a.estimate_at(i, j, limit), limit => [a.at(i, j, limit)].size)
+  climb(
+    :change,
+    limit => a.estimate_with_entry(i, j, limit),
+    limit => a.with_entry(i, j, Wide.new(3), limit).stored(),
+  )
 }
 
 test "so is a call on one entry" (seed: u64) {

@@ -44,6 +44,13 @@ pub fn Sample.transposed(self) -> Sample<T> {
   Sample { matrix: @matrix.transposed(), full: @full.transposed() }
 }
 
+pub fn Sample.with_entry(self, row: Int, column: Int, value: T) -> Sample<T> {
+  Sample {
+    matrix: @matrix.with_entry(row, column, value, no_limit),
+    full: @full.with_entry(row, column, value),
+  }
+}
+
 pub fn Sample.kronecker(self, tile: Sample<T>) -> Sample<T> {
   Sample { matrix: Matrix.kronecker(@matrix, tile.matrix), full: @full.kronecker(tile.full) }
 }

@@ -129,6 +129,8 @@ pub fn at_an_entry<T: Recorded>(a: Matrix<T>, row: Int, column: Int, limit: Size
   [
     outcome(() => "reading {a.estimate_at(row, column, limit)}"),
     outcome(() => digest([a.at(row, column, limit)])),
+    outcome(() => "change {a.estimate_with_entry(row, column, limit)}"),
+    outcome(() => described(a.with_entry(row, column, T.from_int(5), limit))),
   ]
 }
 
