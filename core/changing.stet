@@ -1,12 +1,12 @@
-// Changing one entry of a form. The new value is a grid of one number, which a dry run leaves
-// blank.
+// Changing one entry of a form. The value is a grid of one number, so a dry run can leave it blank.
 
 import ../scalar { Scalar }
+import ./apply { settle }
 import ./budget { Budget }
 import ./form { Form }
 import ./grid { Grid }
 import ./problems { TooLarge }
-import ./reading { read_entry }
+import ./reading { read_entry, read_terms }
 import ./sums { add }
 
 pub fn change<T: Scalar>(
@@ -17,6 +17,14 @@ pub fn change<T: Scalar>(
   edit budget: Budget,
 ) -> Form<T> fails TooLarge {
   require row < form.rows, column < form.columns, value.rows == 1, value.columns == 1
+
+  if form.kind() is :identity(scale) and row == column {
+    return change(Form.diagonal(scale.repeated(form.rows)), row, column, value, edit budget)
+  }
+
+  if has_own_number(form, row, column) {
+    return settle(overwrite(form, row, column, value, edit budget), edit budget)
+  }
 
   // The correction goes around the whole form. Inside a block, it could spoil a pivot.
   difference = value.minus(read_entry(form, row, column, edit budget), edit budget)
@@ -34,4 +42,56 @@ fn correction<T: Scalar>(
   tall = number.among_zeros(form.rows, row, edit budget)
   unit = Grid.column([T.from_int(1)]).among_zeros(form.columns, column, edit budget)
   Form.low_rank(tall, unit.turned())
+}
+
+// Whether the form holds a number that goes into that entry as it is, and into no other.
+fn has_own_number<T: Scalar>(form: Form<T>, row: Size, column: Size) -> Bool {
+  match form.kind() {
+    :dense(_) => true
+    :diagonal(_) => row == column
+    :blocks(m) => {
+      (block, i, j) = m.locate(row, column)
+      has_own_number(block, i, j)
+    }
+    :sum => form.terms().any(term => has_own_number(term, row, column))
+    :zero | :identity(_) | :low_rank(_, _) | :kronecker(_, _) | :inverse(_) | :product => false
+  }
+}
+
+// Changes the entry's own number in a copy of the part that holds it, and shares the other parts.
+fn overwrite<T: Scalar>(
+  form: Form<T>,
+  row: Size,
+  column: Size,
+  value: Grid<T>,
+  edit budget: Budget,
+) -> Form<T> fails TooLarge {
+  match form.kind() {
+    :dense(grid) => Form.dense(grid.with_entry(row, column, value, edit budget))
+    :diagonal(entries) if row == column =>
+      Form.diagonal(entries.with_entry(row, 0, value, edit budget))
+    :blocks(m) => {
+      (block, i, j) = m.locate(row, column)
+      n = m.with_block(row, column, overwrite(block, i, j, value, edit budget))
+      Form.blocks(n.a, n.b, n.c, n.d)
+    }
+    :sum => overwrite_a_term(form, row, column, value, edit budget)
+    else => panic("the entry has its own number")
+  }
+}
+
+fn overwrite_a_term<T: Scalar>(
+  form: Form<T>,
+  row: Size,
+  column: Size,
+  value: Grid<T>,
+  edit budget: Budget,
+) -> Form<T> fails TooLarge {
+  var terms = form.terms()
+  at = terms.find_where(term => has_own_number(term, row, column))
+    else panic("the entry has its own number")
+  term = terms.remove(at)
+  share = value.minus(read_terms(terms, row, column, edit budget), edit budget)
+  terms.insert(at, overwrite(term, row, column, share, edit budget))
+  Form.sum(form.rows, form.columns, terms)
 }

@@ -41,6 +41,16 @@ pub fn Blocks.locate(self, row: Size, column: Size) -> (Form<T>, Size, Size) {
   }
 }
 
+// Replaces the block that an entry is in.
+pub fn Blocks.with_block(self, row: Size, column: Size, take block: Form<T>) -> Blocks<T> {
+  match (row < @a.rows, column < @a.columns) {
+    (true, true) => Blocks { ..self, a: block }
+    (true, false) => Blocks { ..self, b: block }
+    (false, true) => Blocks { ..self, c: block }
+    (false, false) => Blocks { ..self, d: block }
+  }
+}
+
 // Some of a batch's blocks are known by the first of them, and the form's size.
 type Node<T: Scalar> =
   | zero

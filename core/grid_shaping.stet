@@ -52,6 +52,19 @@ pub fn Grid.among_zeros(self, rows: Size, row: Size, edit budget: Budget) -> Gri
   })
 }
 
+// Returns a copy that has the one number of `value` at that entry.
+pub fn Grid.with_entry(
+  self,
+  row: Size,
+  column: Size,
+  value: Grid<T>,
+  edit budget: Budget,
+) -> Grid<T> fails TooLarge {
+  Grid.tabulate(@rows, @columns, "copying", 0, edit budget, (i, j) => {
+    if i == row and j == column { value.at(0, 0) } else { @at(i, j) }
+  })
+}
+
 // Joins two grids without copying them, if their rows suit that.
 fn Grid.shared_above(self, other: Grid<T>, budget: Budget) -> Grid<T>? {
   if budget.is_dry_run or not should_share_rows<T>(@rows + other.rows, @columns) { return none }

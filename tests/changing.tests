@@ -5,9 +5,10 @@ import random { Rng }
 import ../rational { Rational }
 import ../scalar { Scalar }
 import ../structured { BadShape, Matrix }
+import ./full { Full }
 import ./samples {
-  Sample, Tiny, Wide, any_place, any_with_entries, no_limit, numbers, repeatedly, sample,
-  two_products,
+  Sample, Tiny, Wide, any_place, any_with_entries, dense, diagonal, no_limit, numbers, repeatedly,
+  sample, two_products,
 }
 
 fn dense_of<T: Scalar>(rows: [List<Int>]) -> Matrix<T> {
@@ -34,6 +35,64 @@ test "a change makes that one difference, and adds no more than rows plus column
   check_changes<Tiny>(edit rng)
   check_changes<Wide>(edit rng)
   check_changes<Integer>(edit rng)
+}
+
+// Blocks of blocks, in which every part is dense.
+fn plain_blocks(rows: Size, columns: Size, depth: Int, edit rng: Rng) -> Sample<Wide> {
+  if depth == 0 or min(rows, columns) < 2 { return dense<Wide>(rows, columns, edit rng) }
+
+  (top, left) = (1 + rng.below(rows - 1), 1 + rng.below(columns - 1))
+  parts = [top, rows - top].map(height => [left, columns - left].map(width => {
+    plain_blocks(height, width, depth - 1, edit rng)
+  }))
+
+  whole = Sample {
+    matrix: Matrix.blocks(parts.map(row => row.map(part => part.matrix))),
+    full: Full.blocks(parts.map(row => row.map(part => part.full))),
+  }
+
+  if rows == columns and rng.below(2) == 0 { whole.transposed() } else { whole }
+}
+
+test "a dense matrix keeps its structure and its size, even as a block" (seed: u64) {
+  var rng = random.new(seed)
+  var a = plain_blocks(8, 7 + rng.below(3), rng.below(4), edit rng)
+  given = a.matrix
+  for _ in 0..5 { a = changed_somewhere(a, edit rng) }
+  expect a.agrees() and a.matrix.stored() == given.stored() and "{a.matrix}" == "{given}"
+}
+
+test "so does a diagonal that's changed on its own diagonal, wherever that is" {
+  var rng = random.new(1)
+  d = diagonal<Wide>(20, edit rng).matrix
+  tiled = Matrix.kronecker(dense<Wide>(4, 2, edit rng).matrix, dense<Wide>(5, 5, edit rng).matrix)
+  for (a, row, column) in [(d, 7, 7), (Matrix.blocks([[tiled, d]]), 7, 17)] {
+    changed = a.with_entry(row, column, Wide.new(1000), no_limit)
+    expect changed.stored() == a.stored() and "{changed}" == "{a}"
+    expect changed.at(row, column, 1) == Wide.new(1000)
+  }
+}
+
+test "a block still doesn't grow once a change elsewhere has added a correction" {
+  pair = dense_of<Rational>([[2, 1], [1, 1]])
+  a = Matrix.block_diagonal(List.filled(10, pair)).with_entry(0, 19, Rational(3), 100)
+  expect a.stored() == 40 + 20 + 20
+
+  changed = a.with_entry(2, 3, Rational(1, 2), 100)
+  expect changed.stored() == a.stored() and changed.at(2, 3, 1) == Rational(1, 2)
+}
+
+test "an identity that's changed on its diagonal becomes a diagonal" {
+  a = Matrix<F64>.identity(100).scaled(3.0, 1).with_entry(7, 7, 1e-30, 100)
+  expect "{a}" == "diagonal 100" and a.at(7, 7, 1) == 1e-30 and a.at(8, 8, 1) == 3.0
+}
+
+test "a float that's changed in place is exact, whatever was there" {
+  wrong = each(1e300, F64.infinity(), 0.0 / 0.0)
+  block = Matrix<F64>.dense([[wrong, 1.0], [2.0, 3.0]])
+  a = Matrix.block_diagonal([block, Matrix.diagonal([wrong].list())])
+  expect a.with_entry(0, 0, 0.1, 9).with_entry(2, 2, 0.3, 9).to_rows(9)
+    == [[0.1, 1.0, 0.0], [2.0, 3.0, 0.0], [0.0, 0.0, 0.3]]
 }
 
 test "a changed matrix serves in every other call" (seed: u64) {

@@ -106,6 +106,16 @@ test "every call is answered at 10,000 levels of any nesting, and survives any m
   expect not refusals(a, a).has(true) or levels > 10_000
 }
 
+test "an entry at the bottom of the deepest blocks is changed in place" {
+  set_time_limit(120s)
+  (nesting, rows) = (each(Nesting.left, :right, :flipped, :crosswise, :row), 30_000)
+  a = deepest(nesting, 11_000, Matrix.diagonal(List.filled(rows, Wide.new(2))))
+  row = if nesting is :right { a.rows() - 1 } else { rows - 1 }
+  column = if nesting is :right | :crosswise { a.columns() - 1 } else { rows - 1 }
+  changed = a.with_entry(row, column, Wide.new(5), limit)
+  expect changed.stored() == a.stored() and changed.at(row, column, 1) == Wide.new(5)
+}
+
 test "a sum of two Kronecker products survives a deep factor, and being deep itself" {
   set_time_limit(120s)
   (nesting, levels) = (each(Nesting.left, :flipped, :tiled, :wrapped), each(10_000, 40_000))
