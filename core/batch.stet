@@ -96,6 +96,19 @@ pub fn Batch.columns_scaled(self, factors: Grid<T>, edit budget: Budget) -> Batc
   )
 }
 
+// The entry has to be in a block, and `value` holds one number.
+pub fn Batch.with_entry(
+  self,
+  row: Size,
+  column: Size,
+  value: Grid<T>,
+  edit budget: Budget,
+) -> Batch<T>? {
+  @build_like(0, edit budget, limit => {
+    @groups().with_entry(row, column, T.as_machine_twins(value.row(0))[0], limit)
+  })
+}
+
 pub fn Batch.apply(self, x: Grid<T>, edit budget: Budget) -> Grid<T>? {
   if max(x.size(), group_room(@size)) > budget.limit { return none }
 

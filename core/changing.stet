@@ -66,6 +66,12 @@ fn overwrite<T: Scalar>(
   value: Grid<T>,
   edit budget: Budget,
 ) -> Form<T> fails TooLarge {
+  // Copying the whole batch keeps it packed, and so keeps later calls on it fast.
+  if form.as_batch() is some(batch)
+      and batch.with_entry(row, column, value, edit budget) is some(changed) {
+    return Form.batch(changed)
+  }
+
   match form.kind() {
     :dense(grid) => Form.dense(grid.with_entry(row, column, value, edit budget))
     :diagonal(entries) if row == column =>

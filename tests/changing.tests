@@ -82,6 +82,19 @@ test "a block still doesn't grow once a change elsewhere has added a correction"
   expect changed.stored() == a.stored() and changed.at(2, 3, 1) == Rational(1, 2)
 }
 
+test "every entry of packed blocks is changed, whichever way round they are" {
+  var rng = random.new(1)
+  parts = List.filled_by(35, _ => dense<Wide>(3, 3, edit rng))
+  given = Matrix.block_diagonal(parts.map(part => part.matrix))
+  a = each(given, given.transposed())
+  (block, i, j) = (each(0, 31, 34), each(0..3), each(0..3))
+  changed = a.with_entry(3 * block + i, 3 * block + j, Wide.new(1000), no_limit)
+
+  var expected = a.to_rows(no_limit)
+  expected[3 * block + i][3 * block + j] = Wide.new(1000)
+  expect changed.to_rows(no_limit) == expected and changed.stored() == a.stored()
+}
+
 test "an identity that's changed on its diagonal becomes a diagonal" {
   a = Matrix<F64>.identity(100).scaled(3.0, 1).with_entry(7, 7, 1e-30, 100)
   expect "{a}" == "diagonal 100" and a.at(7, 7, 1) == 1e-30 and a.at(8, 8, 1) == 3.0

@@ -5,7 +5,7 @@ import random
 import ../modular { Modular }
 import ../structured { Matrix, TooLarge }
 import ./samples { no_limit }
-import ./transcripts { Recorded, Source, combining, solving }
+import ./transcripts { Recorded, Source, at_an_entry, combining, solving }
 
 fn source() -> Source { Source { rng: random.new(1), rarity: 1 << 40 } }
 
@@ -76,7 +76,9 @@ fn check_blocks<T: Recorded>(size: Size, count: Size) {
   var drawn = source()
   a = Matrix.block_diagonal(List.filled_by(count, _ => drawn.dense<T>(size, size)))
   group = 32 * size * size
-  check_square(a, [group, 2 * group, count.ceil_div(32) * group, count * (size + 1)])
+  packed = count.ceil_div(32) * group
+  check_square(a, [group, 2 * group, packed, count * (size + 1)])
+  check([packed], limit => at_an_entry(a.transposed(), a.rows() - 1, a.rows() - size, limit))
 }
 
 test "a batch of blocks keeps its groups and their spare lanes within the limit" {

@@ -109,6 +109,19 @@ pub fn Groups.plus(self, other: Groups<M>, limit: Size) -> List<M> {
   })
 }
 
+// Returns a copy that has `value` at one entry of the block diagonal, which has to be in a block.
+pub fn Groups.with_entry(self, row: Size, column: Size, value: M, limit: Size) -> List<M> {
+  require row / @size == column / @size
+
+  var entries = by_groups<M>(@count, group_room(@size), limit, (group, edit cells) => {
+    @copy_to(group, edit cells)
+  })
+
+  (block, cell) = (row / @size, row % @size * @size + column % @size)
+  entries[block / lanes * group_room(@size) + cell * lanes + block % lanes] = value
+  entries
+}
+
 // Multiplies each column by the matching entry of the one row of `factors`.
 pub fn Groups.columns_scaled(self, factors: View<M>, limit: Size) -> List<M> {
   by_groups(@count, group_room(@size), limit, (group, edit cells) => {
