@@ -16,9 +16,10 @@ const max_copied_levels = 1_000_000
 // How far a recursion has gone down, and what it has on the way.
 pub type Descent {
   levels: Size = 0,
-  copied: Int = 0,          // The levels that it copied to line forms up.
-  finished: Int = 0,        // The parts of the products that wait to be put together.
-  is_probed: Bool = false,  // Whether a level above will probe this one's work.
+  copied: Int = 0,           // The levels that it copied to line forms up.
+  finished: Int = 0,         // The parts of the products that wait to be put together.
+  is_probed: Bool = false,   // Whether a level above will probe this one's work.
+  is_retried: Bool = false,  // Whether a level above will try again if this one is blocked.
 }
 
 // How to solve a sum of two Kronecker products, where more than one way fits the limit.
@@ -149,6 +150,18 @@ pub fn Budget.probe_here(edit self) -> Descent {
   here = @descent
   @descent.is_probed = true
   here
+}
+
+// Whether this level may try again if it's blocked. If every level did, each could double the work.
+// A dry run takes every pivot to be usable, so it has nothing to gain.
+pub fn Budget.may_retry(self) -> Bool { not @is_dry_run and not @descent.is_retried }
+
+// Keeps the levels below from trying again. Returns what to give `ascend` at the end, and what to
+// give it before each try.
+pub fn Budget.retry_here(edit self) -> (Descent, Descent) {
+  above = @descent
+  @descent.is_retried = true
+  (above, @descent)
 }
 
 pub fn Budget.prefer(edit self, way: Way) { @way = way }

@@ -3,11 +3,14 @@
 import ../scalar { Scalar }
 import ./apply { settle }
 import ./budget { Budget }
-import ./form { Form }
+import ./form { Form, Replaced, Update }
 import ./grid { Grid }
 import ./problems { TooLarge }
 import ./reading { read_entry, read_terms }
 import ./sums { add }
+
+// A form only remembers this many changes, so that changing it again and again takes no more room.
+const remembered_changes = 16
 
 pub fn change<T: Scalar>(
   form: Form<T>,
@@ -23,25 +26,27 @@ pub fn change<T: Scalar>(
   }
 
   if has_own_number(form, row, column) {
-    return settle(overwrite(form, row, column, value, edit budget), edit budget)
+    changed = settle(overwrite(form, row, column, value, edit budget), edit budget)
+    return changed.with_history(history_after(form, row, column, edit budget))
   }
 
   // The correction goes around the whole form. Inside a block, it could spoil a pivot.
   difference = value.minus(read_entry(form, row, column, edit budget), edit budget)
-  add(form, correction(form, row, column, difference, edit budget), edit budget)
+  (tall, wide) = correction(form, row, column, difference, edit budget)
+  add(form, Form.low_rank(tall, wide), edit budget).with_history(form.history())
 }
 
-// The rank-1 matrix of the form's shape that has only this one number.
+// A column and a row whose product has the form's shape, and only this one number.
 fn correction<T: Scalar>(
   form: Form<T>,
   row: Size,
   column: Size,
   number: Grid<T>,
   edit budget: Budget,
-) -> Form<T> fails TooLarge {
+) -> (Grid<T>, Grid<T>) fails TooLarge {
   tall = number.among_zeros(form.rows, row, edit budget)
   unit = Grid.column([T.from_int(1)]).among_zeros(form.columns, column, edit budget)
-  Form.low_rank(tall, unit.turned())
+  (tall, unit.turned())
 }
 
 // Whether the form holds a number that goes into that entry as it is, and into no other.
@@ -100,4 +105,39 @@ fn overwrite_a_term<T: Scalar>(
   share = value.minus(read_terms(terms, row, column, edit budget), edit budget)
   terms.insert(at, overwrite(term, row, column, share, edit budget))
   Form.sum(form.rows, form.columns, terms)
+}
+
+// The form's history, once that entry has been changed in place.
+fn history_after<T: Scalar>(
+  form: Form<T>,
+  row: Size,
+  column: Size,
+  edit budget: Budget,
+) -> List<Replaced<T>> fails TooLarge {
+  before = read_entry(as_corrected(form).base, row, column, edit budget)
+  if budget.is_dry_run { return [] }
+  form.history().last_items(remembered_changes - 1)
+    + [Replaced { row, column, value: before.at(0, 0) }]
+}
+
+// Any form as a base plus a correction, whose rank may be 0.
+pub fn as_corrected<T: Scalar>(form: Form<T>) -> Update<T> {
+  form.as_update() else Update {
+    base: form,
+    tall: Grid<T>.blank(form.rows, 0),
+    wide: Grid<T>.blank(0, form.columns),
+  }
+}
+
+// Returns the same matrix with that entry put back in its base, and the change in its correction.
+pub fn undo<T: Scalar>(update: Update<T>, replaced: Replaced<T>, edit budget: Budget) -> Update<T>
+    fails TooLarge {
+  (row, column, before) = (replaced.row, replaced.column, Grid.column([replaced.value]))
+  difference = read_entry(update.base, row, column, edit budget).minus(before, edit budget)
+  (tall, wide) = correction(update.base, row, column, difference, edit budget)
+  Update {
+    base: overwrite(update.base, row, column, before, edit budget),
+    tall: update.tall.beside(tall, edit budget),
+    wide: update.wide.above(wide, edit budget),
+  }
 }

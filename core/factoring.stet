@@ -5,7 +5,8 @@
 
 import ../scalar { Field }
 import ./apply { expand }
-import ./budget { Budget, area }
+import ./budget { Budget, Descent, area }
+import ./changing { as_corrected, undo }
 import ./cutting { cut }
 import ./form { Blocks, Form, Update }
 import ./grid { Grid }
@@ -23,6 +24,10 @@ import ./ways { factor_sum }
 pub fn factor<T: Field>(form: Form<T>, edit budget: Budget) -> Solver<T> fails Singular | TooLarge {
   require form.rows == form.columns
 
+  if should_retry(form, budget) {
+    return with_factors(form, edit budget, (solver, edit _same) => solver)
+  }
+
   above = budget.descend(form.depth)
   solver = choose_method(form, edit budget) catch Singular(singular) {
     budget.ascend(above)
@@ -31,6 +36,54 @@ pub fn factor<T: Field>(form: Form<T>, edit budget: Budget) -> Solver<T> fails S
 
   budget.ascend(above)
   solver
+}
+
+fn should_retry<T: Field>(form: Form<T>, budget: Budget) -> Bool {
+  form.has_history() and budget.may_retry()
+}
+
+// Factors the form and finishes a call with that. A change in place may have spoiled a pivot, so if
+// either step is blocked, it's tried another way.
+pub fn with_factors<T: Field, R: Owned>(
+  form: Form<T>,
+  edit budget: Budget,
+  finish: fn(Solver<T>, edit Budget) -> R fails Singular | TooLarge,
+) -> R fails Singular | TooLarge {
+  if not should_retry(form, budget) { return finish(factor(form, edit budget), edit budget) }
+
+  (above, here) = budget.retry_here()
+  answer = {
+    finish(factor(form, edit budget), edit budget) catch TooLarge(blocked) {
+      by_undoing(form, here, edit budget, finish) else fail blocked
+    }
+  } catch Singular(singular) {
+    budget.ascend(above)
+    fail singular
+  }
+
+  budget.ascend(above)
+  answer
+}
+
+// Tries the form as what it was before its last change plus a correction, and so on back.
+fn by_undoing<T: Field, R: Owned>(
+  form: Form<T>,
+  here: Descent,
+  edit budget: Budget,
+  finish: fn(Solver<T>, edit Budget) -> R fails Singular | TooLarge,
+) -> R? fails Singular {
+  var update = as_corrected(form)
+  for replaced in reverse form.history() {
+    budget.ascend(here)
+    update = undo(update, replaced, edit budget) catch TooLarge(_) { break }
+    solver = by_woodbury(form, patch_diagonal(update, edit budget), edit budget) catch TooLarge(_) {
+      continue
+    }
+
+    return finish(solver else continue, edit budget) catch TooLarge(_) { continue }
+  }
+
+  none
 }
 
 fn choose_method<T: Field>(form: Form<T>, edit budget: Budget) -> Solver<T>

@@ -54,10 +54,17 @@ pub fn Blocks.with_block(self, row: Size, column: Size, take block: Form<T>) -> 
 // Some of a batch's blocks are known by the first of them, and the form's size.
 type Node<T: Scalar> =
   | zero
-  | kind(Frozen<Kind<T>>)
+  | kind(Frozen<Kind<T>>, History<T>)
   | batch(Frozen<Batch<T>>, Size)
-  | sum(Frozen<List<Form<T>>>)
+  | sum(Frozen<List<Form<T>>>, History<T>)
   | product(Frozen<List<Form<T>>>)
+
+// An entry as it was before a change in place, leaving out any low-rank term of the whole form.
+pub data Replaced<T: Scalar> { row: Size, column: Size, value: T }
+
+// What the latest changes replaced, oldest first. It's only advice on how to solve the form, and no
+// entry depends on it. It's in the node, where it doesn't make a form any larger.
+type History<T: Scalar> = Frozen<List<Replaced<T>>>?
 
 // `stored` counts the numbers that it holds, and counts a shared part each time that it appears.
 // `parts` counts it and the forms in it in the same way, apart from zeros, and stops at the largest
@@ -76,9 +83,9 @@ pub type Form<T: Scalar> {
   // Each part has this claim too, so `stored` counts the entries of every grid at any depth.
   claim match @node {
     :zero => @stored == 0
-    :kind(kind) => @stored == numbers_in(kind.value)
+    :kind(kind, _) => @stored == numbers_in(kind.value)
     :batch(batch, _) => @rows == @columns and @stored == @rows * batch.size
-    :sum(parts) | :product(parts) => @stored == parts.value.sum(part => part.stored)
+    :sum(parts, _) | :product(parts) => @stored == parts.value.sum(part => part.stored)
   }
 
   claim if @is_transposed {
@@ -90,12 +97,12 @@ pub type Form<T: Scalar> {
 spec fn Node.has_shape(self, rows: Int, columns: Int) -> Bool {
   match self {
     :zero => true
-    :kind(kind) => kind.value is not :sum | :product
+    :kind(kind, _) => kind.value is not :sum | :product
       and rows > 0
       and columns > 0
       and kind.has_shape(rows, columns)
     :batch(batch, _) => rows == columns and (batch.size == 0 or rows % batch.size == 0)
-    :sum(terms) => terms.value.size > 0 and all_have_shape(terms.value, rows, columns)
+    :sum(terms, _) => terms.value.size > 0 and all_have_shape(terms.value, rows, columns)
     :product(factors) => is_chain(factors.value, rows, columns)
   }
 }
@@ -159,7 +166,7 @@ fn Form.new(rows: Size, columns: Size, stored: i128, take kind: Kind<T>) -> Form
     else => Makeup {}
   }
 
-  Form { rows, columns, stored, parts, depth, has_terms, node: :kind(Frozen.of(kind)) }
+  Form { rows, columns, stored, parts, depth, has_terms, node: :kind(Frozen.of(kind), none) }
 }
 
 // What a form knows of the forms in it, so that nothing has to walk through them to find out.
@@ -314,7 +321,7 @@ pub fn Form.sum(rows: Size, columns: Size, take terms: List<Form<T>>) -> Form<T>
   require terms.all(term => term.rows == rows and term.columns == columns)
   claim result.is_full(rows, columns, (i, j) => terms.sum(term => term.entry(i, j)))
 
-  if terms.any(term => term.node is :zero | :sum(_)) { terms = all_terms(rows, columns, terms) }
+  if terms.any(term => term.node is :zero | :sum(_, _)) { terms = all_terms(rows, columns, terms) }
   if terms.size <= 1 { return terms.pop() else Form.zero(rows, columns) }
 
   stored = terms.sum(term => term.stored)
@@ -327,7 +334,7 @@ pub fn Form.sum(rows: Size, columns: Size, take terms: List<Form<T>>) -> Form<T>
     parts: count,
     depth,
     has_terms,
-    node: :sum(Frozen.of(terms)),
+    node: :sum(Frozen.of(terms), none),
   }
 
   proof terms_add_up(form, parts)
@@ -364,7 +371,7 @@ pub fn Form.terms(self) -> List<Form<T>> {
 
   match @node {
     :zero => []
-    :sum(own) => {
+    :sum(own, _) => {
       terms = if @is_transposed { own.map(term => term.transposed()) } else { own.value }
       proof terms_add_up(self, terms)
       terms
@@ -458,14 +465,39 @@ pub fn Form.as_update(self) -> Update<T>? {
       )
   }
 
-  :sum(own) = @node else return none
-  at = try own.find_where(term => term.node is :kind(:low_rank(_, _)))
+  :sum(own, _) = @node else return none
+  at = try own.find_where(term => term.node is :kind(:low_rank(_, _), _))
   var terms = @terms()
   :low_rank(tall, wide) = terms.remove(at).kind() else panic("it was just found to have low rank")
   Update { base: Form.sum(@rows, @columns, terms), tall, wide }
 }
 
-pub fn Form.is_kronecker_product(self) -> Bool { @node is :kind(:kronecker(_, _)) }
+pub fn Form.has_history(self) -> Bool { @node is :kind(_, some(_)) | :sum(_, some(_)) }
+
+pub fn Form.history(self) -> List<Replaced<T>> {
+  (:kind(_, some(history)) | :sum(_, some(history))) = @node else return []
+  @oriented(history.value)
+}
+
+// Only blocks and sums keep a history, since nothing else has pivots that a change could spoil.
+pub fn Form.with_history(self, history: [Replaced<T>]) -> Form<T> {
+  if history.is_empty() { return self }
+
+  kept = Frozen.of(@oriented(history))
+  match @node {
+    :kind(kind, _) if kind.value is :blocks(_) => Form { ..self, node: :kind(kind, kept) }
+    :sum(terms, _) => Form { ..self, node: :sum(terms, kept) }
+    else => self
+  }
+}
+
+// Goes between the form's rows and columns and its node's.
+fn Form.oriented(self, history: [Replaced<T>]) -> List<Replaced<T>> {
+  if not @is_transposed { return copy history }
+  history.map(each => Replaced { ..each, row: each.column, column: each.row })
+}
+
+pub fn Form.is_kronecker_product(self) -> Bool { @node is :kind(:kronecker(_, _), _) }
 pub fn Form.is_product(self) -> Bool { @node is :product(_) }
 pub fn Form.is_square(self) -> Bool { @rows == @columns }
 
@@ -486,9 +518,9 @@ pub fn Form.kind(self) -> Kind<T> {
 
   match @node {
     :zero => :zero
-    :sum(_) => :sum
+    :sum(_, _) => :sum
     :product(_) => :product
-    :kind(kind) if @is_transposed => {
+    :kind(kind, _) if @is_transposed => {
       flipped = kind.transposed()
       prove every i in 0..@rows {
         every j in 0..@columns { flipped.entry(i, j) == kind.value.entry(j, i) }
@@ -498,7 +530,7 @@ pub fn Form.kind(self) -> Kind<T> {
 
       flipped
     }
-    :kind(kind) => kind.value
+    :kind(kind, _) => kind.value
     :batch(batch, first) if @rows == batch.size => {
       :dense(if @is_transposed { batch.block(first).transposed() } else { batch.block(first) })
     }

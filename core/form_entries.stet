@@ -8,8 +8,8 @@ pub spec fn Form.entry(self, i: Int, j: Int) -> Int {
 
   (row, column) = if @is_transposed { (j, i) } else { (i, j) }
   match @node {
-    :kind(kind) => kind.value.entry(row, column)
-    :sum(terms) => sum_entry(terms.value, terms.value.size, row, column)
+    :kind(kind, _) => kind.value.entry(row, column)
+    :sum(terms, _) => sum_entry(terms.value, terms.value.size, row, column)
     :product(factors) => chain_entry(factors.value, 0, factors.value.size, row, column)
     :zero | :batch(_, _) => 0  // Integers are never batched.
   }
@@ -124,12 +124,12 @@ spec fn Form.part_count(self) -> Int {
   claim result > 0
 
   match @node {
-    :kind(kind) => match kind.value {
+    :kind(kind, _) => match kind.value {
       :blocks(m) => 1 + m.a.part_count() + m.b.part_count() + m.c.part_count() + m.d.part_count()
       :kronecker(pattern, tile) => 1 + pattern.part_count() + tile.part_count()
       else => 1
     }
-    :sum(terms) => 1 + terms.sum(term => term.part_count())
+    :sum(terms, _) => 1 + terms.sum(term => term.part_count())
     :product(factors) => 1 + factors.sum(factor => factor.part_count())
     :zero | :batch(_, _) => 1
   }

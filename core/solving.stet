@@ -4,7 +4,7 @@ import ../scalar { Field }
 import ./apply { settle }
 import ./batch_solving
 import ./budget { Budget }
-import ./factoring { factor, factor_in_full }
+import ./factoring { factor, factor_in_full, with_factors }
 import ./form { Form }
 import ./grid { Grid }
 import ./problems { Singular, TooLarge }
@@ -53,11 +53,7 @@ pub fn invert<T: Field>(form: Form<T>, edit budget: Budget) -> Form<T> fails Sin
     return settle(inverse, edit budget)
   }
 
-  by_cheapest_way(
-    form,
-    edit budget,
-    (edit same) => probed_inverse(factor(form, edit same), edit same),
-  )
+  by_cheapest_way(form, edit budget, (edit same) => with_factors(form, edit same, probed_inverse))
 }
 
 // Parts whose inverses are only put side by side are probed apart, since the whole may have too

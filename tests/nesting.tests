@@ -116,6 +116,32 @@ test "an entry at the bottom of the deepest blocks is changed in place" {
   expect changed.stored() == a.stored() and changed.at(row, column, 1) == Wide.new(5)
 }
 
+// If each level tried again when it was blocked, the work would double with each.
+test "a matrix that was changed at every level is still refused" {
+  set_time_limit(120s)
+  tiled = Matrix.kronecker(block(), Matrix<Wide>.identity(100))
+  var a = tiled.plus(Matrix.diagonal(List.filled(200, Wide.new(1))), limit)
+  for _ in 0..10_000 {
+    a = Matrix.block_diagonal([a, block()]).with_entry(a.rows(), a.rows(), Wide.new(3), limit)
+  }
+
+  expect a.determinant(39_999) fails TooLarge { needed: 40_000, .. }
+}
+
+test "blocks and sums that are nested in turn are read and changed to the bound" {
+  set_time_limit(120s)
+  rows = 30_000
+  var a = Matrix.diagonal(List.filled(rows, Wide.new(2)))
+  for added in 1..5500 {
+    // No identity merges a Kronecker product with blocks.
+    other = Matrix.blocks([[Matrix<Wide>.identity(rows), Matrix<Wide>.zero(rows, added)]])
+    a = nested(a, :row, added).plus(nested(other, :multiples, added), limit)
+  }
+
+  changed = a.with_entry(7, 7, Wide.new(5), limit)
+  expect changed.stored() == a.stored() and changed.at(7, 7, 1) == Wide.new(5)
+}
+
 test "a sum of two Kronecker products survives a deep factor, and being deep itself" {
   set_time_limit(120s)
   (nesting, levels) = (each(Nesting.left, :flipped, :tiled, :wrapped), each(10_000, 40_000))

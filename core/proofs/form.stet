@@ -105,7 +105,7 @@ proof fn adds_up<T: Scalar>(terms: [Form<T>], count: Int, i: Int, j: Int) {
 }
 
 proof fn terms_add_up<T: Scalar>(form: Form<T>, terms: [Form<T>]) {
-  require form.node is :sum(own) and own.value.size == terms.size and every at in 0..terms.size {
+  require form.node is :sum(own, _) and own.value.size == terms.size and every at in 0..terms.size {
     if form.is_transposed {
       is_transpose(terms[at], own[at])
     } else {
@@ -117,7 +117,7 @@ proof fn terms_add_up<T: Scalar>(form: Form<T>, terms: [Form<T>]) {
     every j in 0..form.columns { form.entry(i, j) == terms.sum(term => term.entry(i, j)) }
   } by {
     adds_up(terms, terms.size, i, j)
-    if form.node is :sum(own) {
+    if form.node is :sum(own, _) {
       if form.is_transposed { sum_is_transposed(own.value, terms, terms.size, i, j) }
     }
   }
