@@ -14,6 +14,29 @@ pub fn written_out(a: Matrix<Integer>, limit: Size) -> List<List<Integer>> fails
   a.to_rows(limit)
 }
 
+pub fn read_at(a: Matrix<Integer>, row: Int, column: Int, limit: Size) -> Integer
+    fails BadShape | TooLarge {
+  claim if succeeds { result.value() == a.entry(row, column) }
+
+  a.at(row, column, limit)
+}
+
+// A change disturbs no other entry, as a caller would find by reading them.
+pub fn before_and_after(
+  a: Matrix<Integer>,
+  place: (Int, Int),
+  value: Integer,
+  other: (Int, Int),
+  limit: Size,
+) -> (Integer, Integer) fails BadShape | TooLarge {
+  claim if succeeds {
+    result.1.value() == if other == place { value.value() } else { result.0.value() }
+  }
+
+  changed = a.with_entry(place.0, place.1, value, limit)
+  (a.at(other.0, other.1, limit), changed.at(other.0, other.1, limit))
+}
+
 pub fn applied(a: Matrix<Integer>, x: [Integer], limit: Size) -> List<Integer>
     fails BadShape | TooLarge {
   claim if succeeds {

@@ -185,6 +185,10 @@ pub spec fn Matrix.is_full(self, rows: Int, columns: Int, entry: fn(Int, Int) ->
   @rows() == rows and @columns() == columns and (not is_whole<T>() or @form.has_entries(entry))
 }
 
+spec fn Matrix.has_place(self, row: Int, column: Int) -> Bool {
+  0 <= row < @rows() and 0 <= column < @columns()
+}
+
 pub fn Matrix.transposed(self) -> Matrix<T> {
   claim result.is_full(@columns(), @rows(), (i, j) => @entry(j, i))
 
@@ -322,6 +326,9 @@ pub fn Matrix.to_rows(self, limit: Size) -> List<List<T>> fails TooLarge {
 
 // Returns one entry. Rows and columns count from 0.
 pub fn Matrix.at(self, row: Int, column: Int, limit: Size) -> T fails BadShape | TooLarge {
+  claim (fails BadShape) == not @has_place(row, column)
+  claim if succeeds and is_whole<T>() { result.as_integer() == @entry(row, column) }
+
   var budget = Budget.new(:reading, limit)
   @read(row, column, edit budget).at(0, 0)
 }
@@ -329,6 +336,16 @@ pub fn Matrix.at(self, row: Int, column: Int, limit: Size) -> T fails BadShape |
 // Returns the matrix that has this value at that entry, and is otherwise the same.
 pub fn Matrix.with_entry(self, row: Int, column: Int, value: T, limit: Size) -> Matrix<T>
     fails BadShape | TooLarge {
+  claim (fails BadShape) == not @has_place(row, column)
+  claim if succeeds { result.stored() <= limit }
+  claim if succeeds and is_whole<T>() {
+    result.is_full(@rows(), @columns(), (i, j) => if i == row and j == column {
+      value.as_integer()
+    } else {
+      @entry(i, j)
+    })
+  }
+
   @check_has(row, column)
   var budget = Budget.new(:change, limit)
   Matrix { form: change(@form, row, column, Grid.column([value]), edit budget) }

@@ -4,13 +4,28 @@ import ../scalar { Scalar }
 import ./apply { settle }
 import ./budget { Budget }
 import ./form { Form, Replaced, Update }
-import ./grid { Grid }
+import ./grid { Grid, dot, is_worked }
 import ./problems { TooLarge }
 import ./reading { read_entry, read_terms }
 import ./sums { add }
 
 // A form only remembers this many changes, so that changing it again and again takes no more room.
 const remembered_changes = 16
+
+// Whether it has the value at that entry, and the form's entries everywhere else.
+spec fn is_changed<T: Scalar>(
+  changed: Form<T>,
+  form: Form<T>,
+  row: Int,
+  column: Int,
+  value: Grid<T>,
+) -> Bool {
+  changed.is_full(form.rows, form.columns, (i, j) => if i == row and j == column {
+    value.entry(0, 0)
+  } else {
+    form.entry(i, j)
+  })
+}
 
 pub fn change<T: Scalar>(
   form: Form<T>,
@@ -20,6 +35,8 @@ pub fn change<T: Scalar>(
   edit budget: Budget,
 ) -> Form<T> fails TooLarge {
   require row < form.rows, column < form.columns, value.rows == 1, value.columns == 1
+  claim if succeeds { result.fits(old budget.limit) }
+  claim if succeeds and is_worked<T>(old budget) { is_changed(result, form, row, column, value) }
 
   if form.kind() is :identity(scale) and row == column {
     return change(Form.diagonal(scale.repeated(form.rows)), row, column, value, edit budget)
@@ -44,6 +61,22 @@ fn correction<T: Scalar>(
   number: Grid<T>,
   edit budget: Budget,
 ) -> (Grid<T>, Grid<T>) fails TooLarge {
+  claim if succeeds {
+    result.0.rows == form.rows
+      and result.0.columns == 1
+      and result.1.rows == 1
+      and result.1.columns == form.columns
+  }
+
+  claim if succeeds and is_worked<T>(old budget) {
+    every i in 0..form.rows {
+      every j in 0..form.columns {
+        dot(result.0, result.1, i, j, 1)
+          == if i == row and j == column { number.entry(0, 0) } else { 0 }
+      }
+    }
+  }
+
   tall = number.among_zeros(form.rows, row, edit budget)
   unit = Grid.column([T.from_int(1)]).among_zeros(form.columns, column, edit budget)
   (tall, unit.turned())
@@ -71,6 +104,9 @@ fn overwrite<T: Scalar>(
   value: Grid<T>,
   edit budget: Budget,
 ) -> Form<T> fails TooLarge {
+  require row < form.rows, column < form.columns, value.rows == 1, value.columns == 1
+  claim if succeeds and is_worked<T>(old budget) { is_changed(result, form, row, column, value) }
+
   // Copying the whole batch keeps it packed, and so keeps later calls on it fast.
   if form.as_batch() is some(batch)
       and batch.with_entry(row, column, value, edit budget) is some(changed) {
@@ -98,6 +134,9 @@ fn overwrite_a_term<T: Scalar>(
   value: Grid<T>,
   edit budget: Budget,
 ) -> Form<T> fails TooLarge {
+  require row < form.rows, column < form.columns, value.rows == 1, value.columns == 1
+  claim if succeeds and is_worked<T>(old budget) { is_changed(result, form, row, column, value) }
+
   var terms = form.terms()
   at = terms.find_where(term => has_own_number(term, row, column))
     else panic("the entry has its own number")
@@ -129,14 +168,15 @@ pub fn as_corrected<T: Scalar>(form: Form<T>) -> Update<T> {
   }
 }
 
-// Returns the same matrix with that entry put back in its base, and the change in its correction.
-pub fn undo<T: Scalar>(update: Update<T>, replaced: Replaced<T>, edit budget: Budget) -> Update<T>
+// Puts that entry back in the base, and moves the change into the correction.
+pub fn undo<T: Scalar>(edit update: Update<T>, replaced: Replaced<T>, edit budget: Budget)
     fails TooLarge {
   (row, column, before) = (replaced.row, replaced.column, Grid.column([replaced.value]))
   difference = read_entry(update.base, row, column, edit budget).minus(before, edit budget)
   (tall, wide) = correction(update.base, row, column, difference, edit budget)
-  Update {
-    base: overwrite(update.base, row, column, before, edit budget),
+  earlier = overwrite(update.base, row, column, before, edit budget)
+  update = Update {
+    base: earlier,
     tall: update.tall.beside(tall, edit budget),
     wide: update.wide.above(wide, edit budget),
   }

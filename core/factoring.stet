@@ -75,7 +75,7 @@ fn by_undoing<T: Field, R: Owned>(
   var update = as_corrected(form)
   for replaced in reverse form.history() {
     budget.ascend(here)
-    update = undo(update, replaced, edit budget) catch TooLarge(_) { break }
+    undo(edit update, replaced, edit budget) catch TooLarge(_) { break }
     solver = by_woodbury(form, patch_diagonal(update, edit budget), edit budget) catch TooLarge(_) {
       continue
     }

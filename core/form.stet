@@ -481,6 +481,9 @@ pub fn Form.history(self) -> List<Replaced<T>> {
 
 // Only blocks and sums keep a history, since nothing else has pivots that a change could spoil.
 pub fn Form.with_history(self, history: [Replaced<T>]) -> Form<T> {
+  claim result.is_full(@rows, @columns, (i, j) => @entry(i, j))
+  claim result.stored == @stored and result.depth == @depth
+
   if history.is_empty() { return self }
 
   kept = Frozen.of(@oriented(history))

@@ -10,7 +10,11 @@ pub fn Grid.plus(self, other: Grid<T>, edit budget: Budget) -> Grid<T> fails Too
   @entrywise(other, "adding into", :add, edit budget, (x, y) => x.add(y))
 }
 
-pub fn Grid.minus(self, other: Grid<T>, edit budget: Budget) -> Grid<T> {
+pub fn Grid.minus(self, other: Grid<T>, edit budget: Budget) -> Grid<T> fails TooLarge {
+  claim if succeeds and is_worked<T>(old budget) {
+    result.has_entries((i, j) => @entry(i, j) - other.entry(i, j))
+  }
+
   @entrywise(other, "subtracting into", :subtract, edit budget, (x, y) => x.sub(y))
 }
 

@@ -47,6 +47,11 @@ pub fn Grid.beside(self, other: Grid<T>, edit budget: Budget) -> Grid<T> fails T
 // Returns a column that has this grid's one number in that row, and zeros in the others.
 pub fn Grid.among_zeros(self, rows: Size, row: Size, edit budget: Budget) -> Grid<T>
     fails TooLarge {
+  claim if succeeds { result.is_within(rows, 1, old budget.limit) }
+  claim if succeeds and is_worked<T>(old budget) {
+    result.has_entries((i, _) => if i == row { @entry(0, 0) } else { 0 })
+  }
+
   Grid.tabulate(rows, 1, "filling", 0, edit budget, (i, _) => {
     if i == row { @at(0, 0) } else { T.from_int(0) }
   })
@@ -60,6 +65,15 @@ pub fn Grid.with_entry(
   value: Grid<T>,
   edit budget: Budget,
 ) -> Grid<T> fails TooLarge {
+  claim if succeeds { result.is_within(@rows, @columns, old budget.limit) }
+  claim if succeeds and is_worked<T>(old budget) {
+    result.has_entries((i, j) => if i == row and j == column {
+      value.entry(0, 0)
+    } else {
+      @entry(i, j)
+    })
+  }
+
   Grid.tabulate(@rows, @columns, "copying", 0, edit budget, (i, j) => {
     if i == row and j == column { value.at(0, 0) } else { @at(i, j) }
   })

@@ -4,12 +4,17 @@ import ../scalar { Scalar }
 import ./apply { apply }
 import ./budget { Budget }
 import ./form { Form }
-import ./grid { Grid }
+import ./grid { Grid, is_worked }
 import ./problems { TooLarge }
+import ./proofs/algebra { one_term }
+
+pub spec fn is_single<T: Scalar>(grid: Grid<T>) -> Bool { grid.rows == 1 and grid.columns == 1 }
 
 pub fn read_entry<T: Scalar>(form: Form<T>, row: Size, column: Size, edit budget: Budget) -> Grid<T>
     fails TooLarge {
   require row < form.rows, column < form.columns
+  claim if succeeds { is_single(result) }
+  claim if succeeds and is_worked<T>(old budget) { result.entry(0, 0) == form.entry(row, column) }
 
   match form.kind() {
     :identity(scale) if row == column => scale
@@ -29,6 +34,10 @@ pub fn read_entry<T: Scalar>(form: Form<T>, row: Size, column: Size, edit budget
     :sum => read_terms(form.terms(), row, column, edit budget)
     :inverse(_) | :product => {
       unit = Grid.column([T.from_int(1)]).among_zeros(form.columns, column, edit budget)
+      proof if is_worked<T>(budget) {
+        one_term(form.columns, column, k => form.entry(row, k) * unit.entry(k, 0))
+      }
+
       apply(form, unit, edit budget).row_range(row, 1)
     }
   }
@@ -41,8 +50,18 @@ pub fn read_terms<T: Scalar>(
   column: Size,
   edit budget: Budget,
 ) -> Grid<T> fails TooLarge {
+  claim if succeeds { is_single(result) }
+  claim if succeeds and is_worked<T>(old budget) {
+    result.entry(0, 0) == terms.sum(term => term.entry(row, column))
+  }
+
   var total = read_entry(terms[0], row, column, edit budget)
   for at in 1..terms.size {
+    invariant is_single(total)
+    invariant if is_worked<T>(old budget) {
+      total.entry(0, 0) == terms.first_items(at).sum(term => term.entry(row, column))
+    }
+
     total = total.plus(read_entry(terms[at], row, column, edit budget), edit budget)
   }
 
