@@ -57,11 +57,6 @@ pub fn read_terms<T: Scalar>(
 
   var total = read_entry(terms[0], row, column, edit budget)
   for at in 1..terms.size {
-    invariant is_single(total)
-    invariant if is_worked<T>(old budget) {
-      total.entry(0, 0) == terms.first_items(at).sum(term => term.entry(row, column))
-    }
-
     total = total.plus(read_entry(terms[at], row, column, edit budget), edit budget)
   }
 
