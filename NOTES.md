@@ -42,5 +42,5 @@
 - The entry that's read counts as one number, so a limit of 0 blocks every reading.
 - A dense or diagonal part is changed in place in a term of a sum too. An identity that's changed on its diagonal becomes a diagonal, unless it's part of a larger matrix. Any other change adds a rank-1 correction to the whole matrix, even if the value is the one that was there.
 - A float that's changed by a correction, or in a sum, is kept as a difference. So it keeps fewer digits if it's far smaller than the old entry or the other terms. A correction from or to an infinity or a NaN spreads NaNs along its row.
-- If solving a matrix that was changed in place is blocked, it's tried as the matrix before its last change plus a correction, and so on back through the changes that it remembers. Transposing it, or building it into a larger one, keeps those, but only the outermost changed matrix's are used. A computed result may lose them.
+- If solving a matrix that was changed in place is blocked, it's tried as the matrix before its last change plus a correction, and so on back through the changes that it remembers, each of which adds 1 to the correction's rank. Transposing it, or building it into a larger one, keeps those, but only the outermost changed matrix's are used. A computed result may lose them.
 - A matrix has at most 2^56 rows and columns, which is the largest Size.

@@ -28,7 +28,8 @@ demo/main.stet goes on to Kronecker products, a blocked call and exact fractions
 | Combine | `a.plus(b, limit)`, `minus`, `times`, `a.scaled(by, limit)`, `a.inverse(limit)`, `a.transposed()` |
 | Multiply a chain | `Matrix.product(chain, limit)`. `Matrix.grouping(chain, limit)` shows its order, as in `(0 (1 2))` |
 | Get numbers | `a.apply(x, limit)`, `a.solve(b, limit)`, `a.determinant(limit)`, `a.log_determinant(limit)` for floats, `a.to_rows(limit)` |
-| Ask the cost | `estimate_plus`, `estimate_minus`, `estimate_scaled`, `estimate_times`, `estimate_product`, `estimate_inverse`, `estimate_apply`, `estimate_solve`, `estimate_determinant`, `estimate_to_rows` |
+| Read or change one entry | `a.at(row, column, limit)`, `a.with_entry(row, column, value, limit)` |
+| Ask the cost | `estimate_plus`, `estimate_minus`, `estimate_scaled`, `estimate_times`, `estimate_product`, `estimate_inverse`, `estimate_apply`, `estimate_solve`, `estimate_determinant`, `estimate_to_rows`, `estimate_at`, `estimate_with_entry` |
 | Look | `a.rows()`, `a.columns()`, `a.stored()`, and `"{a}"` for its structure |
 
 An estimate has the number of scalar `operations`, the result's `outline`, and `largest`, which is a limit that the call fits in. If you allow more than that, the vector code may use larger working arrays, up to your limit.
@@ -80,6 +81,22 @@ If more than one way fits the limit, writing out included, the call takes the on
 - `F64` and `F32` are reduced to Schur form, and probed like any other shortcut. If that fails, or a pivot is exactly zero, the sum is written out or the call is blocked.
 - A rounding scalar of your own only gets repeated measures.
 
+## One entry
+```stet
+variance = a.inverse(limit).at(0, 0, limit)  // Rows and columns count from 0.
+mended = a.with_entry(7, 7, 2.5, limit)      // a stays as it was.
+```
+
+**Reading** makes no vector for diagonal, dense, low-rank, block and Kronecker forms, or sums of them, so a limit of 1 will do. A product that's kept as a list, or the inverse of a sum of Kronecker products, is applied to a unit vector of that part's own size. A limit that lets you apply the matrix is always enough.
+
+**Changing** an entry of a dense part, or one on a diagonal part's diagonal, copies that part, and the matrix doesn't grow. That holds through blocks and the terms of a sum. Any other entry takes a rank-1 correction, which adds as many numbers as the matrix has rows and columns. An identity that's changed on its diagonal becomes a diagonal. The limit has to hold the whole result.
+
+The result is solved wherever the original plus a rank-1 correction is, if the limit has room for the part that was changed. For that, a block matrix or a sum remembers what its last 16 changes in place replaced, which `stored()` doesn't count. If a call is blocked, say because a change made its only pivot singular, it takes them back one at a time, as corrections.
+
+With floats, a correction or a term of a sum holds a difference. So a value that's far smaller than the old entry, or than the other terms, keeps fewer digits, and a correction from or to an infinity or a NaN spreads NaNs along its row.
+
+A row or column outside the matrix is a `BadShape`. A `TooLarge` names the operation `reading` or `change`.
+
 ## Fixed bounds
 These are the same on every machine, and no limit raises them. When one blocks a call, `TooLarge`'s `needed` and `limit` refer to that bound.
 
@@ -115,16 +132,18 @@ To time your own machine, `stet build` bench/main.stet or bench/unusual.stet.
   - The constructors give the entries that were asked for, and `to_rows` reads them back. A `blocks` with no blocks is left out.
   - `plus`, `minus`, `scaled`, `transposed`, `times` and `apply` give the textbook's entries.
   - `product` gives the whole chain's product, however it's grouped.
+  - `at` gives the full matrix's entry. `with_entry` gives your value at that entry, and the original's at every other.
 
   core/form_entries.stet says what each form's entries are. Other scalars run the same code, apart from the vector code, but are only tested. These proofs don't say that a call succeeds.
 - `product` picks a grouping of the whole chain, and no grouping that fits the limit has a lower estimated cost. Planning only fails if every grouping is blocked, or if the search meets its fixed bound. The proof stops at the planner's tables of each factor's structure and of what each product of two structures costs. Filling those in is only tested, and a float chain in which digits cancel may then be multiplied in another order.
-- `stored()` is the number of entries in the parts that a matrix is made of, and those parts' shapes fit together. It doesn't count the spare lanes of packed blocks, or the rest of an array that a part is a view of. For the inverse of a sum of Kronecker products, it's whatever core/inverse.stet adds up.
+- `at` and `with_entry` fail with `BadShape` exactly if the row or the column is outside the matrix.
+- `stored()` is the number of entries in the parts that a matrix is made of, and those parts' shapes fit together. It doesn't count the spare lanes of packed blocks, the rest of an array that a part is a view of, or the entries that a changed matrix remembers. For the inverse of a sum of Kronecker products, it's whatever core/inverse.stet adds up.
 - `to_rows` fails if the full matrix has more entries than the limit, `apply` if its vector or its answer does, and `solve` if its vector does. So does the function that the general code makes its arrays with, in any call, a determinant included. That no other code makes an array is only a convention.
 - Adding, subtracting, multiplying and finding a reciprocal are right for every modulus. So are the vector code's remainders, and its sums never overflow.
 - The vector code's loop for adding up many products gives what plain operations in order would, to the last bit. That's proved for `F64`, and modulo 2,147,483,647 and 281,474,976,710,597. Feeding it the right numbers is only tested.
 
 **Checked on every call:**
-- A sum, difference, multiple, product or inverse holds no more numbers than the limit, as `stored()` counts them, and no matrix is nested past the fixed bound. It's proved that no path skips these checks. Counting the levels is only tested.
+- A sum, difference, multiple, product, inverse or changed matrix holds no more numbers than the limit, as `stored()` counts them, and no matrix is nested past the fixed bound. It's proved that no path skips these checks. Counting the levels is only tested.
 - Each array that the vector code fills is within the limit. It's only let in if there's room, and would panic if that test were wrong, so tests/room.tests makes calls on both sides of each threshold. Copies of a part of an array, and a few hundred numbers on the stack, aren't checked.
 
 **Only tested:**
@@ -138,6 +157,7 @@ To time your own machine, `stet build` bench/main.stet or bench/unusual.stet.
 - Any layout of invertible diagonal blocks and zeros that's drawn is solved without being written out, and the search for a pivot costs at most a few eliminations for each level of nesting (tests/pivots.tests).
 - Each form stays compact with a million rows (tests/million_rows.stet).
 - Sums of two Kronecker products, and their inverses, give what full matrices would within the limits above, also modulo 2 and 7, and with floats whose factors are weak or cancel (tests/two_products.tests, repeated_measures.tests, compact_inverses.tests and float_sums.tests). tests/large_sums.stet runs them with a million rows, and slow/large_sums.sh checks their times. None of this is proved, apart from the entries of `kronecker_sum`.
+- Entries of fractions, modular numbers and compact inverses are read and changed as the full matrix's would be. A reading fits any limit that applying does, and a change keeps to its bounds on growth (tests/reading.tests and changing.tests). A changed matrix is solved and inverted wherever the original with corrections is (tests/changed_pivots.tests). tests/large_entries.stet runs both calls with a million rows.
 - The search for an order is answered or refused within 600 MB and seconds, for eleven chains that each grow in another way (tests/long_chains.stet). Its count of steps and bytes is only an approximation of the real ones.
 - Nine kinds of nesting are answered at 10,000 levels, and don't run out of stack at the bound (tests/nesting.tests).
 - A block diagonal of repeated blocks takes about twice the numbers that it was given at most, and a few hundred bytes for each appearance (tests/repeated_blocks.tests).
