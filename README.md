@@ -127,19 +127,20 @@ A sum of two Kronecker products on a 1,000 by 1,000 grid takes 2 to 16 s to solv
 To time your own machine, `stet build` bench/main.stet or bench/unusual.stet.
 
 ## What's proved, and what's only tested
-**Proved,** for calls that return:
-- With `big.Integer`, every structured identity short of dividing gives what full matrices would, for any nesting of the forms:
-  - The constructors give the entries that were asked for, and `to_rows` reads them back. A `blocks` with no blocks is left out.
+**Proved.** These hold for calls that return. None of them says that a call succeeds, and none covers the numbers in an inverse, a solution or a determinant.
+- With `big.Integer`, these calls give what full matrices would, however the forms are nested. With any other scalar, fractions and modular numbers included, that's only tested.
+  - The constructors give the entries that were asked for, and `to_rows` reads them back. A call to `blocks` with no blocks isn't covered.
   - `plus`, `minus`, `scaled`, `transposed`, `times` and `apply` give the textbook's entries.
   - `product` gives the whole chain's product, however it's grouped.
   - `at` gives the full matrix's entry. `with_entry` gives your value at that entry, and the original's at every other.
 
-  core/form_entries.stet says what each form's entries are. Other scalars run the same code, apart from the vector code, but are only tested. These proofs don't say that a call succeeds.
-- `product` picks a grouping of the whole chain, and no grouping that fits the limit has a lower estimated cost. Planning only fails if every grouping is blocked, or if the search meets its fixed bound. The proof stops at the planner's tables of each factor's structure and of what each product of two structures costs. Filling those in is only tested, and a float chain in which digits cancel may then be multiplied in another order.
+  core/form_entries.stet says what each form's entries are.
 - `at` and `with_entry` fail with `BadShape` exactly if the row or the column is outside the matrix.
-- `stored()` is the number of entries in the parts that a matrix is made of, and those parts' shapes fit together. It doesn't count the spare lanes of packed blocks, the rest of an array that a part is a view of, or the entries that a changed matrix remembers. For the inverse of a sum of Kronecker products, it's whatever core/inverse.stet adds up.
-- `to_rows` fails if the full matrix has more entries than the limit, `apply` if its vector or its answer does, and `solve` if its vector does. So does the function that the general code makes its arrays with, in any call, a determinant included. That no other code makes an array is only a convention.
-- Adding, subtracting, multiplying and finding a reciprocal are right for every modulus. So are the vector code's remainders, and its sums never overflow.
+- The search for a chain's order finds the cheapest grouping that fits the limit, going by its own table of costs. It only fails if every grouping is blocked, or if it meets its fixed bound. It's only tested that the table is right, and that `product` and `grouping` then use the order that was found. A float chain in which digits cancel may be multiplied in another order.
+- `stored()` is the number of entries in a matrix's parts, and those parts' shapes fit together. It isn't the memory that's held: it leaves out the padding of packed blocks, the rest of an array that a part was cut from, and the entries that a changed matrix remembers. Its count for the inverse of a sum of Kronecker products isn't proved.
+- `to_rows` fails if the full matrix has more entries than the limit, `apply` if its vector or its answer does, and `solve` if its vector does.
+- The function that makes working arrays, outside the vector code, refuses any that's over the limit that it's given. It's only tested that every call gives it your limit, and makes no large array in another way.
+- Adding, subtracting and multiplying modular numbers, and finding one reciprocal, are right for every modulus. So are the vector code's remainders, and its sums never overflow. Its way of finding many reciprocals at once is only tested.
 - The vector code's loop for adding up many products gives what plain operations in order would, to the last bit. That's proved for `F64`, and modulo 2,147,483,647 and 281,474,976,710,597. Feeding it the right numbers is only tested.
 
 **Checked on every call:**
