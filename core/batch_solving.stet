@@ -10,7 +10,7 @@ import ./fast/group_solving { BadPivot }
 import ./fast/groups { group_room }
 import ./fast/panels { View }
 import ./grid { Grid }
-import ./lu { elimination_cost, substitution_cost }
+import ./lu { elimination_cost, most_growth, substitution_cost }
 import ./problems { Singular }
 
 pub fn solve<T: Field>(batch: Batch<T>, b: [T], edit budget: Budget) -> Grid<T>? fails Singular {
@@ -20,7 +20,9 @@ pub fn solve<T: Field>(batch: Batch<T>, b: [T], edit budget: Budget) -> Grid<T>?
     Grid<T>.blank(batch.rows(), 1)
   } else {
     sides = View.of(1, b.size, T.as_machine_twins(b), b.size, 1)
-    found = try if_usable(() => group_solving.solve(batch.groups(), sides, budget.limit))
+    found = try if_usable(
+      () => group_solving.solve(batch.groups(), sides, most_growth<T>(), budget.limit)
+    )
     Grid.column(T.from_machine_twins(found))
   }
 
@@ -34,7 +36,11 @@ pub fn inverse<T: Field>(batch: Batch<T>, edit budget: Budget) -> Batch<T>? fail
 
   each = elimination_cost(batch.size) + substitution_cost(batch.size, batch.size)
   try if_usable(
-    () => batch.build_like(each, edit budget, limit => group_solving.inverse(batch.groups(), limit))
+    () => batch.build_like(
+      each,
+      edit budget,
+      limit => group_solving.inverse(batch.groups(), most_growth<T>(), limit),
+    )
   )
 }
 
@@ -45,7 +51,8 @@ pub fn pivots<T: Field>(batch: Batch<T>, edit budget: Budget) -> Grid<T>? fails 
   found = if budget.is_dry_run {
     Grid<T>.blank(batch.count, batch.size + 1)
   } else {
-    entries = try if_usable(() => group_solving.pivots(batch.groups(), budget.limit))
+    entries =
+      try if_usable(() => group_solving.pivots(batch.groups(), most_growth<T>(), budget.limit))
     Grid.of(batch.count, batch.size + 1, T.from_machine_twins(entries))
   }
 
@@ -67,7 +74,7 @@ fn if_usable<R>(work: fn() -> R fails BadPivot) -> R? fails Singular {
   some(work()) catch problem {
     match problem {
       :zero => fail Singular {}
-      :no_reciprocal => none
+      :no_reciprocal | :grown => none
     }
   }
 }

@@ -1,16 +1,30 @@
 // Gaussian elimination with row pivoting, for whatever has no structure left.
+//
+// Exchanging rows alone can let a column double at every step, even in a well-conditioned matrix,
+// until a float has no digit left. So a column that has grown is brought forward and eliminated.
+// That takes only comparisons, and the arithmetic costs the same.
 
 import ../scalar { Field }
 import ./budget { Budget, area }
-import ./fast/eliminating { Triangles }
+import ./fast/eliminating { Triangles, put_back, safe_steps }
 import ./fast/machine { lanes }
+import ./fast/measuring { larger }
 import ./grid { Grid, is_fast }
 import ./problems { Singular, TooLarge }
 import ./vectors { subtract_multiple }
 
 // U is on and above the diagonal of `factors`, and L is below it, without its diagonal of ones. Row
-// i of LU is row order[i] of the matrix.
-pub type Lu<T: Field> { factors: Grid<T>, order: List<Size>, pub readonly swaps: Size }
+// i of LU is row order[i] of the matrix, once each pair of columns in `exchanges` has been swapped.
+// `swaps` counts those of rows and of columns.
+pub type Lu<T: Field> {
+  factors: Grid<T>,
+  order: List<Size>,
+  exchanges: List<(Size, Size)>,
+  pub readonly swaps: Size,
+}
+
+// How many times as large a column may get, which costs a quarter of the digits.
+pub fn most_growth<T: Field>() -> F64 { 1.0 / T.epsilon.sqrt().sqrt() }
 
 pub fn elimination_cost(n: Size) -> i128 { i128(n * (n - 1)) * (4 * n + 1) / 6 }
 pub fn substitution_cost(n: Size, columns: Size) -> i128 { area(n, columns) * (2 * n - 1) }
@@ -20,12 +34,21 @@ pub fn Lu.of(grid: Grid<T>, edit budget: Budget) -> Lu<T> fails Singular | TooLa
 
   n = grid.rows
   budget.reserve(grid.size(), () => "eliminating in a {n}x{n} array")
-  var order = List<Size>(), swaps = 0
+  var order = List<Size>(), exchanges = List<(Size, Size)>(), swaps = 0
   factors = Grid.build(n, n, "eliminating in", elimination_cost(n), edit budget, () => {
     var entries = List.filled_by(n * n, at => copy grid.at(at / n, at % n))
     order = List.filled_by(n, row => row)
+    var bounds = column_bounds(entries, n)
     for k in 0..n {
-      row = pivot_row(entries, n, k) else fail Singular {}
+      var row = pivot_row(entries, n, k) else fail Singular {}
+      var excess = 1.0
+      while grown_column(entries.chunk(row, n), k, bounds, edit excess) is some(column) {
+        for i in 0..n { entries.swap(i * n + k, i * n + column) }
+        bounds.swap(k, column)
+        exchanges.push((k, column))
+        row = pivot_row(entries, n, k) else panic("a column that has grown isn't zero")
+      }
+
       if row != k {
         for j in 0..n { entries.swap(k * n + j, row * n + j) }
         order.swap(k, row)
@@ -38,7 +61,31 @@ pub fn Lu.of(grid: Grid<T>, edit budget: Budget) -> Lu<T> fails Singular | TooLa
     entries
   })
 
-  Lu { factors, order, swaps }
+  Lu { factors, order, swaps: swaps + exchanges.size, exchanges }
+}
+
+// How large each column's entries may get. There are no bounds if none could be passed.
+fn column_bounds<T: Field>(entries: [T], n: Size) -> List<F64> {
+  if T.epsilon == 0.0 or n <= safe_steps(most_growth<T>()) + 1 { return [] }
+
+  var largest = List.filled(n, 0.0)
+  for row in entries.chunks(n) {
+    for j, entry in row { largest[j] = larger(largest[j], entry.magnitude()) }
+  }
+
+  largest.map(magnitude => magnitude * most_growth<T>())
+}
+
+// The column after k that's furthest past its bound in the pivot's row, if that's further than the
+// pivot's own column and than `excess`. It raises `excess`, so a search by it comes to an end.
+fn grown_column<T: Field>(row: [T], k: Size, bounds: [F64], edit excess: F64) -> Size? {
+  var found: Size? = none
+  for j in k..bounds.size {
+    ratio = row[j].magnitude() / bounds[j]
+    if ratio > excess { (found, excess) = (some(j), ratio) }
+  }
+
+  if found == some(k) { none } else { found }
 }
 
 // The row from k on whose entry in column k is largest, or none if they're all zero.
@@ -77,7 +124,7 @@ fn eliminate_below<T: Field>(edit entries: List<T>, n: Size, k: Size) {
 pub fn Lu.pivots(self) -> Grid<T> { @factors.diagonal() }
 
 pub fn Lu.triangles(self) -> Triangles<T.MachineTwin> {
-  Triangles.of(T.as_machine_twins(@factors.packed()), @order)
+  Triangles.of(T.as_machine_twins(@factors.packed()), @order, @exchanges)
 }
 
 pub fn Lu.solve(self, b: Grid<T>, edit budget: Budget) -> Grid<T> fails TooLarge {
@@ -119,6 +166,7 @@ pub fn Lu.solve(self, b: Grid<T>, edit budget: Budget) -> Grid<T> fails TooLarge
       for edit entry in x[start..end] { entry = entry.div(@factors.at(i, i)) }
     }
 
+    put_back(edit x, width, @exchanges)
     x
   })
 }

@@ -18,7 +18,9 @@ pub fn known_answer<T: Field>(size: Size) -> List<T> {
 
 // The error is measured against the known answer's largest entry.
 fn check_is_known<T: Field + Float + Ordered>(found: [T]) {
-  for i, entry in found { expect (F64(entry) - F64(1 + i % 7)).abs() <= 7.0 * allowed_error<T>() }
+  for i, entry in found {
+    expect (F64(entry) - F64(1 + i % 7)).abs() <= 7.0 * allowed_error<T>()
+  }
 }
 
 pub fn check_solution<T: Field + Float + Ordered>(a: Matrix<T>, limit: Size) {

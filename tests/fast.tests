@@ -4,6 +4,7 @@
 import random
 import ../modular { Modular }
 import ../structured { Matrix }
+import ./grids { by_entries }
 import ./samples { any_place, no_limit }
 import ./transcripts { Recorded, Source, Wrapped, at_an_entry, combining, solving }
 
@@ -132,6 +133,24 @@ test "that holds for each family in each scalar" {
 test "a batch's last pivot needn't have a reciprocal, if nothing is divided by it" {
   block = Matrix.dense([[1, 1], [1, 3]].map(row => row.map(n => Modular<6>.new(n))))
   expect Matrix.block_diagonal(List.filled(40, block)).determinant(no_limit).value == 4
+}
+
+// One block's last column doubles at each step of elimination.
+fn with_growing_block<T: Recorded>(size: Size, count: Size) -> List<Text> {
+  var source = Source { rng: random.new(1), rarity: 1 << 40 }
+  var parts = List.filled_by(count, _ => source.dense<T>(size, size))
+  parts[count - 1] = by_entries(size, (i, j) => {
+    T.from_int(if i == j or j == size - 1 { 1 } else { -Int(j < i) })
+  })
+
+  solving(Matrix.block_diagonal(parts), source.numbers<T>(size * count), no_limit)
+}
+
+test "a column that grows is exchanged at the same step, in a batch or alone" {
+  set_time_limit(120s)
+  (size, count) = each((7, 33), (8, 33), (15, 33), (16, 33), (45, 1))
+  expect with_growing_block<F64>(size, count) == with_growing_block<Wrapped<F64>>(size, count)
+  expect with_growing_block<F32>(size, count) == with_growing_block<Wrapped<F32>>(size, count)
 }
 
 test "a long diagonal with a zero, a tiny entry or a NaN is still patched" {

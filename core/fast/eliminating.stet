@@ -6,6 +6,16 @@ import ./machine { Machine, accumulate, lanes }
 import ./panels { View, by_strips }
 import ./room { zeros }
 
+// How many steps can't make a column that many times as large, since each at most doubles it.
+pub fn safe_steps(growth: F64) -> Size { growth.log2().to_int_clamped(0, Size.largest()) }
+
+// Puts the rows of a solution back in order, after those pairs of columns were swapped.
+pub fn put_back<T>(edit x: [T], width: Size, exchanges: [(Size, Size)]) {
+  for (first, second) in reverse exchanges {
+    for j in 0..width { x.swap(first * width + j, second * width + j) }
+  }
+}
+
 // Clears column k below the pivot, and leaves the multipliers there.
 pub simd fn eliminate_below<M: Machine>(edit entries: [M], n: Size, k: Size) {
   require k + 1 < n
@@ -26,13 +36,18 @@ pub simd fn eliminate_below<M: Machine>(edit entries: [M], n: Size, k: Size) {
   })
 }
 
-// Row i of LU is row order[i] of the matrix.
-pub type Triangles<M: Machine> { factors: [M], order: [Size], divisors: List<M> }
+// The parts of lu.stet's Lu.
+pub type Triangles<M: Machine> {
+  factors: [M],
+  order: [Size],
+  exchanges: [(Size, Size)],
+  divisors: List<M>,
+}
 
-pub fn Triangles.of(factors: [M], order: [Size]) -> Triangles<M> {
+pub fn Triangles.of(factors: [M], order: [Size], exchanges: [(Size, Size)]) -> Triangles<M> {
   var divisors = List.filled_by(order.size, i => factors[i * order.size + i])
   prepare(edit divisors)
-  Triangles { factors, order, divisors }
+  Triangles { factors, order, exchanges, divisors }
 }
 
 // Returns the solution for each column of b, one after another.
@@ -59,6 +74,8 @@ pub simd fn Triangles.solve_strip(self, given: [M], limit: Size) -> List<M> {
       edit row = x.chunk(i, lanes)
       for lane in 0..lanes { row[lane] = row[lane].lane_div(divisor) }
     }
+
+    put_back(edit x, lanes, @exchanges)
   }
 
   strip

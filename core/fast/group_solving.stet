@@ -2,17 +2,21 @@
 // cache, so its factors are never stored.
 
 import cpu/simd512
+import ./eliminating { safe_steps }
 import ./entrywise { combine_here, try_prepare }
 import ./groups { Groups, by_groups, group_room }
 import ./machine { Machine, accumulate, lanes }
+import ./measuring { larger }
 import ./panels { View, unpack }
 import ./room { Cell, zero_cells, zeros }
 
-// A pivot that isn't zero can lack a reciprocal if the modulus isn't prime.
-pub type BadPivot = zero | no_reciprocal
+// A pivot that isn't zero can lack a reciprocal if the modulus isn't prime. If a column has grown
+// more than `growth` times, lu.stet would exchange it.
+pub type BadPivot = zero | no_reciprocal | grown
 
 // `b` has one row.
-pub fn solve<M: Machine>(blocks: Groups<M>, b: View<M>, limit: Size) -> List<M> fails BadPivot {
+pub fn solve<M: Machine>(blocks: Groups<M>, b: View<M>, growth: F64, limit: Size) -> List<M>
+    fails BadPivot {
   n = blocks.size
   var x = zeros<M>(b.columns, limit)
   x.parallel_chunks(n * lanes, (start, edit part) => {
@@ -22,7 +26,7 @@ pub fn solve<M: Machine>(blocks: Groups<M>, b: View<M>, limit: Size) -> List<M> 
       system.cells[i * system.width + n].copy_from(cells.chunk(i, lanes))
     }
 
-    system.eliminate()
+    system.eliminate(growth)
     system.substitute(edit cells)
     unpack(cells, n, edit part)
   })
@@ -30,7 +34,7 @@ pub fn solve<M: Machine>(blocks: Groups<M>, b: View<M>, limit: Size) -> List<M> 
   x
 }
 
-pub fn inverse<M: Machine>(blocks: Groups<M>, limit: Size) -> List<M> fails BadPivot {
+pub fn inverse<M: Machine>(blocks: Groups<M>, growth: F64, limit: Size) -> List<M> fails BadPivot {
   n = blocks.size
   by_groups(blocks.count, group_room(n), limit, (group, edit cells) => {
     var system = System.of(blocks, group, n, limit)
@@ -38,18 +42,18 @@ pub fn inverse<M: Machine>(blocks: Groups<M>, limit: Size) -> List<M> fails BadP
       system.cells[i * system.width + n + i].fill(M.lane_from_int(1))
     }
 
-    system.eliminate()
+    system.eliminate(growth)
     system.substitute(edit cells)
   })
 }
 
 // Returns each block's pivots, and then 1 or -1 for an even or odd number of swaps.
-pub fn pivots<M: Machine>(blocks: Groups<M>, limit: Size) -> List<M> fails BadPivot {
+pub fn pivots<M: Machine>(blocks: Groups<M>, growth: F64, limit: Size) -> List<M> fails BadPivot {
   n = blocks.size
   var found = zeros<M>(blocks.count * (n + 1), limit)
   found.parallel_chunks((n + 1) * lanes, (start, edit part) => {
     var system = System.of(blocks, start / ((n + 1) * lanes), 0, limit)
-    system.eliminate()
+    system.eliminate(growth)
     for lane in 0..system.used {
       edit own = part.chunk(lane, n + 1)
       for i in 0..n { own[i] = system.cells[i * n + i][lane] }
@@ -84,8 +88,10 @@ simd fn System.of(blocks: Groups<M>, group: Size, sides: Size, limit: Size) -> S
 
 // This is Crout's order, in which an entry has all its products subtracted at once. They're the
 // same products as lu.stet's, in the same order.
-simd fn System.eliminate(edit self) fails BadPivot {
+simd fn System.eliminate(edit self, growth: F64) fails BadPivot {
   simd512.enable()
+  first = safe_steps(growth) + 1
+  bounds = @column_bounds(first, growth)
   for k in 0..@size {
     if k > 0 {
       for i in k..@size { @subtract_products(i, k, 0, k) }
@@ -101,7 +107,40 @@ simd fn System.eliminate(edit self) fails BadPivot {
     if k > 0 {
       for j in k + 1..@width { @subtract_products(k, j, 0, k) }
     }
+
+    if k >= first and @has_grown(k, bounds[k + 1 - first..]) { fail :grown }
   }
+}
+
+// How large the entries of each column from `first` on may get.
+inline fn System.column_bounds(self, first: Int, growth: F64) -> List<[F64; lanes]> {
+  var bounds = List<[F64; lanes]>()
+  for j in first..@size {
+    var found = [0.0; lanes]
+    for i in 0..@size {
+      cell = @cells[i * @width + j][..]
+      for lane in 0..lanes {
+        found[lane] = larger(found[lane], cell[lane].lane_magnitude() * growth)
+      }
+    }
+
+    bounds.push(found)
+  }
+
+  bounds
+}
+
+// Whether an entry after the pivot in row k is past its bound.
+inline fn System.has_grown(self, k: Size, bounds: [[F64; lanes]]) -> Bool {
+  var is_past = false
+  for at, bound in bounds {
+    cell = @cells[k * @width + k + 1 + at][..]
+    for lane in 0..@used {
+      is_past = is_past | (cell[lane].lane_magnitude() > bound[lane])
+    }
+  }
+
+  is_past
 }
 
 // Finishes the solutions, and copies out their cells row by row.
