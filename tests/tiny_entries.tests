@@ -1,8 +1,10 @@
 // Well-conditioned matrices in which a single entry of a pivot is tiny.
 
+import random { Rng }
 import ../scalar { Field }
-import ../structured { Matrix }
-import ./digits { has_digits }
+import ../structured { Matrix, TooLarge }
+import ./digits { allowed_error, has_digits }
+import ./samples { no_limit }
 
 const ordinary = [2.0, 0.7, -0.9, 0.6]
 
@@ -26,4 +28,53 @@ test "the inverse of four diagonal blocks is right, though the first has a tiny 
 
   double = four_diagonals<F64>(1000, 0, 415, 1e-11).inverse(40_000)
   expect has_digits(double.at(415, 415, 1), 0.9523809524)
+}
+
+fn any_tiny(edit rng: Rng) -> F64 { 10.0.pow(-1.0 - 14.0 * rng.float()) }
+
+fn check_four_diagonals<T: Field + Float + Ordered>(edit rng: Rng) {
+  (size, block, tiny) = (100, rng.below(4), any_tiny(edit rng))
+  (row, unit) = (rng.below(size), 10.0.powi(rng.below(21) - 10))
+  w = four_diagonals<T>(size, block, row, tiny).scaled(T(unit), no_limit)
+  whole = match rng.below(3) {
+    0 => w
+    1 => Matrix.kronecker(Matrix<T>.identity(3), w)
+    else => Matrix.block_diagonal([w, Matrix<T>.identity(3)])
+  }
+
+  v = whole.inverse(if rng.below(2) == 0 { 40 * size } else { no_limit })
+  expect v.stored() == whole.stored()
+
+  var m = ordinary
+  m[block] = tiny
+  for k, cofactor in [m[3], -m[1], -m[2], m[0]] {
+    expected = cofactor / (m[0] * m[3] - m[1] * m[2]) / unit
+    expect has_digits(v.at(k / 2 * size + row, k % 2 * size + row, 1), expected)
+  }
+}
+
+test "it's right and compact wherever that entry is, and however small" (seed: u64) {
+  var rng = random.new(seed)
+  check_four_diagonals<F64>(edit rng)
+  check_four_diagonals<F32>(edit rng)
+}
+
+// A correction makes up for the tiny entry, so the matrix is about the identity. Its main part is
+// in blocks, and so isn't patched.
+fn check_each_row<T: Field + Float + Ordered>(size: Size, tiny: F64) {
+  for row in 0..size {
+    weak = Matrix.diagonal(List.filled_by(size, i => T(if i == row { tiny } else { 1.0 })))
+    spike = List.filled_by(size + 1, i => T(if i == row { 0.9 } else { 0.0 }))
+    a = Matrix.block_diagonal([weak, Matrix<T>.identity(1)])
+      .plus(Matrix.low_rank([spike], [spike]), no_limit)
+    found = a.inverse(20 * size).at(row, row, 1) catch TooLarge(_) { continue }
+    expect (F64(found) * (0.81 + tiny) - 1.0).abs() <= 2.0 * allowed_error<T>()
+  }
+}
+
+test "an inverse that's wrong in a single row is noticed, whichever row that is" {
+  set_time_limit(120s)
+  tiny = each(1.3, 3.0, 7.0) * 10.0.powi(-each(4..7))
+  check_each_row<F32>(64, tiny)
+  check_each_row<F64>(64, tiny / 1e4)
 }
