@@ -26,7 +26,7 @@ pub type Descent {
 pub type Way = in_full | by_blocks | by_triangles
 
 pub type Budget {
-  operation: Operation,
+  pub readonly operation: Operation,
   pub readonly limit: Size,
   pub readonly is_dry_run: Bool,
   pub readonly operations: i128 = 0,

@@ -229,7 +229,7 @@ fn by_schur<T: Field>(
     fail singular
   }
 
-  schur = Schur { whole: form, swaps, pivot, x, c: m.c, complement }
+  schur = Schur { whole: form, swaps, pivot, x, c: m.c, d: m.d, complement }
   solver = Solver<T>.new(form.rows, :schur(schur))
   if m.b.is_zero() or is_accurate(solver, form, edit budget) { solver } else { none }
 }

@@ -13,7 +13,7 @@ import ./fast/updates { Norms }
 import ./form { Form, Update }
 import ./grid { Grid }
 import ./problems { TooLarge }
-import ./solver { Solver }
+import ./solver { Corrected, Solver }
 
 // A shortcut may lose up to half of the digits, which one round of refinement wins back.
 fn tolerance<T: Field>() -> F64 { T.epsilon.sqrt() }
@@ -25,32 +25,50 @@ fn tolerance_for<T: Field>(size: Size, budget: Budget) -> F64 {
   min(64.0 * F64(size) * T.epsilon, tolerance<T>())
 }
 
+// A draft that's far larger than the solution cancels, and if it does so in only one row, rounding
+// may be kind to the probe by chance. So what it could lose is bounded too. That's the worst case,
+// so it may pass the tolerance a little, and least in an inverse, where it stays in the entries.
+fn most_canceling<T: Field>(budget: Budget) -> F64 {
+  tolerance<T>() * if budget.operation is :inverse { 4.0 } else { 16.0 }
+}
+
 // Whether the solver's backward error on the probe is within the tolerance.
 pub fn is_accurate<T: Field>(solver: Solver<T>, form: Form<T>, edit budget: Budget) -> Bool
     fails TooLarge {
-  passes_probe(form, edit budget, (b, edit same) => solver.solve(b, edit same))
+  passes_probe(form, edit budget, (b, edit same) => solver.solve_with_draft(b, edit same))
 }
 
 // An inverse needs a probe of its own. Its parts are multiplied together, and so are their errors.
 pub fn is_accurate_inverse<T: Field>(inverse: Form<T>, form: Form<T>, edit budget: Budget) -> Bool
     fails TooLarge {
-  passes_probe(form, edit budget, (b, edit same) => apply(inverse, b, edit same))
+  passes_probe(
+    form,
+    edit budget,
+    (b, edit same) => Corrected.none_needed(apply(inverse, b, edit same)),
+  )
 }
 
 fn passes_probe<T: Field>(
   form: Form<T>,
   edit budget: Budget,
-  solve: fn(Grid<T>, edit Budget) -> Grid<T> fails TooLarge,
+  solve: fn(Grid<T>, edit Budget) -> Corrected<T> fails TooLarge,
 ) -> Bool fails TooLarge {
   if T.epsilon == 0.0 { return true }
 
   b = probe<T>(form.rows, edit budget)
   image = apply(form, b, edit budget)
-  x = solve(b, edit budget)
+  Corrected { x, draft } = solve(b, edit budget)
   error = residual(form, x, b, edit budget)
   if budget.is_dry_run { return true }
 
-  norms = Norms { probe: norm(b), image: norm(image), solution: norm(x), residual: norm(error) }
+  norms = Norms {
+    probe: norm(b),
+    image: norm(image),
+    draft: norm(draft),
+    solution: norm(x),
+    residual: norm(error),
+  }
+
   is_within_tolerance<T>(norms, form.rows, budget) or is_past_saving(form, norms, edit budget)
 }
 
@@ -64,7 +82,9 @@ fn is_past_saving<T: Field>(form: Form<T>, norms: Norms, edit budget: Budget) ->
 
 pub fn is_within_tolerance<T: Field>(norms: Norms, size: Size, budget: Budget) -> Bool {
   scale = norms.image / norms.probe * norms.solution + norms.probe
-  scale.is_finite() and norms.residual / scale <= tolerance_for<T>(size, budget)
+  scale.is_finite()
+    and norms.residual / scale <= tolerance_for<T>(size, budget)
+    and norms.draft * T.epsilon <= most_canceling<T>(budget) * norms.solution
 }
 
 // Whether the pivot is so near to singular, beside the whole, that rounding alone could have made
@@ -131,11 +151,12 @@ const probe_denominator = 40_009
 
 // The entries follow no pattern that a matrix is likely to share, and are the same on every run.
 // They're fractions, since arithmetic on whole numbers can be exact where any other would round.
+// None is under a half, since one near zero would hide an error in its row.
 pub fn probe<T: Field>(size: Size, edit budget: Budget) -> Grid<T> {
   var rng = random.new(1)
   denominator = T.from_int(probe_denominator)
   Grid.tabulate(size, 1, "probing with", 1, edit budget, (_, _) => {
-    T.from_int(1 + rng.below(probe_denominator - 1)).div(denominator)
+    T.from_int(probe_denominator - 1 - rng.below(probe_denominator / 2)).div(denominator)
   })
 }
 

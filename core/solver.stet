@@ -49,6 +49,7 @@ pub data Schur<T: Field> {
   pivot: Solver<T>,
   x: Form<T>,
   c: Form<T>,
+  d: Form<T>,
   complement: Solver<T>,
 }
 
@@ -70,12 +71,8 @@ pub fn Solver.solve(self, b: Grid<T>, edit budget: Budget) -> Grid<T> fails TooL
       for factor in factors { x = factor.solve(x, edit budget) }
       x
     }
-    :woodbury(w) => {
-      y = w.base.solve(b, edit budget)
-      weights = w.core.solve(w.wide.times(y, edit budget), edit budget)
-      y.minus(w.z.times(weights, edit budget), edit budget)
-    }
-    :schur(s) => s.solve(b, edit budget)
+    :woodbury(w) => w.solve(b, edit budget).x
+    :schur(s) => s.solve(b, edit budget).x
     :repeats(blocks) => blocks.solve(b, edit budget)
     :reduced(inverse) => inverse.apply(b, edit budget)
     :inverted(inverse) => apply(inverse.original(), b, edit budget)
@@ -83,6 +80,20 @@ pub fn Solver.solve(self, b: Grid<T>, edit budget: Budget) -> Grid<T> fails TooL
       x = inner.solve(rows_from(b, rotation.row, edit budget), edit budget)
       rows_from(x, @size - rotation.column, edit budget)
     }
+  }
+}
+
+// A solution, and the main part's or the pivot's, which a shortcut corrected to find it.
+pub data Corrected<T: Field> { x: Grid<T>, draft: Grid<T> }
+
+pub fn Corrected.none_needed(x: Grid<T>) -> Corrected<T> { Corrected { x, draft: x } }
+
+pub fn Solver.solve_with_draft(self, b: Grid<T>, edit budget: Budget) -> Corrected<T>
+    fails TooLarge {
+  match @method.value {
+    :woodbury(w) => w.solve(b, edit budget)
+    :schur(s) => s.solve(b, edit budget)
+    else => Corrected.none_needed(@solve(b, edit budget))
   }
 }
 
@@ -136,14 +147,21 @@ pub fn Solver.solve_form(self, b: Form<T>, edit budget: Budget) -> Form<T> fails
   }
 }
 
-fn Schur.solve(self, b: Grid<T>, edit budget: Budget) -> Grid<T> {
+fn Woodbury.solve(self, b: Grid<T>, edit budget: Budget) -> Corrected<T> {
+  y = @base.solve(b, edit budget)
+  weights = @core.solve(@wide.times(y, edit budget), edit budget)
+  Corrected { x: y.minus(@z.times(weights, edit budget), edit budget), draft: y }
+}
+
+fn Schur.solve(self, b: Grid<T>, edit budget: Budget) -> Corrected<T> {
   (p, q) = (@pivot.size, @complement.size)
   upper = b.row_range(if @swaps.rows { q } else { 0 }, p)
   lower = b.row_range(if @swaps.rows { 0 } else { p }, q)
   y = @pivot.solve(upper, edit budget)
   second = @complement.solve(minus_product(lower, @c, y, edit budget), edit budget)
   first = minus_product(y, @x, second, edit budget)
-  if @swaps.columns { second.above(first, edit budget) } else { first.above(second, edit budget) }
+  (top, bottom) = if @swaps.columns { (second, first) } else { (first, second) }
+  Corrected { x: top.above(bottom, edit budget), draft: y }
 }
 
 fn minus_product<T: Field>(y: Grid<T>, form: Form<T>, x: Grid<T>, edit budget: Budget) -> Grid<T> {
@@ -154,10 +172,19 @@ fn minus_product<T: Field>(y: Grid<T>, form: Form<T>, x: Grid<T>, edit budget: B
 pub fn Schur.inverse_from(self, p: Form<T>, q: Form<T>, edit budget: Budget) -> Form<T> {
   minus_x = negate(@x, edit budget)
   c = multiply(q, multiply(negate(@c, edit budget), p, edit budget), edit budget)
-  a = add(p, multiply(minus_x, c, edit budget), edit budget)
+
+  // P + XQCP cancels where the pivot has a tiny entry. Diagonals commute, and then it's PDQ.
+  a = if T.epsilon > 0.0 and [p, @x, @c, @d].all(is_diagonal) {
+    multiply(p, multiply(@d, q, edit budget), edit budget)
+  } else {
+    add(p, multiply(minus_x, c, edit budget), edit budget)
+  }
+
   swapped = Blocks { a, b: multiply(minus_x, q, edit budget), c, d: q }
 
   // A matrix's rows are its inverse's columns.
   m = swapped.swapped(rows: @swaps.columns, columns: @swaps.rows)
   Form.blocks(m.a, m.b, m.c, m.d)
 }
+
+fn is_diagonal<T: Field>(form: Form<T>) -> Bool { form.kind() is :identity(_) | :diagonal(_) }

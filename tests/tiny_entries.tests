@@ -67,14 +67,31 @@ fn check_each_row<T: Field + Float + Ordered>(size: Size, tiny: F64) {
     spike = List.filled_by(size + 1, i => T(if i == row { 0.9 } else { 0.0 }))
     a = Matrix.block_diagonal([weak, Matrix<T>.identity(1)])
       .plus(Matrix.low_rank([spike], [spike]), no_limit)
-    found = a.inverse(20 * size).at(row, row, 1) catch TooLarge(_) { continue }
-    expect (F64(found) * (0.81 + tiny) - 1.0).abs() <= 2.0 * allowed_error<T>()
+    for is_solved in [false, true] {
+      found = (if is_solved {
+        a.solve(List.filled(size + 1, T(1.0)), 20 * size)[row]
+      } else {
+        a.inverse(20 * size).at(row, row, 1)
+      }) catch TooLarge(_) {
+        continue
+      }
+
+      expect (F64(found) * (0.81 + tiny) - 1.0).abs() <= 2.0 * allowed_error<T>()
+    }
   }
 }
 
-test "an inverse that's wrong in a single row is noticed, whichever row that is" {
+test "an answer that's wrong in a single row is noticed, whichever row that is" {
   set_time_limit(120s)
   tiny = each(1.3, 3.0, 7.0) * 10.0.powi(-each(4..7))
   check_each_row<F32>(64, tiny)
   check_each_row<F64>(64, tiny / 1e4)
+}
+
+test "among three rows of diagonal blocks, the inverse finds a better pivot" {
+  (row, tiny) = (each(0, 30, 58), 10.0.powi(-each(6..14)))
+  weak = Matrix.diagonal(List.filled_by(60, i => if i == row { tiny } else { 2.0 }))
+  (d, o) = (Matrix.diagonal(List.filled(60, 0.7)), Matrix<F64>.zero(60, 60))
+  v = Matrix.blocks([[weak, o, d], [o, d, o], [d, o, d]]).inverse(20 * 60)
+  expect has_digits(v.at(row, row, 1), 1.0 / (tiny - 0.7))
 }

@@ -78,8 +78,15 @@ pub type Vectors<M: Machine> { stretches: List<Stretch<M>>, pub readonly product
 
 type Stretch<M: Machine> { vectors: List<List<M>>, sums: List<M>, norms: Norms = Norms {} }
 
-// The largest magnitudes in a probe, its image, its solution and that solution's residual.
-pub data Norms { probe: F64 = 0.0, image: F64 = 0.0, solution: F64 = 0.0, residual: F64 = 0.0 }
+// The largest magnitudes in a probe, its image, its solution before and after the correction, and
+// that solution's residual.
+pub data Norms {
+  probe: F64 = 0.0,
+  image: F64 = 0.0,
+  draft: F64 = 0.0,
+  solution: F64 = 0.0,
+  residual: F64 = 0.0,
+}
 
 fn Vectors.of(take stretches: List<Stretch<M>>, limit: Size) -> Vectors<M> {
   products = totals(stretches.map(part => part.sums[..]), limit)
@@ -91,6 +98,7 @@ pub fn Vectors.norms(self) -> Norms {
   for part in @stretches {
     all.probe = larger(all.probe, part.norms.probe)
     all.image = larger(all.image, part.norms.image)
+    all.draft = larger(all.draft, part.norms.draft)
     all.solution = larger(all.solution, part.norms.solution)
     all.residual = larger(all.residual, part.norms.residual)
   }
@@ -134,6 +142,7 @@ pub fn Updated.residuals(
     norms = Norms {
       probe: largest(probe),
       image: largest(@image_in(span, probe, probe_weights)),
+      draft: largest(mixed(probe, :divide, span.of(@diagonal))),
       solution: largest(xs[0]),
       residual: largest(vectors.remove(0)),
     }
