@@ -96,6 +96,17 @@ fn spoiled_pivot<T: Field>() {
   }
 }
 
+fn small_units() {
+  (d, room) = (1e-12, 20 * size)
+  correction = Matrix.low_rank([List.filled(size, 1.0)], [List.filled(size, d / F64(size))])
+  c = Matrix.diagonal(List.filled(size, d)).plus(correction, room).with_entry(0, 1, d / 2.0, room)
+  check_digits(c.inverse(room).at(0, 0, room), 9.9999975e11)
+  check_digits(c.solve(List.filled_by(size, i => F64(Int(i == 0))), room)[0], 9.9999975e11)
+
+  log = c.log_determinant(room).log_magnitude
+  check((log - F64(size) * d.ln() - 2.0.ln()).abs() <= 0.001, "log determinant")
+}
+
 fn timed<E>(name: Str, case: fn() fails E) fails E {
   start = Clock.monotonic()
   case()
@@ -110,4 +121,5 @@ fn main() {
   timed("100,000 blocks", many_blocks)
   timed("a zero pivot, in floats", () => spoiled_pivot<F64>())
   timed("a zero pivot, exactly", () => spoiled_pivot<Modular<2_147_483_647>>())
+  timed("a change in small units", small_units)
 }
