@@ -5,6 +5,7 @@
 
 import ../scalar { Field }
 import ./apply { expand }
+import ./balancing { balances_of }
 import ./budget { Budget, Descent, area }
 import ./changing { as_corrected, undo }
 import ./cutting { cut }
@@ -129,7 +130,8 @@ fn by_woodbury<T: Field>(form: Form<T>, update: Update<T>, edit budget: Budget) 
 
   base = factor(update.base, edit budget) catch Singular(_) { return none }
   z = base.solve(update.tall, edit budget)
-  core = woodbury_core(update.wide.times(z, edit budget), edit budget) catch Singular(singular) {
+  (product, balances) = (update.wide.times(z, edit budget), balances_of(update, budget))
+  core = woodbury_core(product, balances, edit budget) catch Singular(singular) {
     if is_weak_pivot(base, form, edit budget) { return none }
     if has_canceling_terms(update, form, edit budget) { return none }
     fail singular
@@ -140,10 +142,11 @@ fn by_woodbury<T: Field>(form: Form<T>, update: Update<T>, edit budget: Budget) 
   if is_accurate(solver, form, edit budget) { solver } else { none }
 }
 
-// Factors I + WZ, given WZ.
-pub fn woodbury_core<T: Field>(product: Grid<T>, edit budget: Budget) -> Lu<T>
+// Factors I + WZ, given WZ. Each of its rows is in the units of that row of W.
+pub fn woodbury_core<T: Field>(product: Grid<T>, balances: [F64], edit budget: Budget) -> Lu<T>
     fails Singular | TooLarge {
-  Lu.of(expand(Form<T>.unit(product.rows), edit budget).plus(product, edit budget), edit budget)
+  core = expand(Form<T>.unit(product.rows), edit budget).plus(product, edit budget)
+  Lu.weighted(core, balances, edit budget)
 }
 
 // Tries each square block as the pivot, and then those inside them. Returns none if none will do.

@@ -30,6 +30,12 @@ pub fn elimination_cost(n: Size) -> i128 { i128(n * (n - 1)) * (4 * n + 1) / 6 }
 pub fn substitution_cost(n: Size, columns: Size) -> i128 { area(n, columns) * (2 * n - 1) }
 
 pub fn Lu.of(grid: Grid<T>, edit budget: Budget) -> Lu<T> fails Singular | TooLarge {
+  Lu.weighted(grid, [], edit budget)
+}
+
+// Chooses pivots as if each row had been multiplied by its weight, if there are any.
+pub fn Lu.weighted(grid: Grid<T>, given: [F64], edit budget: Budget) -> Lu<T>
+    fails Singular | TooLarge {
   require grid.rows == grid.columns
 
   n = grid.rows
@@ -38,19 +44,21 @@ pub fn Lu.of(grid: Grid<T>, edit budget: Budget) -> Lu<T> fails Singular | TooLa
   factors = Grid.build(n, n, "eliminating in", elimination_cost(n), edit budget, () => {
     var entries = List.filled_by(n * n, at => copy grid.at(at / n, at % n))
     order = List.filled_by(n, row => row)
-    var bounds = column_bounds(entries, n)
+    var weights = copy given, bounds = column_bounds(entries, n, given)
     for k in 0..n {
-      var row = pivot_row(entries, n, k) else fail Singular {}
+      var row = pivot_row(entries, n, k, weights) else fail Singular {}
       var excess = 1.0
-      while grown_column(entries.chunk(row, n), k, bounds, edit excess) is some(column) {
+      while grown_column(entries.chunk(row, n), weight_of(weights, row), k, bounds, edit excess)
+          is some(column) {
         for i in 0..n { entries.swap(i * n + k, i * n + column) }
         bounds.swap(k, column)
         exchanges.push((k, column))
-        row = pivot_row(entries, n, k) else panic("a column that has grown isn't zero")
+        row = pivot_row(entries, n, k, weights) else panic("a column that has grown isn't zero")
       }
 
       if row != k {
         for j in 0..n { entries.swap(k * n + j, row * n + j) }
+        if not weights.is_empty() { weights.swap(k, row) }
         order.swap(k, row)
         swaps += 1
       }
@@ -64,13 +72,20 @@ pub fn Lu.of(grid: Grid<T>, edit budget: Budget) -> Lu<T> fails Singular | TooLa
   Lu { factors, order, swaps: swaps + exchanges.size, exchanges }
 }
 
+fn weight_of(weights: [F64], row: Size) -> F64 {
+  if weights.is_empty() { 1.0 } else { weights[row] }
+}
+
 // How large each column's entries may get. There are no bounds if none could be passed.
-fn column_bounds<T: Field>(entries: [T], n: Size) -> List<F64> {
+fn column_bounds<T: Field>(entries: [T], n: Size, weights: [F64]) -> List<F64> {
   if T.epsilon == 0.0 or n <= safe_steps(most_growth<T>()) + 1 { return [] }
 
   var largest = List.filled(n, 0.0)
-  for row in entries.chunks(n) {
-    for j, entry in row { largest[j] = larger(largest[j], entry.magnitude()) }
+  for i in 0..n {
+    weight = weight_of(weights, i)
+    for j, entry in entries.chunk(i, n) {
+      largest[j] = larger(largest[j], entry.magnitude() * weight)
+    }
   }
 
   largest.map(magnitude => magnitude * most_growth<T>())
@@ -78,10 +93,16 @@ fn column_bounds<T: Field>(entries: [T], n: Size) -> List<F64> {
 
 // The column after k that's furthest past its bound in the pivot's row, if that's further than the
 // pivot's own column and than `excess`. It raises `excess`, so a search by it comes to an end.
-fn grown_column<T: Field>(row: [T], k: Size, bounds: [F64], edit excess: F64) -> Size? {
+fn grown_column<T: Field>(
+  row: [T],
+  weight: F64,
+  k: Size,
+  bounds: [F64],
+  edit excess: F64,
+) -> Size? {
   var found: Size? = none
   for j in k..bounds.size {
-    ratio = row[j].magnitude() / bounds[j]
+    ratio = row[j].magnitude() * weight / bounds[j]
     if ratio > excess { (found, excess) = (some(j), ratio) }
   }
 
@@ -89,13 +110,15 @@ fn grown_column<T: Field>(row: [T], k: Size, bounds: [F64], edit excess: F64) ->
 }
 
 // The row from k on whose entry in column k is largest, or none if they're all zero.
-fn pivot_row<T: Field>(entries: [T], n: Size, k: Size) -> Size? {
-  var best: Size? = none
+fn pivot_row<T: Field>(entries: [T], n: Size, k: Size, weights: [F64]) -> Size? {
+  var best: Size? = none, largest = 0.0
   for i in k..n {
     entry = entries[i * n + k]
     if entry.is_zero() { continue }
-    if best is some(row) and entries[row * n + k].magnitude() >= entry.magnitude() { continue }
-    best = i
+
+    magnitude = entry.magnitude() * weight_of(weights, i)
+    if best is not none and largest >= magnitude { continue }
+    (best, largest) = (some(i), magnitude)
   }
 
   best

@@ -3,6 +3,7 @@
 // rank that takes it away again. A float that's nearly zero is treated in the same way.
 
 import ../scalar { Field }
+import ./balancing { balances_of, correction_size }
 import ./budget { Budget }
 import ./fast/machine { lanes }
 import ./fast/measuring { least_ratios }
@@ -23,19 +24,20 @@ pub fn patch_diagonal<T: Field>(update: Update<T>, edit budget: Budget) -> Updat
 
   if budget.is_dry_run or (T.epsilon == 0.0 and not entries.has_zero()) { return update }
 
+  balances = balances_of(update, budget)
   bounds = if is_fast<T>(size, budget)
       and max(size, pass_room(update.tall.columns)) <= budget.limit {
     (us, vs) = (update.tall.transposed().view(), update.wide.view())
-    least_ratios(entries.transposed().view(), us, vs, budget.limit)
+    least_ratios(entries.transposed().view(), us, vs, balances, budget.limit)
   } else {
     List<F64>()
   }
 
-  rows = weak_rows(entries, update, bounds)
+  rows = weak_rows(entries, update, balances, bounds)
   if rows.is_empty() { return update }
 
   zero = T.from_int(0)
-  patches = rows.map(row => patch_for(update, row))
+  patches = rows.map(row => patch_for(entries, correction_size(update, balances, row)))
   added = Grid.tabulate(size, 1, "patching", 0, edit budget, (i, _) => {
     if rows.find(i) is some(k) { patches[k] } else { zero }
   })
@@ -66,10 +68,13 @@ fn Strength.is_below(self, other: Strength) -> Bool {
 // for no more entries than its rank, so an entry only counts if it's far below the next weakest.
 //
 // `bounds` may have the least ratio in each group of rows, so that few groups have to be looked at.
-pub fn weak_rows<T: Field>(entries: Grid<T>, update: Update<T>, bounds: [F64]) -> List<Size>
-    fails Singular {
+pub fn weak_rows<T: Field>(
+  entries: Grid<T>,
+  update: Update<T>,
+  balances: [F64],
+  bounds: [F64],
+) -> List<Size> fails Singular {
   rank = update.tall.columns
-  wide = update.wide.transposed()
   var threshold = T.epsilon.sqrt().sqrt(), weakest = List<Strength>()
   if not bounds.is_empty() and bounds.all(least => least >= threshold) { return [] }
 
@@ -80,8 +85,7 @@ pub fn weak_rows<T: Field>(entries: Grid<T>, update: Update<T>, bounds: [F64]) -
 
     for row in first..min(first + lanes, entries.rows) {
       entry = entries.at(row, 0)
-      correction =
-        largest_in_row(update.tall, row).magnitude() * largest_in_row(wide, row).magnitude()
+      correction = correction_size(update, balances, row)
       next = Strength { row, is_zero: entry.is_zero(), ratio: entry.magnitude() / correction }
       if weakest.size > rank and not next.is_below(weakest[rank]) { continue }
       weakest.insert(weakest.partition_point(each => not next.is_below(each)), next)
@@ -99,16 +103,16 @@ pub fn weak_rows<T: Field>(entries: Grid<T>, update: Update<T>, bounds: [F64]) -
 
 // Any nonzero number would do for an exact type. One about as large as the correction is at that
 // place keeps a float from losing digits when it's taken away.
-fn patch_for<T: Field>(update: Update<T>, row: Size) -> T {
-  patch = largest_in_row(update.tall, row).mul(largest_in_row(update.wide.transposed(), row))
-  if patch.is_zero() { T.from_int(1) } else { patch }
-}
+fn patch_for<T: Field>(entries: Grid<T>, correction: F64) -> T {
+  var patch = T.from_int(1)
+  if T.epsilon == 0.0 { return patch }
 
-fn largest_in_row<T: Field>(grid: Grid<T>, row: Size) -> read T {
-  var at = 0
-  for column in 1..grid.columns {
-    if grid.at(row, column).magnitude() > grid.at(row, at).magnitude() { at = column }
-  }
+  size = if correction > 0.0 { correction } else { entries.largest() }
+  if not (size > 0.0 and size.is_finite()) { return patch }
 
-  grid.at(row, at)
+  two = T.from_int(2)
+  doublings = size.log2().to_int() else panic("it's finite")
+  for _ in 0..doublings { patch = patch.mul(two) }
+  for _ in doublings..0 { patch = patch.div(two) }
+  patch
 }

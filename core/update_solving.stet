@@ -5,6 +5,7 @@
 // code then takes over.
 
 import ../scalar { Field }
+import ./balancing { balances_of }
 import ./budget { Budget }
 import ./factoring { is_safer_in_full, woodbury_core }
 import ./fast/dots { run_length, stretch_length }
@@ -57,8 +58,9 @@ fn LongUpdate.solve_exactly(self, b: [T]?, edit budget: Budget) -> Solved<T>? {
   var sides = List<[T.MachineTwin]>()
   if b is some(vector) { sides.push(T.as_machine_twins(vector)) }
 
-  products = matrix.survey(sides, none).products
-  core = core_of<T>(products, rank, edit budget)
+  balances = balances_of(@update, budget)
+  products = matrix.survey(sides, none, balances).products
+  core = core_of<T>(products, balances, edit budget)
   side = sides.first() else return Solved { core, x: [] }
   x = matrix.solution(side, weights_for(core, products[rank * rank..], rank, edit budget))
   Solved { core, x: T.from_machine_twins(x) }
@@ -70,10 +72,11 @@ fn LongUpdate.solve_and_refine(self, b: [T]?, edit budget: Budget) -> Solved<T>?
   var sides = [T.as_machine_twins(trial.packed())].list()
   if b is some(vector) { sides.push(T.as_machine_twins(vector)) }
 
-  survey = matrix.survey(sides, sides[0])
-  if not weak_rows(@diagonal, @update, survey.ratios).is_empty() { return none }
+  balances = balances_of(@update, budget)
+  survey = matrix.survey(sides, sides[0], balances)
+  if not weak_rows(@diagonal, @update, balances, survey.ratios).is_empty() { return none }
 
-  core = core_of<T>(survey.products, rank, edit budget)
+  core = core_of<T>(survey.products, balances, edit budget)
   of_sides = survey.products[rank * rank..][..sides.size * rank]
   solutions = matrix.solutions(sides, weights_for(core, of_sides, rank, edit budget))
   residuals = matrix.residuals(sides, solutions, survey.products.last_items(rank))
@@ -104,8 +107,9 @@ fn LongUpdate.twin(self) -> Updated<T.MachineTwin> {
   }
 }
 
-fn core_of<T: Field>(products: [T.MachineTwin], rank: Size, edit budget: Budget) -> Lu<T> {
-  woodbury_core(columns_of<T>(products[..rank * rank], rank), edit budget)
+fn core_of<T: Field>(products: [T.MachineTwin], balances: [F64], edit budget: Budget) -> Lu<T> {
+  rank = balances.size
+  woodbury_core(columns_of<T>(products[..rank * rank], rank), balances, edit budget)
 }
 
 // Solves the core for each `rank` numbers in turn.

@@ -55,13 +55,22 @@ pub fn largest_in<M: Machine>(view: View<M>) -> F64 {
   found
 }
 
+pub fn largest_in_rows<M: Machine>(view: View<M>, limit: Size) -> List<F64> {
+  parts = by_stretches(view.columns, (_, span) => {
+    view.rows_in(span, limit).slices().map(row => largest(row))
+  })
+
+  List.filled_by(view.rows, k => largest(parts.map(part => part[k])))
+}
+
 // For each `lanes` entries of a diagonal, returns the least ratio of one to a correction at that
 // place, or -1 if one is zero. A ratio that's NaN is left out. The diagonal is given as one row,
-// and so is each vector of the correction.
+// and so is each vector of the correction, which is measured as in balancing.stet.
 pub fn least_ratios<M: Machine>(
   diagonal: View<M>,
   us: View<M>,
   vs: View<M>,
+  balances: [F64],
   limit: Size,
 ) -> List<F64> {
   by_stretches(diagonal.columns, (_, span) => {
@@ -69,16 +78,23 @@ pub fn least_ratios<M: Machine>(
       diagonal.rows_in(span, limit).slices()[0],
       us.rows_in(span, limit).slices(),
       vs.rows_in(span, limit).slices(),
+      balances,
       limit,
     )
   }).flatten()
 }
 
 // The same, for one stretch.
-pub fn least_ratios_in<M: Machine>(diagonal: [M], us: [[M]], vs: [[M]], limit: Size) -> List<F64> {
+pub fn least_ratios_in<M: Machine>(
+  diagonal: [M],
+  us: [[M]],
+  vs: [[M]],
+  balances: [F64],
+  limit: Size,
+) -> List<F64> {
   var ratios = zeros<F64>(diagonal.size.ceil_div(lanes), limit)
   if diagonal.size % lanes == 0 {
-    find_ratios(diagonal, us, vs, edit ratios)
+    find_ratios(diagonal, us, vs, balances, edit ratios)
   } else {
     longer = (us + vs).map(vector => padded(vector, M.lane_from_int(0), limit))
     vectors = longer.map(vector => vector[..])
@@ -86,6 +102,7 @@ pub fn least_ratios_in<M: Machine>(diagonal: [M], us: [[M]], vs: [[M]], limit: S
       padded(diagonal, M.lane_from_int(1), limit),
       vectors[..us.size],
       vectors[us.size..],
+      balances,
       edit ratios,
     )
   }
@@ -93,11 +110,18 @@ pub fn least_ratios_in<M: Machine>(diagonal: [M], us: [[M]], vs: [[M]], limit: S
   ratios
 }
 
-simd fn find_ratios<M: Machine>(diagonal: [M], us: [[M]], vs: [[M]], edit ratios: [F64]) {
+simd fn find_ratios<M: Machine>(
+  diagonal: [M],
+  us: [[M]],
+  vs: [[M]],
+  balances: [F64],
+  edit ratios: [F64],
+) {
   simd512.enable()
+  reciprocals = balances.map(balance => 1.0 / balance)
   for at in 0..ratios.size {
     entries = diagonal.chunk(at, lanes)
-    (u, v) = (largest_in_lanes(us, at), largest_in_lanes(vs, at))
+    (u, v) = (largest_in_lanes(us, reciprocals, at), largest_in_lanes(vs, balances, at))
     var each = [0.0; lanes]
     for lane in 0..lanes {
       entry = entries[lane].lane_magnitude()
@@ -114,15 +138,13 @@ simd fn find_ratios<M: Machine>(diagonal: [M], us: [[M]], vs: [[M]], edit ratios
   }
 }
 
-// As in patching.stet's `largest_in_row`, a NaN only counts if it comes first.
-inline fn largest_in_lanes<M: Machine>(vectors: [[M]], at: Size) -> [F64; lanes] {
+// As in balancing.stet's `correction_size`, a NaN doesn't count.
+inline fn largest_in_lanes<M: Machine>(vectors: [[M]], weights: [F64], at: Size) -> [F64; lanes] {
   var found = [0.0; lanes]
-  top = vectors[0].chunk(at, lanes)
-  for lane in 0..lanes { found[lane] = top[lane].lane_magnitude() }
-  for vector in vectors[1..] {
-    part = vector.chunk(at, lanes)
+  for k, vector in vectors {
+    (part, weight) = (vector.chunk(at, lanes), weights[k])
     for lane in 0..lanes {
-      magnitude = part[lane].lane_magnitude()
+      magnitude = part[lane].lane_magnitude() * weight
       found[lane] = if magnitude > found[lane] { magnitude } else { found[lane] }
     }
   }

@@ -44,14 +44,14 @@ pub fn Updated.images(self, xs: View<M>, weights: View<M>) -> List<M> {
 // if there is one. `ratios` are those of measuring.stet, which only floats need.
 pub data Survey<M: Machine> { products: List<M>, ratios: List<F64> }
 
-pub fn Updated.survey(self, sides: [[M]], probe: [M]?) -> Survey<M> {
+pub fn Updated.survey(self, sides: [[M]], probe: [M]?, balances: [F64]) -> Survey<M> {
   parts = by_stretches(@diagonal.size, (_, span) => {
     (own_us, own_vs) = (@us.rows_in(span, @limit), @vs.rows_in(span, @limit))
     (us, vs) = (own_us.slices(), own_vs.slices())
     ratios = if M.is_modular {
       List<F64>()
     } else {
-      least_ratios_in(span.of(@diagonal), us, vs, @limit)
+      least_ratios_in(span.of(@diagonal), us, vs, balances, @limit)
     }
 
     divisors = @divisors(span)
