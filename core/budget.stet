@@ -16,10 +16,11 @@ const max_copied_levels = 1_000_000
 // How far a recursion has gone down, and what it has on the way.
 pub type Descent {
   levels: Size = 0,
-  copied: Int = 0,           // The levels that it copied to line forms up.
-  finished: Int = 0,         // The parts of the products that wait to be put together.
-  is_probed: Bool = false,   // Whether a level above will probe this one's work.
-  is_retried: Bool = false,  // Whether a level above will try again if this one is blocked.
+  copied: Int = 0,            // The levels that it copied to line forms up.
+  finished: Int = 0,          // The parts of the products that wait to be put together.
+  is_probed: Bool = false,    // Whether a level above will probe this one's work.
+  is_retried: Bool = false,   // Whether a level above will try again if this one is blocked.
+  is_inverted: Bool = false,  // Whether a level above needs the inverse of this one's form.
 }
 
 // How to solve a sum of two Kronecker products, where more than one way fits the limit.
@@ -162,6 +163,16 @@ pub fn Budget.retry_here(edit self) -> (Descent, Descent) {
   above = @descent
   @descent.is_retried = true
   (above, @descent)
+}
+
+// Whether the form that's being factored will be inverted, and not just solved.
+pub fn Budget.will_invert(self) -> Bool { @operation is :inverse or @descent.is_inverted }
+
+// Tells the levels below if this one needs their inverse, and returns what to give `ascend`.
+pub fn Budget.invert_here(edit self, is_needed: Bool) -> Descent {
+  here = @descent
+  if is_needed { @descent.is_inverted = true }
+  here
 }
 
 pub fn Budget.prefer(edit self, way: Way) { @way = way }

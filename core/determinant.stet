@@ -134,14 +134,8 @@ pub fn of_solver<T: Field>(solver: Solver<T>, edit budget: Budget) -> Scaled<T> 
       of_pattern = of_solver(pattern, edit budget).power(tile.size, edit budget)
       of_pattern.times(of_solver(tile, edit budget).power(pattern.size, edit budget), edit budget)
     }
-    :product(factors) => {
-      var total = of_solver(factors[0], edit budget)
-      for each in factors[1..] {
-        total = total.times(of_solver(each, edit budget), edit budget)
-      }
-
-      total
-    }
+    :product(factors) => of_each(factors, edit budget)
+    :band(band) => of_each(band.pivots(), edit budget)
     :woodbury(w) => of_solver(w.base, edit budget).times(of_lu(w.core, edit budget), edit budget)
     :schur(s) => {
       // Exchanging two blocks moves each row or column of one past each of the other.
@@ -158,6 +152,15 @@ pub fn of_solver<T: Field>(solver: Solver<T>, edit budget: Budget) -> Scaled<T> 
     :reduced(inverse) => of_sum(inverse)
     :inverted(inverse) => of_sum(inverse).reciprocal(edit budget)
   }
+}
+
+fn of_each<T: Field>(solvers: [Solver<T>], edit budget: Budget) -> Scaled<T> {
+  var total = of_solver(solvers[0], edit budget)
+  for each in solvers[1..] {
+    total = total.times(of_solver(each, edit budget), edit budget)
+  }
+
+  total
 }
 
 fn of_sum<T: Field>(inverse: Inverse<T>) -> Scaled<T> {

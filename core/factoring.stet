@@ -6,6 +6,7 @@
 import ../scalar { Field }
 import ./apply { expand }
 import ./balancing { balances_of }
+import ./band { Band }
 import ./budget { Budget, Descent, area }
 import ./changing { as_corrected, undo }
 import ./cutting { cut }
@@ -18,7 +19,7 @@ import ./problems { Singular, TooLarge }
 import ./products { multiply }
 import ./rotating { Rotation }
 import ./rounding { has_canceling_terms, is_accurate, is_weak_pivot }
-import ./solver { Schur, Solver, Swaps, Woodbury }
+import ./solver { Schur, Solver, Swaps, Woodbury, needs_inverse }
 import ./sums { add, negate }
 import ./ways { factor_sum }
 
@@ -116,7 +117,8 @@ fn choose_method<T: Field>(form: Form<T>, edit budget: Budget) -> Solver<T>
       by_woodbury(form, patch_diagonal(update, edit budget), edit budget)
         else factor_in_full(form, "its main part can't be a pivot", edit budget)
     }
-    :blocks(m) => by_blocks(form, m, edit budget)
+    :blocks(m) => by_band(form, edit budget)
+      else by_blocks(form, m, edit budget)
       else factor_in_full(form, "none of its blocks can be a pivot", edit budget)
     :inverse(inverse) => Solver<T>.new(size, :inverted(inverse))
     :sum => factor_sum(form, edit budget)
@@ -149,6 +151,15 @@ pub fn woodbury_core<T: Field>(product: Grid<T>, balances: [F64], edit budget: B
   Lu.weighted(core, balances, edit budget)
 }
 
+// A band's inverse is full, and is left to `by_blocks`, which keeps diagonal blocks diagonal.
+fn by_band<T: Field>(form: Form<T>, edit budget: Budget) -> Solver<T>? {
+  if budget.will_invert() or is_safer_in_full(form, budget) { return none }
+
+  band = try Band.of(form)
+  solver = Solver<T>.new(form.rows, :band(try band.swept(edit budget)))
+  if is_accurate(solver, form, edit budget) { solver } else { none }
+}
+
 // Tries each square block as the pivot, and then those inside them. Returns none if none will do.
 fn by_blocks<T: Field>(form: Form<T>, given: Blocks<T>, edit budget: Budget) -> Solver<T>? {
   // Rows with this many zeros in common can't be independent.
@@ -173,7 +184,7 @@ fn by_blocks<T: Field>(form: Form<T>, given: Blocks<T>, edit budget: Budget) -> 
     m = blocks.swapped(swaps.rows, swaps.columns)
     if not m.b.is_zero() and is_safer_in_full(form, budget) { return none }
 
-    pivot = factor(m.a, edit budget) catch Singular(singular) {
+    pivot = factor_pivot(m, edit budget) catch Singular(singular) {
       // A triangular matrix is singular if a block on its diagonal is.
       if m.b.is_zero() { fail singular }
       continue
@@ -204,7 +215,7 @@ fn by_inner_block<T: Field>(form: Form<T>, start: i128, edit budget: Budget) -> 
     rotation = Rotation { row: place.row, column: place.column }
     rotated = rotation.of(form) else continue
     m = cut(rotated, place.block.rows, place.block.rows) else continue
-    pivot = factor(m.a, edit budget) catch Singular(_) { continue }
+    pivot = factor_pivot(m, edit budget) catch Singular(_) { continue }
 
     // The rotation is a level of its own, which `factor` leaves along with the form's.
     _ = budget.descend(rotated.depth)
@@ -213,6 +224,17 @@ fn by_inner_block<T: Field>(form: Form<T>, start: i128, edit budget: Budget) -> 
   }
 
   none
+}
+
+inline fn factor_pivot<T: Field>(m: Blocks<T>, edit budget: Budget) -> Solver<T> {
+  here = budget.invert_here(needs_inverse(m.b))
+  pivot = factor(m.a, edit budget) catch Singular(singular) {
+    budget.ascend(here)
+    fail singular
+  }
+
+  budget.ascend(here)
+  pivot
 }
 
 fn is_larger<T: Field>(a: Place<T>, b: Place<T>) -> Bool { a.block.rows > b.block.rows }

@@ -44,6 +44,14 @@ pub fn Grid.beside(self, other: Grid<T>, edit budget: Budget) -> Grid<T> fails T
   })
 }
 
+// Puts that many grids of one shape above one another. A dry run only needs the first.
+pub fn Grid.stacked(parts: [Grid<T>], count: Size, edit budget: Budget) -> Grid<T> fails TooLarge {
+  height = parts[0].rows
+  Grid.tabulate(count * height, parts[0].columns, "joining", 0, edit budget, (i, j) => {
+    parts[i / height].at(i % height, j)
+  })
+}
+
 // Returns a column that has this grid's one number in that row, and zeros in the others.
 pub fn Grid.among_zeros(self, rows: Size, row: Size, edit budget: Budget) -> Grid<T>
     fails TooLarge {

@@ -83,9 +83,7 @@ pub fn Eliminated.solve(self, b: Grid<T>, edit budget: Budget) -> Grid<T> fails 
     @blocks[at].solve(b.row_range(at * @size, @size), edit same)
   })
 
-  Grid.tabulate(b.rows, b.columns, "joining", 0, edit budget, (i, j) => {
-    parts[i / @size].at(i % @size, j)
-  })
+  Grid.stacked(parts, @count, edit budget)
 }
 
 pub fn Eliminated.inverse(self, edit budget: Budget) -> Form<T> fails TooLarge {

@@ -136,7 +136,7 @@ pub fn may_lose_digits<T: Field>(solver: Solver<T>) -> Bool {
     :identity(_) | :diagonal(_) | :dense(_) | :repeats(_) | :inverted(_) => false
     :kronecker(pattern, tile) => may_lose_digits(pattern) or may_lose_digits(tile)
     :product(factors) => factors.any(factor => may_lose_digits(factor))
-    :woodbury(_) | :reduced(_) => true
+    :woodbury(_) | :band(_) | :reduced(_) => true
     :schur(s) => not s.x.is_zero() or may_lose_digits(s.pivot) or may_lose_digits(s.complement)
     :rotated(_, inner) => may_lose_digits(inner)
   }

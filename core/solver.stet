@@ -2,6 +2,7 @@
 
 import ../scalar { Field }
 import ./apply { apply, expand, settle }
+import ./band { Swept }
 import ./budget { Budget }
 import ./form { Blocks, Form }
 import ./grid { Grid }
@@ -23,6 +24,7 @@ pub type Method<T: Field> =
   | product(List<Solver<T>>)
   | woodbury(Woodbury<T>)
   | schur(Schur<T>)
+  | band(Swept<T>)
   | rotated(Rotation, Solver<T>)  // The solver is for the matrix after the rotation.
   | repeats(Eliminated<T>)
   | reduced(Inverse<T>)   // The solver is for the sum that this is the inverse of.
@@ -73,6 +75,7 @@ pub fn Solver.solve(self, b: Grid<T>, edit budget: Budget) -> Grid<T> fails TooL
     }
     :woodbury(w) => w.solve(b, edit budget).x
     :schur(s) => s.solve(b, edit budget).x
+    :band(band) => band.solve(b, edit budget).x
     :repeats(blocks) => blocks.solve(b, edit budget)
     :reduced(inverse) => inverse.apply(b, edit budget)
     :inverted(inverse) => apply(inverse.original(), b, edit budget)
@@ -93,6 +96,7 @@ pub fn Solver.solve_with_draft(self, b: Grid<T>, edit budget: Budget) -> Correct
   match @method.value {
     :woodbury(w) => w.solve(b, edit budget)
     :schur(s) => s.solve(b, edit budget)
+    :band(band) => band.solve(b, edit budget)
     else => Corrected.none_needed(@solve(b, edit budget))
   }
 }
@@ -113,7 +117,8 @@ pub fn Solver.inverse(self, edit budget: Budget) -> Form<T> fails TooLarge {
   inverse = match @method.value {
     :identity(scale) => Form.identity(@size, scale.reciprocals(edit budget))
     :diagonal(entries) => Form.diagonal(entries.reciprocals(edit budget))
-    :dense(lu) => Form.dense(lu.solve(expand(Form<T>.unit(@size), edit budget), edit budget))
+    :dense(_) | :band(_) =>
+      Form.dense(@solve(expand(Form<T>.unit(@size), edit budget), edit budget))
     :kronecker(pattern, tile) =>
       Form.kronecker(pattern.inverse(edit budget), tile.inverse(edit budget))
     :product(factors) => Form.product(factors.reversed().map(factor => factor.inverse(edit budget)))
@@ -134,6 +139,10 @@ pub fn Solver.inverse(self, edit budget: Budget) -> Form<T> fails TooLarge {
 
   budget.ascend(above)
   settle(inverse, edit budget)
+}
+
+pub fn needs_inverse<T: Field>(b: Form<T>) -> Bool {
+  b.kind() is not :zero | :dense(_) | :low_rank(_, _)
 }
 
 // Returns the inverse times a form. It only works out the inverse if the form has no columns of
@@ -164,7 +173,12 @@ fn Schur.solve(self, b: Grid<T>, edit budget: Budget) -> Corrected<T> {
   Corrected { x: top.above(bottom, edit budget), draft: y }
 }
 
-fn minus_product<T: Field>(y: Grid<T>, form: Form<T>, x: Grid<T>, edit budget: Budget) -> Grid<T> {
+pub fn minus_product<T: Field>(
+  y: Grid<T>,
+  form: Form<T>,
+  x: Grid<T>,
+  edit budget: Budget,
+) -> Grid<T> {
   if form.is_zero() { y } else { y.minus(apply(form, x, edit budget), edit budget) }
 }
 

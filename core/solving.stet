@@ -76,6 +76,7 @@ fn probed_inverse<T: Field>(solver: Solver<T>, edit budget: Budget) -> Form<T>
     }
     :rotated(rotation, inner) => rotation.undone_in(probed_inverse(inner, edit budget))
     :schur(s) => probed_as_one(solver, s.whole, edit budget)
+    :band(band) => probed_as_one(solver, band.whole, edit budget)
     :woodbury(w) => probed_as_one(solver, w.whole, edit budget)
     // This inverse takes the very steps that the solver was probed with.
     :reduced(own) => Form.inverse(own)
