@@ -96,6 +96,27 @@ fn spoiled_pivot<T: Field>() {
   }
 }
 
+fn penalties() {
+  (t, ones, at) = (second_difference<F64>(100), List.filled(10_000, 1.0), 5050)
+  grid = Matrix.kronecker_sum(t, t)
+  counting = List.filled_by(1000, i => F64(i + 1))
+  for values in [1e8, 1e18, F64.infinity(), 0.0 / 0.0].map(huge => [huge].list()) + [counting] {
+    var a = grid
+    for value in values + [4.1] { a = a.with_entry(at, at, value, limit) }
+    check_digits(a.at(at, at, limit), 4.1)
+    check_digits(a.solve(ones, limit)[at], 689.7082328)
+  }
+
+  var b = grid
+  for (i, value) in [(0, 1e16), (at, 1e16), (0, 5.0), (at, 4.1)] {
+    b = b.with_entry(i, i, value, limit)
+  }
+
+  x = b.solve(ones, limit)
+  check_digits(x[0], 2.110702692)
+  check_digits(x[at], 689.7080303)
+}
+
 fn small_units() {
   (d, room) = (1e-12, 20 * size)
   correction = Matrix.low_rank([List.filled(size, 1.0)], [List.filled(size, d / F64(size))])
@@ -121,5 +142,6 @@ fn main() {
   timed("100,000 blocks", many_blocks)
   timed("a zero pivot, in floats", () => spoiled_pivot<F64>())
   timed("a zero pivot, exactly", () => spoiled_pivot<Modular<2_147_483_647>>())
+  timed("penalties that are taken off", penalties)
   timed("a change in small units", small_units)
 }
