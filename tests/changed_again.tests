@@ -1,8 +1,11 @@
 // A changed entry has the caller's value, whatever was there before.
 
-import ../structured { Matrix, TooLarge }
-import ./digits { has_digits }
+import random { Rng }
+import ../scalar { Field }
+import ../structured { BadShape, Matrix, Singular, TooLarge }
+import ./digits { has_digits, known_answer }
 import ./grids { second_difference }
+import ./samples { Wide, any_place, no_limit, repeatedly, sample }
 
 const nan = 0.0 / 0.0
 
@@ -32,4 +35,112 @@ test "a huge entry that was built in is changed rightly, or the change is refuse
   )
   changed = k.with_entry(0, 0, 3.0, 1000) catch TooLarge { operation: :change, .. } { return }
   expect changed.at(0, 0, 1000) == 3.0
+}
+
+fn any_extreme(edit rng: Rng) -> F64 {
+  choices = [F64.infinity(), -F64.infinity(), nan, 0.0, 1e300, 10.0.pow(30.0 * rng.float())]
+  choices[rng.below(choices.size)]
+}
+
+fn is_like(found: F64, expected: F64, error: F64) -> Bool {
+  found == expected or (found.is_nan() and expected.is_nan()) or (found - expected).abs() <= error
+}
+
+// Whether each entry is the expected one, to about half of the digits of its row's largest.
+fn has_entries(a: Matrix<F64>, expected: [List<F64>]) -> Bool {
+  for i, row in a.to_rows(no_limit) {
+    error = 1e-7 * (expected[i].filter(x => x.is_finite()).map(x => x.abs()).max() else 0.0)
+    for j, entry in row {
+      if not is_like(entry, expected[i][j], error) { return false }
+      if not is_like(a.at(i, j, no_limit), expected[i][j], error) { return false }
+    }
+  }
+
+  true
+}
+
+fn solution<T: Field>(a: Matrix<T>, limit: Size) -> List<T>? {
+  some(a.solve(known_answer<T>(a.rows()), limit)) catch _ { none }
+}
+
+// A few entries are set to extremes, over and over, and then each to an ordinary value.
+fn check_changed_again(edit rng: Rng) {
+  given = sample<F64>(16, 16, rng.below(3), edit rng).matrix
+  places = Set.of(List.filled_by(1 + rng.below(3), _ => any_place(given, edit rng))).keys()
+  var a = given, straight = given, cells = given.to_rows(no_limit)
+  for _ in 0..rng.below(25) {
+    (i, j) = places[rng.below(places.size)]
+    cells[i][j] = any_extreme(edit rng)
+    a = if rng.below(2) == 0 {
+      a.with_entry(i, j, cells[i][j], no_limit)
+    } else {
+      a.transposed().with_entry(j, i, cells[i][j], no_limit).transposed()
+    }
+  }
+
+  expect has_entries(a, cells)
+  for (i, j) in places {
+    cells[i][j] = 50.0 * rng.normal()
+    a = a.with_entry(i, j, cells[i][j], no_limit)
+    straight = straight.with_entry(i, j, cells[i][j], no_limit)
+  }
+
+  expect has_entries(a, cells) and a.stored() <= straight.stored()
+  expect solution(a, 255) is not none or solution(straight, 255) is none
+}
+
+test "entries that are changed again are as if they'd been changed straight away" (seed: u64) {
+  repeatedly(seed, check_changed_again)
+}
+
+test "an exact matrix grows no more than if they had been, either" (seed: u64) {
+  repeatedly(seed, (edit rng) => {
+    given = sample<Wide>(18, 18, rng.below(3), edit rng)
+    (first, second) = (any_place(given.matrix, edit rng), any_place(given.matrix, edit rng))
+    var a = given
+    for value in 1000..1012 {
+      (i, j) = if value % 2 == 0 { first } else { second }
+      a = a.with_entry(i, j, Wide.new(value))
+    }
+
+    straight = given
+      .with_entry(first.0, first.1, Wide.new(1010))
+      .with_entry(second.0, second.1, Wide.new(1011))
+    expect a.agrees() and a.matrix.stored() <= straight.matrix.stored()
+  })
+}
+
+// Some form that has an extreme entry at that place, which no change put there.
+fn with_built_in(given: Matrix<F64>, i: Int, j: Int, huge: F64, edit rng: Rng) -> Matrix<F64> {
+  size = given.rows()
+  u = List.filled_by(size, k => if k == i { huge } else { F64(rng.below(2)) })
+  v = List.filled_by(size, k => if k == j { 1.0 } else { 0.0 })
+  scales = Matrix.diagonal(List.filled_by(size, k => if k == j { huge } else { 1.0 }))
+  match rng.below(4) {
+    0 => given.plus(Matrix.low_rank([u], [v]), no_limit)
+    1 => given.times(scales, no_limit)
+    2 => Matrix.kronecker(Matrix<F64>.identity(1), scales).plus(given, no_limit)
+    else => {
+      everywhere = Matrix.low_rank([u], [List.filled(size, 1.0)])
+      given.plus(everywhere, no_limit).minus(Matrix.low_rank([u], [v.map(x => 1.0 - x)]), no_limit)
+    }
+  }
+}
+
+test "whatever was built in, a changed entry has its value or the change is refused" (seed: u64) {
+  repeatedly(seed, (edit rng) => {
+    given = sample<F64>(12, 12, rng.below(3), edit rng).matrix
+    (i, j) = any_place(given, edit rng)
+    a = with_built_in(given, i, j, any_extreme(edit rng), edit rng)
+    value = [0.0, 3.0, 4.1, 1e-17, F64.infinity(), nan][rng.below(6)]
+    changed = a.with_entry(i, j, value, no_limit) catch TooLarge(blocked) {
+      expect blocked.operation is :change and blocked.needed > blocked.limit
+      return
+    }
+
+    row = List.filled_by(12, k => if k == j { value } else { a.at(i, k, no_limit) })
+    largest = row.filter(x => x.is_finite()).map(x => x.abs()).max() else 0.0
+    expect is_like(changed.at(i, j, no_limit), value, 1e-7 * largest)
+    expect changed.stored() <= a.stored() + 24
+  })
 }
