@@ -3,8 +3,9 @@
 import ../scalar { Scalar }
 import ./apply { settle }
 import ./budget { Budget }
+import ./corrections { correction, has_correction, without_correction }
 import ./form { Form, Replaced, Update }
-import ./grid { Grid, dot, is_worked }
+import ./grid { Grid, is_worked }
 import ./problems { TooLarge }
 import ./reading { read_entry, read_terms }
 import ./sums { add }
@@ -38,58 +39,47 @@ pub fn change<T: Scalar>(
   claim if succeeds { result.fits(old budget.limit) }
   claim if succeeds and is_worked<T>(old budget) { is_changed(result, form, row, column, value) }
 
+  plain = without_correction(form, row, column, edit budget)
+  changed = put(plain, row, column, value, edit budget)
+  if not has_own_number(plain, row, column) { return changed.with_history(plain.history()) }
+  changed.with_history(history_after(plain, row, column, edit budget))
+}
+
+// Changes an entry that the form has no correction for, in place if it can.
+fn put<T: Scalar>(
+  form: Form<T>,
+  row: Size,
+  column: Size,
+  value: Grid<T>,
+  edit budget: Budget,
+) -> Form<T> fails TooLarge {
+  require row < form.rows, column < form.columns, value.rows == 1, value.columns == 1
+  claim if succeeds { result.fits(old budget.limit) }
+  claim if succeeds and is_worked<T>(old budget) { is_changed(result, form, row, column, value) }
+
   if form.kind() is :identity(scale) and row == column {
-    return change(Form.diagonal(scale.repeated(form.rows)), row, column, value, edit budget)
+    return put(Form.diagonal(scale.repeated(form.rows)), row, column, value, edit budget)
   }
 
   if has_own_number(form, row, column) {
-    changed = settle(overwrite(form, row, column, value, edit budget), edit budget)
-    return changed.with_history(history_after(form, row, column, edit budget))
+    return settle(overwrite(form, row, column, value, edit budget), edit budget)
   }
 
   // The correction goes around the whole form. Inside a block, it could spoil a pivot.
   difference = value.minus(read_entry(form, row, column, edit budget), edit budget)
   (tall, wide) = correction(form, row, column, difference, edit budget)
-  add(form, Form.low_rank(tall, wide), edit budget).with_history(form.history())
+  add(form, Form.low_rank(tall, wide), edit budget)
 }
 
-// A column and a row whose product has the form's shape, and only this one number.
-fn correction<T: Scalar>(
-  form: Form<T>,
-  row: Size,
-  column: Size,
-  number: Grid<T>,
-  edit budget: Budget,
-) -> (Grid<T>, Grid<T>) fails TooLarge {
-  claim if succeeds {
-    result.0.rows == form.rows
-      and result.0.columns == 1
-      and result.1.rows == 1
-      and result.1.columns == form.columns
-  }
-
-  claim if succeeds and is_worked<T>(old budget) {
-    every i in 0..form.rows {
-      every j in 0..form.columns {
-        dot(result.0, result.1, i, j, 1)
-          == if i == row and j == column { number.entry(0, 0) } else { 0 }
-      }
-    }
-  }
-
-  tall = number.among_zeros(form.rows, row, edit budget)
-  unit = Grid.column([T.from_int(1)]).among_zeros(form.columns, column, edit budget)
-  (tall, unit.turned())
-}
-
-// Whether the form holds a number that goes into that entry as it is, and into no other.
+// Whether the form holds a number that goes into that entry as it is, and into no other. A block's
+// correction counts as one.
 fn has_own_number<T: Scalar>(form: Form<T>, row: Size, column: Size) -> Bool {
   match form.kind() {
     :dense(_) => true
     :diagonal(_) => row == column
     :blocks(m) => {
       (block, i, j) = m.locate(row, column)
-      has_own_number(block, i, j)
+      has_correction(block, i, j) or has_own_number(block, i, j)
     }
     :sum => form.terms().any(term => has_own_number(term, row, column))
     :zero | :identity(_) | :low_rank(_, _) | :kronecker(_, _) | :inverse(_) | :product => false
@@ -119,7 +109,13 @@ fn overwrite<T: Scalar>(
       Form.diagonal(entries.with_entry(row, 0, value, edit budget))
     :blocks(m) => {
       (block, i, j) = m.locate(row, column)
-      n = m.with_block(row, column, overwrite(block, i, j, value, edit budget))
+      changed = if has_correction(block, i, j) {
+        put(without_correction(block, i, j, edit budget), i, j, value, edit budget)
+      } else {
+        overwrite(block, i, j, value, edit budget)
+      }
+
+      n = m.with_block(row, column, changed)
       Form.blocks(n.a, n.b, n.c, n.d)
     }
     :sum => overwrite_a_term(form, row, column, value, edit budget)
@@ -172,6 +168,10 @@ pub fn as_corrected<T: Scalar>(form: Form<T>) -> Update<T> {
 pub fn undo<T: Scalar>(edit update: Update<T>, replaced: Replaced<T>, edit budget: Budget)
     fails TooLarge {
   (row, column, before) = (replaced.row, replaced.column, Grid.column([replaced.value]))
+
+  // A block's correction is gone if it was all zeros, and a change beside it took it away.
+  if not has_own_number(update.base, row, column) { return }
+
   difference = read_entry(update.base, row, column, edit budget).minus(before, edit budget)
   (tall, wide) = correction(update.base, row, column, difference, edit budget)
   earlier = overwrite(update.base, row, column, before, edit budget)

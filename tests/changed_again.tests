@@ -68,8 +68,8 @@ fn check_changed_again(edit rng: Rng) {
   given = sample<F64>(16, 16, rng.below(3), edit rng).matrix
   places = Set.of(List.filled_by(1 + rng.below(3), _ => any_place(given, edit rng))).keys()
   var a = given, straight = given, cells = given.to_rows(no_limit)
-  for _ in 0..rng.below(25) {
-    (i, j) = places[rng.below(places.size)]
+  for turn in 0..places.size + rng.below(25) {
+    (i, j) = places[if turn < places.size { turn } else { rng.below(places.size) }]
     cells[i][j] = any_extreme(edit rng)
     a = if rng.below(2) == 0 {
       a.with_entry(i, j, cells[i][j], no_limit)
