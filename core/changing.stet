@@ -3,7 +3,7 @@
 import ../scalar { Scalar }
 import ./apply { settle }
 import ./budget { Budget }
-import ./corrections { correction, has_correction, without_correction }
+import ./corrections { correction, has_correction, is_stray, with_stray, without_correction }
 import ./form { Form, Replaced, Update }
 import ./grid { Grid, is_worked }
 import ./problems { TooLarge }
@@ -64,6 +64,8 @@ fn put<T: Scalar>(
   if has_own_number(form, row, column) {
     return settle(overwrite(form, row, column, value, edit budget), edit budget)
   }
+
+  if is_stray(value) { return settle(with_stray(form, row, column, value), edit budget) }
 
   // The correction goes around the whole form. Inside a block, it could spoil a pivot.
   difference = value.minus(read_entry(form, row, column, edit budget), edit budget)

@@ -1,13 +1,20 @@
 // The terms that change a single entry of a form.
 //
-// They're known by their numbers, so they're found again after any number of other changes, and
+// A correction has rank 1, but an infinity or a NaN in one would be multiplied by its zeros, and
+// spoil other entries. So such a value is a stray: a term that has that one number, among zero
+// blocks.
+//
+// Both are known by their numbers, so they're found again after any number of other changes, and
 // whoever made them. An estimate finds them too, since it only looks at the caller's own forms.
 
 import ../scalar { Scalar }
 import ./budget { Budget }
 import ./form { Form, all_have_shape }
 import ./grid { Grid, dot, is_whole, is_worked }
+import ./places { Place }
 import ./problems { TooLarge }
+import ./product_probes { is_exact }
+import ./sums { add }
 
 // Whether they have one shape, and only differ at that entry, if at all.
 pub spec fn agree_elsewhere<T: Scalar>(a: Form<T>, b: Form<T>, row: Int, column: Int) -> Bool {
@@ -45,8 +52,50 @@ pub fn correction<T: Scalar>(
   (tall, unit.turned())
 }
 
+pub fn is_stray<T: Scalar>(number: Grid<T>) -> Bool {
+  not is_exact<T>() and not number.is_blank() and not number.at(0, 0).magnitude().is_finite()
+}
+
+pub fn with_stray<T: Scalar>(form: Form<T>, row: Size, column: Size, number: Grid<T>) -> Form<T> {
+  after = Form<T>.zero(form.rows - row - 1, form.columns - column - 1)
+  stray = Form.block_diagonal(Form<T>.zero(row, column), Form.block_diagonal(Form.dense(number), after))
+  Form.sum(form.rows, form.columns, [form, stray])
+}
+
+data Stray<T: Scalar> { row: Size, column: Size, number: Grid<T> }
+
+fn as_stray<T: Scalar>(term: Form<T>) -> Stray<T>? {
+  if is_exact<T>() or term.stored != 1 { return none }
+
+  var place = Place { block: term }
+  while place.parts().pop() is some(part) { place = part }
+  :dense(number) = place.block.kind() else return none
+  if is_stray(number) { Stray { row: place.row, column: place.column, number } } else { none }
+}
+
+pub fn has_strays<T: Scalar>(form: Form<T>) -> Bool {
+  form.terms().any(term => as_stray(term) is not none)
+}
+
+// No identity solves a sum with strays, but one with corrections passes their NaNs on.
+pub fn strays_as_corrections<T: Scalar>(form: Form<T>, edit budget: Budget) -> Form<T> fails TooLarge {
+  var sum = Form.sum(form.rows, form.columns, form.terms().filter(term => as_stray(term) is none))
+  for stray in form.terms().filter_map(term => as_stray(term)) {
+    (tall, wide) = correction(form, stray.row, stray.column, stray.number, edit budget)
+    sum = add(sum, Form.low_rank(tall, wide), edit budget)
+  }
+
+  sum
+}
+
+fn is_stray_at<T: Scalar>(term: Form<T>, row: Size, column: Size) -> Bool {
+  as_stray(term) is some(stray) and stray.row == row and stray.column == column
+}
+
 pub fn has_correction<T: Scalar>(form: Form<T>, row: Size, column: Size) -> Bool {
-  form.terms().any(term => holds_correction(term, row, column))
+  terms = form.terms()
+  terms.any(term => holds_correction(term, row, column))
+    or (terms.size > 1 and terms.any(term => is_stray_at(term, row, column)))
 }
 
 fn holds_correction<T: Scalar>(term: Form<T>, row: Size, column: Size) -> Bool {
@@ -86,7 +135,7 @@ fn corrects_only<T: Scalar>(
   true
 }
 
-// Takes away the form's own corrections of that entry, so that nothing is left to cancel.
+// Takes away the form's own corrections and strays at that entry, so that nothing is left to cancel.
 pub fn without_correction<T: Scalar>(
   form: Form<T>,
   row: Size,
@@ -122,6 +171,8 @@ fn rest_of_term<T: Scalar>(term: Form<T>, row: Size, column: Size, edit budget: 
     fails TooLarge {
   claim if succeeds { result.rows == term.rows and result.columns == term.columns }
   claim if succeeds and is_worked<T>(old budget) { agree_elsewhere(result, term, row, column) }
+
+  if is_stray_at(term, row, column) { return Form.zero(term.rows, term.columns) }
 
   :low_rank(tall, wide) = term.kind() else return term
   var left = tall, right = wide

@@ -9,6 +9,7 @@ import ./balancing { balances_of }
 import ./band { Band }
 import ./budget { Budget, Descent, area }
 import ./changing { as_corrected, undo }
+import ./corrections { has_strays, strays_as_corrections }
 import ./cutting { cut }
 import ./form { Blocks, Form, Update }
 import ./grid { Grid }
@@ -113,6 +114,7 @@ fn choose_method<T: Field>(form: Form<T>, edit budget: Budget) -> Solver<T>
     :product if form.factors().all(each => each.columns == size) => {
       Solver<T>.new(size, :product(form.factors().map(each => factor(each, edit budget))))
     }
+    :sum if has_strays(form) => factor(strays_as_corrections(form, edit budget), edit budget)
     :sum if form.as_update() is some(update) => {
       by_woodbury(form, patch_diagonal(update, edit budget), edit budget)
         else factor_in_full(form, "its main part can't be a pivot", edit budget)

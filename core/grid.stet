@@ -127,6 +127,8 @@ pub fn Grid.blank(rows: Size, columns: Size) -> Grid<T> {
   Grid { rows, columns, entries: :blank, row_step: columns }
 }
 
+pub fn Grid.is_blank(self) -> Bool { @entries is :blank }
+
 // Every new grid comes from here, apart from those of shortcuts that check the limit first. `make`
 // gives the entries row by row, and isn't called in a dry run or if they'd be over the limit.
 pub fn Grid.build<T: Scalar, E>(

@@ -144,3 +144,13 @@ test "whatever was built in, a changed entry has its value or the change is refu
     expect changed.stored() <= a.stored() + 24
   })
 }
+
+test "an infinity or a NaN stays in its own entry, and is passed on by a solution" {
+  (value, ones) = (each(F64.infinity(), nan), List.filled(144, 1.0))
+  a = each(grid(12), Matrix.diagonal(ones)).with_entry(78, 80, value, 6000)
+  for (image, at) in [(a.apply(ones, 6000), 78), (a.transposed().apply(ones, 6000), 80)] {
+    expect is_like(image[at], value, 0.0) and image.count(x => x.is_finite()) == 143
+  }
+
+  expect a.solve(ones, 6000)[78].is_nan()
+}
