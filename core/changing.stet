@@ -1,14 +1,17 @@
 // Changing one entry of a form. The value is a grid of one number, so a dry run can leave it blank.
 
 import ../scalar { Scalar }
-import ./apply { settle }
-import ./budget { Budget }
+import ./apply { expand, settle }
+import ./budget { Budget, area }
+import ./change_checks { has_value }
 import ./corrections { correction, has_correction, is_stray, with_stray, without_correction }
 import ./form { Form, Replaced, Update }
 import ./grid { Grid, is_worked }
-import ./problems { TooLarge }
+import ./problems { TooLarge, growth_step }
+import ./product_probes { is_exact }
 import ./reading { read_entry, read_terms }
 import ./sums { add }
+import ./tiling { diagonal_of, is_plainly_diagonal }
 
 // A form only remembers this many changes, so that changing it again and again takes no more room.
 const remembered_changes = 16
@@ -41,8 +44,73 @@ pub fn change<T: Scalar>(
 
   plain = without_correction(form, row, column, edit budget)
   changed = put(plain, row, column, value, edit budget)
-  if not has_own_number(plain, row, column) { return changed.with_history(plain.history()) }
+  is_in_place =
+    has_own_number(plain, row, column) or (row == column and plain.kind() is :identity(_))
+  is_sure = is_exact<T>() or (is_in_place and not plain.has_terms)
+  if not is_sure and not has_value(changed, row, column, value, edit budget) {
+    if not is_in_place and with_plain_diagonal(plain, row, column, edit budget) is some(same) {
+      return change(same.with_history(plain.history()), row, column, value, edit budget)
+    }
+
+    return change_in_full(form, row, column, value, edit budget)
+  }
+
+  if not is_in_place { return changed.with_history(plain.history()) }
   changed.with_history(history_after(plain, row, column, edit budget))
+}
+
+// Gives the entry its own number, if it's on the diagonal of a part such as an identity.
+fn with_plain_diagonal<T: Scalar>(
+  form: Form<T>,
+  row: Size,
+  column: Size,
+  edit budget: Budget,
+) -> Form<T>? fails TooLarge {
+  match form.kind() {
+    :blocks(m) => {
+      (block, i, j) = m.locate(row, column)
+      n = m.with_block(row, column, try with_plain_diagonal(block, i, j, edit budget))
+      Form.blocks(n.a, n.b, n.c, n.d)
+    }
+    :sum => {
+      var terms = form.terms()
+      for at in 0..terms.size {
+        terms[at] = with_plain_diagonal(terms[at], row, column, edit budget) else continue
+        return Form.sum(form.rows, form.columns, terms)
+      }
+
+      none
+    }
+    _ if row == column and not form.is_zero() and is_plainly_diagonal(form) =>
+      Form.diagonal(diagonal_of(form, edit budget))
+    else => none
+  }
+}
+
+// Only a form that's nearly full can be written out within the bound on growth.
+fn change_in_full<T: Scalar>(
+  form: Form<T>,
+  row: Size,
+  column: Size,
+  value: Grid<T>,
+  edit budget: Budget,
+) -> Form<T> fails TooLarge {
+  claim if succeeds { result.fits(old budget.limit) }
+
+  (needed, most) = (area(form.rows, form.columns), form.stored + form.rows + form.columns)
+  if needed > most {
+    fail TooLarge {
+      operation: :change,
+      step: growth_step,
+      needed,
+      limit: Size(min(most, budget.limit)),
+    }
+  }
+
+  settle(
+    Form.dense(expand(form, edit budget).with_entry(row, column, value, edit budget)),
+    edit budget,
+  )
 }
 
 // Changes an entry that the form has no correction for, in place if it can.
@@ -65,7 +133,9 @@ fn put<T: Scalar>(
     return settle(overwrite(form, row, column, value, edit budget), edit budget)
   }
 
-  if is_stray(value) { return settle(with_stray(form, row, column, value), edit budget) }
+  if is_stray(value) {
+    return settle(with_stray(form, row, column, value), edit budget)
+  }
 
   // The correction goes around the whole form. Inside a block, it could spoil a pivot.
   difference = value.minus(read_entry(form, row, column, edit budget), edit budget)

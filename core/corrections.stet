@@ -58,7 +58,8 @@ pub fn is_stray<T: Scalar>(number: Grid<T>) -> Bool {
 
 pub fn with_stray<T: Scalar>(form: Form<T>, row: Size, column: Size, number: Grid<T>) -> Form<T> {
   after = Form<T>.zero(form.rows - row - 1, form.columns - column - 1)
-  stray = Form.block_diagonal(Form<T>.zero(row, column), Form.block_diagonal(Form.dense(number), after))
+  stray =
+    Form.block_diagonal(Form<T>.zero(row, column), Form.block_diagonal(Form.dense(number), after))
   Form.sum(form.rows, form.columns, [form, stray])
 }
 
@@ -78,7 +79,8 @@ pub fn has_strays<T: Scalar>(form: Form<T>) -> Bool {
 }
 
 // No identity solves a sum with strays, but one with corrections passes their NaNs on.
-pub fn strays_as_corrections<T: Scalar>(form: Form<T>, edit budget: Budget) -> Form<T> fails TooLarge {
+pub fn strays_as_corrections<T: Scalar>(form: Form<T>, edit budget: Budget) -> Form<T>
+    fails TooLarge {
   var sum = Form.sum(form.rows, form.columns, form.terms().filter(term => as_stray(term) is none))
   for stray in form.terms().filter_map(term => as_stray(term)) {
     (tall, wide) = correction(form, stray.row, stray.column, stray.number, edit budget)
@@ -135,7 +137,8 @@ fn corrects_only<T: Scalar>(
   true
 }
 
-// Takes away the form's own corrections and strays at that entry, so that nothing is left to cancel.
+// Takes away the form's own corrections and strays at that entry, so that nothing is left to
+// cancel.
 pub fn without_correction<T: Scalar>(
   form: Form<T>,
   row: Size,

@@ -19,6 +19,7 @@ pub type Operation =
 pub data TooLarge { operation: Operation, step: Text, needed: i128, limit: Size }
 
 pub const nesting_step = "nesting its parts"
+pub const growth_step = "writing the matrix out, since a difference would lose the value,"
 pub const search_time_step = "the search for an order"
 pub const search_room_step = "storing the search for an order"
 
@@ -26,6 +27,8 @@ pub TooLarge is Shown {
   fn text(self) -> Text {
     shortage = if @step == nesting_step {
       "{@needed} levels, and the fixed bound is {@limit}"
+    } else if @step == growth_step {
+      "{@needed} numbers, and a change may only make it {@limit}"
     } else if @step == search_time_step {
       "more than its fixed bound of {@limit} steps"
     } else if @step == search_room_step {

@@ -21,7 +21,7 @@ test "a penalty is taken off a grid's cell" {
   expect a.solve(ones, limit) == grid(12).with_entry(78, 78, 4.1, limit).solve(ones, limit)
 }
 
-test "a huge entry that was built in is changed rightly, or the change is refused" {
+test "a huge entry that was built in is changed rightly" {
   huge = 2.0.powi(31)
   e = List.filled_by(12, i => if i == 0 { huge } else { 0.0 })
   a = Matrix.diagonal(List.filled(12, 2.0))
@@ -33,8 +33,7 @@ test "a huge entry that was built in is changed rightly, or the change is refuse
     Matrix<F64>.diagonal([huge, 2.0, 2.0]),
     Matrix<F64>.diagonal([huge, 2.0, 2.0, 2.0]),
   )
-  changed = k.with_entry(0, 0, 3.0, 1000) catch TooLarge { operation: :change, .. } { return }
-  expect changed.at(0, 0, 1000) == 3.0
+  expect k.with_entry(0, 0, 3.0, 1000).at(0, 0, 1000) == 3.0
 }
 
 fn any_extreme(edit rng: Rng) -> F64 {
@@ -153,4 +152,36 @@ test "an infinity or a NaN stays in its own entry, and is passed on by a solutio
   }
 
   expect a.solve(ones, 6000)[78].is_nan()
+}
+
+fn with_huge_corner(huge: F64) -> Matrix<F64> {
+  pattern = Matrix.dense([[huge, 1.0], [0.0, 1.0]].map(row => row.list()))
+  Matrix.kronecker(pattern, Matrix<F64>.identity(6))
+}
+
+test "a change is refused if the entry would read right, but drown its row in a product" {
+  value = each(0.0, 3.0)
+  refusal = "{with_huge_corner(1e15).with_entry(0, 0, value, 1000)}" catch problem { "{problem}" }
+  expect refusal
+    == "the change is blocked: writing the matrix out, since a difference would lose the value, "
+      + "needs 144 numbers, and a change may only make it 29"
+}
+
+test "a value is taken if it keeps half of the digits of its row" {
+  (huge, value) = each((1e7, 4.1), (1e7, 0.0), (4.0, 1e-17), (1e15, 1e9))
+  changed = with_huge_corner(huge).with_entry(0, 0, value, 1000)
+  expect is_like(changed.at(0, 0, 1000), value, 1e-8 * max(value, 1.0))
+}
+
+test "a matrix that's nearly full is written out to keep a value" {
+  huge = each(1e18, F64.infinity())
+  a = Matrix.low_rank([[1.0, 1.0].list()], [[huge, 3.0].list()])
+  expect a.with_entry(0, 0, 4.1, 100).to_rows(100) == [[4.1, 3.0], [huge, 3.0]]
+}
+
+test "an identity that's a block or a term becomes a diagonal, if that keeps a value" {
+  one = Matrix<F64>.identity(20)
+  a = each(Matrix.block_diagonal([one, one]), one.with_entry(0, 1, 5.0, 100))
+  changed = a.with_entry(3, 3, 1e-17, 100)
+  expect changed.at(3, 3, 1) == 1e-17 and changed.stored() == a.stored() + 19
 }

@@ -4,7 +4,7 @@ import random { Rng }
 import ../scalar { Field }
 import ../structured { Matrix }
 import ./counted { CountedFloat, Counter, Tally }
-import ./samples { Wide, no_limit }
+import ./samples { Wide, any_place, no_limit }
 
 with Tally = Counter.new()
 
@@ -79,6 +79,17 @@ test "so are those of a float's products" (seed: u64) {
     == chain[0].estimate_times(chain[1], no_limit).operations
   expect work_of(() => Matrix.product(chain, no_limit))
     == Matrix.estimate_product(chain, no_limit).operations
+}
+
+test "so are those of a change, and of changing that entry again" (seed: u64) {
+  var rng = random.new(seed)
+  var a = near_identity<CountedFloat>(24, 2, edit rng)
+  (i, j) = any_place(a, edit rng)
+  for value in [5, 7].map(CountedFloat.from_int) {
+    expect work_of(() => a.with_entry(i, j, value, no_limit))
+      == a.estimate_with_entry(i, j, no_limit).operations
+    a = a.with_entry(i, j, value, no_limit)
+  }
 }
 
 test "a float chain's order is the cheapest with its probes counted" (seed: u64) {
