@@ -13,7 +13,8 @@ import ./reading { read_entry, read_terms }
 import ./sums { add }
 import ./tiling { diagonal_of, is_plainly_diagonal }
 
-// A form only remembers this many changes, so that changing it again and again takes no more room.
+// A form only remembers this many changes, and what this many entries were at first, so that
+// changing it again and again takes no more room.
 const remembered_changes = 16
 
 // Whether it has the value at that entry, and the form's entries everywhere else.
@@ -223,12 +224,25 @@ fn history_after<T: Scalar>(
 ) -> List<Replaced<T>> fails TooLarge {
   before = read_entry(as_corrected(form).base, row, column, edit budget)
   if budget.is_dry_run { return [] }
-  form.history().last_items(remembered_changes - 1)
-    + [Replaced { row, column, value: before.at(0, 0) }]
+
+  history = form.history() + [Replaced { row, column, value: before.at(0, 0) }]
+  older = max(history.size - remembered_changes, 0)
+  firsts = first_changes(history).last_items(remembered_changes).filter(at => at < older)
+  firsts.map(at => history[at]) + history[older..]
+}
+
+// Where each entry first comes in a history.
+fn first_changes<T: Scalar>(history: [Replaced<T>]) -> List<Size> {
+  var seen = Set<(Size, Size)>(), firsts = List<Size>()
+  for at, replaced in history {
+    if seen.add((replaced.row, replaced.column)) { firsts.push(at) }
+  }
+
+  firsts
 }
 
 // Any form as a base plus a correction, whose rank may be 0.
-pub fn as_corrected<T: Scalar>(form: Form<T>) -> Update<T> {
+fn as_corrected<T: Scalar>(form: Form<T>) -> Update<T> {
   form.as_update() else Update {
     base: form,
     tall: Grid<T>.blank(form.rows, 0),
@@ -236,8 +250,19 @@ pub fn as_corrected<T: Scalar>(form: Form<T>) -> Update<T> {
   }
 }
 
+// The form as it was before that many of its last changes, plus a correction. Each entry goes
+// straight back, since the values that it had in between could be huge, and cancel.
+pub fn before_last<T: Scalar>(form: Form<T>, count: Size, edit budget: Budget) -> Update<T>
+    fails TooLarge {
+  history = form.history()
+  changes = history.last_items(count)
+  var update = as_corrected(form)
+  for at in reverse first_changes(changes) { undo(edit update, changes[at], edit budget) }
+  update
+}
+
 // Puts that entry back in the base, and moves the change into the correction.
-pub fn undo<T: Scalar>(edit update: Update<T>, replaced: Replaced<T>, edit budget: Budget)
+fn undo<T: Scalar>(edit update: Update<T>, replaced: Replaced<T>, edit budget: Budget)
     fails TooLarge {
   (row, column, before) = (replaced.row, replaced.column, Grid.column([replaced.value]))
 

@@ -8,7 +8,7 @@ import ./apply { expand }
 import ./balancing { balances_of }
 import ./band { Band }
 import ./budget { Budget, Descent, area }
-import ./changing { as_corrected, undo }
+import ./changing { before_last }
 import ./corrections { has_strays, strays_as_corrections }
 import ./cutting { cut }
 import ./form { Blocks, Form, Update }
@@ -75,10 +75,11 @@ fn by_undoing<T: Field, R: Owned>(
   edit budget: Budget,
   finish: fn(Solver<T>, edit Budget) -> R fails Singular | TooLarge,
 ) -> R? fails Singular {
-  var update = as_corrected(form)
-  for replaced in reverse form.history() {
+  for count in 1..=form.history().size {
     budget.ascend(here)
-    undo(edit update, replaced, edit budget) catch TooLarge(_) { break }
+    update = before_last(form, count, edit budget) catch TooLarge(_) { break }
+    if update.tall.columns == 0 { continue }
+
     solver = by_woodbury(form, patch_diagonal(update, edit budget), edit budget) catch TooLarge(_) {
       continue
     }

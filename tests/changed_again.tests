@@ -185,3 +185,18 @@ test "an identity that's a block or a term becomes a diagonal, if that keeps a v
   changed = a.with_entry(3, 3, 1e-17, 100)
   expect changed.at(3, 3, 1) == 1e-17 and changed.stored() == a.stored() + 19
 }
+
+test "an entry is changed again after many others, and inside a larger matrix" {
+  (limit, penalty) = (20_000, each(1e18, nan))
+  var a = grid(12).with_entry(78, 78, penalty, limit), straight = grid(12)
+  for i in 0..20 {
+    a = a.with_entry(i, i, 5.0, limit)
+    straight = straight.with_entry(i, i, 5.0, limit)
+  }
+
+  expected = solution(straight.with_entry(78, 78, 4.1, limit), limit) else panic("it's solved")
+  expect solution(a.with_entry(78, 78, 4.1, limit), limit) == expected
+
+  larger = Matrix.block_diagonal([a, Matrix<F64>.identity(1)]).with_entry(78, 78, 4.1, limit)
+  expect solution(larger, limit) is some(x) and has_digits(x[78], expected[78])
+}

@@ -140,9 +140,30 @@ test "sixteen changes are remembered, and past that the refusal is the usual one
   }
 }
 
-test "a float is refused, and not answered wrongly, if its old entry swamps the new one" {
-  a = bordered<F64>().with_entry(7, 7, 0.0, limit).with_entry(size - 1, 3, 1e30, limit)
-  expect a.with_entry(size - 1, 3, 2.0, limit).solve(List.filled(size, 1.0), limit) fails TooLarge {
-    ..,
+test "an entry that's changed again and again doesn't push out the others" {
+  var a = bordered<Wide>().with_entry(7, 7, Wide.new(0), limit), straight = a
+  for value in 1..=45 {
+    at = 10 + value % 15
+    a = a.with_entry(at, at, Wide.new(value), limit)
+    if value > 30 {
+      straight = straight.with_entry(at, at, Wide.new(value), limit)
+    }
   }
+
+  expect a.determinant(limit) == straight.determinant(limit)
+}
+
+test "a value that's since been replaced doesn't swamp the others" {
+  (row, column) = each((size - 1, 3), (7, 7), (9, 9))
+  a = bordered<F64>()
+    .with_entry(7, 7, 0.0, limit)
+    .with_entry(row, column, each(1e30, F64.infinity(), 0.0 / 0.0), limit)
+  check_solves(a.with_entry(row, column, if row == 7 { 0.0 } else { 2.0 }, limit))
+}
+
+test "an entry's earlier value serves, if it had no good one at first" {
+  d = Matrix.diagonal(List.filled_by(size - 1, i => Wide.new(Int(i != 7))))
+  border = Matrix.dense([List.filled(size - 1, Wide.new(1))])
+  a = Matrix.blocks([[d, border.transposed()], [border, Matrix<Wide>.zero(1, 1)]])
+  check_solves(a.with_entry(7, 7, Wide.new(1), limit).with_entry(7, 7, Wide.new(0), limit))
 }
