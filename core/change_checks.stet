@@ -48,10 +48,10 @@ fn largest_beside<T: Scalar>(form: Form<T>, row: Size, column: Size, edit budget
 // Huge terms may cancel exactly when they're read, but their products with a vector don't. That's
 // the worst case, so it may pass half of the digits a little. A row of zeros has none to lose.
 fn drowns_row<T: Scalar>(form: Form<T>, row: Size, column: Size, value: F64) -> Bool {
-  least = largest_term(form, row, column, :there) * T.epsilon.sqrt() / 16.0
+  least = largest_term_in(form, row, column, :there) * T.epsilon.sqrt() / 16.0
   if least <= value { return false }
 
-  size = max(value, largest_term(form, row, column, :beside))
+  size = max(value, largest_term_in(form, row, column, :beside))
   0.0 < size < least
 }
 
@@ -60,7 +60,7 @@ type Side = there | beside
 // The largest term of a row's entry in that column, or of its others. The column may be outside the
 // form. This does no arithmetic on scalars, so a form that has to be applied gets the benefit of
 // the doubt.
-fn largest_term<T: Scalar>(form: Form<T>, row: Size, column: Int, side: Side) -> F64 {
+fn largest_term_in<T: Scalar>(form: Form<T>, row: Size, column: Int, side: Side) -> F64 {
   is_inside = 0 <= column < form.columns
   if side is :there and not is_inside { return 0.0 }
 
@@ -83,7 +83,10 @@ fn largest_term<T: Scalar>(form: Form<T>, row: Size, column: Int, side: Side) ->
     }
     :blocks(m) => {
       (left, right, i) = if row < m.a.rows { (m.a, m.b, row) } else { (m.c, m.d, row - m.a.rows) }
-      max(largest_term(left, i, column, side), largest_term(right, i, column - left.columns, side))
+      max(
+        largest_term_in(left, i, column, side),
+        largest_term_in(right, i, column - left.columns, side),
+      )
     }
     :kronecker(pattern, tile) => {
       (outer, inner) = if is_inside {
@@ -94,15 +97,15 @@ fn largest_term<T: Scalar>(form: Form<T>, row: Size, column: Int, side: Side) ->
 
       (i, r) = (row / tile.rows, row % tile.rows)
       if side is :there or not is_inside {
-        return largest_term(pattern, i, outer, side) * largest_term(tile, r, inner, side)
+        return largest_term_in(pattern, i, outer, side) * largest_term_in(tile, r, inner, side)
       }
 
       max(
-        largest_term(pattern, i, outer, :there) * largest_term(tile, r, inner, :beside),
-        largest_term(pattern, i, outer, :beside) * largest_term(tile, r, -1, :beside),
+        largest_term_in(pattern, i, outer, :there) * largest_term_in(tile, r, inner, :beside),
+        largest_term_in(pattern, i, outer, :beside) * largest_term_in(tile, r, -1, :beside),
       )
     }
-    :sum => form.terms().map(term => largest_term(term, row, column, side)).max() else 0.0
+    :sum => form.terms().map(term => largest_term_in(term, row, column, side)).max() else 0.0
     :inverse(_) | :product => if side is :there { 0.0 } else { F64.infinity() }
   }
 }

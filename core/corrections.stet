@@ -7,6 +7,8 @@
 // Both are known by their numbers, so they're found again after any number of other changes, and
 // whoever made them. An estimate finds them too, since it only looks at the caller's own forms.
 
+part proofs/corrections
+
 import ../scalar { Scalar }
 import ./budget { Budget }
 import ./form { Form, all_have_shape }
@@ -14,6 +16,7 @@ import ./grid { Grid, dot, is_whole, is_worked }
 import ./places { Place }
 import ./problems { TooLarge }
 import ./product_probes { is_exact }
+import ./proofs/algebra { all_but_one }
 import ./sums { add }
 
 // Whether they have one shape, and only differ at that entry, if at all.
@@ -180,12 +183,53 @@ fn rest_of_term<T: Scalar>(term: Form<T>, row: Size, column: Size, edit budget: 
   :low_rank(tall, wide) = term.kind() else return term
   var left = tall, right = wide
   for k in reverse 0..tall.columns {
-    if not corrects_only(tall, wide, k, row, column) { continue }
+    invariant left.rows == term.rows and right.columns == term.columns
+    invariant k <= left.columns == right.rows
 
-    after = left.columns - k - 1
-    left = left.column_range(0, k).beside(left.column_range(k + 1, after), edit budget)
-    right = right.row_range(0, k).above(right.row_range(k + 1, after), edit budget)
+    // The terms that are still to be looked at are in their places, and only that entry has
+    // changed.
+    invariant if is_worked<T>(old budget) { start_alike(left, right, tall, wide, k) }
+    invariant if is_worked<T>(old budget) {
+      every i in 0..term.rows {
+        every j in 0..term.columns {
+          (i == row and j == column) or dot(left, right, i, j, left.columns) == term.entry(i, j)
+        }
+      }
+    }
+
+    if corrects_only(tall, wide, k, row, column) {
+      (left, right) = without_term(left, right, k, edit budget)
+    }
   }
 
   if left.columns == 0 { Form.zero(term.rows, term.columns) } else { Form.low_rank(left, right) }
+}
+
+fn without_term<T: Scalar>(
+  tall: Grid<T>,
+  wide: Grid<T>,
+  at: Size,
+  edit budget: Budget,
+) -> (Grid<T>, Grid<T>) fails TooLarge {
+  require at < tall.columns, tall.columns == wide.rows
+  claim if succeeds {
+    result.0.rows == tall.rows
+      and result.0.columns == result.1.rows == tall.columns - 1
+      and result.1.columns == wide.columns
+  }
+
+  claim if succeeds and is_worked<T>(old budget) {
+    start_alike(result.0, result.1, tall, wide, at) and every i in 0..tall.rows {
+      every j in 0..wide.columns {
+        dot(result.0, result.1, i, j, tall.columns - 1)
+          == dot(tall, wide, i, j, tall.columns) - tall.entry(i, at) * wide.entry(at, j)
+      }
+    }
+  }
+
+  after = tall.columns - at - 1
+  left = tall.column_range(0, at).beside(tall.column_range(at + 1, after), edit budget)
+  right = wide.row_range(0, at).above(wide.row_range(at + 1, after), edit budget)
+  proof if is_worked<T>(budget) { loses_a_term(tall, wide, left, right, at) }
+  (left, right)
 }

@@ -65,6 +65,18 @@ pub proof fn through_a_product(
   associates(m, n, a, b, c)
 }
 
+pub proof fn all_but_one(count: Int, at: Int, f: fn(Int) -> Int, rest: fn(Int) -> Int) {
+  require 0 <= at < count
+  require every k in 0..count - 1 {
+    rest(k) == if k < at { f(k) } else { f(k + 1) }
+  }
+
+  claim range_list(0, count - 1).sum(rest) == range_list(0, count).sum(f) - f(at)
+  decreases count
+
+  if at < count - 1 { all_but_one(count - 1, at, f, rest) }
+}
+
 pub proof fn one_term(count: Int, at: Int, f: fn(Int) -> Int) {
   require 0 <= at < count, every k in 0..count { k == at or f(k) == 0 }
   claim range_list(0, count).sum(f) == f(at)
