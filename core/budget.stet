@@ -26,6 +26,9 @@ pub type Descent {
 // How to solve a sum of two Kronecker products, where more than one way fits the limit.
 pub type Way = in_full | by_blocks | by_triangles
 
+// Whether a shortcut has only just failed its probe, or one that does so is now to be let through.
+pub type Probing = strict | nearly_passed | lenient
+
 pub type Budget {
   pub readonly operation: Operation,
   pub readonly limit: Size,
@@ -34,6 +37,7 @@ pub type Budget {
   pub readonly largest: Size = 0,
   descent: Descent = Descent {},
   pub readonly way: Way = :in_full,
+  pub readonly probing: Probing = :strict,
 
   // Whether a float product has lost enough digits for a later one to make that matter.
   pub readonly has_canceled: Bool = false,
@@ -176,6 +180,8 @@ pub fn Budget.invert_here(edit self, is_needed: Bool) -> Descent {
 }
 
 pub fn Budget.prefer(edit self, way: Way) { @way = way }
+
+pub fn Budget.set_probing(edit self, probing: Probing) { @probing = probing }
 
 pub fn Budget.note_canceling(edit self) { @has_canceled = true }
 

@@ -27,10 +27,15 @@ fn tolerance_for<T: Field>(size: Size, budget: Budget) -> F64 {
 
 // A draft that's far larger than the solution cancels, and if it does so in only one row, rounding
 // may be kind to the probe by chance. So what it could lose is bounded too. That's the worst case,
-// so it may pass the tolerance a little, and least in an inverse, where it stays in the entries.
+// so it may pass the tolerance a little. A determinant doesn't take that last step.
 fn most_canceling<T: Field>(budget: Budget) -> F64 {
-  tolerance<T>() * if budget.operation is :inverse { 4.0 } else { 16.0 }
+  if budget.operation is :determinant { F64.infinity() } else { 4.0 * tolerance<T>() }
 }
+
+// Several rounds of refinement can win back this much more.
+fn lenient_tolerance<T: Field>() -> F64 { tolerance<T>().sqrt() }
+
+const most_refinements = 4
 
 // Whether the solver's backward error on the probe is within the tolerance.
 pub fn is_accurate<T: Field>(solver: Solver<T>, form: Form<T>, edit budget: Budget) -> Bool
@@ -69,7 +74,13 @@ fn passes_probe<T: Field>(
     residual: norm(error),
   }
 
-  is_within_tolerance<T>(norms, form.rows, budget) or is_past_saving(form, norms, edit budget)
+  if is_within_tolerance<T>(norms, form.rows, budget) { return true }
+  if is_within<T>(norms, lenient_tolerance<T>(), lenient_tolerance<T>()) {
+    if budget.probing is :lenient { return true }
+    budget.set_probing(:nearly_passed)
+  }
+
+  is_past_saving(form, norms, edit budget)
 }
 
 // An infinity or a NaN in the matrix itself isn't the shortcut's fault. An image can overflow
@@ -81,10 +92,14 @@ fn is_past_saving<T: Field>(form: Form<T>, norms: Norms, edit budget: Budget) ->
 }
 
 pub fn is_within_tolerance<T: Field>(norms: Norms, size: Size, budget: Budget) -> Bool {
+  is_within<T>(norms, tolerance_for<T>(size, budget), most_canceling<T>(budget))
+}
+
+fn is_within<T: Field>(norms: Norms, error: F64, canceling: F64) -> Bool {
   scale = norms.image / norms.probe * norms.solution + norms.probe
   scale.is_finite()
-    and norms.residual / scale <= tolerance_for<T>(size, budget)
-    and norms.draft * T.epsilon <= most_canceling<T>(budget) * norms.solution
+    and norms.residual / scale <= error
+    and norms.draft / norms.solution * T.epsilon <= canceling
 }
 
 // Whether the pivot is so near to singular, beside the whole, that rounding alone could have made
@@ -127,6 +142,23 @@ pub fn solve_refined<T: Field>(
   x = solver.solve(b, edit budget)
   if not may_lose_digits(solver) { return x }
   x.plus(solver.solve(residual(form, x, b, edit budget), edit budget), edit budget)
+}
+
+// Refines until little is left over, and once more. Returns none if it doesn't get there.
+pub fn solve_persistently<T: Field>(
+  solver: Solver<T>,
+  form: Form<T>,
+  b: Grid<T>,
+  edit budget: Budget,
+) -> Grid<T>? fails TooLarge {
+  var x = solver.solve(b, edit budget)
+  for _ in 0..most_refinements {
+    left = residual(form, x, b, edit budget)
+    x = x.plus(solver.solve(left, edit budget), edit budget)
+    if norm(left) <= tolerance<T>() * norm(b) { return x }
+  }
+
+  none
 }
 
 pub fn may_lose_digits<T: Field>(solver: Solver<T>) -> Bool {

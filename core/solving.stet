@@ -8,7 +8,7 @@ import ./factoring { factor, factor_in_full, with_factors }
 import ./form { Form }
 import ./grid { Grid }
 import ./problems { Singular, TooLarge }
-import ./rounding { is_accurate_inverse, may_lose_digits, solve_refined }
+import ./rounding { is_accurate_inverse, may_lose_digits, solve_persistently, solve_refined }
 import ./solver { Solver }
 import ./update_solving { LongUpdate }
 import ./ways { by_cheapest_way }
@@ -26,7 +26,25 @@ pub fn solve<T: Field>(form: Form<T>, b: [T], edit budget: Budget) -> Grid<T>
     LongUpdate.of(form, budget, (edit dry_run) => { _ = solve_by_factors(form, b, edit dry_run) })
   if long?.solve(b, edit budget) is some(solved) { return Grid.column(take solved.x) }
 
-  by_cheapest_way(form, edit budget, (edit same) => solve_by_factors(form, b, edit same))
+  by_cheapest_way(
+    form,
+    edit budget,
+    (edit same) => solve_by_factors(form, b, edit same),
+  ) catch TooLarge(blocked) {
+    if budget.probing is not :nearly_passed { fail blocked }
+    (solve_leniently(form, b, edit budget) catch _ { none }) else fail blocked
+  }
+}
+
+// A shortcut that only just failed its probe may still reach a solution, which can be checked.
+fn solve_leniently<T: Field>(form: Form<T>, b: [T], edit budget: Budget) -> Grid<T>?
+    fails Singular | TooLarge {
+  claim if form.rows > old budget.limit { fails }
+
+  budget.restart()
+  budget.set_probing(:lenient)
+  solver = factor(form, edit budget)
+  solve_persistently(solver, form, Grid.copied(b, form.rows, edit budget), edit budget)
 }
 
 fn solve_by_factors<T: Field>(form: Form<T>, b: [T], edit budget: Budget) -> Grid<T>

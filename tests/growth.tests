@@ -40,6 +40,7 @@ test "a boundary-value problem is solved, in blocks or written out" {
 test "with no room to write it out, it's answered rightly or blocked" {
   set_time_limit(120s)
   check_solution(shooting<F64>(170, 0.25), 100_000)
+  check_determinant(shooting<F64>(170, 0.25), 2.386669034e16.ln(), 100_000)
 
   a = shooting<F64>(200, 0.25)
   check_solution(a, 100_000) catch TooLarge(_) {}

@@ -3,7 +3,7 @@
 import random { Rng }
 import ../scalar { Field }
 import ../structured { Matrix, TooLarge }
-import ./digits { allowed_error, has_digits }
+import ./digits { allowed_error, check_solution, has_digits }
 import ./samples { no_limit }
 
 const ordinary = [2.0, 0.7, -0.9, 0.6]
@@ -94,4 +94,11 @@ test "among three rows of diagonal blocks, the inverse finds a better pivot" {
   (d, o) = (Matrix.diagonal(List.filled(60, 0.7)), Matrix<F64>.zero(60, 60))
   v = Matrix.blocks([[weak, o, d], [o, d, o], [d, o, d]]).inverse(20 * 60)
   expect has_digits(v.at(row, row, 1), 1.0 / (tiny - 0.7))
+}
+
+test "a solution isn't blocked by a pivot that refining makes up for" {
+  (row, tiny) = (each(0, 7, 58), 10.0.powi(-each(6..=11)))
+  d = Matrix.diagonal(List.filled_by(199, i => if i == row { tiny } else { F64(1 + i % 3) }))
+  border = Matrix.dense([List.filled(199, 1.0)])
+  check_solution(Matrix.blocks([[d, border.transposed()], [border, Matrix<F64>.zero(1, 1)]]), 6000)
 }
