@@ -200,3 +200,29 @@ test "an entry is changed again after many others, and inside a larger matrix" {
   larger = Matrix.block_diagonal([a, Matrix<F64>.identity(1)]).with_entry(78, 78, 4.1, limit)
   expect solution(larger, limit) is some(x) and has_digits(x[78], expected[78])
 }
+
+// From 1,024 rows on, a correction's vectors are shared and not copied.
+test "a long matrix's corrections are replaced in any order, whichever way round it is" {
+  (size, limit) = (1100, 30_000)
+  ones = List.filled(size, 1.0)
+  given = Matrix.diagonal(ones).plus(Matrix.low_rank([ones], [ones.map(x => x / 2000.0)]), limit)
+  places = [(0, 1), (size - 1, 0), (5, size - 1)]
+  var a = given, straight = given
+  for (i, j) in places {
+    a = a.with_entry(i, j, 1e18, limit)
+    straight = straight.with_entry(i, j, 0.0, limit)
+  }
+
+  (first, is_transposed) = (each(0..3), each(false, true))
+  for (i, j) in places[first..] + places[..first] {
+    a = if is_transposed {
+      a.transposed().with_entry(j, i, 0.0, limit).transposed()
+    } else {
+      a.with_entry(i, j, 0.0, limit)
+    }
+  }
+
+  expect a.stored() == straight.stored()
+  expected = straight.solve(ones, limit)
+  for i, found in a.solve(ones, limit) { expect has_digits(found, expected[i]) }
+}

@@ -105,3 +105,9 @@ test "a diagonal plus any correction is solved alike, however its terms are scal
   check_drawn<F64>(60, edit rng)
   check_drawn<F32>(10, edit rng)
 }
+
+test "that holds until near the ends of a float's range" {
+  (sign, making) = (each(-1, 1), each(Making.all))
+  check_in_units<F64>(10.0.powi(290 * sign), making)
+  check_in_units<F32>(10.0.powi(30 * sign), making)
+}
