@@ -34,7 +34,7 @@ demo/main.stet goes on to Kronecker products, a blocked call and exact fractions
 
 An estimate has the number of scalar `operations`, the result's `outline`, and `largest`, which is a limit that the call fits in. If you allow more than that, the vector code may use larger working arrays, up to your limit.
 
-An estimate is blocked exactly when its call is, and in the same words, with one exception. An estimate reads no numbers, so it doesn't see zero or tiny pivots, or digits that cancel in a float product. A call that meets those takes other steps, so it may cost more or less, be blocked after all, or get through where its estimate was blocked. For instance, a determinant is 0 as soon as one factor turns out to be singular, however large the ones after it are.
+An estimate is blocked exactly when its call is, and in the same words, with one exception. An estimate works out no numbers, so it doesn't see zero or tiny pivots, or digits that cancel in a float product or change. A call that meets those takes other steps, so it may cost more or less, be blocked after all, or get through where its estimate was blocked. For instance, a determinant is 0 as soon as one factor turns out to be singular, however large the ones after it are.
 
 With floats, the work on a sum of two Kronecker products depends on its numbers, so **there the estimate is a ceiling.** Drawn dense factors of 100 rows or more take at least a tenth of it.
 
@@ -51,12 +51,15 @@ A call can fail with `BadShape`, `Singular`, `OutOfRange` (a determinant that do
 | Diagonal | With diagonals and blocks | With diagonals and blocks | Entry by entry |
 | Anything plus low rank | Ranks add | Ranks add | Woodbury's identity, if the main part is diagonal (zeros are allowed) or can itself be inverted |
 | Blocks | Block by block, cut to line up | The same | Schur complements, if some block is invertible, and then the same for what's left. The call is blocked if it tries a block that's too large to write out and has no identity |
+| Block tridiagonal | As blocks | As blocks | Solution and determinant row by row, as below. The inverse is found as for any blocks |
 | Kronecker | If the first or the last factor is shared | If the factors line up, from the first on | Factor by factor |
 | Two Kronecker products, added | A multiple of the identity goes into A⊗I or I⊗B | By reducing the factors, as below |
 
 Any other sum or product is kept as a list of its terms or factors, which is still cheap to apply. A product of square factors is inverted factor by factor. What's left, such as a Kronecker product of dense factors plus a diagonal, has to be written out to be inverted, and so is blocked if that's over the limit.
 
-With floats, a shortcut is tried on a probe vector, and dropped if it loses more than half of the digits, or far fewer if the matrix is small and the limit lets it be written out. An inverse is probed in the same way. `solve` then refines its answer, so prefer it to `inverse`.
+**A block tridiagonal takes a limit of 20 times the numbers that it holds** to be solved or have its determinant found, and usually far less. Its blocks have to be square, of one size, and dense or diagonal, and each pivot down its diagonal has to be usable. Its inverse isn't compact, and may be blocked. With fractions, the digits grow with the number of blocks, and so does the time for each.
+
+With floats, a shortcut is tried on a probe vector, and dropped if it loses more than half of the digits, or far fewer if the matrix is small and the limit lets it be written out. An inverse is probed in the same way. `solve` then refines its answer, so prefer it to `inverse`. Elimination exchanges columns as well as rows if its entries grow. Units don't matter, short of the ends of a float's range, and nor does how a correction's size is shared between its column and its row.
 
 A product is probed if both sides hold sums of terms, which may cancel. If merging them loses about half of the digits that applying them in turn gives, they're kept as a list of factors, and the call is blocked only if that's over the limit. A chain in which digits cancel is also probed as a whole, and multiplied again from the right if it fails. A matrix that's too large for a vector is probed block by block, or factor by factor. Sums aren't probed.
 
@@ -91,9 +94,11 @@ mended = a.with_entry(7, 7, 2.5, limit)      // a stays as it was.
 
 **Changing** an entry of a dense part, or one on a diagonal part's diagonal, copies that part, and the matrix doesn't grow. That holds through blocks and the terms of a sum. Any other entry takes a rank-1 correction, which adds as many numbers as the matrix has rows and columns. An identity that's changed on its diagonal becomes a diagonal. The limit has to hold the whole result.
 
-The result is solved wherever the original plus a rank-1 correction is, if the limit has room for the part that was changed. For that, a block matrix or a sum remembers what its last 16 changes in place replaced, which `stored()` doesn't count. If a call is blocked, say because a change made its only pivot singular, it takes them back one at a time, as corrections.
+**Changing an entry again** replaces its correction, so the answers and the room are those of changing it straight to the last value, whatever you changed in between.
 
-With floats, a correction or a term of a sum holds a difference. So a value that's far smaller than the old entry, or than the other terms, keeps fewer digits, and a correction from or to an infinity or a NaN spreads NaNs along its row.
+The result is solved wherever the original plus a rank-1 correction is, if the limit has room for the part that was changed. For that, a block matrix or a sum remembers what its last 16 changes in place replaced, which `stored()` doesn't count. If a call is blocked, say because a change made its only pivot singular, it takes them back one at a time, as corrections. So that promise has three limits: it only goes back 16 changes in place, only the outermost changed matrix's are used, and a computed result, such as a multiple, may lose them. Changing an entry again doesn't use those 16 up, since what the last 16 entries were at first is remembered too.
+
+**A changed float has your value,** to about half of the digits of the largest entry that its row then has, and an infinity or a NaN stays in its own entry. A correction or a term of a sum holds a difference, which can't cancel a huge or non-finite entry that was built in or computed. If no other way fits the bound on growth, the change fails with `TooLarge`, whose `limit` is then at most that bound.
 
 A row or column outside the matrix is a `BadShape`. A `TooLarge` names the operation `reading` or `change`.
 
@@ -115,10 +120,10 @@ These are milliseconds for a million rows, on four cores with AVX-512, in `F64` 
 |-|-|-|-|
 | Plus its transpose | 1, 1 | under 1 | 7, 10 |
 | Times its transpose | 55, 27 | under 1 | 6, 7 |
-| Inverse | 40, 29 | under 1 | 7, 12 |
-| Determinant | 15, 10 | under 1 | 6, 8 |
+| Inverse | 43, 29 | under 1 | 7, 12 |
+| Determinant | 18, 10 | under 1 | 6, 8 |
 | Apply | 4, 5 | 4, 5 | 3, 3 |
-| Solve | 19, 11 | 4, 6 | 3, 6 |
+| Solve | 22, 11 | 4, 6 | 3, 6 |
 
 A block diagonal is that fast if it has at least 32 dense blocks of one size, up to 16x16, which are then copied side by side. If they're over 4x4 and most of them repeat earlier ones, they're shared instead. Those and any other blocks are worked one at a time, as are those of a larger matrix that's being solved, which for small blocks is tens of times slower. `low_rank` keeps long vectors without copying them, if you don't use them again.
 
@@ -145,6 +150,7 @@ To time your own machine, `stet build` bench/main.stet or bench/unusual.stet.
 
 **Checked on every call:**
 - A sum, difference, multiple, product, inverse or changed matrix holds no more numbers than the limit, as `stored()` counts them, and no matrix is nested past the fixed bound. It's proved that no path skips these checks. Counting the levels is only tested.
+- A float that's changed by a difference is read back, and the change is refused if it has lost its value.
 - Each array that the vector code fills is within the limit. It's only let in if there's room, and would panic if that test were wrong, so tests/room.tests makes calls on both sides of each threshold. Copies of a part of an array, and a few hundred numbers on the stack, aren't checked.
 
 **Only tested:**
@@ -153,12 +159,13 @@ To time your own machine, `stet build` bench/main.stet or bench/unusual.stet.
 - A product's cost depends only on the structures of its two sides, and the smallest result wins a tie. Chains of up to six are compared with every grouping.
 - Estimates equal the arithmetic that's then done, with a float's probes and refinement. Scalars that tally their work count it, so they run the general code. A float's ceiling is only compared with the code's own count of its work (core/reducing.tests).
 - Each call is blocked exactly when and as its estimate is, if no pivot is zero, and names its operation. A limit never changes an exact answer, and a call that fits its estimate's `largest` isn't refused.
-- Float solutions, inverses and determinants keep their accuracy with tiny pivots at any scale (tests/weak_pivots.tests), and with corrections that cancel. The probe is one vector, so it's a safeguard and not a guarantee.
+- Float solutions, inverses and determinants keep their accuracy with tiny pivots at any scale (tests/weak_pivots.tests), in any row (tiny_entries.tests), with corrections that cancel or are in any units (units.tests), and with entries that grow in elimination (growth.tests). The probe is one vector, so it's a safeguard and not a guarantee.
 - Float products agree with their factors applied in turn, with terms that cancel to up to seven digits in each form, and ordinary ones are as compact as exact ones (tests/float_products.tests). Their probe is two vectors, so it's a safeguard too.
 - Any layout of invertible diagonal blocks and zeros that's drawn is solved without being written out, and the search for a pivot costs at most a few eliminations for each level of nesting (tests/pivots.tests).
+- Block tridiagonals are solved within a few times their own numbers, and give what full matrices would whatever their pivots are (tests/tridiagonals.tests). tests/large_blocks.stet runs one with a million rows.
 - Each form stays compact with a million rows (tests/million_rows.stet).
 - Sums of two Kronecker products, and their inverses, give what full matrices would within the limits above, also modulo 2 and 7, and with floats whose factors are weak or cancel (tests/two_products.tests, repeated_measures.tests, compact_inverses.tests and float_sums.tests). tests/large_sums.stet runs them with a million rows, and slow/large_sums.sh checks their times. None of this is proved, apart from the entries of `kronecker_sum`.
-- Entries of fractions, modular numbers and compact inverses are read and changed as the full matrix's would be. A reading fits any limit that applying does, and a change keeps to its bounds on growth (tests/reading.tests and changing.tests). A changed matrix is solved and inverted wherever the original with corrections is (tests/changed_pivots.tests). tests/large_entries.stet runs both calls with a million rows.
+- Entries of fractions, modular numbers and compact inverses are read and changed as the full matrix's would be. A reading fits any limit that applying does, and a change keeps to its bounds on growth (tests/reading.tests and changing.tests). A changed matrix is solved and inverted wherever the original with corrections is (tests/changed_pivots.tests), within the limits above. Entries that are changed again, or that were huge or not finite, have their values (tests/changed_again.tests). tests/large_entries.stet runs both calls with a million rows.
 - The search for an order is answered or refused within 600 MB and seconds, for eleven chains that each grow in another way (tests/long_chains.stet). Its count of steps and bytes is only an approximation of the real ones.
 - Nine kinds of nesting are answered at 10,000 levels, and don't run out of stack at the bound (tests/nesting.tests).
 - A block diagonal of repeated blocks takes about twice the numbers that it was given at most, and a few hundred bytes for each appearance (tests/repeated_blocks.tests).
