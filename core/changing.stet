@@ -44,20 +44,39 @@ pub fn change<T: Scalar>(
   claim if succeeds and is_worked<T>(old budget) { is_changed(result, form, row, column, value) }
 
   plain = without_correction(form, row, column, edit budget)
-  changed = put(plain, row, column, value, edit budget)
-  is_in_place =
-    has_own_number(plain, row, column) or (row == column and plain.kind() is :identity(_))
-  is_sure = is_exact<T>() or (is_in_place and not plain.has_terms)
-  if not is_sure and not has_value(changed, row, column, value, edit budget) {
-    if not is_in_place and with_plain_diagonal(plain, row, column, edit budget) is some(same) {
-      return change(same.with_history(plain.history()), row, column, value, edit budget)
-    }
+  if try_change(plain, row, column, value, edit budget) is some(changed) { return changed }
 
-    return change_in_full(form, row, column, value, edit budget)
+  if not has_own_number(plain, row, column)
+      and with_plain_diagonal(plain, row, column, edit budget) is some(same)
+      and try_change(same.with_history(plain.history()), row, column, value, edit budget)
+        is some(changed) {
+    return changed
   }
 
-  if not is_in_place { return changed.with_history(plain.history()) }
-  changed.with_history(history_after(plain, row, column, edit budget))
+  change_in_full(form, row, column, value, edit budget)
+}
+
+// Returns none if a float would lose its value.
+fn try_change<T: Scalar>(
+  form: Form<T>,
+  row: Size,
+  column: Size,
+  value: Grid<T>,
+  edit budget: Budget,
+) -> Form<T>? fails TooLarge {
+  require row < form.rows, column < form.columns, value.rows == 1, value.columns == 1
+  claim if succeeds and result is some(changed) { changed.fits(old budget.limit) }
+  claim if succeeds and is_worked<T>(old budget) {
+    result is some(changed) and is_changed(changed, form, row, column, value)
+  }
+
+  changed = put(form, row, column, value, edit budget)
+  is_in_place = has_own_number(form, row, column) or (row == column and form.kind() is :identity(_))
+  is_sure = is_exact<T>() or (is_in_place and not form.has_terms)
+  if not is_sure and not has_value(changed, row, column, value, edit budget) { return none }
+
+  if not is_in_place { return changed.with_history(form.history()) }
+  changed.with_history(history_after(form, row, column, edit budget))
 }
 
 // Gives the entry its own number, if it's on the diagonal of a part such as an identity.

@@ -126,22 +126,28 @@ fn with_built_in(given: Matrix<F64>, i: Int, j: Int, huge: F64, edit rng: Rng) -
   }
 }
 
-test "whatever was built in, a changed entry has its value or the change is refused" (seed: u64) {
-  repeatedly(seed, (edit rng) => {
-    given = sample<F64>(12, 12, rng.below(3), edit rng).matrix
-    (i, j) = any_place(given, edit rng)
-    a = with_built_in(given, i, j, any_extreme(edit rng), edit rng)
-    value = [0.0, 3.0, 4.1, 1e-17, F64.infinity(), nan][rng.below(6)]
-    changed = a.with_entry(i, j, value, no_limit) catch TooLarge(blocked) {
-      expect blocked.operation is :change and blocked.needed > blocked.limit
-      return
-    }
+fn check_built_in(edit rng: Rng) {
+  given = sample<F64>(12, 12, rng.below(3), edit rng).matrix
+  (i, j) = any_place(given, edit rng)
+  a = with_built_in(given, i, j, any_extreme(edit rng), edit rng)
+  value = [0.0, 3.0, 4.1, 1e-17, F64.infinity(), nan][rng.below(6)]
+  changed = a.with_entry(i, j, value, no_limit) catch TooLarge(blocked) {
+    expect blocked.operation is :change and blocked.needed > blocked.limit
+    return
+  }
 
-    row = List.filled_by(12, k => if k == j { value } else { a.at(i, k, no_limit) })
-    largest = row.filter(x => x.is_finite()).map(x => x.abs()).max() else 0.0
-    expect is_like(changed.at(i, j, no_limit), value, 1e-7 * largest)
-    expect changed.stored() <= a.stored() + 24
-  })
+  row = List.filled_by(12, k => if k == j { value } else { a.at(i, k, no_limit) })
+  largest = row.filter(x => x.is_finite()).map(x => x.abs()).max() else 0.0
+  expect is_like(changed.at(i, j, no_limit), value, 1e-7 * largest)
+  expect changed.stored() <= a.stored() + 24
+}
+
+test "whatever was built in, a changed entry has its value or the change is refused" (seed: u64) {
+  repeatedly(seed, check_built_in)
+}
+
+test "a part that's made a diagonal in vain doesn't raise the bound on growth" {
+  repeatedly(17589346920946068464, check_built_in)
 }
 
 test "an infinity or a NaN stays in its own entry, and is passed on by a solution" {
