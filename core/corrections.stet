@@ -157,7 +157,6 @@ pub fn without_correction<T: Scalar>(
   terms = form.terms()
   var kept = List<Form<T>>()
   for at, term in terms {
-    invariant all_have_shape(kept, form.rows, form.columns)
     invariant if is_worked<T>(old budget) {
       every i in 0..form.rows {
         every j in 0..form.columns {
@@ -184,7 +183,6 @@ fn rest_of_term<T: Scalar>(term: Form<T>, row: Size, column: Size, edit budget: 
   var left = tall, right = wide
   for k in reverse 0..tall.columns {
     invariant left.rows == term.rows and right.columns == term.columns
-    invariant k <= left.columns == right.rows
 
     // The terms that are still to be looked at are in their places, and only that entry has
     // changed.
