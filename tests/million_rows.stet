@@ -113,7 +113,20 @@ fn exercise_canceling_terms(t: F64, squared: F64, cubed: F64) {
   }
 }
 
+// This is the example in README.md.
+fn check_example() {
+  (room, ones) = (5_000_000, List.filled(size, 1.0))
+  d = Matrix.diagonal(List.filled_by(size, i => F64(i + 1)))
+  a = d.plus(Matrix.low_rank([ones], [ones]), room)
+  found =
+    (a.estimate_solve(room).operations, a.solve(ones, room)[0].to_fixed(6), "{a.inverse(room)}")
+  if found != (36_999_997, "0.064966", "sum(diagonal 1000000, rank-1 1000000x1000000)") {
+    fail Wrong { what: "the example gave {found}" }
+  }
+}
+
 fn main() {
+  check_example()
   exercise_canceling_terms(0.000001, 0.2999994000, 0.2999991000)
   exercise_canceling_terms(2.0.powi(-22), 0.2999998569, 0.2999997854)
   exercise_all<F64>("floats")
