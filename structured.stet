@@ -14,8 +14,8 @@ import ./core/determinant as determinants
 import ./core/form { Form, kronecker_entry, kronecker_sum_entry }
 import ./core/grid { Grid, dot, integer_at, is_whole, is_worked }
 import ./core/layout
+import ./core/precision { is_exact }
 import ./core/problems
-import ./core/product_probes { is_exact }
 import ./core/products { is_run, kept_accurate, multiply, multiply_carefully }
 import ./core/reading { read_entry }
 import ./core/solving

@@ -8,12 +8,13 @@ import ./fast/measuring { largest_in_rows }
 import ./fast/updates { pass_room }
 import ./form { Update }
 import ./grid { Grid, is_fast }
+import ./precision { is_exact }
 
 // For each term, what its column would be divided by and its row multiplied by. A term that's zero
 // or isn't finite comes out as 0 or NaN after that, and so is never the largest.
 pub fn balances_of<T: Scalar>(update: Update<T>, budget: Budget) -> List<F64> {
   rank = update.tall.columns
-  if T.epsilon == 0.0 or budget.is_dry_run or rank == 1 { return List.filled(rank, 1.0) }
+  if is_exact<T>() or budget.is_dry_run or rank == 1 { return List.filled(rank, 1.0) }
 
   (us, vs) = (row_sizes(update.tall.transposed(), budget), row_sizes(update.wide, budget))
   List.filled_by(rank, k => us[k].sqrt() / vs[k].sqrt())

@@ -7,6 +7,7 @@ import ./factoring { factor }
 import ./form { Form }
 import ./grid { Grid }
 import ./places { Place }
+import ./precision { is_exact }
 import ./problems { Singular, TooLarge }
 import ./products { multiply }
 import ./solver { Corrected, Solver, minus_product }
@@ -86,7 +87,7 @@ pub fn Band.swept(self, edit budget: Budget) -> Swept<T>? fails Singular | TooLa
     }
 
     pivot = factor(rest, edit budget) catch Singular(singular) {
-      if at == @rows.size - 1 and T.epsilon == 0.0 { fail singular }
+      if at == @rows.size - 1 and is_exact<T>() { fail singular }
       return none
     }
 

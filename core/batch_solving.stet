@@ -10,7 +10,8 @@ import ./fast/group_solving { BadPivot }
 import ./fast/groups { group_room }
 import ./fast/panels { View }
 import ./grid { Grid }
-import ./lu { elimination_cost, most_growth, substitution_cost }
+import ./lu { elimination_cost, substitution_cost }
+import ./precision { notable_loss }
 import ./problems { Singular }
 
 pub fn solve<T: Field>(batch: Batch<T>, b: [T], edit budget: Budget) -> Grid<T>? fails Singular {
@@ -21,7 +22,7 @@ pub fn solve<T: Field>(batch: Batch<T>, b: [T], edit budget: Budget) -> Grid<T>?
   } else {
     sides = View.of(1, b.size, T.as_machine_twins(b), b.size, 1)
     found = try if_usable(
-      () => group_solving.solve(batch.groups(), sides, most_growth<T>(), budget.limit)
+      () => group_solving.solve(batch.groups(), sides, notable_loss<T>(), budget.limit)
     )
     Grid.column(T.from_machine_twins(found))
   }
@@ -39,7 +40,7 @@ pub fn inverse<T: Field>(batch: Batch<T>, edit budget: Budget) -> Batch<T>? fail
     () => batch.build_like(
       each,
       edit budget,
-      limit => group_solving.inverse(batch.groups(), most_growth<T>(), limit),
+      limit => group_solving.inverse(batch.groups(), notable_loss<T>(), limit),
     )
   )
 }
@@ -52,7 +53,7 @@ pub fn pivots<T: Field>(batch: Batch<T>, edit budget: Budget) -> Grid<T>? fails 
     Grid<T>.blank(batch.count, batch.size + 1)
   } else {
     entries =
-      try if_usable(() => group_solving.pivots(batch.groups(), most_growth<T>(), budget.limit))
+      try if_usable(() => group_solving.pivots(batch.groups(), notable_loss<T>(), budget.limit))
     Grid.of(batch.count, batch.size + 1, T.from_machine_twins(entries))
   }
 

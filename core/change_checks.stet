@@ -6,6 +6,7 @@ import ./apply { apply }
 import ./budget { Budget }
 import ./form { Form }
 import ./grid { Grid }
+import ./precision { change_tolerance }
 import ./problems { TooLarge }
 import ./reading { read_entry }
 
@@ -27,7 +28,7 @@ pub fn has_value<T: Scalar>(
   if not size.is_finite() { return found.is_same(value) }
   if not error.is_finite() or drowns_row(form, row, column, size) { return false }
 
-  tolerance = T.epsilon.sqrt()
+  tolerance = change_tolerance<T>()
   error <= tolerance * size or error <= tolerance * largest_beside(form, row, column, edit budget)
 }
 
@@ -48,7 +49,7 @@ fn largest_beside<T: Scalar>(form: Form<T>, row: Size, column: Size, edit budget
 // Huge terms may cancel exactly when they're read, but their products with a vector don't. That's
 // the worst case, so it may pass half of the digits a little. A row of zeros has none to lose.
 fn drowns_row<T: Scalar>(form: Form<T>, row: Size, column: Size, value: F64) -> Bool {
-  least = largest_term_in(form, row, column, :there) * T.epsilon.sqrt() / 16.0
+  least = largest_term_in(form, row, column, :there) * change_tolerance<T>() / 16.0
   if least <= value { return false }
 
   size = max(value, largest_term_in(form, row, column, :beside))

@@ -7,8 +7,8 @@ import ./change_checks { has_value }
 import ./corrections { correction, has_correction, is_stray, with_stray, without_correction }
 import ./form { Form, Replaced, Update }
 import ./grid { Grid, is_worked }
+import ./precision { is_exact }
 import ./problems { TooLarge, growth_step }
-import ./product_probes { is_exact }
 import ./reading { read_entry, read_terms }
 import ./sums { add }
 import ./tiling { diagonal_of, is_plainly_diagonal }

@@ -14,8 +14,8 @@ import ./budget { Budget }
 import ./form { Form, all_have_shape }
 import ./grid { Grid, dot, is_whole, is_worked }
 import ./places { Place }
+import ./precision { is_exact }
 import ./problems { TooLarge }
-import ./product_probes { is_exact }
 import ./proofs/algebra { all_but_one }
 import ./sums { add }
 

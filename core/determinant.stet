@@ -8,6 +8,7 @@ import ./form { Form }
 import ./grid { Grid }
 import ./inverse { Inverse }
 import ./lu { Lu }
+import ./precision { is_exact }
 import ./problems { OutOfRange, Singular, TooLarge }
 import ./solver { Solver }
 import ./update_solving { LongUpdate }
@@ -21,7 +22,7 @@ const radix = 65_536
 pub type Scaled<T: Field> { pub readonly mantissa: T, pub readonly exponent: i128 = 0 }
 
 inline fn Scaled.new(take number: T, exponent: i128 = 0) -> Scaled<T> {
-  is_in_range = T.epsilon == 0.0 or 1.0 / F64(radix) <= number.magnitude() <= F64(radix)
+  is_in_range = is_exact<T>() or 1.0 / F64(radix) <= number.magnitude() <= F64(radix)
   scaled = Scaled { mantissa: number, exponent }
   if is_in_range { scaled } else { scaled.brought_in_range() }
 }

@@ -16,6 +16,7 @@ import ./grid { Grid }
 import ./lu { Lu, elimination_cost }
 import ./patching { patch_diagonal }
 import ./places { Place, has_empty_row }
+import ./precision { is_exact }
 import ./problems { Singular, TooLarge }
 import ./products { multiply }
 import ./rotating { Rotation }
@@ -272,7 +273,7 @@ fn is_quicker_in_full<T: Field>(form: Form<T>, spent: i128, budget: Budget) -> B
 // A form that's mostly full saves little work, and floats round less if any row can be the pivot.
 pub fn is_safer_in_full<T: Field>(form: Form<T>, budget: Budget) -> Bool {
   full = area(form.rows, form.columns)
-  T.epsilon > 0.0 and 2 * form.stored > full and full <= budget.limit
+  not is_exact<T>() and 2 * form.stored > full and full <= budget.limit
 }
 
 // A triangular layout comes first, since its complement is free. Then come the largest pivots,

@@ -10,6 +10,7 @@ import ./fast/eliminating { Triangles, put_back, safe_steps }
 import ./fast/machine { lanes }
 import ./fast/measuring { larger }
 import ./grid { Grid, is_fast }
+import ./precision { is_exact, notable_loss }
 import ./problems { Singular, TooLarge }
 import ./vectors { subtract_multiple }
 
@@ -22,9 +23,6 @@ pub type Lu<T: Field> {
   exchanges: List<(Size, Size)>,
   pub readonly swaps: Size,
 }
-
-// How many times as large a column may get, which costs a quarter of the digits.
-pub fn most_growth<T: Field>() -> F64 { 1.0 / T.epsilon.sqrt().sqrt() }
 
 pub fn elimination_cost(n: Size) -> i128 { i128(n * (n - 1)) * (4 * n + 1) / 6 }
 pub fn substitution_cost(n: Size, columns: Size) -> i128 { area(n, columns) * (2 * n - 1) }
@@ -78,7 +76,7 @@ fn weight_of(weights: [F64], row: Size) -> F64 {
 
 // How large each column's entries may get. There are no bounds if none could be passed.
 fn column_bounds<T: Field>(entries: [T], n: Size, weights: [F64]) -> List<F64> {
-  if T.epsilon == 0.0 or n <= safe_steps(most_growth<T>()) + 1 { return [] }
+  if is_exact<T>() or n <= safe_steps(notable_loss<T>()) + 1 { return [] }
 
   var largest = List.filled(n, 0.0)
   for i in 0..n {
@@ -88,7 +86,7 @@ fn column_bounds<T: Field>(entries: [T], n: Size, weights: [F64]) -> List<F64> {
     }
   }
 
-  largest.map(magnitude => magnitude * most_growth<T>())
+  largest.map(magnitude => magnitude * notable_loss<T>())
 }
 
 // The column after k that's furthest past its bound in the pivot's row, if that's further than the

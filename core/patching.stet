@@ -10,6 +10,7 @@ import ./fast/measuring { least_ratios }
 import ./fast/updates { pass_room }
 import ./form { Form, Update }
 import ./grid { Grid, is_fast }
+import ./precision { is_exact, weak_ratio }
 import ./problems { Singular, TooLarge }
 
 // Returns the same sum with no zeros on its diagonal base. Any other base is left alone.
@@ -22,7 +23,7 @@ pub fn patch_diagonal<T: Field>(update: Update<T>, edit budget: Budget) -> Updat
     else => return update
   }
 
-  if budget.is_dry_run or (T.epsilon == 0.0 and not entries.has_zero()) { return update }
+  if budget.is_dry_run or (is_exact<T>() and not entries.has_zero()) { return update }
 
   balances = balances_of(update, budget)
   bounds = if is_fast<T>(size, budget)
@@ -75,7 +76,7 @@ pub fn weak_rows<T: Field>(
   bounds: [F64],
 ) -> List<Size> fails Singular {
   rank = update.tall.columns
-  var threshold = T.epsilon.sqrt().sqrt(), weakest = List<Strength>()
+  var threshold = weak_ratio<T>(), weakest = List<Strength>()
   if not bounds.is_empty() and bounds.all(least => least >= threshold) { return [] }
 
   for first in 0..entries.rows by lanes {
@@ -105,7 +106,7 @@ pub fn weak_rows<T: Field>(
 // place keeps a float from losing digits when it's taken away.
 fn patch_for<T: Field>(entries: Grid<T>, correction: F64) -> T {
   var patch = T.from_int(1)
-  if T.epsilon == 0.0 { return patch }
+  if is_exact<T>() { return patch }
 
   size = if correction > 0.0 { correction } else { entries.largest() }
   if not (size > 0.0 and size.is_finite()) { return patch }

@@ -8,15 +8,8 @@ import ./budget { Budget }
 import ./fast/measuring { larger }
 import ./form { Form }
 import ./grid { Grid }
+import ./precision { is_exact, notable_loss, product_tolerance }
 import ./problems { TooLarge }
-
-pub fn is_exact<T: Scalar>() -> Bool { T.is_integer or T.epsilon == 0.0 }
-
-// A little under half of the digits, since another vector may lose more than the probes do.
-fn tolerance<T: Scalar>() -> F64 { T.epsilon.sqrt() / 4.0 }
-
-// A loss of a quarter of the digits, two of which would come to half.
-fn notable_loss<T: Scalar>() -> F64 { 1.0 / T.epsilon.sqrt().sqrt() }
 
 // However high the limit is, a probe takes little more room than the factors do.
 fn room_for<T: Scalar>(factors: [Form<T>], budget: Budget) -> Size {
@@ -64,7 +57,7 @@ fn judge<T: Scalar>(product: Form<T>, factors: [Form<T>], edit budget: Budget) -
     errors =
       List.filled_by(count, k => error_of(gaps.column_range(k, 1), expected.column_range(k, 1)))
     if errors.all(error => error <= T.epsilon * notable_loss<T>()) { return :accurate }
-    if errors.all(error => error <= tolerance<T>()) { return :fragile }
+    if errors.all(error => error <= product_tolerance<T>()) { return :fragile }
     if least > small_probe and not gaps.largest().is_finite() { continue }
 
     // The factors may do no better in turn, as when the product is zero but for rounding. Their own
@@ -75,7 +68,7 @@ fn judge<T: Scalar>(product: Form<T>, factors: [Form<T>], edit budget: Budget) -
     for k, error in errors {
       (gap, own) = (gaps.column_range(k, 1).largest(), noise.column_range(k, 1).largest())
       is_excused = not own.is_finite() or (gap <= 3.0 * own and may_be_excused<T>(error))
-      if not (error <= tolerance<T>() or is_excused) { return :spoiled }
+      if not (error <= product_tolerance<T>() or is_excused) { return :spoiled }
     }
 
     return :fragile
@@ -87,7 +80,7 @@ fn judge<T: Scalar>(product: Form<T>, factors: [Form<T>], edit budget: Budget) -
 // An error that's about as large as the factors' own is let through if it's near the tolerance, or
 // leaves little to save. Otherwise each product in a row of them could be a few times worse.
 fn may_be_excused<T: Scalar>(error: F64) -> Bool {
-  error <= 8.0 * tolerance<T>() or error * notable_loss<T>() >= 1.0
+  error <= 8.0 * product_tolerance<T>() or error * notable_loss<T>() >= 1.0
 }
 
 // Each entry is from `least` to twice that, so that none is overlooked. The first vector is

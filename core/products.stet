@@ -12,8 +12,9 @@ import ./form {
   kronecker_entry, products_join, same_product,
 }
 import ./grid { Grid, dot, is_whole, is_worked }
+import ./precision { is_exact }
 import ./problems { TooLarge }
-import ./product_probes { can_probe, is_accurate_product, is_exact }
+import ./product_probes { can_probe, is_accurate_product }
 import ./proofs/algebra {
   distributes, in_two_parts, mixed_product, one_term, place_in_run, run_of, same_factors,
   through_a_product,

@@ -15,6 +15,7 @@ import ./form { Form }
 import ./grid { Grid }
 import ./inverse { Inverse, Steps }
 import ./krylov { Similar, companion_form }
+import ./precision { is_exact }
 import ./problems { Singular, TooLarge }
 import ./real_schur { schur_form }
 import ./substitution { Coupled, room_each }
@@ -27,7 +28,7 @@ pub type Aligned<T: Field> { first: Tiled<T>, second: Tiled<T> }
 // only one that has an invertible factor on each side.
 pub fn Aligned.all(first: Form<T>, second: Form<T>) -> List<Aligned<T>> {
   // A Schur form needs square roots and signs, which a user's own rounding scalar doesn't give.
-  if T.epsilon > 0.0 and not T.has_machine_twin { return [] }
+  if not is_exact<T>() and not T.has_machine_twin { return [] }
 
   pattern_sizes(first, second)
     .sorted_by(size => max(size, first.rows / size))
@@ -57,7 +58,7 @@ pub fn Aligned.inverse(self, sum: Form<T>, edit budget: Budget) -> Inverse<T>?
     coupling,
     edit budget,
   ) catch Singular(singular) {
-    if T.epsilon > 0.0 { return none }
+    if not is_exact<T>() { return none }
     fail singular
   }
 
@@ -78,7 +79,7 @@ pub fn Aligned.inverse(self, sum: Form<T>, edit budget: Budget) -> Inverse<T>?
 }
 
 fn triangular<T: Field>(f: Grid<T>, edit budget: Budget) -> Similar<T>? fails TooLarge {
-  if T.epsilon > 0.0 { schur_form(f, edit budget) } else { companion_form(f, edit budget) }
+  if is_exact<T>() { companion_form(f, edit budget) } else { schur_form(f, edit budget) }
 }
 
 // The invertible one of two factors.
@@ -97,7 +98,7 @@ fn Divisor.among(first: Form<T>, second: Form<T>, edit budget: Budget) -> Diviso
     solver = factor(own, edit budget) catch Singular(_) { continue }
     inverse = solver.inverse(edit budget)
     divisor = Divisor { is_first, inverse, determinant: of_solver(solver, edit budget), other }
-    if T.epsilon == 0.0 or own.kind() is :identity(_) { return divisor }
+    if is_exact<T>() or own.kind() is :identity(_) { return divisor }
 
     // A dry run ends with the one that holds more numbers, whose steps cost at least as much.
     condition = if budget.is_dry_run { 0.0 } else { norm(own) * norm(inverse) }

@@ -12,28 +12,23 @@ import ./fast/measuring { larger }
 import ./fast/updates { Norms }
 import ./form { Form, Update }
 import ./grid { Grid }
+import ./precision { is_exact, lenient_tolerance, shortcut_tolerance, weak_ratio }
 import ./problems { TooLarge }
 import ./solver { Corrected, Solver }
-
-// A shortcut may lose up to half of the digits, which one round of refinement wins back.
-fn tolerance<T: Field>() -> F64 { T.epsilon.sqrt() }
 
 // A shortcut is held nearer to plain elimination's error if that's allowed instead. The slack grows
 // with the size, as the cost of elimination does.
 fn tolerance_for<T: Field>(size: Size, budget: Budget) -> F64 {
-  if area(size, size) > budget.limit { return tolerance<T>() }
-  min(64.0 * F64(size) * T.epsilon, tolerance<T>())
+  if area(size, size) > budget.limit { return shortcut_tolerance<T>() }
+  min(64.0 * F64(size) * T.epsilon, shortcut_tolerance<T>())
 }
 
 // A draft that's far larger than the solution cancels, and if it does so in only one row, rounding
 // may be kind to the probe by chance. So what it could lose is bounded too. That's the worst case,
 // so it may pass the tolerance a little. A determinant doesn't take that last step.
 fn most_canceling<T: Field>(budget: Budget) -> F64 {
-  if budget.operation is :determinant { F64.infinity() } else { 4.0 * tolerance<T>() }
+  if budget.operation is :determinant { F64.infinity() } else { 4.0 * shortcut_tolerance<T>() }
 }
-
-// Several rounds of refinement can win back this much more.
-fn lenient_tolerance<T: Field>() -> F64 { tolerance<T>().sqrt() }
 
 const most_refinements = 4
 
@@ -58,7 +53,7 @@ fn passes_probe<T: Field>(
   edit budget: Budget,
   solve: fn(Grid<T>, edit Budget) -> Corrected<T> fails TooLarge,
 ) -> Bool fails TooLarge {
-  if T.epsilon == 0.0 { return true }
+  if is_exact<T>() { return true }
 
   b = probe<T>(form.rows, edit budget)
   image = apply(form, b, edit budget)
@@ -106,22 +101,22 @@ fn is_within<T: Field>(norms: Norms, error: F64, canceling: F64) -> Bool {
 // its complement singular.
 pub fn is_weak_pivot<T: Field>(pivot: Solver<T>, whole: Form<T>, edit budget: Budget) -> Bool
     fails TooLarge {
-  if T.epsilon == 0.0 or budget.is_dry_run { return false }
+  if is_exact<T>() or budget.is_dry_run { return false }
 
   b = probe<T>(whole.rows, edit budget)
   stretch = norm(apply(whole, b, edit budget)) / norm(b)
   growth = stretch * norm(pivot.solve(b.row_range(0, pivot.size), edit budget)) / norm(b)
-  not (growth * tolerance<T>() <= 1.0)
+  not (growth * shortcut_tolerance<T>() <= 1.0)
 }
 
 // Whether a correction may have a term that's far larger than the whole, and so cancels against
 // others. Woodbury's core multiplies such terms together, so rounding could have made it singular.
 pub fn has_canceling_terms<T: Field>(update: Update<T>, whole: Form<T>, edit budget: Budget) -> Bool
     fails TooLarge {
-  if T.epsilon == 0.0 or budget.is_dry_run { return false }
+  if is_exact<T>() or budget.is_dry_run { return false }
 
   b = probe<T>(whole.rows, edit budget)
-  most = norm(apply(whole, b, edit budget)) / tolerance<T>().sqrt()
+  most = norm(apply(whole, b, edit budget)) / weak_ratio<T>()
   if not most.is_finite() { return true }
 
   weights = update.wide.times(b, edit budget)
@@ -155,14 +150,14 @@ pub fn solve_persistently<T: Field>(
   for _ in 0..most_refinements {
     left = residual(form, x, b, edit budget)
     x = x.plus(solver.solve(left, edit budget), edit budget)
-    if norm(left) <= tolerance<T>() * norm(b) { return x }
+    if norm(left) <= shortcut_tolerance<T>() * norm(b) { return x }
   }
 
   none
 }
 
 pub fn may_lose_digits<T: Field>(solver: Solver<T>) -> Bool {
-  if T.epsilon == 0.0 { return false }
+  if is_exact<T>() { return false }
 
   match solver.method.value {
     :identity(_) | :diagonal(_) | :dense(_) | :repeats(_) | :inverted(_) => false

@@ -8,6 +8,7 @@ import ./form { Blocks, Form }
 import ./grid { Grid }
 import ./inverse { Inverse }
 import ./lu { Lu }
+import ./precision { is_exact }
 import ./problems { TooLarge }
 import ./products { multiply }
 import ./repeats { Eliminated }
@@ -188,7 +189,7 @@ pub fn Schur.inverse_from(self, p: Form<T>, q: Form<T>, edit budget: Budget) -> 
   c = multiply(q, multiply(negate(@c, edit budget), p, edit budget), edit budget)
 
   // P + XQCP cancels where the pivot has a tiny entry. Diagonals commute, and then it's PDQ.
-  a = if T.epsilon > 0.0 and [p, @x, @c, @d].all(is_diagonal) {
+  a = if not is_exact<T>() and [p, @x, @c, @d].all(is_diagonal) {
     multiply(p, multiply(@d, q, edit budget), edit budget)
   } else {
     add(p, multiply(minus_x, c, edit budget), edit budget)

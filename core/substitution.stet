@@ -9,6 +9,7 @@ import ./companions { Companion, Coupling, Pair, inverting_cost, solve_cost, tim
 import ./fast/panels { Span }
 import ./grid { Grid }
 import ./krylov { Triangle }
+import ./precision { is_exact }
 import ./problems { Singular, TooLarge }
 import ./small_pairs
 import ./vectors { difference, dot_product, transposed, update_start, zeros }
@@ -48,14 +49,14 @@ pub fn Coupled.of<T: Field>(
     entries
   })
 
-  count = if T.epsilon > 0.0 { m * n } else { outer.blocks.size * inner.blocks.size }
+  count = if is_exact<T>() { outer.blocks.size * inner.blocks.size } else { m * n }
   pivots = Grid.build(count, 1, "listing the pivots in", 0, edit budget, () => found.take())
   (Coupled { outer, inner, coupling, reciprocals, cost }, pivots)
 }
 
 // How many numbers are kept of the reciprocals, for each unknown.
 pub fn room_each<T: Scalar>() -> Size {
-  if T.epsilon > 0.0 { small_pairs.room_each } else { 1 }
+  if is_exact<T>() { 1 } else { small_pairs.room_each }
 }
 
 fn inverted<T: Field>(
@@ -77,7 +78,7 @@ fn inverted<T: Field>(
 // The costs of finding the reciprocals, and of one solution. For floats they're ceilings.
 fn costs_of<T: Scalar>(outer: Triangle<T>, inner: Triangle<T>, coupling: Coupling) -> (i128, i128) {
   (m, n) = (outer.grid.rows, inner.grid.rows)
-  if T.epsilon > 0.0 {
+  if not is_exact<T>() {
     return (
       area(m, n) * small_pairs.inverting_each,
       area(m, n) * (m + n + small_pairs.solving_each),
@@ -168,7 +169,7 @@ fn Side.of(triangle: Triangle<T>, is_mirrored: Bool) -> Side<T> {
 
   blocks = triangle.blocks.map(stored => {
     span = if is_mirrored { Span { ..stored, first: size - stored.end() } } else { stored }
-    entries: Entries<T> = if T.epsilon > 0.0 {
+    entries: Entries<T> = if not is_exact<T>() {
       :small(transposed(span.of(columns).map(column => copy span.of(column))))
     } else if is_mirrored {
       :companion(Companion.with_first_row(span.of(columns).map(column => column[span.first])))

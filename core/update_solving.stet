@@ -14,6 +14,7 @@ import ./form { Form, Update }
 import ./grid { Grid }
 import ./lu { Lu }
 import ./patching { weak_rows }
+import ./precision { is_exact }
 import ./problems { Singular, TooLarge }
 import ./rounding { is_within_tolerance, probe }
 
@@ -42,7 +43,7 @@ pub fn LongUpdate.of(
 pub data Solved<T: Field> { core: Lu<T>, x: List<T> }
 
 pub fn LongUpdate.solve(self, b: [T]?, edit budget: Budget) -> Solved<T>? fails TooLarge {
-  (if T.epsilon == 0.0 {
+  (if is_exact<T>() {
     @solve_exactly(b, edit budget)
   } else {
     @solve_and_refine(b, edit budget)

@@ -7,6 +7,7 @@ import ../scalar { Field }
 import ./budget { Budget, Way, area }
 import ./factoring { factor, factor_in_full }
 import ./form { Form }
+import ./precision { is_exact }
 import ./problems { Singular, TooLarge }
 import ./reducing { Aligned }
 import ./repeats { Repeats }
@@ -112,7 +113,7 @@ pub fn factor_sum<T: Field>(form: Form<T>, edit budget: Budget) -> Solver<T>
           if is_accurate(solver, form, edit budget) { return solver }
         }
 
-        reason = if T.epsilon == 0.0 {
+        reason = if is_exact<T>() {
           "its factors can't be pivots"
         } else {
           "reducing it loses too many digits"
