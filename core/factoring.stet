@@ -20,7 +20,7 @@ import ./precision { is_exact }
 import ./problems { Singular, TooLarge }
 import ./products { multiply }
 import ./rotating { Rotation }
-import ./rounding { has_canceling_terms, is_accurate, is_weak_pivot }
+import ./shortcut_probes { has_canceling_terms, is_accurate, is_weak_pivot }
 import ./solver { Schur, Solver, Swaps, Woodbury, needs_inverse }
 import ./sums { add, negate }
 import ./ways { factor_sum }

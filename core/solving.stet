@@ -8,7 +8,8 @@ import ./factoring { factor, factor_in_full, with_factors }
 import ./form { Form }
 import ./grid { Grid }
 import ./problems { Singular, TooLarge }
-import ./rounding { is_accurate_inverse, may_lose_digits, solve_persistently, solve_refined }
+import ./refining { may_lose_digits, solve_persistently, solve_refined }
+import ./shortcut_probes { is_accurate_inverse }
 import ./solver { Solver }
 import ./update_solving { LongUpdate }
 import ./ways { by_cheapest_way }

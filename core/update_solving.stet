@@ -16,7 +16,7 @@ import ./lu { Lu }
 import ./patching { weak_rows }
 import ./precision { is_exact }
 import ./problems { Singular, TooLarge }
-import ./rounding { is_within_tolerance, probe }
+import ./shortcut_probes { is_within_tolerance, probe }
 
 pub data LongUpdate<T: Field> { diagonal: Grid<T>, update: Update<T>, limit: Size }
 

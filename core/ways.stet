@@ -11,7 +11,7 @@ import ./precision { is_exact }
 import ./problems { Singular, TooLarge }
 import ./reducing { Aligned }
 import ./repeats { Repeats }
-import ./rounding { is_accurate }
+import ./shortcut_probes { is_accurate }
 import ./solver { Solver }
 import ./tiling { diagonal_of, has_tiled_sum, is_plainly_diagonal, tiled_terms }
 

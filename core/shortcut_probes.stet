@@ -8,12 +8,12 @@ import random
 import ../scalar { Field }
 import ./apply { apply }
 import ./budget { Budget, area }
-import ./fast/measuring { larger }
 import ./fast/updates { Norms }
 import ./form { Form, Update }
 import ./grid { Grid }
 import ./precision { is_exact, lenient_tolerance, shortcut_tolerance, weak_ratio }
 import ./problems { TooLarge }
+import ./refining { residual }
 import ./solver { Corrected, Solver }
 
 // A shortcut is held nearer to plain elimination's error if that's allowed instead. The slack grows
@@ -29,8 +29,6 @@ fn tolerance_for<T: Field>(size: Size, budget: Budget) -> F64 {
 fn most_canceling<T: Field>(budget: Budget) -> F64 {
   if budget.operation is :determinant { F64.infinity() } else { 4.0 * shortcut_tolerance<T>() }
 }
-
-const most_refinements = 4
 
 // Whether the solver's backward error on the probe is within the tolerance.
 pub fn is_accurate<T: Field>(solver: Solver<T>, form: Form<T>, edit budget: Budget) -> Bool
@@ -62,11 +60,11 @@ fn passes_probe<T: Field>(
   if budget.is_dry_run { return true }
 
   norms = Norms {
-    probe: norm(b),
-    image: norm(image),
-    draft: norm(draft),
-    solution: norm(x),
-    residual: norm(error),
+    probe: b.largest(),
+    image: image.largest(),
+    draft: draft.largest(),
+    solution: x.largest(),
+    residual: error.largest(),
   }
 
   if is_within_tolerance<T>(norms, form.rows, budget) { return true }
@@ -83,7 +81,7 @@ fn passes_probe<T: Field>(
 fn is_past_saving<T: Field>(form: Form<T>, norms: Norms, edit budget: Budget) -> Bool
     fails TooLarge {
   if norms.image.is_finite() { return false }
-  not norm(apply(form, Grid<T>.zeros(form.rows, 1, edit budget), edit budget)).is_finite()
+  not apply(form, Grid<T>.zeros(form.rows, 1, edit budget), edit budget).largest().is_finite()
 }
 
 pub fn is_within_tolerance<T: Field>(norms: Norms, size: Size, budget: Budget) -> Bool {
@@ -104,8 +102,8 @@ pub fn is_weak_pivot<T: Field>(pivot: Solver<T>, whole: Form<T>, edit budget: Bu
   if is_exact<T>() or budget.is_dry_run { return false }
 
   b = probe<T>(whole.rows, edit budget)
-  stretch = norm(apply(whole, b, edit budget)) / norm(b)
-  growth = stretch * norm(pivot.solve(b.row_range(0, pivot.size), edit budget)) / norm(b)
+  stretch = apply(whole, b, edit budget).largest() / b.largest()
+  growth = stretch * pivot.solve(b.row_range(0, pivot.size), edit budget).largest() / b.largest()
   not (growth * shortcut_tolerance<T>() <= 1.0)
 }
 
@@ -116,61 +114,17 @@ pub fn has_canceling_terms<T: Field>(update: Update<T>, whole: Form<T>, edit bud
   if is_exact<T>() or budget.is_dry_run { return false }
 
   b = probe<T>(whole.rows, edit budget)
-  most = norm(apply(whole, b, edit budget)) / weak_ratio<T>()
+  most = apply(whole, b, edit budget).largest() / weak_ratio<T>()
   if not most.is_finite() { return true }
 
   weights = update.wide.times(b, edit budget)
   for k in 0..weights.rows {
-    if norm(update.tall.column_range(k, 1)) * weights.at(k, 0).magnitude() > most { return true }
+    if update.tall.column_range(k, 1).largest() * weights.at(k, 0).magnitude() > most {
+      return true
+    }
   }
 
   false
-}
-
-// Solves for b, and then for what that left over if a shortcut may have lost digits.
-pub fn solve_refined<T: Field>(
-  solver: Solver<T>,
-  form: Form<T>,
-  b: Grid<T>,
-  edit budget: Budget,
-) -> Grid<T> fails TooLarge {
-  x = solver.solve(b, edit budget)
-  if not may_lose_digits(solver) { return x }
-  x.plus(solver.solve(residual(form, x, b, edit budget), edit budget), edit budget)
-}
-
-// Refines until little is left over, and once more. Returns none if it doesn't get there.
-pub fn solve_persistently<T: Field>(
-  solver: Solver<T>,
-  form: Form<T>,
-  b: Grid<T>,
-  edit budget: Budget,
-) -> Grid<T>? fails TooLarge {
-  var x = solver.solve(b, edit budget)
-  for _ in 0..most_refinements {
-    left = residual(form, x, b, edit budget)
-    x = x.plus(solver.solve(left, edit budget), edit budget)
-    if norm(left) <= shortcut_tolerance<T>() * norm(b) { return x }
-  }
-
-  none
-}
-
-pub fn may_lose_digits<T: Field>(solver: Solver<T>) -> Bool {
-  if is_exact<T>() { return false }
-
-  match solver.method.value {
-    :identity(_) | :diagonal(_) | :dense(_) | :repeats(_) | :inverted(_) => false
-    :kronecker(pattern, tile) => may_lose_digits(pattern) or may_lose_digits(tile)
-    :product(factors) => factors.any(factor => may_lose_digits(factor))
-    :woodbury(_) | :band(_) | :reduced(_) => true
-    :schur(s) => not s.x.is_zero() or may_lose_digits(s.pivot) or may_lose_digits(s.complement)
-    :rotated(_, inner) => may_lose_digits(inner)
-  }
-}
-
-fn residual<T: Field>(form: Form<T>, x: Grid<T>, b: Grid<T>, edit budget: Budget) -> Grid<T> {
-  b.minus(apply(form, x, edit budget), edit budget)
 }
 
 // A prime, so that a fraction of it uses all of a float's digits.
@@ -185,11 +139,4 @@ pub fn probe<T: Field>(size: Size, edit budget: Budget) -> Grid<T> {
   Grid.tabulate(size, 1, "probing with", 1, edit budget, (_, _) => {
     T.from_int(probe_denominator - 1 - rng.below(probe_denominator / 2)).div(denominator)
   })
-}
-
-// The largest magnitude in a column, or NaN if it has one.
-fn norm<T: Field>(column: Grid<T>) -> F64 {
-  var largest = 0.0
-  column.each_in_column(entry => { largest = larger(largest, entry.magnitude()) })
-  largest
 }
