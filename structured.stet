@@ -16,6 +16,7 @@ import ./core/grid { Grid, dot, integer_at, is_whole, is_worked }
 import ./core/layout
 import ./core/precision { is_exact }
 import ./core/problems
+import ./core/product_probes { Watch }
 import ./core/products { is_run, kept_accurate, multiply, multiply_carefully }
 import ./core/reading { read_entry }
 import ./core/solving
@@ -238,9 +239,9 @@ pub fn Matrix.times(self, other: Matrix<T>, limit: Size) -> Matrix<T> fails BadS
   }
 
   @check_meets(other)
-  var budget = Budget.new(:product, limit)
-  product = multiply(@form, other.form, edit budget)
-  Matrix { form: kept_accurate(product, [@form, other.form], edit budget) }
+  var budget = Budget.new(:product, limit), watch = Watch.on()
+  product = multiply(@form, other.form, edit watch, edit budget)
+  Matrix { form: kept_accurate(product, [@form, other.form], edit watch, edit budget) }
 }
 
 // Multiplies a chain of matrices, grouped in the order that takes the fewest operations.
@@ -377,7 +378,8 @@ pub fn Matrix.estimate_scaled(self, limit: Size) -> Estimate fails TooLarge {
 pub fn Matrix.estimate_times(self, other: Matrix<T>, limit: Size) -> Estimate
     fails BadShape | TooLarge {
   @check_meets(other)
-  estimate(:product, limit, (edit budget) => multiply(@form, other.form, edit budget))
+  var watch = Watch.on()
+  estimate(:product, limit, (edit budget) => multiply(@form, other.form, edit watch, edit budget))
 }
 
 pub fn Matrix.estimate_product(chain: [Matrix<T>], limit: Size) -> Estimate
@@ -445,16 +447,17 @@ fn multiply_chain<T: Scalar>(chain: [Matrix<T>], edit budget: Budget) -> Form<T>
 
   factors = factors_of(chain)
   grouping = cheapest_grouping(factors, budget)
-  product = multiply_grouped(factors, grouping, edit budget) catch blocked {
+  var watch = Watch.on()
+  product = multiply_grouped(factors, grouping, edit watch, edit budget) catch blocked {
     // Factors that had to be kept apart may not fit, though another order's do.
-    if is_exact<T>() or not budget.has_canceled { fail blocked }
+    if is_exact<T>() or not watch.has_canceled { fail blocked }
     return multiply_carefully(factors, edit budget)
   }
 
   // A chain of one factor has met no other check.
   budget.reserve(product.stored, () => "keeping {product.outline()}")
   budget.check_depth(product.depth)
-  kept_accurate(product, factors, edit budget)
+  kept_accurate(product, factors, edit watch, edit budget)
 }
 
 fn factors_of<T: Scalar>(chain: [Matrix<T>]) -> List<Form<T>> {

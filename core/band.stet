@@ -9,7 +9,7 @@ import ./grid { Grid }
 import ./places { Place }
 import ./precision { is_exact }
 import ./problems { Singular, TooLarge }
-import ./products { multiply }
+import ./products { multiply_unprobed }
 import ./solver { Corrected, Solver, minus_product }
 import ./sums { add, negate }
 
@@ -81,7 +81,11 @@ pub fn Band.swept(self, edit budget: Budget) -> Swept<T>? fails Singular | TooLa
   var steps = List<Step<T>>()
   for at, row in @rows {
     rest = if steps.last() is some(above) {
-      add(row.middle, negate(multiply(row.left, above.x, edit budget), edit budget), edit budget)
+      add(
+        row.middle,
+        negate(multiply_unprobed(row.left, above.x, edit budget), edit budget),
+        edit budget,
+      )
     } else {
       row.middle
     }

@@ -18,7 +18,6 @@ pub type Descent {
   levels: Size = 0,
   copied: Int = 0,            // The levels that it copied to line forms up.
   finished: Int = 0,          // The parts of the products that wait to be put together.
-  is_probed: Bool = false,    // Whether a level above will probe this one's work.
   is_retried: Bool = false,   // Whether a level above will try again if this one is blocked.
   is_inverted: Bool = false,  // Whether a level above needs the inverse of this one's form.
 }
@@ -35,12 +34,9 @@ pub type Budget {
   pub readonly is_dry_run: Bool,
   pub readonly operations: i128 = 0,
   pub readonly largest: Size = 0,
-  descent: Descent = Descent {},
+  pub readonly descent: Descent = Descent {},
   pub readonly way: Way = :in_full,
   pub readonly probing: Probing = :strict,
-
-  // Whether a float product has lost enough digits for a later one to make that matter.
-  pub readonly has_canceled: Bool = false,
 
   // How many arrays and forms the call has made. If it's a trial in the search for an order,
   // `search` is that search's effort before it began.
@@ -147,16 +143,6 @@ pub fn Budget.keep_copies(edit self, levels: Int) -> Bool {
   true
 }
 
-// Whether a product at this level has to probe itself. An inverse or a solution is probed whole.
-pub fn Budget.needs_probe(self) -> Bool { @operation is :product and not @descent.is_probed }
-
-// Spares the levels below their probes, and returns what to give `ascend`.
-pub fn Budget.probe_here(edit self) -> Descent {
-  here = @descent
-  @descent.is_probed = true
-  here
-}
-
 // Whether this level may try again if it's blocked. If every level did, each could double the work.
 // A dry run takes every pivot to be usable, so it has nothing to gain.
 pub fn Budget.may_retry(self) -> Bool { not @is_dry_run and not @descent.is_retried }
@@ -182,8 +168,6 @@ pub fn Budget.invert_here(edit self, is_needed: Bool) -> Descent {
 pub fn Budget.prefer(edit self, way: Way) { @way = way }
 
 pub fn Budget.set_probing(edit self, probing: Probing) { @probing = probing }
-
-pub fn Budget.note_canceling(edit self) { @has_canceled = true }
 
 // The number of entries in a full matrix, which may not fit an Int.
 pub fn area(rows: Size, columns: Size) -> i128 { i128(rows) * i128(columns) }

@@ -12,7 +12,7 @@ import ./effort { Effort }
 import ./form { Form }
 import ./grid { is_worked }
 import ./problems { TooLarge }
-import ./product_probes { watch_for_canceling }
+import ./product_probes { Watch }
 import ./products { is_run, multiply, runs_join }
 import ./signature { Mark, add_signature }
 
@@ -327,9 +327,9 @@ fn Planner.outcome(edit self, left: Size, right: Size) -> Outcome fails GaveUp {
 
   if @outcomes.get((left, right)) is some(known) { return known }
 
-  var budget = @budget.trial(@effort)
+  var budget = @budget.trial(@effort), watch = Watch.on()
   outcome = {
-    product = multiply(@structures[left], @structures[right], edit budget)
+    product = multiply(@structures[left], @structures[right], edit watch, edit budget)
     known = @structures.size
     place = @place_of(product)
     @spend(Effort.of_trial(budget.made, if place == known { product.parts } else { 0 }))
@@ -362,6 +362,7 @@ fn Planner.place_of(edit self, form: Form<T>) -> Size fails GaveUp {
 pub fn multiply_grouped<T: Scalar>(
   factors: [Form<T>],
   grouping: Grouping,
+  edit watch: Watch,
   edit budget: Budget,
 ) -> Form<T> fails TooLarge {
   spec first = start_of(grouping)
@@ -373,14 +374,14 @@ pub fn multiply_grouped<T: Scalar>(
   match grouping {
     :factor(at) => factors[at]
     :pair(left, right) => {
-      a = multiply_grouped(factors, left.value, edit budget)
-      b = multiply_grouped(factors, right.value, edit budget)
+      a = multiply_grouped(factors, left.value, edit watch, edit budget)
+      b = multiply_grouped(factors, right.value, edit watch, edit budget)
       proof if applies and a.columns == b.rows {
         runs_join(a, b, factors, first, start_of(right.value), last + 1)
       }
 
-      product = multiply(a, b, edit budget)
-      if factors.size > 2 { watch_for_canceling(a, b, product, edit budget) }
+      product = multiply(a, b, edit watch, edit budget)
+      if factors.size > 2 { watch.note_canceling(a, b, product, budget) }
       product
     }
   }

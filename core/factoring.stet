@@ -18,7 +18,7 @@ import ./patching { patch_diagonal }
 import ./places { Place, has_empty_row }
 import ./precision { is_exact }
 import ./problems { Singular, TooLarge }
-import ./products { multiply }
+import ./products { multiply_unprobed }
 import ./rotating { Rotation }
 import ./shortcut_probes { has_canceling_terms, is_accurate, is_weak_pivot }
 import ./solver { Schur, Solver, Swaps, Woodbury, needs_inverse }
@@ -252,7 +252,7 @@ fn by_schur<T: Field>(
   edit budget: Budget,
 ) -> Solver<T>? {
   x = pivot.solve_form(m.b, edit budget)
-  rest = add(m.d, negate(multiply(m.c, x, edit budget), edit budget), edit budget)
+  rest = add(m.d, negate(multiply_unprobed(m.c, x, edit budget), edit budget), edit budget)
   complement = factor(rest, edit budget) catch Singular(singular) {
     if not m.b.is_zero() and is_weak_pivot(pivot, form, edit budget) { return none }
     fail singular

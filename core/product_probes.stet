@@ -11,6 +11,17 @@ import ./grid { Grid }
 import ./precision { is_exact, notable_loss, product_tolerance }
 import ./problems { TooLarge }
 
+// Follows the products of one call. One that's off has none of them probed.
+pub type Watch {
+  pub readonly is_on: Bool,
+
+  // Whether a product has lost enough digits for a later one to make that matter.
+  pub readonly has_canceled: Bool = false,
+}
+
+pub fn Watch.on() -> Watch { Watch { is_on: true } }
+pub fn Watch.off() -> Watch { Watch { is_on: false } }
+
 // However high the limit is, a probe takes little more room than the factors do.
 fn room_for<T: Scalar>(factors: [Form<T>], budget: Budget) -> Size {
   Size(min(2 * max(factors.sum(factor => factor.stored), 1 << 20), budget.limit))
@@ -24,23 +35,24 @@ pub fn can_probe<T: Scalar>(factors: [Form<T>], budget: Budget) -> Bool {
   longest_side(factors) <= room_for(factors, budget)
 }
 
-// A product passes if there turns out to be no room to probe it.
-pub fn is_accurate_product<T: Scalar>(
+// A product is `fragile` if it's accurate but has lost some digits.
+pub type Verdict = accurate | fragile | spoiled
+
+// Notes any loss that it finds. A product passes if there turns out to be no room to probe it.
+pub fn Watch.probe<T: Scalar>(
+  edit self,
   product: Form<T>,
   factors: [Form<T>],
   edit budget: Budget,
-) -> Bool {
+) -> Verdict {
   var own = budget.within(room_for(factors, budget))
   verdict = judge(product, factors, edit own) catch TooLarge(_) { Verdict.accurate }
   budget.absorb(own)
-  if verdict is not :accurate { budget.note_canceling() }
-  verdict is not :spoiled
+  if verdict is not :accurate { @has_canceled = true }
+  verdict
 }
 
 const small_probe = 2
-
-// A product is `fragile` if it's accurate but has lost some digits.
-type Verdict = accurate | fragile | spoiled
 
 fn judge<T: Scalar>(product: Form<T>, factors: [Form<T>], edit budget: Budget) -> Verdict
     fails TooLarge {
@@ -122,15 +134,16 @@ fn error_of<T: Scalar>(gaps: Grid<T>, image: Grid<T>) -> F64 {
 
 // Notes a product that's far smaller than its sides suggest, since its rounding errors aren't. This
 // only compares numbers, and so costs nothing.
-pub fn watch_for_canceling<T: Scalar>(
+pub fn Watch.note_canceling<T: Scalar>(
+  edit self,
   a: Form<T>,
   b: Form<T>,
   product: Form<T>,
-  edit budget: Budget,
+  budget: Budget,
 ) {
-  if is_exact<T>() or budget.is_dry_run or budget.has_canceled { return }
+  if is_exact<T>() or budget.is_dry_run or @has_canceled { return }
   if largest_term(a) * largest_term(b) > notable_loss<T>() * largest_term(product) {
-    budget.note_canceling()
+    @has_canceled = true
   }
 }
 

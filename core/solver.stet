@@ -10,7 +10,7 @@ import ./inverse { Inverse }
 import ./lu { Lu }
 import ./precision { is_exact }
 import ./problems { TooLarge }
-import ./products { multiply }
+import ./products { multiply_unprobed }
 import ./repeats { Eliminated }
 import ./rotating { Rotation, rows_from }
 import ./sums { add, negate }
@@ -153,7 +153,7 @@ pub fn Solver.solve_form(self, b: Form<T>, edit budget: Budget) -> Form<T> fails
     :zero => b
     :dense(grid) => Form.dense(@solve(grid, edit budget))
     :low_rank(tall, wide) => Form.low_rank(@solve(tall, edit budget), wide)
-    else => multiply(@inverse(edit budget), b, edit budget)
+    else => multiply_unprobed(@inverse(edit budget), b, edit budget)
   }
 }
 
@@ -186,16 +186,16 @@ pub fn minus_product<T: Field>(
 // With P and Q the inverses of the pivot and the complement, it's [[P + XQCP, -XQ], [-QCP, Q]].
 pub fn Schur.inverse_from(self, p: Form<T>, q: Form<T>, edit budget: Budget) -> Form<T> {
   minus_x = negate(@x, edit budget)
-  c = multiply(q, multiply(negate(@c, edit budget), p, edit budget), edit budget)
+  c = multiply_unprobed(q, multiply_unprobed(negate(@c, edit budget), p, edit budget), edit budget)
 
   // P + XQCP cancels where the pivot has a tiny entry. Diagonals commute, and then it's PDQ.
   a = if not is_exact<T>() and [p, @x, @c, @d].all(is_diagonal) {
-    multiply(p, multiply(@d, q, edit budget), edit budget)
+    multiply_unprobed(p, multiply_unprobed(@d, q, edit budget), edit budget)
   } else {
-    add(p, multiply(minus_x, c, edit budget), edit budget)
+    add(p, multiply_unprobed(minus_x, c, edit budget), edit budget)
   }
 
-  swapped = Blocks { a, b: multiply(minus_x, q, edit budget), c, d: q }
+  swapped = Blocks { a, b: multiply_unprobed(minus_x, q, edit budget), c, d: q }
 
   // A matrix's rows are its inverse's columns.
   m = swapped.swapped(rows: @swaps.columns, columns: @swaps.rows)
