@@ -16,14 +16,9 @@ const max_copied_levels = 1_000_000
 // How far a recursion has gone down, and what it has on the way.
 pub type Descent {
   levels: Size = 0,
-  copied: Int = 0,            // The levels that it copied to line forms up.
-  finished: Int = 0,          // The parts of the products that wait to be put together.
-  is_retried: Bool = false,   // Whether a level above will try again if this one is blocked.
-  is_inverted: Bool = false,  // Whether a level above needs the inverse of this one's form.
+  copied: Int = 0,    // The levels that it copied to line forms up.
+  finished: Int = 0,  // The parts of the products that wait to be put together.
 }
-
-// How to solve a sum of two Kronecker products, where more than one way fits the limit.
-pub type Way = in_full | by_blocks | by_triangles
 
 // Whether a shortcut has only just failed its probe, or one that does so is now to be let through.
 pub type Probing = strict | nearly_passed | lenient
@@ -35,7 +30,6 @@ pub type Budget {
   pub readonly operations: i128 = 0,
   pub readonly largest: Size = 0,
   pub readonly descent: Descent = Descent {},
-  pub readonly way: Way = :in_full,
   pub readonly probing: Probing = :strict,
 
   // How many arrays and forms the call has made. If it's a trial in the search for an order,
@@ -142,30 +136,6 @@ pub fn Budget.keep_copies(edit self, levels: Int) -> Bool {
   @descent.copied += levels
   true
 }
-
-// Whether this level may try again if it's blocked. If every level did, each could double the work.
-// A dry run takes every pivot to be usable, so it has nothing to gain.
-pub fn Budget.may_retry(self) -> Bool { not @is_dry_run and not @descent.is_retried }
-
-// Keeps the levels below from trying again. Returns what to give `ascend` at the end, and what to
-// give it before each try.
-pub fn Budget.retry_here(edit self) -> (Descent, Descent) {
-  above = @descent
-  @descent.is_retried = true
-  (above, @descent)
-}
-
-// Whether the form that's being factored will be inverted, and not just solved.
-pub fn Budget.will_invert(self) -> Bool { @operation is :inverse or @descent.is_inverted }
-
-// Tells the levels below if this one needs their inverse, and returns what to give `ascend`.
-pub fn Budget.invert_here(edit self, is_needed: Bool) -> Descent {
-  here = @descent
-  if is_needed { @descent.is_inverted = true }
-  here
-}
-
-pub fn Budget.prefer(edit self, way: Way) { @way = way }
 
 pub fn Budget.set_probing(edit self, probing: Probing) { @probing = probing }
 

@@ -1,6 +1,7 @@
 // Determinants, which are read from the parts that solve a matrix.
 
 import ../scalar { Field }
+import ./approach { Approach }
 import ./batch_solving
 import ./budget { Budget, area }
 import ./factoring { factor }
@@ -113,14 +114,15 @@ pub fn determinant<T: Field>(form: Form<T>, edit budget: Budget) -> Scaled<T> fa
     if pivots is some(grid) { return of_blocks(grid, edit budget) }
   }
 
-  if LongUpdate.of(form, budget, (edit dry_run) => { _ = factor(form, edit dry_run) }) is some(long)
+  if LongUpdate.of(form, budget, (edit dry_run) => { _ = factor(form, Approach {}, edit dry_run) })
+        is some(long)
       and long.solve(none, edit budget) is some(solved) {
     return product_of(long.diagonal, edit budget)
       .times(of_lu(solved.core, edit budget), edit budget)
   }
 
-  by_cheapest_way(form, edit budget, (edit same) => {
-    of_solver(factor(form, edit same), edit same)
+  by_cheapest_way(form, edit budget, (approach, edit same) => {
+    of_solver(factor(form, approach, edit same), edit same)
   }) catch Singular(_) {
     Scaled { mantissa: T.from_int(0) }
   }

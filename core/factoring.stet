@@ -5,6 +5,7 @@
 
 import ../scalar { Field }
 import ./apply { expand }
+import ./approach { Approach }
 import ./balancing { balances_of }
 import ./band { Band }
 import ./budget { Budget, Descent, area }
@@ -25,15 +26,38 @@ import ./solver { Schur, Solver, Swaps, Woodbury, needs_inverse }
 import ./sums { add, negate }
 import ./ways { factor_sum }
 
-pub fn factor<T: Field>(form: Form<T>, edit budget: Budget) -> Solver<T> fails Singular | TooLarge {
+pub fn factor<T: Field>(form: Form<T>, approach: Approach, edit budget: Budget) -> Solver<T>
+    fails Singular | TooLarge {
   require form.rows == form.columns
 
-  if should_retry(form, budget) {
-    return with_factors(form, edit budget, (solver, edit _same) => solver)
-  }
+  with_factors(form, approach, edit budget, (solver, edit _same) => solver)
+}
 
+// Factors the form and finishes a call with that. A change in place may have spoiled a pivot, so if
+// either step is blocked, it's tried another way.
+pub inline fn with_factors<T: Field, R: Owned>(
+  form: Form<T>,
+  approach: Approach,
+  edit budget: Budget,
+  finish: fn(Solver<T>, edit Budget) -> R fails Singular | TooLarge,
+) -> R fails Singular | TooLarge {
+  will_retry = form.has_history() and approach.may_retry(budget)
+  below = Approach { ..approach, is_retried: approach.is_retried or will_retry }
+  start = budget.descent
+  finish(factor_as_it_is(form, below, edit budget), edit budget) catch TooLarge(blocked) {
+    if not will_retry { fail blocked }
+    by_undoing(form, start, below, edit budget, finish) else fail blocked
+  }
+}
+
+// A caller may carry on after a singular part, so that failure comes back up to the caller's level.
+inline fn factor_as_it_is<T: Field>(
+  form: Form<T>,
+  approach: Approach,
+  edit budget: Budget,
+) -> Solver<T> fails Singular | TooLarge {
   above = budget.descend(form.depth)
-  solver = choose_method(form, edit budget) catch Singular(singular) {
+  solver = choose_method(form, approach, edit budget) catch Singular(singular) {
     budget.ascend(above)
     fail singular
   }
@@ -42,46 +66,26 @@ pub fn factor<T: Field>(form: Form<T>, edit budget: Budget) -> Solver<T> fails S
   solver
 }
 
-fn should_retry<T: Field>(form: Form<T>, budget: Budget) -> Bool {
-  form.has_history() and budget.may_retry()
-}
-
-// Factors the form and finishes a call with that. A change in place may have spoiled a pivot, so if
-// either step is blocked, it's tried another way.
-pub fn with_factors<T: Field, R: Owned>(
-  form: Form<T>,
-  edit budget: Budget,
-  finish: fn(Solver<T>, edit Budget) -> R fails Singular | TooLarge,
-) -> R fails Singular | TooLarge {
-  if not should_retry(form, budget) { return finish(factor(form, edit budget), edit budget) }
-
-  (above, here) = budget.retry_here()
-  answer = {
-    finish(factor(form, edit budget), edit budget) catch TooLarge(blocked) {
-      by_undoing(form, here, edit budget, finish) else fail blocked
-    }
-  } catch Singular(singular) {
-    budget.ascend(above)
-    fail singular
-  }
-
-  budget.ascend(above)
-  answer
-}
-
-// Tries the form as what it was before its last change plus a correction, and so on back.
+// Tries the form as what it was before its last change plus a correction, and so on back. A try
+// that's blocked leaves the budget further down than `start`.
 fn by_undoing<T: Field, R: Owned>(
   form: Form<T>,
-  here: Descent,
+  start: Descent,
+  approach: Approach,
   edit budget: Budget,
   finish: fn(Solver<T>, edit Budget) -> R fails Singular | TooLarge,
 ) -> R? fails Singular {
   for count in 1..=form.history().size {
-    budget.ascend(here)
+    budget.ascend(start)
     update = before_last(form, count, edit budget) catch TooLarge(_) { break }
     if update.tall.columns == 0 { continue }
 
-    solver = by_woodbury(form, patch_diagonal(update, edit budget), edit budget) catch TooLarge(_) {
+    solver = by_woodbury(
+      form,
+      patch_diagonal(update, edit budget),
+      approach,
+      edit budget,
+    ) catch TooLarge(_) {
       continue
     }
 
@@ -91,7 +95,7 @@ fn by_undoing<T: Field, R: Owned>(
   none
 }
 
-fn choose_method<T: Field>(form: Form<T>, edit budget: Budget) -> Solver<T>
+fn choose_method<T: Field>(form: Form<T>, approach: Approach, edit budget: Budget) -> Solver<T>
     fails Singular | TooLarge {
   size = form.rows
   match form.kind() {
@@ -110,31 +114,40 @@ fn choose_method<T: Field>(form: Form<T>, edit budget: Budget) -> Solver<T>
     // Ranks multiply, so factors that aren't square can't make up for each other.
     :kronecker(pattern, _) if pattern.rows != pattern.columns => fail Singular {}
     :kronecker(pattern, tile) => {
-      Solver<T>.new(size, :kronecker(factor(pattern, edit budget), factor(tile, edit budget)))
+      Solver<T>.new(
+        size,
+        :kronecker(factor(pattern, approach, edit budget), factor(tile, approach, edit budget)),
+      )
     }
     :product if form.factors().any(each => each.columns < size) => fail Singular {}
     :product if form.factors().all(each => each.columns == size) => {
-      Solver<T>.new(size, :product(form.factors().map(each => factor(each, edit budget))))
+      Solver<T>.new(size, :product(form.factors().map(each => factor(each, approach, edit budget))))
     }
-    :sum if has_strays(form) => factor(strays_as_corrections(form, edit budget), edit budget)
+    :sum if has_strays(form) =>
+      factor(strays_as_corrections(form, edit budget), approach, edit budget)
     :sum if form.as_update() is some(update) => {
-      by_woodbury(form, patch_diagonal(update, edit budget), edit budget)
+      by_woodbury(form, patch_diagonal(update, edit budget), approach, edit budget)
         else factor_in_full(form, "its main part can't be a pivot", edit budget)
     }
-    :blocks(m) => by_band(form, edit budget)
-      else by_blocks(form, m, edit budget)
+    :blocks(m) => by_band(form, approach, edit budget)
+      else by_blocks(form, m, approach, edit budget)
       else factor_in_full(form, "none of its blocks can be a pivot", edit budget)
     :inverse(inverse) => Solver<T>.new(size, :inverted(inverse))
-    :sum => factor_sum(form, edit budget)
+    :sum => factor_sum(form, approach, edit budget)
     :low_rank(_, _) | :product => factor_in_full(form, "no identity inverts it", edit budget)
   }
 }
 
 // Returns none if the base is singular or too nearly so, which the sum needn't be.
-fn by_woodbury<T: Field>(form: Form<T>, update: Update<T>, edit budget: Budget) -> Solver<T>? {
+fn by_woodbury<T: Field>(
+  form: Form<T>,
+  update: Update<T>,
+  approach: Approach,
+  edit budget: Budget,
+) -> Solver<T>? {
   if is_safer_in_full(form, budget) { return none }
 
-  base = factor(update.base, edit budget) catch Singular(_) { return none }
+  base = factor(update.base, approach, edit budget) catch Singular(_) { return none }
   z = base.solve(update.tall, edit budget)
   (product, balances) = (update.wide.times(z, edit budget), balances_of(update, budget))
   core = woodbury_core(product, balances, edit budget) catch Singular(singular) {
@@ -156,16 +169,21 @@ pub fn woodbury_core<T: Field>(product: Grid<T>, balances: [F64], edit budget: B
 }
 
 // A band's inverse is full, and is left to `by_blocks`, which keeps diagonal blocks diagonal.
-fn by_band<T: Field>(form: Form<T>, edit budget: Budget) -> Solver<T>? {
-  if budget.will_invert() or is_safer_in_full(form, budget) { return none }
+fn by_band<T: Field>(form: Form<T>, approach: Approach, edit budget: Budget) -> Solver<T>? {
+  if approach.will_invert(budget) or is_safer_in_full(form, budget) { return none }
 
   band = try Band.of(form)
-  solver = Solver<T>.new(form.rows, :band(try band.swept(edit budget)))
+  solver = Solver<T>.new(form.rows, :band(try band.swept(approach, edit budget)))
   if is_accurate(solver, form, edit budget) { solver } else { none }
 }
 
 // Tries each square block as the pivot, and then those inside them. Returns none if none will do.
-fn by_blocks<T: Field>(form: Form<T>, given: Blocks<T>, edit budget: Budget) -> Solver<T>? {
+fn by_blocks<T: Field>(
+  form: Form<T>,
+  given: Blocks<T>,
+  approach: Approach,
+  edit budget: Budget,
+) -> Solver<T>? {
   // Rows with this many zeros in common can't be independent.
   size = form.rows
   if [given.a, given.b, given.c, given.d].any(
@@ -188,23 +206,28 @@ fn by_blocks<T: Field>(form: Form<T>, given: Blocks<T>, edit budget: Budget) -> 
     m = blocks.swapped(swaps.rows, swaps.columns)
     if not m.b.is_zero() and is_safer_in_full(form, budget) { return none }
 
-    pivot = factor_pivot(m, edit budget) catch Singular(singular) {
+    pivot = factor_pivot(m, approach, edit budget) catch Singular(singular) {
       // A triangular matrix is singular if a block on its diagonal is.
       if m.b.is_zero() { fail singular }
       continue
     }
 
-    if by_schur(form, m, swaps, pivot, edit budget) is some(solver) { return solver }
+    if by_schur(form, m, swaps, pivot, approach, edit budget) is some(solver) { return solver }
   }
 
   if has_empty_row(form, budget) or has_empty_row(form.transposed(), budget) { fail Singular {} }
   if is_safer_in_full(form, budget) { return none }
-  by_inner_block(form, start, edit budget)
+  by_inner_block(form, start, approach, edit budget)
 }
 
 // Brings the largest invertible block from deeper in the tree to the top left. If floats then fail
 // their probe, no other is tried, since each would mean another search of the complement.
-fn by_inner_block<T: Field>(form: Form<T>, start: i128, edit budget: Budget) -> Solver<T>? {
+fn by_inner_block<T: Field>(
+  form: Form<T>,
+  start: i128,
+  approach: Approach,
+  edit budget: Budget,
+) -> Solver<T>? {
   var places = Heap<Place<T>>()
   for quarter in Place { block: form }.parts() {
     for part in quarter.parts() { places.push(part, is_larger) }
@@ -219,26 +242,25 @@ fn by_inner_block<T: Field>(form: Form<T>, start: i128, edit budget: Budget) -> 
     rotation = Rotation { row: place.row, column: place.column }
     rotated = rotation.of(form) else continue
     m = cut(rotated, place.block.rows, place.block.rows) else continue
-    pivot = factor_pivot(m, edit budget) catch Singular(_) { continue }
+    pivot = factor_pivot(m, approach, edit budget) catch Singular(_) { continue }
 
-    // The rotation is a level of its own, which `factor` leaves along with the form's.
+    // The rotation is a level of its own, which `factor_as_it_is` leaves along with the form's.
     _ = budget.descend(rotated.depth)
-    inner = try by_schur(rotated, m, Swaps { rows: false, columns: false }, pivot, edit budget)
+    inner =
+      try by_schur(rotated, m, Swaps { rows: false, columns: false }, pivot, approach, edit budget)
     return Solver<T>.new(form.rows, :rotated(rotation, inner))
   }
 
   none
 }
 
-inline fn factor_pivot<T: Field>(m: Blocks<T>, edit budget: Budget) -> Solver<T> {
-  here = budget.invert_here(needs_inverse(m.b))
-  pivot = factor(m.a, edit budget) catch Singular(singular) {
-    budget.ascend(here)
-    fail singular
-  }
-
-  budget.ascend(here)
-  pivot
+inline fn factor_pivot<T: Field>(
+  m: Blocks<T>,
+  approach: Approach,
+  edit budget: Budget,
+) -> Solver<T> {
+  is_inverted = approach.is_inverted or needs_inverse(m.b)
+  factor(m.a, Approach { ..approach, is_inverted }, edit budget)
 }
 
 fn is_larger<T: Field>(a: Place<T>, b: Place<T>) -> Bool { a.block.rows > b.block.rows }
@@ -249,11 +271,12 @@ fn by_schur<T: Field>(
   m: Blocks<T>,
   swaps: Swaps,
   pivot: Solver<T>,
+  approach: Approach,
   edit budget: Budget,
 ) -> Solver<T>? {
   x = pivot.solve_form(m.b, edit budget)
   rest = add(m.d, negate(multiply_unprobed(m.c, x, edit budget), edit budget), edit budget)
-  complement = factor(rest, edit budget) catch Singular(singular) {
+  complement = factor(rest, approach, edit budget) catch Singular(singular) {
     if not m.b.is_zero() and is_weak_pivot(pivot, form, edit budget) { return none }
     fail singular
   }

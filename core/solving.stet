@@ -2,6 +2,7 @@
 
 import ../scalar { Field }
 import ./apply { settle }
+import ./approach { Approach }
 import ./batch_solving
 import ./budget { Budget }
 import ./factoring { factor, factor_in_full, with_factors }
@@ -23,14 +24,16 @@ pub fn solve<T: Field>(form: Form<T>, b: [T], edit budget: Budget) -> Grid<T>
     return x
   }
 
-  long =
-    LongUpdate.of(form, budget, (edit dry_run) => { _ = solve_by_factors(form, b, edit dry_run) })
+  long = LongUpdate.of(form, budget, (edit dry_run) => {
+    _ = solve_by_factors(form, b, Approach {}, edit dry_run)
+  })
+
   if long?.solve(b, edit budget) is some(solved) { return Grid.column(take solved.x) }
 
   by_cheapest_way(
     form,
     edit budget,
-    (edit same) => solve_by_factors(form, b, edit same),
+    (approach, edit same) => solve_by_factors(form, b, approach, edit same),
   ) catch TooLarge(blocked) {
     if budget.probing is not :nearly_passed { fail blocked }
     (solve_leniently(form, b, edit budget) catch _ { none }) else fail blocked
@@ -44,15 +47,19 @@ fn solve_leniently<T: Field>(form: Form<T>, b: [T], edit budget: Budget) -> Grid
 
   budget.restart()
   budget.set_probing(:lenient)
-  solver = factor(form, edit budget)
+  solver = factor(form, Approach {}, edit budget)
   solve_persistently(solver, form, Grid.copied(b, form.rows, edit budget), edit budget)
 }
 
-fn solve_by_factors<T: Field>(form: Form<T>, b: [T], edit budget: Budget) -> Grid<T>
-    fails Singular | TooLarge {
+fn solve_by_factors<T: Field>(
+  form: Form<T>,
+  b: [T],
+  approach: Approach,
+  edit budget: Budget,
+) -> Grid<T> fails Singular | TooLarge {
   claim if form.rows > old budget.limit { fails }
 
-  solver = factor(form, edit budget)
+  solver = factor(form, approach, edit budget)
   solve_refined(solver, form, Grid.copied(b, form.rows, edit budget), edit budget)
 }
 
@@ -64,7 +71,7 @@ pub fn invert<T: Field>(form: Form<T>, edit budget: Budget) -> Form<T> fails Sin
   }
 
   long = LongUpdate.of(form, budget, (edit dry_run) => {
-    _ = probed_inverse(factor(form, edit dry_run), edit dry_run)
+    _ = probed_inverse(factor(form, Approach {}, edit dry_run), edit dry_run)
   })
 
   if long?.inverse(edit budget) is some(inverse)
@@ -72,7 +79,11 @@ pub fn invert<T: Field>(form: Form<T>, edit budget: Budget) -> Form<T> fails Sin
     return settle(inverse, edit budget)
   }
 
-  by_cheapest_way(form, edit budget, (edit same) => with_factors(form, edit same, probed_inverse))
+  by_cheapest_way(
+    form,
+    edit budget,
+    (approach, edit same) => with_factors(form, approach, edit same, probed_inverse),
+  )
 }
 
 // Parts whose inverses are only put side by side are probed apart, since the whole may have too

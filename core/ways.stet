@@ -1,10 +1,11 @@
 // Chooses among the ways to solve a sum of two Kronecker products.
 //
 // Which is cheapest depends on the call, and on what the sum is a part of. So the whole call is
-// estimated with each way preferred in turn, and the budget then carries the best one down.
+// estimated with each way preferred in turn, and the best one is then passed down.
 
 import ../scalar { Field }
-import ./budget { Budget, Way, area }
+import ./approach { Approach, Way }
+import ./budget { Budget, area }
 import ./factoring { factor, factor_in_full }
 import ./form { Form }
 import ./precision { is_exact }
@@ -19,34 +20,31 @@ import ./tiling { diagonal_of, has_tiled_sum, is_plainly_diagonal, tiled_terms }
 pub inline fn by_cheapest_way<T: Field, R>(
   form: Form<T>,
   edit budget: Budget,
-  call: fn(edit Budget) -> R fails Singular | TooLarge,
+  call: fn(Approach, edit Budget) -> R fails Singular | TooLarge,
 ) -> R fails Singular | TooLarge {
-  way = cheapest_way(form, budget, (edit dry_run) => { _ = call(edit dry_run) })
+  way = cheapest_way(form, budget, (approach, edit dry_run) => { _ = call(approach, edit dry_run) })
   if way is not :in_full {
-    budget.prefer(way)
-    return call(edit budget) catch TooLarge(_) {
+    return call(Approach { way }, edit budget) catch TooLarge(_) {
       // An unusable pivot took it off the estimate's path, where a full matrix may yet serve.
       budget.restart()
-      budget.prefer(:in_full)
-      call(edit budget)
+      call(Approach { way: :in_full }, edit budget)
     }
   }
 
-  call(edit budget)
+  call(Approach { way }, edit budget)
 }
 
 fn cheapest_way<T: Field>(
   form: Form<T>,
   budget: Budget,
-  call: fn(edit Budget) fails Singular | TooLarge,
+  call: fn(Approach, edit Budget) fails Singular | TooLarge,
 ) -> Way {
   var cheapest = Way.in_full, least: i128? = none
   if not has_tiled_sum(form) { return cheapest }
 
   for way in Way.all {
     var dry_run = budget.dry_run()
-    dry_run.prefer(way)
-    call(edit dry_run) catch _ { continue }
+    call(Approach { way }, edit dry_run) catch _ { continue }
     if least is some(operations) and operations <= dry_run.operations { continue }
     (cheapest, least) = (way, dry_run.operations)
   }
@@ -90,18 +88,19 @@ fn plans_for<T: Field>(form: Form<T>) -> List<Plan<T>> {
 
 // Factors a sum that has no low-rank term. The plans that don't fit come last, and the one that
 // comes closest is then refused.
-pub fn factor_sum<T: Field>(form: Form<T>, edit budget: Budget) -> Solver<T>
+pub fn factor_sum<T: Field>(form: Form<T>, approach: Approach, edit budget: Budget) -> Solver<T>
     fails Singular | TooLarge {
   size = form.rows
   plans = plans_for(form).sorted_by(plan => {
-    (max(plan.room(size), budget.limit), plan.way() != budget.way)
+    (max(plan.room(size), budget.limit), plan.way() != approach.way)
   })
 
   var reason = "no identity inverts it"
   for plan in plans {
     match plan {
       :in_full => break
-      :diagonal => return factor(Form.diagonal(diagonal_of(form, edit budget)), edit budget)
+      :diagonal =>
+        return factor(Form.diagonal(diagonal_of(form, edit budget)), approach, edit budget)
       :repeats(repeats) => {
         budget.reserve(repeats.room(), () => "writing out the blocks of {form.outline()}")
         return Solver<T>.new(size, :repeats(repeats.factored(edit budget)))
