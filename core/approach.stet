@@ -1,5 +1,5 @@
-// The choices that steer how a form is factored. They're passed down by value, so what one level
-// chooses for those below it never has to be undone.
+// The choices that steer how a form is factored, and what's found in doing so. The choices are
+// passed down by value, so what one level chooses for those below it never has to be undone.
 
 import ./budget { Budget }
 
@@ -8,6 +8,7 @@ pub type Way = in_full | by_blocks | by_triangles
 
 pub data Approach {
   way: Way = :in_full,
+  is_lenient: Bool = false,   // Whether to take a shortcut that only just fails its probe.
   is_retried: Bool = false,   // Whether a level above will try again if this one is blocked.
   is_inverted: Bool = false,  // Whether a level above needs the inverse of this one's form.
 }
@@ -21,4 +22,9 @@ pub fn Approach.may_retry(self, budget: Budget) -> Bool {
 // Whether the form that's being factored will be inverted, and not just solved.
 pub fn Approach.will_invert(self, budget: Budget) -> Bool {
   budget.operation is :inverse or @is_inverted
+}
+
+// What factoring met on the way. It goes back up to the caller even if the call is then blocked.
+pub data Findings {
+  has_near_miss: Bool = false,  // Whether a shortcut was dropped that only just failed its probe.
 }

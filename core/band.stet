@@ -2,7 +2,7 @@
 // it would need the inverse of one half, which is full.
 
 import ../scalar { Field }
-import ./approach { Approach }
+import ./approach { Approach, Findings }
 import ./budget { Budget }
 import ./factoring { factor }
 import ./form { Form }
@@ -78,8 +78,12 @@ data Step<T: Field> { left: Form<T>, pivot: Solver<T>, x: Form<T> }
 pub type Swept<T: Field> { pub readonly whole: Form<T>, steps: List<Step<T>> }
 
 // Returns none at a singular pivot, unless that shows the whole to be singular.
-pub fn Band.swept(self, approach: Approach, edit budget: Budget) -> Swept<T>?
-    fails Singular | TooLarge {
+pub fn Band.swept(
+  self,
+  approach: Approach,
+  edit findings: Findings,
+  edit budget: Budget,
+) -> Swept<T>? fails Singular | TooLarge {
   var steps = List<Step<T>>()
   for at, row in @rows {
     rest = if steps.last() is some(above) {
@@ -92,7 +96,7 @@ pub fn Band.swept(self, approach: Approach, edit budget: Budget) -> Swept<T>?
       row.middle
     }
 
-    pivot = factor(rest, approach, edit budget) catch Singular(singular) {
+    pivot = factor(rest, approach, edit findings, edit budget) catch Singular(singular) {
       if at == @rows.size - 1 and is_exact<T>() { fail singular }
       return none
     }

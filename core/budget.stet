@@ -20,9 +20,6 @@ pub type Descent {
   finished: Int = 0,  // The parts of the products that wait to be put together.
 }
 
-// Whether a shortcut has only just failed its probe, or one that does so is now to be let through.
-pub type Probing = strict | nearly_passed | lenient
-
 pub type Budget {
   pub readonly operation: Operation,
   pub readonly limit: Size,
@@ -30,7 +27,6 @@ pub type Budget {
   pub readonly operations: i128 = 0,
   pub readonly largest: Size = 0,
   pub readonly descent: Descent = Descent {},
-  pub readonly probing: Probing = :strict,
 
   // How many arrays and forms the call has made. If it's a trial in the search for an order,
   // `search` is that search's effort before it began.
@@ -136,8 +132,6 @@ pub fn Budget.keep_copies(edit self, levels: Int) -> Bool {
   @descent.copied += levels
   true
 }
-
-pub fn Budget.set_probing(edit self, probing: Probing) { @probing = probing }
 
 // The number of entries in a full matrix, which may not fit an Int.
 pub fn area(rows: Size, columns: Size) -> i128 { i128(rows) * i128(columns) }

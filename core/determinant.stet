@@ -1,10 +1,10 @@
 // Determinants, which are read from the parts that solve a matrix.
 
 import ../scalar { Field }
-import ./approach { Approach }
+import ./approach { Findings }
 import ./batch_solving
 import ./budget { Budget, area }
-import ./factoring { factor }
+import ./factoring { factor, factor_by_default }
 import ./form { Form }
 import ./grid { Grid }
 import ./inverse { Inverse }
@@ -114,7 +114,7 @@ pub fn determinant<T: Field>(form: Form<T>, edit budget: Budget) -> Scaled<T> fa
     if pivots is some(grid) { return of_blocks(grid, edit budget) }
   }
 
-  if LongUpdate.of(form, budget, (edit dry_run) => { _ = factor(form, Approach {}, edit dry_run) })
+  if LongUpdate.of(form, budget, (edit dry_run) => { _ = factor_by_default(form, edit dry_run) })
         is some(long)
       and long.solve(none, edit budget) is some(solved) {
     return product_of(long.diagonal, edit budget)
@@ -122,7 +122,8 @@ pub fn determinant<T: Field>(form: Form<T>, edit budget: Budget) -> Scaled<T> fa
   }
 
   by_cheapest_way(form, edit budget, (approach, edit same) => {
-    of_solver(factor(form, approach, edit same), edit same)
+    var findings = Findings {}
+    of_solver(factor(form, approach, edit findings, edit same), edit same)
   }) catch Singular(_) {
     Scaled { mantissa: T.from_int(0) }
   }

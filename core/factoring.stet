@@ -5,7 +5,7 @@
 
 import ../scalar { Field }
 import ./apply { expand }
-import ./approach { Approach }
+import ./approach { Approach, Findings }
 import ./balancing { balances_of }
 import ./band { Band }
 import ./budget { Budget, Descent, area }
@@ -21,16 +21,27 @@ import ./precision { is_exact }
 import ./problems { Singular, TooLarge }
 import ./products { multiply_unprobed }
 import ./rotating { Rotation }
-import ./shortcut_probes { has_canceling_terms, is_accurate, is_weak_pivot }
+import ./shortcut_probes { admit, has_canceling_terms, is_weak_pivot }
 import ./solver { Schur, Solver, Swaps, Woodbury, needs_inverse }
 import ./sums { add, negate }
 import ./ways { factor_sum }
 
-pub fn factor<T: Field>(form: Form<T>, approach: Approach, edit budget: Budget) -> Solver<T>
-    fails Singular | TooLarge {
+pub fn factor<T: Field>(
+  form: Form<T>,
+  approach: Approach,
+  edit findings: Findings,
+  edit budget: Budget,
+) -> Solver<T> fails Singular | TooLarge {
   require form.rows == form.columns
 
-  with_factors(form, approach, edit budget, (solver, edit _same) => solver)
+  with_factors(form, approach, edit findings, edit budget, (solver, edit _same) => solver)
+}
+
+// For a caller that has no choices to pass down, and no use for the findings.
+pub fn factor_by_default<T: Field>(form: Form<T>, edit budget: Budget) -> Solver<T>
+    fails Singular | TooLarge {
+  var findings = Findings {}
+  factor(form, Approach {}, edit findings, edit budget)
 }
 
 // Factors the form and finishes a call with that. A change in place may have spoiled a pivot, so if
@@ -38,15 +49,19 @@ pub fn factor<T: Field>(form: Form<T>, approach: Approach, edit budget: Budget) 
 pub inline fn with_factors<T: Field, R: Owned>(
   form: Form<T>,
   approach: Approach,
+  edit findings: Findings,
   edit budget: Budget,
   finish: fn(Solver<T>, edit Budget) -> R fails Singular | TooLarge,
 ) -> R fails Singular | TooLarge {
   will_retry = form.has_history() and approach.may_retry(budget)
   below = Approach { ..approach, is_retried: approach.is_retried or will_retry }
   start = budget.descent
-  finish(factor_as_it_is(form, below, edit budget), edit budget) catch TooLarge(blocked) {
+  finish(
+    factor_as_it_is(form, below, edit findings, edit budget),
+    edit budget,
+  ) catch TooLarge(blocked) {
     if not will_retry { fail blocked }
-    by_undoing(form, start, below, edit budget, finish) else fail blocked
+    by_undoing(form, start, below, edit findings, edit budget, finish) else fail blocked
   }
 }
 
@@ -54,10 +69,11 @@ pub inline fn with_factors<T: Field, R: Owned>(
 inline fn factor_as_it_is<T: Field>(
   form: Form<T>,
   approach: Approach,
+  edit findings: Findings,
   edit budget: Budget,
 ) -> Solver<T> fails Singular | TooLarge {
   above = budget.descend(form.depth)
-  solver = choose_method(form, approach, edit budget) catch Singular(singular) {
+  solver = choose_method(form, approach, edit findings, edit budget) catch Singular(singular) {
     budget.ascend(above)
     fail singular
   }
@@ -72,6 +88,7 @@ fn by_undoing<T: Field, R: Owned>(
   form: Form<T>,
   start: Descent,
   approach: Approach,
+  edit findings: Findings,
   edit budget: Budget,
   finish: fn(Solver<T>, edit Budget) -> R fails Singular | TooLarge,
 ) -> R? fails Singular {
@@ -80,12 +97,8 @@ fn by_undoing<T: Field, R: Owned>(
     update = before_last(form, count, edit budget) catch TooLarge(_) { break }
     if update.tall.columns == 0 { continue }
 
-    solver = by_woodbury(
-      form,
-      patch_diagonal(update, edit budget),
-      approach,
-      edit budget,
-    ) catch TooLarge(_) {
+    patched = patch_diagonal(update, edit budget) catch TooLarge(_) { continue }
+    solver = by_woodbury(form, patched, approach, edit findings, edit budget) catch TooLarge(_) {
       continue
     }
 
@@ -95,8 +108,12 @@ fn by_undoing<T: Field, R: Owned>(
   none
 }
 
-fn choose_method<T: Field>(form: Form<T>, approach: Approach, edit budget: Budget) -> Solver<T>
-    fails Singular | TooLarge {
+fn choose_method<T: Field>(
+  form: Form<T>,
+  approach: Approach,
+  edit findings: Findings,
+  edit budget: Budget,
+) -> Solver<T> fails Singular | TooLarge {
   size = form.rows
   match form.kind() {
     :zero if size == 0 => Solver<T>.new(0, :diagonal(Grid<T>.blank(0, 1)))
@@ -114,26 +131,25 @@ fn choose_method<T: Field>(form: Form<T>, approach: Approach, edit budget: Budge
     // Ranks multiply, so factors that aren't square can't make up for each other.
     :kronecker(pattern, _) if pattern.rows != pattern.columns => fail Singular {}
     :kronecker(pattern, tile) => {
-      Solver<T>.new(
-        size,
-        :kronecker(factor(pattern, approach, edit budget), factor(tile, approach, edit budget)),
-      )
+      outer = factor(pattern, approach, edit findings, edit budget)
+      Solver<T>.new(size, :kronecker(outer, factor(tile, approach, edit findings, edit budget)))
     }
     :product if form.factors().any(each => each.columns < size) => fail Singular {}
     :product if form.factors().all(each => each.columns == size) => {
-      Solver<T>.new(size, :product(form.factors().map(each => factor(each, approach, edit budget))))
+      solvers = form.factors().map(each => factor(each, approach, edit findings, edit budget))
+      Solver<T>.new(size, :product(solvers))
     }
     :sum if has_strays(form) =>
-      factor(strays_as_corrections(form, edit budget), approach, edit budget)
+      factor(strays_as_corrections(form, edit budget), approach, edit findings, edit budget)
     :sum if form.as_update() is some(update) => {
-      by_woodbury(form, patch_diagonal(update, edit budget), approach, edit budget)
+      by_woodbury(form, patch_diagonal(update, edit budget), approach, edit findings, edit budget)
         else factor_in_full(form, "its main part can't be a pivot", edit budget)
     }
-    :blocks(m) => by_band(form, approach, edit budget)
-      else by_blocks(form, m, approach, edit budget)
+    :blocks(m) => by_band(form, approach, edit findings, edit budget)
+      else by_blocks(form, m, approach, edit findings, edit budget)
       else factor_in_full(form, "none of its blocks can be a pivot", edit budget)
     :inverse(inverse) => Solver<T>.new(size, :inverted(inverse))
-    :sum => factor_sum(form, approach, edit budget)
+    :sum => factor_sum(form, approach, edit findings, edit budget)
     :low_rank(_, _) | :product => factor_in_full(form, "no identity inverts it", edit budget)
   }
 }
@@ -143,11 +159,12 @@ fn by_woodbury<T: Field>(
   form: Form<T>,
   update: Update<T>,
   approach: Approach,
+  edit findings: Findings,
   edit budget: Budget,
 ) -> Solver<T>? {
   if is_safer_in_full(form, budget) { return none }
 
-  base = factor(update.base, approach, edit budget) catch Singular(_) { return none }
+  base = factor(update.base, approach, edit findings, edit budget) catch Singular(_) { return none }
   z = base.solve(update.tall, edit budget)
   (product, balances) = (update.wide.times(z, edit budget), balances_of(update, budget))
   core = woodbury_core(product, balances, edit budget) catch Singular(singular) {
@@ -158,7 +175,7 @@ fn by_woodbury<T: Field>(
 
   solver =
     Solver<T>.new(form.rows, :woodbury(Woodbury { whole: form, base, z, wide: update.wide, core }))
-  if is_accurate(solver, form, edit budget) { solver } else { none }
+  admit(solver, form, approach, edit findings, edit budget)
 }
 
 // Factors I + WZ, given WZ. Each of its rows is in the units of that row of W.
@@ -169,12 +186,17 @@ pub fn woodbury_core<T: Field>(product: Grid<T>, balances: [F64], edit budget: B
 }
 
 // A band's inverse is full, and is left to `by_blocks`, which keeps diagonal blocks diagonal.
-fn by_band<T: Field>(form: Form<T>, approach: Approach, edit budget: Budget) -> Solver<T>? {
+fn by_band<T: Field>(
+  form: Form<T>,
+  approach: Approach,
+  edit findings: Findings,
+  edit budget: Budget,
+) -> Solver<T>? {
   if approach.will_invert(budget) or is_safer_in_full(form, budget) { return none }
 
   band = try Band.of(form)
-  solver = Solver<T>.new(form.rows, :band(try band.swept(approach, edit budget)))
-  if is_accurate(solver, form, edit budget) { solver } else { none }
+  solver = Solver<T>.new(form.rows, :band(try band.swept(approach, edit findings, edit budget)))
+  admit(solver, form, approach, edit findings, edit budget)
 }
 
 // Tries each square block as the pivot, and then those inside them. Returns none if none will do.
@@ -182,6 +204,7 @@ fn by_blocks<T: Field>(
   form: Form<T>,
   given: Blocks<T>,
   approach: Approach,
+  edit findings: Findings,
   edit budget: Budget,
 ) -> Solver<T>? {
   // Rows with this many zeros in common can't be independent.
@@ -206,18 +229,20 @@ fn by_blocks<T: Field>(
     m = blocks.swapped(swaps.rows, swaps.columns)
     if not m.b.is_zero() and is_safer_in_full(form, budget) { return none }
 
-    pivot = factor_pivot(m, approach, edit budget) catch Singular(singular) {
+    pivot = factor_pivot(m, approach, edit findings, edit budget) catch Singular(singular) {
       // A triangular matrix is singular if a block on its diagonal is.
       if m.b.is_zero() { fail singular }
       continue
     }
 
-    if by_schur(form, m, swaps, pivot, approach, edit budget) is some(solver) { return solver }
+    if by_schur(form, m, swaps, pivot, approach, edit findings, edit budget) is some(solver) {
+      return solver
+    }
   }
 
   if has_empty_row(form, budget) or has_empty_row(form.transposed(), budget) { fail Singular {} }
   if is_safer_in_full(form, budget) { return none }
-  by_inner_block(form, start, approach, edit budget)
+  by_inner_block(form, start, approach, edit findings, edit budget)
 }
 
 // Brings the largest invertible block from deeper in the tree to the top left. If floats then fail
@@ -226,6 +251,7 @@ fn by_inner_block<T: Field>(
   form: Form<T>,
   start: i128,
   approach: Approach,
+  edit findings: Findings,
   edit budget: Budget,
 ) -> Solver<T>? {
   var places = Heap<Place<T>>()
@@ -242,12 +268,12 @@ fn by_inner_block<T: Field>(
     rotation = Rotation { row: place.row, column: place.column }
     rotated = rotation.of(form) else continue
     m = cut(rotated, place.block.rows, place.block.rows) else continue
-    pivot = factor_pivot(m, approach, edit budget) catch Singular(_) { continue }
+    pivot = factor_pivot(m, approach, edit findings, edit budget) catch Singular(_) { continue }
 
     // The rotation is a level of its own, which `factor_as_it_is` leaves along with the form's.
     _ = budget.descend(rotated.depth)
-    inner =
-      try by_schur(rotated, m, Swaps { rows: false, columns: false }, pivot, approach, edit budget)
+    swaps = Swaps { rows: false, columns: false }
+    inner = try by_schur(rotated, m, swaps, pivot, approach, edit findings, edit budget)
     return Solver<T>.new(form.rows, :rotated(rotation, inner))
   }
 
@@ -257,10 +283,11 @@ fn by_inner_block<T: Field>(
 inline fn factor_pivot<T: Field>(
   m: Blocks<T>,
   approach: Approach,
+  edit findings: Findings,
   edit budget: Budget,
 ) -> Solver<T> {
   is_inverted = approach.is_inverted or needs_inverse(m.b)
-  factor(m.a, Approach { ..approach, is_inverted }, edit budget)
+  factor(m.a, Approach { ..approach, is_inverted }, edit findings, edit budget)
 }
 
 fn is_larger<T: Field>(a: Place<T>, b: Place<T>) -> Bool { a.block.rows > b.block.rows }
@@ -272,18 +299,19 @@ fn by_schur<T: Field>(
   swaps: Swaps,
   pivot: Solver<T>,
   approach: Approach,
+  edit findings: Findings,
   edit budget: Budget,
 ) -> Solver<T>? {
   x = pivot.solve_form(m.b, edit budget)
   rest = add(m.d, negate(multiply_unprobed(m.c, x, edit budget), edit budget), edit budget)
-  complement = factor(rest, approach, edit budget) catch Singular(singular) {
+  complement = factor(rest, approach, edit findings, edit budget) catch Singular(singular) {
     if not m.b.is_zero() and is_weak_pivot(pivot, form, edit budget) { return none }
     fail singular
   }
 
   schur = Schur { whole: form, swaps, pivot, x, c: m.c, d: m.d, complement }
   solver = Solver<T>.new(form.rows, :schur(schur))
-  if m.b.is_zero() or is_accurate(solver, form, edit budget) { solver } else { none }
+  if m.b.is_zero() { solver } else { admit(solver, form, approach, edit findings, edit budget) }
 }
 
 // The next pivot's complement holds the block that just failed, and factors it again. So the search

@@ -6,11 +6,10 @@
 
 import ../scalar { Field }
 import ./apply { apply, expand }
-import ./approach { Approach }
 import ./budget { Budget, area }
 import ./companions { Coupling }
 import ./determinant { Scaled, of_solver, product_of }
-import ./factoring { factor }
+import ./factoring { factor_by_default }
 import ./fast/measuring { largest }
 import ./form { Form }
 import ./grid { Grid }
@@ -96,7 +95,7 @@ fn Divisor.among(first: Form<T>, second: Form<T>, edit budget: Budget) -> Diviso
     (given, own, other) = if is_first { (first, one, two) } else { (second, two, one) }
     if is_plainly_singular(given, budget) { continue }
 
-    solver = factor(own, Approach {}, edit budget) catch Singular(_) { continue }
+    solver = factor_by_default(own, edit budget) catch Singular(_) { continue }
     inverse = solver.inverse(edit budget)
     divisor = Divisor { is_first, inverse, determinant: of_solver(solver, edit budget), other }
     if is_exact<T>() or own.kind() is :identity(_) { return divisor }
@@ -118,7 +117,7 @@ fn Divisor.among(first: Form<T>, second: Form<T>, edit budget: Budget) -> Diviso
 // Whether its structure shows that, as a low rank does, so that an estimate can pass over it too.
 fn is_plainly_singular<T: Field>(form: Form<T>, budget: Budget) -> Bool {
   var dry_run = budget.dry_run()
-  _ = factor(form, Approach {}, edit dry_run) catch problem { return problem is Singular(_) }
+  _ = factor_by_default(form, edit dry_run) catch problem { return problem is Singular(_) }
   false
 }
 

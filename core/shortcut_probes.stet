@@ -7,6 +7,7 @@
 import random
 import ../scalar { Field }
 import ./apply { apply }
+import ./approach { Approach, Findings }
 import ./budget { Budget, area }
 import ./fast/updates { Norms }
 import ./form { Form, Update }
@@ -30,34 +31,49 @@ fn most_canceling<T: Field>(budget: Budget) -> F64 {
   if budget.operation is :determinant { F64.infinity() } else { 4.0 * shortcut_tolerance<T>() }
 }
 
-// Whether the solver's backward error on the probe is within the tolerance.
-pub fn is_accurate<T: Field>(solver: Solver<T>, form: Form<T>, edit budget: Budget) -> Bool
-    fails TooLarge {
-  passes_probe(form, edit budget, (b, edit same) => solver.solve_with_draft(b, edit same))
+// Returns the solver if its probe allows it, and notes one that's dropped for a near miss.
+pub fn admit<T: Field>(
+  take solver: Solver<T>,
+  form: Form<T>,
+  approach: Approach,
+  edit findings: Findings,
+  edit budget: Budget,
+) -> Solver<T>? fails TooLarge {
+  match judge(form, edit budget, (b, edit same) => solver.solve_with_draft(b, edit same)) {
+    :passed => solver
+    :near_miss if approach.is_lenient => solver
+    :near_miss => {
+      findings.has_near_miss = true
+      none
+    }
+    :failed => none
+  }
 }
 
 // An inverse needs a probe of its own. Its parts are multiplied together, and so are their errors.
 pub fn is_accurate_inverse<T: Field>(inverse: Form<T>, form: Form<T>, edit budget: Budget) -> Bool
     fails TooLarge {
-  passes_probe(
-    form,
-    edit budget,
-    (b, edit same) => Corrected.none_needed(apply(inverse, b, edit same)),
-  )
+  verdict =
+    judge(form, edit budget, (b, edit same) => Corrected.none_needed(apply(inverse, b, edit same)))
+  verdict is :passed
 }
 
-fn passes_probe<T: Field>(
+// A near miss has lost no more than several rounds of refinement could win back.
+type Verdict = passed | near_miss | failed
+
+// Goes by the backward error of the solution for the probe.
+fn judge<T: Field>(
   form: Form<T>,
   edit budget: Budget,
   solve: fn(Grid<T>, edit Budget) -> Corrected<T> fails TooLarge,
-) -> Bool fails TooLarge {
-  if is_exact<T>() { return true }
+) -> Verdict fails TooLarge {
+  if is_exact<T>() { return :passed }
 
   b = probe<T>(form.rows, edit budget)
   image = apply(form, b, edit budget)
   Corrected { x, draft } = solve(b, edit budget)
   error = residual(form, x, b, edit budget)
-  if budget.is_dry_run { return true }
+  if budget.is_dry_run { return :passed }
 
   norms = Norms {
     probe: b.largest(),
@@ -67,13 +83,9 @@ fn passes_probe<T: Field>(
     residual: error.largest(),
   }
 
-  if is_within_tolerance<T>(norms, form.rows, budget) { return true }
-  if is_within<T>(norms, lenient_tolerance<T>(), lenient_tolerance<T>()) {
-    if budget.probing is :lenient { return true }
-    budget.set_probing(:nearly_passed)
-  }
-
-  is_past_saving(form, norms, edit budget)
+  if is_within_tolerance<T>(norms, form.rows, budget) { return :passed }
+  if is_within<T>(norms, lenient_tolerance<T>(), lenient_tolerance<T>()) { return :near_miss }
+  if is_past_saving(form, norms, edit budget) { :passed } else { :failed }
 }
 
 // An infinity or a NaN in the matrix itself isn't the shortcut's fault. An image can overflow

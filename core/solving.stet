@@ -2,10 +2,10 @@
 
 import ../scalar { Field }
 import ./apply { settle }
-import ./approach { Approach }
+import ./approach { Approach, Findings }
 import ./batch_solving
 import ./budget { Budget }
-import ./factoring { factor, factor_in_full, with_factors }
+import ./factoring { factor, factor_by_default, factor_in_full, with_factors }
 import ./form { Form }
 import ./grid { Grid }
 import ./problems { Singular, TooLarge }
@@ -24,8 +24,9 @@ pub fn solve<T: Field>(form: Form<T>, b: [T], edit budget: Budget) -> Grid<T>
     return x
   }
 
+  var findings = Findings {}
   long = LongUpdate.of(form, budget, (edit dry_run) => {
-    _ = solve_by_factors(form, b, Approach {}, edit dry_run)
+    _ = solve_by_factors(form, b, Approach {}, edit findings, edit dry_run)
   })
 
   if long?.solve(b, edit budget) is some(solved) { return Grid.column(take solved.x) }
@@ -33,9 +34,9 @@ pub fn solve<T: Field>(form: Form<T>, b: [T], edit budget: Budget) -> Grid<T>
   by_cheapest_way(
     form,
     edit budget,
-    (approach, edit same) => solve_by_factors(form, b, approach, edit same),
+    (approach, edit same) => solve_by_factors(form, b, approach, edit findings, edit same),
   ) catch TooLarge(blocked) {
-    if budget.probing is not :nearly_passed { fail blocked }
+    if not findings.has_near_miss { fail blocked }
     (solve_leniently(form, b, edit budget) catch _ { none }) else fail blocked
   }
 }
@@ -46,8 +47,8 @@ fn solve_leniently<T: Field>(form: Form<T>, b: [T], edit budget: Budget) -> Grid
   claim if form.rows > old budget.limit { fails }
 
   budget.restart()
-  budget.set_probing(:lenient)
-  solver = factor(form, Approach {}, edit budget)
+  var findings = Findings {}
+  solver = factor(form, Approach { is_lenient: true }, edit findings, edit budget)
   solve_persistently(solver, form, Grid.copied(b, form.rows, edit budget), edit budget)
 }
 
@@ -55,11 +56,12 @@ fn solve_by_factors<T: Field>(
   form: Form<T>,
   b: [T],
   approach: Approach,
+  edit findings: Findings,
   edit budget: Budget,
 ) -> Grid<T> fails Singular | TooLarge {
   claim if form.rows > old budget.limit { fails }
 
-  solver = factor(form, approach, edit budget)
+  solver = factor(form, approach, edit findings, edit budget)
   solve_refined(solver, form, Grid.copied(b, form.rows, edit budget), edit budget)
 }
 
@@ -71,7 +73,7 @@ pub fn invert<T: Field>(form: Form<T>, edit budget: Budget) -> Form<T> fails Sin
   }
 
   long = LongUpdate.of(form, budget, (edit dry_run) => {
-    _ = probed_inverse(factor(form, Approach {}, edit dry_run), edit dry_run)
+    _ = probed_inverse(factor_by_default(form, edit dry_run), edit dry_run)
   })
 
   if long?.inverse(edit budget) is some(inverse)
@@ -79,11 +81,10 @@ pub fn invert<T: Field>(form: Form<T>, edit budget: Budget) -> Form<T> fails Sin
     return settle(inverse, edit budget)
   }
 
-  by_cheapest_way(
-    form,
-    edit budget,
-    (approach, edit same) => with_factors(form, approach, edit same, probed_inverse),
-  )
+  by_cheapest_way(form, edit budget, (approach, edit same) => {
+    var findings = Findings {}
+    with_factors(form, approach, edit findings, edit same, probed_inverse)
+  })
 }
 
 // Parts whose inverses are only put side by side are probed apart, since the whole may have too

@@ -4,7 +4,7 @@
 // estimated with each way preferred in turn, and the best one is then passed down.
 
 import ../scalar { Field }
-import ./approach { Approach, Way }
+import ./approach { Approach, Findings, Way }
 import ./budget { Budget, area }
 import ./factoring { factor, factor_in_full }
 import ./form { Form }
@@ -12,7 +12,7 @@ import ./precision { is_exact }
 import ./problems { Singular, TooLarge }
 import ./reducing { Aligned }
 import ./repeats { Repeats }
-import ./shortcut_probes { is_accurate }
+import ./shortcut_probes { admit }
 import ./solver { Solver }
 import ./tiling { diagonal_of, has_tiled_sum, is_plainly_diagonal, tiled_terms }
 
@@ -88,8 +88,12 @@ fn plans_for<T: Field>(form: Form<T>) -> List<Plan<T>> {
 
 // Factors a sum that has no low-rank term. The plans that don't fit come last, and the one that
 // comes closest is then refused.
-pub fn factor_sum<T: Field>(form: Form<T>, approach: Approach, edit budget: Budget) -> Solver<T>
-    fails Singular | TooLarge {
+pub fn factor_sum<T: Field>(
+  form: Form<T>,
+  approach: Approach,
+  edit findings: Findings,
+  edit budget: Budget,
+) -> Solver<T> fails Singular | TooLarge {
   size = form.rows
   plans = plans_for(form).sorted_by(plan => {
     (max(plan.room(size), budget.limit), plan.way() != approach.way)
@@ -99,8 +103,12 @@ pub fn factor_sum<T: Field>(form: Form<T>, approach: Approach, edit budget: Budg
   for plan in plans {
     match plan {
       :in_full => break
-      :diagonal =>
-        return factor(Form.diagonal(diagonal_of(form, edit budget)), approach, edit budget)
+      :diagonal => return factor(
+        Form.diagonal(diagonal_of(form, edit budget)),
+        approach,
+        edit findings,
+        edit budget,
+      )
       :repeats(repeats) => {
         budget.reserve(repeats.room(), () => "writing out the blocks of {form.outline()}")
         return Solver<T>.new(size, :repeats(repeats.factored(edit budget)))
@@ -109,7 +117,9 @@ pub fn factor_sum<T: Field>(form: Form<T>, approach: Approach, edit budget: Budg
         budget.reserve(aligned.room(), () => "reducing the factors of {form.outline()}")
         if aligned.inverse(form, edit budget) is some(inverse) {
           solver = Solver<T>.new(size, :reduced(inverse))
-          if is_accurate(solver, form, edit budget) { return solver }
+          if admit(solver, form, approach, edit findings, edit budget) is some(admitted) {
+            return admitted
+          }
         }
 
         reason = if is_exact<T>() {
