@@ -11,7 +11,7 @@ import ./places { Place }
 import ./precision { is_exact }
 import ./problems { Singular, TooLarge }
 import ./products { multiply_unprobed }
-import ./solver { Corrected, Solver, minus_product }
+import ./solver { Solution, Solver, minus_product }
 import ./sums { add, negate }
 
 // The three blocks of one row of blocks, any of which may be zero.
@@ -109,7 +109,7 @@ pub fn Band.swept(
 
 pub fn Swept.pivots(self) -> List<Solver<T>> { @steps.map(step => step.pivot) }
 
-pub fn Swept.solve(self, b: Grid<T>, edit budget: Budget) -> Corrected<T> fails TooLarge {
+pub fn Swept.solve(self, b: Grid<T>, edit budget: Budget) -> Solution<T> fails TooLarge {
   size = @steps[0].pivot.size
   var parts = List<Grid<T>>()
   for at, step in @steps {
@@ -123,5 +123,5 @@ pub fn Swept.solve(self, b: Grid<T>, edit budget: Budget) -> Corrected<T> fails 
     parts[at] = minus_product(parts[at], @steps[at].x, parts[at + 1], edit budget)
   }
 
-  Corrected { x: Grid.stacked(parts, @steps.size, edit budget), draft }
+  Solution { x: Grid.stacked(parts, @steps.size, edit budget), draft }
 }

@@ -4,7 +4,7 @@ import ../scalar { Scalar }
 import ./apply { expand, settle }
 import ./budget { Budget, area }
 import ./change_checks { has_value }
-import ./corrections { correction, has_correction, is_stray, with_stray, without_correction }
+import ./entry_terms { entry_term, has_entry_term, is_stray, with_stray, without_entry_terms }
 import ./form { Form, Replaced, Update }
 import ./grid { Grid, is_worked }
 import ./precision { is_exact }
@@ -43,7 +43,7 @@ pub fn change<T: Scalar>(
   claim if succeeds { result.fits(old budget.limit) }
   claim if succeeds and is_worked<T>(old budget) { is_changed(result, form, row, column, value) }
 
-  plain = without_correction(form, row, column, edit budget)
+  plain = without_entry_terms(form, row, column, edit budget)
   if try_change(plain, row, column, value, edit budget) is some(changed) { return changed }
 
   if not has_own_number(plain, row, column)
@@ -133,7 +133,7 @@ fn change_in_full<T: Scalar>(
   )
 }
 
-// Changes an entry that the form has no correction for, in place if it can.
+// Changes an entry that the form has no entry term for, in place if it can.
 fn put<T: Scalar>(
   form: Form<T>,
   row: Size,
@@ -157,21 +157,21 @@ fn put<T: Scalar>(
     return settle(with_stray(form, row, column, value), edit budget)
   }
 
-  // The correction goes around the whole form. Inside a block, it could spoil a pivot.
+  // The entry term goes around the whole form. Inside a block, it could spoil a pivot.
   difference = value.minus(read_entry(form, row, column, edit budget), edit budget)
-  (tall, wide) = correction(form, row, column, difference, edit budget)
+  (tall, wide) = entry_term(form, row, column, difference, edit budget)
   add(form, Form.low_rank(tall, wide), edit budget)
 }
 
 // Whether the form holds a number that goes into that entry as it is, and into no other. A block's
-// correction counts as one.
+// entry term counts as one.
 fn has_own_number<T: Scalar>(form: Form<T>, row: Size, column: Size) -> Bool {
   match form.kind() {
     :dense(_) => true
     :diagonal(_) => row == column
     :blocks(m) => {
       (block, i, j) = m.locate(row, column)
-      has_correction(block, i, j) or has_own_number(block, i, j)
+      has_entry_term(block, i, j) or has_own_number(block, i, j)
     }
     :sum => form.terms().any(term => has_own_number(term, row, column))
     :zero | :identity(_) | :low_rank(_, _) | :kronecker(_, _) | :inverse(_) | :product => false
@@ -201,8 +201,8 @@ fn overwrite<T: Scalar>(
       Form.diagonal(entries.with_entry(row, 0, value, edit budget))
     :blocks(m) => {
       (block, i, j) = m.locate(row, column)
-      changed = if has_correction(block, i, j) {
-        put(without_correction(block, i, j, edit budget), i, j, value, edit budget)
+      changed = if has_entry_term(block, i, j) {
+        put(without_entry_terms(block, i, j, edit budget), i, j, value, edit budget)
       } else {
         overwrite(block, i, j, value, edit budget)
       }
@@ -241,7 +241,7 @@ fn history_after<T: Scalar>(
   column: Size,
   edit budget: Budget,
 ) -> List<Replaced<T>> fails TooLarge {
-  before = read_entry(as_corrected(form).base, row, column, edit budget)
+  before = read_entry(base_and_correction(form).base, row, column, edit budget)
   if budget.is_dry_run { return [] }
 
   history = form.history() + [Replaced { row, column, value: before.at(0, 0) }]
@@ -261,7 +261,7 @@ fn first_changes<T: Scalar>(history: [Replaced<T>]) -> List<Size> {
 }
 
 // Any form as a base plus a correction, whose rank may be 0.
-fn as_corrected<T: Scalar>(form: Form<T>) -> Update<T> {
+fn base_and_correction<T: Scalar>(form: Form<T>) -> Update<T> {
   form.as_update() else Update {
     base: form,
     tall: Grid<T>.blank(form.rows, 0),
@@ -275,7 +275,7 @@ pub fn before_last<T: Scalar>(form: Form<T>, count: Size, edit budget: Budget) -
     fails TooLarge {
   history = form.history()
   changes = history.last_items(count)
-  var update = as_corrected(form)
+  var update = base_and_correction(form)
   for at in reverse first_changes(changes) { undo(edit update, changes[at], edit budget) }
   update
 }
@@ -285,11 +285,11 @@ fn undo<T: Scalar>(edit update: Update<T>, replaced: Replaced<T>, edit budget: B
     fails TooLarge {
   (row, column, before) = (replaced.row, replaced.column, Grid.column([replaced.value]))
 
-  // A block's correction is gone if it was all zeros, and a change beside it took it away.
+  // A block's entry term is gone if it was all zeros, and a change beside it took it away.
   if not has_own_number(update.base, row, column) { return }
 
   difference = read_entry(update.base, row, column, edit budget).minus(before, edit budget)
-  (tall, wide) = correction(update.base, row, column, difference, edit budget)
+  (tall, wide) = entry_term(update.base, row, column, difference, edit budget)
   earlier = overwrite(update.base, row, column, before, edit budget)
   update = Update {
     base: earlier,

@@ -10,8 +10,8 @@ import ./balancing { balances_of }
 import ./band { Band }
 import ./budget { Budget, Descent, area }
 import ./changing { before_last }
-import ./corrections { has_strays, strays_as_corrections }
 import ./cutting { cut }
+import ./entry_terms { has_strays, strays_as_low_rank }
 import ./form { Blocks, Form, Update }
 import ./grid { Grid }
 import ./lu { Lu, elimination_cost }
@@ -140,7 +140,7 @@ fn choose_method<T: Field>(
       Solver<T>.new(size, :product(solvers))
     }
     :sum if has_strays(form) =>
-      factor(strays_as_corrections(form, edit budget), approach, edit findings, edit budget)
+      factor(strays_as_low_rank(form, edit budget), approach, edit findings, edit budget)
     :sum if form.as_update() is some(update) => {
       by_woodbury(form, patch_diagonal(update, edit budget), approach, edit findings, edit budget)
         else factor_in_full(form, "its main part can't be a pivot", edit budget)

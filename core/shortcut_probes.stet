@@ -15,7 +15,7 @@ import ./grid { Grid }
 import ./precision { is_exact, lenient_tolerance, shortcut_tolerance, weak_ratio }
 import ./problems { TooLarge }
 import ./refining { residual }
-import ./solver { Corrected, Solver }
+import ./solver { Solution, Solver }
 
 // A shortcut is held nearer to plain elimination's error if that's allowed instead. The slack grows
 // with the size, as the cost of elimination does.
@@ -54,7 +54,7 @@ pub fn admit<T: Field>(
 pub fn is_accurate_inverse<T: Field>(inverse: Form<T>, form: Form<T>, edit budget: Budget) -> Bool
     fails TooLarge {
   verdict =
-    judge(form, edit budget, (b, edit same) => Corrected.none_needed(apply(inverse, b, edit same)))
+    judge(form, edit budget, (b, edit same) => Solution.direct(apply(inverse, b, edit same)))
   verdict is :passed
 }
 
@@ -65,13 +65,13 @@ type Verdict = passed | near_miss | failed
 fn judge<T: Field>(
   form: Form<T>,
   edit budget: Budget,
-  solve: fn(Grid<T>, edit Budget) -> Corrected<T> fails TooLarge,
+  solve: fn(Grid<T>, edit Budget) -> Solution<T> fails TooLarge,
 ) -> Verdict fails TooLarge {
   if is_exact<T>() { return :passed }
 
   b = probe<T>(form.rows, edit budget)
   image = apply(form, b, edit budget)
-  Corrected { x, draft } = solve(b, edit budget)
+  Solution { x, draft } = solve(b, edit budget)
   error = residual(form, x, b, edit budget)
   if budget.is_dry_run { return :passed }
 

@@ -87,18 +87,19 @@ pub fn Solver.solve(self, b: Grid<T>, edit budget: Budget) -> Grid<T> fails TooL
   }
 }
 
-// A solution, and the main part's or the pivot's, which a shortcut corrected to find it.
-pub data Corrected<T: Field> { x: Grid<T>, draft: Grid<T> }
+// A solution, and the main part's or the pivot's, from which a shortcut found it.
+pub data Solution<T: Field> { x: Grid<T>, draft: Grid<T> }
 
-pub fn Corrected.none_needed(x: Grid<T>) -> Corrected<T> { Corrected { x, draft: x } }
+// One that took no shortcut is its own draft.
+pub fn Solution.direct(x: Grid<T>) -> Solution<T> { Solution { x, draft: x } }
 
-pub fn Solver.solve_with_draft(self, b: Grid<T>, edit budget: Budget) -> Corrected<T>
+pub fn Solver.solve_with_draft(self, b: Grid<T>, edit budget: Budget) -> Solution<T>
     fails TooLarge {
   match @method.value {
     :woodbury(w) => w.solve(b, edit budget)
     :schur(s) => s.solve(b, edit budget)
     :band(band) => band.solve(b, edit budget)
-    else => Corrected.none_needed(@solve(b, edit budget))
+    else => Solution.direct(@solve(b, edit budget))
   }
 }
 
@@ -157,13 +158,13 @@ pub fn Solver.solve_form(self, b: Form<T>, edit budget: Budget) -> Form<T> fails
   }
 }
 
-fn Woodbury.solve(self, b: Grid<T>, edit budget: Budget) -> Corrected<T> {
+fn Woodbury.solve(self, b: Grid<T>, edit budget: Budget) -> Solution<T> {
   y = @base.solve(b, edit budget)
   weights = @core.solve(@wide.times(y, edit budget), edit budget)
-  Corrected { x: y.minus(@z.times(weights, edit budget), edit budget), draft: y }
+  Solution { x: y.minus(@z.times(weights, edit budget), edit budget), draft: y }
 }
 
-fn Schur.solve(self, b: Grid<T>, edit budget: Budget) -> Corrected<T> {
+fn Schur.solve(self, b: Grid<T>, edit budget: Budget) -> Solution<T> {
   (p, q) = (@pivot.size, @complement.size)
   upper = b.row_range(if @swaps.rows { q } else { 0 }, p)
   lower = b.row_range(if @swaps.rows { 0 } else { p }, q)
@@ -171,7 +172,7 @@ fn Schur.solve(self, b: Grid<T>, edit budget: Budget) -> Corrected<T> {
   second = @complement.solve(minus_product(lower, @c, y, edit budget), edit budget)
   first = minus_product(y, @x, second, edit budget)
   (top, bottom) = if @swaps.columns { (second, first) } else { (first, second) }
-  Corrected { x: top.above(bottom, edit budget), draft: y }
+  Solution { x: top.above(bottom, edit budget), draft: y }
 }
 
 pub fn minus_product<T: Field>(

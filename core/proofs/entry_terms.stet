@@ -1,6 +1,6 @@
 // Why taking a term out of a low-rank form only takes away that term's entries.
 
-part of corrections
+part of entry_terms
 
 // Whether two products have the same first `count` terms.
 spec fn start_alike<T: Scalar>(u: Grid<T>, v: Grid<T>, x: Grid<T>, y: Grid<T>, count: Int) -> Bool {

@@ -1,13 +1,13 @@
-// The terms that change a single entry of a form.
+// An entry term is a term of a sum that goes into a single entry.
 //
-// A correction has rank 1, but an infinity or a NaN in one would be multiplied by its zeros, and
-// spoil other entries. So such a value is a stray: a term that has that one number, among zero
-// blocks.
+// It's usually a column times a row, and so one rank of the sum's low-rank correction. But an
+// infinity or a NaN there would be multiplied by its zeros, and spoil other entries. So the entry
+// term for such a value is a stray: that one number, among zero blocks.
 //
-// Both are known by their numbers, so they're found again after any number of other changes, and
-// whoever made them. An estimate finds them too, since it only looks at the caller's own forms.
+// Both kinds are known by their numbers, so they're found again after any number of other changes,
+// and whoever made them. An estimate finds them too, since it only looks at the caller's own forms.
 
-part proofs/corrections
+part proofs/entry_terms
 
 import ../scalar { Scalar }
 import ./budget { Budget }
@@ -27,7 +27,7 @@ pub spec fn agree_elsewhere<T: Scalar>(a: Form<T>, b: Form<T>, row: Int, column:
 }
 
 // A column and a row whose product has the form's shape, and only this one number.
-pub fn correction<T: Scalar>(
+pub fn entry_term<T: Scalar>(
   form: Form<T>,
   row: Size,
   column: Size,
@@ -81,12 +81,11 @@ pub fn has_strays<T: Scalar>(form: Form<T>) -> Bool {
   form.terms().any(term => as_stray(term) is not none)
 }
 
-// No identity solves a sum with strays, but one with corrections passes their NaNs on.
-pub fn strays_as_corrections<T: Scalar>(form: Form<T>, edit budget: Budget) -> Form<T>
-    fails TooLarge {
+// No identity solves a sum with strays, but one with a low-rank term passes their NaNs on.
+pub fn strays_as_low_rank<T: Scalar>(form: Form<T>, edit budget: Budget) -> Form<T> fails TooLarge {
   var sum = Form.sum(form.rows, form.columns, form.terms().filter(term => as_stray(term) is none))
   for stray in form.terms().filter_map(term => as_stray(term)) {
-    (tall, wide) = correction(form, stray.row, stray.column, stray.number, edit budget)
+    (tall, wide) = entry_term(form, stray.row, stray.column, stray.number, edit budget)
     sum = add(sum, Form.low_rank(tall, wide), edit budget)
   }
 
@@ -97,16 +96,16 @@ fn is_stray_at<T: Scalar>(term: Form<T>, row: Size, column: Size) -> Bool {
   as_stray(term) is some(stray) and stray.row == row and stray.column == column
 }
 
-pub fn has_correction<T: Scalar>(form: Form<T>, row: Size, column: Size) -> Bool {
+pub fn has_entry_term<T: Scalar>(form: Form<T>, row: Size, column: Size) -> Bool {
   terms = form.terms()
-  terms.any(term => holds_correction(term, row, column))
+  terms.any(term => holds_entry_term(term, row, column))
     or (terms.size > 1 and terms.any(term => is_stray_at(term, row, column)))
 }
 
-fn holds_correction<T: Scalar>(term: Form<T>, row: Size, column: Size) -> Bool {
+fn holds_entry_term<T: Scalar>(term: Form<T>, row: Size, column: Size) -> Bool {
   :low_rank(tall, wide) = term.kind() else return false
   for k in 0..tall.columns {
-    if corrects_only(tall, wide, k, row, column) { return true }
+    if is_entry_term(tall, wide, k, row, column) { return true }
   }
 
   false
@@ -114,7 +113,7 @@ fn holds_correction<T: Scalar>(term: Form<T>, row: Size, column: Size) -> Bool {
 
 // Whether term k of tall times wide goes into that entry alone. A change to the value that was
 // already there leaves one side all zeros.
-fn corrects_only<T: Scalar>(
+fn is_entry_term<T: Scalar>(
   tall: Grid<T>,
   wide: Grid<T>,
   k: Size,
@@ -140,9 +139,8 @@ fn corrects_only<T: Scalar>(
   true
 }
 
-// Takes away the form's own corrections and strays at that entry, so that nothing is left to
-// cancel.
-pub fn without_correction<T: Scalar>(
+// Takes away the form's own terms for that entry, of both kinds, so that nothing is left to cancel.
+pub fn without_entry_terms<T: Scalar>(
   form: Form<T>,
   row: Size,
   column: Size,
@@ -152,7 +150,7 @@ pub fn without_correction<T: Scalar>(
   claim if succeeds { result.rows == form.rows and result.columns == form.columns }
   claim if succeeds and is_worked<T>(old budget) { agree_elsewhere(result, form, row, column) }
 
-  if not has_correction(form, row, column) { return form }
+  if not has_entry_term(form, row, column) { return form }
 
   terms = form.terms()
   var kept = List<Form<T>>()
@@ -195,7 +193,7 @@ fn rest_of_term<T: Scalar>(term: Form<T>, row: Size, column: Size, edit budget: 
       }
     }
 
-    if corrects_only(tall, wide, k, row, column) {
+    if is_entry_term(tall, wide, k, row, column) {
       (left, right) = without_term(left, right, k, edit budget)
     }
   }
