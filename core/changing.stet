@@ -5,17 +5,14 @@ import ./apply { expand, settle }
 import ./budget { Budget, area }
 import ./change_checks { has_value }
 import ./entry_terms { entry_term, has_entry_term, is_stray, with_stray, without_entry_terms }
-import ./form { Form, Replaced, Update }
+import ./form { Form }
 import ./grid { Grid, is_worked }
+import ./history { history_after }
 import ./precision { is_exact }
 import ./problems { TooLarge, growth_step }
 import ./reading { read_entry, read_terms }
 import ./sums { add }
 import ./tiling { diagonal_of, is_plainly_diagonal }
-
-// A form only remembers this many changes, and what this many entries were at first, so that
-// changing it again and again takes no more room.
-const remembered_changes = 16
 
 // Whether it has the value at that entry, and the form's entries everywhere else.
 spec fn is_changed<T: Scalar>(
@@ -165,7 +162,7 @@ fn put<T: Scalar>(
 
 // Whether the form holds a number that goes into that entry as it is, and into no other. A block's
 // entry term counts as one.
-fn has_own_number<T: Scalar>(form: Form<T>, row: Size, column: Size) -> Bool {
+pub fn has_own_number<T: Scalar>(form: Form<T>, row: Size, column: Size) -> Bool {
   match form.kind() {
     :dense(_) => true
     :diagonal(_) => row == column
@@ -179,7 +176,7 @@ fn has_own_number<T: Scalar>(form: Form<T>, row: Size, column: Size) -> Bool {
 }
 
 // Changes the entry's own number in a copy of the part that holds it, and shares the other parts.
-fn overwrite<T: Scalar>(
+pub fn overwrite<T: Scalar>(
   form: Form<T>,
   row: Size,
   column: Size,
@@ -232,68 +229,4 @@ fn overwrite_a_term<T: Scalar>(
   share = value.minus(read_terms(terms, row, column, edit budget), edit budget)
   terms.insert(at, overwrite(term, row, column, share, edit budget))
   Form.sum(form.rows, form.columns, terms)
-}
-
-// The form's history, once that entry has been changed in place.
-fn history_after<T: Scalar>(
-  form: Form<T>,
-  row: Size,
-  column: Size,
-  edit budget: Budget,
-) -> List<Replaced<T>> fails TooLarge {
-  before = read_entry(base_and_correction(form).base, row, column, edit budget)
-  if budget.is_dry_run { return [] }
-
-  history = form.history() + [Replaced { row, column, value: before.at(0, 0) }]
-  older = max(history.size - remembered_changes, 0)
-  firsts = first_changes(history).last_items(remembered_changes).filter(at => at < older)
-  firsts.map(at => history[at]) + history[older..]
-}
-
-// Where each entry first comes in a history.
-fn first_changes<T: Scalar>(history: [Replaced<T>]) -> List<Size> {
-  var seen = Set<(Size, Size)>(), firsts = List<Size>()
-  for at, replaced in history {
-    if seen.add((replaced.row, replaced.column)) { firsts.push(at) }
-  }
-
-  firsts
-}
-
-// Any form as a base plus a correction, whose rank may be 0.
-fn base_and_correction<T: Scalar>(form: Form<T>) -> Update<T> {
-  form.as_update() else Update {
-    base: form,
-    tall: Grid<T>.blank(form.rows, 0),
-    wide: Grid<T>.blank(0, form.columns),
-  }
-}
-
-// The form as it was before that many of its last changes, plus a correction. Each entry goes
-// straight back, since the values that it had in between could be huge, and cancel.
-pub fn before_last<T: Scalar>(form: Form<T>, count: Size, edit budget: Budget) -> Update<T>
-    fails TooLarge {
-  history = form.history()
-  changes = history.last_items(count)
-  var update = base_and_correction(form)
-  for at in reverse first_changes(changes) { undo(edit update, changes[at], edit budget) }
-  update
-}
-
-// Puts that entry back in the base, and moves the change into the correction.
-fn undo<T: Scalar>(edit update: Update<T>, replaced: Replaced<T>, edit budget: Budget)
-    fails TooLarge {
-  (row, column, before) = (replaced.row, replaced.column, Grid.column([replaced.value]))
-
-  // A block's entry term is gone if it was all zeros, and a change beside it took it away.
-  if not has_own_number(update.base, row, column) { return }
-
-  difference = read_entry(update.base, row, column, edit budget).minus(before, edit budget)
-  (tall, wide) = entry_term(update.base, row, column, difference, edit budget)
-  earlier = overwrite(update.base, row, column, before, edit budget)
-  update = Update {
-    base: earlier,
-    tall: update.tall.beside(tall, edit budget),
-    wide: update.wide.above(wide, edit budget),
-  }
 }

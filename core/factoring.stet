@@ -9,7 +9,6 @@ import ./approach { Approach, Findings }
 import ./balancing { balances_of }
 import ./band { Band }
 import ./budget { Budget, Descent, area }
-import ./changing { before_last }
 import ./cutting { cut }
 import ./entry_terms { has_strays, strays_as_low_rank }
 import ./form { Blocks, Form, Update }
@@ -24,6 +23,7 @@ import ./rotating { Rotation }
 import ./shortcut_probes { admit, has_canceling_terms, is_weak_pivot }
 import ./solver { Schur, Solver, Swaps, Woodbury, needs_inverse }
 import ./sums { add, negate }
+import ./undoing { before_last }
 import ./ways { factor_sum }
 
 pub fn factor<T: Field>(
