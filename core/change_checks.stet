@@ -58,16 +58,15 @@ fn drowns_row<T: Scalar>(form: Form<T>, row: Size, column: Size, value: F64) -> 
 
 type Side = there | beside
 
-// The largest term of a row's entry in that column, or of its others. The column may be outside the
-// form. This does no arithmetic on scalars, so a form that has to be applied gets the benefit of
-// the doubt.
-fn largest_term_in<T: Scalar>(form: Form<T>, row: Size, column: Int, side: Side) -> F64 {
-  is_inside = 0 <= column < form.columns
-  if side is :there and not is_inside { return 0.0 }
+// The largest term of a row's entry in that column, or of its others. A part that the column
+// doesn't pass through is given none, and all of its entries are then beside it. This does no
+// arithmetic on scalars, so a form that has to be applied gets the benefit of the doubt.
+fn largest_term_in<T: Scalar>(form: Form<T>, row: Size, column: Size?, side: Side) -> F64 {
+  if side is :there and column is none { return 0.0 }
 
   match form.kind() {
     :zero => 0.0
-    :identity(_) | :diagonal(_) if (row == column) != (side is :there) => 0.0
+    :identity(_) | :diagonal(_) if (column == some(row)) != (side is :there) => 0.0
     :identity(scale) => scale.largest()
     :diagonal(entries) => entries.at(row, 0).magnitude()
     :dense(grid) => largest_in_row(grid, row, column, side)
@@ -84,26 +83,19 @@ fn largest_term_in<T: Scalar>(form: Form<T>, row: Size, column: Int, side: Side)
     }
     :blocks(m) => {
       (left, right, i) = if row < m.a.rows { (m.a, m.b, row) } else { (m.c, m.d, row - m.a.rows) }
-      max(
-        largest_term_in(left, i, column, side),
-        largest_term_in(right, i, column - left.columns, side),
-      )
+      (in_left, in_right) = column_in_blocks(column, left.columns)
+      max(largest_term_in(left, i, in_left, side), largest_term_in(right, i, in_right, side))
     }
     :kronecker(pattern, tile) => {
-      (outer, inner) = if is_inside {
-        (column / tile.columns, column % tile.columns)
-      } else {
-        (-1, -1)
-      }
-
+      (outer, inner) = (column.map(j => j / tile.columns), column.map(j => j % tile.columns))
       (i, r) = (row / tile.rows, row % tile.rows)
-      if side is :there or not is_inside {
+      if side is :there or column is none {
         return largest_term_in(pattern, i, outer, side) * largest_term_in(tile, r, inner, side)
       }
 
       max(
         largest_term_in(pattern, i, outer, :there) * largest_term_in(tile, r, inner, :beside),
-        largest_term_in(pattern, i, outer, :beside) * largest_term_in(tile, r, -1, :beside),
+        largest_term_in(pattern, i, outer, :beside) * largest_term_in(tile, r, none, :beside),
       )
     }
     :sum => form.terms().map(term => largest_term_in(term, row, column, side)).max() else 0.0
@@ -111,13 +103,19 @@ fn largest_term_in<T: Scalar>(form: Form<T>, row: Size, column: Int, side: Side)
   }
 }
 
-fn largest_in_row<T: Scalar>(grid: Grid<T>, row: Size, column: Int, side: Side) -> F64 {
-  if side is :there { return grid.at(row, column).magnitude() }
+// A column's place in the left and in the right of two blocks, only one of which can have it.
+fn column_in_blocks(column: Size?, left_columns: Size) -> (Size?, Size?) {
+  j = column else return (none, none)
+  if j < left_columns { (some(j), none) } else { (none, some(j - left_columns)) }
+}
 
+fn largest_in_row<T: Scalar>(grid: Grid<T>, row: Size, column: Size?, side: Side) -> F64 {
   own = grid.row_range(row, 1)
-  if not (0 <= column < grid.columns) { return own.largest() }
-  max(
-    own.column_range(0, column).largest(),
-    own.column_range(column + 1, grid.columns - column - 1).largest(),
-  )
+  match (column, side) {
+    (none, :there) => 0.0
+    (none, :beside) => own.largest()
+    (some(j), :there) => grid.at(row, j).magnitude()
+    (some(j), :beside) =>
+      max(own.column_range(0, j).largest(), own.column_range(j + 1, grid.columns - j - 1).largest())
+  }
 }

@@ -67,8 +67,7 @@ fn try_change<T: Scalar>(
     result is some(changed) and is_changed(changed, form, row, column, value)
   }
 
-  changed = put(form, row, column, value, edit budget)
-  is_in_place = has_own_number(form, row, column) or (row == column and form.kind() is :identity(_))
+  Put { changed, is_in_place } = put(form, row, column, value, edit budget)
   is_sure = is_exact<T>() or (is_in_place and not form.has_terms)
   if not is_sure and not has_value(changed, row, column, value, edit budget) { return none }
 
@@ -130,6 +129,9 @@ fn change_in_full<T: Scalar>(
   )
 }
 
+// A change is in place if it went into the entry's own number, and didn't add an entry term.
+data Put<T: Scalar> { changed: Form<T>, is_in_place: Bool }
+
 // Changes an entry that the form has no entry term for, in place if it can.
 fn put<T: Scalar>(
   form: Form<T>,
@@ -137,27 +139,31 @@ fn put<T: Scalar>(
   column: Size,
   value: Grid<T>,
   edit budget: Budget,
-) -> Form<T> fails TooLarge {
+) -> Put<T> fails TooLarge {
   require row < form.rows, column < form.columns, value.rows == 1, value.columns == 1
-  claim if succeeds { result.fits(old budget.limit) }
-  claim if succeeds and is_worked<T>(old budget) { is_changed(result, form, row, column, value) }
+  claim if succeeds { result.changed.fits(old budget.limit) }
+  claim if succeeds and is_worked<T>(old budget) {
+    is_changed(result.changed, form, row, column, value)
+  }
 
   if form.kind() is :identity(scale) and row == column {
     return put(Form.diagonal(scale.repeated(form.rows)), row, column, value, edit budget)
   }
 
   if has_own_number(form, row, column) {
-    return settle(overwrite(form, row, column, value, edit budget), edit budget)
+    changed = settle(overwrite(form, row, column, value, edit budget), edit budget)
+    return Put { changed, is_in_place: true }
   }
 
   if is_stray(value) {
-    return settle(with_stray(form, row, column, value), edit budget)
+    changed = settle(with_stray(form, row, column, value), edit budget)
+    return Put { changed, is_in_place: false }
   }
 
   // The entry term goes around the whole form. Inside a block, it could spoil a pivot.
   difference = value.minus(read_entry(form, row, column, edit budget), edit budget)
   (tall, wide) = entry_term(form, row, column, difference, edit budget)
-  add(form, Form.low_rank(tall, wide), edit budget)
+  Put { changed: add(form, Form.low_rank(tall, wide), edit budget), is_in_place: false }
 }
 
 // Whether the form holds a number that goes into that entry as it is, and into no other. A block's
@@ -199,7 +205,7 @@ pub fn overwrite<T: Scalar>(
     :blocks(m) => {
       (block, i, j) = m.locate(row, column)
       changed = if has_entry_term(block, i, j) {
-        put(without_entry_terms(block, i, j, edit budget), i, j, value, edit budget)
+        put(without_entry_terms(block, i, j, edit budget), i, j, value, edit budget).changed
       } else {
         overwrite(block, i, j, value, edit budget)
       }
