@@ -28,14 +28,20 @@ pub fn Grid.rows_scaled(self, factors: Grid<T>, edit budget: Budget) -> Grid<T> 
 }
 
 pub fn Grid.rows_divided<T: Field>(self, divisors: Grid<T>, edit budget: Budget) -> Grid<T> {
-  will_divide = not budget.is_dry_run and @size() <= budget.limit
-  prepared = if T.MachineTwin.is_modular and is_fast<T>(@size(), budget) and will_divide {
-    Grid.column(T.from_machine_twins(prepared_row(divisors.transposed().view(), budget.limit)))
-  } else {
-    divisors
+  if not is_fast<T>(@size(), budget) {
+    return @pair_by_pair(divisors.widened(@columns), "dividing", edit budget, (x, y) => x.div(y))
   }
 
-  @entrywise(prepared.widened(@columns), "dividing", :divide, edit budget, (x, y) => x.div(y))
+  Grid<T>.build_fast(@rows, @columns, "dividing", @size(), edit budget, (is_tall, limit) => {
+    @by_vectors(divisors.prepared(limit).widened(@columns), :divide, is_tall, limit)
+  })
+}
+
+// A column of divisors as the vector code's `:divide` takes them, which for modular numbers is as
+// their reciprocals.
+fn Grid.prepared(self, limit: Size) -> Grid<T> {
+  if not T.MachineTwin.is_modular { return self }
+  Grid.column(T.from_machine_twins(prepared_row(@transposed().view(), limit)))
 }
 
 pub fn Grid.reciprocals<T: Field>(self, edit budget: Budget) -> Grid<T> {
@@ -57,12 +63,32 @@ inline fn Grid.entrywise(
   require @rows == other.rows, @columns == other.columns
   claim if succeeds { result.is_within(@rows, @columns, old budget.limit) }
 
-  if is_fast<T>(@size(), budget) {
-    return Grid<T>.build_fast(@rows, @columns, action, @size(), edit budget, (is_tall, limit) => {
-      (a, b) = if is_tall { (@transposed(), other.transposed()) } else { (self, other) }
-      combined(a.view(), operator, b.view(), limit)
-    })
-  }
+  if not is_fast<T>(@size(), budget) { return @pair_by_pair(other, action, edit budget, each_pair) }
+
+  Grid<T>.build_fast(@rows, @columns, action, @size(), edit budget, (is_tall, limit) => {
+    @by_vectors(other, operator, is_tall, limit)
+  })
+}
+
+inline fn Grid.by_vectors(
+  self,
+  other: Grid<T>,
+  operator: Operator,
+  is_tall: Bool,
+  limit: Size,
+) -> List<T.MachineTwin> {
+  (a, b) = if is_tall { (@transposed(), other.transposed()) } else { (self, other) }
+  combined(a.view(), operator, b.view(), limit)
+}
+
+inline fn Grid.pair_by_pair(
+  self,
+  other: Grid<T>,
+  action: Str,
+  edit budget: Budget,
+  each_pair: fn(T, T) -> T,
+) -> Grid<T> fails TooLarge {
+  require @rows == other.rows, @columns == other.columns
 
   if @flat() is some(a) and other.flat() is some(b) {
     return Grid.tabulate(@rows, @columns, action, 1, edit budget, (i, j) => {
