@@ -15,13 +15,14 @@ pub fn block_diagonal<T: Scalar>(blocks: [Form<T>]) -> Form<T> fails BadShape {
   claim if succeeds and is_whole<T>() { is_block_diagonal(result, blocks) }
 
   check_size(blocks.sum(block => i128(block.rows)), blocks.sum(block => i128(block.columns)))
-  diagonal_tree(blocks, dear_repeats(blocks))
+  diagonal_tree(blocks, dear_repeats(blocks), may_pack: true)
 }
 
 // The same for square blocks that a call has made, which are packed if its limit has room for that.
+// Each has numbers of its own, so none is a repeat.
 pub fn computed_diagonal<T: Scalar>(blocks: [Form<T>], limit: Size) -> Form<T> {
-  is_cramped = blocks[0].stored * blocks.size.round_up(lanes) > limit
-  diagonal_tree(blocks, List.filled(blocks.size, is_cramped))
+  has_room = blocks[0].stored * blocks.size.round_up(lanes) <= limit
+  diagonal_tree(blocks, List.filled(blocks.size, false), may_pack: has_room)
 }
 
 // The tree for that many copies of one block, in a step for each level.
@@ -75,17 +76,19 @@ fn repeats_in<T: Scalar>(blocks: [Form<T>]) -> List<Bool> {
 
 // A run is only packed if at most half of it is repeats, which keeps the batches to about twice the
 // numbers that were given.
-fn diagonal_tree<T: Scalar>(blocks: [Form<T>], is_repeat: [Bool]) -> Form<T> {
+fn diagonal_tree<T: Scalar>(blocks: [Form<T>], is_repeat: [Bool], may_pack: Bool) -> Form<T> {
   claim if is_whole<T>() { is_block_diagonal(result, blocks) }
 
   if blocks.size <= 1 { return blocks.first() else Form.zero(0, 0) }
-  if 2 * is_repeat.count(each => each) <= blocks.size and as_batch(blocks) is some(batch) {
+  if may_pack
+      and 2 * is_repeat.count(each => each) <= blocks.size
+      and as_batch(blocks) is some(batch) {
     return Form.batch(batch)
   }
 
   half = blocks.size / 2
-  upper = diagonal_tree(blocks[..half], is_repeat[..half])
-  form = Form.block_diagonal(upper, diagonal_tree(blocks[half..], is_repeat[half..]))
+  upper = diagonal_tree(blocks[..half], is_repeat[..half], may_pack)
+  form = Form.block_diagonal(upper, diagonal_tree(blocks[half..], is_repeat[half..], may_pack))
   proof if is_whole<T>() {
     sizes_split(blocks, half)
     prove every i in 0..form.rows {

@@ -147,7 +147,10 @@ pub fn Watch.note_canceling<T: Scalar>(
   }
 }
 
-// About how large the terms of its entries get.
+// About how large the terms of its entries get. A correction's terms aren't balanced here, so one's
+// column may be paired with another's row, and their units can make the answer far too large. It
+// only decides whether a chain is probed whole: an overstated side may cost a needless probe, and
+// an overstated product may miss one.
 fn largest_term<T: Scalar>(form: Form<T>) -> F64 {
   if form.as_batch() is some(batch) { return batch.groups().largest() }
 

@@ -61,9 +61,9 @@ fn add_parts<T: Scalar>(form: Form<T>, tag: Tag, parts: [Form<T>], edit marks: L
 // A tree of blocks that a batch could stand for gets the same one mark as that batch.
 fn as_equal_blocks(marks: [Mark]) -> Mark? {
   [whole, a, b, c, d] = marks else return none
-  is_diagonal = (a.tag, b.tag, c.tag, d.tag) is (:equal_blocks, :zero, :zero, :equal_blocks)
+  is_block_diagonal = (a.tag, b.tag, c.tag, d.tag) is (:equal_blocks, :zero, :zero, :equal_blocks)
   is_halved = a.detail == d.detail and 0 <= d.rows - a.rows <= a.detail
-  if is_diagonal and is_halved {
+  if is_block_diagonal and is_halved {
     Mark { ..whole, tag: :equal_blocks, detail: a.detail }
   } else {
     none

@@ -190,7 +190,7 @@ pub fn Schur.inverse_from(self, p: Form<T>, q: Form<T>, edit budget: Budget) -> 
   c = multiply_unprobed(q, multiply_unprobed(negate(@c, edit budget), p, edit budget), edit budget)
 
   // P + XQCP cancels where the pivot has a tiny entry. Diagonals commute, and then it's PDQ.
-  a = if not is_exact<T>() and [p, @x, @c, @d].all(is_diagonal) {
+  a = if not is_exact<T>() and [p, @x, @c, @d].all(is_stored_as_diagonal) {
     multiply_unprobed(p, multiply_unprobed(@d, q, edit budget), edit budget)
   } else {
     add(p, multiply_unprobed(minus_x, c, edit budget), edit budget)
@@ -203,4 +203,6 @@ pub fn Schur.inverse_from(self, p: Form<T>, q: Form<T>, edit budget: Budget) -> 
   Form.blocks(m.a, m.b, m.c, m.d)
 }
 
-fn is_diagonal<T: Field>(form: Form<T>) -> Bool { form.kind() is :identity(_) | :diagonal(_) }
+fn is_stored_as_diagonal<T: Field>(form: Form<T>) -> Bool {
+  form.kind() is :identity(_) | :diagonal(_)
+}

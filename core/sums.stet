@@ -247,7 +247,7 @@ fn add_kronecker<T: Scalar>(
   }
 
   if other.kind() is :diagonal(entries) {
-    if not is_diagonal(pattern) or not is_diagonal(tile) { return none }
+    if not is_kronecker_of_diagonals(pattern) or not is_kronecker_of_diagonals(tile) { return none }
     ones = Grid.column([T.from_int(1)]).repeated(other.rows)
     whole = Form.kronecker(pattern, tile)
     own = apply(whole, ones, edit budget)
@@ -332,12 +332,14 @@ fn as_kronecker<T: Scalar>(form: Form<T>, p: Form<T>, t: Form<T>) -> (Form<T>, F
   }
 }
 
-fn is_diagonal<T: Scalar>(form: Form<T>) -> Bool {
+// Whether each of its Kronecker factors, of which there may be just one, is stored as a diagonal.
+fn is_kronecker_of_diagonals<T: Scalar>(form: Form<T>) -> Bool {
   claim if result and is_whole<T>() { is_only_diagonal(form) }
 
   match form.kind() {
     :identity(_) | :diagonal(_) => true
-    :kronecker(pattern, tile) => is_diagonal(pattern) and is_diagonal(tile)
+    :kronecker(pattern, tile) =>
+      is_kronecker_of_diagonals(pattern) and is_kronecker_of_diagonals(tile)
     else => false
   }
 }

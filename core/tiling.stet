@@ -91,7 +91,7 @@ fn joined<T: Scalar>(factors: [Form<T>]) -> Form<T> {
   product
 }
 
-// Whether its structure alone makes it a diagonal matrix.
+// Whether its structure alone makes it a diagonal matrix, however it's stored.
 pub fn is_plainly_diagonal<T: Scalar>(form: Form<T>) -> Bool {
   if not form.is_square() { return false }
 
