@@ -1,19 +1,9 @@
 // Solves and inverts block matrices that have up to a million rows.
 
-import ../modular { Modular }
 import ../scalar { Field }
 import ../structured { Matrix }
+import ./checks { Exact, check, check_digits, timed }
 import ./grids { by_entries }
-
-data Wrong { what: Text }
-
-fn check(is_right: Bool, what: Str) {
-  if not is_right { fail Wrong { what } }
-}
-
-fn check_digits(found: F64, expected: F64) {
-  check((found - expected).abs() <= 5e-8 * expected.abs(), "{found} should be {expected}")
-}
 
 fn constant(size: Size, entry: F64) -> Matrix<F64> { Matrix.diagonal(List.filled(size, entry)) }
 
@@ -52,20 +42,12 @@ fn poisson<T: Field>() -> Matrix<T> {
   tridiagonal(500, on, by_entries(10, (i, j) => T.from_int(-Int(i == j))))
 }
 
-type Exact = Modular<2_147_483_647>
-
 fn dense_blocks() {
   (float, exact, limit) = (poisson<F64>(), poisson<Exact>(), 3_000_000)
   check_digits(float.solve(List.filled(5000, 1.0), limit)[0], 1.449420506)
   check_log_determinant(float, 5963.641, limit)
   check(exact.solve(List.filled(5000, Exact.new(1)), limit)[0].value == 844_002_955, "solution")
   check(exact.determinant(limit).value == 287_209_394, "determinant")
-}
-
-fn timed<E>(name: Str, case: fn() fails E) fails E {
-  start = Clock.monotonic()
-  case()
-  Console.print("{name}: {Clock.monotonic() - start}")
 }
 
 fn main() {

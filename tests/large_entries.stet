@@ -3,21 +3,13 @@
 import ../modular { Modular }
 import ../scalar { Field }
 import ../structured { BadShape, Matrix, Singular, TooLarge }
+import ./checks { Exact, Wrong, check, check_digits, timed }
 import ./grids { second_difference }
 
 const size = 1_000_000
 const limit = 5_000_000
 
 type Tiny = Modular<7>
-data Wrong { what: Text }
-
-fn check(is_right: Bool, what: Str) {
-  if not is_right { fail Wrong { what } }
-}
-
-fn check_digits(found: F64, expected: F64) {
-  check((found - expected).abs() <= 5e-8 * expected.abs(), "{found} should be {expected}")
-}
 
 fn rising() -> Matrix<F64> { Matrix.diagonal(List.filled_by(size, i => F64(i + 1))) }
 
@@ -128,12 +120,6 @@ fn small_units() {
   check((log - F64(size) * d.ln() - 2.0.ln()).abs() <= 0.001, "log determinant")
 }
 
-fn timed<E>(name: Str, case: fn() fails E) fails E {
-  start = Clock.monotonic()
-  case()
-  Console.print("{name}: {Clock.monotonic() - start}")
-}
-
 fn main() {
   timed("a diagonal", diagonal)
   timed("a blocked change", blocked_change)
@@ -141,7 +127,7 @@ fn main() {
   timed("a Kronecker sum", poisson)
   timed("100,000 blocks", many_blocks)
   timed("a zero pivot, in floats", () => spoiled_pivot<F64>())
-  timed("a zero pivot, exactly", () => spoiled_pivot<Modular<2_147_483_647>>())
+  timed("a zero pivot, exactly", () => spoiled_pivot<Exact>())
   timed("penalties that are taken off", penalties)
   timed("a change in small units", small_units)
 }

@@ -2,33 +2,14 @@
 // it lists its cases, and with one it runs that case.
 
 import random
-import ../modular { Modular }
 import ../scalar { Field }
 import ../structured { Matrix }
+import ./checks { Exact, Wrong, check_digits, in_time }
 import ./grids { by_entries, cycle, jordan_block, second_difference }
 
 const side = 1000
 const size = side * side
 const limit = 40_000_000
-
-type Exact = Modular<2_147_483_647>
-data Wrong { what: Text }
-
-// A call is only held to its time if TIMED is set, since that needs the machine to itself.
-fn timed<R, E>(name: Str, allowed: Duration, call: fn() -> R fails E) -> R fails E | Wrong {
-  start = Clock.monotonic()
-  result = call()
-  taken = Clock.monotonic() - start
-  Console.print("{name}: {taken}")
-  if taken > allowed and Env.get("TIMED") is not none { fail Wrong { what: "{name} took {taken}" } }
-  result
-}
-
-fn check_digits(found: F64, expected: F64) {
-  if not ((found - expected).abs() <= 5e-8 * expected.abs()) {
-    fail Wrong { what: "{found} should be {expected}" }
-  }
-}
 
 fn check_same<T: Field>(found: [T], expected: [T]) {
   allowed = if T.epsilon == 0.0 { 0.0 } else { 5e-8 }
@@ -40,7 +21,7 @@ fn check_same<T: Field>(found: [T], expected: [T]) {
 }
 
 fn check_logarithm(a: Matrix<F64>, room: Size, expected: F64) {
-  found = timed("log determinant", 1m, () => a.log_determinant(room))
+  found = in_time("log determinant", 1m, () => a.log_determinant(room))
   if found.sign != 1.0 or not ((found.log_magnitude - expected).abs() <= 0.01) {
     fail Wrong { what: "{found.log_magnitude} should be {expected}" }
   }
@@ -49,7 +30,7 @@ fn check_logarithm(a: Matrix<F64>, room: Size, expected: F64) {
 fn sawtooth<T: Field>() -> List<T> { List.filled_by(size, i => T.from_int(1 + i % 7)) }
 
 fn check_poisson(a: Matrix<F64>, corner: F64, middle: F64, logarithm: F64) {
-  x = timed("solve", 1m, () => a.solve(List.filled(size, 1.0), limit))
+  x = in_time("solve", 1m, () => a.solve(List.filled(size, 1.0), limit))
   check_digits(x[0], corner)
   check_digits(x[499_499], middle)
   check_logarithm(a, limit, logarithm)
@@ -67,14 +48,14 @@ fn covariance() {
   (rows, room) = (500_000, 25_000_000)
   noise = Matrix<F64>.identity(rows).scaled(0.01, room)
   k = Matrix.kronecker(bell(1000, 200.0), bell(500, 50.0)).plus(noise, room)
-  x = timed("solve", 1m, () => k.solve(List.filled_by(rows, i => F64(Int(i == 0))), room))
+  x = in_time("solve", 1m, () => k.solve(List.filled_by(rows, i => F64(Int(i == 0))), room))
   check_same([x[0], x[1], x[500]], [96.70386863, -2.956970679, -3.208984839])
   check_logarithm(k, room, -2_214_638.232)
 
   ones = List.filled(rows, 1.0)
   corrected = k.plus(Matrix.low_rank([ones], [List.filled(rows, 0.001)]), room)
   check_same(
-    timed("solve", 1m, () => corrected.solve(ones, room)),
+    in_time("solve", 1m, () => corrected.solve(ones, room)),
     List.filled(rows, 0.001228245824),
   )
   check_logarithm(corrected, room, -2_214_637.280)
@@ -88,15 +69,15 @@ fn shifted_cycle<T: Field>() -> Matrix<T> {
 fn check_solution<T: Field>(a: Matrix<T>, room: Size) {
   x = sawtooth<T>()
   b = a.apply(x, room)
-  check_same(timed("solve", 1m, () => a.solve(b, room)), x)
+  check_same(in_time("solve", 1m, () => a.solve(b, room)), x)
 }
 
 fn check_inverse<T: Field>(a: Matrix<T>, room: Size) {
   x = sawtooth<T>()
   (b, flipped) = (a.apply(x, room), a.transposed().apply(x, room))
-  v = timed("inverse", 1m, () => a.inverse(room))
-  check_same(timed("applying the inverse", 5s, () => v.apply(b, room)), x)
-  check_same(timed("applying its transpose", 5s, () => v.transposed().apply(flipped, room)), x)
+  v = in_time("inverse", 1m, () => a.inverse(room))
+  check_same(in_time("applying the inverse", 5s, () => v.apply(b, room)), x)
+  check_same(in_time("applying its transpose", 5s, () => v.transposed().apply(flipped, room)), x)
   check_same(v.inverse(room).apply(x, room), b)
 }
 
@@ -163,7 +144,10 @@ fn run(case: Case) {
     }
     :cycle_exact => {
       a = shifted_cycle<Exact>()
-      check_same([timed("determinant", 1m, () => a.determinant(limit))], [Exact.new(1_862_240_384)])
+      check_same(
+        [in_time("determinant", 1m, () => a.determinant(limit))],
+        [Exact.new(1_862_240_384)],
+      )
       check_solution(a, limit)
       check_inverse(a, limit)
     }

@@ -5,11 +5,8 @@
 import random
 import tasks
 import unix { Process }
-import ../modular { Modular }
 import ../structured { BadShape, Matrix, TooLarge }
-
-type Exact = Modular<2_147_483_647>
-data Wrong { what: Text }
+import ./checks { Exact, Wrong }
 
 fn twos(size: Size) -> Matrix<Exact> { Matrix.diagonal(List.filled(size, Exact.new(2))) }
 

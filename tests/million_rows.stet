@@ -2,15 +2,12 @@
 // thousand times too small to write any of them out.
 
 import random { Rng }
-import ../modular { Modular }
 import ../scalar { Field }
 import ../structured { Matrix }
+import ./checks { Exact, Wrong }
 
 const size = 1_000_000
 const limit = 20 * size
-
-type Exact = Modular<2_147_483_647>
-data Wrong { what: Text }
 
 fn numbers<T: Field>(count: Size, edit rng: Rng) -> List<T> {
   List.filled_by(count, _ => T.from_int(rng.below(2001) - 1000).div(T.from_int(1000)))
