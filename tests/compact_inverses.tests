@@ -2,7 +2,7 @@
 
 import random { Rng }
 import ../structured { Matrix, Singular }
-import ./counted { Counted, Counter, Tally }
+import ./counted { Counted, Counter, Tally, work_of }
 import ./full { Full }
 import ./inverses { check_against_full }
 import ./samples {
@@ -104,11 +104,7 @@ test "an inverse that's multiplied by zero is singular" {
     .inverse(limit) fails Singular {}
 }
 
-fn work_of_applying(a: Matrix<Counted>, x: [Counted]) -> i128 {
-  before = Tally.total()
-  _ = a.apply(x, limit)
-  Tally.total() - before
-}
+fn work_of_applying(a: Matrix<Counted>, x: [Counted]) -> i128 { work_of(() => a.apply(x, limit)) }
 
 test "estimates allow for the blocks that an inverse turned out to have" {
   var rng = random.new(1)

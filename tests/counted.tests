@@ -17,6 +17,12 @@ pub Counter is Tally {
   fn total(self) -> Int { @operations }
 }
 
+pub fn work_of<R, E>(call: fn() -> R fails E) -> i128 fails E {
+  before = Tally.total()
+  _ = call()
+  Tally.total() - before
+}
+
 pub data Counted { number: Wide }
 
 fn counted(number: Wide) -> Counted {

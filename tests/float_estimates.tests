@@ -3,7 +3,7 @@
 import random { Rng }
 import ../scalar { Field }
 import ../structured { Matrix }
-import ./counted { CountedFloat, Counter, Tally }
+import ./counted { CountedFloat, Counter, Tally, work_of }
 import ./samples { Wide, any_place, no_limit }
 
 with Tally = Counter.new()
@@ -42,12 +42,6 @@ fn near_identity<T: Field>(size: Size, depth: Int, edit rng: Rng) -> Matrix<T> {
     4 => Matrix.blocks([[a, Matrix<T>.zero(half, half)], [faint<T>(half, edit rng), d]])
     else => Matrix.blocks([[a, faint<T>(half, edit rng)], [faint<T>(half, edit rng), d]])
   }
-}
-
-fn work_of<R, E>(call: fn() -> R fails E) -> i128 fails E {
-  before = Tally.total()
-  _ = call()
-  Tally.total() - before
 }
 
 test "a float's estimates are the work that's then done" (seed: u64) {

@@ -3,6 +3,7 @@
 import random { Rng }
 import ../scalar { Field }
 import ../structured { Matrix, TooLarge }
+import ./digits { largest }
 import ./samples { Wide, no_limit, sample }
 import ./transcripts { Wrapped }
 
@@ -67,8 +68,6 @@ fn laid_out(layout: Layout, edit rng: Rng) -> Matrix<F64> {
     }
   }
 }
-
-fn largest(xs: [F64]) -> F64 { xs.map(x => x.abs()).max() else 0.0 }
 
 fn check_against_in_turn(product: Matrix<F64>, chain: [Matrix<F64>], edit rng: Rng) {
   x = List.filled_by(product.columns(), _ => rng.float())

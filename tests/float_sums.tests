@@ -2,6 +2,7 @@
 
 import random { Rng }
 import ../structured { Matrix, Singular, TooLarge }
+import ./digits { is_within }
 import ./grids { by_entries, cycle, jordan_block, second_difference }
 import ./samples { no_limit }
 import ./transcripts { Wrapped }
@@ -13,25 +14,25 @@ const size = m * n
 // It's too small to write a sum out in.
 const limit = 20 * (m * m + n * n)
 
-fn is_near(found: [F64], expected: [F64], error: F64) -> Bool {
-  List.filled_by(found.size, i => found[i] - expected[i]).all(gap => gap.abs() <= error)
-}
-
 // Compares each call with the full matrix's, by an error that's in proportion to its condition.
 fn check(a: Matrix<F64>, room: Size, slack: F64, edit rng: Rng) {
   full = Matrix.dense(a.to_rows(no_limit))
   x = List.filled_by(a.rows(), _ => rng.float())
   b = full.apply(x, no_limit)
   solution = a.solve(b, room)
-  expect is_near(solution, x, 1e-13 * slack)
+  expect is_within(solution, x, 1e-13 * slack)
 
   (found, expected) = (a.log_determinant(room), full.log_determinant(no_limit))
   expect found.sign == expected.sign
   expect (found.log_magnitude - expected.log_magnitude).abs() <= 1e-10 * slack
 
   v = a.inverse(room)
-  expect is_near(v.apply(b, room), x, 1e-11 * slack)
-  expect is_near(v.transposed().apply(full.transposed().apply(x, no_limit), room), x, 1e-11 * slack)
+  expect is_within(v.apply(b, room), x, 1e-11 * slack)
+  expect is_within(
+    v.transposed().apply(full.transposed().apply(x, no_limit), room),
+    x,
+    1e-11 * slack,
+  )
   expect (v.log_determinant(room).log_magnitude + expected.log_magnitude).abs() <= 1e-10 * slack
 }
 
@@ -141,7 +142,7 @@ test "single-precision floats are solved too" {
   a = Matrix.kronecker_sum(second_difference<F32>(12), cycle<F32>(11, 2))
   x = List.filled_by(132, i => F32(1 + i % 7))
   found = a.solve(a.apply(x, 5300), 5300)
-  expect is_near(found.map(y => F64(y)), x.map(y => F64(y)), 1e-5)
+  expect is_within(found.map(y => F64(y)), x.map(y => F64(y)), 1e-5)
 }
 
 test "a user's own rounding scalar is written out or blocked" {

@@ -1,9 +1,8 @@
 import random
 import ../rational { Rational }
 import ../structured { Matrix, OutOfRange, Singular, TooLarge }
+import ./digits { check_recovers, check_solves_closely, is_close, known_answer, largest }
 import ./samples { no_limit, sample }
-
-fn is_close(x: F64, expected: F64) -> Bool { (x - expected).abs() <= 1e-12 * expected.abs() }
 
 test "a determinant doesn't overflow on the way to an ordinary answer" {
   a = Matrix<F64>.diagonal([1e300, 1e300, -3.0, 1e-300, 1e-300])
@@ -27,23 +26,6 @@ test "a singular matrix's determinant is zero" {
   expect a.determinant(no_limit) == 0.0
   expect a.log_determinant(no_limit).sign == 0.0
   expect a.log_determinant(no_limit).log_magnitude == -F64.infinity()
-}
-
-fn largest(xs: [F64]) -> F64 { xs.map(x => x.abs()).max() else 0.0 }
-
-fn known_answer(size: Size) -> List<F64> { List.filled_by(size, i => F64(i % 7 + 1)) }
-
-fn check_solves(a: Matrix<F64>, limit: Size) {
-  x = known_answer(a.rows())
-  for i, found in a.solve(a.apply(x, limit), limit) { expect (found - x[i]).abs() <= 1e-10 }
-}
-
-// Solves for a known answer by `solve` and by `inverse`, neither of which may exceed the limit.
-fn check_recovers(a: Matrix<F64>, limit: Size) {
-  check_solves(a, limit)
-  x = known_answer(a.rows())
-  b = a.apply(x, limit)
-  for i, found in a.inverse(limit).apply(b, limit) { expect (found - x[i]).abs() <= 1e-6 }
 }
 
 test "a tiny entry on the diagonal doesn't spoil a well-conditioned sum" {
@@ -104,7 +86,7 @@ test "floats solve any well-conditioned matrix as fractions do" (seed: u64) {
   condition = largest(entries) * largest(a.full.cells.flat_map(row => row))
   if condition > 1e4 { return }
 
-  check_solves(a.matrix, no_limit)
+  check_solves_closely(a.matrix, no_limit)
   for at, found in a.matrix.inverse(no_limit).to_rows(no_limit).flat_map(row => row) {
     expect (found - entries[at]).abs() <= F64.epsilon().sqrt() * largest(entries)
   }
@@ -136,8 +118,8 @@ test "a matrix isn't called singular because two large corrections cancel" {
   (u, v) = (List.filled_by(50, _ => rng.normal()), List.filled_by(50, _ => rng.normal()))
   large = Matrix.low_rank([u], [v]).scaled(10.0.powi(each(0..20)), no_limit)
   a = d.plus(large, no_limit).minus(large, no_limit)
-  b = d.apply(known_answer(50), no_limit)
-  for i, found in a.solve(b, no_limit) { expect is_close(found, known_answer(50)[i]) }
+  b = d.apply(known_answer<F64>(50), no_limit)
+  for i, found in a.solve(b, no_limit) { expect is_close(found, known_answer<F64>(50)[i]) }
   expect (a.determinant(no_limit) / d.determinant(no_limit) - 1.0).abs() <= 1e-9
 
   // With no room to write it out, the call may be blocked.
@@ -154,7 +136,7 @@ test "shortcuts solve a well-conditioned matrix of any magnitude, or are blocked
   if largest(entries) * largest(a.full.cells.flatten()) > 1e4 { return }
 
   for scale in [1e-100, 1e-9, 1.0, 1e9, 1e100] {
-    check_solves(a.matrix.scaled(scale, no_limit), 12 * 12 - 1) catch TooLarge(_) {}
+    check_solves_closely(a.matrix.scaled(scale, no_limit), 12 * 12 - 1) catch TooLarge(_) {}
   }
 }
 

@@ -4,7 +4,7 @@ import random { Rng }
 import ../rational { Rational }
 import ../scalar { Field }
 import ../structured { Matrix, Singular, TooLarge }
-import ./counted { Counted, CountedFloat, Counter, Tally }
+import ./counted { Counted, CountedFloat, Counter, Tally, work_of }
 import ./digits { check_determinant, check_solution, known_answer }
 import ./full { Full }
 import ./grids { by_entries }
@@ -68,12 +68,6 @@ test "a few times its own numbers are enough to solve it" (filling: Filling, see
 }
 
 test "that holds for fractions" { check_exactly(dominant<Rational>(each(Filling.all), 1)) }
-
-fn work_of<R, E>(call: fn() -> R fails E) -> i128 fails E {
-  before = Tally.total()
-  _ = call()
-  Tally.total() - before
-}
 
 fn check_estimates<T: Field>(a: Matrix<T>) {
   (b, limit) = (known_answer<T>(a.rows()), 4 * (Size(a.stored()) + a.rows()))

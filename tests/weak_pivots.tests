@@ -3,6 +3,7 @@
 
 import random { Rng }
 import ../structured { Matrix, TooLarge }
+import ./digits { is_within }
 import ./samples { no_limit }
 
 const size = 24
@@ -56,10 +57,6 @@ fn with_weak_pivot(layout: Layout, tiny: F64, entries: Entries, edit rng: Rng) -
       Matrix.blocks([[block, Matrix<F64>.zero(half, half)], [one, block]])
     }
   }
-}
-
-fn is_within(found: [F64], expected: [F64], error: F64) -> Bool {
-  List.filled_by(found.size, i => found[i] - expected[i]).all(gap => gap.abs() <= error)
 }
 
 // The matrix is multiplied by `root` twice, and the right-hand side once.
