@@ -159,7 +159,7 @@ To time your own machine, `stet build` bench/main.stet or bench/unusual.stet.
 - A product's cost depends only on the structures of its two sides, and the smallest result wins a tie. Chains of up to six are compared with every grouping.
 - Estimates equal the arithmetic that's then done, with a float's probes and refinement. Scalars that tally their work count it, so they run the general code. A float's ceiling is only compared with the code's own count of its work (core/reducing.tests).
 - Each call is blocked exactly when and as its estimate is, if no pivot is zero, and names its operation. A limit never changes an exact answer, and a call that fits its estimate's `largest` isn't refused.
-- Float solutions, inverses and determinants keep their accuracy with tiny pivots at any scale (tests/weak_pivots.tests), in any row (tiny_entries.tests), with corrections that cancel or are in any units (units.tests), and with entries that grow in elimination (growth.tests). The probe is one vector, so it's a safeguard and not a guarantee.
+- Float solutions, inverses and determinants keep their accuracy with tiny pivots at any scale and in any row (tests/tiny_pivots.tests), with corrections that cancel or are in any units (units.tests), and with entries that grow in elimination (growth.tests). The probe is one vector, so it's a safeguard and not a guarantee.
 - Float products agree with their factors applied in turn, with terms that cancel to up to seven digits in each form, and ordinary ones are as compact as exact ones (tests/float_products.tests). Their probe is two vectors, so it's a safeguard too.
 - Any layout of invertible diagonal blocks and zeros that's drawn is solved without being written out, and the search for a pivot costs at most a few eliminations for each level of nesting (tests/pivots.tests).
 - Block tridiagonals are solved within a few times their own numbers, and give what full matrices would whatever their pivots are (tests/tridiagonals.tests). tests/large_blocks.stet runs one with a million rows.

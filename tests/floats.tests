@@ -28,41 +28,6 @@ test "a singular matrix's determinant is zero" {
   expect a.log_determinant(no_limit).log_magnitude == -F64.infinity()
 }
 
-test "a tiny entry on the diagonal doesn't spoil a well-conditioned sum" {
-  tiny = 10.0.powi(-each(0..40))
-  d = Matrix.diagonal(List.filled_by(50, i => if i == 3 { tiny } else { 1.0 }))
-  u = List.filled_by(50, i => 1.0 / F64(i + 1))
-  a = d.plus(Matrix.low_rank([u], [u]), 150)
-  check_recovers(a, 250)
-
-  // That's the matrix determinant lemma, multiplied through by the tiny entry.
-  expected = tiny * (1.0 + u.sum(x => x * x) - u[3] * u[3]) + u[3] * u[3]
-  expect is_close(a.determinant(250), expected)
-}
-
-test "a tiny block isn't used as a pivot" {
-  one = Matrix<F64>.identity(20)
-  tiny = one.scaled(10.0.powi(-each(1..40)), 1)
-  d = Matrix.diagonal(List.filled_by(20, i => 1.0 + F64(i) / 7.0))
-  check_recovers(Matrix.blocks([[tiny, d], [d, d]]), 80)
-}
-
-test "a base that rounding would spoil is written out, or else blocks the call" {
-  base = Matrix.kronecker(Matrix<F64>.diagonal([1.0, 1e-30]), Matrix<F64>.diagonal([1.0, 2.0, 3.0]))
-  padded = Matrix.block_diagonal([base, Matrix<F64>.identity(30)])
-  vectors = List.filled_by(3, k => List.filled_by(36, i => if i == k + 3 {
-    1.0
-  } else if i < 6 {
-    1.0 / F64(i + k + 2)
-  } else {
-    0.0
-  }))
-
-  a = padded.plus(Matrix.low_rank(vectors, vectors), no_limit)
-  check_recovers(a, 36 * 36)
-  expect a.inverse(36 * 36 - 1) fails TooLarge { needed: 1296, .. }
-}
-
 test "a sum that's plainly singular is called so without being written out" {
   first = List.filled_by(100, i => if i == 0 { 1.0 } else { 0.0 })
   a = Matrix<F64>.identity(100).minus(Matrix.low_rank([first], [first]), 201)
@@ -101,17 +66,6 @@ test "small matrices with poor pivots don't pile up rounding errors" {
   check_recovers(sample<F64>(8, 8, 2, edit rng).matrix, no_limit)
 }
 
-test "a matrix isn't called singular because a tiny pivot swamped its complement" {
-  weak = Matrix.block_diagonal([Matrix<F64>.diagonal([1e-30]), Matrix<F64>.identity(19)])
-  vectors =
-    List.filled_by(2, k => List.filled_by(20, i => if i == 0 or i == k + 1 { 1.0 } else { 0.0 }))
-  check_recovers(weak.plus(Matrix.low_rank(vectors, vectors), no_limit), no_limit)
-
-  border = Matrix.dense(vectors)
-  corner = Matrix<F64>.identity(2).scaled(3.0, 1)
-  check_recovers(Matrix.blocks([[weak, border.transposed()], [border, corner]]), no_limit)
-}
-
 test "a matrix isn't called singular because two large corrections cancel" {
   var rng = random.new(each(1, 2))
   d = Matrix.diagonal(List.filled_by(50, i => 1.0 + F64(i) / 50.0))
@@ -138,35 +92,6 @@ test "shortcuts solve a well-conditioned matrix of any magnitude, or are blocked
   for scale in [1e-100, 1e-9, 1.0, 1e9, 1e100] {
     check_solves_closely(a.matrix.scaled(scale, no_limit), 12 * 12 - 1) catch TooLarge(_) {}
   }
-}
-
-test "a tiny pivot is noticed even if it's a power of two among whole numbers" {
-  weak = Matrix.block_diagonal([Matrix<F64>.diagonal([2.0.powi(-42)]), Matrix<F64>.identity(19)])
-  first = List.filled_by(20, i => if i == 0 { 1.0 } else { 0.0 })
-  nearly_identity = weak.plus(Matrix.low_rank([first], [first]), no_limit)
-  image = nearly_identity.inverse(no_limit).apply(List.filled(20, 0.1), no_limit)
-  expect is_close(image[0], 0.1)
-}
-
-test "a shortcut isn't trusted just because the probe's image overflows" {
-  weak = Matrix.block_diagonal([Matrix<F32>.diagonal([1e-6]), Matrix<F32>.identity(99)])
-  first = List.filled_by(100, i => F32(if i == 0 { 1.0 } else { 0.0 }))
-  top_row = Matrix.low_rank([first], [List.filled(100, F32(1.0))])
-  a = weak.plus(top_row, no_limit).scaled(1e37, no_limit)
-  b = a.apply(first.map(x => x * 0.3), no_limit)
-  expect (a.inverse(no_limit).apply(b, no_limit)[0] - 0.3).abs() <= 1e-5
-}
-
-test "an inverse isn't trusted just because solving by the same shortcuts is accurate" {
-  weak = Matrix.block_diagonal([Matrix<F64>.diagonal([1e-7]), Matrix<F64>.identity(49)])
-  first = List.filled_by(50, i => if i == 0 { 1.0 } else { 0.0 })
-  block = weak.plus(Matrix.low_rank([first], [first]), no_limit)
-  a = Matrix.blocks([[block, Matrix<F64>.zero(50, 50)], [Matrix<F64>.identity(50), block]])
-  b = a.apply(List.filled(100, 0.3), 1000)
-  expect is_close(a.solve(b, 1000)[50], 0.3)
-
-  found = "{a.inverse(1000).apply(b, 1000)[50]}" catch problem { "{problem}" }
-  expect found.contains("since its compact inverse loses too many digits")
 }
 
 test "probing an inverse takes no vector longer than the part that has a shortcut" {
