@@ -7,7 +7,7 @@ import ./batch { Batch }
 import ./budget { deepest_nesting }
 import ./grid { Grid, dot, is_whole }
 import ./inverse { Inverse }
-import ./proofs/algebra { associates, place_in_run, run_of, through_a_product }
+import ./proofs/algebra { place_in_run, run_of, through_a_product }
 
 pub type Kind<T: Scalar> =
   | zero

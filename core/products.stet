@@ -9,7 +9,7 @@ import ./budget { Budget, area }
 import ./cutting { cut_to_keep, is_cut }
 import ./form {
   Blocks, Form, Kind, by_first_factor, chain_entry, chains_join, entry_is_inside, is_chain,
-  kronecker_entry, products_join, same_product,
+  kronecker_entry, products_join, same_product, splits_at,
 }
 import ./grid { Grid, dot, is_whole, is_worked }
 import ./precision { is_exact }

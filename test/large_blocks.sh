@@ -1,5 +1,5 @@
 #!/bin/sh
-# The ticket's large cases of block matrices.
+# Block matrices with up to a million rows.
 set -e
 stet build tests/large_blocks.stet -o tmp/large_blocks
 tmp/large_blocks

@@ -1,5 +1,5 @@
 #!/bin/sh
-# The ticket's own cases. slow/large_sums.sh also runs the dearest sums, and checks the times.
+# Large sums of two Kronecker products. slow/large_sums.sh adds the dearest, and checks the times.
 set -e
 stet build tests/large_sums.stet -o tmp/large_sums
 echo cycle_exact cycle_floats poisson shifted_poisson covariance repeated_measures |

@@ -1,4 +1,4 @@
-// The factors that the ticket's cases are made of.
+// Dense matrices of well-known patterns, which tests use as factors and blocks.
 
 import ../scalar { Scalar }
 import ../structured { Matrix }

@@ -1,5 +1,5 @@
-// The ticket's sums of two Kronecker products, on grids of up to 1,000 by 1,000. With no argument
-// it lists its cases, and with one it runs that case.
+// Sums of two Kronecker products, on grids of up to 1,000 by 1,000. With no argument it lists its
+// cases, and with one it runs that case.
 
 import random
 import ../scalar { Field }

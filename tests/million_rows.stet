@@ -1,5 +1,5 @@
-// Runs each form through each operation with a million rows, under a limit that's a few hundred
-// thousand times too small to write any of them out.
+// Runs each form through each operation with a million rows, under a limit that's 50,000 times
+// too small to write any of them out.
 
 import random { Rng }
 import ../scalar { Field }

@@ -93,7 +93,7 @@ fn lopsided<T: Field>() -> Matrix<T> {
   first.plus(Matrix.kronecker(second_difference<T>(8), jordan_block<T>(9, 1)), 2900)
 }
 
-test "singular and unsymmetric factors give the ticket's answers" {
+test "singular and unsymmetric factors give known determinants and solutions" {
   a = lopsided<Rational>()
   expect "{a.determinant(2900)}" == "-150287080537140956629"
   expect "{a.solve(List.filled(72, Rational(1)), 2900)[0]}"

@@ -55,20 +55,31 @@ pub spec fn same_product<T: Scalar>(a: [Form<T>], b: [Form<T>]) -> Bool {
   }
 }
 
-proof fn chain_is_moved<T: Scalar>(a: [Form<T>], b: [Form<T>], first: Int, i: Int, j: Int) {
-  require 0 <= first < b.size
-  claim chain_entry(a + b, a.size + first, a.size + b.size, i, j)
-    == chain_entry(b, first, b.size, i, j)
-  decreases b.size - first
+// A run of factors has the same product wherever it stands, and whatever is around it.
+proof fn chain_is_moved<T: Scalar>(
+  whole: [Form<T>],
+  run: [Form<T>],
+  offset: Int,
+  first: Int,
+  i: Int,
+  j: Int,
+) {
+  require 0 <= first < run.size, 0 <= offset, offset + run.size <= whole.size
+  require every at in 0..run.size { identical(whole[offset + at], run[at]) }
+  claim chain_entry(whole, offset + first, offset + run.size, i, j)
+    == chain_entry(run, first, run.size, i, j)
+  decreases run.size - first
 
-  if first + 1 < b.size {
-    by_first_factor(a + b, a.size + first, a.size + b.size, i, j)
-    by_first_factor(b, first, b.size, i, j)
-    prove every k in 0..b[first].columns {
-      chain_entry(a + b, a.size + first + 1, a.size + b.size, k, j)
-        == chain_entry(b, first + 1, b.size, k, j)
+  prove identical(whole[offset + first], run[first])
+
+  if first + 1 < run.size {
+    by_first_factor(whole, offset + first, offset + run.size, i, j)
+    by_first_factor(run, first, run.size, i, j)
+    prove every k in 0..run[first].columns {
+      chain_entry(whole, offset + first + 1, offset + run.size, k, j)
+        == chain_entry(run, first + 1, run.size, k, j)
     } by {
-      chain_is_moved(a, b, first + 1, k, j)
+      chain_is_moved(whole, run, offset, first + 1, k, j)
     }
   }
 }
@@ -78,42 +89,16 @@ pub proof fn chains_join<T: Scalar>(a: [Form<T>], b: [Form<T>], first: Int, i: I
   claim chain_entry(a + b, first, a.size + b.size, i, j)
     == range_list(0, a[a.size - 1].columns)
       .sum(l => chain_entry(a, first, a.size, i, l) * chain_entry(b, 0, b.size, l, j))
-  decreases a.size - first
 
-  (head, end, n) = (a[first], a.size + b.size, a[a.size - 1].columns)
-  prove identical((a + b)[first], head)
-  by_first_factor(a + b, first, end, i, j)
-  if first + 1 == a.size {
-    prove every k in 0..n {
-      chain_entry(a + b, first + 1, end, k, j) == chain_entry(b, 0, b.size, k, j)
-        and chain_entry(a, first, a.size, i, k) == head.entry(i, k)
-    } by {
-      chain_is_moved(a, b, 0, k, j)
-    }
-  } else {
-    prove every k in 0..head.columns {
-      chain_entry(a + b, first + 1, end, k, j) == range_list(0, n)
-        .sum(l => chain_entry(a, first + 1, a.size, k, l) * chain_entry(b, 0, b.size, l, j))
-    } by {
-      chains_join(a, b, first + 1, k, j)
-    }
-
-    prove every l in 0..n {
-      chain_entry(a, first, a.size, i, l) == range_list(0, head.columns)
-        .sum(k => head.entry(i, k) * chain_entry(a, first + 1, a.size, k, l))
-    } by {
-      by_first_factor(a, first, a.size, i, l)
-    }
-
-    through_a_product(
-      head.columns,
-      n,
-      k => head.entry(i, k),
-      (k, l) => chain_entry(a, first + 1, a.size, k, l),
-      l => chain_entry(b, 0, b.size, l, j),
-      l => chain_entry(a, first, a.size, i, l),
-      k => chain_entry(a + b, first + 1, end, k, j),
-    )
+  end = a.size + b.size
+  splits_at(a + b, first, a.size, end, i, j)
+  prove identical((a + b)[a.size - 1], a[a.size - 1])
+  prove every l in 0..a[a.size - 1].columns {
+    chain_entry(a + b, first, a.size, i, l) == chain_entry(a, first, a.size, i, l)
+      and chain_entry(a + b, a.size, end, l, j) == chain_entry(b, 0, b.size, l, j)
+  } by {
+    chain_is_moved(a + b, a, 0, first, i, l)
+    chain_is_moved(a + b, b, a.size, 0, l, j)
   }
 }
 

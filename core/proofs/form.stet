@@ -1,4 +1,5 @@
-// The transpose of a product is the product of the transposes, in reverse.
+// A product can be split between any two factors, and its transpose is the product of the
+// transposes, in reverse.
 
 part of form
 
@@ -26,38 +27,56 @@ pub proof fn by_first_factor<T: Scalar>(factors: [Form<T>], first: Int, end: Int
   terms_are_summed(factors, first, end, i, j, factors[first].columns)
 }
 
+// A chain's product is the same wherever it's split.
+pub proof fn splits_at<T: Scalar>(
+  factors: [Form<T>],
+  first: Int,
+  middle: Int,
+  end: Int,
+  i: Int,
+  j: Int,
+) {
+  require 0 <= first < middle < end <= factors.size
+  claim chain_entry(factors, first, end, i, j) == range_list(0, factors[middle - 1].columns)
+    .sum(l => chain_entry(factors, first, middle, i, l) * chain_entry(factors, middle, end, l, j))
+  decreases middle - first
+
+  (head, n) = (factors[first], factors[middle - 1].columns)
+  by_first_factor(factors, first, end, i, j)
+  if first + 1 == middle {
+    prove every k in 0..n {
+      chain_entry(factors, first, middle, i, k) == head.entry(i, k)
+    }
+  } else {
+    prove every k in 0..head.columns {
+      chain_entry(factors, first + 1, end, k, j) == range_list(0, n).sum(
+        l => chain_entry(factors, first + 1, middle, k, l) * chain_entry(factors, middle, end, l, j)
+      )
+    } by {
+      splits_at(factors, first + 1, middle, end, k, j)
+    }
+
+    through_a_product(
+      head.columns,
+      n,
+      k => head.entry(i, k),
+      (k, l) => chain_entry(factors, first + 1, middle, k, l),
+      l => chain_entry(factors, middle, end, l, j),
+      l => chain_entry(factors, first, middle, i, l),
+      k => chain_entry(factors, first + 1, end, k, j),
+    )
+  }
+}
+
 // A product can also be taken apart at its last factor.
 pub proof fn by_last_factor<T: Scalar>(factors: [Form<T>], first: Int, end: Int, i: Int, j: Int) {
   require 0 <= first, first + 2 <= end <= factors.size
   claim chain_entry(factors, first, end, i, j) == range_list(0, factors[end - 2].columns)
     .sum(l => chain_entry(factors, first, end - 1, i, l) * factors[end - 1].entry(l, j))
-  decreases end - first
 
-  by_first_factor(factors, first, end, i, j)
-  if first + 2 < end {
-    (head, last) = (factors[first], factors[end - 1])
-    (m, n) = (head.columns, factors[end - 2].columns)
-    prove every k in 0..m {
-      chain_entry(factors, first + 1, end, k, j) == range_list(0, n)
-        .sum(l => chain_entry(factors, first + 1, end - 1, k, l) * factors[end - 1].entry(l, j))
-    } by {
-      by_last_factor(factors, first + 1, end, k, j)
-    }
-
-    prove every l in 0..n {
-      chain_entry(factors, first, end - 1, i, l) == range_list(0, m)
-        .sum(k => head.entry(i, k) * chain_entry(factors, first + 1, end - 1, k, l))
-    } by {
-      by_first_factor(factors, first, end - 1, i, l)
-    }
-
-    associates(
-      m,
-      n,
-      k => head.entry(i, k),
-      (k, l) => chain_entry(factors, first + 1, end - 1, k, l),
-      l => last.entry(l, j),
-    )
+  splits_at(factors, first, end - 1, end, i, j)
+  prove every l in 0..factors[end - 2].columns {
+    chain_entry(factors, end - 1, end, l, j) == factors[end - 1].entry(l, j)
   }
 }
 

@@ -273,47 +273,6 @@ proof fn by_chains<T: Scalar>(
   }
 }
 
-// A chain's product is the same wherever it's split.
-proof fn splits_at<T: Scalar>(
-  factors: [Form<T>],
-  first: Int,
-  middle: Int,
-  end: Int,
-  i: Int,
-  j: Int,
-) {
-  require 0 <= first < middle < end <= factors.size
-  claim chain_entry(factors, first, end, i, j) == range_list(0, factors[middle - 1].columns)
-    .sum(l => chain_entry(factors, first, middle, i, l) * chain_entry(factors, middle, end, l, j))
-  decreases middle - first
-
-  (head, n) = (factors[first], factors[middle - 1].columns)
-  by_first_factor(factors, first, end, i, j)
-  if first + 1 == middle {
-    prove every k in 0..n {
-      chain_entry(factors, first, middle, i, k) == head.entry(i, k)
-    }
-  } else {
-    prove every k in 0..head.columns {
-      chain_entry(factors, first + 1, end, k, j) == range_list(0, n).sum(
-        l => chain_entry(factors, first + 1, middle, k, l) * chain_entry(factors, middle, end, l, j)
-      )
-    } by {
-      splits_at(factors, first + 1, middle, end, k, j)
-    }
-
-    through_a_product(
-      head.columns,
-      n,
-      k => head.entry(i, k),
-      (k, l) => chain_entry(factors, first + 1, middle, k, l),
-      l => chain_entry(factors, middle, end, l, j),
-      l => chain_entry(factors, first, middle, i, l),
-      k => chain_entry(factors, first + 1, end, k, j),
-    )
-  }
-}
-
 pub spec fn is_run<T: Scalar>(product: Form<T>, factors: [Form<T>], first: Int, end: Int) -> Bool {
   0 <= first < end <= factors.size
     and product.is_full(
