@@ -6,6 +6,7 @@ import ../scalar { Field, Scalar }
 import ./budget { Budget, area }
 import ./fast/dots { run_length, stretch_length }
 import ./fast/entrywise { Operator, combined, prepared_row }
+import ./fast/machine { lanes }
 import ./fast/measuring { larger }
 import ./fast/multiplying { Summing }
 import ./fast/panels { Line, View, strip_room }
@@ -332,11 +333,18 @@ pub simd fn Grid.has_zero(self) -> Bool {
 
 // The largest magnitude of an entry, or NaN if it has one.
 pub fn Grid.largest(self) -> F64 {
+  var found = 0.0
+
+  // A short column is done before the vector code would have started.
+  if @columns == 1 and (@rows < 2 * lanes or not T.has_machine_twin) {
+    @each_in_column(entry => { found = larger(found, entry.magnitude()) })
+    return found
+  }
+
   if @rows > @columns { return @transposed().largest() }
   if @rows == 0 { return 0.0 }
   if T.has_machine_twin { return measuring.largest_in(@view()) }
 
-  var found = 0.0
   for i in 0..@rows {
     for j in 0..@columns { found = larger(found, @at(i, j).magnitude()) }
   }

@@ -70,3 +70,10 @@ test "long rows are shared, and any view of them reads as a copy would" {
 
   expect results[0] == results[1]
 }
+
+test "a column's largest magnitude is found, or its NaN, whether it's short or long" {
+  (rows, odd) = (each(1, 2 * lanes - 1, 2 * lanes, 200), each(-7.0, 0.0 / 0.0))
+  at = each(0, rows - 1)
+  found = Grid.column(List.filled_by(rows, i => if i == at { odd } else { 2.0 })).largest()
+  expect if odd.is_nan() { found.is_nan() } else { found == 7.0 }
+}
