@@ -34,7 +34,15 @@ pub fn factor<T: Field>(
 ) -> Solver<T> fails Singular | TooLarge {
   require form.rows == form.columns
 
-  with_factors(form, approach, edit findings, edit budget, (solver, edit _same) => solver)
+  if should_retry(form, approach, budget) {
+    return with_factors(form, approach, edit findings, edit budget, (solver, edit _same) => solver)
+  }
+
+  factor_as_it_is(form, approach, edit findings, edit budget)
+}
+
+fn should_retry<T: Field>(form: Form<T>, approach: Approach, budget: Budget) -> Bool {
+  form.has_history() and approach.may_retry(budget)
 }
 
 // For a caller that has no choices to pass down, and no use for the findings.
@@ -46,21 +54,22 @@ pub fn factor_by_default<T: Field>(form: Form<T>, edit budget: Budget) -> Solver
 
 // Factors the form and finishes a call with that. A change in place may have spoiled a pivot, so if
 // either step is blocked, it's tried another way.
-pub inline fn with_factors<T: Field, R: Owned>(
+pub fn with_factors<T: Field, R: Owned>(
   form: Form<T>,
   approach: Approach,
   edit findings: Findings,
   edit budget: Budget,
   finish: fn(Solver<T>, edit Budget) -> R fails Singular | TooLarge,
 ) -> R fails Singular | TooLarge {
-  will_retry = form.has_history() and approach.may_retry(budget)
-  below = Approach { ..approach, is_retried: approach.is_retried or will_retry }
-  start = budget.descent
+  if not should_retry(form, approach, budget) {
+    return finish(factor_as_it_is(form, approach, edit findings, edit budget), edit budget)
+  }
+
+  (start, below) = (budget.descent, Approach { ..approach, is_retried: true })
   finish(
     factor_as_it_is(form, below, edit findings, edit budget),
     edit budget,
   ) catch TooLarge(blocked) {
-    if not will_retry { fail blocked }
     by_undoing(form, start, below, edit findings, edit budget, finish) else fail blocked
   }
 }
