@@ -209,8 +209,6 @@ fn Planner.run_from(edit self, first: Size, runs: [List<Run>]) -> Run fails Gave
   last = first + runs.size
   var run = Run {}
   for middle in first + 1..last + 1 {
-    invariant extends(old @outcomes, @outcomes)
-
     // The run is as good as any grouping whose last split is before `middle`.
     invariant is_best_before(@outcomes, @leaves, run, first, middle, last)
 

@@ -587,10 +587,7 @@ pub fn Form.is_same(self, other: Form<T>) -> Bool {
     (:low_rank(u, v), :low_rank(x, y)) => u.is_same(x) and v.is_same(y)
     (:blocks(m), :blocks(n)) =>
       m.a.is_same(n.a) and m.b.is_same(n.b) and m.c.is_same(n.c) and m.d.is_same(n.d)
-    (:kronecker(u, v), :kronecker(x, y)) if u.is_same(x) and v.is_same(y) => {
-      proof if is_whole<T>() { like_kroneckers(u, v, x, y) }
-      true
-    }
+    (:kronecker(u, v), :kronecker(x, y)) if u.is_same(x) and v.is_same(y) => true
     (:inverse(x), :inverse(y)) => x.original().is_same(y.original())
     (:sum, :sum) => @has_same_list(other, true)
     (:product, :product) => @has_same_list(other, false)

@@ -90,7 +90,6 @@ fn diagonal_tree<T: Scalar>(blocks: [Form<T>], is_repeat: [Bool], may_pack: Bool
   upper = diagonal_tree(blocks[..half], is_repeat[..half], may_pack)
   form = Form.block_diagonal(upper, diagonal_tree(blocks[half..], is_repeat[half..], may_pack))
   proof if is_whole<T>() {
-    sizes_split(blocks, half)
     prove every i in 0..form.rows {
       every j in 0..form.columns { form.entry(i, j) == diagonal_entry(blocks, i, j) }
     } by {

@@ -32,10 +32,7 @@ pub fn multiply<T: Scalar>(
   claim if succeeds { result.fits(old budget.limit) }
   claim if succeeds and is_worked<T>(old budget) { is_product_of(result, a, b) }
 
-  if a.is_zero() or b.is_zero() {
-    proof by_zero(a, b)
-    return Form.zero(a.rows, b.columns)
-  }
+  if a.is_zero() or b.is_zero() { return Form.zero(a.rows, b.columns) }
 
   if not a.is_product() and not b.is_product() {
     proof by_pair(a, b)
@@ -45,27 +42,18 @@ pub fn multiply<T: Scalar>(
   var factors = a.factors()
   spec given = factors
   others = b.factors()
-  proof is_own_product(factors)
   for at, factor in others {
     invariant if is_worked<T>(old budget) { same_product(factors, given + others[..at]) }
 
     proof if is_worked<T>(budget) {
       one_more(factors, given + others[..at], factor)
-      is_own_product(factors + [factor])
       prove identical(given + others[..at] + [factor], given + others[..at + 1])
     }
 
-    spec before = factors
     add_factor(edit factors, factor, edit watch, edit budget)
-    proof if is_worked<T>(budget) {
-      same_in_turn(factors, before + [factor], given + others[..at + 1])
-    }
   }
 
-  proof if is_worked<T>(budget) {
-    prove identical(others[..others.size], others)
-    by_chains(a, b, given, others, factors)
-  }
+  proof if is_worked<T>(budget) { by_chains(a, b, given, others, factors) }
 
   settle(Form.product(factors), edit budget)
 }
@@ -334,7 +322,6 @@ fn times_dense<T: Scalar>(a: Form<T>, grid: Grid<T>, edit budget: Budget) -> For
   if area(a.rows, a.columns) > stored { return none }
 
   tall = expand(a, edit budget)
-  proof if is_worked<T>(budget) { by_expanded(a, tall, grid) }
   Form.low_rank(tall, grid)
 }
 

@@ -325,6 +325,8 @@ fn as_kronecker<T: Scalar>(form: Form<T>, p: Form<T>, t: Form<T>) -> (Form<T>, F
     }
     :identity(factor) if p.is_square() => {
       (pattern, tile) = (Form<T>.unit(p.rows), Form.identity(t.rows, factor))
+
+      // An identity is the Kronecker product of two smaller ones.
       proof if is_whole<T>() { identity_splits(form, pattern, tile, factor.entry(0, 0)) }
       (pattern, tile)
     }

@@ -70,8 +70,6 @@ proof fn chain_is_moved<T: Scalar>(
     == chain_entry(run, first, run.size, i, j)
   decreases run.size - first
 
-  prove identical(whole[offset + first], run[first])
-
   if first + 1 < run.size {
     by_first_factor(whole, offset + first, offset + run.size, i, j)
     by_first_factor(run, first, run.size, i, j)
@@ -92,7 +90,6 @@ pub proof fn chains_join<T: Scalar>(a: [Form<T>], b: [Form<T>], first: Int, i: I
 
   end = a.size + b.size
   splits_at(a + b, first, a.size, end, i, j)
-  prove identical((a + b)[a.size - 1], a[a.size - 1])
   prove every l in 0..a[a.size - 1].columns {
     chain_entry(a + b, first, a.size, i, l) == chain_entry(a, first, a.size, i, l)
       and chain_entry(a + b, a.size, end, l, j) == chain_entry(b, 0, b.size, l, j)
@@ -226,14 +223,5 @@ proof fn like_lists<T: Scalar>(a: Form<T>, b: Form<T>, xs: [Form<T>], ys: [Form<
     every j in 0..a.columns { a.entry(i, j) == b.entry(i, j) }
   } by {
     if is_sum { like_terms(xs, ys, xs.size, i, j) } else { like_factors(xs, ys, 0, i, j) }
-  }
-}
-
-proof fn like_kroneckers<T: Scalar>(u: Form<T>, v: Form<T>, x: Form<T>, y: Form<T>) {
-  require is_like(u, x), is_like(v, y)
-  claim every i in 0..u.rows * v.rows {
-    every j in 0..u.columns * v.columns {
-      kronecker_entry(u, v, i, j) == kronecker_entry(x, y, i, j)
-    }
   }
 }

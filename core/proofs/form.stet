@@ -75,9 +75,6 @@ pub proof fn by_last_factor<T: Scalar>(factors: [Form<T>], first: Int, end: Int,
     .sum(l => chain_entry(factors, first, end - 1, i, l) * factors[end - 1].entry(l, j))
 
   splits_at(factors, first, end - 1, end, i, j)
-  prove every l in 0..factors[end - 2].columns {
-    chain_entry(factors, end - 1, end, l, j) == factors[end - 1].entry(l, j)
-  }
 }
 
 proof fn chain_is_transposed<T: Scalar>(

@@ -21,12 +21,6 @@ pub spec fn is_block_diagonal<T: Scalar>(form: Form<T>, blocks: [Form<T>]) -> Bo
   form.is_full(height(blocks), width(blocks), (i, j) => diagonal_entry(blocks, i, j))
 }
 
-proof fn sizes_split<T: Scalar>(blocks: [Form<T>], half: Int) {
-  require 0 <= half <= blocks.size
-  claim height(blocks) == height(blocks[..half]) + height(blocks[half..])
-  claim width(blocks) == width(blocks[..half]) + width(blocks[half..])
-}
-
 proof fn diagonal_splits<T: Scalar>(blocks: [Form<T>], half: Int, i: Int, j: Int) {
   require 0 <= half <= blocks.size, i >= 0, j >= 0
 

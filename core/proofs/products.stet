@@ -34,13 +34,6 @@ proof fn by_dense<T: Scalar>(a: Form<T>, b: Form<T>, grid: Grid<T>) {
   }
 }
 
-proof fn by_expanded<T: Scalar>(a: Form<T>, full: Grid<T>, grid: Grid<T>) {
-  require full.rows == a.rows, full.columns == a.columns, full.has_entries((i, j) => a.entry(i, j))
-  claim every i in 0..a.rows {
-    every j in 0..grid.columns { dot(full, grid, i, j, full.columns) == a.image(grid, i, j) }
-  }
-}
-
 // A(UV) = (AU)V.
 proof fn by_low_rank<T: Scalar>(
   a: Form<T>,
@@ -132,6 +125,7 @@ proof fn by_terms<T: Scalar>(a: Form<T>, x: Form<T>, y: Form<T>, b: Form<T>) {
       product_entry(a, b, i, j) == product_entry(x, b, i, j) + product_entry(y, b, i, j)
     }
   } by {
+    // (X + Y)B = XB + YB.
     distributes(
       a.columns,
       k => a.entry(i, k),
@@ -216,21 +210,11 @@ proof fn by_pair<T: Scalar>(a: Form<T>, b: Form<T>) {
   }
 }
 
-proof fn is_own_product<T: Scalar>(factors: [Form<T>]) {
-  require every at in 1..factors.size { factors[at - 1].columns == factors[at].rows }
-  claim same_product(factors, factors)
-}
-
 proof fn one_more<T: Scalar>(factors: [Form<T>], whole: [Form<T>], next: Form<T>) {
   require same_product(factors, whole), whole.size > 0, whole[whole.size - 1].columns == next.rows
   claim same_product(factors + [next], whole + [next])
 
   products_join(factors, whole, [next], [next])
-}
-
-proof fn same_in_turn<T: Scalar>(a: [Form<T>], b: [Form<T>], c: [Form<T>]) {
-  require same_product(a, b), same_product(b, c)
-  claim same_product(a, c)
 }
 
 proof fn merging_keeps<T: Scalar>(
